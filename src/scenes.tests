@@ -1,0 +1,46 @@
+// What the tests of the routes share. They run the real server on a simulated network, disk and
+// clock.
+import codec
+import json { Json }
+import server/scenarios { Reply, TestClient, anonymous, as_user }
+
+pub fn sign_up(name: Str) -> TestClient {
+  as_user(name).with_login(anonymous().post("/join", "name={name}&password={name}+password", :form))
+}
+
+pub fn log_in(name: Str) -> TestClient {
+  as_user(name)
+    .with_login(anonymous().post("/login", "name={name}&password={name}+password", :form))
+}
+
+// A save as a device sends it. Unless it has `contents`, its bytes are "bytes of " and its id.
+pub data Sent {
+  id: Text,
+  parent: Text? = none,
+  device: Text = "phone",
+  format: Int = 1,
+  packs: List<Text> = [],
+  progress: List<(Text, Int)> = [],
+  slot: Text = "main",
+  contents: Text? = none,
+}
+
+pub fn upload(player: TestClient, sent: Sent) -> Reply {
+  body = json.object()
+    .put("parent", sent.parent)
+    .put("device", sent.device)
+    .put("format", sent.format)
+    .put("packs", sent.packs)
+    .put("progress", Map.of_pairs(sent.progress))
+    .put("data", codec.base64(sent.contents else "bytes of {sent.id}"))
+    .finish()
+
+  player.put("/slots/{sent.slot}/saves/{sent.id}", body)
+}
+
+// Uploads a save that has to be accepted.
+pub fn add(player: TestClient, sent: Sent) { expect upload(player, sent).status() == 201 }
+
+pub fn is_refused(reply: Reply, status: Int, code: Str) -> Bool {
+  reply.status() == status and reply.text_at("error") == code
+}

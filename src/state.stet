@@ -1,0 +1,48 @@
+// The stored data, and the rules that every change to it follows.
+import server/attachments
+import server/private_rows { Private }
+import server/saved_state { Tx }
+import server/store
+import ./save { Save }
+
+pub data SaveRow { save: Save, contents: attachments.File }
+
+// A player's id, a slot's name and a save's id.
+pub type SaveKey = (Text, Text, Text)
+
+// A player's history keeps growing, so it's on disk. Only access.stet can look inside a row.
+pub type State { pub saves: store.Table<SaveKey, Private<SaveRow>, store.OnDisk> = store.Table() }
+pub State is store.Tables
+
+pub const database = saved_state.Database<State>.new()
+
+const removal_batch = 100
+
+// Deletes a batch of a removed player's rows, and returns whether there may be more. The library
+// calls it as that player.
+pub fn State.remove_player(edit self, edit tx: Tx, _player_id: Str) -> Bool {
+  State { saves: _ } = self  // A new table won't compile until it's listed here.
+  not @saves.remove_range(:under(tx.user_id), removal_batch).is_empty()
+}
+
+pub State is saved_state.Stored {
+  keeps_members = true
+  keeps_files = true
+
+  fn rules(before: State, after: State, edit tx: Tx) {
+    State { saves } = after  // A new table won't compile until it's listed here.
+
+    only_own_saves = saves.all_changes(before.saves, ((player, _, _), _, _) => player == tx.user_id)
+    tx.guard_rule("a player can change only their own saves", only_own_saves)
+
+    // A row's owner decides who can read it.
+    true_owner = saves.all_changes(
+      before.saves,
+      ((player, _, _), _, row) => row is none or row?.owner == player,
+    )
+    tx.guard_rule("a row belongs to the player whose key it has", true_owner)
+
+    never_edited = saves.all_changes(before.saves, (_, was, now) => was is none or now is none)
+    tx.guard_rule("a save is never overwritten", never_edited)
+  }
+}

@@ -1,0 +1,57 @@
+// These tests break each rule in `State.rules` on purpose. The routes never do, so nothing else
+// would notice if a rule were weakened or removed.
+import ./versions { Needs }
+
+// Returns the rule that stops `user_id` from making this edit, in a State where Ann has save "a".
+fn broken_rule(user_id: Str, make_edit: fn(edit State)) -> Text? {
+  var before = State {}
+  put_save(edit before, "ann", "a")
+  var after = copy before, tx = saved_state.fake_tx(user_id, Moment.epoch())
+  make_edit(edit after)
+  saved_state.run_rules(before, after, edit tx)
+  tx.broken_rule.map(rule => "{rule.text()}")
+}
+
+fn row(id: Str, contents: Str = "bytes") -> SaveRow {
+  save = Save {
+    id,
+    parent: none,
+    device: "phone",
+    needs: Needs { format: 1, packs: Set() },
+    progress: Map(),
+    size: contents.size,
+    sha256: "",
+    saved_at: Moment.epoch(),
+  }
+
+  SaveRow { save, contents: attachments.fake_file(contents) }
+}
+
+fn put_save(edit state: State, player: Str, id: Str, contents: Str = "bytes") {
+  state.saves.put((player, "main", id), Private(player, row(id, contents)))
+}
+
+test "a player can change only their own saves" {
+  rule = "a player can change only their own saves"
+  expect broken_rule("ann", state => put_save(edit state, "ann", "b")) is none
+  expect broken_rule("bo", state => put_save(edit state, "ann", "b")) == rule
+  expect broken_rule("bo", state => state.saves.remove(("ann", "main", "a"))) == rule
+}
+
+test "a row belongs to the player whose key it has" {
+  expect broken_rule("bo", state => state.saves.put(("bo", "main", "b"), Private("ann", row("b"))))
+    == "a row belongs to the player whose key it has"
+}
+
+test "a save is never overwritten" {
+  expect broken_rule("ann", state => put_save(edit state, "ann", "a", "other bytes"))
+    == "a save is never overwritten"
+}
+
+test "a removed player's rows are deleted, and nobody else's are" {
+  var state = State {}, tx = saved_state.fake_tx("ann", Moment.epoch())
+  put_save(edit state, "bo", "a")
+  for i in 0..=removal_batch { put_save(edit state, "ann", "save-{i}") }
+  while state.remove_player(edit tx, "ann") {}
+  expect state.saves.all().keys() == [("bo", "main", "a")]
+}

@@ -1,0 +1,35 @@
+// How saves appear in replies. These have their own types, so that a field that's added to a stored
+// row isn't sent by accident.
+import json { Json }
+import ./progress { Progress }
+import ./save { Save }
+import ./versions { Packs }
+
+pub data SaveView {
+  id: Text,
+  parent: Text?,
+  device: Text,
+  format: Int,
+  packs: Packs,
+  progress: Progress,
+  size: Int,
+  sha256: Text,
+  saved_at: Moment,
+}
+
+pub SaveView is Json { writes_null = true }
+
+pub fn SaveView.new(save: Save) -> SaveView {
+  Save { id, parent, device, needs, progress, size, sha256, saved_at } = save
+  SaveView {
+    id,
+    parent,
+    device,
+    format: needs.format,
+    packs: needs.packs,
+    progress,
+    size,
+    sha256,
+    saved_at,
+  }
+}
