@@ -1,11 +1,19 @@
 // Who may see what. Handlers look inside rows only through a Library, and don't test the caller
 // themselves.
+import error
+import server/http
 import server/private_rows { Private, Reader }
 import server/saved_state { Tx }
 import ./state { SaveKey, SaveRow, State }
 
 // The right to read one player's saves.
 pub check Library { reader: Reader }
+
+pub fn own_library(caller: http.SignedIn<Text>) -> Library {
+  claim result.reader.owner == caller.id
+
+  Library { reader: private_rows.read_as(caller.id) }
+}
 
 // The library of the player that a change is for, which a handler can't set.
 pub fn own_library_in(tx: Tx) -> Library {
@@ -27,6 +35,10 @@ pub fn Library.open<T: Copy + Owned>(self, stored: Private<T>) -> T {
 
 pub fn Library.find_save(self, state: State, slot: Str, id: Str) -> SaveRow? {
   @open(try state.saves.get(@save_key(slot, id)))
+}
+
+pub fn Library.save(self, state: State, slot: Str, id: Str) -> SaveRow {
+  error.found(@find_save(state, slot, id))
 }
 
 pub fn Library.insert_save(self, edit state: State, slot: Str, take row: SaveRow) {

@@ -13,15 +13,17 @@ import server/saved_state
 import server/saved_state_disk
 import ./access
 import ./accounts
+import ./downloads
 import ./state { database }
 import ./uploads
 
 // A stored row can only be read through these functions, whose claims say for whom.
-claim never uses private_rows.read_as except [access.own_library_in]
+claim never uses private_rows.read_as except [access.own_library, access.own_library_in]
 
 fn add_routes(edit router: http.Router<Text>) {
   accounts.add_routes(edit router)
   uploads.add_routes(edit router)
+  downloads.add_routes(edit router)
   router.health("/healthz", () => true)
 }
 

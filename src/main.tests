@@ -88,10 +88,14 @@ fn set_up_customer(name: Str) -> Customer {
     slot: "{name}-slot",
     id: "{name}-first",
     device: "{name} phone",
+    packs: ["autumn", "winter"],
+    progress: [("level", 1), ("stars", 1)],
     contents: "bytes",
   }
 
   add(player, first)
+  device = "format=1&oldest_format=1&pack=autumn&pack=winter"
+  expect player.get("/slots/{first.slot}/saves/{first.id}/data?{device}").status() == 200
   Customer { people: [player] }
 }
 
