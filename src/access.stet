@@ -4,6 +4,8 @@ import error
 import server/http
 import server/private_rows { Private, Reader }
 import server/saved_state { Tx }
+import ./save { Save }
+import ./slot { Slot }
 import ./state { SaveKey, SaveRow, State }
 
 // The right to read one player's saves.
@@ -43,4 +45,23 @@ pub fn Library.save(self, state: State, slot: Str, id: Str) -> SaveRow {
 
 pub fn Library.insert_save(self, edit state: State, slot: Str, take row: SaveRow) {
   state.saves.insert(@save_key(slot, row.save.id), Private(@player(), row))
+}
+
+// Whether no later save continues this one's branch.
+pub fn Library.is_tip(self, state: State, slot: Str, save: Save) -> Bool {
+  branch = state.saves.all_by(it => it.branch).under((@player(), slot, save.lineage.branch))
+  branch.reversed().limit(1).keys() == [@save_key(slot, save.id)]
+}
+
+// A slot that has never had a save is empty.
+pub fn Library.slot_or_empty(self, state: State, name: Str) -> Slot {
+  @open(state.slots.get((@player(), name)) else return Slot())
+}
+
+pub fn Library.slot(self, state: State, name: Str) -> Slot {
+  @open(error.found(state.slots.get((@player(), name))))
+}
+
+pub fn Library.put_slot(self, edit state: State, name: Str, take slot: Slot) {
+  state.slots.put((@player(), name), Private(@player(), slot))
 }

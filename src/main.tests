@@ -2,7 +2,8 @@
 import tasks
 import server/access_test { Customer }
 import server/request_search
-import server/scenarios { day, kill, start, wait }
+import server/scenarios { anonymous, day, kill, start, wait }
+import server/two_worlds
 import ./scenes { Sent, add, is_refused, sign_up, upload }
 
 fn with_server(scenario: fn()) { scenarios.run(main, scenario) }
@@ -106,6 +107,15 @@ test "each route keeps players apart" with scenarios {
 
 test "no sequence of requests breaks a rule" (seed: request_search.Seed) with scenarios {
   request_search.run(with_server, seed, set_up_customer)
+}
+
+test "nobody else can tell that Ann has a save" with scenarios {
+  two_worlds.run(with_server, worlds => {
+    (ann, bo) = (set_up_customer("ann").people[0], set_up_customer("bo").people[0])
+    _ = worlds.secretly(owner: ann, outsiders: [bo, anonymous()], () => upload(ann, Sent {
+      id: "a",
+    }))
+  })
 }
 
 test "an old session needs the password to delete the account" with scenarios {

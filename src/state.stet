@@ -4,14 +4,33 @@ import server/private_rows { Private }
 import server/saved_state { Tx }
 import server/store
 import ./save { Save }
+import ./slot { Slot }
 
 pub data SaveRow { save: Save, contents: attachments.File }
 
 // A player's id, a slot's name and a save's id.
 pub type SaveKey = (Text, Text, Text)
 
+pub data SaveIndexes {
+  number: store.Index<(Text, Text, Int)>,       // by player, slot and number
+  branch: store.Index<(Text, Text, Int, Int)>,  // by player, slot, branch and number
+}
+
+pub SaveIndexes is store.Indexes<SaveKey, Private<SaveRow>> {
+  fn add_keys(edit self, key: SaveKey, stored: Private<SaveRow>) {
+    (player, slot, _) = key
+    lineage = stored.read_for_index(@number).save.lineage
+    @number.add_unique((player, slot, lineage.number))
+    @branch.add((player, slot, lineage.branch, lineage.number))
+  }
+}
+
 // A player's history keeps growing, so it's on disk. Only access.stet can look inside a row.
-pub type State { pub saves: store.Table<SaveKey, Private<SaveRow>, store.OnDisk> = store.Table() }
+pub type State {
+  pub slots: store.Table<(Text, Text), Private<Slot>, store.OnDisk> = store.Table(),
+  pub saves: store.Table<SaveKey, Private<SaveRow>, store.OnDisk, SaveIndexes> = store.Table(),
+}
+
 pub State is store.Tables
 
 pub const database = saved_state.Database<State>.new()
@@ -21,8 +40,9 @@ const removal_batch = 100
 // Deletes a batch of a removed player's rows, and returns whether there may be more. The library
 // calls it as that player.
 pub fn State.remove_player(edit self, edit tx: Tx, _player_id: Str) -> Bool {
-  State { saves: _ } = self  // A new table won't compile until it's listed here.
-  not @saves.remove_range(:under(tx.user_id), removal_batch).is_empty()
+  State { slots: _, saves: _ } = self  // A new table won't compile until it's listed here.
+  not @slots.remove_range(:under(tx.user_id), 1).is_empty()
+    or not @saves.remove_range(:under(tx.user_id), removal_batch).is_empty()
 }
 
 pub State is saved_state.Stored {
@@ -30,16 +50,17 @@ pub State is saved_state.Stored {
   keeps_files = true
 
   fn rules(before: State, after: State, edit tx: Tx) {
-    State { saves } = after  // A new table won't compile until it's listed here.
+    State { slots, saves } = after  // A new table won't compile until it's listed here.
 
-    only_own_saves = saves.all_changes(before.saves, ((player, _, _), _, _) => player == tx.user_id)
-    tx.guard_rule("a player can change only their own saves", only_own_saves)
+    only_own_rows = slots.all_changes(before.slots, ((player, _), _, _) => player == tx.user_id)
+      and saves.all_changes(before.saves, ((player, _, _), _, _) => player == tx.user_id)
+    tx.guard_rule("a player can change only their own saves", only_own_rows)
 
     // A row's owner decides who can read it.
-    true_owner = saves.all_changes(
-      before.saves,
-      ((player, _, _), _, row) => row is none or row?.owner == player,
-    )
+    true_owner = slots.all_changes(
+      before.slots,
+      (key, _, row) => row is none or row?.owner == key.0,
+    ) and saves.all_changes(before.saves, (key, _, row) => row is none or row?.owner == key.0)
     tx.guard_rule("a row belongs to the player whose key it has", true_owner)
 
     never_edited = saves.all_changes(before.saves, (_, was, now) => was is none or now is none)

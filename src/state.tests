@@ -1,5 +1,6 @@
 // These tests break each rule in `State.rules` on purpose. The routes never do, so nothing else
 // would notice if a rule were weakened or removed.
+import ./save { Lineage }
 import ./versions { Needs }
 
 // Returns the rule that stops `user_id` from making this edit, in a State where Ann has save "a".
@@ -16,6 +17,7 @@ fn row(id: Str, contents: Str = "bytes") -> SaveRow {
   save = Save {
     id,
     parent: none,
+    lineage: Lineage.root(1),
     device: "phone",
     needs: Needs { format: 1, packs: Set() },
     progress: Map(),
@@ -31,16 +33,23 @@ fn put_save(edit state: State, player: Str, id: Str, contents: Str = "bytes") {
   state.saves.put((player, "main", id), Private(player, row(id, contents)))
 }
 
+fn put_slot(edit state: State, player: Str) {
+  state.slots.put((player, "main"), Private(player, Slot()))
+}
+
 test "a player can change only their own saves" {
   rule = "a player can change only their own saves"
   expect broken_rule("ann", state => put_save(edit state, "ann", "b")) is none
   expect broken_rule("bo", state => put_save(edit state, "ann", "b")) == rule
+  expect broken_rule("bo", state => put_slot(edit state, "ann")) == rule
   expect broken_rule("bo", state => state.saves.remove(("ann", "main", "a"))) == rule
 }
 
 test "a row belongs to the player whose key it has" {
-  expect broken_rule("bo", state => state.saves.put(("bo", "main", "b"), Private("ann", row("b"))))
-    == "a row belongs to the player whose key it has"
+  rule = "a row belongs to the player whose key it has"
+  (save, slot) = (Private("ann", row("b")), Private("ann", Slot()))
+  expect broken_rule("bo", state => state.saves.put(("bo", "main", "b"), save)) == rule
+  expect broken_rule("bo", state => state.slots.put(("bo", "main"), slot)) == rule
 }
 
 test "a save is never overwritten" {
@@ -50,8 +59,10 @@ test "a save is never overwritten" {
 
 test "a removed player's rows are deleted, and nobody else's are" {
   var state = State {}, tx = saved_state.fake_tx("ann", Moment.epoch())
+  for player in ["ann", "bo"] { put_slot(edit state, player) }
   put_save(edit state, "bo", "a")
   for i in 0..=removal_batch { put_save(edit state, "ann", "save-{i}") }
   while state.remove_player(edit tx, "ann") {}
+  expect state.slots.all().keys() == [("bo", "main")]
   expect state.saves.all().keys() == [("bo", "main", "a")]
 }

@@ -9,7 +9,7 @@ import server/saved_state { Tx }
 import server/verbs { Verbs }
 import ./access
 import ./progress { Progress }
-import ./save { Name, Save }
+import ./save { Lineage, Name, Save }
 import ./state { database, SaveRow, State }
 import ./versions { Format, Label, Needs, Packs }
 import ./views { SaveView }
@@ -48,41 +48,69 @@ fn upload(caller: SignedIn<Text>, slot: Name, id: Name, sent: Upload) -> Respons
     () => streams.next_from(sent.data, edit bytes_read),
     database,
     (state, tx, contents) => {
-      save = Save {
-        id,
-        parent: sent.parent,
-        device: sent.device,
-        needs: Needs { format: sent.format, packs: sent.packs },
-        progress: sent.progress,
-        size: contents.blob.size,
-        sha256: contents.sha256,
-        saved_at: tx.now,
+      library = access.own_library_in(tx)
+      if library.find_save(state, slot, id) is some(earlier) {
+        if not sent.is_repeat_of(earlier.save, contents) {
+          fail error.conflict("A different save has that id.", code: "id_taken")
+        }
+
+        return http.json_of(200, SaveView(earlier.save))
       }
 
-      store_save(edit state, tx, slot, SaveRow { save, contents })
+      Created(SaveView(add_save(edit state, tx, slot, id, sent, contents))).respond()
     },
   )
 }
 
-fn store_save(edit state: State, tx: Tx, slot: Str, take row: SaveRow) -> Response {
+fn Upload.needs(self) -> Needs { Needs { format: @format, packs: @packs } }
+
+fn Upload.is_repeat_of(self, save: Save, contents: attachments.File) -> Bool {
+  contents.sha256 == save.sha256
+    and @parent == save.parent
+    and @device == save.device
+    and @needs() == save.needs
+    and @progress == save.progress
+}
+
+fn add_save(
+  edit state: State,
+  tx: Tx,
+  slot_name: Str,
+  id: Name,
+  sent: Upload,
+  contents: attachments.File,
+) -> Save {
   library = access.own_library_in(tx)
-  if library.find_save(state, slot, row.save.id) is some(earlier) {
-    if Save { ..row.save, saved_at: earlier.save.saved_at } != earlier.save {
-      fail error.conflict("A different save has that id.", code: "id_taken")
-    }
-
-    return http.json_of(200, SaveView(earlier.save))
-  }
-
-  if row.save.parent is some(parent) and library.find_save(state, slot, parent) is none {
-    fail error.conflict("This slot has no save with the parent's id.", code: "unknown_parent")
-  }
-
   if state.saves.count_under(library.player()) >= max_saves_per_player {
     fail error.conflict("You have too many saves. Delete some.", code: "too_many_saves")
   }
 
-  view = SaveView(row.save)
-  library.insert_save(edit state, slot, row)
-  Created(view).respond()
+  var slot = library.slot_or_empty(state, slot_name)
+  lineage = match sent.parent {
+    none => Lineage.root(slot.next_number())
+    some(parent_id) => {
+      parent = library.find_save(state, slot_name, parent_id)?.save else fail error.conflict(
+        "This slot has no save with the parent's id.",
+        code: "unknown_parent",
+      )
+      Lineage.child(slot.next_number(), parent, library.is_tip(state, slot_name, parent))
+    }
+  }
+
+  save = Save {
+    id,
+    parent: sent.parent,
+    lineage,
+    device: sent.device,
+    needs: sent.needs(),
+    progress: sent.progress,
+    size: contents.blob.size,
+    sha256: contents.sha256,
+    saved_at: tx.now,
+  }
+
+  slot.add(save)
+  library.put_slot(edit state, slot_name, slot)
+  library.insert_save(edit state, slot_name, SaveRow { save, contents })
+  save
 }

@@ -8,6 +8,8 @@ import ./versions { Packs }
 pub data SaveView {
   id: Text,
   parent: Text?,
+  number: Int,
+  branch: Int,
   device: Text,
   format: Int,
   packs: Packs,
@@ -20,10 +22,12 @@ pub data SaveView {
 pub SaveView is Json { writes_null = true }
 
 pub fn SaveView.new(save: Save) -> SaveView {
-  Save { id, parent, device, needs, progress, size, sha256, saved_at } = save
+  Save { id, parent, lineage, device, needs, progress, size, sha256, saved_at } = save
   SaveView {
     id,
     parent,
+    number: lineage.number,
+    branch: lineage.branch,
     device,
     format: needs.format,
     packs: needs.packs,
