@@ -1,5 +1,5 @@
 // All that the server knows about a save. Its bytes are opaque, and are kept in a file.
-import ./progress { Progress }
+import ./progress { Progress, covers, equals_or_exceeds }
 import ./versions { Label, Needs }
 
 const name_bytes = ascii_set_where(c => c is 'a'..='z' | 'A'..='Z' | '0'..='9' | '-' | '_')
@@ -33,4 +33,40 @@ pub data Save {
   size: Size,
   sha256: Text,
   saved_at: Moment,  // only for people to read: no decision depends on a clock
+}
+
+// Whether a player who keeps `kept` and not `other` loses no progress, and goes back to no older
+// version.
+pub spec fn loses_nothing(kept: Save, other: Save) -> Bool {
+  equals_or_exceeds(kept.progress, other.progress)
+    and kept.needs.format >= other.needs.format
+    and (kept.needs.format > other.needs.format
+      or every pack in other.needs.packs { kept.needs.packs.has(pack) })
+}
+
+fn Save.is_at_least(self, other: Save) -> Bool {
+  @needs.is_as_new_as(other.needs) and covers(@progress, other.progress)
+}
+
+// Whether this save takes the other's place without the player being asked.
+pub fn Save.replaces(self, other: Save) -> Bool {
+  claim if result { loses_nothing(self, other) }
+
+  // The player isn't asked needlessly: a later save that loses nothing wins, and so does an earlier
+  // one that's ahead on another branch.
+  claim if loses_nothing(self, other) {
+    result
+      == (@lineage.number > other.lineage.number
+        or (@lineage.branch != other.lineage.branch and not loses_nothing(other, self)))
+  }
+
+  if not @is_at_least(other) { return false }
+  if @lineage.number > other.lineage.number { return true }
+
+  // If a counter fell along a branch, going back to the earlier save would undo the latest play.
+  @lineage.branch != other.lineage.branch and not other.is_at_least(self)
+}
+
+pub proof fn two_saves_never_replace_each_other(one: Save, other: Save) {
+  claim not (one.replaces(other) and other.replaces(one))
 }

@@ -1,7 +1,6 @@
 // These tests break each rule in `State.rules` on purpose. The routes never do, so nothing else
 // would notice if a rule were weakened or removed.
-import ./save { Lineage }
-import ./versions { Needs }
+import ./samples { sample }
 
 // Returns the rule that stops `user_id` from making this edit, in a State where Ann has save "a".
 fn broken_rule(user_id: Str, make_edit: fn(edit State)) -> Text? {
@@ -13,24 +12,12 @@ fn broken_rule(user_id: Str, make_edit: fn(edit State)) -> Text? {
   tx.broken_rule.map(rule => "{rule.text()}")
 }
 
-fn row(id: Str, contents: Str = "bytes") -> SaveRow {
-  save = Save {
-    id,
-    parent: none,
-    lineage: Lineage.root(1),
-    device: "phone",
-    needs: Needs { format: 1, packs: Set() },
-    progress: Map(),
-    size: contents.size,
-    sha256: "",
-    saved_at: Moment.epoch(),
-  }
-
-  SaveRow { save, contents: attachments.fake_file(contents) }
+fn row(contents: Str = "bytes") -> SaveRow {
+  SaveRow { save: sample(1, []), contents: attachments.fake_file(contents) }
 }
 
 fn put_save(edit state: State, player: Str, id: Str, contents: Str = "bytes") {
-  state.saves.put((player, "main", id), Private(player, row(id, contents)))
+  state.saves.put((player, "main", id), Private(player, row(contents)))
 }
 
 fn put_slot(edit state: State, player: Str) {
@@ -47,7 +34,7 @@ test "a player can change only their own saves" {
 
 test "a row belongs to the player whose key it has" {
   rule = "a row belongs to the player whose key it has"
-  (save, slot) = (Private("ann", row("b")), Private("ann", Slot()))
+  (save, slot) = (Private("ann", row()), Private("ann", Slot()))
   expect broken_rule("bo", state => state.saves.put(("bo", "main", "b"), save)) == rule
   expect broken_rule("bo", state => state.slots.put(("bo", "main"), slot)) == rule
 }

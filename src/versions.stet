@@ -12,6 +12,16 @@ pub type Packs = Set<Label> where it.size <= max_packs
 
 pub data Needs { format: Format, packs: Packs }
 
+// A season may add a pack and leave the format alone, so packs count too. A newer format may retire
+// a pack.
+pub fn Needs.is_as_new_as(self, other: Needs) -> Bool {
+  claim result
+    == (@format > other.format
+      or (@format == other.format and every pack in other.packs { @packs.has(pack) }))
+
+  @format > other.format or (@format == other.format and @packs.has_all(other.packs))
+}
+
 // A device reads every format from `oldest_format` to `format`.
 pub data Installed { oldest_format: Format, format: Format, packs: Set<Label> }
 
