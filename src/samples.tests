@@ -1,7 +1,8 @@
 // Builds saves for the tests that need no server.
-import ./save { Lineage, Save }
-import ./versions { Label, Needs }
 import ./progress { Count }
+import ./save { Lineage, Save }
+import ./slot { Slot }
+import ./versions { Label, Needs }
 
 // The save's id is "s" and its number. It starts its own branch unless it's given one.
 pub fn sample(
@@ -22,4 +23,10 @@ pub fn sample(
     sha256: "",
     saved_at: Moment.epoch(),
   }
+}
+
+pub fn slot_with(saves: [Save]) -> Slot {
+  var slot = Slot()
+  for save in saves { slot.add(save) }
+  slot
 }

@@ -109,7 +109,10 @@ fn add_save(
     saved_at: tx.now,
   }
 
-  slot.add(save)
+  slot.add(save) catch _ {
+    fail error.conflict("Settle this slot's conflicts first.", code: "too_many_branches")
+  }
+
   library.put_slot(edit state, slot_name, slot)
   library.insert_save(edit state, slot_name, SaveRow { save, contents })
   save

@@ -1,0 +1,40 @@
+import ./progress { Count }
+import ./samples { sample, slot_with }
+import ./versions { Label }
+
+fn live_ids(slot: Slot) -> List<Text> { slot.live.map(save => save.id) }
+
+test "a save stays live until one with the same needs replaces it" {
+  slot = slot_with([
+    sample(1, [("level", 1)]),
+    sample(2, [("level", 2)]),
+    sample(3, [("level", 3)], format: 2),
+    sample(4, [("level", 4)], format: 2),
+    sample(5, [("level", 5)], format: 2, packs: ["winter"]),
+  ])
+
+  expect live_ids(slot) == ["s2", "s4", "s5"]
+}
+
+test "a save that arrives behind is counted, but isn't live" {
+  slot = slot_with([sample(1, [("level", 2)]), sample(2, [("level", 1)])])
+  expect live_ids(slot) == ["s1"] and slot.saves_made == 2
+}
+
+test "a slot that's full of branches takes only a save that doesn't add one" {
+  var slot = slot_with(List.filled_by(100, i => sample(i + 1, [("quest-{i}", 1)])))
+  expect slot.add(sample(101, [("another", 1)])) fails TooManyBranches {}
+  slot.add(sample(101, [("quest-0", 2)]))
+  expect slot.live.size == 100
+}
+
+test "a slot's live saves have at most 2,000 different counters" {
+  var slot = Slot()
+  for number in 1..=2 {
+    slot.add(sample(number, List.filled_by(1_000, i => counter("{number}-{i}"))))
+  }
+
+  expect slot.add(sample(3, [("another", 1)])) fails TooManyBranches {}
+}
+
+fn counter(name: Label) -> (Label, Count) { (name, 1) }
