@@ -16,6 +16,7 @@ import ./accounts
 import ./downloads
 import ./history
 import ./state { database }
+import ./sync
 import ./uploads
 
 // A stored row can only be read through these functions, whose claims say for whom.
@@ -26,6 +27,7 @@ fn add_routes(edit router: http.Router<Text>) {
   uploads.add_routes(edit router)
   downloads.add_routes(edit router)
   history.add_routes(edit router)
+  sync.add_routes(edit router)
   router.health("/healthz", () => true)
 }
 

@@ -44,3 +44,11 @@ pub fn add(player: TestClient, sent: Sent) { expect upload(player, sent).status(
 pub fn is_refused(reply: Reply, status: Int, code: Str) -> Bool {
   reply.status() == status and reply.text_at("error") == code
 }
+
+// What a device is offered in the slot "main", as in "play a" or "choose a b". The ids are sorted.
+pub fn offered(player: TestClient, device: Str) -> Text {
+  reply = player.get("/slots/main/offer?{device}")
+  var ids = List.filled_by(reply.int_at("choices.size"), i => reply.text_at("choices.{i}.save.id"))
+  if reply.json_at("save") != "null" { ids.push(reply.text_at("save.id")) }
+  ([reply.text_at("action")] + ids.sorted()).join(" ")
+}

@@ -1,0 +1,76 @@
+// Decides what a device is given, from its slot's live saves.
+import ./save { Save, loses_nothing }
+import ./versions { Installed }
+
+pub type Offer = nothing | play(Save) | choose(List<Save>)
+
+pub fn offer_for(installed: Installed, live: [Save]) -> Offer {
+  claim (result is :nothing) == every save in live { not installed.can_open(save.needs) }
+
+  // A device can open whatever it's offered.
+  claim if result is :play(best) { live.has(best) and installed.can_open(best.needs) }
+  claim if result is :choose(choices) {
+    every choice in choices { live.has(choice) and installed.can_open(choice.needs) }
+  }
+
+  // A save is only chosen for the player if that loses nothing.
+  claim if result is :play(best) {
+    every save in live {
+      if installed.can_open(save.needs) { loses_nothing(best, save) }
+    }
+  }
+
+  // A conflict is real, and leaves out nobody's progress.
+  claim if result is :choose(choices) { choices.size >= 2 and all_conflict(choices) }
+  claim if result is :choose(choices) {
+    every save in live {
+      if installed.can_open(save.needs) {
+        any choice in choices { loses_nothing(choice, save) }
+      }
+    }
+  }
+
+  best = leaders(live.filter(save => installed.can_open(save.needs)))
+  match best {
+    [] => :nothing
+    [only] => :play(only)
+    else => :choose(best)
+  }
+}
+
+// The saves that the player would be offered on some device, but not on this one.
+pub fn out_of_reach(installed: Installed, live: [Save]) -> List<Save> {
+  leaders(live).filter(save => not installed.can_open(save.needs))
+}
+
+spec fn all_conflict(saves: [Save]) -> Bool {
+  every one in saves {
+    every other in saves { not one.replaces(other) }
+  }
+}
+
+// Drops each save that another replaces.
+fn leaders(saves: [Save]) -> List<Save> {
+  claim every leader in result { saves.has(leader) }
+  claim every save in saves {
+    any leader in result { loses_nothing(leader, save) }
+  }
+
+  claim all_conflict(result)
+
+  var found = List<Save>()
+  for done, save in saves {
+    invariant every leader in found { saves.has(leader) }
+    invariant every earlier in saves[..done] {
+      any leader in found { loses_nothing(leader, earlier) }
+    }
+
+    invariant all_conflict(found)
+
+    if found.any(leader => leader.replaces(save)) { continue }
+    found.retain(leader => not save.replaces(leader))
+    found.push(save)
+  }
+
+  found
+}

@@ -1,0 +1,88 @@
+import tasks
+import server/scenarios
+import ./main
+import ./scenes { Sent, add, offered, sign_up }
+
+with scenarios
+
+const old_game = "format=1"
+const new_game = "format=2&pack=winter"
+
+fn winter_save(id: Str, parent: Text?, progress: [(Text, Int)]) -> Sent {
+  Sent { id, parent, format: 2, packs: ["winter"], progress }
+}
+
+test "each device gets the best save that it can open, and hears of the one that it can't" {
+  scenarios.run(main.main, () => {
+    ann = sign_up("ann")
+    expect offered(ann, old_game) == "new_game"
+
+    add(ann, Sent { id: "a", progress: [("level", 1)] })
+    add(ann, Sent { id: "b", parent: "a", progress: [("level", 2)] })
+    add(ann, winter_save("c", "b", [("level", 3)]))
+    expect offered(ann, new_game) == "play c"
+    expect ann.get("/slots/main/offer?{new_game}").int_at("out_of_reach.size") == 0
+    for device in [old_game, "format=2", "format=1&pack=winter"] {
+      expect offered(ann, device) == "play b"
+    }
+
+    newer = ann.get("/slots/main/offer?{old_game}")
+    expect newer.int_at("out_of_reach.size") == 1 and newer.int_at("out_of_reach.0.format") == 2
+    expect newer.json_at("out_of_reach.0.missing_packs") == `["winter"]`
+    expect newer.int_at("out_of_reach.0.progress.level") == 3
+  })
+}
+
+test "a device that can open nothing is told to update, and can't overwrite what's there" {
+  scenarios.run(main.main, () => {
+    ann = sign_up("ann")
+    add(ann, winter_save("a", none, [("level", 9)]))
+    expect offered(ann, old_game) == "update"
+
+    add(ann, Sent { id: "fresh", progress: [("level", 1)] })
+    expect offered(ann, old_game) == "play fresh"
+    expect offered(ann, new_game) == "play a"
+  })
+}
+
+test "branches conflict until one has all of the other's progress" {
+  scenarios.run(main.main, () => {
+    ann = sign_up("ann")
+    add(ann, Sent { id: "a", progress: [("level", 1)] })
+    add(ann, Sent { id: "b", parent: "a", progress: [("level", 2)] })
+    add(ann, Sent { id: "c", parent: "a", progress: [("level", 1), ("dragon", 1)] })
+    expect offered(ann, old_game) == "choose b c"
+
+    add(ann, Sent { id: "d", parent: "b", progress: [("level", 2), ("dragon", 1)] })
+    expect offered(ann, old_game) == "play d"
+  })
+}
+
+test "an older version that gets ahead plays on, and the newer one asks the player" {
+  scenarios.run(main.main, () => {
+    ann = sign_up("ann")
+    add(ann, Sent { id: "a", progress: [("level", 1)] })
+    add(ann, winter_save("b", "a", [("level", 2)]))
+    add(ann, Sent { id: "c", parent: "a", progress: [("level", 7)] })
+    expect offered(ann, old_game) == "play c"
+    expect offered(ann, new_game) == "choose b c"
+
+    // The old device gets its update, and saves in the new format.
+    add(ann, winter_save("d", "c", [("level", 7)]))
+    expect offered(ann, new_game) == "play d"
+  })
+}
+
+test "devices that save at the same moment each get a branch" {
+  scenarios.run(main.main, () => {
+    ann = sign_up("ann")
+    add(ann, Sent { id: "a" })
+    _ = simulate(only: [], () => tasks.map_index(3, i => {
+      add(ann, Sent { id: "b{i}", parent: "a", progress: [("quest-{i}", 1)] })
+    }))
+
+    expect offered(ann, old_game) == "choose b0 b1 b2"
+    history = ann.get("/slots/main/saves")
+    expect [0, 1, 2].map(i => history.int_at("saves.{i}.branch")) == [4, 3, 1]
+  })
+}
