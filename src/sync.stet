@@ -4,6 +4,7 @@ import server/http { Request, SignedIn }
 import server/verbs { Verbs }
 import ./access
 import ./devices { DeviceQuery }
+import ./loss { Loss, loss_of }
 import ./offer { offer_for, out_of_reach }
 import ./progress { Progress }
 import ./save { Name, Save }
@@ -18,7 +19,7 @@ pub fn add_routes(edit router: http.Router<Text>) {
 // `update` means that the slot has saves, but the device can open none of them.
 type Action = new_game | update | play | choose
 
-data ChoiceView { save: SaveView }
+data ChoiceView { save: SaveView, loses: Loss }
 
 // A save that the device can't open. It has no id, so a device can't take it for an offer.
 data OutOfReachView {
@@ -61,7 +62,7 @@ fn OfferView.new(installed: Installed, live: [Save]) -> OfferView {
     }
     :play(save) => OfferView { action: :play, save: SaveView(save), out_of_reach: unopened }
     :choose(saves) => {
-      choices = saves.map(save => ChoiceView { save: SaveView(save) })
+      choices = saves.map(save => ChoiceView { save: SaveView(save), loses: loss_of(save, saves) })
       OfferView { action: :choose, choices, out_of_reach: unopened }
     }
   }

@@ -52,6 +52,9 @@ test "branches conflict until one has all of the other's progress" {
     add(ann, Sent { id: "b", parent: "a", progress: [("level", 2)] })
     add(ann, Sent { id: "c", parent: "a", progress: [("level", 1), ("dragon", 1)] })
     expect offered(ann, old_game) == "choose b c"
+    conflict = ann.get("/slots/main/offer?{old_game}")
+    expect conflict.json_at("choices.0.loses.progress") == `{"dragon":{"kept":0,"best":1}}`
+    expect conflict.json_at("choices.1.loses.progress") == `{"level":{"kept":1,"best":2}}`
 
     add(ann, Sent { id: "d", parent: "b", progress: [("level", 2), ("dragon", 1)] })
     expect offered(ann, old_game) == "play d"

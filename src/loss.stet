@@ -1,0 +1,77 @@
+// What a player gives up by taking one side of a conflict.
+import json { Json }
+import ./progress { count_of }
+import ./save { Save }
+
+// A counter's value in the save that's kept, and its highest among the others.
+pub data Shortfall { kept: Int, best: Int }
+
+pub data Loss {
+  progress: Map<Text, Shortfall>,
+  newer_format: Int?,  // the newest format among the others, if this one's is older
+  packs: Set<Text>,    // the packs that only the others use
+  later_play: Bool,    // whether another was saved later on the same branch
+}
+
+pub Loss is Json { writes_null = true }
+
+// `choices` may include `kept`.
+pub fn loss_of(kept: Save, choices: [Save]) -> Loss {
+  // Every counter that would fall is listed, with the full fall.
+  claim every other in choices { lists_falls(result.progress, kept, other) }
+
+  // Nothing is listed that wouldn't.
+  claim every counter, shortfall in result.progress { is_real(shortfall, counter, kept, choices) }
+
+  var loss = Loss {
+    progress: shortfalls(kept, choices),
+    newer_format: none,
+    packs: Set(),
+    later_play: choices.any(other => {
+      other.lineage.branch == kept.lineage.branch and other.lineage.number > kept.lineage.number
+    }),
+  }
+
+  for other in choices {
+    if other.needs.format > (loss.newer_format else kept.needs.format) {
+      loss.newer_format = other.needs.format
+    }
+
+    for pack in other.needs.packs.difference(kept.needs.packs) { loss.packs.add(pack) }
+  }
+
+  loss
+}
+
+spec fn lists_falls(listed: Map<Text, Shortfall>, kept: Save, other: Save) -> Bool {
+  every counter, count in other.progress {
+    if count > (kept.progress.get(counter) else 0) {
+      listed.get(counter) is some(shortfall) and shortfall.best >= count
+    }
+  }
+}
+
+spec fn is_real(shortfall: Shortfall, counter: Str, kept: Save, choices: [Save]) -> Bool {
+  shortfall.kept == (kept.progress.get(counter) else 0)
+    and shortfall.best > shortfall.kept
+    and any other in choices {
+      other.progress.get(counter) is some(count) and count == shortfall.best
+    }
+}
+
+fn shortfalls(kept: Save, choices: [Save]) -> Map<Text, Shortfall> {
+  claim every other in choices { lists_falls(result, kept, other) }
+  claim every counter, shortfall in result { is_real(shortfall, counter, kept, choices) }
+
+  var found = Map<Text, Shortfall>()
+  for other in choices {
+    for counter, count in other.progress {
+      kept_count = count_of(kept.progress, counter)
+      if count > (found.get(counter)?.best else kept_count) {
+        found[counter] = Shortfall { kept: kept_count, best: count }
+      }
+    }
+  }
+
+  found
+}
