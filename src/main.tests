@@ -1,4 +1,5 @@
 // Tests of the whole server: uploads, crashes, and keeping players apart.
+import json
 import tasks
 import server/access_test { Customer }
 import server/request_search
@@ -85,18 +86,25 @@ fn set_up_customer(name: Str) -> Customer {
 
   // Every player sends the same bytes. Otherwise one who uploads a copy of another's request gets
   // the same hash back, which the test would take for a leak.
-  first = Sent {
+  sent = Sent {
     slot: "{name}-slot",
     id: "{name}-first",
     device: "{name} phone",
     packs: ["autumn", "winter"],
-    progress: [("level", 1), ("stars", 1)],
     contents: "bytes",
   }
 
-  add(player, first)
-  device = "format=1&oldest_format=1&pack=autumn&pack=winter"
-  expect player.get("/slots/{first.slot}/saves/{first.id}/data?{device}").status() == 200
+  add(player, sent)
+  for i in 0..3 {
+    progress: List<(Text, Int)> = [("level", 1), ("quest-{i}", 1)]
+    add(player, Sent { ..sent, id: "{name}-{i}", parent: sent.id, progress })
+  }
+
+  (slot, device) = ("/slots/{sent.slot}", "format=1&oldest_format=1&pack=autumn&pack=winter")
+  expect player.get("{slot}/saves/{sent.id}/data?{device}").status() == 200
+  expect player.get("{slot}/offer?{device}").text_at("action") == "choose"
+  choice = json.object().put("keep", "{name}-0").put("give_up", ["{name}-1", "{name}-2"]).finish()
+  expect player.post("{slot}/choice?{device}", choice).status() == 200
   Customer { people: [player] }
 }
 

@@ -41,6 +41,11 @@ pub fn upload(player: TestClient, sent: Sent) -> Reply {
 // Uploads a save that has to be accepted.
 pub fn add(player: TestClient, sent: Sent) { expect upload(player, sent).status() == 201 }
 
+pub fn choose(player: TestClient, device: Str, keep: Str, give_up: List<Text>) -> Reply {
+  body = json.object().put("keep", keep).put("give_up", give_up).finish()
+  player.post("/slots/main/choice?{device}", body)
+}
+
 pub fn is_refused(reply: Reply, status: Int, code: Str) -> Bool {
   reply.status() == status and reply.text_at("error") == code
 }

@@ -1,6 +1,9 @@
 // One saved game, across all of a player's devices.
+import json { Json }
 import server/store
-import ./save { Save, loses_nothing }
+import ./offer { offer_for }
+import ./save { Name, Save, loses_nothing }
+import ./versions { Installed }
 
 // These bound the work of an offer, which compares the live saves in pairs.
 pub const max_live_saves = 100
@@ -14,6 +17,20 @@ pub type Slot { pub readonly saves_made: Size = 0, pub readonly live: List<Save>
 pub Slot is store.Row
 
 pub data TooManyBranches {}
+
+// A player's answer to a conflict. It names every save that they were shown, so that it can't set
+// aside one that has arrived since.
+pub data Choice is Json { keep: Name, give_up: Set<Name> }
+
+pub data StaleChoice {}
+
+fn Choice.names(self, save: Save) -> Bool { save.id == @keep or @give_up.has(save.id) }
+
+spec fn Choice.accounts_for(self, save: Save, live: [Save]) -> Bool {
+  any named in live {
+    (named.id == @keep or @give_up.has(named.id)) and loses_nothing(named, save)
+  }
+}
 
 pub fn Slot.new() -> Slot { Slot {} }
 
@@ -41,6 +58,51 @@ pub fn Slot.add(edit self, save: Save) {
   }
 
   @saves_made = save.lineage.number
+}
+
+// Settles the conflict that this device has, and returns the save that was kept. The others stop
+// being live, but stay in the history.
+pub fn Slot.choose(edit self, installed: Installed, choice: Choice) -> Save {
+  claim if fails { identical(self, old self) }
+  claim if succeeds { result.id == choice.keep and @live.has(result) }
+
+  // An older version can't set aside a save that's too new for it.
+  claim every save in old @live {
+    if not installed.can_open(save.needs) { @live.has(save) }
+  }
+
+  // Whatever progress is set aside was in a save that the player named.
+  claim every save in old @live { @live.has(save) or choice.accounts_for(save, old @live) }
+
+  :choose(choices) = offer_for(installed, @live) else fail StaleChoice {}
+  kept = choices.first_where(save => save.id == choice.keep) else fail StaleChoice {}
+  names_the_others =
+    choices.size == choice.give_up.size + 1 and choices.all(save => choice.names(save))
+  if not names_the_others { fail StaleChoice {} }
+
+  proof named_choices_account_for_all(choice, choices, installed, @live)
+  @live.retain(
+    save => save.id == kept.id or not installed.can_open(save.needs) or kept.replaces(save)
+  )
+  kept
+}
+
+proof fn named_choices_account_for_all(
+  choice: Choice,
+  choices: [Save],
+  installed: Installed,
+  live: [Save],
+) {
+  require every shown in choices { choice.names(shown) and live.has(shown) }
+  require every save in live {
+    if installed.can_open(save.needs) {
+      any shown in choices { loses_nothing(shown, save) }
+    }
+  }
+
+  claim every save in live {
+    if installed.can_open(save.needs) { choice.accounts_for(save, live) }
+  }
 }
 
 // A save that's replaced by one with other needs stays live, for the devices that can't open that.

@@ -1,6 +1,7 @@
-// The route by which a device asks which save to load.
+// The routes by which a device asks which save to load, and its player settles a conflict.
+import error
 import json { Json }
-import server/http { Request, SignedIn }
+import server/http { Request, Response, SignedIn }
 import server/verbs { Verbs }
 import ./access
 import ./devices { DeviceQuery }
@@ -8,12 +9,14 @@ import ./loss { Loss, loss_of }
 import ./offer { offer_for, out_of_reach }
 import ./progress { Progress }
 import ./save { Name, Save }
+import ./slot { Choice }
 import ./state { database }
 import ./versions { Installed }
 import ./views { SaveView }
 
 pub fn add_routes(edit router: http.Router<Text>) {
   router.read("GET /slots/:slot/offer", show_offer)
+  router.write("POST /slots/:slot/choice", settle_conflict)
 }
 
 // `update` means that the slot has saves, but the device can open none of them.
@@ -48,6 +51,30 @@ fn show_offer(
   installed = device.installed()
   database.read(request, state => {
     OfferView(installed, access.own_library(caller).slot_or_empty(state, slot).live)
+  })
+}
+
+// Replies with the device's new offer.
+fn settle_conflict(
+  caller: SignedIn<Text>,
+  request: Request,
+  slot: Name,
+  device: DeviceQuery,
+  choice: Choice,
+) -> Response {
+  installed = device.installed()
+  database.write(request, caller, (state, tx) => {
+    library = access.own_library_in(tx)
+    var settled = library.slot(state, slot)
+    _ = settled.choose(installed, choice) catch _ {
+      fail error.conflict(
+        "That isn't the current conflict. Ask for the offer again.",
+        code: "stale",
+      )
+    }
+
+    library.put_slot(edit state, slot, settled)
+    http.json_of(200, OfferView(installed, settled.live))
   })
 }
 

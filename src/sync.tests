@@ -1,7 +1,7 @@
 import tasks
-import server/scenarios
+import server/scenarios { TestClient }
 import ./main
-import ./scenes { Sent, add, offered, sign_up }
+import ./scenes { Sent, add, choose, is_refused, offered, sign_up }
 
 with scenarios
 
@@ -87,5 +87,71 @@ test "devices that save at the same moment each get a branch" {
     expect offered(ann, old_game) == "choose b0 b1 b2"
     history = ann.get("/slots/main/saves")
     expect [0, 1, 2].map(i => history.int_at("saves.{i}.branch")) == [4, 3, 1]
+  })
+}
+
+// Ann has "b" and "c" in conflict, and both were made from "a".
+fn ann_in_conflict() -> TestClient {
+  ann = sign_up("ann")
+  add(ann, Sent { id: "a" })
+  add(ann, Sent { id: "b", parent: "a", progress: [("level", 2)] })
+  add(ann, Sent { id: "c", parent: "a", progress: [("dragon", 1)] })
+  ann
+}
+
+test "a choice holds until the other branch is played further, and deletes nothing" {
+  scenarios.run(main.main, () => {
+    ann = ann_in_conflict()
+    expect choose(ann, old_game, "b", ["c"]).text_at("save.id") == "b"
+    expect offered(ann, new_game) == "play b"
+    expect ann.get("/slots/main/saves/c/data?{old_game}").body == "bytes of c"
+
+    add(ann, Sent { id: "d", parent: "c", progress: [("dragon", 2)] })
+    expect offered(ann, old_game) == "choose b d"
+  })
+}
+
+test "a choice is refused unless it names exactly the saves that are in conflict now" {
+  scenarios.run(main.main, () => {
+    ann = ann_in_conflict()
+    add(ann, Sent { id: "d", parent: "c", progress: [("dragon", 2)] })
+    wrong: List<(Text, List<Text>)> = [
+      ("b", ["c"]),
+      ("b", []),
+      ("b", ["b"]),
+      ("b", ["b", "d"]),
+      ("b", ["c", "d"]),
+      ("a", ["b", "d"]),
+    ]
+
+    for (keep, give_up) in wrong {
+      expect is_refused(choose(ann, old_game, keep, give_up), 409, "stale")
+    }
+
+    expect offered(ann, old_game) == "choose b d"
+  })
+}
+
+test "a choice on an older version leaves the newer progress alone" {
+  scenarios.run(main.main, () => {
+    ann = ann_in_conflict()
+    add(ann, winter_save("d", "c", [("dragon", 1), ("snowmen", 4)]))
+    expect is_refused(choose(ann, old_game, "b", ["c", "d"]), 409, "stale")
+    expect is_refused(choose(ann, old_game, "d", ["b"]), 409, "stale")
+    expect choose(ann, old_game, "b", ["c"]).status() == 200
+    expect offered(ann, new_game) == "choose b d"
+  })
+}
+
+test "when two devices choose differently at once, only one succeeds" {
+  scenarios.run(main.main, () => {
+    ann = ann_in_conflict()
+    ids = ["b", "c"]
+    statuses = simulate(only: [], () => {
+      tasks.map_index(2, i => choose(ann, old_game, ids[i], [ids[1 - i]]).status())
+    })
+
+    expect statuses.sorted() == [200, 409]
+    expect offered(ann, old_game) == if statuses[0] == 200 { "play b" } else { "play c" }
   })
 }
