@@ -5,7 +5,7 @@ import server/http
 import server/private_rows { Private, Reader }
 import server/saved_state { Tx }
 import ./save { Save }
-import ./slot { Slot }
+import ./slot { Slot, max_live_saves }
 import ./state { SaveKey, SaveRow, State }
 
 // The right to read one player's saves.
@@ -51,6 +51,20 @@ pub fn Library.insert_save(self, edit state: State, slot: Str, take row: SaveRow
 pub fn Library.is_tip(self, state: State, slot: Str, save: Save) -> Bool {
   branch = state.saves.all_by(it => it.branch).under((@player(), slot, save.lineage.branch))
   branch.reversed().limit(1).keys() == [@save_key(slot, save.id)]
+}
+
+// The last save from each version that this one's ancestors passed through, newest first. The list
+// ends early at one that's been deleted.
+pub fn Library.earlier_versions(self, state: State, slot: Str, save: Save) -> List<Save> {
+  var found = List<Save>(), next = save.lineage.earlier_version
+  while next is some(number) and found.size < max_live_saves {
+    (_, stored) = state.saves.find(it => it.number, (@player(), slot, number)) else break
+    ancestor = @open(stored).save
+    next = ancestor.lineage.earlier_version
+    found.push(ancestor)
+  }
+
+  found
 }
 
 // A slot that has never had a save is empty.

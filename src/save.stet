@@ -13,14 +13,18 @@ pub type Name = Text
 pub data Lineage {
   number: Size,  // 1 for the slot's first save, and so on in the order that they arrived
   branch: Size,  // the number of its branch's first save
+  earlier_version: Size? = none,  // the number of its nearest ancestor that has other needs
 }
 
 // The lineage of a save that has no parent.
 pub fn Lineage.root(number: Size) -> Lineage { Lineage { number, branch: number } }
 
 // A save that's made from the last one on a branch continues that branch. Any other starts its own.
-pub fn Lineage.child(number: Size, parent: Save, parent_is_tip: Bool) -> Lineage {
-  Lineage { number, branch: if parent_is_tip { parent.lineage.branch } else { number } }
+pub fn Lineage.child(number: Size, needs: Needs, parent: Save, parent_is_tip: Bool) -> Lineage {
+  var lineage = Lineage { ..parent.lineage, number }
+  if not parent_is_tip { lineage.branch = number }
+  if needs != parent.needs { lineage.earlier_version = parent.lineage.number }
+  lineage
 }
 
 pub data Save {

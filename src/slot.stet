@@ -9,7 +9,7 @@ import ./versions { Installed }
 pub const max_live_saves = 100
 pub const max_live_counters = 2_000
 
-// The live saves are those that some device might be offered, oldest first. That's the tip of each
+// The live saves are those that some device might be offered. That's the tip of each
 // branch that isn't behind another, and the last save for each older version of the game.
 //
 // `saves_made` counts deleted saves too, so no number is given out twice.
@@ -48,13 +48,13 @@ pub fn Slot.add(edit self, save: Save) {
   claim every earlier in old @live { @keeps_progress_of(earlier) }
   claim if succeeds { @keeps_progress_of(save) } else { identical(self, old self) }
   claim if fails {
-    not fits(old @live.filter(earlier => not makes_obsolete(save, earlier)) + [save])
+    not has_room(old @live.filter(earlier => not makes_obsolete(save, earlier)), save)
   }
 
   if not @live.any(kept => makes_obsolete(kept, save)) {
-    live = @live.filter(earlier => not makes_obsolete(save, earlier)) + [save]
-    if not fits(live) { fail TooManyBranches {} }
-    @live = live
+    others = @live.filter(earlier => not makes_obsolete(save, earlier))
+    if not has_room(others, save) { fail TooManyBranches {} }
+    @live = others + [save]
   }
 
   @saves_made = save.lineage.number
@@ -87,6 +87,20 @@ pub fn Slot.choose(edit self, installed: Installed, choice: Choice) -> Save {
   kept
 }
 
+// Setting saves aside may leave an older version with none. This makes the kept save's ancestors
+// live again, where no live save has their needs and there's room.
+pub fn Slot.fall_back_on(edit self, kept: Save, ancestors: [Save]) {
+  claim every save in old @live { @live.has(save) }
+
+  // No conflict comes back on a device that can open the kept save.
+  claim every save in @live { (old @live).has(save) or kept.replaces(save) }
+
+  for ancestor in ancestors {
+    if not kept.replaces(ancestor) or @live.any(save => save.needs == ancestor.needs) { continue }
+    if has_room(@live, ancestor) { @live.push(ancestor) }
+  }
+}
+
 proof fn named_choices_account_for_all(
   choice: Choice,
   choices: [Save],
@@ -110,11 +124,11 @@ fn makes_obsolete(winner: Save, loser: Save) -> Bool {
   winner.needs == loser.needs and winner.replaces(loser)
 }
 
-fn fits(live: [Save]) -> Bool {
-  var counters = Set<Text>()
+fn has_room(live: [Save], another: Save) -> Bool {
+  var counters = Set.of(another.progress.keys())
   for save in live {
     for counter, _ in save.progress { counters.add(counter) }
   }
 
-  live.size <= max_live_saves and counters.size <= max_live_counters
+  live.size < max_live_saves and counters.size <= max_live_counters
 }

@@ -38,3 +38,10 @@ test "a slot's live saves have at most 2,000 different counters" {
 }
 
 fn counter(name: Label) -> (Label, Count) { (name, 1) }
+
+test "an ancestor that's ahead of the kept save, or whose version has a live one, isn't brought back" {
+  kept = sample(2, [("level", 5)], format: 3)
+  var slot = slot_with([sample(1, [("level", 1)]), kept])
+  slot.fall_back_on(kept, [sample(3, [("level", 6)], format: 2), sample(4, [("level", 2)])])
+  expect live_ids(slot) == ["s1", "s2"]
+}

@@ -66,13 +66,14 @@ fn settle_conflict(
   database.write(request, caller, (state, tx) => {
     library = access.own_library_in(tx)
     var settled = library.slot(state, slot)
-    _ = settled.choose(installed, choice) catch _ {
+    kept = settled.choose(installed, choice) catch _ {
       fail error.conflict(
         "That isn't the current conflict. Ask for the offer again.",
         code: "stale",
       )
     }
 
+    settled.fall_back_on(kept, library.earlier_versions(state, slot, kept))
     library.put_slot(edit state, slot, settled)
     http.json_of(200, OfferView(installed, settled.live))
   })

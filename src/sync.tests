@@ -155,3 +155,19 @@ test "when two devices choose differently at once, only one succeeds" {
     expect offered(ann, old_game) == if statuses[0] == 200 { "play b" } else { "play c" }
   })
 }
+
+test "after the newer branch is chosen, each older version gets that branch's last save for it" {
+  scenarios.run(main.main, () => {
+    ann = sign_up("ann")
+    add(ann, Sent { id: "a", progress: [("level", 1)] })
+    add(ann, Sent { id: "b", parent: "a", format: 2, progress: [("level", 2)] })
+    add(ann, winter_save("c", "b", [("level", 3)]))
+    add(ann, winter_save("d", "c", [("level", 4)]))
+    add(ann, Sent { id: "x", parent: "a", progress: [("level", 2), ("dragon", 1)] })
+    add(ann, Sent { id: "y", parent: "x", format: 2, progress: [("level", 2), ("dragon", 1)] })
+    expect offered(ann, old_game) == "play x" and offered(ann, "format=2") == "play y"
+
+    expect choose(ann, new_game, "d", ["y"]).text_at("save.id") == "d"
+    expect offered(ann, old_game) == "play a" and offered(ann, "format=2") == "play b"
+  })
+}

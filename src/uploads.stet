@@ -93,7 +93,8 @@ fn add_save(
         "This slot has no save with the parent's id.",
         code: "unknown_parent",
       )
-      Lineage.child(slot.next_number(), parent, library.is_tip(state, slot_name, parent))
+      is_tip = library.is_tip(state, slot_name, parent)
+      Lineage.child(slot.next_number(), sent.needs(), parent, is_tip)
     }
   }
 
