@@ -2,11 +2,12 @@
 // themselves.
 import error
 import server/http
+import server/members
 import server/private_rows { Private, Reader }
 import server/saved_state { Tx }
 import ./save { Save }
 import ./slot { Slot, max_live_saves }
-import ./state { SaveKey, SaveRow, State }
+import ./state { SaveKey, SaveRow, State, admin_role }
 
 // The right to read one player's saves.
 pub check Library { reader: Reader }
@@ -22,6 +23,17 @@ pub fn own_library_in(tx: Tx) -> Library {
   claim result.reader.owner == tx.user_id
 
   Library { reader: private_rows.read_as(tx.user_id) }
+}
+
+// Support staff may look at any player's saves.
+pub fn library_for_support(_staff: http.Staff<Text>, player: members.Member) -> Library {
+  claim result.reader.owner == player.id
+
+  Library { reader: private_rows.read_as(player.id) }
+}
+
+pub fn require_admin(staff: http.Staff<Text>) {
+  if staff.role < admin_role { fail error.forbidden() }
 }
 
 pub fn Library.player(self) -> Str { @reader.owner }

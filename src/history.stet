@@ -20,7 +20,7 @@ pub data Paging is http.Query { from: Text = "", limit: PageSize = 50 }
 pub data SlotsPage { slots: List<Text>, next: Text? }
 pub SlotsPage is Json { writes_null = true }
 
-pub data SavesPage { saves_made: Int, saves: List<SaveView>, next: Text? }
+pub data SavesPage { saves_made: Int, live: List<Text>, saves: List<SaveView>, next: Text? }
 pub SavesPage is Json { writes_null = true }
 
 fn list_slots(caller: SignedIn<Text>, request: Request, paging: Paging) -> SlotsPage {
@@ -31,16 +31,17 @@ fn list_saves(caller: SignedIn<Text>, request: Request, slot: Name, paging: Pagi
   database.read(request, state => saves_page(state, access.own_library(caller), slot, paging))
 }
 
-fn slots_page(state: State, library: Library, paging: Paging) -> SlotsPage {
+pub fn slots_page(state: State, library: Library, paging: Paging) -> SlotsPage {
   rows = state.slots.all().under(library.player())
   page = rows.page<Text>(paging.from, paging.limit, ((_, name), _) => name)
   SlotsPage { slots: page.items, next: page.next }
 }
 
 // The newest save comes first.
-fn saves_page(state: State, library: Library, name: Str, paging: Paging) -> SavesPage {
+pub fn saves_page(state: State, library: Library, name: Str, paging: Paging) -> SavesPage {
   slot = library.slot(state, name)
   rows = state.saves.all_by(it => it.number).under((library.player(), name)).reversed()
   page = rows.page(paging.from, paging.limit, (_, stored) => SaveView(library.open(stored).save))
-  SavesPage { saves_made: slot.saves_made, saves: page.items, next: page.next }
+  live = slot.live.map<Text>(save => save.id)
+  SavesPage { saves_made: slot.saves_made, live, saves: page.items, next: page.next }
 }

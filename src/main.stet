@@ -15,12 +15,17 @@ import ./access
 import ./accounts
 import ./downloads
 import ./history
-import ./state { database }
+import ./state { admin_role, database, support_role }
+import ./support
 import ./sync
 import ./uploads
 
 // A stored row can only be read through these functions, whose claims say for whom.
-claim never uses private_rows.read_as except [access.own_library, access.own_library_in]
+claim never uses private_rows.read_as except [
+  access.own_library,
+  access.own_library_in,
+  access.library_for_support,
+]
 
 fn add_routes(edit router: http.Router<Text>) {
   accounts.add_routes(edit router)
@@ -28,6 +33,7 @@ fn add_routes(edit router: http.Router<Text>) {
   downloads.add_routes(edit router)
   history.add_routes(edit router)
   sync.add_routes(edit router)
+  support.add_routes(edit router)
   router.health("/healthz", () => true)
 }
 
@@ -41,11 +47,16 @@ fn main() {
   host = settings.host("HOST") else "127.0.0.1"
   port = settings.port("PORT") else 8080
 
-  http_config = http.Config { max_body: 65_536, logged_params: ["slot", "id"] }
+  http_config = http.Config {
+    max_body: 65_536,
+    logged_params: ["name", "slot", "id"],
+    staff_role: support_role,
+  }
 
   // Check the settings first, since opening the data may upgrade it, and that can't be undone.
   http_config.validate(host)
   with saved_state.Store = saved_state_disk.open(database) {
+    members.add_admin_from_env("ADMIN_NAME", "ADMIN_PASSWORD", database, admin_role)
     cores.each(config.core_count(port), _ => {
       http.serve(
         host,

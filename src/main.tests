@@ -5,9 +5,9 @@ import server/access_test { Customer }
 import server/request_search
 import server/scenarios { anonymous, day, kill, start, wait }
 import server/two_worlds
-import ./scenes { Sent, add, is_refused, sign_up, upload }
+import ./scenes { Sent, add, admin_settings, is_refused, log_in, sign_up, upload }
 
-fn with_server(scenario: fn()) { scenarios.run(main, scenario) }
+fn with_server(scenario: fn()) { scenarios.run(main, settings: admin_settings, scenario) }
 
 test "a save that's sent again is stored once, even across a crash" with scenarios {
   with_server(() => {
@@ -105,7 +105,7 @@ fn set_up_customer(name: Str) -> Customer {
   expect player.get("{slot}/offer?{device}").text_at("action") == "choose"
   choice = json.object().put("keep", "{name}-0").put("give_up", ["{name}-1", "{name}-2"]).finish()
   expect player.post("{slot}/choice?{device}", choice).status() == 200
-  Customer { people: [player] }
+  Customer { people: [player], staff: [log_in("admin")], staff_only: ["/support/*"] }
 }
 
 test "each route keeps players apart" with scenarios {

@@ -4,6 +4,9 @@ import codec
 import json { Json }
 import server/scenarios { Reply, TestClient, anonymous, as_user }
 
+// With these, `log_in("admin")` works.
+pub const admin_settings: List<Text> = ["ADMIN_NAME=admin", "ADMIN_PASSWORD=admin password"]
+
 pub fn sign_up(name: Str) -> TestClient {
   as_user(name).with_login(anonymous().post("/join", "name={name}&password={name}+password", :form))
 }

@@ -35,6 +35,10 @@ pub State is store.Tables
 
 pub const database = saved_state.Database<State>.new()
 
+// A player's role is 0. The admin can do all that support staff can, and appoints them.
+pub const support_role = 1
+pub const admin_role = 2
+
 const removal_batch = 100
 
 // Deletes a batch of a removed player's rows, and returns whether there may be more. The library
