@@ -8,9 +8,10 @@ pub data Shortfall { kept: Int, best: Int }
 
 pub data Loss {
   progress: Map<Text, Shortfall>,
-  newer_format: Int?,  // the newest format among the others, if this one's is older
-  packs: Set<Text>,    // the packs that only the others use
-  later_play: Bool,    // whether another was saved later on the same branch
+  newer_format: Int?,     // the newest format among the others, if this one's is older
+  packs: Set<Text>,       // the packs that only the others use
+  later_play: Bool,       // whether another was saved later on the same branch
+  support_restore: Bool,  // whether another comes from a restore that this one doesn't
 }
 
 pub Loss is Json { writes_null = true }
@@ -30,6 +31,7 @@ pub fn loss_of(kept: Save, choices: [Save]) -> Loss {
     later_play: choices.any(other => {
       other.lineage.branch == kept.lineage.branch and other.lineage.number > kept.lineage.number
     }),
+    support_restore: choices.any(other => other.lineage.last_restore > kept.lineage.last_restore),
   }
 
   for other in choices {

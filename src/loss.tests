@@ -1,6 +1,12 @@
 import ./samples { sample }
 
-const no_loss = Loss { progress: Map(), newer_format: none, packs: Set(), later_play: false }
+const no_loss = Loss {
+  progress: Map(),
+  newer_format: none,
+  packs: Set(),
+  later_play: false,
+  support_restore: false,
+}
 
 test "a choice loses each counter's distance from the best of the others" {
   choices = [

@@ -105,7 +105,11 @@ fn set_up_customer(name: Str) -> Customer {
   expect player.get("{slot}/offer?{device}").text_at("action") == "choose"
   choice = json.object().put("keep", "{name}-0").put("give_up", ["{name}-1", "{name}-2"]).finish()
   expect player.post("{slot}/choice?{device}", choice).status() == 200
-  Customer { people: [player], staff: [log_in("admin")], staff_only: ["/support/*"] }
+
+  admin = log_in("admin")
+  restore = json.object().put("save", sent.id).put("saves_made", 4).put("reason", "{name} asked")
+  expect admin.post("/support/players/{name}{slot}/restore", restore.finish()).status() == 201
+  Customer { people: [player], staff: [admin], staff_only: ["/support/*"] }
 }
 
 test "each route keeps players apart" with scenarios {
@@ -114,6 +118,7 @@ test "each route keeps players apart" with scenarios {
 }
 
 test "no sequence of requests breaks a rule" (seed: request_search.Seed) with scenarios {
+  set_time_limit(5m)
   request_search.run(with_server, seed, set_up_customer)
 }
 

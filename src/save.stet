@@ -1,4 +1,5 @@
 // All that the server knows about a save. Its bytes are opaque, and are kept in a file.
+import json { Json }
 import ./progress { Progress, covers, equals_or_exceeds }
 import ./versions { Label, Needs }
 
@@ -14,6 +15,7 @@ pub data Lineage {
   number: Size,  // 1 for the slot's first save, and so on in the order that they arrived
   branch: Size,  // the number of its branch's first save
   earlier_version: Size? = none,  // the number of its nearest ancestor that has other needs
+  last_restore: Size = 0,  // the number of the latest restore that it is or descends from, or 0
 }
 
 // The lineage of a save that has no parent.
@@ -27,6 +29,11 @@ pub fn Lineage.child(number: Size, needs: Needs, parent: Save, parent_is_tip: Bo
   lineage
 }
 
+pub type Reason = Text where 1 <= it.size <= 1_000
+
+// Which member of staff restored a save, and why.
+pub data Restore is Json { by: Text, reason: Reason }
+
 pub data Save {
   id: Name,
   parent: Name?,  // the save that the device had loaded, or none for a new game
@@ -37,6 +44,13 @@ pub data Save {
   size: Size,
   sha256: Text,
   saved_at: Moment,  // only for people to read: no decision depends on a clock
+  restore: Restore? = none,
+}
+
+// A restore is a new save with this one's contents, so the history keeps what came in between.
+pub fn Save.restored(take self, id: Name, number: Size, restore: Restore, now: Moment) -> Save {
+  lineage = Lineage { ..@lineage, number, branch: number, last_restore: number }
+  Save { ..self, id, parent: @id, lineage, saved_at: now, restore }
 }
 
 // Whether a player who keeps `kept` and not `other` loses no progress, and goes back to no older
@@ -49,19 +63,26 @@ pub spec fn loses_nothing(kept: Save, other: Save) -> Bool {
 }
 
 fn Save.is_at_least(self, other: Save) -> Bool {
-  @needs.is_as_new_as(other.needs) and covers(@progress, other.progress)
+  @lineage.last_restore >= other.lineage.last_restore
+    and @needs.is_as_new_as(other.needs)
+    and covers(@progress, other.progress)
 }
 
 // Whether this save takes the other's place without the player being asked.
 pub fn Save.replaces(self, other: Save) -> Bool {
   claim if result { loses_nothing(self, other) }
 
+  // A device that plays on from before a restore can't undo it.
+  claim if result { @lineage.last_restore >= other.lineage.last_restore }
+
   // The player isn't asked needlessly: a later save that loses nothing wins, and so does an earlier
   // one that's ahead on another branch.
-  claim if loses_nothing(self, other) {
+  claim if loses_nothing(self, other) and @lineage.last_restore >= other.lineage.last_restore {
     result
       == (@lineage.number > other.lineage.number
-        or (@lineage.branch != other.lineage.branch and not loses_nothing(other, self)))
+        or (@lineage.branch != other.lineage.branch
+          and (not loses_nothing(other, self)
+            or @lineage.last_restore > other.lineage.last_restore)))
   }
 
   if not @is_at_least(other) { return false }

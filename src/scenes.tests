@@ -49,6 +49,12 @@ pub fn choose(player: TestClient, device: Str, keep: Str, give_up: List<Text>) -
   player.post("/slots/main/choice?{device}", body)
 }
 
+// Restores a save in Ann's slot "main".
+pub fn restore_for_ann(staff: TestClient, save: Str, saves_made: Int) -> Reply {
+  body = json.object().put("save", save).put("saves_made", saves_made).put("reason", "ticket 7")
+  staff.post("/support/players/ann/slots/main/restore", body.finish())
+}
+
 pub fn is_refused(reply: Reply, status: Int, code: Str) -> Bool {
   reply.status() == status and reply.text_at("error") == code
 }

@@ -87,6 +87,14 @@ pub fn Slot.choose(edit self, installed: Installed, choice: Choice) -> Save {
   kept
 }
 
+// Sets every live save aside, in favor of one that support has restored.
+pub fn Slot.restart_from(edit self, restored: Save) {
+  require restored.lineage.number == @saves_made + 1
+
+  @live = [restored]
+  @saves_made = restored.lineage.number
+}
+
 // Setting saves aside may leave an older version with none. This makes the kept save's ancestors
 // live again, where no live save has their needs and there's room.
 pub fn Slot.fall_back_on(edit self, kept: Save, ancestors: [Save]) {

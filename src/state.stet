@@ -56,8 +56,16 @@ pub State is saved_state.Stored {
   fn rules(before: State, after: State, edit tx: Tx) {
     State { slots, saves } = after  // A new table won't compile until it's listed here.
 
-    only_own_rows = slots.all_changes(before.slots, ((player, _), _, _) => player == tx.user_id)
-      and saves.all_changes(before.saves, ((player, _, _), _, _) => player == tx.user_id)
+    // A restore adds a save to another player's slot, and removes nothing.
+    is_staff = tx.role >= support_role
+    only_own_rows = slots.all_changes(
+      before.slots,
+      (key, _, now) => key.0 == tx.user_id or (is_staff and now is not none),
+    )
+      and saves.all_changes(
+        before.saves,
+        (key, _, now) => key.0 == tx.user_id or (is_staff and now is not none),
+      )
     tx.guard_rule("a player can change only their own saves", only_own_rows)
 
     // A row's owner decides who can read it.

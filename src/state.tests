@@ -3,10 +3,11 @@
 import ./samples { sample }
 
 // Returns the rule that stops `user_id` from making this edit, in a State where Ann has save "a".
-fn broken_rule(user_id: Str, make_edit: fn(edit State)) -> Text? {
+fn broken_rule(user_id: Str, make_edit: fn(edit State), role: Int = 0) -> Text? {
   var before = State {}
+  put_slot(edit before, "ann")
   put_save(edit before, "ann", "a")
-  var after = copy before, tx = saved_state.fake_tx(user_id, Moment.epoch())
+  var after = copy before, tx = saved_state.fake_tx(user_id, Moment.epoch(), role)
   make_edit(edit after)
   saved_state.run_rules(before, after, edit tx)
   tx.broken_rule.map(rule => "{rule.text()}")
@@ -20,16 +21,23 @@ fn put_save(edit state: State, player: Str, id: Str, contents: Str = "bytes") {
   state.saves.put((player, "main", id), Private(player, row(contents)))
 }
 
-fn put_slot(edit state: State, player: Str) {
-  state.slots.put((player, "main"), Private(player, Slot()))
+fn put_slot(edit state: State, player: Str, name: Str = "main") {
+  state.slots.put((player, name), Private(player, Slot()))
 }
 
 test "a player can change only their own saves" {
   rule = "a player can change only their own saves"
   expect broken_rule("ann", state => put_save(edit state, "ann", "b")) is none
   expect broken_rule("bo", state => put_save(edit state, "ann", "b")) == rule
-  expect broken_rule("bo", state => put_slot(edit state, "ann")) == rule
+  expect broken_rule("bo", state => put_slot(edit state, "ann", "other")) == rule
   expect broken_rule("bo", state => state.saves.remove(("ann", "main", "a"))) == rule
+}
+
+test "support staff can add to a player's saves, and can't remove any" {
+  expect broken_rule("sam", state => put_save(edit state, "ann", "b"), support_role) is none
+  expect broken_rule("sam", state => state.saves.remove(("ann", "main", "a")), admin_role)
+    is not none
+  expect broken_rule("sam", state => state.slots.remove(("ann", "main")), admin_role) is not none
 }
 
 test "a row belongs to the player whose key it has" {

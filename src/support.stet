@@ -1,18 +1,21 @@
 // The routes for support staff, and for the admin who appoints them.
 import error
-import server/http { Request, Response, Staff }
+import json { Json }
+import server/http { Created, Reply, Request, Response, Staff }
 import server/members
 import server/verbs { Verbs }
 import ./access
 import ./history { Paging, SavesPage, SlotsPage }
-import ./save { Name }
+import ./save { Name, Reason, Restore }
 import ./state { database, support_role }
+import ./views { SaveView }
 
 pub fn add_routes(edit router: http.Router<Text>) {
   router.write("PUT /support/staff/:name", appoint)
   router.write("DELETE /support/staff/:name", dismiss)
   router.read("GET /support/players/:name/slots", list_slots)
   router.read("GET /support/players/:name/slots/:slot/saves", list_saves)
+  router.write("POST /support/players/:name/slots/:slot/restore", restore)
 }
 
 fn appoint(caller: Staff<Text>, request: Request, name: Str) -> Response {
@@ -49,5 +52,34 @@ fn list_saves(
   player = error.found(database.members().by_name(name))
   database.read(request, state => {
     history.saves_page(state, access.library_for_support(caller, player), slot, paging)
+  })
+}
+
+// `saves_made` comes from the history, so that a restore can't set aside a save that staff haven't
+// seen.
+data RestoreRequest is Json { save: Name, saves_made: Size, reason: Reason }
+
+fn restore(
+  caller: Staff<Text>,
+  request: Request,
+  name: Str,
+  slot: Name,
+  wanted: RestoreRequest,
+) -> Response {
+  database.write(request, caller, (state, tx) => {
+    library = access.library_for_support(caller, error.found(tx.members.by_name(name)))
+    var row = library.save(state, slot, wanted.save), restarted = library.slot(state, slot)
+    if restarted.saves_made != wanted.saves_made {
+      fail error.conflict("The slot has a new save. Read its history again.", code: "stale")
+    }
+
+    id = Name.of(tx.new_id()) else panic("the store's ids are valid names")
+    record = Restore { by: tx.user_id, reason: wanted.reason }
+    row.save = row.save.restored(id, restarted.next_number(), record, tx.now)
+    restarted.restart_from(row.save)
+    restarted.fall_back_on(row.save, library.earlier_versions(state, slot, row.save))
+    library.put_slot(edit state, slot, restarted)
+    library.insert_save(edit state, slot, row)
+    Created(SaveView(row.save)).respond()
   })
 }

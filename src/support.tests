@@ -1,6 +1,9 @@
-import server/scenarios
+import tasks
+import server/scenarios { TestClient }
 import ./main
-import ./scenes { Sent, add, admin_settings, log_in, sign_up }
+import ./scenes {
+  Sent, add, admin_settings, choose, is_refused, log_in, offered, restore_for_ann, sign_up,
+}
 
 with scenarios
 
@@ -30,5 +33,65 @@ test "only the admin appoints staff" {
     (ann, sam) = (sign_up("ann"), sign_up("sam"))
     expect log_in("admin").put("/support/staff/sam", "").status() == 204
     for caller in [ann, sam] { expect caller.put("/support/staff/ann", "").status() == 403 }
+  })
+}
+
+// Ann's last save is damaged, though its counters are the highest.
+fn ann_with_damage() -> TestClient {
+  ann = sign_up("ann")
+  add(ann, Sent { id: "old", progress: [("level", 1)] })
+  add(ann, Sent { id: "good", parent: "old", format: 2, progress: [("level", 2)] })
+  add(ann, Sent { id: "damaged", parent: "good", format: 2, progress: [("level", 3)] })
+  ann
+}
+
+test "a restored save is offered with its old bytes, and can itself be undone" {
+  with_server(() => {
+    (ann, admin) = (ann_with_damage(), log_in("admin"))
+    restored = restore_for_ann(admin, "good", 3)
+    expect restored.text_at("parent") == "good" and restored.text_at("restore.reason") == "ticket 7"
+    id = restored.text_at("id")
+    expect offered(ann, "format=2") == "play {id}" and offered(ann, "format=1") == "play old"
+    expect ann.get("/slots/main/saves/{id}/data?format=2").body == "bytes of good"
+
+    undone = restore_for_ann(admin, "damaged", 4).text_at("id")
+    expect offered(ann, "format=2") == "play {undone}"
+    expect ann.get("/slots/main/saves/{undone}/data?format=2").body == "bytes of damaged"
+  })
+}
+
+test "a device that plays on from the damaged save doesn't undo the restore" {
+  with_server(() => {
+    ann = ann_with_damage()
+    id = restore_for_ann(log_in("admin"), "good", 3).text_at("id")
+    add(ann, Sent { id: "mended", parent: id, format: 2, progress: [("level", 2)] })
+    add(ann, Sent { id: "worse", parent: "damaged", format: 2, progress: [("level", 4)] })
+    expect offered(ann, "format=2") == "choose mended worse"
+    conflict = ann.get("/slots/main/offer?format=2")
+    expect [0, 1].map(i => conflict.json_at("choices.{i}.loses.support_restore"))
+      == ["false", "true"]
+    expect choose(ann, "format=2", "mended", ["worse"]).text_at("save.id") == "mended"
+  })
+}
+
+test "a restore needs staff, an existing save and the current history" {
+  with_server(() => {
+    (ann, admin) = (ann_with_damage(), log_in("admin"))
+    expect restore_for_ann(ann, "good", 3).status() == 403
+    expect restore_for_ann(admin, "missing", 3).status() == 404
+    expect is_refused(restore_for_ann(admin, "good", 2), 409, "stale")
+    expect offered(ann, "format=2") == "play damaged"
+  })
+}
+
+test "a save that arrives during a restore is never set aside unseen" {
+  with_server(() => {
+    (ann, admin) = (ann_with_damage(), log_in("admin"))
+    latest = Sent { id: "latest", parent: "damaged", format: 2, progress: [("level", 4)] }
+    _ = simulate(only: [], () => tasks.map_index(2, i => {
+      if i == 0 { add(ann, latest) } else { _ = restore_for_ann(admin, "good", 3) }
+    }))
+
+    expect offered(ann, "format=2").contains("latest")
   })
 }

@@ -2,7 +2,7 @@
 // row isn't sent by accident.
 import json { Json }
 import ./progress { Progress }
-import ./save { Save }
+import ./save { Restore, Save }
 import ./versions { Packs }
 
 pub data SaveView {
@@ -17,12 +17,13 @@ pub data SaveView {
   size: Int,
   sha256: Text,
   saved_at: Moment,
+  restore: Restore?,
 }
 
 pub SaveView is Json { writes_null = true }
 
 pub fn SaveView.new(save: Save) -> SaveView {
-  Save { id, parent, lineage, device, needs, progress, size, sha256, saved_at } = save
+  Save { id, parent, lineage, device, needs, progress, size, sha256, saved_at, restore } = save
   SaveView {
     id,
     parent,
@@ -35,5 +36,6 @@ pub fn SaveView.new(save: Save) -> SaveView {
     size,
     sha256,
     saved_at,
+    restore,
   }
 }
