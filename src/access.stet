@@ -59,6 +59,10 @@ pub fn Library.insert_save(self, edit state: State, slot: Str, take row: SaveRow
   state.saves.insert(@save_key(slot, row.save.id), Private(@player(), row))
 }
 
+pub fn Library.remove_save(self, edit state: State, slot: Str, id: Str) {
+  state.saves.remove(@save_key(slot, id))
+}
+
 // Whether no later save continues this one's branch.
 pub fn Library.is_tip(self, state: State, slot: Str, save: Save) -> Bool {
   branch = state.saves.all_by(it => it.branch).under((@player(), slot, save.lineage.branch))

@@ -1,6 +1,7 @@
-// The routes that list a player's slots and the saves in each.
+// The routes that list a player's slots and the saves in each, and delete those that are behind.
+import error
 import json { Json }
-import server/http { Request, SignedIn }
+import server/http { Request, Response, SignedIn }
 import server/verbs { Verbs }
 import ./access { Library }
 import ./save { Name }
@@ -10,6 +11,7 @@ import ./views { SaveView }
 pub fn add_routes(edit router: http.Router<Text>) {
   router.read("GET /slots", list_slots)
   router.read("GET /slots/:slot/saves", list_saves)
+  router.write("DELETE /slots/:slot/saves/:id", delete_save)
 }
 
 type PageSize = Int where 1 <= it <= 200
@@ -29,6 +31,22 @@ fn list_slots(caller: SignedIn<Text>, request: Request, paging: Paging) -> Slots
 
 fn list_saves(caller: SignedIn<Text>, request: Request, slot: Name, paging: Paging) -> SavesPage {
   database.read(request, state => saves_page(state, access.own_library(caller), slot, paging))
+}
+
+// This is how a game stays under its player's quota.
+fn delete_save(caller: SignedIn<Text>, request: Request, slot: Name, id: Name) -> Response {
+  database.write(request, caller, (state, tx) => {
+    library = access.own_library_in(tx)
+    _ = library.save(state, slot, id)  // This fails unless the player has such a save.
+    var remaining = library.slot(state, slot)
+    remaining.release(id) catch _ {
+      fail error.conflict("No other save has replaced that one.", code: "still_needed")
+    }
+
+    library.put_slot(edit state, slot, remaining)
+    library.remove_save(edit state, slot, id)
+    http.empty(204)
+  })
 }
 
 pub fn slots_page(state: State, library: Library, paging: Paging) -> SlotsPage {

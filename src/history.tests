@@ -1,6 +1,8 @@
 import server/scenarios
 import ./main
-import ./scenes { Sent, add, sign_up, upload }
+import ./scenes {
+  Sent, add, admin_settings, is_refused, log_in, offered, restore_for_ann, sign_up, upload,
+}
 
 with scenarios
 
@@ -46,5 +48,43 @@ test "a slot is made by its first save, and only its player sees it" {
     expect ann.get("/slots").body == `{"slots":["hard","main"],"next":null}`
     expect bo.get("/slots").int_at("slots.size") == 0
     expect bo.get("/slots/main/saves").status() == 404
+  })
+}
+
+test "a save can be deleted only once another has replaced it" {
+  scenarios.run(main.main, () => {
+    ann = sign_up("ann")
+    add(ann, Sent { id: "a", progress: [("level", 1)] })
+    add(ann, Sent { id: "b", parent: "a", progress: [("level", 2)] })
+    add(ann, Sent { id: "c", parent: "b", format: 2, progress: [("level", 3)] })
+    expect is_refused(ann.delete("/slots/main/saves/c"), 409, "still_needed")
+    expect sign_up("bo").delete("/slots/main/saves/a").status() == 404
+
+    for id in ["a", "b"] { expect ann.delete("/slots/main/saves/{id}").status() == 204 }
+    expect ann.delete("/slots/main/saves/a").status() == 404
+    expect offered(ann, "format=1") == "update" and offered(ann, "format=2") == "play c"
+    expect upload(ann, Sent { id: "d", parent: "c" }).int_at("number") == 4
+  })
+}
+
+test "a branch still forks where its next save has been deleted" {
+  scenarios.run(main.main, () => {
+    ann = sign_up("ann")
+    add(ann, Sent { id: "a" })
+    add(ann, Sent { id: "b", parent: "a" })
+    add(ann, Sent { id: "c", parent: "b" })
+    expect ann.delete("/slots/main/saves/b").status() == 204
+    expect upload(ann, Sent { id: "d", parent: "a" }).int_at("branch") == 4
+  })
+}
+
+test "a restored save keeps its bytes when the original is deleted" {
+  scenarios.run(main.main, settings: admin_settings, () => {
+    ann = sign_up("ann")
+    add(ann, Sent { id: "a" })
+    id = restore_for_ann(log_in("admin"), "a", 1).text_at("id")
+    expect ann.delete("/slots/main/saves/a").status() == 204
+    scenarios.wait(1h)
+    expect ann.get("/slots/main/saves/{id}/data?format=1").body == "bytes of a"
   })
 }

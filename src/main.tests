@@ -106,6 +106,8 @@ fn set_up_customer(name: Str) -> Customer {
   choice = json.object().put("keep", "{name}-0").put("give_up", ["{name}-1", "{name}-2"]).finish()
   expect player.post("{slot}/choice?{device}", choice).status() == 200
 
+  expect player.delete("{slot}/saves/{name}-2").status() == 204
+
   admin = log_in("admin")
   restore = json.object().put("save", sent.id).put("saves_made", 4).put("reason", "{name} asked")
   expect admin.post("/support/players/{name}{slot}/restore", restore.finish()).status() == 201

@@ -109,6 +109,28 @@ pub fn Slot.fall_back_on(edit self, kept: Save, ancestors: [Save]) {
   }
 }
 
+pub data StillNeeded {}
+
+// Makes way for a save to be deleted. A live one can go only if another replaces it.
+pub fn Slot.release(edit self, id: Str) {
+  claim if succeeds {
+    every save in @live { save.id != id }
+  } else {
+    identical(self, old self)
+  }
+
+  claim every save in old @live {
+    any kept in @live { loses_nothing(kept, save) }
+  }
+
+  others = @live.filter(save => save.id != id)
+  if @live.any(save => save.id == id and not others.any(other => other.replaces(save))) {
+    fail StillNeeded {}
+  }
+
+  @live = others
+}
+
 proof fn named_choices_account_for_all(
   choice: Choice,
   choices: [Save],
