@@ -111,7 +111,10 @@ fn add_save(
   }
 
   slot.add(save) catch _ {
-    fail error.conflict("Settle this slot's conflicts first.", code: "too_many_branches")
+    fail error.conflict(
+      "Settle this slot's conflicts, or delete its saves for older versions.",
+      code: "too_many_branches",
+    )
   }
 
   library.put_slot(edit state, slot_name, slot)
