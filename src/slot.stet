@@ -9,20 +9,20 @@ import ./versions { Installed }
 pub const max_live_saves = 100
 pub const max_live_counters = 2_000
 
-// The live saves are those that some device might be offered. That's the tip of each
-// branch that isn't behind another, and the last save for each older version of the game.
+// The live saves are those that some device might be offered. That's the tip of each branch that
+// isn't behind another, and the last save for each older version of the game.
 //
 // `saves_made` counts deleted saves too, so no number is given out twice.
 pub type Slot { pub readonly saves_made: Size = 0, pub readonly live: List<Save> = [] }
 pub Slot is store.Row
 
 pub data TooManyBranches {}
+pub data StaleChoice {}
+pub data StillNeeded {}
 
 // A player's answer to a conflict. It names every save that they were shown, so that it can't set
 // aside one that has arrived since.
 pub data Choice is Json { keep: Name, give_up: Set<Name> }
-
-pub data StaleChoice {}
 
 fn Choice.names(self, save: Save) -> Bool { save.id == @keep or @give_up.has(save.id) }
 
@@ -108,8 +108,6 @@ pub fn Slot.fall_back_on(edit self, kept: Save, ancestors: [Save]) {
     if has_room(@live, ancestor) { @live.push(ancestor) }
   }
 }
-
-pub data StillNeeded {}
 
 // Makes way for a save to be deleted. A live one can go only if another replaces it.
 pub fn Slot.release(edit self, id: Str) {

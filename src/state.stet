@@ -49,6 +49,11 @@ pub fn State.remove_player(edit self, edit tx: Tx, _player_id: Str) -> Bool {
     or not @saves.remove_range(:under(tx.user_id), removal_batch).is_empty()
 }
 
+// A restore adds a save to another player's slot, and removes nothing.
+fn may_change(tx: Tx, player: Str, is_removal: Bool) -> Bool {
+  player == tx.user_id or (tx.role >= support_role and not is_removal)
+}
+
 pub State is saved_state.Stored {
   keeps_members = true
   keeps_files = true
@@ -56,24 +61,16 @@ pub State is saved_state.Stored {
   fn rules(before: State, after: State, edit tx: Tx) {
     State { slots, saves } = after  // A new table won't compile until it's listed here.
 
-    // A restore adds a save to another player's slot, and removes nothing.
-    is_staff = tx.role >= support_role
-    only_own_rows = slots.all_changes(
-      before.slots,
-      (key, _, now) => key.0 == tx.user_id or (is_staff and now is not none),
-    )
-      and saves.all_changes(
-        before.saves,
-        (key, _, now) => key.0 == tx.user_id or (is_staff and now is not none),
-      )
-    tx.guard_rule("a player can change only their own saves", only_own_rows)
+    own_slots = slots.all_changes(before.slots, (key, _, now) => may_change(tx, key.0, now is none))
+    own_saves = saves.all_changes(before.saves, (key, _, now) => may_change(tx, key.0, now is none))
+    tx.guard_rule("a player can change only their own saves", own_slots and own_saves)
 
     // A row's owner decides who can read it.
-    true_owner = slots.all_changes(
-      before.slots,
-      (key, _, row) => row is none or row?.owner == key.0,
-    ) and saves.all_changes(before.saves, (key, _, row) => row is none or row?.owner == key.0)
-    tx.guard_rule("a row belongs to the player whose key it has", true_owner)
+    slot_owners =
+      slots.all_changes(before.slots, (key, _, now) => now is none or now?.owner == key.0)
+    save_owners =
+      saves.all_changes(before.saves, (key, _, now) => now is none or now?.owner == key.0)
+    tx.guard_rule("a row belongs to the player whose key it has", slot_owners and save_owners)
 
     never_edited = saves.all_changes(before.saves, (_, was, now) => was is none or now is none)
     tx.guard_rule("a save is never overwritten", never_edited)
