@@ -18,3 +18,27 @@
 4. When I have to choose, I'm told all that each choice loses, and I give up only what I was shown.
 5. A save that the server accepted stays as I sent it until I delete it, so support can restore it.
 6. No other player can see or change my saves, and only support staff can restore one.
+
+## Other rules
+- A counter that a save doesn't have counts as 0.
+- If two saves tie in every counter, the one from the newer version wins, and then the one that
+  arrived later. Devices' clocks play no part.
+- A save that arrives behind one on another branch is kept in the history, but isn't offered to a
+  device that can open the other. That includes a new game, so starting over takes a new slot.
+- A save whose parent was never uploaded, or has been deleted, is refused. The device can upload the
+  parent first, or send the save with no parent, and it's then compared like any other branch.
+- A choice lasts until the branch that was given up is played further. Its new save is then compared
+  afresh.
+- After a choice or a restore, an older version that's left with no save gets the kept save's last
+  ancestor for that version. It doesn't if the kept save is behind that ancestor, if that or a later
+  version's last ancestor has been deleted, or if the slot is full.
+- A restore is a new save with the old one's bytes. It sets aside every other branch, in any format.
+  The player can see its reason and the staff member's id. It goes through even if the player is at
+  their quota.
+- After a restore, a save that doesn't descend from it never wins over the restored branch by
+  itself. If it's ahead, the player is asked.
+- Each version of the game that a slot has passed through keeps one live save, until that's deleted.
+  Once a slot's live saves are at their limit, an upload that would add one is refused.
+- A slot's leading saves can't be deleted, so a slot lasts as long as its account. A deleted save's
+  id can be used again.
+- Staff see what's known about a save, but can't download it.

@@ -1,2 +1,69 @@
 # Save Files Across Seasons
-An HTTP store for saved games that are played on several devices. SPEC.md describes it.
+An HTTP store for saved games that are played on several devices, whose updates arrive on different days. It gives each device the best save that it can open, asks the player when branches really conflict, and lets support staff restore an earlier save. NOTES.md has its rules and open questions.
+
+## Running it
+
+    stet build
+    ADMIN_NAME=admin ADMIN_PASSWORD='choose a long one' tmp/main
+
+It listens on `HOST` and `PORT` (127.0.0.1:8080), and keeps its data in the folder `DATA` (data/). In another shell, sign up, and save on a phone that has the winter update and on a console that doesn't:
+
+    api=127.0.0.1:8080
+    token() { curl -s $api/$1 --json "$2" | sed 's/.*"token":"\([^"]*\)".*/\1/'; }
+    ann="Authorization: Bearer $(token join '{"name":"ann","password":"a long password"}')"
+    save() { curl -X PUT $api/slots/main/saves/$1 -H "$ann" --json "$2"; }
+
+    save a '{"device":"console","format":1,"packs":[],"progress":{"level":1},"data":"b25l"}'
+    save b '{"parent":"a","device":"phone","format":2,"packs":["winter"],"progress":{"level":1,"snowmen":3},"data":"dHdv"}'
+    save c '{"parent":"a","device":"console","format":1,"packs":[],"progress":{"level":4},"data":"dGhyZWU="}'
+
+The console is told to play c. The phone is asked to choose between b and c, and keeps b:
+
+    curl "$api/slots/main/offer?format=1" -H "$ann"
+    curl "$api/slots/main/offer?format=2&pack=winter" -H "$ann"
+    curl "$api/slots/main/choice?format=2&pack=winter" -H "$ann" --json '{"keep":"b","give_up":["c"]}'
+    curl "$api/slots/main/saves/b/data?format=2&pack=winter" -H "$ann"
+
+Ann regrets that, so support restores c:
+
+    staff="Authorization: Bearer $(token login '{"name":"admin","password":"choose a long one"}')"
+    curl $api/support/players/ann/slots/main/saves -H "$staff"
+    curl $api/support/players/ann/slots/main/restore -H "$staff" --json '{"save":"c","saves_made":3,"reason":"Chose the wrong save"}'
+
+## Routes
+A *slot* is one saved game, and is made by its first save. DEVICE is what's installed, as in `format=3&oldest_format=2&pack=autumn&pack=winter`. Without `oldest_format`, the device reads every older format.
+
+| Route | What it does |
+|-|-|
+| `POST /join`, `/login`, `/logout`, `DELETE /me` | Accounts. Deleting one deletes its saves |
+| `PUT /slots/:slot/saves/:id` | Stores a save, whose `data` is base64. The device chooses the id. Sending the same save again gets 200 in place of 201 |
+| `GET /slots/:slot/offer?DEVICE` | Says what to load |
+| `GET /slots/:slot/saves/:id/data?DEVICE` | A save's bytes |
+| `POST /slots/:slot/choice?DEVICE` | Settles a conflict, and returns the new offer. `keep` and `give_up` have to name exactly its choices |
+| `GET /slots`, `GET /slots/:slot/saves` | The slots, and one's history, newest first. For more, pass `next` as `from`. `live` lists the saves that some device may be offered |
+| `DELETE /slots/:slot/saves/:id` | Deletes a save that has been replaced or set aside |
+| `GET /support/players/:name/slots`, `…/:slot/saves` | The same lists, for staff |
+| `POST /support/players/:name/slots/:slot/restore` | Restores a save. `saves_made` has to match the history |
+| `PUT` or `DELETE /support/staff/:name` | The admin appoints or dismisses support staff |
+
+An offer's `action` is `play` with a `save`, `choose` with `choices`, `new_game` for an empty slot, or `update` if the device can open none of the live saves. Its `out_of_reach` describes the leading saves that this device can't open, so the game can warn before the player starts another branch. Each choice has its `save`, and what it `loses`: the `progress` counters that would fall, a `newer_format`, `packs`, `later_play` on its own branch, or a `support_restore`.
+
+An error is `{"error": code, "message": …}`. With 409, the codes are `id_taken`, `unknown_parent`, `cannot_open`, `stale`, `still_needed`, `too_many_saves` and `too_many_branches`.
+
+A save may have 16 MiB, 256 packs and 1,000 counters. A player may upload 10,000 saves and 1 GiB, and then has to delete some. A slot may have 100 live saves, with 2,000 different counters among them. A slot's name or a save's id is up to 64 letters, digits, hyphens and underscores, and other names are up to 64 bytes.
+
+## What's proved, and what's tested
+These are proved of the functions that decide, for any slot and any device:
+- A device has the format and the packs of every save that it's offered, and gets an offer whenever it can open a live save.
+- A save is chosen automatically only if it equals or exceeds, in every counter, each live save that the device can open, and isn't from an older version than any of them.
+- The player is asked only if none of the choices *replaces* another. Restores aside, a save replaces another if it has all of its progress, isn't from an older version, and either arrived later or is ahead on a different branch.
+- In a conflict, for each live save that the device can open, one of the choices has all of its progress.
+- Every counter that a choice would lower is listed, with the right numbers, and no other is.
+- After any upload, each save that was live still has all of its progress in a live save that opens on the same devices. So does the new save, if it's accepted.
+- A choice never sets aside a save that the choosing device can't open, or progress beyond what's in the saves that it names.
+- After a deletion, each save that was live still has all of its progress in a live save, though that may need a newer version.
+- A restored save and its descendants are never replaced by a branch from before that restore.
+
+These are checked on every change to the data: a stored save is never overwritten, a player changes only their own rows, and staff remove nobody else's.
+
+The rest is only tested. That includes the routes' use of those functions and their JSON, the check on a download, tracing a save's ancestry, the parts of `loses` other than counters, that a valid choice is accepted, restoring, the limits, keeping players apart, and surviving crashes and disk faults. Generated play on four devices is compared with a plain model, and a script sends the built server its largest save and its largest conflict. The game's counters and list of packs are taken on trust, since the saves are opaque.
