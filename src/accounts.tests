@@ -1,0 +1,34 @@
+import server/scenarios { anonymous, power_loss, start }
+import ./main
+import ./scenes { Sent, add, offered, sign_up, upload }
+
+with scenarios
+
+test "logging out ends that device's session for good, and no other" {
+  scenarios.run(main.main, () => {
+    (console, phone) = (sign_up("ann"), scenes.log_in("ann"))
+    add(console, Sent { id: "a" })
+    expect anonymous().post("/logout", "").status() == 401
+    expect console.post("/logout", "").status() == 204
+    expect console.get("/slots").status() == 401
+
+    power_loss()
+    start([])
+    expect console.get("/slots/main/saves/a/data?format=1").status() == 401
+    expect upload(console, Sent { id: "b", parent: "a" }).status() == 401
+    for device in [phone, scenes.log_in("ann")] { expect offered(device, "format=1") == "play a" }
+  })
+}
+
+test "whoever takes a deleted account's name gets none of its saves" {
+  scenarios.run(main.main, () => {
+    (console, phone) = (sign_up("ann"), scenes.log_in("ann"))
+    add(console, Sent { id: "a" })
+    expect console.delete("/me").status() == 204
+
+    newcomer = sign_up("ann")
+    expect offered(newcomer, "format=1") == "new_game"
+    add(newcomer, Sent { id: "a", contents: "other bytes" })
+    for device in [console, phone] { expect device.get("/slots").status() == 401 }
+  })
+}
