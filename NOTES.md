@@ -1,6 +1,10 @@
 # Notes
 
 ## Open questions
+- **May a different save take a deleted save's id?** Taken as no, since a choice or a parent that
+  named the old save would then mean the new one. So a game can't rotate ids such as `auto-1`. To
+  bound what's remembered, an account can't upload once it has deleted 1,000,000 saves. Ids that
+  were deleted before this rule came in aren't remembered.
 - **May an older version's save win by itself if it's ahead in every counter?** Taken as no. The
   older version can't count what a newer season added, so the player is asked. "Older" means a lower
   format, or the same format without one of the other save's packs.
@@ -39,6 +43,6 @@
   itself. If it's ahead, the player is asked.
 - Each version of the game that a slot has passed through keeps one live save, until that's deleted.
   Once a slot's live saves are at their limit, an upload that would add one is refused.
-- A slot's leading saves can't be deleted, so a slot lasts as long as its account. A deleted save's
-  id can be used again.
+- A slot's leading saves can't be deleted, so a slot lasts as long as its account.
+- A deleted save can be sent again under its id, unless it was a restore. It counts as a new arrival.
 - Staff see what's known about a save, but can't download it.

@@ -36,7 +36,7 @@ A *slot* is one saved game, and is made by its first save. DEVICE is what's inst
 | Route | What it does |
 |-|-|
 | `POST /join`, `/login`, `/logout`, `DELETE /me` | Accounts. Deleting one deletes its saves |
-| `PUT /slots/:slot/saves/:id` | Stores a save, whose `data` is base64. The device chooses the id. Sending the same save again gets 200 in place of 201 |
+| `PUT /slots/:slot/saves/:id` | Stores a save, whose `data` is base64. The device chooses the id, which no other save in the slot may ever have had. Sending the same save again gets 200 in place of 201 |
 | `GET /slots/:slot/offer?DEVICE` | Says what to load |
 | `GET /slots/:slot/saves/:id/data?DEVICE` | A save's bytes |
 | `POST /slots/:slot/choice?DEVICE` | Settles a conflict, and returns the new offer. `keep` and `give_up` have to name exactly its choices |
@@ -48,9 +48,9 @@ A *slot* is one saved game, and is made by its first save. DEVICE is what's inst
 
 An offer's `action` is `play` with a `save`, `choose` with `choices`, `new_game` for an empty slot, or `update` if the device can open none of the live saves. Its `out_of_reach` describes the leading saves that this device can't open, so the game can warn before the player starts another branch. Each choice has its `save`, and what it `loses`: the `progress` counters that would fall, a `newer_format`, `packs`, `later_play` on its own branch, or a `support_restore`.
 
-An error is `{"error": code, "message": …}`. With 409, the codes are `id_taken`, `unknown_parent`, `cannot_open`, `stale`, `still_needed`, `too_many_saves` and `too_many_branches`.
+An error is `{"error": code, "message": …}`. With 409, the codes are `id_taken`, `unknown_parent`, `cannot_open`, `stale`, `still_needed`, `too_many_saves`, `too_many_ids` and `too_many_branches`.
 
-A save may have 16 MiB, 256 packs and 1,000 counters. A player may upload 10,000 saves and 1 GiB, and then has to delete some. A slot may have 100 live saves, with 2,000 different counters among them. A slot's name or a save's id is up to 64 letters, digits, hyphens and underscores, and other names are up to 64 bytes.
+A save may have 16 MiB, 256 packs and 1,000 counters. A player may upload 10,000 saves and 1 GiB, and then has to delete some, up to 1,000,000 in all. A slot may have 100 live saves, with 2,000 different counters among them. A slot's name or a save's id is up to 64 letters, digits, hyphens and underscores, and other names are up to 64 bytes.
 
 ## What's proved, and what's tested
 These are proved of the functions that decide, for any slot and any device:

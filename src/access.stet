@@ -59,8 +59,14 @@ pub fn Library.insert_save(self, edit state: State, slot: Str, take row: SaveRow
   state.saves.insert(@save_key(slot, row.save.id), Private(@player(), row))
 }
 
-pub fn Library.remove_save(self, edit state: State, slot: Str, id: Str) {
-  state.saves.remove(@save_key(slot, id))
+pub fn Library.remove_save(self, edit state: State, slot: Str, save: Save) {
+  state.saves.remove(@save_key(slot, save.id))
+  state.deleted.put(@save_key(slot, save.id), Private(@player(), save.fingerprint()))
+}
+
+// Whether a different save had this one's id, before it was deleted.
+pub fn Library.would_reuse_id(self, state: State, slot: Str, save: Save) -> Bool {
+  @open(state.deleted.get(@save_key(slot, save.id)) else return false) != save.fingerprint()
 }
 
 // Whether no later save continues this one's branch.

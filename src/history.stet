@@ -37,14 +37,14 @@ fn list_saves(caller: SignedIn<Text>, request: Request, slot: Name, paging: Pagi
 fn delete_save(caller: SignedIn<Text>, request: Request, slot: Name, id: Name) -> Response {
   database.write(request, caller, (state, tx) => {
     library = access.own_library_in(tx)
-    _ = library.save(state, slot, id)  // This fails unless the player has such a save.
+    save = library.save(state, slot, id).save
     var remaining = library.slot(state, slot)
     remaining.release(id) catch _ {
       fail error.conflict("No other save has replaced that one.", code: "still_needed")
     }
 
     library.put_slot(edit state, slot, remaining)
-    library.remove_save(edit state, slot, id)
+    library.remove_save(edit state, slot, save)
     http.empty(204)
   })
 }

@@ -1,7 +1,7 @@
 import server/scenarios
 import ./main
 import ./scenes {
-  Sent, add, admin_settings, is_refused, log_in, offered, restore_for_ann, sign_up, upload,
+  Sent, add, admin_settings, choose, is_refused, log_in, offered, restore_for_ann, sign_up, upload,
 }
 
 with scenarios
@@ -86,5 +86,69 @@ test "a restored save keeps its bytes when the original is deleted" {
     expect ann.delete("/slots/main/saves/a").status() == 204
     scenarios.wait(1h)
     expect ann.get("/slots/main/saves/{id}/data?format=1").body == "bytes of a"
+  })
+}
+
+test "a choice can't give up unseen progress that came under a deleted save's id" {
+  scenarios.run(main.main, () => {
+    ann = sign_up("ann")
+    add(ann, Sent { id: "b", progress: [("level", 2)] })
+    add(ann, Sent { id: "c", progress: [("dragons", 1)] })
+    expect offered(ann, "format=1") == "choose b c"
+
+    // While that question is on one screen, another device plays on, and tidies up.
+    add(ann, Sent { id: "d", parent: "c", progress: [("dragons", 2)] })
+    expect ann.delete("/slots/main/saves/c").status() == 204
+    reused = upload(ann, Sent { id: "c", parent: "d", progress: [("dragons", 50)] })
+
+    expect is_refused(choose(ann, "format=1", "b", ["c"]), 409, "stale")
+    expect is_refused(reused, 409, "id_taken")
+    expect offered(ann, "format=1") == "choose b d"
+  })
+}
+
+test "a deleted parent's id can't make an old branch descend from a restore" {
+  scenarios.run(main.main, settings: admin_settings, () => {
+    ann = sign_up("ann")
+    add(ann, Sent { id: "good", progress: [("level", 1)] })
+    add(ann, Sent { id: "auto", parent: "good", progress: [("level", 5)] })
+    id = restore_for_ann(log_in("admin"), "good", 2).text_at("id")
+    expect ann.delete("/slots/main/saves/auto").status() == 204
+    reused = upload(ann, Sent { id: "auto", parent: id, progress: [("level", 2)] })
+
+    // This device was offline, and played on from the first "auto".
+    late = upload(ann, Sent { id: "worse", parent: "auto", progress: [("level", 6)] })
+    expect offered(ann, "format=1") == "play {id}"
+    expect is_refused(reused, 409, "id_taken") and is_refused(late, 409, "unknown_parent")
+  })
+}
+
+test "a deleted save can be sent again, and no other can take its id" {
+  scenarios.run(main.main, () => {
+    ann = sign_up("ann")
+    sent = Sent { id: "a", packs: ["autumn", "winter"], progress: [("level", 1), ("stars", 2)] }
+    add(ann, sent)
+    add(ann, Sent { ..sent, id: "b", parent: "a" })
+    expect ann.delete("/slots/main/saves/a").status() == 204
+    scenarios.power_loss()
+    scenarios.start([])
+
+    different = [
+      Sent { ..sent, parent: "b" },
+      Sent { ..sent, device: "console" },
+      Sent { ..sent, format: 2 },
+      Sent { ..sent, packs: ["winter"] },
+      Sent { ..sent, progress: [("level", 2), ("stars", 1)] },
+      Sent { ..sent, contents: "other bytes" },
+    ]
+
+    for other in different { expect is_refused(upload(ann, other), 409, "id_taken") }
+    add(ann, Sent { id: "a", slot: "other" })
+    add(sign_up("bo"), Sent { id: "a" })
+
+    add(ann, Sent { ..sent, packs: sent.packs.reversed(), progress: sent.progress.reversed() })
+    for other in different { expect is_refused(upload(ann, other), 409, "id_taken") }
+    add(ann, Sent { ..sent, id: "c", parent: "a" })
+    expect ann.delete("/slots/main/saves/a").status() == 204
   })
 }

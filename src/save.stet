@@ -1,5 +1,6 @@
 // All that the server knows about a save. Its bytes are opaque, and are kept in a file.
 import json { Json }
+import sha256
 import ./progress { Progress, covers, equals_or_exceeds }
 import ./versions { Label, Needs }
 
@@ -45,6 +46,22 @@ pub data Save {
   sha256: Text,
   saved_at: Moment,  // only for people to read: no decision depends on a clock
   restore: Restore? = none,
+}
+
+pub type Fingerprint = [u8; 32]
+
+// A hash of what the device sent. The order of its packs and counters makes no difference.
+pub fn Save.fingerprint(self) -> Fingerprint {
+  sent = json.object()
+    .put("parent", @parent)
+    .put("device", @device)
+    .put("format", @needs.format)
+    .put("packs", @needs.packs.keys().sorted())
+    .put("progress", @progress.map((counter, count) => "{counter}={count}").sorted())
+    .put("sha256", @sha256)
+    .put("is_restore", @restore is not none)
+
+  sha256.sha256(sent.finish())
 }
 
 // A restore is a new save with this one's contents, so the history keeps what came in between.

@@ -3,7 +3,7 @@ import server/attachments
 import server/private_rows { Private }
 import server/saved_state { Tx }
 import server/store
-import ./save { Save }
+import ./save { Fingerprint, Save }
 import ./slot { Slot }
 
 pub data SaveRow { save: Save, contents: attachments.File }
@@ -29,6 +29,10 @@ pub SaveIndexes is store.Indexes<SaveKey, Private<SaveRow>> {
 pub type State {
   pub slots: store.Table<(Text, Text), Private<Slot>, store.OnDisk> = store.Table(),
   pub saves: store.Table<SaveKey, Private<SaveRow>, store.OnDisk, SaveIndexes> = store.Table(),
+
+  // A choice and a parent name a save by its id, and may arrive after it has been deleted. So the
+  // id stays reserved for that save.
+  pub deleted: store.Table<SaveKey, Private<Fingerprint>, store.OnDisk> = store.Table(),
 }
 
 pub State is store.Tables
@@ -44,9 +48,10 @@ const removal_batch = 100
 // Deletes a batch of a removed player's rows, and returns whether there may be more. The library
 // calls it as that player.
 pub fn State.remove_player(edit self, edit tx: Tx, _player_id: Str) -> Bool {
-  State { slots: _, saves: _ } = self  // A new table won't compile until it's listed here.
+  State { slots: _, saves: _, deleted: _ } = self  // A new table has to be listed here.
   not @slots.remove_range(:under(tx.user_id), 1).is_empty()
     or not @saves.remove_range(:under(tx.user_id), removal_batch).is_empty()
+    or not @deleted.remove_range(:under(tx.user_id), removal_batch).is_empty()
 }
 
 // A restore adds a save to another player's slot, and removes nothing.
@@ -59,18 +64,22 @@ pub State is saved_state.Stored {
   keeps_files = true
 
   fn rules(before: State, after: State, edit tx: Tx) {
-    State { slots, saves } = after  // A new table won't compile until it's listed here.
+    State { slots, saves, deleted } = after  // A new table won't compile until it's listed here.
 
     own_slots = slots.all_changes(before.slots, (key, _, now) => may_change(tx, key.0, now is none))
     own_saves = saves.all_changes(before.saves, (key, _, now) => may_change(tx, key.0, now is none))
-    tx.guard_rule("a player can change only their own saves", own_slots and own_saves)
+    own_ids = deleted.all_changes(before.deleted, (key, _, _) => key.0 == tx.user_id)
+    tx.guard_rule("a player can change only their own saves", own_slots and own_saves and own_ids)
 
     // A row's owner decides who can read it.
     slot_owners =
       slots.all_changes(before.slots, (key, _, now) => now is none or now?.owner == key.0)
     save_owners =
       saves.all_changes(before.saves, (key, _, now) => now is none or now?.owner == key.0)
-    tx.guard_rule("a row belongs to the player whose key it has", slot_owners and save_owners)
+    id_owners =
+      deleted.all_changes(before.deleted, (key, _, now) => now is none or now?.owner == key.0)
+    owners_match = slot_owners and save_owners and id_owners
+    tx.guard_rule("a row belongs to the player whose key it has", owners_match)
 
     never_edited = saves.all_changes(before.saves, (_, was, now) => was is none or now is none)
     tx.guard_rule("a save is never overwritten", never_edited)

@@ -25,11 +25,16 @@ fn put_slot(edit state: State, player: Str, name: Str = "main") {
   state.slots.put((player, name), Private(player, Slot()))
 }
 
+fn put_deleted(edit state: State, player: Str, id: Str) {
+  state.deleted.put((player, "main", id), Private(player, row().save.fingerprint()))
+}
+
 test "a player can change only their own saves" {
   rule = "a player can change only their own saves"
   expect broken_rule("ann", state => put_save(edit state, "ann", "b")) is none
   expect broken_rule("bo", state => put_save(edit state, "ann", "b")) == rule
   expect broken_rule("bo", state => put_slot(edit state, "ann", "other")) == rule
+  expect broken_rule("bo", state => put_deleted(edit state, "ann", "b")) == rule
   expect broken_rule("bo", state => state.saves.remove(("ann", "main", "a"))) == rule
 }
 
@@ -54,10 +59,15 @@ test "a save is never overwritten" {
 
 test "a removed player's rows are deleted, and nobody else's are" {
   var state = State {}, tx = saved_state.fake_tx("ann", Moment.epoch())
-  for player in ["ann", "bo"] { put_slot(edit state, player) }
+  for player in ["ann", "bo"] {
+    put_slot(edit state, player)
+    put_deleted(edit state, player, "gone")
+  }
+
   put_save(edit state, "bo", "a")
   for i in 0..=removal_batch { put_save(edit state, "ann", "save-{i}") }
   while state.remove_player(edit tx, "ann") {}
   expect state.slots.all().keys() == [("bo", "main")]
   expect state.saves.all().keys() == [("bo", "main", "a")]
+  expect state.deleted.all().keys() == [("bo", "main", "gone")]
 }

@@ -16,6 +16,7 @@ import ./views { SaveView }
 
 const max_save_bytes = 16 << 20
 const max_saves_per_player = 10_000
+const max_deleted_per_player = 1_000_000
 
 pub fn add_routes(edit router: http.Router<Text>) {
   // The body has the save's bytes in base64, and its packs and counters.
@@ -50,9 +51,7 @@ fn upload(caller: SignedIn<Text>, slot: Name, id: Name, sent: Upload) -> Respons
     (state, tx, contents) => {
       library = access.own_library_in(tx)
       if library.find_save(state, slot, id) is some(earlier) {
-        if not sent.is_repeat_of(earlier.save, contents) {
-          fail error.conflict("A different save has that id.", code: "id_taken")
-        }
+        if not sent.is_repeat_of(earlier.save, contents) { fail id_taken() }
 
         return http.json_of(200, SaveView(earlier.save))
       }
@@ -60,6 +59,10 @@ fn upload(caller: SignedIn<Text>, slot: Name, id: Name, sent: Upload) -> Respons
       Created(SaveView(add_save(edit state, tx, slot, id, sent, contents))).respond()
     },
   )
+}
+
+fn id_taken() -> error.Error {
+  error.conflict("A different save has that id, or had it.", code: "id_taken")
 }
 
 fn Upload.needs(self) -> Needs { Needs { format: @format, packs: @packs } }
@@ -79,10 +82,15 @@ fn add_save(
   id: Name,
   sent: Upload,
   contents: attachments.File,
+  max_deleted: Int = max_deleted_per_player,
 ) -> Save {
   library = access.own_library_in(tx)
   if state.saves.count_under(library.player()) >= max_saves_per_player {
     fail error.conflict("You have too many saves. Delete some.", code: "too_many_saves")
+  }
+
+  if state.deleted.count_under(library.player()) >= max_deleted {
+    fail error.conflict("This account has used all of its ids.", code: "too_many_ids")
   }
 
   var slot = library.slot_or_empty(state, slot_name)
@@ -110,6 +118,7 @@ fn add_save(
     saved_at: tx.now,
   }
 
+  if library.would_reuse_id(state, slot_name, save) { fail id_taken() }
   slot.add(save) catch _ {
     fail error.conflict(
       "Settle this slot's conflicts, or delete its saves for older versions.",
