@@ -1,34 +1,62 @@
-// Generated play on four devices, checked against a plain list of every save. The model is written
+// Generated play on six devices, checked against a plain list of every save. The model is written
 // from the rules in NOTES.md, and calls none of the server's code.
-import server/scenarios { TestClient, kill, start }
+import json
+import server/scenarios { Reply, TestClient, kill, start }
 import ./main
-import ./scenes { Sent, add, admin_settings, choose, log_in, offered, restore_for_ann, sign_up }
+import ./scenes {
+  Sent, add, admin_settings, choose, is_refused, log_in, offered, restore_for_ann, sign_up, upload,
+}
 
 with scenarios
 
-table Device | format: Int | has_winter: Bool {
-  console    | 1           | false
-  handheld   | 1           | true
-  phone      | 2           | false
-  pc         | 2           | true
+// The handheld and the tablet each have a pack that the other lacks. The headset is too new for
+// format 1, and its format has retired the autumn pack.
+table Device | oldest_format: Int | format: Int | has_autumn: Bool | has_winter: Bool {
+  console    | 0                  | 1           | false            | false
+  handheld   | 0                  | 1           | false            | true
+  tablet     | 1                  | 1           | true             | false
+  phone      | 0                  | 2           | false            | false
+  pc         | 1                  | 2           | true             | true
+  headset    | 2                  | 3           | false            | true
+}
+
+fn Device.packs(self) -> List<Text> {
+  var packs = List<Text>()
+  if @has_autumn { packs.push("autumn") }
+  if @has_winter { packs.push("winter") }
+  packs
 }
 
 fn Device.query(self) -> Text {
-  "format={@format}" + if @has_winter { "&pack=winter" } else { "" }
+  oldest = if @oldest_format == 0 { "" } else { "&oldest_format={@oldest_format}" }
+  "format={@format}{oldest}" + @packs().map(pack => "&pack={pack}").join("")
+}
+
+fn Device.has_packs_of(self, other: Device) -> Bool {
+  other.packs().all(pack => @packs().has(pack))
 }
 
 // A device's saves need all that it has.
 fn Device.opens(self, writer: Device) -> Bool {
-  @format >= writer.format and (@has_winter or not writer.has_winter)
+  @oldest_format <= writer.format <= @format and @has_packs_of(writer)
 }
 
-// `is_owed` is false once the player or support has given the save up.
-data Known { id: Text, writer: Device, level: Int, stars: Int, is_owed: Bool = true }
+data Known {
+  id: Text,
+  writer: Device,
+  level: Int,
+  stars: Int,
+  contents: Text,
+  restored_at: Int,      // when the latest restore that it comes from was made, or 0
+  is_owed: Bool = true,  // false once the player or support has given the save up
+}
 
 fn Known.has_all_of(self, other: Known) -> Bool {
   @level >= other.level
     and @stars >= other.stars
-    and (@writer.format, @writer.has_winter) >= (other.writer.format, other.writer.has_winter)
+    and @restored_at >= other.restored_at
+    and (@writer.format > other.writer.format
+      or (@writer.format == other.writer.format and @writer.has_packs_of(other.writer)))
 }
 
 type Pick = Int where 0 <= it <= 7
@@ -46,11 +74,12 @@ fn play(ann: TestClient, edit known: List<Known>, session: Session, id: Str, set
     id,
     parent: parent?.id,
     format: device.format,
-    packs: if device.has_winter { ["winter"] } else { [] },
+    packs: device.packs(),
     progress: [("level", level), ("stars", stars)],
   })
 
-  known.push(Known { id, writer: device, level, stars })
+  restored_at = parent?.restored_at else 0
+  known.push(Known { id, writer: device, level, stars, contents: "bytes of {id}", restored_at })
 }
 
 fn offered_ids(ann: TestClient, device: Device) -> List<Text> {
@@ -68,14 +97,33 @@ test "each device is offered exactly the saves that nothing it can open has pass
     for at, session in sessions { play(ann, edit known, session, "s{at.zero_pad(2)}") }
 
     for device in Device.all {
-      saves = known.filter(save => device.opens(save.writer))
-      best = saves.filter(save => not saves.any(other => {
-        other.has_all_of(save) and (other.id > save.id or not save.has_all_of(other))
-      }))
-
+      best = unpassed(known.filter(save => device.opens(save.writer)))
       expect offered_ids(ann, device) == best.map(save => save.id)
+
+      unopened = unpassed(known).filter(save => not device.opens(save.writer))
+      expect out_of_reach(ann.get("/slots/main/offer?{device.query()}"))
+        == unopened.map(save => (save.writer.format, save.level, save.stars))
     }
   })
+}
+
+// Ids sort in the order that the saves arrived.
+fn unpassed(saves: [Known]) -> List<Known> {
+  saves.filter(save => not saves.any(other => {
+    other.has_all_of(save) and (other.id > save.id or not save.has_all_of(other))
+  }))
+}
+
+// The format, level and stars of each save that an offer says is out of reach.
+fn out_of_reach(offer: Reply) -> List<(Int, Int, Int)> {
+  List.filled_by(
+    offer.int_at("out_of_reach.size"),
+    i => (
+      offer.int_at("out_of_reach.{i}.format"),
+      offer.int_at("out_of_reach.{i}.progress.level"),
+      offer.int_at("out_of_reach.{i}.progress.stars"),
+    ),
+  )
 }
 
 type Step =
@@ -83,6 +131,7 @@ type Step =
   | play_and_fall(Session)
   | settle(Device, Pick)
   | restore(Pick)
+  | delete_live(Pick)
   | tidy_up
   | crash
 
@@ -92,6 +141,24 @@ test "no device is offered what it can't open, or loses progress that nobody gav
   steps: Steps,
 ) {
   set_time_limit(5m)
+  run_steps(steps)
+}
+
+test "saves that each need a pack that the other lacks are settled, restored and deleted" {
+  run_steps([
+    :play(Session { device: :console, load: 0, levels: 1, stars: 0 }),
+    :play(Session { device: :handheld, load: 0, levels: 1, stars: 0 }),
+    :play(Session { device: :tablet, load: 0, levels: 2, stars: 0 }),
+    :settle(:pc, each(0, 1)),
+    :restore(1),
+    :play(Session { device: :pc, load: each(0, 1), levels: 1, stars: 1 }),
+    :play(Session { device: :headset, load: 0, levels: 2, stars: 2 }),
+    :delete_live(each(0, 1, 2)),
+    :tidy_up,
+  ])
+}
+
+fn run_steps(steps: [Step]) {
   scenarios.run(main.main, settings: admin_settings, () => {
     (ann, admin) = (sign_up("ann"), log_in("admin"))
     var known = List<Known>()
@@ -101,6 +168,7 @@ test "no device is offered what it can't open, or loses progress that nobody gav
         :play_and_fall(session) => play(ann, edit known, session, "s{at}", setback: 3)
         :settle(device, pick) => settle(ann, edit known, device, pick)
         :restore(pick) => restore(ann, admin, edit known, pick)
+        :delete_live(pick) => delete_live(ann, edit known, pick)
         :tidy_up => tidy_up(ann, edit known)
         :crash => {
           kill()
@@ -114,19 +182,61 @@ test "no device is offered what it can't open, or loses progress that nobody gav
 }
 
 fn check_offer(ann: TestClient, known: [Known], device: Device) {
-  ids = offered_ids(ann, device)
+  reply = ann.get("/slots/main/offer?{device.query()}")
+  ids = scenes.ids_in(reply)
   on_offer = known.filter(save => ids.has(save.id))
   expect on_offer.size == ids.size
   for save in on_offer {
     expect device.opens(save.writer)
-    expect ann.get("/slots/main/saves/{save.id}/data?{device.query()}").status() == 200
+    expect download(ann, save, device).body == save.contents
   }
 
-  for save in known {
-    if save.is_owed and device.opens(save.writer) {
-      expect on_offer.any(offer => offer.has_all_of(save))
+  if known.last_where(save => not device.opens(save.writer)) is some(save) {
+    expect is_refused(download(ann, save, device), 409, "cannot_open")
+  }
+
+  told_of = out_of_reach(reply) + on_offer.map(save => (save.writer.format, save.level, save.stars))
+  for save in known.filter(save => save.is_owed) {
+    expect told_of.any(((_, level, stars)) => level >= save.level and stars >= save.stars)
+    if device.opens(save.writer) { expect on_offer.any(offer => offer.has_all_of(save)) }
+  }
+
+  for at in 0..reply.int_at("choices.size") { check_loss(reply, at, on_offer) }
+}
+
+fn download(ann: TestClient, save: Known, device: Device) -> Reply {
+  ann.get("/slots/main/saves/{save.id}/data?{device.query()}")
+}
+
+fn check_loss(reply: Reply, at: Int, choices: [Known]) {
+  kept = named(choices, reply.text_at("choices.{at}.save.id"))
+  loses = "choices.{at}.loses"
+
+  var falls = Map<Text, Map<Text, Int>>()
+  for (counter, ours, theirs) in [
+    ("level", kept.level, choices.map(save => save.level)),
+    ("stars", kept.stars, choices.map(save => save.stars)),
+  ] {
+    if theirs.max() is some(best) and best > ours {
+      falls[counter] = Map.of_pairs([("kept", ours), ("best", best)])
     }
   }
+
+  expect json.decode<Map<Text, Map<Text, Int>>>(reply.json_at("{loses}.progress")) == falls
+
+  newer_formats = choices.map(save => save.writer.format).filter(n => n > kept.writer.format)
+  expect reply.json_at("{loses}.newer_format") == json.encode(newer_formats.max())
+
+  packs = Set.of(choices.flat_map(save => save.writer.packs()))
+  expect json.decode<Set<Text>>(reply.json_at("{loses}.packs"))
+    == packs.difference(Set.of(kept.writer.packs()))
+
+  undoes_restore = choices.any(save => save.restored_at > kept.restored_at)
+  expect reply.json_at("{loses}.support_restore") == "{undoes_restore}"
+}
+
+fn named(saves: [Known], id: Str) -> Known {
+  saves.first_where(save => save.id == id) else panic("the server names only saves that it has")
 }
 
 fn settle(ann: TestClient, edit known: List<Known>, device: Device, pick: Pick) {
@@ -147,7 +257,43 @@ fn restore(ann: TestClient, admin: TestClient, edit known: List<Known>, pick: Pi
   id = restore_for_ann(admin, original.id, saves_made).text_at("id")
   expect offered_ids(ann, original.writer) == [id]
   for edit save in known { save.is_owed = false }
-  known.push(Known { ..original, id, is_owed: true })
+  known.push(Known { ..original, id, restored_at: saves_made, is_owed: true })
+}
+
+fn live_ids(ann: TestClient) -> List<Text> {
+  json.decode<List<Text>>(ann.get("/slots/main/saves").json_at("live"))
+}
+
+// Returns whether the save was deleted. If so, no other save may take its id.
+fn delete(ann: TestClient, id: Str) -> Bool {
+  reply = ann.delete("/slots/main/saves/{id}")
+  if is_refused(reply, 409, "still_needed") { return false }
+
+  expect reply.status() == 204
+  expect is_refused(upload(ann, Sent { id, contents: "other bytes" }), 409, "id_taken")
+  true
+}
+
+// A live save can go only if another has all of its progress, and has to if that one came later.
+fn delete_live(ann: TestClient, edit known: List<Known>, pick: Pick) {
+  if known.is_empty() { return }
+
+  ids = live_ids(ann)
+  var others = known.filter(save => ids.has(save.id))
+  expect others.size == ids.size
+  at = pick % others.size
+  doomed = others.remove(at)
+  if not delete(ann, doomed.id) {
+    expect not others[at..].any(later => later.has_all_of(doomed))
+    return
+  }
+
+  expect others.any(other => other.has_all_of(doomed))
+  expect live_ids(ann) == ids.filter(id => id != doomed.id)
+  known.retain(save => save.id != doomed.id)
+  for edit save in known {
+    if save.writer == doomed.writer and doomed.has_all_of(save) { save.is_owed = false }
+  }
 }
 
 // Deletes every save that isn't live, as a game does near its quota. No offer may change.
@@ -155,13 +301,11 @@ fn tidy_up(ann: TestClient, edit known: List<Known>) {
   if known.is_empty() { return }
 
   before = Device.all.map(device => offered_ids(ann, device))
-  live = ann.get("/slots/main/saves").json_at("live")
+  live = live_ids(ann)
   for save in known {
-    if not live.contains("\"{save.id}\"") {
-      expect ann.delete("/slots/main/saves/{save.id}").status() == 204
-    }
+    if not live.has(save.id) { expect delete(ann, save.id) }
   }
 
-  known.retain(save => live.contains("\"{save.id}\""))
+  known.retain(save => live.has(save.id))
   expect Device.all.map(device => offered_ids(ann, device)) == before
 }

@@ -62,7 +62,12 @@ pub fn is_refused(reply: Reply, status: Int, code: Str) -> Bool {
 // What a device is offered in the slot "main", as in "play a" or "choose a b". The ids are sorted.
 pub fn offered(player: TestClient, device: Str) -> Text {
   reply = player.get("/slots/main/offer?{device}")
+  ([reply.text_at("action")] + ids_in(reply)).join(" ")
+}
+
+// The sorted ids of the saves in an offer.
+pub fn ids_in(reply: Reply) -> List<Text> {
   var ids = List.filled_by(reply.int_at("choices.size"), i => reply.text_at("choices.{i}.save.id"))
   if reply.json_at("save") != "null" { ids.push(reply.text_at("save.id")) }
-  ([reply.text_at("action")] + ids.sorted()).join(" ")
+  ids.sorted()
 }
