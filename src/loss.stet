@@ -16,13 +16,37 @@ pub data Loss {
 
 pub Loss is Json { writes_null = true }
 
+// Whether this lists all that's lost by keeping one of `choices`, and nothing that isn't.
+pub spec fn Loss.is_exact(self, kept: Save, choices: [Save]) -> Bool {
+  counters_are_exact = (every other in choices { lists_falls(@progress, kept, other) })
+    and every counter, shortfall in @progress { is_real(shortfall, counter, kept, choices) }
+
+  newest = @newer_format else kept.needs.format
+  format_is_exact = (every other in choices { other.needs.format <= newest })
+    and (@newer_format is none
+      or (newest > kept.needs.format and any other in choices { other.needs.format == newest }))
+
+  packs_are_exact = every pack: Text {
+    @packs.has(pack)
+      == (not kept.needs.packs.has(pack) and any other in choices { other.needs.packs.has(pack) })
+  }
+
+  goes_back = any other in choices {
+    other.lineage.branch == kept.lineage.branch and other.lineage.number > kept.lineage.number
+  }
+
+  undoes_restore = any other in choices { other.lineage.last_restore > kept.lineage.last_restore }
+
+  counters_are_exact
+    and format_is_exact
+    and packs_are_exact
+    and @later_play == goes_back
+    and @support_restore == undoes_restore
+}
+
 // `choices` may include `kept`.
 pub fn loss_of(kept: Save, choices: [Save]) -> Loss {
-  // Every counter that would fall is listed, with the full fall.
-  claim every other in choices { lists_falls(result.progress, kept, other) }
-
-  // Nothing is listed that wouldn't.
-  claim every counter, shortfall in result.progress { is_real(shortfall, counter, kept, choices) }
+  claim result.is_exact(kept, choices)
 
   var loss = Loss {
     progress: shortfalls(kept, choices),

@@ -8,9 +8,9 @@ pub fn offer_for(installed: Installed, live: [Save]) -> Offer {
   claim (result is :nothing) == every save in live { not installed.can_open(save.needs) }
 
   // A device can open whatever it's offered.
-  claim if result is :play(best) { live.has(best) and installed.can_open(best.needs) }
+  claim if result is :play(best) { best.is_among(live) and installed.can_open(best.needs) }
   claim if result is :choose(choices) {
-    every choice in choices { live.has(choice) and installed.can_open(choice.needs) }
+    every choice in choices { choice.is_among(live) and installed.can_open(choice.needs) }
   }
 
   // A save is only chosen for the player if that loses nothing.
@@ -40,7 +40,33 @@ pub fn offer_for(installed: Installed, live: [Save]) -> Offer {
 
 // The saves that the player would be offered on some device, but not on this one.
 pub fn out_of_reach(installed: Installed, live: [Save]) -> List<Save> {
+  claim every save in result { save.is_among(live) and not installed.can_open(save.needs) }
+  claim all_conflict(result)
+  claim every save in live {
+    if is_unreplaced(save, live) and not installed.can_open(save.needs) { save.is_among(result) }
+  }
+
+  // The device hears of any progress that it can't load.
+  claim every save in live {
+    any other in live {
+      loses_nothing(other, save) and (installed.can_open(other.needs) or other.is_among(result))
+    }
+  }
+
+  // It isn't warned if it can open a save that replaces all the others.
+  claim every best in live {
+    if installed.can_open(best.needs) and replaces_the_rest(best, live) { result.is_empty() }
+  }
+
   leaders(live).filter(save => not installed.can_open(save.needs))
+}
+
+spec fn is_unreplaced(save: Save, saves: [Save]) -> Bool {
+  every other in saves { not other.replaces(save) }
+}
+
+spec fn replaces_the_rest(best: Save, saves: [Save]) -> Bool {
+  every other in saves { identical(other, best) or best.replaces(other) }
 }
 
 spec fn all_conflict(saves: [Save]) -> Bool {
@@ -51,21 +77,27 @@ spec fn all_conflict(saves: [Save]) -> Bool {
 
 // Drops each save that another replaces.
 fn leaders(saves: [Save]) -> List<Save> {
-  claim every leader in result { saves.has(leader) }
+  claim every leader in result { leader.is_among(saves) }
   claim every save in saves {
     any leader in result { loses_nothing(leader, save) }
   }
 
   claim all_conflict(result)
+  claim every save in saves {
+    if is_unreplaced(save, saves) { save.is_among(result) }
+  }
 
   var found = List<Save>()
   for done, save in saves {
-    invariant every leader in found { saves.has(leader) }
+    invariant every leader in found { leader.is_among(saves) }
     invariant every earlier in saves[..done] {
       any leader in found { loses_nothing(leader, earlier) }
     }
 
     invariant all_conflict(found)
+    invariant every earlier in saves[..done] {
+      if is_unreplaced(earlier, saves) { earlier.is_among(found) }
+    }
 
     if found.any(leader => leader.replaces(save)) { continue }
     found.retain(leader => not save.replaces(leader))

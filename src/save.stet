@@ -79,6 +79,11 @@ pub spec fn loses_nothing(kept: Save, other: Save) -> Bool {
       or every pack in other.needs.packs { kept.needs.packs.has(pack) })
 }
 
+// Unlike `has`, this lets a proof put the one in place of the other.
+pub spec fn Save.is_among(self, saves: [Save]) -> Bool {
+  any save in saves { identical(save, self) }
+}
+
 fn Save.is_at_least(self, other: Save) -> Bool {
   @lineage.last_restore >= other.lineage.last_restore
     and @needs.is_as_new_as(other.needs)
