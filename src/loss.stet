@@ -1,7 +1,9 @@
 // What a player gives up by taking one side of a conflict.
 import json { Json }
+import ./offer { offer_for }
 import ./progress { count_of }
-import ./save { Save }
+import ./save { Save, stands_in_for }
+import ./versions { Installed }
 
 // A counter's value in the save that's kept, and its highest among the others.
 pub data Shortfall { kept: Int, best: Int }
@@ -67,6 +69,32 @@ pub fn loss_of(kept: Save, choices: [Save]) -> Loss {
   }
 
   loss
+}
+
+// A choice may also set aside a save that wasn't shown, since another had replaced it. Even so, the
+// player loses no counter, format or restore that they weren't told of.
+pub proof fn nothing_is_lost_untold(installed: Installed, live: [Save], kept: Save, lost: Save) {
+  require lost.is_among(live) and installed.can_open(lost.needs)
+
+  claim if offer_for(installed, live) is :choose(choices) {
+    loss_of(kept, choices).tells_of(kept, lost)
+  }
+
+  :choose(shown) = offer_for(installed, live) else return
+  stand_in = shown.first_where(choice => stands_in_for(choice, lost)) else return
+  told_through(stand_in, loss_of(kept, shown), kept, lost)
+}
+
+spec fn Loss.tells_of(self, kept: Save, lost: Save) -> Bool {
+  lists_falls(@progress, kept, lost)
+    and lost.needs.format <= (@newer_format else kept.needs.format)
+    and (@support_restore or lost.lineage.last_restore <= kept.lineage.last_restore)
+}
+
+proof fn told_through(stand_in: Save, told: Loss, kept: Save, lost: Save) {
+  require told.tells_of(kept, stand_in) and stands_in_for(stand_in, lost)
+
+  claim told.tells_of(kept, lost)
 }
 
 spec fn lists_falls(listed: Map<Text, Shortfall>, kept: Save, other: Save) -> Bool {

@@ -1,5 +1,5 @@
 // Decides what a device is given, from its slot's live saves.
-import ./save { Save, loses_nothing }
+import ./save { Save, stands_in_for }
 import ./versions { Installed }
 
 pub type Offer = nothing | play(Save) | choose(List<Save>)
@@ -16,7 +16,7 @@ pub fn offer_for(installed: Installed, live: [Save]) -> Offer {
   // A save is only chosen for the player if that loses nothing.
   claim if result is :play(best) {
     every save in live {
-      if installed.can_open(save.needs) { loses_nothing(best, save) }
+      if installed.can_open(save.needs) { stands_in_for(best, save) }
     }
   }
 
@@ -25,7 +25,7 @@ pub fn offer_for(installed: Installed, live: [Save]) -> Offer {
   claim if result is :choose(choices) {
     every save in live {
       if installed.can_open(save.needs) {
-        any choice in choices { loses_nothing(choice, save) }
+        any choice in choices { stands_in_for(choice, save) }
       }
     }
   }
@@ -49,7 +49,7 @@ pub fn out_of_reach(installed: Installed, live: [Save]) -> List<Save> {
   // The device hears of any progress that it can't load.
   claim every save in live {
     any other in live {
-      loses_nothing(other, save) and (installed.can_open(other.needs) or other.is_among(result))
+      stands_in_for(other, save) and (installed.can_open(other.needs) or other.is_among(result))
     }
   }
 
@@ -79,7 +79,7 @@ spec fn all_conflict(saves: [Save]) -> Bool {
 fn leaders(saves: [Save]) -> List<Save> {
   claim every leader in result { leader.is_among(saves) }
   claim every save in saves {
-    any leader in result { loses_nothing(leader, save) }
+    any leader in result { stands_in_for(leader, save) }
   }
 
   claim all_conflict(result)
@@ -91,7 +91,7 @@ fn leaders(saves: [Save]) -> List<Save> {
   for done, save in saves {
     invariant every leader in found { leader.is_among(saves) }
     invariant every earlier in saves[..done] {
-      any leader in found { loses_nothing(leader, earlier) }
+      any leader in found { stands_in_for(leader, earlier) }
     }
 
     invariant all_conflict(found)

@@ -79,6 +79,11 @@ pub spec fn loses_nothing(kept: Save, other: Save) -> Bool {
       or every pack in other.needs.packs { kept.needs.packs.has(pack) })
 }
 
+// The same, and they undo no restore.
+pub spec fn stands_in_for(kept: Save, other: Save) -> Bool {
+  loses_nothing(kept, other) and kept.lineage.last_restore >= other.lineage.last_restore
+}
+
 // Unlike `has`, this lets a proof put the one in place of the other.
 pub spec fn Save.is_among(self, saves: [Save]) -> Bool {
   any save in saves { identical(save, self) }

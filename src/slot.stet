@@ -2,7 +2,7 @@
 import json { Json }
 import server/store
 import ./offer { offer_for }
-import ./save { Name, Save, loses_nothing }
+import ./save { Name, Save, stands_in_for }
 import ./versions { Installed }
 
 // These bound the work of an offer, which compares the live saves in pairs.
@@ -26,9 +26,18 @@ pub data Choice is Json { keep: Name, give_up: Set<Name> }
 
 fn Choice.names(self, save: Save) -> Bool { save.id == @keep or @give_up.has(save.id) }
 
+// Whether this keeps one of the choices, and gives up exactly the others.
+pub spec fn Choice.is_answer_to(self, choices: [Save]) -> Bool {
+  (any save in choices { save.id == @keep })
+    and (every save in choices { save.id == @keep or @give_up.has(save.id) })
+    and every id in @give_up {
+      id != @keep and any save in choices { save.id == id }
+    }
+}
+
 spec fn Choice.accounts_for(self, save: Save, live: [Save]) -> Bool {
   any named in live {
-    (named.id == @keep or @give_up.has(named.id)) and loses_nothing(named, save)
+    (named.id == @keep or @give_up.has(named.id)) and stands_in_for(named, save)
   }
 }
 
@@ -38,7 +47,7 @@ pub fn Slot.next_number(self) -> Size { @saves_made + 1 }
 
 // Whether a live save has all of this one's progress, and opens on the same devices.
 pub spec fn Slot.keeps_progress_of(self, save: Save) -> Bool {
-  any kept in @live { kept.needs == save.needs and loses_nothing(kept, save) }
+  any kept in @live { kept.needs == save.needs and stands_in_for(kept, save) }
 }
 
 pub fn Slot.add(edit self, save: Save) {
@@ -63,8 +72,17 @@ pub fn Slot.add(edit self, save: Save) {
 // Settles the conflict that this device has, and returns the save that was kept. The others stop
 // being live, but stay in the history.
 pub fn Slot.choose(edit self, installed: Installed, choice: Choice) -> Save {
+  claim succeeds
+    == (offer_for(installed, old @live) is :choose(shown) and choice.is_answer_to(shown))
   claim if fails { identical(self, old self) }
   claim if succeeds { result.id == choice.keep and @live.has(result) }
+
+  // The conflict is over.
+  claim if succeeds {
+    every save in @live {
+      if installed.can_open(save.needs) { save.id == choice.keep or result.replaces(save) }
+    }
+  }
 
   // An older version can't set aside a save that's too new for it.
   claim every save in old @live {
@@ -76,8 +94,8 @@ pub fn Slot.choose(edit self, installed: Installed, choice: Choice) -> Save {
 
   :choose(choices) = offer_for(installed, @live) else fail StaleChoice {}
   kept = choices.first_where(save => save.id == choice.keep) else fail StaleChoice {}
-  names_the_others =
-    choices.size == choice.give_up.size + 1 and choices.all(save => choice.names(save))
+  names_the_others = choices.all(save => choice.names(save))
+    and choice.give_up.all(id => id != kept.id and choices.any(save => save.id == id))
   if not names_the_others { fail StaleChoice {} }
 
   proof named_choices_account_for_all(choice, choices, installed, @live)
@@ -118,7 +136,7 @@ pub fn Slot.release(edit self, id: Str) {
   }
 
   claim every save in old @live {
-    any kept in @live { loses_nothing(kept, save) }
+    any kept in @live { stands_in_for(kept, save) }
   }
 
   others = @live.filter(save => save.id != id)
@@ -138,7 +156,7 @@ proof fn named_choices_account_for_all(
   require every shown in choices { choice.names(shown) and live.has(shown) }
   require every save in live {
     if installed.can_open(save.needs) {
-      any shown in choices { loses_nothing(shown, save) }
+      any shown in choices { stands_in_for(shown, save) }
     }
   }
 
