@@ -7,7 +7,7 @@ import server/private_rows { Private, Reader }
 import server/saved_state { Tx }
 import ./save { Save }
 import ./slot { Slot, max_live_saves }
-import ./state { SaveKey, SaveRow, State, admin_role }
+import ./state { SaveKey, SaveRow, State, admin_role, support_role }
 
 // The right to read one player's saves.
 pub check Library { reader: Reader }
@@ -30,6 +30,14 @@ pub fn library_for_support(_staff: http.Staff<Text>, player: members.Member) -> 
   claim result.reader.owner == player.id
 
   Library { reader: private_rows.read_as(player.id) }
+}
+
+// The same, in a change. `State.rules` goes by the change's role.
+pub fn library_for_support_in(staff: http.Staff<Text>, tx: Tx, player_name: Str) -> Library {
+  claim if succeeds { tx.role >= support_role }
+
+  if tx.role < support_role { fail error.forbidden() }
+  library_for_support(staff, error.found(tx.members.by_name(player_name)))
 }
 
 pub fn require_admin(staff: http.Staff<Text>) {

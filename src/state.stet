@@ -69,7 +69,9 @@ pub State is saved_state.Stored {
     own_slots = slots.all_changes(before.slots, (key, _, now) => may_change(tx, key.0, now is none))
     own_saves = saves.all_changes(before.saves, (key, _, now) => may_change(tx, key.0, now is none))
     own_ids = deleted.all_changes(before.deleted, (key, _, _) => key.0 == tx.user_id)
-    tx.guard_rule("a player can change only their own saves", own_slots and own_saves and own_ids)
+    own_rows = own_slots and own_saves and own_ids
+    kept_own_rows = tx.keeps_rule("a player can change only their own saves", own_rows)
+    proved require kept_own_rows
 
     // A row's owner decides who can read it.
     slot_owners =
@@ -79,9 +81,11 @@ pub State is saved_state.Stored {
     id_owners =
       deleted.all_changes(before.deleted, (key, _, now) => now is none or now?.owner == key.0)
     owners_match = slot_owners and save_owners and id_owners
-    tx.guard_rule("a row belongs to the player whose key it has", owners_match)
+    kept_owners_match = tx.keeps_rule("a row belongs to the player whose key it has", owners_match)
+    proved require kept_owners_match
 
     never_edited = saves.all_changes(before.saves, (_, was, now) => was is none or now is none)
-    tx.guard_rule("a save is never overwritten", never_edited)
+    kept_never_edited = tx.keeps_rule("a save is never overwritten", never_edited)
+    proved require kept_never_edited
   }
 }

@@ -67,7 +67,7 @@ fn restore(
   wanted: RestoreRequest,
 ) -> Response {
   database.write(request, caller, (state, tx) => {
-    library = access.library_for_support(caller, error.found(tx.members.by_name(name)))
+    library = access.library_for_support_in(caller, tx, name)
     var row = library.save(state, slot, wanted.save), restarted = library.slot(state, slot)
     if restarted.saves_made != wanted.saves_made {
       fail error.conflict("The slot has a new save. Read its history again.", code: "stale")
