@@ -56,7 +56,9 @@ pub fn Library.open<T: Copy + Owned>(self, stored: Private<T>) -> T {
 }
 
 pub fn Library.find_save(self, state: State, slot: Str, id: Str) -> SaveRow? {
-  @open(try state.saves.get(@save_key(slot, id)))
+  row = @open(try state.saves.get(@save_key(slot, id)))
+  if row.save.id != id { panic("a save is stored under its id") }
+  row
 }
 
 pub fn Library.save(self, state: State, slot: Str, id: Str) -> SaveRow {

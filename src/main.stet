@@ -20,11 +20,12 @@ import ./support
 import ./sync
 import ./uploads
 
-// A stored row can only be read through these functions, whose claims say for whom.
+// A stored row can only be read by the rules, and through functions whose claims say for whom.
 claim never uses private_rows.read_as except [
   access.own_library,
   access.own_library_in,
   access.library_for_support,
+  state.State.rules,
 ]
 
 fn add_routes(edit router: http.Router<Text>) {

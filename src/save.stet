@@ -24,6 +24,8 @@ pub fn Lineage.root(number: Size) -> Lineage { Lineage { number, branch: number 
 
 // A save that's made from the last one on a branch continues that branch. Any other starts its own.
 pub fn Lineage.child(number: Size, needs: Needs, parent: Save, parent_is_tip: Bool) -> Lineage {
+  claim result.number == number and result.last_restore == parent.lineage.last_restore
+
   var lineage = Lineage { ..parent.lineage, number }
   if not parent_is_tip { lineage.branch = number }
   if needs != parent.needs { lineage.earlier_version = parent.lineage.number }
@@ -66,6 +68,8 @@ pub fn Save.fingerprint(self) -> Fingerprint {
 
 // A restore is a new save with this one's contents, so the history keeps what came in between.
 pub fn Save.restored(take self, id: Name, number: Size, restore: Restore, now: Moment) -> Save {
+  claim result.lineage.number == number and result.lineage.last_restore == number
+
   lineage = Lineage { ..@lineage, number, branch: number, last_restore: number }
   Save { ..self, id, parent: @id, lineage, saved_at: now, restore }
 }

@@ -59,6 +59,31 @@ fn may_change(tx: Tx, player: Str, is_removal: Bool) -> Bool {
   player == tx.user_id or (tx.role >= support_role and not is_removal)
 }
 
+// The rules look inside every player's rows. main.stet lets nothing else call this.
+fn opened<T: Copy + Owned>(stored: Private<T>?) -> T? {
+  row = try stored
+  try row.read(private_rows.read_as(row.owner))
+}
+
+// Tests each save that's new since `before`, along with its parent.
+inline fn State.all_new_saves(
+  self,
+  before: State,
+  rule: fn(SaveKey, SaveRow, SaveRow?) -> Bool,
+) -> Bool {
+  @saves.all_changes(before.saves, (key, _, now) => {
+    row = opened(now) else return true
+    parent_id = row.save.parent else return rule(key, row, none)
+    rule(key, row, opened(before.saves.get((key.0, key.1, parent_id))))
+  })
+}
+
+fn SaveRow.is_copy_of(self, original: SaveRow) -> Bool {
+  @contents.sha256 == original.contents.sha256
+    and @save.needs == original.save.needs
+    and @save.progress == original.save.progress
+}
+
 pub State is saved_state.Stored {
   keeps_members = true
   keeps_files = true
@@ -87,5 +112,29 @@ pub State is saved_state.Stored {
     never_edited = saves.all_changes(before.saves, (_, was, now) => was is none or now is none)
     kept_never_edited = tx.keeps_rule("a save is never overwritten", never_edited)
     proved require kept_never_edited
+
+    right_author = after.all_new_saves(before, (key, row, _) => match row.save.restore {
+      some(restore) => tx.role >= support_role and restore.by == tx.user_id
+      none => key.0 == tx.user_id
+    })
+
+    kept_right_author = tx.keeps_rule("only staff restore, and only a player uploads", right_author)
+    proved require kept_right_author
+
+    true_copies = after.all_new_saves(before, (_, row, parent) => {
+      row.save.restore is none or (parent is some(original) and row.is_copy_of(original))
+    })
+
+    kept_true_copies = tx.keeps_rule("a restore is a copy of an earlier save", true_copies)
+    proved require kept_true_copies
+
+    marked = after.all_new_saves(before, (_, row, parent) => {
+      lineage = row.save.lineage
+      inherited = parent?.save.lineage.last_restore else 0
+      lineage.last_restore == if row.save.restore is none { inherited } else { lineage.number }
+    })
+
+    kept_marked = tx.keeps_rule("just a restore and its descendants have its mark", marked)
+    proved require kept_marked
   }
 }

@@ -1,12 +1,15 @@
 // These tests break each rule in `State.rules` on purpose. The routes never do, so nothing else
 // would notice if a rule were weakened or removed.
 import ./samples { sample }
+import ./save { Restore }
 
-// Returns the rule that stops `user_id` from making this edit, in a State where Ann has save "a".
+// Returns the rule that stops `user_id` from making this edit, in a State where Ann has save "a",
+// and a restore of it that's called "earlier".
 fn broken_rule(user_id: Str, make_edit: fn(edit State), role: Int = 0) -> Text? {
   var before = State {}
   put_slot(edit before, "ann")
   put_save(edit before, "ann", "a")
+  add_for_ann(edit before, restored_by("sam", "earlier", 2))
   var after = copy before, tx = saved_state.fake_tx(user_id, Moment.epoch(), role)
   make_edit(edit after)
   saved_state.run_rules(before, after, edit tx)
@@ -19,6 +22,15 @@ fn row(contents: Str = "bytes") -> SaveRow {
 
 fn put_save(edit state: State, player: Str, id: Str, contents: Str = "bytes") {
   state.saves.put((player, "main", id), Private(player, row(contents)))
+}
+
+fn add_for_ann(edit state: State, save: Save, contents: Str = "bytes") {
+  state.saves.put(("ann", "main", save.id), Private("ann", SaveRow { ..row(contents), save }))
+}
+
+fn restored_by(by: Str, id: Str = "restored", number: Size = 3) -> Save {
+  original = Save { ..sample(1, []), id: "a" }
+  original.restored(id, number, Restore { by, reason: "asked" }, Moment.epoch())
 }
 
 fn put_slot(edit state: State, player: Str, name: Str = "main") {
@@ -38,8 +50,12 @@ test "a player can change only their own saves" {
   expect broken_rule("bo", state => state.saves.remove(("ann", "main", "a"))) == rule
 }
 
-test "support staff can add to a player's saves, and can't remove any" {
-  expect broken_rule("sam", state => put_save(edit state, "ann", "b"), support_role) is none
+fn broken_by_adding(user_id: Str, save: Save, role: Int = 0, contents: Str = "bytes") -> Text? {
+  broken_rule(user_id, state => add_for_ann(edit state, save, contents), role)
+}
+
+test "support staff can add a restore to a player's saves, and can't remove any" {
+  expect broken_by_adding("sam", restored_by("sam"), support_role) is none
   expect broken_rule("sam", state => state.saves.remove(("ann", "main", "a")), admin_role)
     is not none
   expect broken_rule("sam", state => state.slots.remove(("ann", "main")), admin_role) is not none
@@ -55,6 +71,38 @@ test "a row belongs to the player whose key it has" {
 test "a save is never overwritten" {
   expect broken_rule("ann", state => put_save(edit state, "ann", "a", "other bytes"))
     == "a save is never overwritten"
+}
+
+test "only staff restore, and only a player uploads" {
+  rule = "only staff restore, and only a player uploads"
+  expect broken_by_adding("ann", restored_by("ann")) == rule
+  expect broken_by_adding("sam", restored_by("someone else"), support_role) == rule
+  expect broken_by_adding("sam", sample(3, []), admin_role) == rule
+}
+
+test "a restore is a copy of an earlier save" {
+  (rule, good) = ("a restore is a copy of an earlier save", restored_by("sam"))
+  other = sample(3, [("level", 9)], format: 2)
+  expect broken_by_adding("sam", good, support_role, "other bytes") == rule
+  for bad in [
+    Save { ..good, parent: "missing" },
+    Save { ..good, needs: other.needs },
+    Save { ..good, progress: other.progress },
+  ] {
+    expect broken_by_adding("sam", bad, support_role) == rule
+  }
+}
+
+test "just a restore and its descendants have its mark" {
+  rule = "just a restore and its descendants have its mark"
+  var unmarked = restored_by("sam"), child = Save { ..sample(3, []), parent: "earlier" }
+  unmarked.lineage.last_restore = 0
+  expect broken_by_adding("sam", unmarked, support_role) == rule
+  expect broken_by_adding("ann", child) == rule
+
+  child.lineage.last_restore = 2
+  expect broken_by_adding("ann", child) is none
+  expect broken_by_adding("ann", Save { ..child, parent: "a" }) == rule
 }
 
 test "a removed player's rows are deleted, and nobody else's are" {
