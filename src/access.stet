@@ -70,8 +70,11 @@ pub fn Library.insert_save(self, edit state: State, slot: Str, take row: SaveRow
 }
 
 pub fn Library.remove_save(self, edit state: State, slot: Str, save: Save) {
-  state.saves.remove(@save_key(slot, save.id))
-  state.deleted.put(@save_key(slot, save.id), Private(@player(), save.fingerprint()))
+  key = @save_key(slot, save.id)
+  state.saves.remove(key)
+  if not state.deleted.has(key) {
+    state.deleted.insert(key, Private(@player(), save.fingerprint()))
+  }
 }
 
 // Whether a different save had this one's id, before it was deleted.

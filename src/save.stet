@@ -54,14 +54,21 @@ pub type Fingerprint = [u8; 32]
 
 // A hash of what the device sent. The order of its packs and counters makes no difference.
 pub fn Save.fingerprint(self) -> Fingerprint {
+  // Without this, the proofs of `State.rules` don't see that their call agrees with a route's.
+  claim result == hash_of(self)
+
+  hash_of(self)
+}
+
+fn hash_of(save: Save) -> Fingerprint {
   sent = json.object()
-    .put("parent", @parent)
-    .put("device", @device)
-    .put("format", @needs.format)
-    .put("packs", @needs.packs.keys().sorted())
-    .put("progress", @progress.map((counter, count) => "{counter}={count}").sorted())
-    .put("sha256", @sha256)
-    .put("is_restore", @restore is not none)
+    .put("parent", save.parent)
+    .put("device", save.device)
+    .put("format", save.needs.format)
+    .put("packs", save.needs.packs.keys().sorted())
+    .put("progress", save.progress.map((counter, count) => "{counter}={count}").sorted())
+    .put("sha256", save.sha256)
+    .put("is_restore", save.restore is not none)
 
   sha256.sha256(sent.finish())
 }

@@ -136,5 +136,33 @@ pub State is saved_state.Stored {
 
     kept_marked = tx.keeps_rule("just a restore and its descendants have its mark", marked)
     proved require kept_marked
+
+    gets_reserved = saves.all_changes(before.saves, (key, was, _) => {
+      gone = opened(was) else return true
+      if before.deleted.has(key) or not slots.has((key.0, key.1)) { return true }
+      opened(deleted.get(key)) is some(reserved_for) and reserved_for == gone.save.fingerprint()
+    })
+
+    stays_reserved = deleted.all_changes(before.deleted, (key, was, _) => {
+      was is none or not slots.has((key.0, key.1))
+    })
+
+    kept_reserved = tx.keeps_rule("a deleted id is reserved", gets_reserved and stays_reserved)
+    proved require kept_reserved
+
+    same_save = after.all_new_saves(before, (key, row, _) => {
+      reserved_for = opened(before.deleted.get(key)) else return true
+      reserved_for == row.save.fingerprint()
+    })
+
+    kept_same_save = tx.keeps_rule("no other save takes a reserved id", same_save)
+    proved require kept_same_save
+
+    // Other rules let a slot's saves go once the slot has. A proof can't see who is a member.
+    slots_last = slots.all_changes(
+      before.slots,
+      (key, _, now) => now is not none or tx.members.get(key.0) is none,
+    )
+    tx.guard_rule("a slot lasts as long as its account", slots_last)
   }
 }

@@ -1,14 +1,16 @@
 // These tests break each rule in `State.rules` on purpose. The routes never do, so nothing else
 // would notice if a rule were weakened or removed.
+import server/members
 import ./samples { sample }
 import ./save { Restore }
 
 // Returns the rule that stops `user_id` from making this edit, in a State where Ann has save "a",
-// and a restore of it that's called "earlier".
+// and a restore of it that's called "earlier". She has deleted "gone".
 fn broken_rule(user_id: Str, make_edit: fn(edit State), role: Int = 0) -> Text? {
   var before = State {}
   put_slot(edit before, "ann")
   put_save(edit before, "ann", "a")
+  put_deleted(edit before, "ann", "gone")
   add_for_ann(edit before, restored_by("sam", "earlier", 2))
   var after = copy before, tx = saved_state.fake_tx(user_id, Moment.epoch(), role)
   make_edit(edit after)
@@ -17,7 +19,8 @@ fn broken_rule(user_id: Str, make_edit: fn(edit State), role: Int = 0) -> Text? 
 }
 
 fn row(contents: Str = "bytes") -> SaveRow {
-  SaveRow { save: sample(1, []), contents: attachments.fake_file(contents) }
+  file = attachments.fake_file(contents)
+  SaveRow { save: Save { ..sample(1, []), sha256: file.sha256 }, contents: file }
 }
 
 fn put_save(edit state: State, player: Str, id: Str, contents: Str = "bytes") {
@@ -103,6 +106,30 @@ test "just a restore and its descendants have its mark" {
   child.lineage.last_restore = 2
   expect broken_by_adding("ann", child) is none
   expect broken_by_adding("ann", Save { ..child, parent: "a" }) == rule
+}
+
+test "a deleted id is reserved" {
+  rule = "a deleted id is reserved"
+  expect broken_rule("ann", state => state.saves.remove(("ann", "main", "a"))) == rule
+  expect broken_rule("ann", state => state.deleted.remove(("ann", "main", "gone"))) == rule
+}
+
+test "no other save takes a reserved id" {
+  expect broken_rule("ann", state => put_save(edit state, "ann", "gone")) is none
+  expect broken_rule("ann", state => put_save(edit state, "ann", "gone", "other bytes"))
+    == "no other save takes a reserved id"
+}
+
+test "a slot lasts as long as its account" {
+  var signing_up = saved_state.fake_tx("", Moment.epoch())
+  ann = members.add_account(edit signing_up, "ann", members.no_password(), database).id
+  var before = State {}, tx = saved_state.fake_tx(ann, Moment.epoch())
+  tx.members = signing_up.members
+  put_slot(edit before, ann)
+  var after = copy before
+  after.slots.remove((ann, "main"))
+  saved_state.run_rules(before, after, edit tx)
+  expect tx.broken_rule.map(rule => "{rule.text()}") == "a slot lasts as long as its account"
 }
 
 test "a removed player's rows are deleted, and nobody else's are" {

@@ -76,6 +76,7 @@ fn restore(
     id = Name.of(tx.new_id()) else panic("the store's ids are valid names")
     record = Restore { by: tx.user_id, reason: wanted.reason }
     row.save = row.save.restored(id, restarted.next_number(), record, tx.now)
+    if library.would_reuse_id(state, slot, row.save) { panic("the store's ids are new") }
     restarted.restart_from(row.save)
     restarted.fall_back_on(row.save, library.earlier_versions(state, slot, row.save))
     library.put_slot(edit state, slot, restarted)
