@@ -56,6 +56,9 @@ pub fn Library.open<T: Copy + Owned>(self, stored: Private<T>) -> T {
 }
 
 pub fn Library.find_save(self, state: State, slot: Str, id: Str) -> SaveRow? {
+  claim identical(result, state.row_at(@reader.owner, slot, id))
+  claim if result is some(found) { found.save.id == id }
+
   row = @open(try state.saves.get(@save_key(slot, id)))
   if row.save.id != id { panic("a save is stored under its id") }
   row
@@ -88,13 +91,23 @@ pub fn Library.is_tip(self, state: State, slot: Str, save: Save) -> Bool {
   branch.reversed().limit(1).keys() == [@save_key(slot, save.id)]
 }
 
+pub spec fn Library.has_save(self, state: State, slot: Str, save: Save) -> Bool {
+  state.row_at(@reader.owner, slot, save.id) is some(row) and identical(row.save, save)
+}
+
 // The last save from each version that this one's ancestors passed through, newest first. The list
 // ends early at one that's been deleted.
 pub fn Library.earlier_versions(self, state: State, slot: Str, save: Save) -> List<Save> {
+  claim every ancestor in result { @has_save(state, slot, ancestor) }
+
   var found = List<Save>(), next = save.lineage.earlier_version
   while next is some(number) and found.size < max_live_saves {
-    (_, stored) = state.saves.find(it => it.number, (@player(), slot, number)) else break
-    ancestor = @open(stored).save
+    invariant every ancestor in found { @has_save(state, slot, ancestor) }
+
+    // A proof doesn't know which row an index on disk finds, so this reads it by its id.
+    keys = state.saves.all_with_key(it => it.number, (@player(), slot, number)).keys()
+    (_, _, id) = keys.first() else break
+    ancestor = @find_save(state, slot, id)?.save else panic("the index has only stored saves")
     next = ancestor.lineage.earlier_version
     found.push(ancestor)
   }
@@ -108,6 +121,10 @@ pub fn Library.slot_or_empty(self, state: State, name: Str) -> Slot {
 }
 
 pub fn Library.slot(self, state: State, name: Str) -> Slot {
+  claim if succeeds {
+    state.slot_at(@reader.owner, name) is some(stored) and identical(stored, result)
+  }
+
   @open(error.found(state.slots.get((@player(), name))))
 }
 

@@ -50,11 +50,17 @@ pub spec fn Slot.keeps_progress_of(self, save: Save) -> Bool {
   any kept in @live { kept.needs == save.needs and stands_in_for(kept, save) }
 }
 
+pub spec fn Slot.has_nothing_new_since(self, was: Slot) -> Bool {
+  @saves_made == was.saves_made and every save in @live { save.is_among(was.live) }
+}
+
 pub fn Slot.add(edit self, save: Save) {
   require save.lineage.number == @saves_made + 1
 
   // No upload, from any version, takes progress away from any device.
   claim every earlier in old @live { @keeps_progress_of(earlier) }
+  claim every live in @live { live.is_among(old @live) or identical(live, save) }
+  claim if succeeds { @saves_made == save.lineage.number }
   claim if succeeds { @keeps_progress_of(save) } else { identical(self, old self) }
   claim if fails {
     not has_room(old @live.filter(earlier => not makes_obsolete(save, earlier)), save)
@@ -76,6 +82,8 @@ pub fn Slot.choose(edit self, installed: Installed, choice: Choice) -> Save {
     == (offer_for(installed, old @live) is :choose(shown) and choice.is_answer_to(shown))
   claim if fails { identical(self, old self) }
   claim if succeeds { result.id == choice.keep and @live.has(result) }
+
+  claim @has_nothing_new_since(old self)
 
   // The conflict is over.
   claim if succeeds {
@@ -116,10 +124,13 @@ pub fn Slot.restart_from(edit self, restored: Save) {
 // Setting saves aside may leave an older version with none. This makes the kept save's ancestors
 // live again, where no live save has their needs and there's room.
 pub fn Slot.fall_back_on(edit self, kept: Save, ancestors: [Save]) {
-  claim every save in old @live { @live.has(save) }
+  claim @saves_made == old @saves_made
+  claim every save in old @live { save.is_among(@live) }
 
   // No conflict comes back on a device that can open the kept save.
-  claim every save in @live { (old @live).has(save) or kept.replaces(save) }
+  claim every save in @live {
+    save.is_among(old @live) or (save.is_among(ancestors) and kept.replaces(save))
+  }
 
   for ancestor in ancestors {
     if not kept.replaces(ancestor) or @live.any(save => save.needs == ancestor.needs) { continue }
@@ -129,6 +140,7 @@ pub fn Slot.fall_back_on(edit self, kept: Save, ancestors: [Save]) {
 
 // Makes way for a save to be deleted. A live one can go only if another replaces it.
 pub fn Slot.release(edit self, id: Str) {
+  claim @has_nothing_new_since(old self)
   claim if succeeds {
     every save in @live { save.id != id }
   } else {

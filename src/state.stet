@@ -1,4 +1,6 @@
 // The stored data, and the rules that every change to it follows.
+part promises
+
 import server/attachments
 import server/private_rows { Private }
 import server/saved_state { Tx }
@@ -164,5 +166,10 @@ pub State is saved_state.Stored {
       (key, _, now) => now is not none or tx.members.get(key.0) is none,
     )
     tx.guard_rule("a slot lasts as long as its account", slots_last)
+
+    if not tx.skips_proof {
+      proved require if before.has_live_saves_in_history() { after.has_live_saves_in_history() }
+      proved require if before.has_no_mark_from_the_future() { after.has_no_mark_from_the_future() }
+    }
   }
 }

@@ -79,6 +79,13 @@ fn restore(
     if library.would_reuse_id(state, slot, row.save) { panic("the store's ids are new") }
     restarted.restart_from(row.save)
     restarted.fall_back_on(row.save, library.earlier_versions(state, slot, row.save))
+    prove restarted.saves_made == row.save.lineage.number == wanted.saves_made + 1
+    prove if state.has_live_saves_in_history() {
+      every live in restarted.live {
+        identical(live, row.save) or library.has_save(state, slot, live)
+      }
+    }
+
     library.put_slot(edit state, slot, restarted)
     library.insert_save(edit state, slot, row)
     Created(SaveView(row.save)).respond()

@@ -94,6 +94,10 @@ fn add_save(
   }
 
   var slot = library.slot_or_empty(state, slot_name)
+  if slot.saves_made == 0 and state.saves.count_under((library.player(), slot_name)) > 0 {
+    panic("a new slot has no history")
+  }
+
   lineage = match sent.parent {
     none => Lineage.root(slot.next_number())
     some(parent_id) => {
@@ -101,6 +105,11 @@ fn add_save(
         "This slot has no save with the parent's id.",
         code: "unknown_parent",
       )
+      prove state.slot_at(tx.user_id, slot_name) is not none
+      prove if state.has_no_mark_from_the_future() {
+        parent.lineage.last_restore <= slot.saves_made
+      }
+
       is_tip = library.is_tip(state, slot_name, parent)
       Lineage.child(slot.next_number(), sent.needs(), parent, is_tip)
     }

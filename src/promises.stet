@@ -1,0 +1,41 @@
+// What `State.rules` has every route and job prove about the slots. None of this runs, since it
+// would read all of a slot's live saves at each change.
+part of state
+
+pub spec fn State.slot_at(self, player: Str, name: Str) -> Slot? {
+  opened(@slots.row((player, name)))
+}
+
+pub spec fn State.row_at(self, player: Str, slot: Str, id: Str) -> SaveRow? {
+  opened(@saves.row((player, slot, id)))
+}
+
+// So whatever is offered can be downloaded, and needs just what the offer said.
+pub spec fn State.has_live_saves_in_history(self) -> Bool {
+  every player: Text {
+    every name: Text {
+      if @slot_at(player, name) is some(slot) {
+        every live in slot.live {
+          @row_at(player, name, live.id) is some(row) and identical(row.save, live)
+        }
+      }
+    }
+  }
+}
+
+// So a restore, whose mark is the slot's next number, outranks every branch from before it.
+pub spec fn State.has_no_mark_from_the_future(self) -> Bool {
+  every player: Text {
+    every name: Text {
+      every id: Text {
+        if @slot_at(player, name) is some(slot) and @row_at(player, name, id) is some(row) {
+          row.save.lineage.last_restore <= row.save.lineage.number <= slot.saves_made
+        }
+      }
+    }
+  }
+}
+
+pub proof fn new_state_is_valid() {
+  claim State {}.has_live_saves_in_history() and State {}.has_no_mark_from_the_future()
+}
