@@ -117,6 +117,8 @@ pub fn Library.earlier_versions(self, state: State, slot: Str, save: Save) -> Li
 
 // A slot that has never had a save is empty.
 pub fn Library.slot_or_empty(self, state: State, name: Str) -> Slot {
+  claim identical(result, state.slot_or_empty(@reader.owner, name))
+
   @open(state.slots.get((@player(), name)) else return Slot())
 }
 

@@ -1,4 +1,6 @@
 // One saved game, across all of a player's devices.
+part slot_changes
+
 import json { Json }
 import server/store
 import ./offer { offer_for }
@@ -26,42 +28,14 @@ pub data Choice is Json { keep: Name, give_up: Set<Name> }
 
 fn Choice.names(self, save: Save) -> Bool { save.id == @keep or @give_up.has(save.id) }
 
-// Whether this keeps one of the choices, and gives up exactly the others.
-pub spec fn Choice.is_answer_to(self, choices: [Save]) -> Bool {
-  (any save in choices { save.id == @keep })
-    and (every save in choices { save.id == @keep or @give_up.has(save.id) })
-    and every id in @give_up {
-      id != @keep and any save in choices { save.id == id }
-    }
-}
-
-spec fn Choice.accounts_for(self, save: Save, live: [Save]) -> Bool {
-  any named in live {
-    (named.id == @keep or @give_up.has(named.id)) and stands_in_for(named, save)
-  }
-}
-
 pub fn Slot.new() -> Slot { Slot {} }
 
 pub fn Slot.next_number(self) -> Size { @saves_made + 1 }
 
-// Whether a live save has all of this one's progress, and opens on the same devices.
-pub spec fn Slot.keeps_progress_of(self, save: Save) -> Bool {
-  any kept in @live { kept.needs == save.needs and stands_in_for(kept, save) }
-}
-
-pub spec fn Slot.has_nothing_new_since(self, was: Slot) -> Bool {
-  @saves_made == was.saves_made and every save in @live { save.is_among(was.live) }
-}
-
 pub fn Slot.add(edit self, save: Save) {
   require save.lineage.number == @saves_made + 1
 
-  // No upload, from any version, takes progress away from any device.
-  claim every earlier in old @live { @keeps_progress_of(earlier) }
-  claim every live in @live { live.is_among(old @live) or identical(live, save) }
-  claim if succeeds { @saves_made == save.lineage.number }
-  claim if succeeds { @keeps_progress_of(save) } else { identical(self, old self) }
+  claim if succeeds { @follows_upload(old self, save) } else { identical(self, old self) }
   claim if fails {
     not has_room(old @live.filter(earlier => not makes_obsolete(save, earlier)), save)
   }
@@ -78,27 +52,10 @@ pub fn Slot.add(edit self, save: Save) {
 // Settles the conflict that this device has, and returns the save that was kept. The others stop
 // being live, but stay in the history.
 pub fn Slot.choose(edit self, installed: Installed, choice: Choice) -> Save {
-  claim succeeds
-    == (offer_for(installed, old @live) is :choose(shown) and choice.is_answer_to(shown))
+  claim succeeds == choice.answers_offer(installed, old self)
   claim if fails { identical(self, old self) }
-  claim if succeeds { result.id == choice.keep and @live.has(result) }
-
+  claim if succeeds { @follows_choice(old self, installed, choice, result) }
   claim @has_nothing_new_since(old self)
-
-  // The conflict is over.
-  claim if succeeds {
-    every save in @live {
-      if installed.can_open(save.needs) { save.id == choice.keep or result.replaces(save) }
-    }
-  }
-
-  // An older version can't set aside a save that's too new for it.
-  claim every save in old @live {
-    if not installed.can_open(save.needs) { @live.has(save) }
-  }
-
-  // Whatever progress is set aside was in a save that the player named.
-  claim every save in old @live { @live.has(save) or choice.accounts_for(save, old @live) }
 
   :choose(choices) = offer_for(installed, @live) else fail StaleChoice {}
   kept = choices.first_where(save => save.id == choice.keep) else fail StaleChoice {}
@@ -116,6 +73,9 @@ pub fn Slot.choose(edit self, installed: Installed, choice: Choice) -> Save {
 // Sets every live save aside, in favor of one that support has restored.
 pub fn Slot.restart_from(edit self, restored: Save) {
   require restored.lineage.number == @saves_made + 1
+
+  claim @follows_restore(old self, restored)
+  claim every save in @live { identical(save, restored) }
 
   @live = [restored]
   @saves_made = restored.lineage.number
@@ -140,15 +100,11 @@ pub fn Slot.fall_back_on(edit self, kept: Save, ancestors: [Save]) {
 
 // Makes way for a save to be deleted. A live one can go only if another replaces it.
 pub fn Slot.release(edit self, id: Str) {
-  claim @has_nothing_new_since(old self)
+  claim @follows_deletion(old self)
   claim if succeeds {
     every save in @live { save.id != id }
   } else {
     identical(self, old self)
-  }
-
-  claim every save in old @live {
-    any kept in @live { stands_in_for(kept, save) }
   }
 
   others = @live.filter(save => save.id != id)

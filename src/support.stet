@@ -79,6 +79,7 @@ fn restore(
     if library.would_reuse_id(state, slot, row.save) { panic("the store's ids are new") }
     restarted.restart_from(row.save)
     restarted.fall_back_on(row.save, library.earlier_versions(state, slot, row.save))
+    prove restarted.follows_restore(state.slot_or_empty(library.player(), slot), row.save)
     prove restarted.saves_made == row.save.lineage.number == wanted.saves_made + 1
     prove if state.has_live_saves_in_history() {
       every live in restarted.live {

@@ -66,6 +66,7 @@ fn settle_conflict(
   database.write(request, caller, (state, tx) => {
     library = access.own_library_in(tx)
     var settled = library.slot(state, slot)
+    spec was = settled
     kept = settled.choose(installed, choice) catch _ {
       fail error.conflict(
         "That isn't the current conflict. Ask for the offer again.",
@@ -74,6 +75,8 @@ fn settle_conflict(
     }
 
     settled.fall_back_on(kept, library.earlier_versions(state, slot, kept))
+    prove settled.follows_choice(was, installed, choice, kept)
+    prove settled.follows_some_choice(was)
     library.put_slot(edit state, slot, settled)
     http.json_of(200, OfferView(installed, settled.live))
   })

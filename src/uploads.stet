@@ -68,6 +68,14 @@ fn id_taken() -> error.Error {
 fn Upload.needs(self) -> Needs { Needs { format: @format, packs: @packs } }
 
 fn Upload.is_repeat_of(self, save: Save, contents: attachments.File) -> Bool {
+  claim if result {
+    save.needs.format == @format
+      and save.needs.packs == @packs
+      and save.progress == @progress
+      and save.parent == @parent
+      and save.sha256 == contents.sha256
+  }
+
   contents.sha256 == save.sha256
     and @parent == save.parent
     and @device == save.device
@@ -84,6 +92,22 @@ fn add_save(
   contents: attachments.File,
   max_deleted: Int = max_deleted_per_player,
 ) -> Save {
+  claim if succeeds {
+    state.slot_or_empty(tx.user_id, slot_name)
+      .follows_upload((old state).slot_or_empty(tx.user_id, slot_name), result)
+  }
+
+  // The history has the save as it was sent.
+  claim if succeeds {
+    result.id == id and result.restore is none and sent.is_repeat_of(result, contents)
+  }
+
+  claim if succeeds {
+    state.row_at(tx.user_id, slot_name, id) is some(row)
+      and identical(row.save, result)
+      and identical(row.contents, contents)
+  }
+
   library = access.own_library_in(tx)
   if state.saves.count_under(library.player()) >= max_saves_per_player {
     fail error.conflict("You have too many saves. Delete some.", code: "too_many_saves")

@@ -1,0 +1,93 @@
+// What each kind of change may do to a slot. Slot's methods claim these, and promises.stet holds
+// every route to them.
+part of slot
+
+// No upload, from any version, takes progress away from any device.
+pub spec fn Slot.follows_upload(self, was: Slot, save: Save) -> Bool {
+  opaque
+  @saves_made == save.lineage.number == was.saves_made + 1
+    and @keeps_progress_of(save)
+    and (every earlier in was.live { @keeps_progress_of(earlier) })
+    and every live in @live { live.is_among(was.live) or identical(live, save) }
+}
+
+// The restored save leads, on any device that can open it.
+pub spec fn Slot.follows_restore(self, was: Slot, restored: Save) -> Bool {
+  opaque
+  @saves_made == restored.lineage.number == was.saves_made + 1
+    and restored.is_among(@live)
+    and every live in @live { identical(live, restored) or restored.replaces(live) }
+}
+
+pub spec fn Slot.follows_arrival(self, was: Slot, save: Save) -> Bool {
+  if save.restore is none { @follows_upload(was, save) } else { @follows_restore(was, save) }
+}
+
+pub spec fn Slot.follows_choice(
+  self,
+  was: Slot,
+  installed: Installed,
+  choice: Choice,
+  kept: Save,
+) -> Bool {
+  opaque
+  is_settled = every save in @live {
+    if installed.can_open(save.needs) { save.id == kept.id or kept.replaces(save) }
+  }
+
+  // An older version can't set aside a save that's too new for it, and whatever progress is set
+  // aside was in a save that the player named.
+  is_fair = every save in was.live {
+    save.is_among(@live) or (installed.can_open(save.needs) and choice.accounts_for(save, was.live))
+  }
+
+  choice.answers_offer(installed, was)
+    and kept.id == choice.keep
+    and kept.is_among(@live)
+    and is_settled
+    and is_fair
+    and @saves_made == was.saves_made
+}
+
+pub spec fn Slot.follows_some_choice(self, was: Slot) -> Bool {
+  any installed: Installed {
+    any choice: Choice {
+      any kept: Save { @follows_choice(was, installed, choice, kept) }
+    }
+  }
+}
+
+pub spec fn Slot.follows_deletion(self, was: Slot) -> Bool {
+  opaque
+  @has_nothing_new_since(was) and every save in was.live {
+    any kept in @live { stands_in_for(kept, save) }
+  }
+}
+
+// Whether a live save has all of this one's progress, and opens on the same devices.
+pub spec fn Slot.keeps_progress_of(self, save: Save) -> Bool {
+  any kept in @live { kept.needs == save.needs and stands_in_for(kept, save) }
+}
+
+pub spec fn Slot.has_nothing_new_since(self, was: Slot) -> Bool {
+  @saves_made == was.saves_made and every save in @live { save.is_among(was.live) }
+}
+
+pub spec fn Choice.answers_offer(self, installed: Installed, slot: Slot) -> Bool {
+  offer_for(installed, slot.live) is :choose(shown) and @is_answer_to(shown)
+}
+
+// Whether this keeps one of the choices, and gives up exactly the others.
+pub spec fn Choice.is_answer_to(self, choices: [Save]) -> Bool {
+  (any save in choices { save.id == @keep })
+    and (every save in choices { save.id == @keep or @give_up.has(save.id) })
+    and every id in @give_up {
+      id != @keep and any save in choices { save.id == id }
+    }
+}
+
+spec fn Choice.accounts_for(self, save: Save, live: [Save]) -> Bool {
+  any named in live {
+    (named.id == @keep or @give_up.has(named.id)) and stands_in_for(named, save)
+  }
+}
