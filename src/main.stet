@@ -4,6 +4,7 @@
 import cores
 import settings
 import system
+import server/attachments
 import server/auth
 import server/config
 import server/http
@@ -27,6 +28,11 @@ claim never uses private_rows.read_as except [
   access.library_for_support,
   state.State.rules,
 ]
+
+// A save's bytes leave only by the route that checks the device, and a save is removed only by the
+// route that's asked to.
+claim never uses attachments.send except [downloads.download]
+claim never uses access.Library.remove_save except [history.delete_save]
 
 fn add_routes(edit router: http.Router<Text>) {
   accounts.add_routes(edit router)
