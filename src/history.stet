@@ -35,6 +35,10 @@ fn list_saves(caller: SignedIn<Text>, request: Request, slot: Name, paging: Pagi
 
 // This is how a game stays under its player's quota.
 fn delete_save(caller: SignedIn<Text>, request: Request, slot: Name, id: Name) -> Response {
+  claim before Library.remove_save(_, _, slot_name, removed) {
+    slot_name == slot and removed.id == id
+  }
+
   database.write(request, caller, (state, tx) => {
     library = access.own_library_in(tx)
     save = library.save(state, slot, id).save

@@ -100,6 +100,7 @@ pub fn Slot.fall_back_on(edit self, kept: Save, ancestors: [Save]) {
 
 // Makes way for a save to be deleted. A live one can go only if another replaces it.
 pub fn Slot.release(edit self, id: Str) {
+  claim if every save in old @live { save.id != id } { succeeds and identical(self, old self) }
   claim @follows_deletion(old self)
   claim if succeeds {
     every save in @live { save.id != id }

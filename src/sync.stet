@@ -3,14 +3,14 @@ import error
 import json { Json }
 import server/http { Request, Response, SignedIn }
 import server/verbs { Verbs }
-import ./access
+import ./access { Library }
 import ./devices { DeviceQuery }
 import ./loss { Loss, loss_of }
 import ./offer { offer_for, out_of_reach }
 import ./progress { Progress }
 import ./save { Name, Save }
-import ./slot { Choice }
-import ./state { database }
+import ./slot { Choice, Slot }
+import ./state { database, State }
 import ./versions { Installed }
 import ./views { SaveView }
 
@@ -20,12 +20,12 @@ pub fn add_routes(edit router: http.Router<Text>) {
 }
 
 // `update` means that the slot has saves, but the device can open none of them.
-type Action = new_game | update | play | choose
+pub type Action = new_game | update | play | choose
 
-data ChoiceView { save: SaveView, loses: Loss }
+pub data ChoiceView { save: SaveView, loses: Loss }
 
 // A save that the device can't open. It has no id, so a device can't take it for an offer.
-data OutOfReachView {
+pub data OutOfReachView {
   device: Text,
   saved_at: Moment,
   format: Int,
@@ -33,7 +33,7 @@ data OutOfReachView {
   progress: Progress,
 }
 
-data OfferView {
+pub data OfferView {
   action: Action,
   save: SaveView? = none,
   choices: List<ChoiceView> = [],
@@ -48,10 +48,25 @@ fn show_offer(
   slot: Name,
   device: DeviceQuery,
 ) -> OfferView {
-  installed = device.installed()
-  database.read(request, state => {
-    OfferView(installed, access.own_library(caller).slot_or_empty(state, slot).live)
-  })
+  claim if succeeds {
+    any offer_to(_, library, slot_name, asking) returned view {
+      identical(view, result)
+        and library.player() == caller.id
+        and slot_name == slot
+        and identical(asking, device)
+    }
+  }
+
+  database.read(request, state => offer_to(state, access.own_library(caller), slot, device))
+}
+
+pub fn offer_to(state: State, library: Library, slot: Str, device: DeviceQuery) -> OfferView {
+  claim succeeds == (device.oldest_format <= device.format)
+  claim if succeeds {
+    result.shows(device.installed(), state.slot_or_empty(library.player(), slot).live)
+  }
+
+  OfferView(device.installed(), library.slot_or_empty(state, slot).live)
 }
 
 // Replies with the device's new offer.
@@ -62,6 +77,12 @@ fn settle_conflict(
   device: DeviceQuery,
   choice: Choice,
 ) -> Response {
+  claim before Slot.choose(_, chooser, answer) {
+    device.describes(chooser) and identical(answer, choice)
+  }
+
+  claim before OfferView.new(shown_to, _) { device.describes(shown_to) }
+
   installed = device.installed()
   database.write(request, caller, (state, tx) => {
     library = access.own_library_in(tx)
@@ -82,7 +103,31 @@ fn settle_conflict(
   })
 }
 
+// Whether this says what was decided, and offers nothing else.
+pub spec fn OfferView.shows(self, installed: Installed, live: [Save]) -> Bool {
+  shows_offer = match offer_for(installed, live) {
+    :nothing => @save is none
+      and @choices.is_empty()
+      and if live.is_empty() { @action is :new_game } else { @action is :update }
+    :play(best) =>
+      @action is :play and @choices.is_empty() and @save is some(view) and view.shows(best)
+    :choose(saves) => @action is :choose
+      and @save is none
+      and @choices.size == saves.size
+      and every at, choice in @choices {
+        choice.save.shows(saves[at]) and choice.loses.is_exact(saves[at], saves)
+      }
+  }
+
+  unopened = out_of_reach(installed, live)
+  shows_offer and @out_of_reach.size == unopened.size and every at, view in @out_of_reach {
+    view.format == unopened[at].needs.format and identical(view.progress, unopened[at].progress)
+  }
+}
+
 fn OfferView.new(installed: Installed, live: [Save]) -> OfferView {
+  claim result.shows(installed, live)
+
   unopened = out_of_reach(installed, live).map(save => OutOfReachView(installed, save))
   match offer_for(installed, live) {
     :nothing => {

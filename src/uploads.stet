@@ -40,6 +40,10 @@ data Upload is Json {
 
 // The device chooses the id, so it can save offline, and send a save again if it gets no reply.
 fn upload(caller: SignedIn<Text>, slot: Name, id: Name, sent: Upload) -> Response {
+  claim before add_save(_, _, slot_name, save_id, stored, _, _) {
+    slot_name == slot and save_id == id and identical(stored, sent)
+  }
+
   var bytes_read: Size = 0
   attachments.create(
     rules.caller(caller),

@@ -22,7 +22,16 @@ pub data SaveView {
 
 pub SaveView is Json { writes_null = true }
 
+pub spec fn SaveView.shows(self, save: Save) -> Bool {
+  @id == save.id
+    and @format == save.needs.format
+    and identical(@packs, save.needs.packs)
+    and identical(@progress, save.progress)
+}
+
 pub fn SaveView.new(save: Save) -> SaveView {
+  claim result.shows(save)
+
   Save { id, parent, lineage, device, needs, progress, size, sha256, saved_at, restore } = save
   SaveView {
     id,
