@@ -16,6 +16,7 @@ import ./access
 import ./accounts
 import ./downloads
 import ./history
+import ./privacy
 import ./state { admin_role, database, support_role }
 import ./support
 import ./sync

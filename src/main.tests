@@ -133,6 +133,21 @@ test "nobody else can tell that Ann has a save" with scenarios {
   })
 }
 
+test "nobody else can tell which ids Ann has used or deleted" with scenarios {
+  two_worlds.run(with_server, worlds => {
+    (ann, bo) = (set_up_customer("ann").people[0], set_up_customer("bo").people[0])
+    add(ann, Sent { id: "a", contents: "Ann's bytes" })
+    _ = worlds.secretly(owner: ann, outsiders: [bo], () => {
+      add(ann, Sent { id: "b", parent: "a", format: 2 })
+      ann.delete("/slots/main/saves/a")
+    })
+
+    _ = upload(bo, Sent { id: "c", parent: "b" })
+    _ = bo.delete("/slots/main/saves/b")
+    for id in ["a", "b"] { _ = upload(bo, Sent { id }) }
+  })
+}
+
 test "an old session needs the password to delete the account" with scenarios {
   with_server(() => {
     ann = sign_up("ann")
