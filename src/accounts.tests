@@ -1,3 +1,4 @@
+import tasks
 import server/scenarios { anonymous, power_loss, start }
 import ./main
 import ./scenes { Sent, add, offered, sign_up, upload }
@@ -30,5 +31,17 @@ test "whoever takes a deleted account's name gets none of its saves" {
     expect offered(newcomer, "format=1") == "new_game"
     add(newcomer, Sent { id: "a", contents: "other bytes" })
     for device in [console, phone] { expect device.get("/slots").status() == 401 }
+  })
+}
+
+test "a save that arrives as its account is deleted is stored or refused, and breaks no rule" {
+  scenarios.run(main.main, () => {
+    (console, phone) = (sign_up("ann"), scenes.log_in("ann"))
+    add(console, Sent { id: "a" })
+    statuses = simulate(only: [], () => tasks.map_index(2, i => {
+      if i == 0 { console.delete("/me").status() } else { upload(phone, Sent { id: "b" }).status() }
+    }))
+
+    expect statuses == [204, 201] or statuses == [204, 401]
   })
 }

@@ -1,3 +1,4 @@
+import tasks
 import server/scenarios
 import ./main
 import ./scenes {
@@ -150,5 +151,58 @@ test "a deleted save can be sent again, and no other can take its id" {
     for other in different { expect is_refused(upload(ann, other), 409, "id_taken") }
     add(ann, Sent { ..sent, id: "c", parent: "a" })
     expect ann.delete("/slots/main/saves/a").status() == 204
+  })
+}
+
+test "a save that's deleted as it's restored is either restored whole, or not at all" {
+  scenarios.run(main.main, settings: admin_settings, () => {
+    (ann, admin) = (sign_up("ann"), log_in("admin"))
+    add(ann, Sent { id: "a" })
+    add(ann, Sent { id: "b", parent: "a" })
+    statuses = simulate(only: [], () => tasks.map_index(3, i => match i {
+      0 => ann.delete("/slots/main/saves/a").status()
+      1 => upload(ann, Sent { id: "a", contents: "other bytes" }).status()
+      else => restore_for_ann(admin, "a", 2).status()
+    }))
+
+    expect statuses == [204, 409, 201] or statuses == [204, 409, 404]
+    scenarios.wait(1h)
+    id = ann.get("/slots/main/offer?format=1").text_at("save.id")
+    expect ann.get("/slots/main/saves/{id}/data?format=1").body
+      == if statuses[2] == 201 { "bytes of a" } else { "bytes of b" }
+  })
+}
+
+test "whatever fails during a deletion, the save is whole or gone, and its id is kept" {
+  scenarios.run(main.main, () => {
+    ann = sign_up("ann")
+    add(ann, Sent { id: "a" })
+    add(ann, Sent { id: "b", parent: "a", format: 2 })
+    reply = simulate(() => ann.delete("/slots/main/saves/a"))
+
+    download = ann.get("/slots/main/saves/a/data?format=1")
+    if download.status() == 404 {
+      expect offered(ann, "format=1") == "update"
+    } else {
+      expect reply.end is not :status(204)
+      expect download.body == "bytes of a" and offered(ann, "format=1") == "play a"
+    }
+
+    expect is_refused(upload(ann, Sent { id: "a", contents: "other bytes" }), 409, "id_taken")
+  })
+}
+
+test "a player can't bring back a deleted restore" {
+  scenarios.run(main.main, settings: admin_settings, () => {
+    ann = sign_up("ann")
+    add(ann, Sent { id: "a" })
+    id = restore_for_ann(log_in("admin"), "a", 1).text_at("id")
+    add(ann, Sent { id: "b", parent: id })
+    expect ann.delete("/slots/main/saves/{id}").status() == 204
+    expect is_refused(
+      upload(ann, Sent { id, parent: "a", contents: "bytes of a" }),
+      409,
+      "id_taken",
+    )
   })
 }
