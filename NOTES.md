@@ -44,5 +44,5 @@
 - Each version of the game that a slot has passed through keeps one live save, until that's deleted.
   Once a slot's live saves are at their limit, an upload that would add one is refused.
 - A slot's leading saves can't be deleted, so a slot lasts as long as its account.
-- A deleted save can be sent again under its id, unless it was a restore. It counts as a new arrival.
+- A deleted save can be sent again under its id, unless it was a restore. It gets a new number.
 - Staff see what's known about a save, but can't download it.

@@ -50,6 +50,7 @@ pub spec fn Slot.follows_choice(
 }
 
 pub spec fn Slot.follows_some_choice(self, was: Slot) -> Bool {
+  opaque
   any installed: Installed {
     any choice: Choice {
       any kept: Save { @follows_choice(was, installed, choice, kept) }

@@ -27,7 +27,7 @@ pub SaveIndexes is store.Indexes<SaveKey, Private<SaveRow>> {
   }
 }
 
-// A player's history keeps growing, so it's on disk. Only access.stet can look inside a row.
+// A player's history keeps growing, so it's on disk. Routes look inside a row through access.stet.
 pub type State {
   pub slots: store.Table<(Text, Text), Private<Slot>, store.OnDisk> = store.Table(),
   pub saves: store.Table<SaveKey, Private<SaveRow>, store.OnDisk, SaveIndexes> = store.Table(),
@@ -167,6 +167,7 @@ pub State is saved_state.Stored {
     )
     tx.guard_rule("a slot lasts as long as its account", slots_last)
 
+    // These are only proved. promises.stet defines them.
     if not tx.skips_proof {
       proved require if before.has_live_saves_in_history() { after.has_live_saves_in_history() }
       proved require if before.has_no_mark_from_the_future() { after.has_no_mark_from_the_future() }

@@ -4,10 +4,11 @@ import json { Json }
 import server/http { Created, Reply, Request, Response, Staff }
 import server/members
 import server/verbs { Verbs }
-import ./access
+import ./access { Library }
 import ./history { Paging, SavesPage, SlotsPage }
-import ./save { Name, Reason, Restore }
-import ./state { database, support_role }
+import ./save { Name, Reason, Restore, Save }
+import ./slot { Slot }
+import ./state { State, database, support_role }
 import ./views { SaveView }
 
 pub fn add_routes(edit router: http.Router<Text>) {
@@ -77,18 +78,19 @@ fn restore(
     record = Restore { by: tx.user_id, reason: wanted.reason }
     row.save = row.save.restored(id, restarted.next_number(), record, tx.now)
     if library.would_reuse_id(state, slot, row.save) { panic("the store's ids are new") }
-    restarted.restart_from(row.save)
-    restarted.fall_back_on(row.save, library.earlier_versions(state, slot, row.save))
-    prove restarted.follows_restore(state.slot_or_empty(library.player(), slot), row.save)
-    prove restarted.saves_made == row.save.lineage.number == wanted.saves_made + 1
-    prove if state.has_live_saves_in_history() {
-      every live in restarted.live {
-        identical(live, row.save) or library.has_save(state, slot, live)
-      }
-    }
-
+    restart(edit restarted, row.save, state, library, slot)
     library.put_slot(edit state, slot, restarted)
     library.insert_save(edit state, slot, row)
     Created(SaveView(row.save)).respond()
   })
+}
+
+fn restart(edit slot: Slot, restored: Save, state: State, library: Library, slot_name: Str) {
+  claim slot.follows_restore(old slot, restored) and slot.saves_made == restored.lineage.number
+  claim every live in slot.live {
+    identical(live, restored) or library.has_save(state, slot_name, live)
+  }
+
+  slot.restart_from(restored)
+  slot.fall_back_on(restored, library.earlier_versions(state, slot_name, restored))
 }

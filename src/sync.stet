@@ -86,21 +86,37 @@ fn settle_conflict(
   installed = device.installed()
   database.write(request, caller, (state, tx) => {
     library = access.own_library_in(tx)
-    var settled = library.slot(state, slot)
-    spec was = settled
-    kept = settled.choose(installed, choice) catch _ {
-      fail error.conflict(
-        "That isn't the current conflict. Ask for the offer again.",
-        code: "stale",
-      )
-    }
-
-    settled.fall_back_on(kept, library.earlier_versions(state, slot, kept))
-    prove settled.follows_choice(was, installed, choice, kept)
-    prove settled.follows_some_choice(was)
+    settled = settled_slot(state, library, slot, installed, choice)
     library.put_slot(edit state, slot, settled)
     http.json_of(200, OfferView(installed, settled.live))
   })
+}
+
+fn settled_slot(
+  state: State,
+  library: Library,
+  slot: Str,
+  installed: Installed,
+  choice: Choice,
+) -> Slot {
+  spec was = state.slot_or_empty(library.player(), slot)
+  claim if succeeds {
+    result.follows_some_choice(was) and result.saves_made == was.saves_made
+  }
+
+  claim if succeeds and state.has_live_saves_in_history() {
+    every live in result.live { library.has_save(state, slot, live) }
+  }
+
+  var settled = library.slot(state, slot)
+  kept = settled.choose(installed, choice) catch _ {
+    fail error.conflict("That isn't the current conflict. Ask for the offer again.", code: "stale")
+  }
+
+  settled.fall_back_on(kept, library.earlier_versions(state, slot, kept))
+  prove settled.follows_choice(was, installed, choice, kept)
+  prove settled.follows_some_choice(was)
+  settled
 }
 
 // Whether this says what was decided, and offers nothing else.
