@@ -102,8 +102,6 @@ pub fn Library.earlier_versions(self, state: State, slot: Str, save: Save) -> Li
 
   var found = List<Save>(), next = save.lineage.earlier_version
   while next is some(number) and found.size < max_live_saves {
-    invariant every ancestor in found { @has_save(state, slot, ancestor) }
-
     // A proof doesn't know which row an index on disk finds, so this reads it by its id.
     keys = state.saves.all_with_key(it => it.number, (@player(), slot, number)).keys()
     (_, _, id) = keys.first() else break

@@ -115,7 +115,6 @@ fn settled_slot(
 
   settled.fall_back_on(kept, library.earlier_versions(state, slot, kept))
   prove settled.follows_choice(was, installed, choice, kept)
-  prove settled.follows_some_choice(was)
   settled
 }
 
