@@ -53,17 +53,32 @@ An error is `{"error": code, "message": …}`. With 409, the codes are `id_taken
 A save may have 16 MiB, 256 packs and 1,000 counters. A player may upload 10,000 saves and 1 GiB, and then has to delete some, up to 1,000,000 in all. A slot may have 100 live saves, with 2,000 different counters among them. A slot's name or a save's id is up to 64 letters, digits, hyphens and underscores, and other names are up to 64 bytes.
 
 ## What's proved, and what's tested
-These are proved of the functions that decide, for any slot and any device:
+**Proved of an offer's reply,** up to its JSON, for any slot and any device:
 - A device has the format and the packs of every save that it's offered, and gets an offer whenever it can open a live save.
-- A save is chosen automatically only if it equals or exceeds, in every counter, each live save that the device can open, and isn't from an older version than any of them.
+- A save is chosen automatically only if it equals or exceeds, in every counter, each live save that the device can open, isn't from an older version than any of them, and undoes no restore that one of them comes from.
 - The player is asked only if none of the choices *replaces* another. Restores aside, a save replaces another if it has all of its progress, isn't from an older version, and either arrived later or is ahead on a different branch.
 - In a conflict, for each live save that the device can open, one of the choices has all of its progress.
-- Every counter that a choice would lower is listed, with the right numbers, and no other is.
-- After any upload, each save that was live still has all of its progress in a live save that opens on the same devices. So does the new save, if it's accepted.
-- A choice never sets aside a save that the choosing device can't open, or progress beyond what's in the saves that it names.
+- Every part of `loses` lists just what the other choices have and this one lacks. Its counters, format and restore also cover the live saves that the device can open but isn't shown.
+- `out_of_reach` has only live saves that the device can't open, and has each of those that no other replaces. All of a live save's progress is in a save that the device can open, or in one that's listed there.
+
+**Proved of a download:** it sends only the file of the caller's save that was named, and only if the device has its format and packs. The check lets every such device through.
+
+**Proved of both:** no row of another player's makes a difference to the reply, or to a refusal. That says nothing of timing.
+
+**Proved of every route and job that changes the data,** including those that are added later:
+- A slot changes only by an upload, a restore, or its own player's choice or deletion, until it's removed. No save enters the history but by an upload or a restore.
+- After an upload, the new save and each one that was live have all of their progress in a live save that opens on the same devices.
+- A choice names exactly the saves in a device's conflict, and the kept save then replaces every other live one that the device can open. It never sets aside a save that the device can't open, or progress beyond what's in the saves that it names.
 - After a deletion, each save that was live still has all of its progress in a live save, though that may need a newer version.
-- A restored save and its descendants are never replaced by a branch from before that restore.
+- Each live save is in the history, with the same needs and counters. A stored save is never overwritten, and only its player removes it.
+- Only a player uploads to their slots. Only staff restore, and they make no other change to another player's saves.
+- A restore has an earlier save's bytes, needs and counters, and replaces every save that it leaves live. It's marked with a number that's higher than any earlier save's mark, and an upload has its parent's mark. No save replaces one with a higher mark, so a branch from before a restore never wins over it or its descendants by itself.
+- A deleted save's id is only given to a save with the same fingerprint, which is a hash of what was sent. What goes into that hash is only tested.
 
-These are checked on every change to the data: a stored save is never overwritten, a player changes only their own rows, and staff remove nobody else's.
+It's also proved that today's routes store the parent, needs and counters that were sent, settle a conflict for the device and the choice in the request, and delete only the save that was named. A slot accepts every choice that names exactly its conflict.
 
-The rest is only tested. That includes the routes' use of those functions and their JSON, the check on a download, tracing a save's ancestry, the parts of `loses` other than counters, that a valid choice is accepted, restoring, the limits, keeping players apart, and surviving crashes and disk faults. Generated play on four devices is compared with a plain model, and a script sends the built server its largest save and its largest conflict. The game's counters and list of packs are taken on trust, since the saves are opaque.
+The proofs trust the server library for sign-in, roles, files and the store. That live saves are in the history, and that a restore's mark is the highest, are proved of a new store and kept by every change. Nothing checks them of data from an earlier build.
+
+**Checked on every change,** and not proved: a slot is removed only once its account has been.
+
+**The rest is only tested.** That includes JSON, `missing_packs`, that a file has the bytes that were sent, numbering branches (which `later_play` and *replaces* rely on), finding an older version's save after a choice or a restore, that the routes accept a valid upload, choice, deletion or restore, the reply to a choice, the limits, that lists and writes reveal nothing of another player, logging out, races, and surviving crashes and disk faults. Generated play on six devices is compared with a plain model, and a script sends the built server its largest save and its largest conflict. The game's counters and list of packs are taken on trust, since the saves are opaque.
