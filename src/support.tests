@@ -1,5 +1,6 @@
+import json
 import tasks
-import server/scenarios { TestClient }
+import server/scenarios { TestClient, anonymous, as_user }
 import ./main
 import ./scenes {
   Sent, add, admin_settings, choose, is_refused, log_in, offered, restore_for_ann, sign_up,
@@ -93,5 +94,27 @@ test "a save that arrives during a restore is never set aside unseen" {
     }))
 
     expect offered(ann, "format=2").contains("latest")
+  })
+}
+
+// Whether this name can be signed up with. If so, support has to be able to help its player.
+fn joins_and_gets_support(admin: TestClient, name: Str) -> Bool {
+  login = json.object().put("name", name).put("password", "a long password").finish()
+  joined = anonymous().post("/join", login)
+  if joined.status() == 400 { return false }
+
+  player = as_user("player").with_login(joined)
+  add(player, Sent { id: "a" })
+  slots = "/support/players/{name.percent_encode()}/slots"
+  expect admin.get(slots).body == player.get("/slots").body
+  expect admin.get("{slots}/main/saves").body == player.get("/slots/main/saves").body
+  restored = admin.post("{slots}/main/restore", `{"save":"a","saves_made":1,"reason":"asked"}`)
+  expect offered(player, "format=1") == "play {restored.text_at("id")}"
+  true
+}
+
+test "support can help a player whose name is an email address" {
+  with_server(() => {
+    expect joins_and_gets_support(log_in("admin"), "ann@example.com")
   })
 }
