@@ -118,3 +118,16 @@ test "support can help a player whose name is an email address" {
     expect joins_and_gets_support(log_in("admin"), "ann@example.com")
   })
 }
+
+// Pieces that mean something in a path or an address, or whose case a lookup may change.
+const name_pieces: List<Text> = [
+  "ann", "Bo", "É", "İ", "@", "@example.com", ".", "/", "%2F", "+", " ", "?", "#", "\\",
+]
+
+type Piece = Int where 0 <= it < 14
+type Pieces = List<Piece> where it.size <= 4
+
+test "support can help a player of any name that can sign up" (pieces: Pieces) {
+  name = pieces.map(piece => name_pieces[piece]).join("") + each("", "@example.com")
+  with_server(() => { _ = joins_and_gets_support(log_in("admin"), name) })
+}
