@@ -48,3 +48,5 @@
 - A slot's leading saves can't be deleted, so a slot lasts as long as its account.
 - A deleted save can be sent again under its id, unless it was a restore. It gets a new number.
 - Staff see what's known about a save, but can't download it.
+- A player's name may be an email address, but nothing confirms that it's theirs. So support can
+  help them, and the admin can't appoint them.

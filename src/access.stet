@@ -25,6 +25,12 @@ pub fn own_library_in(tx: Tx) -> Library {
   Library { reader: private_rows.read_as(tx.user_id) }
 }
 
+// The server confirms no email address, so a name that looks like one is a name like any other.
+// Support gives its player nothing but their own saves.
+pub fn player_named(everyone: members.Members, name: Str) -> members.Member {
+  error.found(everyone.any_by_name(name))
+}
+
 // Support staff may look at any player's saves.
 pub fn library_for_support(_staff: http.Staff<Text>, player: members.Member) -> Library {
   claim result.reader.owner == player.id
@@ -37,7 +43,7 @@ pub fn library_for_support_in(staff: http.Staff<Text>, tx: Tx, player_name: Str)
   claim if succeeds { tx.role >= support_role }
 
   if tx.role < support_role { fail error.forbidden() }
-  library_for_support(staff, error.found(tx.members.by_name(player_name)))
+  library_for_support(staff, player_named(tx.members, player_name))
 }
 
 pub fn require_admin(staff: http.Staff<Text>) {

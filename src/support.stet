@@ -30,6 +30,7 @@ fn dismiss(caller: Staff<Text>, request: Request, name: Str) -> Response {
 fn set_role(caller: Staff<Text>, request: Request, name: Str, role: Int) -> Response {
   access.require_admin(caller)
   database.write(request, caller, (_, tx) => {
+    // This finds no email address, since a stranger could have signed up with a colleague's.
     member = error.found(tx.members.by_name(name))
     members.set_role(edit tx, member.id, role, members.as_staff(caller), database)
     http.empty(204)
@@ -37,7 +38,7 @@ fn set_role(caller: Staff<Text>, request: Request, name: Str, role: Int) -> Resp
 }
 
 fn list_slots(caller: Staff<Text>, request: Request, name: Str, paging: Paging) -> SlotsPage {
-  player = error.found(database.members().by_name(name))
+  player = access.player_named(database.members(), name)
   database.read(request, state => {
     history.slots_page(state, access.library_for_support(caller, player), paging)
   })
@@ -50,7 +51,7 @@ fn list_saves(
   slot: Name,
   paging: Paging,
 ) -> SavesPage {
-  player = error.found(database.members().by_name(name))
+  player = access.player_named(database.members(), name)
   database.read(request, state => {
     history.saves_page(state, access.library_for_support(caller, player), slot, paging)
   })

@@ -37,6 +37,14 @@ test "only the admin appoints staff" {
   })
 }
 
+test "a stranger who signs up with a colleague's address can't be made staff" {
+  with_server(() => {
+    admin = log_in("admin")
+    expect joins_and_gets_support(admin, "sam@example.com")
+    expect admin.put("/support/staff/sam@example.com", "").status() == 404
+  })
+}
+
 // Ann's last save is damaged, though its counters are the highest.
 fn ann_with_damage() -> TestClient {
   ann = sign_up("ann")
