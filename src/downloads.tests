@@ -1,6 +1,6 @@
 import server/scenarios { power_loss, start }
 import ./main
-import ./scenes { Sent, add, is_refused, sign_up }
+import ./scenes { Sent, add, is_refused, offered, sign_up }
 
 with scenarios
 
@@ -42,5 +42,19 @@ test "a device can't download a save that needs a format or a pack that it lacks
     for unclear in [both, "format=2&oldest_format=3&{both}", "format=1&format=2&{both}"] {
       expect ann.get("{path}?{unclear}").status() == 400
     }
+  })
+}
+
+// A query takes three bytes for each byte that's escaped, so no save needs a longer one than this.
+test "a save with the most packs and the longest names can be loaded, whatever they're named" {
+  scenarios.run(main.main, () => {
+    ann = sign_up("ann")
+    packs = List.filled_by(256, i => "冬".repeat(20) + i.zero_pad(4))
+    add(ann, Sent { id: "a", packs })
+
+    escaped = packs.map(pack => pack.bytes.map(byte => "%{Int(byte).hex(2)}").join(""))
+    device = "format=1&oldest_format=1&pack={escaped.join("&pack=")}"
+    expect ann.get("/slots/main/saves/a/data?{device}").status() == 200
+    expect offered(ann, device) == "play a"
   })
 }
