@@ -57,6 +57,7 @@ fn main() {
 
   http_config = http.Config {
     max_body: 65_536,
+    max_header_bytes: 65_536,  // Listing one save's packs in a query can take 50 KiB.
     logged_params: ["name", "slot", "id"],
     staff_role: support_role,
   }
