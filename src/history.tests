@@ -206,3 +206,37 @@ test "a player can't bring back a deleted restore" {
     )
   })
 }
+
+test "a deleted save that's sent again doesn't take the place of the play that followed it" {
+  scenarios.run(main.main, () => {
+    ann = sign_up("ann")
+    first = Sent { id: "a", progress: [("level", 1)] }
+    add(ann, first)
+
+    // The reply was lost. Another device plays on within the level, and tidies up.
+    add(ann, Sent { ..first, id: "b", parent: "a" })
+    expect ann.delete("/slots/main/saves/a").status() == 204
+
+    add(ann, first)
+    expect offered(ann, "format=1") == "play b"
+    expect is_refused(ann.delete("/slots/main/saves/b"), 409, "still_needed")
+  })
+}
+
+test "a save that was given up and deleted can be sent again as a parent, and the choice holds" {
+  scenarios.run(main.main, () => {
+    ann = sign_up("ann")
+    given_up = Sent { id: "b", progress: [("dragons", 1)] }
+    add(ann, Sent { id: "a", progress: [("level", 2)] })
+    add(ann, given_up)
+    expect choose(ann, "format=1", "a", ["b"]).status() == 200
+    expect ann.delete("/slots/main/saves/b").status() == 204
+
+    add(ann, given_up)
+    expect offered(ann, "format=1") == "play a"
+    expect ann.get("/slots/main/saves/b/data?format=1").body == "bytes of b"
+
+    add(ann, Sent { id: "c", parent: "b", progress: [("dragons", 2)] })
+    expect offered(ann, "format=1") == "choose a c"
+  })
+}
