@@ -10,6 +10,10 @@ pub spec fn State.row_at(self, player: Str, slot: Str, id: Str) -> SaveRow? {
   opened(@saves.row((player, slot, id)))
 }
 
+pub spec fn State.was_deleted(self, player: Str, slot: Str, id: Str) -> Bool {
+  @deleted.row((player, slot, id)) is not none
+}
+
 // So whatever is offered can be downloaded, and needs just what the offer said.
 pub spec fn State.has_live_saves_in_history(self) -> Bool {
   every player: Text {
@@ -56,6 +60,20 @@ spec fn arrivals_reach_their_slots(before: State, after: State) -> Bool {
         if arrival(before, after, player, name, id) is some(save) {
           after.slot_or_empty(player, name)
             .follows_arrival(before.slot_or_empty(player, name), save)
+        }
+      }
+    }
+  }
+}
+
+// So a late retry can't roll back the play, the choice or the restore that came after its save.
+spec fn repeats_change_no_offer(before: State, after: State) -> Bool {
+  every player: Text {
+    every name: Text {
+      every id: Text {
+        if arrival(before, after, player, name, id) is not none
+            and before.was_deleted(player, name, id) {
+          identical(after.slot_or_empty(player, name).live, before.slot_or_empty(player, name).live)
         }
       }
     }
