@@ -46,7 +46,8 @@
 - Each version of the game that a slot has passed through keeps one live save, until that's deleted.
   Once a slot's live saves are at their limit, an upload that would add one is refused.
 - A slot's leading saves can't be deleted, so a slot lasts as long as its account.
-- A deleted save can be sent again under its id, unless it was a restore. It gets a new number.
+- A deleted save can be sent again under its id, unless it was a restore. It gets a new number, and
+  can be a parent or be restored, but changes no offer.
 - Staff see what's known about a save, but can't download it.
 - A player's name may be an email address, but nothing confirms that it's theirs. So support can
   help them, and the admin can't appoint them.

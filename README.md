@@ -67,7 +67,7 @@ A save may have 16 MiB, 256 packs and 1,000 counters. A player may upload 10,000
 
 **Proved of every route and job that changes the data,** including those that are added later:
 - A slot changes only by an upload, a restore, or its own player's choice or deletion, until it's removed. No save enters the history but by an upload or a restore.
-- After an upload, the new save and each one that was live have all of their progress in a live save that opens on the same devices.
+- After the upload of a new save, it and each one that was live have all of their progress in a live save that opens on the same devices. Sending a deleted save again leaves the live saves as they were.
 - A choice names exactly the saves in a device's conflict, and the kept save then replaces every other live one that the device can open. It never sets aside a save that the device can't open, or progress beyond what's in the saves that it names.
 - After a deletion, each save that was live still has all of its progress in a live save, though that may need a newer version.
 - Each live save is in the history, with the same needs and counters. A stored save is never overwritten, and only its player removes it.

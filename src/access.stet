@@ -5,7 +5,7 @@ import server/http
 import server/members
 import server/private_rows { Private, Reader }
 import server/saved_state { Tx }
-import ./save { Save }
+import ./save { Fingerprint, Save }
 import ./slot { Slot, max_live_saves }
 import ./state { SaveKey, SaveRow, State, admin_role, support_role }
 
@@ -86,9 +86,9 @@ pub fn Library.remove_save(self, edit state: State, slot: Str, save: Save) {
   }
 }
 
-// Whether a different save had this one's id, before it was deleted.
-pub fn Library.would_reuse_id(self, state: State, slot: Str, save: Save) -> Bool {
-  @open(state.deleted.get(@save_key(slot, save.id)) else return false) != save.fingerprint()
+// The fingerprint of the save that had this id, if that was deleted.
+pub fn Library.find_deleted(self, state: State, slot: Str, id: Str) -> Fingerprint? {
+  @open(try state.deleted.get(@save_key(slot, id)))
 }
 
 // Whether no later save continues this one's branch.

@@ -52,28 +52,18 @@ spec fn arrival(before: State, after: State, player: Str, name: Str, id: Str) ->
   if before.row_at(player, name, id) is none { after.row_at(player, name, id)?.save } else { none }
 }
 
-// No save gets into the history without being compared with the live ones.
+// No save gets into the history without being compared with the live ones, and none is compared
+// twice.
 spec fn arrivals_reach_their_slots(before: State, after: State) -> Bool {
   every player: Text {
     every name: Text {
       every id: Text {
         if arrival(before, after, player, name, id) is some(save) {
-          after.slot_or_empty(player, name)
-            .follows_arrival(before.slot_or_empty(player, name), save)
-        }
-      }
-    }
-  }
-}
-
-// So a late retry can't roll back the play, the choice or the restore that came after its save.
-spec fn repeats_change_no_offer(before: State, after: State) -> Bool {
-  every player: Text {
-    every name: Text {
-      every id: Text {
-        if arrival(before, after, player, name, id) is not none
-            and before.was_deleted(player, name, id) {
-          identical(after.slot_or_empty(player, name).live, before.slot_or_empty(player, name).live)
+          after.slot_or_empty(player, name).follows_arrival(
+            before.slot_or_empty(player, name),
+            save,
+            before.was_deleted(player, name, id),
+          )
         }
       }
     }

@@ -49,6 +49,15 @@ pub fn Slot.add(edit self, save: Save) {
   @saves_made = save.lineage.number
 }
 
+// A deleted save that's sent again was compared when it first came, so it only gets a new number.
+pub fn Slot.add_again(edit self, save: Save) {
+  require save.lineage.number == @saves_made + 1
+
+  claim @follows_repeat(old self, save)
+
+  @saves_made = save.lineage.number
+}
+
 // Settles the conflict that this device has, and returns the save that was kept. The others stop
 // being live, but stay in the history.
 pub fn Slot.choose(edit self, installed: Installed, choice: Choice) -> Save {

@@ -172,7 +172,6 @@ pub State is saved_state.Stored {
       proved require if before.has_live_saves_in_history() { after.has_live_saves_in_history() }
       proved require if before.has_no_mark_from_the_future() { after.has_no_mark_from_the_future() }
       proved require arrivals_reach_their_slots(before, after)
-      proved require repeats_change_no_offer(before, after)
       proved require slots_change_as_decided(before, after, tx.user_id)
     }
   }

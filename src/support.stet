@@ -78,7 +78,7 @@ fn restore(
     id = Name.of(tx.new_id()) else panic("the store's ids are valid names")
     record = Restore { by: tx.user_id, reason: wanted.reason }
     row.save = row.save.restored(id, restarted.next_number(), record, tx.now)
-    if library.would_reuse_id(state, slot, row.save) { panic("the store's ids are new") }
+    if library.find_deleted(state, slot, id) is not none { panic("the store's ids are new") }
     restart(edit restarted, row.save, state, library, slot)
     library.put_slot(edit state, slot, restarted)
     library.insert_save(edit state, slot, row)

@@ -97,8 +97,11 @@ fn add_save(
   max_deleted: Int = max_deleted_per_player,
 ) -> Save {
   claim if succeeds {
-    state.slot_or_empty(tx.user_id, slot_name)
-      .follows_upload((old state).slot_or_empty(tx.user_id, slot_name), result)
+    state.slot_or_empty(tx.user_id, slot_name).follows_arrival(
+      (old state).slot_or_empty(tx.user_id, slot_name),
+      result,
+      (old state).was_deleted(tx.user_id, slot_name, id),
+    )
   }
 
   // The history has the save as it was sent.
@@ -155,12 +158,16 @@ fn add_save(
     saved_at: tx.now,
   }
 
-  if library.would_reuse_id(state, slot_name, save) { fail id_taken() }
-  slot.add(save) catch _ {
-    fail error.conflict(
-      "Settle this slot's conflicts, or delete its saves for older versions.",
-      code: "too_many_branches",
-    )
+  if library.find_deleted(state, slot_name, id) is some(fingerprint) {
+    if fingerprint != save.fingerprint() { fail id_taken() }
+    slot.add_again(save)
+  } else {
+    slot.add(save) catch _ {
+      fail error.conflict(
+        "Settle this slot's conflicts, or delete its saves for older versions.",
+        code: "too_many_branches",
+      )
+    }
   }
 
   library.put_slot(edit state, slot_name, slot)
