@@ -171,3 +171,32 @@ test "after the newer branch is chosen, each older version gets that branch's la
     expect offered(ann, old_game) == "play a" and offered(ann, "format=2") == "play b"
   })
 }
+
+test "a choice lists the pack of a save that it sets aside without showing" {
+  scenarios.run(main.main, () => {
+    ann = sign_up("ann")
+    add(ann, Sent { id: "a", packs: ["winter"], progress: [("level", 1)] })
+    add(ann, Sent { id: "b", parent: "a", format: 2, progress: [("level", 2)] })
+    add(ann, Sent { id: "c", format: 2, progress: [("dragon", 1)] })
+    expect offered(ann, new_game) == "choose b c"
+
+    // Keeping "b" leaves "a" for the older version, so that loses no pack.
+    conflict = ann.get("/slots/main/offer?{new_game}")
+    expect [0, 1].map(i => conflict.json_at("choices.{i}.loses.packs")) == ["[]", `["winter"]`]
+    expect choose(ann, new_game, "c", ["b"]).status() == 200
+    expect offered(ann, "format=1&pack=winter") == "update"
+  })
+}
+
+test "a choice warns of later play on its branch that it sets aside without showing" {
+  scenarios.run(main.main, () => {
+    ann = sign_up("ann")
+    add(ann, Sent { id: "a", progress: [("level", 5)] })
+    add(ann, Sent { id: "b", parent: "a", progress: [("level", 3)] })
+    add(ann, Sent { id: "c", format: 2, progress: [("level", 4)] })
+    expect offered(ann, new_game) == "choose a c"
+
+    conflict = ann.get("/slots/main/offer?{new_game}")
+    expect [0, 1].map(i => conflict.json_at("choices.{i}.loses.later_play")) == ["true", "false"]
+  })
+}
