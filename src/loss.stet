@@ -1,6 +1,6 @@
 // What a player gives up by taking one side of a conflict.
 import json { Json }
-import ./offer { offer_for }
+import ./offer { is_rival, offer_for }
 import ./progress { count_of }
 import ./save { Save, stands_in_for }
 import ./versions { Installed }
@@ -72,9 +72,9 @@ pub fn loss_of(kept: Save, choices: [Save]) -> Loss {
 }
 
 // A choice may also set aside a save that wasn't shown, since another had replaced it. Even so, the
-// player loses no counter, format or restore that they weren't told of.
+// player loses nothing that they weren't told of.
 pub proof fn nothing_is_lost_untold(installed: Installed, live: [Save], kept: Save, lost: Save) {
-  require lost.is_among(live) and installed.can_open(lost.needs)
+  require lost.is_among(live) and is_rival(lost, kept, installed)
 
   claim if offer_for(installed, live) is :choose(choices) {
     loss_of(kept, choices).tells_of(kept, lost)
@@ -85,10 +85,14 @@ pub proof fn nothing_is_lost_untold(installed: Installed, live: [Save], kept: Sa
   told_through(stand_in, loss_of(kept, shown), kept, lost)
 }
 
-spec fn Loss.tells_of(self, kept: Save, lost: Save) -> Bool {
+pub spec fn Loss.tells_of(self, kept: Save, lost: Save) -> Bool {
   lists_falls(@progress, kept, lost)
     and lost.needs.format <= (@newer_format else kept.needs.format)
     and (@support_restore or lost.lineage.last_restore <= kept.lineage.last_restore)
+    and (every pack in lost.needs.packs { kept.needs.packs.has(pack) or @packs.has(pack) })
+    and (@later_play
+      or lost.lineage.branch != kept.lineage.branch
+      or lost.lineage.number <= kept.lineage.number)
 }
 
 proof fn told_through(stand_in: Save, told: Loss, kept: Save, lost: Save) {

@@ -38,6 +38,12 @@ pub fn offer_for(installed: Installed, live: [Save]) -> Offer {
   }
 }
 
+// Whether keeping `kept` on this device means giving `save` up. Besides the other choices, that can
+// be a save that isn't shown, since one of those has replaced it.
+pub fn is_rival(save: Save, kept: Save, installed: Installed) -> Bool {
+  installed.can_open(save.needs) and not kept.replaces(save)
+}
+
 // The saves that the player would be offered on some device, but not on this one.
 pub fn out_of_reach(installed: Installed, live: [Save]) -> List<Save> {
   claim every save in result { save.is_among(live) and not installed.can_open(save.needs) }

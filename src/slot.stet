@@ -3,7 +3,7 @@ part slot_changes
 
 import json { Json }
 import server/store
-import ./offer { offer_for }
+import ./offer { is_rival, offer_for }
 import ./save { Name, Save, stands_in_for }
 import ./versions { Installed }
 

@@ -43,10 +43,11 @@ pub spec fn Slot.follows_choice(
     if installed.can_open(save.needs) { save.id == kept.id or kept.replaces(save) }
   }
 
-  // An older version can't set aside a save that's too new for it, and whatever progress is set
-  // aside was in a save that the player named.
+  // Only a rival is set aside, so an older version leaves alone a save that's too new for it. Its
+  // progress was in a save that the player named.
   is_fair = every save in was.live {
-    save.is_among(@live) or (installed.can_open(save.needs) and choice.accounts_for(save, was.live))
+    save.is_among(@live)
+      or (is_rival(save, kept, installed) and choice.accounts_for(save, was.live))
   }
 
   choice.answers_offer(installed, was)

@@ -6,7 +6,7 @@ import server/verbs { Verbs }
 import ./access { Library }
 import ./devices { DeviceQuery }
 import ./loss { Loss, loss_of }
-import ./offer { offer_for, out_of_reach }
+import ./offer { is_rival, offer_for, out_of_reach }
 import ./progress { Progress }
 import ./save { Name, Save }
 import ./slot { Choice, Slot }
@@ -130,7 +130,11 @@ pub spec fn OfferView.shows(self, installed: Installed, live: [Save]) -> Bool {
       and @save is none
       and @choices.size == saves.size
       and every at, choice in @choices {
-        choice.save.shows(saves[at]) and choice.loses.is_exact(saves[at], saves)
+        choice.save.shows(saves[at])
+          and choice.loses.is_exact(saves[at], saves)
+          and every save in live {
+            if is_rival(save, saves[at], installed) { choice.loses.tells_of(saves[at], save) }
+          }
       }
   }
 
