@@ -31,8 +31,8 @@
   device that can open the other. That includes a new game, so starting over takes a new slot.
 - A save whose parent was never uploaded, or has been deleted, is refused. The device can upload the
   parent first, or send the save with no parent, and it's then compared like any other branch.
-- What a choice loses is measured against the other choices. A save that one of them has replaced
-  can be set aside with it, and a pack that the newer format retired isn't listed as lost.
+- A choice sets aside each live save that the device can open and that the kept one doesn't replace.
+  That can include one that isn't shown, since another choice has replaced it. `loses` covers it too.
 - A choice lasts until the branch that was given up is played further. Its new save is then compared
   afresh.
 - After a choice or a restore, an older version that's left with no save gets the kept save's last

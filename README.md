@@ -58,7 +58,7 @@ A save may have 16 MiB, 256 packs and 1,000 counters. A player may upload 10,000
 - A save is chosen automatically only if it equals or exceeds, in every counter, each live save that the device can open, isn't from an older version than any of them, and undoes no restore that one of them comes from.
 - The player is asked only if none of the choices *replaces* another. Restores aside, a save replaces another if it has all of its progress, isn't from an older version, and either arrived later or is ahead on a different branch.
 - In a conflict, for each live save that the device can open, one of the choices has all of its progress.
-- Every part of `loses` lists just what the other choices have and this one lacks. Its counters, format and restore also cover the live saves that the device can open but isn't shown.
+- Every part of `loses` lists just what this choice lacks and its *rivals* have. Those are the live saves that the device can open and that this one doesn't replace, whether or not they're shown.
 - `out_of_reach` has only live saves that the device can't open, and has each of those that no other replaces. All of a live save's progress is in a save that the device can open, or in one that's listed there.
 
 **Proved of a download:** it sends only the file of the caller's save that was named, and only if the device has its format and packs. The check lets every such device through.
@@ -68,7 +68,7 @@ A save may have 16 MiB, 256 packs and 1,000 counters. A player may upload 10,000
 **Proved of every route and job that changes the data,** including those that are added later:
 - A slot changes only by an upload, a restore, or its own player's choice or deletion, until it's removed. No save enters the history but by an upload or a restore.
 - After the upload of a new save, it and each one that was live have all of their progress in a live save that opens on the same devices. Sending a deleted save again leaves the live saves as they were.
-- A choice names exactly the saves in a device's conflict, and the kept save then replaces every other live one that the device can open. It never sets aside a save that the device can't open, or progress beyond what's in the saves that it names.
+- A choice names exactly the saves in a device's conflict, and the kept save then replaces every other live one that the device can open. It sets aside only the kept save's rivals, so never a save that the device can't open, and no progress beyond what's in the saves that it names.
 - After a deletion, each save that was live still has all of its progress in a live save, though that may need a newer version.
 - Each live save is in the history, with the same needs and counters. A stored save is never overwritten, and only its player removes it.
 - Only a player uploads to their slots. Only staff restore, and they make no other change to another player's saves.

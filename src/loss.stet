@@ -1,9 +1,7 @@
 // What a player gives up by taking one side of a conflict.
 import json { Json }
-import ./offer { is_rival, offer_for }
 import ./progress { count_of }
-import ./save { Save, stands_in_for }
-import ./versions { Installed }
+import ./save { Save }
 
 // A counter's value in the save that's kept, and its highest among the others.
 pub data Shortfall { kept: Int, best: Int }
@@ -18,26 +16,27 @@ pub data Loss {
 
 pub Loss is Json { writes_null = true }
 
-// Whether this lists all that's lost by keeping one of `choices`, and nothing that isn't.
-pub spec fn Loss.is_exact(self, kept: Save, choices: [Save]) -> Bool {
-  counters_are_exact = (every other in choices { lists_falls(@progress, kept, other) })
-    and every counter, shortfall in @progress { is_real(shortfall, counter, kept, choices) }
+// Whether this lists all that's lost by keeping a save in place of `rivals`, and nothing that
+// isn't.
+pub spec fn Loss.is_exact(self, kept: Save, rivals: [Save]) -> Bool {
+  counters_are_exact = (every other in rivals { lists_falls(@progress, kept, other) })
+    and every counter, shortfall in @progress { is_real(shortfall, counter, kept, rivals) }
 
   newest = @newer_format else kept.needs.format
-  format_is_exact = (every other in choices { other.needs.format <= newest })
+  format_is_exact = (every other in rivals { other.needs.format <= newest })
     and (@newer_format is none
-      or (newest > kept.needs.format and any other in choices { other.needs.format == newest }))
+      or (newest > kept.needs.format and any other in rivals { other.needs.format == newest }))
 
   packs_are_exact = every pack: Text {
     @packs.has(pack)
-      == (not kept.needs.packs.has(pack) and any other in choices { other.needs.packs.has(pack) })
+      == (not kept.needs.packs.has(pack) and any other in rivals { other.needs.packs.has(pack) })
   }
 
-  goes_back = any other in choices {
+  goes_back = any other in rivals {
     other.lineage.branch == kept.lineage.branch and other.lineage.number > kept.lineage.number
   }
 
-  undoes_restore = any other in choices { other.lineage.last_restore > kept.lineage.last_restore }
+  undoes_restore = any other in rivals { other.lineage.last_restore > kept.lineage.last_restore }
 
   counters_are_exact
     and format_is_exact
@@ -46,21 +45,22 @@ pub spec fn Loss.is_exact(self, kept: Save, choices: [Save]) -> Bool {
     and @support_restore == undoes_restore
 }
 
-// `choices` may include `kept`.
-pub fn loss_of(kept: Save, choices: [Save]) -> Loss {
-  claim result.is_exact(kept, choices)
+// `rivals` may include `kept`.
+pub fn loss_of(kept: Save, rivals: [Save]) -> Loss {
+  claim result.is_exact(kept, rivals)
+  claim every lost in rivals { result.tells_of(kept, lost) }
 
   var loss = Loss {
-    progress: shortfalls(kept, choices),
+    progress: shortfalls(kept, rivals),
     newer_format: none,
     packs: Set(),
-    later_play: choices.any(other => {
+    later_play: rivals.any(other => {
       other.lineage.branch == kept.lineage.branch and other.lineage.number > kept.lineage.number
     }),
-    support_restore: choices.any(other => other.lineage.last_restore > kept.lineage.last_restore),
+    support_restore: rivals.any(other => other.lineage.last_restore > kept.lineage.last_restore),
   }
 
-  for other in choices {
+  for other in rivals {
     if other.needs.format > (loss.newer_format else kept.needs.format) {
       loss.newer_format = other.needs.format
     }
@@ -71,20 +71,7 @@ pub fn loss_of(kept: Save, choices: [Save]) -> Loss {
   loss
 }
 
-// A choice may also set aside a save that wasn't shown, since another had replaced it. Even so, the
-// player loses nothing that they weren't told of.
-pub proof fn nothing_is_lost_untold(installed: Installed, live: [Save], kept: Save, lost: Save) {
-  require lost.is_among(live) and is_rival(lost, kept, installed)
-
-  claim if offer_for(installed, live) is :choose(choices) {
-    loss_of(kept, choices).tells_of(kept, lost)
-  }
-
-  :choose(shown) = offer_for(installed, live) else return
-  stand_in = shown.first_where(choice => stands_in_for(choice, lost)) else return
-  told_through(stand_in, loss_of(kept, shown), kept, lost)
-}
-
+// Whether this lists all that `lost` has and `kept` lacks.
 pub spec fn Loss.tells_of(self, kept: Save, lost: Save) -> Bool {
   lists_falls(@progress, kept, lost)
     and lost.needs.format <= (@newer_format else kept.needs.format)
@@ -95,12 +82,6 @@ pub spec fn Loss.tells_of(self, kept: Save, lost: Save) -> Bool {
       or lost.lineage.number <= kept.lineage.number)
 }
 
-proof fn told_through(stand_in: Save, told: Loss, kept: Save, lost: Save) {
-  require told.tells_of(kept, stand_in) and stands_in_for(stand_in, lost)
-
-  claim told.tells_of(kept, lost)
-}
-
 spec fn lists_falls(listed: Map<Text, Shortfall>, kept: Save, other: Save) -> Bool {
   every counter, count in other.progress {
     if count > (kept.progress.get(counter) else 0) {
@@ -109,20 +90,20 @@ spec fn lists_falls(listed: Map<Text, Shortfall>, kept: Save, other: Save) -> Bo
   }
 }
 
-spec fn is_real(shortfall: Shortfall, counter: Str, kept: Save, choices: [Save]) -> Bool {
+spec fn is_real(shortfall: Shortfall, counter: Str, kept: Save, rivals: [Save]) -> Bool {
   shortfall.kept == (kept.progress.get(counter) else 0)
     and shortfall.best > shortfall.kept
-    and any other in choices {
+    and any other in rivals {
       other.progress.get(counter) is some(count) and count == shortfall.best
     }
 }
 
-fn shortfalls(kept: Save, choices: [Save]) -> Map<Text, Shortfall> {
-  claim every other in choices { lists_falls(result, kept, other) }
-  claim every counter, shortfall in result { is_real(shortfall, counter, kept, choices) }
+fn shortfalls(kept: Save, rivals: [Save]) -> Map<Text, Shortfall> {
+  claim every other in rivals { lists_falls(result, kept, other) }
+  claim every counter, shortfall in result { is_real(shortfall, counter, kept, rivals) }
 
   var found = Map<Text, Shortfall>()
-  for other in choices {
+  for other in rivals {
     for counter, count in other.progress {
       kept_count = count_of(kept.progress, counter)
       if count > (found.get(counter)?.best else kept_count) {

@@ -201,14 +201,18 @@ fn check_offer(ann: TestClient, known: [Known], device: Device) {
     if device.opens(save.writer) { expect on_offer.any(offer => offer.has_all_of(save)) }
   }
 
-  for at in 0..reply.int_at("choices.size") { check_loss(reply, at, on_offer) }
+  if on_offer.size < 2 { return }
+
+  live = live_ids(ann)
+  at_stake = known.filter(save => live.has(save.id) and device.opens(save.writer))
+  for at in 0..on_offer.size { check_loss(reply, at, on_offer, at_stake) }
 }
 
 fn download(ann: TestClient, save: Known, device: Device) -> Reply {
   ann.get("/slots/main/saves/{save.id}/data?{device.query()}")
 }
 
-fn check_loss(reply: Reply, at: Int, choices: [Known]) {
+fn check_loss(reply: Reply, at: Int, choices: [Known], at_stake: [Known]) {
   kept = named(choices, reply.text_at("choices.{at}.save.id"))
   loses = "choices.{at}.loses"
 
@@ -227,7 +231,9 @@ fn check_loss(reply: Reply, at: Int, choices: [Known]) {
   newer_formats = choices.map(save => save.writer.format).filter(n => n > kept.writer.format)
   expect reply.json_at("{loses}.newer_format") == json.encode(newer_formats.max())
 
-  packs = Set.of(choices.flat_map(save => save.writer.packs()))
+  // A save that isn't shown may have a pack that the newer format has retired.
+  given_up = at_stake.filter(save => not kept.has_all_of(save))
+  packs = Set.of(given_up.flat_map(save => save.writer.packs()))
   expect json.decode<Set<Text>>(reply.json_at("{loses}.packs"))
     == packs.difference(Set.of(kept.writer.packs()))
 

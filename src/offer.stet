@@ -44,6 +44,14 @@ pub fn is_rival(save: Save, kept: Save, installed: Installed) -> Bool {
   installed.can_open(save.needs) and not kept.replaces(save)
 }
 
+pub fn rivals_of(kept: Save, installed: Installed, live: [Save]) -> List<Save> {
+  claim every save in result {
+    save.is_among(live) and installed.can_open(save.needs) and not kept.replaces(save)
+  }
+
+  live.filter(save => is_rival(save, kept, installed))
+}
+
 // The saves that the player would be offered on some device, but not on this one.
 pub fn out_of_reach(installed: Installed, live: [Save]) -> List<Save> {
   claim every save in result { save.is_among(live) and not installed.can_open(save.needs) }

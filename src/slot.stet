@@ -73,9 +73,7 @@ pub fn Slot.choose(edit self, installed: Installed, choice: Choice) -> Save {
   if not names_the_others { fail StaleChoice {} }
 
   proof named_choices_account_for_all(choice, choices, installed, @live)
-  @live.retain(
-    save => save.id == kept.id or not installed.can_open(save.needs) or kept.replaces(save)
-  )
+  @live.retain(save => save.id == kept.id or not is_rival(save, kept, installed))
   kept
 }
 

@@ -47,7 +47,9 @@ pub spec fn Slot.follows_choice(
   // progress was in a save that the player named.
   is_fair = every save in was.live {
     save.is_among(@live)
-      or (is_rival(save, kept, installed) and choice.accounts_for(save, was.live))
+      or (installed.can_open(save.needs)
+        and is_rival(save, kept, installed)
+        and choice.accounts_for(save, was.live))
   }
 
   choice.answers_offer(installed, was)

@@ -6,7 +6,7 @@ import server/verbs { Verbs }
 import ./access { Library }
 import ./devices { DeviceQuery }
 import ./loss { Loss, loss_of }
-import ./offer { is_rival, offer_for, out_of_reach }
+import ./offer { is_rival, offer_for, out_of_reach, rivals_of }
 import ./progress { Progress }
 import ./save { Name, Save }
 import ./slot { Choice, Slot }
@@ -131,7 +131,7 @@ pub spec fn OfferView.shows(self, installed: Installed, live: [Save]) -> Bool {
       and @choices.size == saves.size
       and every at, choice in @choices {
         choice.save.shows(saves[at])
-          and choice.loses.is_exact(saves[at], saves)
+          and choice.loses.is_exact(saves[at], rivals_of(saves[at], installed, live))
           and every save in live {
             if is_rival(save, saves[at], installed) { choice.loses.tells_of(saves[at], save) }
           }
@@ -157,7 +157,11 @@ fn OfferView.new(installed: Installed, live: [Save]) -> OfferView {
     }
     :play(save) => OfferView { action: :play, save: SaveView(save), out_of_reach: unopened }
     :choose(saves) => {
-      choices = saves.map(save => ChoiceView { save: SaveView(save), loses: loss_of(save, saves) })
+      choices = saves.map(save => ChoiceView {
+        save: SaveView(save),
+        loses: loss_of(save, rivals_of(save, installed, live)),
+      })
+
       OfferView { action: :choose, choices, out_of_reach: unopened }
     }
   }
