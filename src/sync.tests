@@ -200,3 +200,13 @@ test "a choice warns of later play on its branch that it sets aside without show
     expect [0, 1].map(i => conflict.json_at("choices.{i}.loses.later_play")) == ["true", "false"]
   })
 }
+
+test "a choice with an idempotency key doesn't leave a large reply on the disk" {
+  scenarios.run(main.main, () => {
+    ann = ann_in_conflict().with_header("idempotency-key", "the choice between b and c")
+    add(ann, winter_save("d", none, List.filled_by(1_000, i => ("snowman-{i}", 1))))
+    expect choose(ann, old_game, "b", ["c"]).contains("out_of_reach")
+    expect scenarios.count_writes_containing("snowman-") > 0
+    expect scenarios.count_writes_containing("out_of_reach") == 0
+  })
+}
