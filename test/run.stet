@@ -38,22 +38,56 @@ fn longest_label(number: Int) -> Text { number.zero_pad(64) }
 fn all_packs() -> List<Text> { List.filled_by(256, i => longest_label(i)) }
 
 fn with_device(path: Url) -> Url {
-  var address = path.add_query_param("format", "1")
+  var address = path.add_query_param("format", "2")
   for pack in all_packs() { address = address.add_query_param("pack", pack) }
   address
 }
 
 // Each branch has 1,000 counters, and is ahead of each other branch in some of them.
-fn upload(api: web.Client, branch: Int, take data: List<u8>) {
+fn branch_progress(branch: Int) -> Map<Text, Int> {
   var progress = Map<Text, Int>()
   for i in 0..1_000 {
     count = if i % 2 == 0 { branch } else { Int.max_value() - branch }
     progress[longest_label(branch % 2 * 1_000 + i)] = count
   }
 
-  body = json.encode(Upload { device: "pc", format: 1, packs: all_packs(), progress, data })
+  progress
+}
+
+fn upload(
+  api: web.Client,
+  slot: Str,
+  id: Str,
+  progress: Map<Text, Int>,
+  format: Int = 1,
+  data: [u8] = [1],
+) {
+  body = json.encode(Upload { device: "pc", format, packs: all_packs(), progress, data })
   request = web.Request { method: "PUT", body: :bytes("application/json", body.bytes) }
-  _ = api.request("/slots/main/saves/s{branch}", request)
+  _ = api.request("/slots/{slot}/saves/{id}", request)
+}
+
+// Returns the id of the save that the device is then offered.
+fn choose(api: web.Client, slot: Str, keep: Str, give_up: List<Text>) -> Text {
+  choice = json.object().put("keep", keep).put("give_up", give_up).finish()
+  settled = api.post(with_device("/slots/{slot}/choice"), :bytes("application/json", choice.bytes))
+  json.parse(settled.body).at("save").at("id").text()
+}
+
+// Saves take longest to compare if they differ only in their last counters. These all stay live
+// after the choice, for the older version.
+fn settle_slowest_conflict(api: web.Client) {
+  var progress = Map.of_pairs(List.filled_by(1_000, i => (longest_label(i), most_branches)))
+  upload(api, "slow", "rival", Map.of_pairs([("dragon", 1)]), format: 2)
+  for branch in 2..most_branches {
+    progress[longest_label(998)] = branch
+    progress[longest_label(999)] = most_branches - branch
+    upload(api, "slow", "s{branch}", progress)
+  }
+
+  progress[longest_label(999)] = most_branches
+  upload(api, "slow", "best", progress, format: 2)
+  check(choose(api, "slow", "best", ["rival"]) == "best", "the slowest conflict can be settled")
 }
 
 fn main() {
@@ -64,8 +98,8 @@ fn main() {
   api.auth = web.bearer_from_secret(copy token, url)
 
   largest = List.filled_by(largest_save, i => u8(i % 251))
-  upload(api, 0, largest)
-  for branch in 1..most_branches { upload(api, branch, [1]) }
+  upload(api, "main", "s0", branch_progress(0), data: largest)
+  for branch in 1..most_branches { upload(api, "main", "s{branch}", branch_progress(branch)) }
 
   _ = exec.stop(server, :kill, 0s)
   server = start()
@@ -77,9 +111,8 @@ fn main() {
   check(choices == most_branches, "every branch is a choice")
 
   others = List.filled_by(most_branches - 1, i => "s{i + 1}")
-  choice = json.object().put("keep", "s0").put("give_up", others).finish()
-  settled = api.post(with_device("/slots/main/choice"), :bytes("application/json", choice.bytes))
-  check(json.parse(settled.body).at("save").at("id").text() == "s0", "the chosen save is offered")
+  check(choose(api, "main", "s0", others) == "s0", "the chosen save is offered")
+  settle_slowest_conflict(api)
 
   check(exec.stop(server, :term, 10s) is :exited(0), "the server stops cleanly")
 }
