@@ -16,6 +16,7 @@ import ./access
 import ./accounts
 import ./downloads
 import ./history
+import ./offer
 import ./privacy
 import ./state { admin_role, database, support_role }
 import ./support
@@ -34,6 +35,10 @@ claim never uses private_rows.read_as except [
 // route that's asked to.
 claim never uses attachments.send except [downloads.download]
 claim never uses access.Library.remove_save except [history.delete_save]
+
+// Comparing a slot's live saves in pairs can take a second, so it's never done in a change, which
+// every other writer would wait for.
+claim before offer.leaders(_) inside saved_state.Database.read { true }
 
 fn add_routes(edit router: http.Router<Text>) {
   accounts.add_routes(edit router)
