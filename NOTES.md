@@ -51,5 +51,8 @@
 - Staff see what's known about a save, but can't download it.
 - A player's name may be an email address, but nothing confirms that it's theirs. So support can
   help them, and the admin can't appoint them.
-- A write that repeats an `idempotency-key` isn't done again. A reply of over 2,000 bytes isn't kept
-  for it, so the repeat gets 409 `already_done`. An upload ignores the key, since its id does that job.
+- A choice is also refused as `stale` if the live saves that its device can open change while it's
+  being handled.
+- A write that repeats an `idempotency-key` isn't done again. A choice then gets the current offer,
+  and a restore whose reply was over 2,000 bytes gets 409 `already_done`. An upload ignores the key,
+  since its id does that job.

@@ -75,10 +75,10 @@ A save may have 16 MiB, 256 packs and 1,000 counters. A player may upload 10,000
 - A restore has an earlier save's bytes, needs and counters, and replaces every save that it leaves live. It's marked with a number that's higher than any earlier save's mark, and an upload has its parent's mark. No save replaces one with a higher mark, so a branch from before a restore never wins over it or its descendants by itself.
 - A deleted save's id is only given to a save with the same fingerprint, which is a hash of what was sent. What goes into that hash is only tested.
 
-It's also proved that today's routes store the parent, needs and counters that were sent, settle a conflict for the device and the choice in the request, and delete only the save that was named. A slot accepts every choice that names exactly its conflict.
+It's also proved that today's routes store the parent, needs and counters that were sent, settle a conflict for the device and the choice in the request, and delete only the save that was named. A slot accepts every choice that names exactly its conflict, unless the saves that the device can open change meanwhile. An offer is only ever worked out in a read, where it doesn't hold up other players' writes.
 
 The proofs trust the server library for sign-in, roles, files and the store. That live saves are in the history, and that a restore's mark is the highest, are proved of a new store and kept by every change. Nothing checks them of data from an earlier build.
 
 **Checked on every change,** and not proved: a slot is removed only once its account has been.
 
-**The rest is only tested.** That includes JSON, `missing_packs`, that a file has the bytes that were sent, numbering branches (which `later_play` and *replaces* rely on), finding an older version's save after a choice or a restore, that the routes accept a valid upload, choice, deletion or restore, the reply to a choice, the limits, that lists and writes reveal nothing of another player, logging out, races, and surviving crashes and disk faults. Generated play on six devices is compared with a plain model, and a script sends the built server its largest save and its largest conflict. The game's counters and list of packs are taken on trust, since the saves are opaque.
+**The rest is only tested.** That includes JSON, `missing_packs`, that a file has the bytes that were sent, numbering branches (which `later_play` and *replaces* rely on), finding an older version's save after a choice or a restore, that the routes accept a valid upload, choice, deletion or restore, the reply to a choice, the limits, that lists and writes reveal nothing of another player, logging out, races, and surviving crashes and disk faults. Generated play on six devices is compared with a plain model, and a script sends the built server its largest save, its largest conflict and its slowest one. The game's counters and list of packs are taken on trust, since the saves are opaque.

@@ -38,6 +38,27 @@ pub fn offer_for(installed: Installed, live: [Save]) -> Offer {
   }
 }
 
+// A device's offer, and the live saves that it came from. It's slow to work out, so that's done in
+// a read, and a change only checks that it's still current.
+pub type PreparedOffer {
+  pub readonly installed: Installed,
+  pub readonly live: List<Save>,
+  pub readonly offer: Offer,
+}
+  claim identical(@offer, offer_for(@installed, @live))
+
+pub fn PreparedOffer.new(installed: Installed, take live: List<Save>) -> PreparedOffer {
+  claim identical(result.installed, installed) and result.is_current(old live)
+
+  PreparedOffer { installed, offer: offer_for(installed, live), live }
+}
+
+// Whether the saves that the device can open are still the same.
+pub fn PreparedOffer.is_current(self, live: [Save]) -> Bool {
+  live.all(save => not @installed.can_open(save.needs) or @live.has(save))
+    and @live.all(save => not @installed.can_open(save.needs) or live.has(save))
+}
+
 // Whether keeping `kept` on this device means giving `save` up. Besides the other choices, that can
 // be a save that isn't shown, since one of those has replaced it.
 pub fn is_rival(save: Save, kept: Save, installed: Installed) -> Bool {

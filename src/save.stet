@@ -95,6 +95,18 @@ pub spec fn stands_in_for(kept: Save, other: Save) -> Bool {
   loses_nothing(kept, other) and kept.lineage.last_restore >= other.lineage.last_restore
 }
 
+pub proof fn equal_saves_stand_in(one: Save, other: Save) {
+  require one == other
+
+  claim stands_in_for(one, other)
+}
+
+pub proof fn standing_in_carries_over(first: Save, second: Save, third: Save) {
+  require stands_in_for(first, second) and stands_in_for(second, third)
+
+  claim stands_in_for(first, third)
+}
+
 // Unlike `has`, this lets a proof put the one in place of the other.
 pub spec fn Save.is_among(self, saves: [Save]) -> Bool {
   any save in saves { identical(save, self) }

@@ -3,9 +3,9 @@ part slot_changes
 
 import json { Json }
 import server/store
-import ./offer { is_rival, offer_for }
-import ./save { Name, Save, stands_in_for }
-import ./versions { Installed }
+import ./offer { PreparedOffer, is_rival }
+import ./save { Name, Save, equal_saves_stand_in, standing_in_carries_over, stands_in_for }
+import ./versions { Label }
 
 // These bound the work of an offer, which compares the live saves in pairs.
 pub const max_live_saves = 100
@@ -37,12 +37,13 @@ pub fn Slot.add(edit self, save: Save) {
 
   claim if succeeds { @follows_upload(old self, save) } else { identical(self, old self) }
   claim if fails {
-    not has_room(old @live.filter(earlier => not makes_obsolete(save, earlier)), save)
+    staying = old @live.filter(earlier => not makes_obsolete(save, earlier))
+    not has_room(staying.size, counters_in(staying), save)
   }
 
   if not @live.any(kept => makes_obsolete(kept, save)) {
     others = @live.filter(earlier => not makes_obsolete(save, earlier))
-    if not has_room(others, save) { fail TooManyBranches {} }
+    if not has_room(others.size, counters_in(others), save) { fail TooManyBranches {} }
     @live = others + [save]
   }
 
@@ -60,20 +61,22 @@ pub fn Slot.add_again(edit self, save: Save) {
 
 // Settles the conflict that this device has, and returns the save that was kept. The others stop
 // being live, but stay in the history.
-pub fn Slot.choose(edit self, installed: Installed, choice: Choice) -> Save {
-  claim succeeds == choice.answers_offer(installed, old self)
+pub fn Slot.choose(edit self, offer: PreparedOffer, choice: Choice) -> Save {
+  claim succeeds == choice.answers_offer(offer, old self)
   claim if fails { identical(self, old self) }
-  claim if succeeds { @follows_choice(old self, installed, choice, result) }
+  claim if succeeds { @follows_choice(old self, offer, choice, result) }
   claim @has_nothing_new_since(old self)
 
-  :choose(choices) = offer_for(installed, @live) else fail StaleChoice {}
-  kept = choices.first_where(save => save.id == choice.keep) else fail StaleChoice {}
+  if not offer.is_current(@live) { fail StaleChoice {} }
+  :choose(choices) = offer.offer else fail StaleChoice {}
+  chosen = choices.first_where(save => save.id == choice.keep) else fail StaleChoice {}
+  kept = @live.first_where(save => save == chosen) else panic("a current offer's saves are live")
   names_the_others = choices.all(save => choice.names(save))
     and choice.give_up.all(id => id != kept.id and choices.any(save => save.id == id))
   if not names_the_others { fail StaleChoice {} }
 
-  proof named_choices_account_for_all(choice, choices, installed, @live)
-  @live.retain(save => save.id == kept.id or not is_rival(save, kept, installed))
+  proof named_choices_account_for_all(choice, offer, @live)
+  @live.retain(save => save.id == kept.id or not is_rival(save, kept, offer.installed))
   kept
 }
 
@@ -99,9 +102,12 @@ pub fn Slot.fall_back_on(edit self, kept: Save, ancestors: [Save]) {
     save.is_among(old @live) or (save.is_among(ancestors) and kept.replaces(save))
   }
 
+  var counters = counters_in(@live)
   for ancestor in ancestors {
     if not kept.replaces(ancestor) or @live.any(save => save.needs == ancestor.needs) { continue }
-    if has_room(@live, ancestor) { @live.push(ancestor) }
+    if not has_room(@live.size, counters, ancestor) { continue }
+    counters.extend(ancestor.progress.keys())
+    @live.push(ancestor)
   }
 }
 
@@ -123,22 +129,33 @@ pub fn Slot.release(edit self, id: Str) {
   @live = others
 }
 
-proof fn named_choices_account_for_all(
-  choice: Choice,
-  choices: [Save],
-  installed: Installed,
-  live: [Save],
-) {
-  require every shown in choices { choice.names(shown) and live.has(shown) }
-  require every save in live {
-    if installed.can_open(save.needs) {
-      any shown in choices { stands_in_for(shown, save) }
-    }
-  }
+proof fn named_choices_account_for_all(choice: Choice, offer: PreparedOffer, live: [Save]) {
+  require offer.is_current(live)
+  require offer.offer is :choose(choices) and every shown in choices { choice.names(shown) }
 
   claim every save in live {
-    if installed.can_open(save.needs) { choice.accounts_for(save, live) }
+    if offer.installed.can_open(save.needs) { choice.accounts_for(save, live) }
+  } by {
+    named_choice_accounts_for(save, choice, offer, live)
   }
+}
+
+// The offer has its own copy of each save, which is equal to the live one.
+proof fn named_choice_accounts_for(save: Save, choice: Choice, offer: PreparedOffer, live: [Save]) {
+  require offer.is_current(live) and save.is_among(live)
+  require offer.offer is :choose(choices) and every shown in choices { choice.names(shown) }
+
+  claim if offer.installed.can_open(save.needs) { choice.accounts_for(save, live) }
+
+  if not offer.installed.can_open(save.needs) { return }
+  :choose(choices) = offer.offer else return
+  seen = offer.live.first_where(other => other == save) else return
+  shown = choices.first_where(other => stands_in_for(other, seen)) else return
+  named = live.first_where(other => other == shown) else return
+  equal_saves_stand_in(seen, save)
+  equal_saves_stand_in(named, shown)
+  standing_in_carries_over(shown, seen, save)
+  standing_in_carries_over(named, shown, save)
 }
 
 // A save that's replaced by one with other needs stays live, for the devices that can't open that.
@@ -146,11 +163,16 @@ fn makes_obsolete(winner: Save, loser: Save) -> Bool {
   winner.needs == loser.needs and winner.replaces(loser)
 }
 
-fn has_room(live: [Save], another: Save) -> Bool {
-  var counters = Set.of(another.progress.keys())
-  for save in live {
+fn counters_in(saves: [Save]) -> Set<Label> {
+  var counters = Set<Label>()
+  for save in saves {
     for counter, _ in save.progress { counters.add(counter) }
   }
 
-  live.size < max_live_saves and counters.size <= max_live_counters
+  counters
+}
+
+fn has_room(live_count: Int, counters: Set<Label>, another: Save) -> Bool {
+  new_counters = another.progress.count((counter, _) => not counters.has(counter))
+  live_count < max_live_saves and counters.size + new_counters <= max_live_counters
 }

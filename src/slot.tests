@@ -1,6 +1,6 @@
 import ./progress { Count }
 import ./samples { sample, slot_with }
-import ./versions { Label }
+import ./versions { Installed, Label }
 
 fn live_ids(slot: Slot) -> List<Text> { slot.live.map(save => save.id) }
 
@@ -44,4 +44,28 @@ test "an ancestor that's ahead of the kept save, or whose version has a live one
   var slot = slot_with([sample(1, [("level", 1)]), kept])
   slot.fall_back_on(kept, [sample(3, [("level", 6)], format: 2), sample(4, [("level", 2)])])
   expect live_ids(slot) == ["s1", "s2"]
+}
+
+test "ancestors are brought back only while their counters fit" {
+  kept = sample(2, [("level", 1)], format: 9)
+  var slot = slot_with([sample(1, List.filled_by(1_000, i => counter("quest-{i}"))), kept])
+  ancestors =
+    [3, 4, 5].map(n => sample(n, List.filled_by(499, i => unplayed("{n}-{i}")), format: n))
+  slot.fall_back_on(kept, ancestors)
+  expect live_ids(slot) == ["s1", "s2", "s3", "s4"]
+}
+
+fn unplayed(name: Label) -> (Label, Count) { (name, 0) }
+
+test "a choice is stale if a save that its device can open has come since its offer was prepared" {
+  var slot = slot_with([sample(1, [("level", 1)]), sample(2, [("dragon", 1)])])
+  offer = PreparedOffer(Installed { oldest_format: 0, format: 1, packs: Set() }, slot.live)
+  choice = Choice { keep: "s1", give_up: Set.of(["s2"]) }
+  format = each(1, 2)
+  slot.add(sample(3, [("castle", 1)], format))
+  if format == 1 {
+    expect slot.choose(offer, choice) fails StaleChoice {}
+  } else {
+    expect slot.choose(offer, choice).id == "s1" and live_ids(slot) == ["s1", "s3"]
+  }
 }

@@ -34,25 +34,25 @@ pub spec fn Slot.follows_arrival(self, was: Slot, save: Save, was_deleted: Bool)
 pub spec fn Slot.follows_choice(
   self,
   was: Slot,
-  installed: Installed,
+  offer: PreparedOffer,
   choice: Choice,
   kept: Save,
 ) -> Bool {
   opaque
   is_settled = every save in @live {
-    if installed.can_open(save.needs) { save.id == kept.id or kept.replaces(save) }
+    if offer.installed.can_open(save.needs) { save.id == kept.id or kept.replaces(save) }
   }
 
   // Only a rival is set aside, so an older version leaves alone a save that's too new for it. Its
   // progress was in a save that the player named.
   is_fair = every save in was.live {
     save.is_among(@live)
-      or (installed.can_open(save.needs)
-        and is_rival(save, kept, installed)
+      or (offer.installed.can_open(save.needs)
+        and is_rival(save, kept, offer.installed)
         and choice.accounts_for(save, was.live))
   }
 
-  choice.answers_offer(installed, was)
+  choice.answers_offer(offer, was)
     and kept.id == choice.keep
     and kept.is_among(@live)
     and is_settled
@@ -62,9 +62,9 @@ pub spec fn Slot.follows_choice(
 
 pub spec fn Slot.follows_some_choice(self, was: Slot) -> Bool {
   opaque
-  any installed: Installed {
+  any offer: PreparedOffer {
     any choice: Choice {
-      any kept: Save { @follows_choice(was, installed, choice, kept) }
+      any kept: Save { @follows_choice(was, offer, choice, kept) }
     }
   }
 }
@@ -85,8 +85,8 @@ pub spec fn Slot.has_nothing_new_since(self, was: Slot) -> Bool {
   @saves_made == was.saves_made and every save in @live { save.is_among(was.live) }
 }
 
-pub spec fn Choice.answers_offer(self, installed: Installed, slot: Slot) -> Bool {
-  offer_for(installed, slot.live) is :choose(shown) and @is_answer_to(shown)
+pub spec fn Choice.answers_offer(self, offer: PreparedOffer, slot: Slot) -> Bool {
+  offer.is_current(slot.live) and offer.offer is :choose(shown) and @is_answer_to(shown)
 }
 
 // Whether this keeps one of the choices, and gives up exactly the others.

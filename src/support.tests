@@ -139,3 +139,14 @@ test "support can help a player of any name that can sign up" (pieces: Pieces) {
   name = pieces.map(piece => name_pieces[piece]).join("") + each("", "@example.com")
   with_server(() => { _ = joins_and_gets_support(log_in("admin"), name) })
 }
+
+test "a restore that's repeated under its key is done once, and a large reply isn't kept" {
+  with_server(() => {
+    ann = sign_up("ann")
+    admin = log_in("admin").with_header("idempotency-key", "the restore for ticket 7")
+    add(ann, Sent { id: "a", progress: List.filled_by(1_000, i => ("quest-{i}", 1)) })
+    id = restore_for_ann(admin, "a", 1).text_at("id")
+    expect is_refused(restore_for_ann(admin, "a", 1), 409, "already_done")
+    expect offered(ann, "format=1") == "play {id}"
+  })
+}

@@ -6,7 +6,7 @@ import server/verbs { Verbs }
 import ./access { Library }
 import ./devices { DeviceQuery }
 import ./loss { Loss, loss_of }
-import ./offer { is_rival, offer_for, out_of_reach, rivals_of }
+import ./offer { PreparedOffer, is_rival, offer_for, out_of_reach, rivals_of }
 import ./progress { Progress }
 import ./save { Name, Save }
 import ./slot { Choice, Slot }
@@ -76,30 +76,42 @@ fn settle_conflict(
   slot: Name,
   device: DeviceQuery,
   choice: Choice,
-) -> Response {
-  claim before Slot.choose(_, chooser, answer) {
-    device.describes(chooser) and identical(answer, choice)
+) -> OfferView {
+  claim before Slot.choose(_, prepared, answer) {
+    identical(answer, choice)
+      and any PreparedOffer.new(chooser, _) returned made {
+        identical(made, prepared) and device.describes(chooser)
+      }
   }
 
-  claim before OfferView.new(shown_to, _) { device.describes(shown_to) }
+  claim before show_offer(_, _, slot_name, asking) {
+    slot_name == slot and identical(asking, device)
+  }
 
   installed = device.installed()
-  database.write(request, caller, (state, tx) => {
-    library = access.own_library_in(tx)
-    settled = settled_slot(state, library, slot, installed, choice)
-    library.put_slot(edit state, slot, settled)
-    http.json_of(200, OfferView(installed, settled.live))
+  offer = database.read(request, state => {
+    PreparedOffer(installed, access.own_library(caller).slot_or_empty(state, slot).live)
   })
+
+  _ = database.write(request, caller, (state, tx) => {
+    library = access.own_library_in(tx)
+    settled = settled_slot(state, library, slot, offer, choice)
+    library.put_slot(edit state, slot, settled)
+    http.empty(204)
+  })
+
+  show_offer(caller, request, slot, device)
 }
 
 fn settled_slot(
   state: State,
   library: Library,
   slot: Str,
-  installed: Installed,
+  offer: PreparedOffer,
   choice: Choice,
 ) -> Slot {
   spec was = state.slot_or_empty(library.player(), slot)
+  claim if succeeds { state.slot_at(library.player(), slot) is not none }
   claim if succeeds {
     result.follows_some_choice(was) and result.saves_made == was.saves_made
   }
@@ -109,12 +121,12 @@ fn settled_slot(
   }
 
   var settled = library.slot(state, slot)
-  kept = settled.choose(installed, choice) catch _ {
+  kept = settled.choose(offer, choice) catch _ {
     fail error.conflict("That isn't the current conflict. Ask for the offer again.", code: "stale")
   }
 
   settled.fall_back_on(kept, library.earlier_versions(state, slot, kept))
-  prove settled.follows_choice(was, installed, choice, kept)
+  prove settled.follows_choice(was, offer, choice, kept)
   settled
 }
 

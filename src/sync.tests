@@ -1,7 +1,7 @@
 import tasks
 import server/scenarios { TestClient }
 import ./main
-import ./scenes { Sent, add, choose, is_refused, offered, sign_up }
+import ./scenes { Sent, add, choose, is_refused, offered, sign_up, upload }
 
 with scenarios
 
@@ -208,5 +208,29 @@ test "a choice with an idempotency key doesn't leave a large reply on the disk" 
     expect choose(ann, old_game, "b", ["c"]).contains("out_of_reach")
     expect scenarios.count_writes_containing("snowman-") > 0
     expect scenarios.count_writes_containing("out_of_reach") == 0
+  })
+}
+
+test "a choice that's repeated under its key gets the offer as it is now, and no other choice does" {
+  scenarios.run(main.main, () => {
+    ann = ann_in_conflict().with_header("idempotency-key", "the choice between b and c")
+    expect choose(ann, old_game, "b", ["c"]).text_at("save.id") == "b"
+    add(ann, Sent { id: "d", parent: "b", progress: [("level", 3)] })
+    expect choose(ann, old_game, "b", ["c"]).text_at("save.id") == "d"
+    expect is_refused(choose(ann, old_game, "c", ["b"]), 409, "key_reused")
+  })
+}
+
+test "a save that arrives during a choice is never set aside, and one that's too new doesn't stop it" {
+  scenarios.run(main.main, () => {
+    ann = ann_in_conflict()
+    format = each(1, 2)
+    latest = Sent { id: "d", parent: "c", format, progress: [("dragon", 2)] }
+    statuses = simulate(only: [], () => tasks.map_index(2, i => {
+      if i == 0 { choose(ann, old_game, "b", ["c"]).status() } else { upload(ann, latest).status() }
+    }))
+
+    expect statuses == [200, 201] or (statuses == [409, 201] and format == 1)
+    expect offered(ann, new_game) == "choose b d"
   })
 }
