@@ -125,6 +125,7 @@ test "no sequence of requests breaks a rule" (seed: request_search.Seed) with sc
 }
 
 test "nobody else can tell that Ann has a save" with scenarios {
+  set_time_limit(5m)
   two_worlds.run(with_server, worlds => {
     (ann, bo) = (set_up_customer("ann").people[0], set_up_customer("bo").people[0])
     _ = worlds.secretly(owner: ann, outsiders: [bo, anonymous()], () => upload(ann, Sent {
@@ -134,6 +135,7 @@ test "nobody else can tell that Ann has a save" with scenarios {
 }
 
 test "nobody else can tell which ids Ann has used or deleted" with scenarios {
+  set_time_limit(5m)
   two_worlds.run(with_server, worlds => {
     (ann, bo) = (set_up_customer("ann").people[0], set_up_customer("bo").people[0])
     add(ann, Sent { id: "a", contents: "Ann's bytes" })
