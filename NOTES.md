@@ -1,6 +1,14 @@
 # Notes
 
 ## Open questions
+- **May a player delete a whole slot?** Taken as no, since an older version could then delete newer
+  progress. But leading saves count toward the quota, so 64 slots with a 16 MiB save in each leave an
+  account unable to save for good. The alternative is a route that deletes a slot, for a device that
+  can open all of its live saves.
+- **What should a device be told if it's too new for every live save?** It gets `update`, which won't
+  help it. The alternative is a new action such as `too_new`, which every game would have to know.
+- **May a player's name be in the log?** The audit log has it for each restore and change of staff,
+  and a name may be an email address. The alternative is to log the player's id.
 - **May a different save take a deleted save's id?** Taken as no, since a choice or a parent that
   named the old save would then mean the new one. So a game can't rotate ids such as `auto-1`. To
   bound what's remembered, an account can't upload once it has deleted 1,000,000 saves. Ids that
@@ -9,7 +17,9 @@
   older version can't count what a newer season added, so the player is asked. "Older" means a lower
   format, or the same format without one of the other save's packs.
 - **Can a progress counter go down?** Taken as: higher is always better, so a game shouldn't send
-  gold or health. If one does fall along a branch, the player is asked which save to keep.
+  gold or health. If one does fall along a branch, the player is asked which save to keep. But if
+  its parent already had a child, the save starts a branch of its own, and a parent that has all of
+  its progress then wins without asking. To ask there too, saves would have to keep their ancestry.
 - **Are achievements separate from counters?** Taken as no. Each achievement is a counter of its
   own, such as `"dragon_slain": 1`.
 - **How long are earlier saves kept?** The spec doesn't say, so the server never drops one. A game
@@ -19,7 +29,8 @@
 1. My device is never offered a save that needs a format or a pack that it lacks.
 2. A branch is chosen for me only if it equals or exceeds the other in every progress measure.
 3. Playing on an older version of the game never overwrites my newer progress.
-4. When I have to choose, I'm told all that each choice loses, and I give up only what I was shown.
+4. When I have to choose, I'm told all that each choice loses, and I give up no progress beyond
+   what I was shown.
 5. A save that the server accepted stays as I sent it until I delete it, so support can restore it.
 6. No other player can see or change my saves, and only support staff can restore one.
 
@@ -56,3 +67,4 @@
 - A write that repeats an `idempotency-key` isn't done again. A choice then gets the current offer,
   and a restore whose reply was over 2,000 bytes gets 409 `already_done`. An upload ignores the key,
   since its id does that job.
+- The last admin may delete their account. A new one then needs a different `ADMIN_NAME`.

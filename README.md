@@ -46,9 +46,9 @@ A *slot* is one saved game, and is made by its first save. DEVICE is what's inst
 | `POST /support/players/:name/slots/:slot/restore` | Restores a save. `saves_made` has to match the history |
 | `PUT` or `DELETE /support/staff/:name` | The admin appoints or dismisses support staff |
 
-An offer's `action` is `play` with a `save`, `choose` with `choices`, `new_game` for an empty slot, or `update` if the device can open none of the live saves. Its `out_of_reach` describes the leading saves that this device can't open, so the game can warn before the player starts another branch. Each choice has its `save`, and what it `loses`: the `progress` counters that would fall, a `newer_format`, `packs`, `later_play` on its own branch, or a `support_restore`.
+An offer's `action` is `play` with a `save`, `choose` with `choices`, `new_game` for an empty slot, or `update` if the device can open none of the live saves, even because they're too old for it. Its `out_of_reach` describes the leading saves that this device can't open, so the game can warn before the player starts another branch. Each choice has its `save`, and what it `loses`: the `progress` counters that would fall, a `newer_format`, `packs`, `later_play` on its own branch, or a `support_restore`.
 
-An error is `{"error": code, "message": …}`. With 409, the codes are `id_taken`, `unknown_parent`, `cannot_open`, `stale`, `still_needed`, `too_many_saves`, `too_many_ids` and `too_many_branches`.
+An error is `{"error": code, "message": …}`. With 409, the codes are `id_taken`, `unknown_parent`, `cannot_open`, `stale`, `still_needed`, `too_many_saves`, `too_many_ids`, `too_many_branches` and, for a repeated `idempotency-key`, `key_reused` and `already_done`. An upload that would pass the player's 1 GiB gets 403 `over_quota`.
 
 A save may have 16 MiB, 256 packs and 1,000 counters. A player may upload 10,000 saves and 1 GiB, and then has to delete some, up to 1,000,000 in all. A slot may have 100 live saves, with 2,000 different counters among them. A slot's name or a save's id is up to 64 letters, digits, hyphens and underscores, and other names are up to 64 bytes. A request's address and headers may take 64 KiB, which is room for any save's packs.
 
@@ -81,4 +81,4 @@ The proofs trust the server library for sign-in, roles, files and the store. Tha
 
 **Checked on every change,** and not proved: a slot is removed only once its account has been.
 
-**The rest is only tested.** That includes JSON, `missing_packs`, that a file has the bytes that were sent, numbering branches (which `later_play` and *replaces* rely on), finding an older version's save after a choice or a restore, that the routes accept a valid upload, choice, deletion or restore, the reply to a choice, the limits, that lists and writes reveal nothing of another player, logging out, races, and surviving crashes and disk faults. Generated play on six devices is compared with a plain model, and a script sends the built server its largest save, its largest conflict and its slowest one. The game's counters and list of packs are taken on trust, since the saves are opaque.
+**The rest is only tested.** That includes JSON, `missing_packs`, that a file has the bytes that were sent, numbering branches (which `later_play` and *replaces* rely on), that support finds a player by name, finding an older version's save after a choice or a restore, that the routes accept a valid upload, choice, deletion or restore, the reply to a choice, the limits, that lists and writes reveal nothing of another player, logging out, races, and surviving crashes and disk faults. Generated play on six devices is compared with a plain model, and a script sends the built server its largest save, its largest conflict and its slowest one. The game's counters and list of packs are taken on trust, since the saves are opaque.

@@ -234,3 +234,24 @@ test "a save that arrives during a choice is never set aside, and one that's too
     expect offered(ann, new_game) == "choose b d"
   })
 }
+
+// NOTES.md asks the owner about both of these.
+test "a device that's too new for every save is told to update, and sees their format" {
+  scenarios.run(main.main, () => {
+    ann = sign_up("ann")
+    add(ann, Sent { id: "a" })
+    offer = ann.get("/slots/main/offer?format=2&oldest_format=2")
+    expect offer.text_at("action") == "update" and offer.int_at("out_of_reach.0.format") == 1
+  })
+}
+
+test "a counter that falls is a conflict along a branch, and not where one forks" {
+  scenarios.run(main.main, () => {
+    ann = sign_up("ann")
+    add(ann, Sent { id: "a", progress: [("level", 5)] })
+    forks = each(false, true)
+    if forks { add(ann, winter_save("newer", "a", [("level", 5)])) }
+    add(ann, Sent { id: "b", parent: "a", progress: [("level", 3)] })
+    expect offered(ann, old_game) == if forks { "play a" } else { "choose a b" }
+  })
+}
