@@ -141,13 +141,7 @@ pub spec fn OfferView.shows(self, installed: Installed, live: [Save]) -> Bool {
     :choose(saves) => @action is :choose
       and @save is none
       and @choices.size == saves.size
-      and every at, choice in @choices {
-        choice.save.shows(saves[at])
-          and choice.loses.is_exact(saves[at], rivals_of(saves[at], installed, live))
-          and every save in live {
-            if is_rival(save, saves[at], installed) { choice.loses.tells_of(saves[at], save) }
-          }
-      }
+      and every at, choice in @choices { choice.shows(saves[at], installed, live) }
   }
 
   unopened = out_of_reach(installed, live)
@@ -169,14 +163,25 @@ fn OfferView.new(installed: Installed, live: [Save]) -> OfferView {
     }
     :play(save) => OfferView { action: :play, save: SaveView(save), out_of_reach: unopened }
     :choose(saves) => {
-      choices = saves.map(save => ChoiceView {
-        save: SaveView(save),
-        loses: loss_of(save, rivals_of(save, installed, live)),
-      })
-
+      choices = saves.map(save => ChoiceView(save, installed, live))
       OfferView { action: :choose, choices, out_of_reach: unopened }
     }
   }
+}
+
+spec fn ChoiceView.shows(self, kept: Save, installed: Installed, live: [Save]) -> Bool {
+  opaque
+  @save.shows(kept)
+    and @loses.is_exact(kept, rivals_of(kept, installed, live))
+    and every save in live {
+      if is_rival(save, kept, installed) { @loses.tells_of(kept, save) }
+    }
+}
+
+fn ChoiceView.new(kept: Save, installed: Installed, live: [Save]) -> ChoiceView {
+  claim result.shows(kept, installed, live)
+
+  ChoiceView { save: SaveView(kept), loses: loss_of(kept, rivals_of(kept, installed, live)) }
 }
 
 fn OutOfReachView.new(installed: Installed, save: Save) -> OutOfReachView {
