@@ -136,7 +136,6 @@ fn add_save(
         "This slot has no save with the parent's id.",
         code: "unknown_parent",
       )
-      prove state.slot_at(tx.user_id, slot_name) is not none
       prove if state.has_no_mark_from_the_future() {
         parent.lineage.last_restore <= slot.saves_made
       }
