@@ -1,29 +1,9 @@
 # Notes
 
 ## Open questions
-- **May a player delete a whole slot?** Taken as no, since an older version could then delete newer
-  progress. But leading saves count toward the quota, so 64 slots with a 16 MiB save in each leave an
-  account unable to save for good. The alternative is a route that deletes a slot, for a device that
-  can open all of its live saves.
-- **What should a device be told if it's too new for every live save?** It gets `update`, which won't
-  help it. The alternative is a new action such as `too_new`, which every game would have to know.
-- **May a player's name be in the log?** The audit log has it for each restore and change of staff,
-  and a name may be an email address. The alternative is to log the player's id.
-- **May a different save take a deleted save's id?** Taken as no, since a choice or a parent that
-  named the old save would then mean the new one. So a game can't rotate ids such as `auto-1`. To
-  bound what's remembered, an account can't upload once it has deleted 1,000,000 saves. Ids that
-  were deleted before this rule came in aren't remembered.
-- **May an older version's save win by itself if it's ahead in every counter?** Taken as no. The
-  older version can't count what a newer season added, so the player is asked. "Older" means a lower
-  format, or the same format without one of the other save's packs.
-- **Can a progress counter go down?** Taken as: higher is always better, so a game shouldn't send
-  gold or health. If one does fall along a branch, the player is asked which save to keep. But if
-  its parent already had a child, the save starts a branch of its own, and a parent that has all of
-  its progress then wins without asking. To ask there too, saves would have to keep their ancestry.
-- **Are achievements separate from counters?** Taken as no. Each achievement is a counter of its
-  own, such as `"dragon_slain": 1`.
-- **How long are earlier saves kept?** The spec doesn't say, so the server never drops one. A game
-  that nears the player's quota has to delete some.
+- **What if a player names a slot or a save after themselves?** The log has the slot of each write,
+  as a restore's line must, and the save's id. Taken as: those are the game's labels, and are logged
+  as they were sent. The alternative is to log a hash of each, which staff couldn't read.
 
 ## What must always hold
 1. My device is never offered a save that needs a format or a pack that it lacks.
@@ -31,15 +11,30 @@
 3. Playing on an older version of the game never overwrites my newer progress.
 4. When I have to choose, I'm told all that each choice loses, and I give up no progress beyond
    what I was shown.
-5. A save that the server accepted stays as I sent it until I delete it, so support can restore it.
+5. A save that the server accepted stays as I sent it until I delete it or its slot, so support can
+   restore it.
 6. No other player can see or change my saves, and only support staff can restore one.
+7. A slot is only deleted by its player, never from a version that's older than one of its live
+   saves, and never with a save that arrived after the history that they saw.
+8. No late retry, of a deletion or of a deleted save, changes what a game that I've started since is
+   offered.
+9. The log never has my name.
 
 ## Other rules
-- A counter that a save doesn't have counts as 0.
+- A counter that a save doesn't have counts as 0. Each achievement is a counter of its own, such as
+  `"dragon_slain": 1`.
+- A higher counter is always better, so a game shouldn't send gold or health. If one does fall along
+  a branch, the player is asked which save to keep. But if its parent already had a child, the save
+  starts a branch of its own, and a parent that has all of its progress then wins without asking.
+- An older version's save never wins by itself, even if it's ahead in every counter, so the player
+  is asked. "Older" means a lower format, or the same format without one of the other save's packs.
+- A device is told `too_new` if the slot has live saves, and every one has a format below its
+  `oldest_format`. Any other device that can open none of them is told `update`.
 - If two saves tie in every counter, the one from the newer version wins, and then the one that
   arrived later. Devices' clocks play no part.
 - A save that arrives behind one on another branch is kept in the history, but isn't offered to a
-  device that can open the other. That includes a new game, so starting over takes a new slot.
+  device that can open the other. That includes a new game, so starting over takes a new slot, or
+  deleting this one.
 - A save whose parent was never uploaded, or has been deleted, is refused. The device can upload the
   parent first, or send the save with no parent, and it's then compared like any other branch.
 - A choice sets aside each live save that the device can open and that the kept one doesn't replace.
@@ -56,10 +51,24 @@
   itself. If it's ahead, the player is asked.
 - Each version of the game that a slot has passed through keeps one live save, until that's deleted.
   Once a slot's live saves are at their limit, an upload that would add one is refused.
-- A slot's leading saves can't be deleted, so a slot lasts as long as its account.
+- The server drops no save by itself. A game that nears the player's quota has to delete some.
+- A slot's leading saves can only be deleted with the whole slot. That's refused with 400 for a bad
+  query, 404 if the slot has no saves, `stale` unless `saves_made` matches its history, or
+  `cannot_open` if the device is older than a live save, whichever comes first. Being too new for a
+  save is no obstacle.
+- A deleted slot's saves are all gone at once, even across a crash, and are deleted saves like any
+  others. They stop counting toward the player's quota within a minute. A new game in that slot is
+  numbered on from the old `saves_made`.
+- A slot that has no saves isn't listed, and its history is 404. One whose only saves were sent again
+  after it was deleted is listed, has no live save, and offers `new_game`.
+- No other save can take a deleted save's id, so a game can't rotate ids such as `auto-1`. An account
+  can't upload once it has deleted 1,000,000 saves. Ids that were deleted before this rule came in
+  aren't remembered.
 - A deleted save can be sent again under its id, unless it was a restore. It gets a new number, and
   can be a parent or be restored, but changes no offer.
 - Staff see what's known about a save, but can't download it.
+- A restore, an appointment or a dismissal that succeeds is logged, with who did it and to whom, both
+  by id, and a restore with its slot.
 - A player's name may be an email address, but nothing confirms that it's theirs. So support can
   help them, and the admin can't appoint them.
 - A choice is also refused as `stale` if the live saves that its device can open change while it's
