@@ -46,7 +46,7 @@ A *slot* is one saved game, and is made by its first save. DEVICE is what's inst
 | `POST /support/players/:name/slots/:slot/restore` | Restores a save. `saves_made` has to match the history |
 | `PUT` or `DELETE /support/staff/:name` | The admin appoints or dismisses support staff |
 
-An offer's `action` is `play` with a `save`, `choose` with `choices`, `new_game` for an empty slot, or `update` if the device can open none of the live saves, even because they're too old for it. Its `out_of_reach` describes the leading saves that this device can't open, so the game can warn before the player starts another branch. Each choice has its `save`, and what it `loses`: the `progress` counters that would fall, a `newer_format`, `packs`, `later_play` on its own branch, or a `support_restore`.
+An offer's `action` is `play` with a `save`, `choose` with `choices`, `new_game` if the slot has no live save, `too_new` if every live save's format is below the device's `oldest_format`, or else `update` if the device can open none of them. Its `out_of_reach` describes the leading saves that this device can't open, so the game can warn before the player starts another branch. Each choice has its `save`, and what it `loses`: the `progress` counters that would fall, a `newer_format`, `packs`, `later_play` on its own branch, or a `support_restore`.
 
 An error is `{"error": code, "message": …}`. With 409, the codes are `id_taken`, `unknown_parent`, `cannot_open`, `stale`, `still_needed`, `too_many_saves`, `too_many_ids`, `too_many_branches` and, for a repeated `idempotency-key`, `key_reused` and `already_done`. An upload that would pass the player's 1 GiB gets 403 `over_quota`.
 
@@ -55,6 +55,7 @@ A save may have 16 MiB, 256 packs and 1,000 counters. A player may upload 10,000
 ## What's proved, and what's tested
 **Proved of an offer's reply,** up to its JSON, for any slot and any device:
 - A device has the format and the packs of every save that it's offered, and gets an offer whenever it can open a live save.
+- A device that's offered nothing is told `new_game`, `too_new` or `update` just as Routes says.
 - A save is chosen automatically only if it equals or exceeds, in every counter, each live save that the device can open, isn't from an older version than any of them, and undoes no restore that one of them comes from.
 - The player is asked only if none of the choices *replaces* another. Restores aside, a save replaces another if it has all of its progress, isn't from an older version, and either arrived later or is ahead on a different branch.
 - In a conflict, for each live save that the device can open, one of the choices has all of its progress.

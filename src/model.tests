@@ -186,6 +186,10 @@ fn check_offer(ann: TestClient, known: [Known], device: Device) {
   ids = scenes.ids_in(reply)
   on_offer = known.filter(save => ids.has(save.id))
   expect on_offer.size == ids.size
+  if ids.is_empty() {
+    expect reply.text_at("action") == why_nothing(ann, known, device)
+  }
+
   for save in on_offer {
     expect device.opens(save.writer)
     expect download(ann, save, device).body == save.contents
@@ -206,6 +210,14 @@ fn check_offer(ann: TestClient, known: [Known], device: Device) {
   live = live_ids(ann)
   at_stake = known.filter(save => live.has(save.id) and device.opens(save.writer))
   for at in 0..on_offer.size { check_loss(reply, at, on_offer, at_stake) }
+}
+
+fn why_nothing(ann: TestClient, known: [Known], device: Device) -> Text {
+  if known.is_empty() { return "new_game" }
+
+  formats = live_ids(ann).map(id => named(known, id).writer.format)
+  newest = formats.max() else return "new_game"
+  if newest < device.oldest_format { "too_new" } else { "update" }
 }
 
 fn download(ann: TestClient, save: Known, device: Device) -> Reply {

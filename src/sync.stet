@@ -19,8 +19,8 @@ pub fn add_routes(edit router: http.Router<Text>) {
   router.write("POST /slots/:slot/choice", settle_conflict)
 }
 
-// `update` means that the slot has saves, but the device can open none of them.
-pub type Action = new_game | update | play | choose
+// `too_new` and `update` mean that the slot has live saves, but the device can open none of them.
+pub type Action = new_game | too_new | update | play | choose
 
 pub data ChoiceView { save: SaveView, loses: Loss }
 
@@ -133,9 +133,7 @@ fn settled_slot(
 // Whether this says what was decided, and offers nothing else.
 pub spec fn OfferView.shows(self, installed: Installed, live: [Save]) -> Bool {
   shows_offer = match offer_for(installed, live) {
-    :nothing => @save is none
-      and @choices.is_empty()
-      and if live.is_empty() { @action is :new_game } else { @action is :update }
+    :nothing => @save is none and @choices.is_empty() and @action.says_why(installed, live)
     :play(best) =>
       @action is :play and @choices.is_empty() and @save is some(view) and view.shows(best)
     :choose(saves) => @action is :choose
@@ -155,18 +153,33 @@ fn OfferView.new(installed: Installed, live: [Save]) -> OfferView {
 
   unopened = out_of_reach(installed, live).map(save => OutOfReachView(installed, save))
   match offer_for(installed, live) {
-    :nothing => {
-      OfferView {
-        action: if live.is_empty() { :new_game } else { :update },
-        out_of_reach: unopened,
-      }
-    }
+    :nothing => OfferView { action: why_nothing(installed, live), out_of_reach: unopened }
     :play(save) => OfferView { action: :play, save: SaveView(save), out_of_reach: unopened }
     :choose(saves) => {
       choices = saves.map(save => ChoiceView(save, installed, live))
       OfferView { action: :choose, choices, out_of_reach: unopened }
     }
   }
+}
+
+// Whether this is the reason that a device is offered no save. It's told to update only if it
+// hasn't left some live save's format behind.
+spec fn Action.says_why(self, installed: Installed, live: [Save]) -> Bool {
+  could_update = any save in live { save.needs.format >= installed.oldest_format }
+  match self {
+    :new_game => live.is_empty()
+    :too_new => not live.is_empty() and not could_update
+    :update => could_update
+    :play | :choose => false
+  }
+}
+
+fn why_nothing(installed: Installed, live: [Save]) -> Action {
+  claim result.says_why(installed, live)
+
+  if live.is_empty() { return :new_game }
+
+  if live.all(save => save.needs.format < installed.oldest_format) { :too_new } else { :update }
 }
 
 spec fn ChoiceView.shows(self, kept: Save, installed: Installed, live: [Save]) -> Bool {

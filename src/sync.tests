@@ -235,13 +235,20 @@ test "a save that arrives during a choice is never set aside, and one that's too
   })
 }
 
-// NOTES.md asks the owner about both of these.
-test "a device that's too new for every save is told to update, and sees their format" {
+test "a device that's too new for every live save is told so, and sees their format" {
   scenarios.run(main.main, () => {
-    ann = sign_up("ann")
-    add(ann, Sent { id: "a" })
-    offer = ann.get("/slots/main/offer?format=2&oldest_format=2")
-    expect offer.text_at("action") == "update" and offer.int_at("out_of_reach.0.format") == 1
+    (ann, device) = (sign_up("ann"), "format=5&oldest_format=3")
+    expect offered(ann, device) == "new_game"
+
+    add(ann, Sent { id: "a", progress: [("level", 40)] })
+    expect offered(ann, device) == "too_new"
+    expect offered(ann, "format=2&oldest_format=2") == "too_new"
+    offer = ann.get("/slots/main/offer?{device}")
+    expect offer.int_at("out_of_reach.size") == 1 and offer.int_at("out_of_reach.0.format") == 1
+    expect offer.int_at("out_of_reach.0.progress.level") == 40
+
+    add(ann, Sent { id: "b", format: each(3, 4), packs: ["winter"], progress: [("level", 1)] })
+    expect offered(ann, device) == "update" and offered(ann, "{device}&pack=winter") == "play b"
   })
 }
 
