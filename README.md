@@ -30,6 +30,8 @@ Ann regrets that, so support restores c:
     curl $api/support/players/ann/slots/main/saves -H "$staff"
     curl $api/support/players/ann/slots/main/restore -H "$staff" --json '{"save":"c","saves_made":3,"reason":"Chose the wrong save"}'
 
+The log goes to standard error. It has each restore, appointment and dismissal, with the accounts' ids and never their names.
+
 ## Routes
 A *slot* is one saved game, and is made by its first save. DEVICE is what's installed, as in `format=3&oldest_format=2&pack=autumn&pack=winter`. Without `oldest_format`, the device reads every older format.
 
@@ -82,4 +84,4 @@ The proofs trust the server library for sign-in, roles, files and the store. Tha
 
 **Checked on every change,** and not proved: a slot is removed only once its account has been.
 
-**The rest is only tested.** That includes JSON, `missing_packs`, that a file has the bytes that were sent, numbering branches (which `later_play` and *replaces* rely on), that support finds a player by name, finding an older version's save after a choice or a restore, that the routes accept a valid upload, choice, deletion or restore, the reply to a choice, the limits, that lists and writes reveal nothing of another player, logging out, races, and surviving crashes and disk faults. Generated play on six devices is compared with a plain model, and a script sends the built server its largest save, its largest conflict and its slowest one. The game's counters and list of packs are taken on trust, since the saves are opaque.
+**The rest is only tested.** That includes JSON, `missing_packs`, that a file has the bytes that were sent, numbering branches (which `later_play` and *replaces* rely on), that support finds a player by name, finding an older version's save after a choice or a restore, that the routes accept a valid upload, choice, deletion or restore, the reply to a choice, the limits, that lists and writes reveal nothing of another player, logging out, what the log has, races, and surviving crashes and disk faults. Generated play on six devices is compared with a plain model, and a script sends the built server its largest save, its largest conflict and its slowest one. The game's counters and list of packs are taken on trust, since the saves are opaque.

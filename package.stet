@@ -8,3 +8,5 @@ limits src/main.stet
   may edit ($DATA or data) including $MORE_DATA
   nobody may use saved_state.Tx.skip_proof
   only src/main, src/uploads, src/downloads may use saved_state.Database.upload_folder
+  // The log may never have an account's name, so what's written to it is kept in one place.
+  only src/support may use Log

@@ -64,7 +64,7 @@ fn main() {
     max_body: 65_536,
     max_header_bytes: 65_536,  // Listing one save's packs in a query can take 50 KiB.
     max_kept_response: 2_000,  // A reply that's kept for an idempotency key counts toward no quota.
-    logged_params: ["name", "slot", "id"],
+    logged_params: ["slot", "id"],  // never `name`, which is an account's
     staff_role: support_role,
   }
 

@@ -1,4 +1,5 @@
-// The routes for support staff, and for the admin who appoints them.
+// The routes for support staff, and for the admin who appoints them. What they do is logged by id,
+// since the log outlives an account, and a name may be an email address.
 import error
 import json { Json }
 import server/http { Created, Reply, Request, Response, Staff }
@@ -33,6 +34,7 @@ fn set_role(caller: Staff<Text>, request: Request, name: Str, role: Int) -> Resp
     // This finds no email address, since a stranger could have signed up with a colleague's.
     member = error.found(tx.members.by_name(name))
     members.set_role(edit tx, member.id, role, members.as_staff(caller), database)
+    tx.log_after_commit("admin {tx.user_id} set the role of {member.id} to {role}")
     http.empty(204)
   })
 }
@@ -82,6 +84,7 @@ fn restore(
     restart(edit restarted, row.save, state, library, slot)
     library.put_slot(edit state, slot, restarted)
     library.insert_save(edit state, slot, row)
+    tx.log_after_commit("staff {tx.user_id} restored a save of {library.player()} in slot {slot}")
     Created(SaveView(row.save)).respond()
   })
 }

@@ -1,6 +1,6 @@
 import json
 import tasks
-import server/scenarios { TestClient, anonymous, as_user }
+import server/scenarios { TestClient, anonymous, as_user, checkpoint }
 import ./main
 import ./scenes {
   Sent, add, admin_settings, choose, is_refused, log_in, offered, restore_for_ann, sign_up,
@@ -148,5 +148,52 @@ test "a restore that's repeated under its key is done once, and a large reply is
     id = restore_for_ann(admin, "a", 1).text_at("id")
     expect is_refused(restore_for_ann(admin, "a", 1), 409, "already_done")
     expect offered(ann, "format=1") == "play {id}"
+  })
+}
+
+// Joins or logs in, and returns the client and the account's id.
+fn enter(path: Str, name: Str) -> (TestClient, Text) {
+  login = json.object().put("name", name).put("password", "a long password").finish()
+  reply = anonymous().post(path, login)
+  (as_user(name).with_login(reply), reply.text_at("id"))
+}
+
+test "the log has what staff did by id, and no account's name" {
+  settings: List<Text> = ["ADMIN_NAME=bernadette", "ADMIN_PASSWORD=a long password"]
+  scenarios.run(main.main, settings: settings, () => {
+    since = checkpoint()
+    (ann, ann_id) = enter("/join", "ann@example.com")
+    (sam, sam_id) = enter("/join", "samantha")
+    (admin, admin_id) = enter("/login", "bernadette")
+    add(ann, Sent { id: "a" })
+
+    (slots, role) = ("/support/players/ann@example.com/slots", "/support/staff/samantha")
+    restore = `{"save":"a","saves_made":1,"reason":"ann@example.com asked"}`
+    expect admin.put(role, "").status() == 204
+    expect sam.get("{slots}/main/saves").status() == 200
+    expect sam.post("{slots}/main/restore", restore).status() == 201
+
+    // A refusal logs no name either, and isn't logged as done.
+    expect is_refused(sam.post("{slots}/main/restore", restore), 409, "stale")
+    expect sam.post("{slots}/main/restore", `{"samantha":1}`).status() == 400
+    expect sam.delete("/support/staff/bernadette").status() == 403
+    expect ann.put(role, "").status() == 403 and anonymous().get(slots).status() == 401
+    expect admin.put("/support/staff/ann@example.com", "").status() == 404
+    expect anonymous().post("/login", "name=samantha&password=a+bad+guess", :form).status() == 401
+
+    expect admin.delete(role).status() == 204
+    expect ann.delete("/me").status() == 204
+    scenarios.wait(1m)
+
+    lines = since.log_lines()
+    for name in ["example", "samantha", "bernadette"] {
+      expect not lines.any(line => line.contains(name))
+    }
+
+    done = lines.filter(line => line.contains(" restored ") or line.contains(" set the role "))
+    expect done.size == 3
+    expect done[0].ends_with("{admin_id} set the role of {sam_id} to 1")
+    expect done[1].ends_with("{sam_id} restored a save of {ann_id} in slot main")
+    expect done[2].ends_with("{admin_id} set the role of {sam_id} to 0")
   })
 }
