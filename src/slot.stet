@@ -5,7 +5,7 @@ import json { Json }
 import server/store
 import ./offer { PreparedOffer, is_rival }
 import ./save { Name, Save, equal_saves_stand_in, standing_in_carries_over, stands_in_for }
-import ./versions { Label }
+import ./versions { Installed, Label }
 
 // These bound the work of an offer, which compares the live saves in pairs.
 pub const max_live_saves = 100
@@ -21,6 +21,7 @@ pub Slot is store.Row
 pub data TooManyBranches {}
 pub data StaleChoice {}
 pub data StillNeeded {}
+pub type NotDeletable = stale | newer_save
 
 // A player's answer to a conflict. It names every save that they were shown, so that it can't set
 // aside one that has arrived since.
@@ -127,6 +128,21 @@ pub fn Slot.release(edit self, id: Str) {
   }
 
   @live = others
+}
+
+// Fails unless this device may delete the whole slot. `saves_seen` is the `saves_made` of the
+// history that its player saw.
+pub fn Slot.check_deletion(self, installed: Installed, saves_seen: Size) {
+  claim if saves_seen != @saves_made {
+    fails NotDeletable.stale
+  } else if any save in @live { installed.is_older_than(save.needs) } {
+    fails NotDeletable.newer_save
+  } else {
+    succeeds
+  }
+
+  if saves_seen != @saves_made { fail NotDeletable.stale }
+  if @live.any(save => installed.is_older_than(save.needs)) { fail NotDeletable.newer_save }
 }
 
 proof fn named_choices_account_for_all(choice: Choice, offer: PreparedOffer, live: [Save]) {

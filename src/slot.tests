@@ -1,6 +1,6 @@
 import ./progress { Count }
 import ./samples { sample, slot_with }
-import ./versions { Installed, Label }
+import ./versions { Label }
 
 fn live_ids(slot: Slot) -> List<Text> { slot.live.map(save => save.id) }
 
@@ -68,4 +68,30 @@ test "a choice is stale if a save that its device can open has come since its of
   } else {
     expect slot.choose(offer, choice).id == "s1" and live_ids(slot) == ["s1", "s3"]
   }
+}
+
+fn device(format: Size, packs: [Label] = [], oldest_format: Size = 0) -> Installed {
+  Installed { oldest_format, format, packs: Set.of(packs) }
+}
+
+test "a slot can be deleted from a version that's older than none of its live saves" {
+  slot = slot_with([
+    sample(1, [("level", 1)], format: 2, packs: ["autumn"]),
+    sample(2, [("level", 2)], format: 2, packs: ["winter"]),
+    sample(3, [("level", 3)], packs: ["spring"]),
+  ])
+
+  both: List<Label> = ["autumn", "winter"]
+  for older in [device(1, both), device(2), device(2, ["autumn"]), device(2, ["winter"])] {
+    expect slot.check_deletion(older, 3) fails :newer_save
+  }
+
+  for newer in [device(2, both), device(3), device(5, oldest_format: 3)] {
+    slot.check_deletion(newer, 3)
+  }
+}
+
+test "a deletion from another history is stale, whatever the device" {
+  slot = slot_with([sample(1, []), sample(2, [], format: 2)])
+  expect slot.check_deletion(device(each(1, 2)), each(0, 1, 3)) fails :stale
 }

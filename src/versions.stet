@@ -32,3 +32,13 @@ pub fn Installed.can_open(self, needs: Needs) -> Bool {
 
   @oldest_format <= needs.format <= @format and @packs.has_all(needs.packs)
 }
+
+// Whether the save comes from a later version than this one. `oldest_format` plays no part.
+pub fn Installed.is_older_than(self, needs: Needs) -> Bool {
+  claim result
+    == (@format < needs.format
+      or (@format == needs.format and any pack in needs.packs { not @packs.has(pack) }))
+  claim if @can_open(needs) { not result }
+
+  @format < needs.format or (@format == needs.format and not @packs.has_all(needs.packs))
+}
