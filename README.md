@@ -44,6 +44,7 @@ A *slot* is one saved game, and is made by its first save. DEVICE is what's inst
 | `POST /slots/:slot/choice?DEVICE` | Settles a conflict, and returns the new offer. `keep` and `give_up` have to name exactly its choices |
 | `GET /slots`, `GET /slots/:slot/saves` | The slots, and one's history, newest first. For more, pass `next` as `from`. `live` lists the saves that some device may be offered |
 | `DELETE /slots/:slot/saves/:id` | Deletes a save that has been replaced or set aside |
+| `DELETE /slots/:slot?DEVICE&saves_made=N` | Deletes a slot with all of its saves. `saves_made` has to match the history, and the device can't be older than a live save |
 | `GET /support/players/:name/slots`, `…/:slot/saves` | The same lists, for staff |
 | `POST /support/players/:name/slots/:slot/restore` | Restores a save. `saves_made` has to match the history |
 | `PUT` or `DELETE /support/staff/:name` | The admin appoints or dismisses support staff |

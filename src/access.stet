@@ -5,9 +5,12 @@ import server/http
 import server/members
 import server/private_rows { Private, Reader }
 import server/saved_state { Tx }
+import server/store
 import ./save { Fingerprint, Save }
 import ./slot { Slot, max_live_saves }
-import ./state { SaveKey, SaveRow, State, admin_role, support_role }
+import ./state { DeletedSlot, SaveKey, SaveRow, State, admin_role, support_role }
+
+type History = store.Iter<SaveKey, Private<SaveRow>, store.OnDisk, store.ByIndex<(Text, Text, Int)>>
 
 // The right to read one player's saves.
 pub check Library { reader: Reader }
@@ -61,13 +64,42 @@ pub fn Library.open<T: Copy + Owned>(self, stored: Private<T>) -> T {
   stored.read(@reader) else panic("a row belongs to the player whose key it has")
 }
 
+// The saves up to this number went with their slot, though they may still have rows.
+fn Library.deleted_through(self, state: State, slot: Str) -> Size {
+  @open(state.deleted_slots.get((@player(), slot)) else return 0).saves_made
+}
+
+fn Library.find_row(self, state: State, slot: Str, id: Str) -> SaveRow? {
+  row = @open(try state.saves.get(@save_key(slot, id)))
+  if row.save.id != id { panic("a save is stored under its id") }
+  row
+}
+
 pub fn Library.find_save(self, state: State, slot: Str, id: Str) -> SaveRow? {
   claim identical(result, state.row_at(@reader.owner, slot, id))
   claim if result is some(found) { found.save.id == id }
 
-  row = @open(try state.saves.get(@save_key(slot, id)))
-  if row.save.id != id { panic("a save is stored under its id") }
+  row = try @find_row(state, slot, id)
+  if row.save.lineage.number <= @deleted_through(state, slot) { return none }
   row
+}
+
+// The save that had this id, if it went with its slot and still has a row.
+fn Library.find_leftover(self, state: State, slot: Str, id: Str) -> Save? {
+  row = try @find_row(state, slot, id)
+  if row.save.lineage.number > @deleted_through(state, slot) { return none }
+  row.save
+}
+
+// The saves in a slot's history, oldest first.
+pub inline fn Library.history(self, state: State, slot: Str) -> History {
+  saves = state.saves.all_by(it => it.number).under((@player(), slot))
+  saves.after((@player(), slot, @deleted_through(state, slot)))
+}
+
+// A slot that has a row may have none, if a save was sent to it again and then deleted again.
+pub fn Library.has_saves(self, state: State, slot: Str) -> Bool {
+  @history(state, slot).count() > 0
 }
 
 pub fn Library.save(self, state: State, slot: Str, id: Str) -> SaveRow {
@@ -75,6 +107,7 @@ pub fn Library.save(self, state: State, slot: Str, id: Str) -> SaveRow {
 }
 
 pub fn Library.insert_save(self, edit state: State, slot: Str, take row: SaveRow) {
+  @clear_leftover(edit state, slot, row.save.id)
   state.saves.insert(@save_key(slot, row.save.id), Private(@player(), row))
 }
 
@@ -86,9 +119,16 @@ pub fn Library.remove_save(self, edit state: State, slot: Str, save: Save) {
   }
 }
 
+// Removes the row of a save that went with its slot, and leaves any other alone.
+pub fn Library.clear_leftover(self, edit state: State, slot: Str, id: Str) {
+  if @find_leftover(state, slot, id) is some(save) { @remove_save(edit state, slot, save) }
+}
+
 // The fingerprint of the save that had this id, if that was deleted.
 pub fn Library.find_deleted(self, state: State, slot: Str, id: Str) -> Fingerprint? {
-  @open(try state.deleted.get(@save_key(slot, id)))
+  if state.deleted.get(@save_key(slot, id)) is some(stored) { return @open(stored) }
+
+  @find_leftover(state, slot, id)?.fingerprint()
 }
 
 // Whether no later save continues this one's branch.
@@ -119,11 +159,11 @@ pub fn Library.earlier_versions(self, state: State, slot: Str, save: Save) -> Li
   found
 }
 
-// A slot that has never had a save is empty.
+// A slot that has had no save, ever or since it was deleted, is empty.
 pub fn Library.slot_or_empty(self, state: State, name: Str) -> Slot {
   claim identical(result, state.slot_or_empty(@reader.owner, name))
 
-  @open(state.slots.get((@player(), name)) else return Slot())
+  @open(state.slots.get((@player(), name)) else return Slot(@deleted_through(state, name)))
 }
 
 pub fn Library.slot(self, state: State, name: Str) -> Slot {
@@ -136,4 +176,10 @@ pub fn Library.slot(self, state: State, name: Str) -> Slot {
 
 pub fn Library.put_slot(self, edit state: State, name: Str, take slot: Slot) {
   state.slots.put((@player(), name), Private(@player(), slot))
+}
+
+pub fn Library.remove_slot(self, edit state: State, name: Str, slot: Slot) {
+  state.slots.remove((@player(), name))
+  deletion = DeletedSlot { saves_made: slot.saves_made }
+  state.deleted_slots.put((@player(), name), Private(@player(), deletion))
 }

@@ -1,16 +1,21 @@
-// The routes that list a player's slots and the saves in each, and delete those that are behind.
+// The routes that list a player's slots and the saves in each, and delete either.
 import error
 import json { Json }
 import server/http { Request, Response, SignedIn }
+import server/saved_state { Tx }
 import server/verbs { Verbs }
 import ./access { Library }
+import ./devices { DeviceQuery }
 import ./save { Name }
+import ./slot { Slot }
 import ./state { database, State }
+import ./versions { Installed }
 import ./views { SaveView }
 
 pub fn add_routes(edit router: http.Router<Text>) {
   router.read("GET /slots", list_slots)
   router.read("GET /slots/:slot/saves", list_saves)
+  router.write("DELETE /slots/:slot", delete_slot)
   router.write("DELETE /slots/:slot/saves/:id", delete_save)
 }
 
@@ -53,16 +58,56 @@ fn delete_save(caller: SignedIn<Text>, request: Request, slot: Name, id: Name) -
   })
 }
 
+// `saves_made` comes from the history, so that a deletion can't take a save that its player hasn't
+// seen.
+data Seen is http.Query { saves_made: Size }
+
+fn delete_slot(
+  caller: SignedIn<Text>,
+  request: Request,
+  slot: Name,
+  device: DeviceQuery,
+  seen: Seen,
+) -> Response {
+  installed = device.installed()
+  database.write(request, caller, (state, tx) => {
+    delete_all_of(edit state, tx, slot, installed, seen.saves_made)
+    http.empty(204)
+  })
+}
+
+fn delete_all_of(edit state: State, tx: Tx, name: Str, installed: Installed, saves_seen: Size) {
+  library = access.own_library_in(tx)
+  slot = slot_with_saves(state, library, name)
+  slot.check_deletion(installed, saves_seen) catch refusal {
+    fail match refusal {
+      :stale => error.conflict("The slot has changed. Read its history again.", code: "stale")
+      :newer_save =>
+        error.conflict("The slot has a save from a newer version.", code: "cannot_open")
+    }
+  }
+
+  library.remove_slot(edit state, name, slot)
+}
+
+fn slot_with_saves(state: State, library: Library, name: Str) -> Slot {
+  if not library.has_saves(state, name) { fail error.not_found() }
+  library.slot(state, name)
+}
+
 pub fn slots_page(state: State, library: Library, paging: Paging) -> SlotsPage {
   rows = state.slots.all().under(library.player())
-  page = rows.page<Text>(paging.from, paging.limit, ((_, name), _) => name)
+  page = rows.page<Text>(paging.from, paging.limit, ((_, name), _) => {
+    if library.has_saves(state, name) { name } else { none }
+  })
+
   SlotsPage { slots: page.items, next: page.next }
 }
 
 // The newest save comes first.
 pub fn saves_page(state: State, library: Library, name: Str, paging: Paging) -> SavesPage {
-  slot = library.slot(state, name)
-  rows = state.saves.all_by(it => it.number).under((library.player(), name)).reversed()
+  slot = slot_with_saves(state, library, name)
+  rows = library.history(state, name).reversed()
   page = rows.page(paging.from, paging.limit, (_, stored) => SaveView(library.open(stored).save))
   live = slot.live.map<Text>(save => save.id)
   SavesPage { saves_made: slot.saves_made, live, saves: page.items, next: page.next }

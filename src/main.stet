@@ -31,10 +31,16 @@ claim never uses private_rows.read_as except [
   state.State.rules,
 ]
 
-// A save's bytes leave only by the route that checks the device, and a save is removed only by the
-// route that's asked to.
+// A save's bytes leave only by the route that checks the device, and a save or a slot is removed
+// only by the route that's asked to.
 claim never uses attachments.send except [downloads.download]
-claim never uses access.Library.remove_save except [history.delete_save]
+
+claim never uses access.Library.remove_save except [
+  history.delete_save,
+  access.Library.clear_leftover,
+]
+
+claim never uses access.Library.remove_slot except [history.delete_slot]
 
 // Comparing a slot's live saves in pairs can take a second, so it's never done in a change, which
 // every other writer would wait for.

@@ -108,6 +108,9 @@ fn set_up_customer(name: Str) -> Customer {
 
   expect player.delete("{slot}/saves/{name}-2").status() == 204
 
+  add(player, Sent { ..sent, slot: "{name}-old" })
+  expect player.delete("/slots/{name}-old?{device}&saves_made=1").status() == 204
+
   admin = log_in("admin")
   restore = json.object().put("save", sent.id).put("saves_made", 4).put("reason", "{name} asked")
   expect admin.post("/support/players/{name}{slot}/restore", restore.finish()).status() == 201

@@ -9,13 +9,17 @@ import ./devices { DeviceQuery }
 import ./downloads
 import ./save { Fingerprint }
 import ./slot { Slot }
-import ./state { SaveKey, SaveRow, State }
+import ./state { DeletedSlot, SaveKey, SaveRow, State }
 import ./sync { OfferView }
 
 pub type Get = offer(slot: Text) | download(slot: Text, id: Text)
 
 // A row's new value, or none to remove it.
-pub type Edit = slot(Private<Slot>?) | save(Private<SaveRow>?) | deleted(Private<Fingerprint>?)
+pub type Edit =
+  | slot(Private<Slot>?)
+  | save(Private<SaveRow>?)
+  | deleted(Private<Fingerprint>?)
+  | deleted_slot(Private<DeletedSlot>?)
 
 type Outcome = offered(OfferView) | sent(attachments.File) | refused(error.Error)
 
@@ -35,6 +39,8 @@ fn apply(edit state: State, key: SaveKey, change: Edit) {
     :save(none) => state.saves.remove(key)
     :deleted(some(row)) => state.deleted.put(key, row)
     :deleted(none) => state.deleted.remove(key)
+    :deleted_slot(some(row)) => state.deleted_slots.put((key.0, key.1), row)
+    :deleted_slot(none) => state.deleted_slots.remove((key.0, key.1))
   }
 }
 

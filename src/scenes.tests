@@ -49,6 +49,10 @@ pub fn choose(player: TestClient, device: Str, keep: Str, give_up: List<Text>) -
   player.post("/slots/main/choice?{device}", body)
 }
 
+pub fn delete_slot(player: TestClient, device: Str, saves_made: Int) -> Reply {
+  player.delete("/slots/main?{device}&saves_made={saves_made}")
+}
+
 // Restores a save in Ann's slot "main".
 pub fn restore_for_ann(staff: TestClient, save: Str, saves_made: Int) -> Reply {
   body = json.object().put("save", save).put("saves_made", saves_made).put("reason", "ticket 7")

@@ -29,7 +29,8 @@ pub data Choice is Json { keep: Name, give_up: Set<Name> }
 
 fn Choice.names(self, save: Save) -> Bool { save.id == @keep or @give_up.has(save.id) }
 
-pub fn Slot.new() -> Slot { Slot {} }
+// A slot that was deleted starts again from the `saves_made` that it had.
+pub fn Slot.new(saves_made: Size = 0) -> Slot { Slot { saves_made } }
 
 pub fn Slot.next_number(self) -> Size { @saves_made + 1 }
 

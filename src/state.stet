@@ -27,6 +27,10 @@ pub SaveIndexes is store.Indexes<SaveKey, Private<SaveRow>> {
   }
 }
 
+// A slot may have more saves than one change should remove. So deleting it only records how far its
+// numbers had got, and no save up to there counts as being in the history.
+pub data DeletedSlot { saves_made: Size }
+
 // A player's history keeps growing, so it's on disk. Routes look inside a row through access.stet.
 pub type State {
   pub slots: store.Table<(Text, Text), Private<Slot>, store.OnDisk> = store.Table(),
@@ -35,6 +39,9 @@ pub type State {
   // A choice and a parent name a save by its id, and may arrive after it has been deleted. So the
   // id stays reserved for that save.
   pub deleted: store.Table<SaveKey, Private<Fingerprint>, store.OnDisk> = store.Table(),
+
+  // The latest deletion of each slot. It stays when the player starts again under that name.
+  pub deleted_slots: store.Table<(Text, Text), Private<DeletedSlot>, store.OnDisk> = store.Table(),
 }
 
 pub State is store.Tables
@@ -50,8 +57,10 @@ const removal_batch = 100
 // Deletes a batch of a removed player's rows, and returns whether there may be more. The library
 // calls it as that player.
 pub fn State.remove_player(edit self, edit tx: Tx, _player_id: Str) -> Bool {
-  State { slots: _, saves: _, deleted: _ } = self  // A new table has to be listed here.
-  not @slots.remove_range(:under(tx.user_id), 1).is_empty()
+  // A new table has to be listed here.
+  State { slots: _, saves: _, deleted: _, deleted_slots: _ } = self
+  not @deleted_slots.remove_range(:under(tx.user_id), removal_batch).is_empty()
+    or not @slots.remove_range(:under(tx.user_id), 1).is_empty()
     or not @saves.remove_range(:under(tx.user_id), removal_batch).is_empty()
     or not @deleted.remove_range(:under(tx.user_id), removal_batch).is_empty()
 }
@@ -67,6 +76,20 @@ fn opened<T: Copy + Owned>(stored: Private<T>?) -> T? {
   try row.read(private_rows.read_as(row.owner))
 }
 
+// The saves up to this number went with their slot.
+fn State.deleted_through(self, player: Str, slot: Str) -> Size {
+  opened(@deleted_slots.get((player, slot)))?.saves_made else 0
+}
+
+fn State.is_in_history(self, key: SaveKey, row: SaveRow) -> Bool {
+  row.save.lineage.number > @deleted_through(key.0, key.1)
+}
+
+// Once a slot has been made, this is true until its account is removed.
+fn State.remembers_slot(self, key: SaveKey) -> Bool {
+  @slots.has((key.0, key.1)) or @deleted_slots.has((key.0, key.1))
+}
+
 // Tests each save that's new since `before`, along with its parent.
 inline fn State.all_new_saves(
   self,
@@ -76,7 +99,8 @@ inline fn State.all_new_saves(
   @saves.all_changes(before.saves, (key, _, now) => {
     row = opened(now) else return true
     parent_id = row.save.parent else return rule(key, row, none)
-    rule(key, row, opened(before.saves.get((key.0, key.1, parent_id))))
+    parent = opened(before.saves.get((key.0, key.1, parent_id))) else return rule(key, row, none)
+    if before.is_in_history(key, parent) { rule(key, row, parent) } else { rule(key, row, none) }
   })
 }
 
@@ -91,12 +115,15 @@ pub State is saved_state.Stored {
   keeps_files = true
 
   fn rules(before: State, after: State, edit tx: Tx) {
-    State { slots, saves, deleted } = after  // A new table won't compile until it's listed here.
+    // A new table won't compile until it's listed here.
+    State { slots, saves, deleted, deleted_slots } = after
 
     own_slots = slots.all_changes(before.slots, (key, _, now) => may_change(tx, key.0, now is none))
     own_saves = saves.all_changes(before.saves, (key, _, now) => may_change(tx, key.0, now is none))
     own_ids = deleted.all_changes(before.deleted, (key, _, _) => key.0 == tx.user_id)
-    own_rows = own_slots and own_saves and own_ids
+    own_deletions =
+      deleted_slots.all_changes(before.deleted_slots, (key, _, _) => key.0 == tx.user_id)
+    own_rows = own_slots and own_saves and own_ids and own_deletions
     kept_own_rows = tx.keeps_rule("a player can change only their own saves", own_rows)
     proved require kept_own_rows
 
@@ -107,11 +134,21 @@ pub State is saved_state.Stored {
       saves.all_changes(before.saves, (key, _, now) => now is none or now?.owner == key.0)
     id_owners =
       deleted.all_changes(before.deleted, (key, _, now) => now is none or now?.owner == key.0)
-    owners_match = slot_owners and save_owners and id_owners
+    deletion_owners = deleted_slots.all_changes(
+      before.deleted_slots,
+      (key, _, now) => now is none or now?.owner == key.0,
+    )
+    owners_match = slot_owners and save_owners and id_owners and deletion_owners
     kept_owners_match = tx.keeps_rule("a row belongs to the player whose key it has", owners_match)
     proved require kept_owners_match
 
-    never_edited = saves.all_changes(before.saves, (_, was, now) => was is none or now is none)
+    // A save that went with its slot may still have a row when it's sent again.
+    never_edited = saves.all_changes(before.saves, (key, was, now) => {
+      was is none
+        or now is none
+        or (opened(was) is some(row) and not before.is_in_history(key, row))
+    })
+
     kept_never_edited = tx.keeps_rule("a save is never overwritten", never_edited)
     proved require kept_never_edited
 
@@ -141,31 +178,53 @@ pub State is saved_state.Stored {
 
     gets_reserved = saves.all_changes(before.saves, (key, was, _) => {
       gone = opened(was) else return true
-      if before.deleted.has(key) or not slots.has((key.0, key.1)) { return true }
+      if before.deleted.has(key) or not after.remembers_slot(key) { return true }
       opened(deleted.get(key)) is some(reserved_for) and reserved_for == gone.save.fingerprint()
     })
 
     stays_reserved = deleted.all_changes(before.deleted, (key, was, _) => {
-      was is none or not slots.has((key.0, key.1))
+      was is none or not after.remembers_slot(key)
     })
 
     kept_reserved = tx.keeps_rule("a deleted id is reserved", gets_reserved and stays_reserved)
     proved require kept_reserved
 
     same_save = after.all_new_saves(before, (key, row, _) => {
-      reserved_for = opened(before.deleted.get(key)) else return true
-      reserved_for == row.save.fingerprint()
+      if opened(before.deleted.get(key)) is some(reserved_for) {
+        return reserved_for == row.save.fingerprint()
+      }
+
+      gone = opened(before.saves.get(key)) else return true
+      gone.save.fingerprint() == row.save.fingerprint()
     })
 
     kept_same_save = tx.keeps_rule("no other save takes a reserved id", same_save)
     proved require kept_same_save
 
-    // Other rules let a slot's saves go once the slot has. A proof can't see who is a member.
-    slots_last = slots.all_changes(
-      before.slots,
+    deleted_whole = deleted_slots.all_changes(before.deleted_slots, (key, was, now) => {
+      through = opened(now)?.saves_made else return true
+      if opened(was)?.saves_made == through { return true }
+      opened(before.slots.get(key))?.saves_made == through and not slots.has(key)
+    })
+
+    kept_deleted_whole = tx.keeps_rule("a slot is deleted whole", deleted_whole)
+    proved require kept_deleted_whole
+
+    // Other rules let a slot's saves go once it's forgotten. A proof can't see who is a member.
+    slots_last = slots.all_changes(before.slots, (key, was, now) => {
+      now is not none
+        or tx.members.get(key.0) is none
+        or opened(was)?.saves_made == opened(deleted_slots.get(key))?.saves_made
+    })
+
+    deletions_last = deleted_slots.all_changes(
+      before.deleted_slots,
       (key, _, now) => now is not none or tx.members.get(key.0) is none,
     )
-    tx.guard_rule("a slot lasts as long as its account", slots_last)
+    tx.guard_rule(
+      "a slot, or its deletion, lasts as long as its account",
+      slots_last and deletions_last,
+    )
 
     // These are only proved. promises.stet defines them.
     if not tx.skips_proof {

@@ -5,13 +5,16 @@ import ./samples { sample }
 import ./save { Restore }
 
 // Returns the rule that stops `user_id` from making this edit, in a State where Ann has save "a",
-// and a restore of it that's called "earlier". She has deleted "gone".
+// and a restore of it that's called "earlier". She has deleted "gone", and her slot "old", whose
+// save "a" still has its row.
 fn broken_rule(user_id: Str, make_edit: fn(edit State), role: Int = 0) -> Text? {
   var before = State {}
   put_slot(edit before, "ann")
   put_save(edit before, "ann", "a")
   put_deleted(edit before, "ann", "gone")
   add_for_ann(edit before, restored_by("sam", "earlier", 2))
+  put_deletion(edit before, "ann", "old", 1)
+  before.saves.put(("ann", "old", "a"), Private("ann", row()))
   var after = copy before, tx = saved_state.fake_tx(user_id, Moment.epoch(), role)
   make_edit(edit after)
   saved_state.run_rules(before, after, edit tx)
@@ -37,7 +40,11 @@ fn restored_by(by: Str, id: Str = "restored", number: Size = 3) -> Save {
 }
 
 fn put_slot(edit state: State, player: Str, name: Str = "main") {
-  state.slots.put((player, name), Private(player, Slot()))
+  state.slots.put((player, name), Private(player, Slot(2)))
+}
+
+fn put_deletion(edit state: State, player: Str, slot: Str, saves_made: Size) {
+  state.deleted_slots.put((player, slot), Private(player, DeletedSlot { saves_made }))
 }
 
 fn put_deleted(edit state: State, player: Str, id: Str) {
@@ -51,6 +58,7 @@ test "a player can change only their own saves" {
   expect broken_rule("bo", state => put_slot(edit state, "ann", "other")) == rule
   expect broken_rule("bo", state => put_deleted(edit state, "ann", "b")) == rule
   expect broken_rule("bo", state => state.saves.remove(("ann", "main", "a"))) == rule
+  expect broken_rule("sam", state => put_deletion(edit state, "ann", "main", 2), admin_role) == rule
 }
 
 fn broken_by_adding(user_id: Str, save: Save, role: Int = 0, contents: Str = "bytes") -> Text? {
@@ -69,6 +77,8 @@ test "a row belongs to the player whose key it has" {
   (save, slot) = (Private("ann", row()), Private("ann", Slot()))
   expect broken_rule("bo", state => state.saves.put(("bo", "main", "b"), save)) == rule
   expect broken_rule("bo", state => state.slots.put(("bo", "main"), slot)) == rule
+  deletion = Private("ann", DeletedSlot { saves_made: 1 })
+  expect broken_rule("bo", state => state.deleted_slots.put(("bo", "main"), deletion)) == rule
 }
 
 test "a save is never overwritten" {
@@ -96,6 +106,12 @@ test "a restore is a copy of an earlier save" {
   }
 }
 
+test "a save that went with its slot can't be restored" {
+  restored = Private("ann", SaveRow { ..row(), save: restored_by("sam") })
+  expect broken_rule("sam", state => state.saves.put(("ann", "old", "b"), restored), support_role)
+    == "a restore is a copy of an earlier save"
+}
+
 test "just a restore and its descendants have its mark" {
   rule = "just a restore and its descendants have its mark"
   var unmarked = restored_by("sam"), child = Save { ..sample(3, []), parent: "earlier" }
@@ -111,6 +127,7 @@ test "just a restore and its descendants have its mark" {
 test "a deleted id is reserved" {
   rule = "a deleted id is reserved"
   expect broken_rule("ann", state => state.saves.remove(("ann", "main", "a"))) == rule
+  expect broken_rule("ann", state => state.saves.remove(("ann", "old", "a"))) == rule
   expect broken_rule("ann", state => state.deleted.remove(("ann", "main", "gone"))) == rule
 }
 
@@ -120,16 +137,52 @@ test "no other save takes a reserved id" {
     == "no other save takes a reserved id"
 }
 
-test "a slot lasts as long as its account" {
+fn broken_by_sending_again(contents: Str) -> Text? {
+  var again = row(contents)
+  again.save.lineage.number = 2
+  broken_rule("ann", state => {
+    state.deleted.put(("ann", "old", "a"), Private("ann", row().save.fingerprint()))
+    state.saves.put(("ann", "old", "a"), Private("ann", again))
+  })
+}
+
+test "only the same save takes the row of one that went with its slot" {
+  expect broken_by_sending_again("bytes") is none
+  expect broken_by_sending_again("other bytes") == "no other save takes a reserved id"
+}
+
+fn delete_main(edit state: State, player: Str, saves_made: Size) {
+  state.slots.remove((player, "main"))
+  put_deletion(edit state, player, "main", saves_made)
+}
+
+test "a slot is deleted whole" {
+  rule = "a slot is deleted whole"
+  expect broken_rule("ann", state => delete_main(edit state, "ann", 2)) is none
+  expect broken_rule("ann", state => delete_main(edit state, "ann", each(1, 3))) == rule
+  expect broken_rule("ann", state => put_deletion(edit state, "ann", "main", 2)) == rule
+  expect broken_rule("ann", state => put_deletion(edit state, "ann", "old", 0)) == rule
+}
+
+// Like `broken_rule`, for a player who has an account, and whose id is passed to `make_edit`.
+fn broken_by_member(make_edit: fn(edit State, Str)) -> Text? {
   var signing_up = saved_state.fake_tx("", Moment.epoch())
   ann = members.add_account(edit signing_up, "ann", members.no_password(), database).id
   var before = State {}, tx = saved_state.fake_tx(ann, Moment.epoch())
   tx.members = signing_up.members
   put_slot(edit before, ann)
+  put_deletion(edit before, ann, "main", 1)
   var after = copy before
-  after.slots.remove((ann, "main"))
+  make_edit(edit after, ann)
   saved_state.run_rules(before, after, edit tx)
-  expect tx.broken_rule.map(rule => "{rule.text()}") == "a slot lasts as long as its account"
+  tx.broken_rule.map(rule => "{rule.text()}")
+}
+
+test "a slot, or its deletion, lasts as long as its account" {
+  rule = "a slot, or its deletion, lasts as long as its account"
+  expect broken_by_member((state, ann) => delete_main(edit state, ann, 2)) is none
+  expect broken_by_member((state, ann) => state.slots.remove((ann, "main"))) == rule
+  expect broken_by_member((state, ann) => state.deleted_slots.remove((ann, "main"))) == rule
 }
 
 test "a removed player's rows are deleted, and nobody else's are" {
@@ -137,6 +190,7 @@ test "a removed player's rows are deleted, and nobody else's are" {
   for player in ["ann", "bo"] {
     put_slot(edit state, player)
     put_deleted(edit state, player, "gone")
+    put_deletion(edit state, player, "old", 1)
   }
 
   put_save(edit state, "bo", "a")
@@ -145,4 +199,5 @@ test "a removed player's rows are deleted, and nobody else's are" {
   expect state.slots.all().keys() == [("bo", "main")]
   expect state.saves.all().keys() == [("bo", "main", "a")]
   expect state.deleted.all().keys() == [("bo", "main", "gone")]
+  expect state.deleted_slots.all().keys() == [("bo", "old")]
 }
