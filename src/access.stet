@@ -66,7 +66,7 @@ pub fn Library.open<T: Copy + Owned>(self, stored: Private<T>) -> T {
 
 // The saves up to this number went with their slot, though they may still have rows.
 fn Library.deleted_through(self, state: State, slot: Str) -> Size {
-  @open(state.deleted_slots.get((@player(), slot)) else return 0).saves_made
+  @find_deletion(state, slot)?.saves_made else 0
 }
 
 fn Library.find_row(self, state: State, slot: Str, id: Str) -> SaveRow? {
@@ -178,8 +178,15 @@ pub fn Library.put_slot(self, edit state: State, name: Str, take slot: Slot) {
   state.slots.put((@player(), name), Private(@player(), slot))
 }
 
-pub fn Library.remove_slot(self, edit state: State, name: Str, slot: Slot) {
+pub fn Library.remove_slot(self, edit state: State, name: Str, slot: Slot, now: Moment) {
   state.slots.remove((@player(), name))
-  deletion = DeletedSlot { saves_made: slot.saves_made }
+  @put_deletion(edit state, name, DeletedSlot { saves_made: slot.saves_made, clear_at: now })
+}
+
+pub fn Library.find_deletion(self, state: State, name: Str) -> DeletedSlot? {
+  @open(try state.deleted_slots.get((@player(), name)))
+}
+
+pub fn Library.put_deletion(self, edit state: State, name: Str, deletion: DeletedSlot) {
   state.deleted_slots.put((@player(), name), Private(@player(), deletion))
 }

@@ -87,7 +87,7 @@ fn delete_all_of(edit state: State, tx: Tx, name: Str, installed: Installed, sav
     }
   }
 
-  library.remove_slot(edit state, name, slot)
+  library.remove_slot(edit state, name, slot, tx.now)
 }
 
 fn slot_with_saves(state: State, library: Library, name: Str) -> Slot {

@@ -16,6 +16,7 @@ import ./access
 import ./accounts
 import ./downloads
 import ./history
+import ./leftovers
 import ./offer
 import ./privacy
 import ./state { admin_role, database, support_role }
@@ -53,6 +54,7 @@ fn add_routes(edit router: http.Router<Text>) {
   history.add_routes(edit router)
   sync.add_routes(edit router)
   support.add_routes(edit router)
+  leftovers.add_job(edit router)
   router.health("/healthz", () => true)
 }
 

@@ -29,7 +29,18 @@ pub SaveIndexes is store.Indexes<SaveKey, Private<SaveRow>> {
 
 // A slot may have more saves than one change should remove. So deleting it only records how far its
 // numbers had got, and no save up to there counts as being in the history.
-pub data DeletedSlot { saves_made: Size }
+pub data DeletedSlot {
+  saves_made: Size,
+  clear_at: Moment?,  // when leftovers.stet next removes some of their rows, until none is left
+}
+
+pub data DeletedSlotIndexes { clear_at: store.Due }
+
+pub DeletedSlotIndexes is store.Indexes<(Text, Text), Private<DeletedSlot>> {
+  fn add_keys(edit self, _key: (Text, Text), stored: Private<DeletedSlot>) {
+    @clear_at.add(stored.read_for_index(@clear_at).clear_at)
+  }
+}
 
 // A player's history keeps growing, so it's on disk. Routes look inside a row through access.stet.
 pub type State {
@@ -41,7 +52,10 @@ pub type State {
   pub deleted: store.Table<SaveKey, Private<Fingerprint>, store.OnDisk> = store.Table(),
 
   // The latest deletion of each slot. It stays when the player starts again under that name.
-  pub deleted_slots: store.Table<(Text, Text), Private<DeletedSlot>, store.OnDisk> = store.Table(),
+  pub deleted_slots: store.Table<(
+    Text,
+    Text,
+  ), Private<DeletedSlot>, store.OnDisk, DeletedSlotIndexes> = store.Table(),
 }
 
 pub State is store.Tables

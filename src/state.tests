@@ -44,7 +44,10 @@ fn put_slot(edit state: State, player: Str, name: Str = "main") {
 }
 
 fn put_deletion(edit state: State, player: Str, slot: Str, saves_made: Size) {
-  state.deleted_slots.put((player, slot), Private(player, DeletedSlot { saves_made }))
+  state.deleted_slots.put((player, slot), Private(player, DeletedSlot {
+    saves_made,
+    clear_at: none,
+  }))
 }
 
 fn put_deleted(edit state: State, player: Str, id: Str) {
@@ -77,7 +80,7 @@ test "a row belongs to the player whose key it has" {
   (save, slot) = (Private("ann", row()), Private("ann", Slot()))
   expect broken_rule("bo", state => state.saves.put(("bo", "main", "b"), save)) == rule
   expect broken_rule("bo", state => state.slots.put(("bo", "main"), slot)) == rule
-  deletion = Private("ann", DeletedSlot { saves_made: 1 })
+  deletion = Private("ann", DeletedSlot { saves_made: 1, clear_at: none })
   expect broken_rule("bo", state => state.deleted_slots.put(("bo", "main"), deletion)) == rule
 }
 

@@ -1,0 +1,35 @@
+// Removes the rows of the saves that went with a slot, which frees their files and the player's
+// quota.
+import server/http
+import server/jobs
+import server/saved_state { Tx }
+import ./access
+import ./state { State, database }
+
+// Other writers wait for a batch, and a row with the most packs and counters takes about 90 KB.
+const batch = 25
+
+pub fn add_job(edit router: http.Router<Text>) {
+  database.background(edit router, operator => {
+    jobs.when_due(
+      database,
+      state => state.deleted_slots.times(it => it.clear_at),
+      (state, tx, (player, slot)) => {
+        tx.act_for(operator, player)
+        clear_batch(edit state, tx, slot)
+      },
+    )
+  })
+}
+
+fn clear_batch(edit state: State, tx: Tx, slot: Str) {
+  library = access.own_library_in(tx)
+  var deletion = library.find_deletion(state, slot) else panic("a row that's due is there")
+  saves = state.saves.all_by(it => it.number).under((tx.user_id, slot))
+  keys = saves.through((tx.user_id, slot, deletion.saves_made)).limit(batch).keys()
+  for (_, _, id) in keys { library.clear_leftover(edit state, slot, id) }
+
+  // Going to the back of the line keeps a large slot from holding up the others.
+  deletion.clear_at = if keys.size < batch { none } else { tx.now + 1ms }
+  library.put_deletion(edit state, slot, deletion)
+}
