@@ -1,4 +1,5 @@
 // Tests of deleting a whole slot, and of starting again under its name.
+import tasks
 import server/scenarios { TestClient }
 import ./main
 import ./scenes {
@@ -134,5 +135,73 @@ test "a page of history that was asked for before the deletion shows no deleted 
     expect delete_slot(ann, console, 3).status() == 204
     add(ann, Sent { id: "n" })
     expect ann.get("/slots/main/saves?from={next}").json_at("saves") == "[]"
+  })
+}
+
+test "a save that arrives during a deletion is never deleted unseen" {
+  with_server(() => {
+    (ann, admin) = (sign_up("ann"), log_in("admin"))
+    add(ann, at_level("a", 1))
+    is_restore = each(false, true)
+    statuses = simulate(only: [], () => tasks.map_index(3, i => {
+      if i < 2 { return delete_slot(ann, console, 1).status() }
+
+      (if is_restore {
+        restore_for_ann(admin, "a", 1)
+      } else {
+        upload(ann, at_level("b", 2))
+      }).status()
+    }))
+
+    deletions = statuses[..2].sorted()
+    expect deletions == [204, 404] or deletions == [204, 409] or deletions == [409, 409]
+    was_deleted = deletions[0] == 204
+    expect can_download(ann, "a") == not was_deleted
+
+    scenarios.wait(1m)
+    if is_restore and was_deleted {
+      expect statuses[2] == 404 and offered(ann, console) == "new_game"
+    } else {
+      expect statuses[2] == 201
+      expect ann.get("/slots/main/offer?{console}").int_at("save.number") == 2
+    }
+  })
+}
+
+test "a save that's sent again as its slot is deleted and cleared changes no offer" {
+  with_server(() => {
+    ann = sign_up("ann")
+    add(ann, at_level("a", 30))
+    statuses = simulate(only: [], () => tasks.map_index(2, i => {
+      (if i == 0 { delete_slot(ann, console, 1) } else { upload(ann, at_level("a", 30)) }).status()
+    }))
+
+    expect statuses == [204, 200] or statuses == [204, 201]
+    scenarios.wait(1h)
+    expect offered(ann, console) == "new_game" and can_download(ann, "a") == (statuses[1] == 201)
+  })
+}
+
+test "whatever fails during a slot's deletion, it's whole or gone, and its ids are kept" {
+  with_server(() => {
+    ann = sign_up("ann")
+    add(ann, at_level("a", 1))
+    add(ann, at_level("b", 2, "a"))
+    reply = simulate(() => {
+      sent = delete_slot(ann, console, 2)
+      scenarios.wait(1s)  // so that faults reach the job too
+      sent
+    })
+
+    is_there = ann.get("/slots").int_at("slots.size") == 1
+    expect not (is_there and reply.end is :status(204))
+    expect offered(ann, console) == if is_there { "play b" } else { "new_game" }
+    for id in ["a", "b"] {
+      expect can_download(ann, id) == is_there
+      expect is_refused(upload(ann, at_level(id, 9)), 409, "id_taken")
+    }
+
+    scenarios.wait(1h)
+    expect scenarios.count_files_containing("bytes of ") == if is_there { 2 } else { 0 }
   })
 }

@@ -5,7 +5,7 @@ import server/access_test { Customer }
 import server/request_search
 import server/scenarios { anonymous, day, kill, start, wait }
 import server/two_worlds
-import ./scenes { Sent, add, admin_settings, is_refused, log_in, sign_up, upload }
+import ./scenes { Sent, add, admin_settings, delete_slot, is_refused, log_in, sign_up, upload }
 
 fn with_server(scenario: fn()) { scenarios.run(main, settings: admin_settings, scenario) }
 
@@ -150,6 +150,17 @@ test "nobody else can tell which ids Ann has used or deleted" with scenarios {
     _ = upload(bo, Sent { id: "c", parent: "b" })
     _ = bo.delete("/slots/main/saves/b")
     for id in ["a", "b"] { _ = upload(bo, Sent { id }) }
+  })
+}
+
+test "nobody else can tell that Ann has deleted a slot" with scenarios {
+  set_time_limit(5m)
+  two_worlds.run(with_server, worlds => {
+    (ann, bo) = (set_up_customer("ann").people[0], set_up_customer("bo").people[0])
+    add(ann, Sent { id: "a", contents: "Ann's bytes" })
+    _ = worlds.secretly(owner: ann, outsiders: [bo], () => delete_slot(ann, "format=1", 1))
+    _ = delete_slot(bo, "format=1", 1)
+    _ = upload(bo, Sent { id: "a" })
   })
 }
 

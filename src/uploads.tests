@@ -1,5 +1,6 @@
 import server/private_rows { Private }
 import server/saved_state
+import ./history { Paging }
 import ./samples { sample }
 
 const any_upload = Upload {
@@ -43,4 +44,40 @@ test "a player can't reserve ids without limit by deleting saves" {
     contents,
     max_deleted: 2,
   ) fails error.Error { status: 409, .. }
+}
+
+// In a scene, the job usually clears the row before the next request comes.
+test "a save that went with its slot is a deleted save, whether or not its row has been cleared" {
+  var state = State {}, tx = saved_state.fake_tx("ann", Moment.epoch())
+  (library, contents) = (access.own_library_in(tx), attachments.fake_file("x"))
+  first = Upload { ..any_upload, progress: Map.of_pairs([("level", 30)]) }
+  _ = add_save(edit state, tx, "main", "a", first, contents)
+  library.remove_slot(edit state, "main", library.slot(state, "main"), tx.now)
+  if each(false, true) { library.clear_leftover(edit state, "main", "a") }
+  expect library.find_save(state, "main", "a") is none and not library.has_saves(state, "main")
+
+  expect add_save(edit state, tx, "main", "n", any_upload, contents).lineage.number == 2
+  expect history.saves_page(state, library, "main", Paging {}).saves.map(save => save.id) == ["n"]
+  expect add_save(edit state, tx, "main", "a", any_upload, contents) fails error.Error {
+    code: "id_taken",
+    ..,
+  }
+
+  expect add_save(
+    edit state,
+    tx,
+    "main",
+    "b",
+    Upload { ..first, parent: "a" },
+    contents,
+  ) fails error.Error { code: "unknown_parent", .. }
+
+  before = copy state
+  expect add_save(edit state, tx, "main", "a", first, contents).lineage.number == 3
+  saved_state.run_rules(before, state, edit tx)
+  expect tx.broken_rule is none
+
+  library.clear_leftover(edit state, "main", "a")
+  page = history.saves_page(state, library, "main", Paging {})
+  expect page.saves.map(save => save.id) == ["a", "n"] and page.live == ["n"]
 }
