@@ -4,7 +4,8 @@ import json
 import server/scenarios { Reply, TestClient, kill, start }
 import ./main
 import ./scenes {
-  Sent, add, admin_settings, choose, is_refused, log_in, offered, restore_for_ann, sign_up, upload,
+  Sent, add, admin_settings, choose, delete_slot, is_refused, log_in, offered, restore_for_ann,
+  sign_up, upload,
 }
 
 with scenarios
@@ -49,6 +50,7 @@ data Known {
   contents: Text,
   restored_at: Int,      // when the latest restore that it comes from was made, or 0
   is_owed: Bool = true,  // false once the player or support has given the save up
+  sent: Sent?,           // none for a restore
 }
 
 fn Known.has_all_of(self, other: Known) -> Bool {
@@ -70,16 +72,17 @@ fn play(ann: TestClient, edit known: List<Known>, session: Session, id: Str, set
   parent = known.filter(save => device.opens(save.writer)).reversed().get(session.load)
   level = max((parent?.level else 0) + session.levels - setback, 0)
   stars = (parent?.stars else 0) + session.stars
-  add(ann, Sent {
+  sent = Sent {
     id,
     parent: parent?.id,
     format: device.format,
     packs: device.packs(),
     progress: [("level", level), ("stars", stars)],
-  })
+  }
 
-  restored_at = parent?.restored_at else 0
-  known.push(Known { id, writer: device, level, stars, contents: "bytes of {id}", restored_at })
+  add(ann, sent)
+  (contents, restored_at) = ("bytes of {id}", parent?.restored_at else 0)
+  known.push(Known { id, writer: device, level, stars, contents, restored_at, sent })
 }
 
 fn offered_ids(ann: TestClient, device: Device) -> List<Text> {
@@ -133,6 +136,8 @@ type Step =
   | restore(Pick)
   | delete_live(Pick)
   | tidy_up
+  | start_over(Device)
+  | retry(Pick)
   | crash
 
 type Steps = List<Step> where it.size <= 16
@@ -158,10 +163,28 @@ test "saves that each need a pack that the other lacks are settled, restored and
   ])
 }
 
+test "a slot is deleted twice, with late retries in the games that follow" {
+  session = Session { device: :console, load: 0, levels: 1, stars: 0 }
+  run_steps([
+    :play(session),
+    :play(Session { ..session, device: :handheld }),
+    :start_over(each(:console, :tablet, :handheld, :headset)),
+    :retry(each(0, 1)),
+    :play(Session { ..session, load: each(0, 7) }),
+    :retry(1),
+    :restore(0),
+    :start_over(:pc),
+    :retry(0),
+    :delete_live(0),
+    :tidy_up,
+    :start_over(:pc),
+  ])
+}
+
 fn run_steps(steps: [Step]) {
   scenarios.run(main.main, settings: admin_settings, () => {
     (ann, admin) = (sign_up("ann"), log_in("admin"))
-    var known = List<Known>()
+    var known = List<Known>(), past = Past {}
     for at, step in steps {
       match step {
         :play(session) => play(ann, edit known, session, "s{at}")
@@ -170,6 +193,8 @@ fn run_steps(steps: [Step]) {
         :restore(pick) => restore(ann, admin, edit known, pick)
         :delete_live(pick) => delete_live(ann, edit known, pick)
         :tidy_up => tidy_up(ann, edit known)
+        :start_over(device) => start_over(ann, edit known, edit past, device)
+        :retry(pick) => retry(ann, edit known, past, pick)
         :crash => {
           kill()
           start([])
@@ -275,7 +300,7 @@ fn restore(ann: TestClient, admin: TestClient, edit known: List<Known>, pick: Pi
   id = restore_for_ann(admin, original.id, saves_made).text_at("id")
   expect offered_ids(ann, original.writer) == [id]
   for edit save in known { save.is_owed = false }
-  known.push(Known { ..original, id, restored_at: saves_made, is_owed: true })
+  known.push(Known { ..original, id, restored_at: saves_made, is_owed: true, sent: none })
 }
 
 fn live_ids(ann: TestClient) -> List<Text> {
@@ -297,6 +322,8 @@ fn delete_live(ann: TestClient, edit known: List<Known>, pick: Pick) {
   if known.is_empty() { return }
 
   ids = live_ids(ann)
+  if ids.is_empty() { return }
+
   var others = known.filter(save => ids.has(save.id))
   expect others.size == ids.size
   at = pick % others.size
@@ -326,4 +353,60 @@ fn tidy_up(ann: TestClient, edit known: List<Known>) {
 
   known.retain(save => live.has(save.id))
   expect Device.all.map(device => offered_ids(ann, device)) == before
+}
+
+// The `saves_made` of each deletion of the slot, and the saves that went with it.
+data Past { deletions: List<Int> = [], saves: List<Known> = [] }
+
+fn Device.is_older_than(self, writer: Device) -> Bool {
+  @format < writer.format or (@format == writer.format and not @has_packs_of(writer))
+}
+
+fn start_over(ann: TestClient, edit known: List<Known>, edit past: Past, device: Device) {
+  if known.is_empty() {
+    expect delete_slot(ann, device.query(), 0).status() == 404
+    return
+  }
+
+  saves_made = ann.get("/slots/main/saves").int_at("saves_made")
+  expect past.deletions.all(earlier => earlier < saves_made)
+  expect is_refused(delete_slot(ann, device.query(), saves_made - 1), 409, "stale")
+
+  is_older = live_ids(ann).any(id => device.is_older_than(named(known, id).writer))
+  reply = delete_slot(ann, device.query(), saves_made)
+  if is_older {
+    expect is_refused(reply, 409, "cannot_open")
+    return
+  }
+
+  expect reply.status() == 204
+  expect known.all(save => not save.is_owed or not device.is_older_than(save.writer))
+  for save in known { expect download(ann, save, save.writer).status() == 404 }
+  past.deletions.push(saves_made)
+  past.saves.extend(known)
+  known.clear()
+}
+
+// Sends every deletion of the slot again, and one of the saves that went with it. No offer may
+// change.
+fn retry(ann: TestClient, edit known: List<Known>, past: Past, pick: Pick) {
+  offers = Device.all.map(device => ann.get("/slots/main/offer?{device.query()}").body)
+  for saves_made in past.deletions {
+    reply = delete_slot(ann, Device.headset.query(), saves_made)
+    expect if known.is_empty() { reply.status() == 404 } else { is_refused(reply, 409, "stale") }
+  }
+
+  if past.saves.get(pick) is some(save) and save.sent is some(sent) {
+    reply = upload(ann, sent)
+    if known.any(other => other.id == save.id) {
+      expect reply.status() == 200
+    } else if sent.parent is some(parent) and not known.any(other => other.id == parent) {
+      expect is_refused(reply, 409, "unknown_parent")
+    } else {
+      expect reply.status() == 201
+      known.push(Known { ..save, is_owed: false })
+    }
+  }
+
+  expect Device.all.map(device => ann.get("/slots/main/offer?{device.query()}").body) == offers
 }
