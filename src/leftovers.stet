@@ -9,6 +9,10 @@ import ./state { State, database }
 // Other writers wait for a batch, and a row with the most packs and counters takes about 90 KB.
 const batch = 25
 
+// A batch of such rows takes about half of this, which leaves its core time for requests. At this
+// pace, 10,000 saves are cleared in 20 s.
+const time_per_batch = 50ms
+
 pub fn add_job(edit router: http.Router<Text>) {
   database.background(edit router, operator => {
     jobs.when_due(
@@ -29,7 +33,6 @@ fn clear_batch(edit state: State, tx: Tx, slot: Str) {
   keys = saves.through((tx.user_id, slot, deletion.saves_made)).limit(batch).keys()
   for (_, _, id) in keys { library.clear_leftover(edit state, slot, id) }
 
-  // Going to the back of the line keeps a large slot from holding up the others.
-  deletion.clear_at = if keys.size < batch { none } else { tx.now + 1ms }
+  deletion.clear_at = if keys.size < batch { none } else { tx.now + time_per_batch }
   library.put_deletion(edit state, slot, deletion)
 }
