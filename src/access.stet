@@ -66,10 +66,15 @@ pub fn Library.open<T: Copy + Owned>(self, stored: Private<T>) -> T {
 
 // The saves up to this number went with their slot, though they may still have rows.
 fn Library.deleted_through(self, state: State, slot: Str) -> Size {
+  claim result == state.slot_deleted_at(@reader.owner, slot)
+
   @find_deletion(state, slot)?.saves_made else 0
 }
 
 fn Library.find_row(self, state: State, slot: Str, id: Str) -> SaveRow? {
+  claim identical(result, state.any_row_at(@reader.owner, slot, id))
+  claim if result is some(found) { found.save.id == id }
+
   row = @open(try state.saves.get(@save_key(slot, id)))
   if row.save.id != id { panic("a save is stored under its id") }
   row
@@ -107,7 +112,10 @@ pub fn Library.save(self, state: State, slot: Str, id: Str) -> SaveRow {
 }
 
 pub fn Library.insert_save(self, edit state: State, slot: Str, take row: SaveRow) {
-  @clear_leftover(edit state, slot, row.save.id)
+  if row.save.lineage.number <= @deleted_through(state, slot) {
+    panic("a slot's numbers go on from its deletion")
+  }
+
   state.saves.insert(@save_key(slot, row.save.id), Private(@player(), row))
 }
 
@@ -121,11 +129,15 @@ pub fn Library.remove_save(self, edit state: State, slot: Str, save: Save) {
 
 // Removes the row of a save that went with its slot, and leaves any other alone.
 pub fn Library.clear_leftover(self, edit state: State, slot: Str, id: Str) {
+  claim state.follows_clearing(old state, @reader.owner, slot)
+
   if @find_leftover(state, slot, id) is some(save) { @remove_save(edit state, slot, save) }
 }
 
 // The fingerprint of the save that had this id, if that was deleted.
 pub fn Library.find_deleted(self, state: State, slot: Str, id: Str) -> Fingerprint? {
+  claim (result is not none) == state.was_deleted(@reader.owner, slot, id)
+
   if state.deleted.get(@save_key(slot, id)) is some(stored) { return @open(stored) }
 
   @find_leftover(state, slot, id)?.fingerprint()
@@ -184,6 +196,8 @@ pub fn Library.remove_slot(self, edit state: State, name: Str, slot: Slot, now: 
 }
 
 pub fn Library.find_deletion(self, state: State, name: Str) -> DeletedSlot? {
+  claim (result?.saves_made else 0) == state.slot_deleted_at(@reader.owner, name)
+
   @open(try state.deleted_slots.get((@player(), name)))
 }
 

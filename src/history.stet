@@ -47,15 +47,30 @@ fn delete_save(caller: SignedIn<Text>, request: Request, slot: Name, id: Name) -
   database.write(request, caller, (state, tx) => {
     library = access.own_library_in(tx)
     save = library.save(state, slot, id).save
-    var remaining = library.slot(state, slot)
-    remaining.release(id) catch _ {
-      fail error.conflict("No other save has replaced that one.", code: "still_needed")
-    }
-
+    remaining = slot_without(state, library, slot, id)
     library.put_slot(edit state, slot, remaining)
     library.remove_save(edit state, slot, save)
     http.empty(204)
   })
+}
+
+fn slot_without(state: State, library: Library, slot: Str, id: Str) -> Slot {
+  claim if succeeds {
+    state.slot_at(library.player(), slot) is some(was)
+      and result.follows_deletion(was)
+      and result.saves_made == was.saves_made
+  }
+
+  claim if succeeds and state.has_live_saves_in_history() {
+    every live in result.live { library.has_save(state, slot, live) and live.id != id }
+  }
+
+  var remaining = library.slot(state, slot)
+  remaining.release(id) catch _ {
+    fail error.conflict("No other save has replaced that one.", code: "still_needed")
+  }
+
+  remaining
 }
 
 // `saves_made` comes from the history, so that a deletion can't take a save that its player hasn't
@@ -69,6 +84,10 @@ fn delete_slot(
   device: DeviceQuery,
   seen: Seen,
 ) -> Response {
+  claim before delete_all_of(_, _, name, deleter, saves_seen) {
+    name == slot and device.describes(deleter) and saves_seen == seen.saves_made
+  }
+
   installed = device.installed()
   database.write(request, caller, (state, tx) => {
     delete_all_of(edit state, tx, slot, installed, seen.saves_made)
@@ -77,6 +96,33 @@ fn delete_slot(
 }
 
 fn delete_all_of(edit state: State, tx: Tx, name: Str, installed: Installed, saves_seen: Size) {
+  spec was = (old state).slot_or_empty(tx.user_id, name)
+  claim if fails { identical(state, old state) }
+
+  // It takes no save that arrived after the history that was seen, or that a newer version plays.
+  claim if succeeds {
+    was.saves_made == saves_seen
+      and every save in was.live { not installed.is_older_than(save.needs) }
+  }
+
+  // A late retry deletes nothing.
+  claim if succeeds and (old state).has_numbers_that_go_on() {
+    saves_seen > (old state).slot_deleted_at(tx.user_id, name)
+  }
+
+  // The slot is gone, with all of its saves, and no other is touched.
+  claim if succeeds {
+    state.slot_at(tx.user_id, name) is none
+      and state.slot_deleted_at(tx.user_id, name) == saves_seen
+  }
+
+  claim if succeeds and (old state).has_no_mark_from_the_future() {
+    every id: Text { state.row_at(tx.user_id, name, id) is none }
+  }
+
+  claim state.slots.differs_only_at(old state.slots, (tx.user_id, name))
+    and state.deleted_slots.differs_only_at(old state.deleted_slots, (tx.user_id, name))
+
   library = access.own_library_in(tx)
   slot = slot_with_saves(state, library, name)
   slot.check_deletion(installed, saves_seen) catch refusal {

@@ -31,7 +31,11 @@ fn clear_batch(edit state: State, tx: Tx, slot: Str) {
   var deletion = library.find_deletion(state, slot) else panic("a row that's due is there")
   saves = state.saves.all_by(it => it.number).under((tx.user_id, slot))
   keys = saves.through((tx.user_id, slot, deletion.saves_made)).limit(batch).keys()
-  for (_, _, id) in keys { library.clear_leftover(edit state, slot, id) }
+  for (_, _, id) in keys {
+    invariant state.follows_clearing(old state, tx.user_id, slot)
+
+    library.clear_leftover(edit state, slot, id)
+  }
 
   deletion.clear_at = if keys.size < batch { none } else { tx.now + time_per_batch }
   library.put_deletion(edit state, slot, deletion)

@@ -41,7 +41,7 @@ claim never uses access.Library.remove_save except [
   access.Library.clear_leftover,
 ]
 
-claim never uses access.Library.remove_slot except [history.delete_slot]
+claim never uses access.Library.remove_slot except [history.delete_all_of]
 
 // Comparing a slot's live saves in pairs can take a second, so it's never done in a change, which
 // every other writer would wait for.

@@ -30,7 +30,11 @@ pub data Choice is Json { keep: Name, give_up: Set<Name> }
 fn Choice.names(self, save: Save) -> Bool { save.id == @keep or @give_up.has(save.id) }
 
 // A slot that was deleted starts again from the `saves_made` that it had.
-pub fn Slot.new(saves_made: Size = 0) -> Slot { Slot { saves_made } }
+pub fn Slot.new(saves_made: Size = 0) -> Slot {
+  claim result.saves_made == saves_made and result.live.is_empty()
+
+  Slot { saves_made }
+}
 
 pub fn Slot.next_number(self) -> Size { @saves_made + 1 }
 
@@ -116,7 +120,7 @@ pub fn Slot.fall_back_on(edit self, kept: Save, ancestors: [Save]) {
 // Makes way for a save to be deleted. A live one can go only if another replaces it.
 pub fn Slot.release(edit self, id: Str) {
   claim if every save in old @live { save.id != id } { succeeds and identical(self, old self) }
-  claim @follows_deletion(old self)
+  claim @follows_deletion(old self) and @has_nothing_new_since(old self)
   claim if succeeds {
     every save in @live { save.id != id }
   } else {

@@ -92,6 +92,8 @@ fn opened<T: Copy + Owned>(stored: Private<T>?) -> T? {
 
 // The saves up to this number went with their slot.
 fn State.deleted_through(self, player: Str, slot: Str) -> Size {
+  claim result == @slot_deleted_at(player, slot)
+
   opened(@deleted_slots.get((player, slot)))?.saves_made else 0
 }
 
@@ -244,6 +246,7 @@ pub State is saved_state.Stored {
     if not tx.skips_proof {
       proved require if before.has_live_saves_in_history() { after.has_live_saves_in_history() }
       proved require if before.has_no_mark_from_the_future() { after.has_no_mark_from_the_future() }
+      proved require if before.has_numbers_that_go_on() { after.has_numbers_that_go_on() }
       proved require arrivals_reach_their_slots(before, after)
       proved require slots_change_as_decided(before, after, tx.user_id)
     }

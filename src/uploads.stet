@@ -96,12 +96,11 @@ fn add_save(
   contents: attachments.File,
   max_deleted: Int = max_deleted_per_player,
 ) -> Save {
+  spec was = (old state).slot_or_empty(tx.user_id, slot_name)
+  spec was_deleted = (old state).was_deleted(tx.user_id, slot_name, id)
   claim if succeeds {
-    state.slot_or_empty(tx.user_id, slot_name).follows_arrival(
-      (old state).slot_or_empty(tx.user_id, slot_name),
-      result,
-      (old state).was_deleted(tx.user_id, slot_name, id),
-    )
+    state.slot_at(tx.user_id, slot_name) is some(now)
+      and now.follows_arrival(was, result, was_deleted)
   }
 
   // The history has the save as it was sent.
@@ -160,6 +159,7 @@ fn add_save(
   if library.find_deleted(state, slot_name, id) is some(fingerprint) {
     if fingerprint != save.fingerprint() { fail id_taken() }
     slot.add_again(save)
+    library.clear_leftover(edit state, slot_name, id)
   } else {
     slot.add(save) catch _ {
       fail error.conflict(
@@ -169,6 +169,7 @@ fn add_save(
     }
   }
 
+  prove slot.follows_arrival(was, save, was_deleted) and slot.saves_made == lineage.number
   library.put_slot(edit state, slot_name, slot)
   library.insert_save(edit state, slot_name, SaveRow { save, contents })
   save
