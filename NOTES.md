@@ -57,8 +57,8 @@
   `cannot_open` if the device is older than a live save, whichever comes first. Being too new for a
   save is no obstacle.
 - A deleted slot's saves are all gone at once, even across a crash, and are deleted saves like any
-  others. They stop counting toward the player's quota within a minute. A new game in that slot is
-  numbered on from the old `saves_made`.
+  others. Within a minute they stop counting toward the player's quota, and count toward the
+  1,000,000 below. A new game in that slot is numbered on from the old `saves_made`.
 - A slot that has no saves isn't listed, and its history is 404. One whose only saves were sent again
   after it was deleted is listed, has no live save, and offers `new_game`.
 - No other save can take a deleted save's id, so a game can't rotate ids such as `auto-1`. An account

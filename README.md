@@ -53,7 +53,7 @@ An offer's `action` is `play` with a `save`, `choose` with `choices`, `new_game`
 
 An error is `{"error": code, "message": …}`. With 409, the codes are `id_taken`, `unknown_parent`, `cannot_open`, `stale`, `still_needed`, `too_many_saves`, `too_many_ids`, `too_many_branches` and, for a repeated `idempotency-key`, `key_reused` and `already_done`. An upload that would pass the player's 1 GiB gets 403 `over_quota`.
 
-A save may have 16 MiB, 256 packs and 1,000 counters. A player may upload 10,000 saves and 1 GiB, and then has to delete some, up to 1,000,000 in all. A slot may have 100 live saves, with 2,000 different counters among them. A slot's name or a save's id is up to 64 letters, digits, hyphens and underscores, and other names are up to 64 bytes. A request's address and headers may take 64 KiB, which is room for any save's packs.
+A save may have 16 MiB, 256 packs and 1,000 counters. A player may upload 10,000 saves and 1 GiB, and then has to delete some, up to 1,000,000 in all. A deleted slot's saves stop counting within a minute. A slot may have 100 live saves, with 2,000 different counters among them. A slot's name or a save's id is up to 64 letters, digits, hyphens and underscores, and other names are up to 64 bytes. A request's address and headers may take 64 KiB, which is room for any save's packs.
 
 ## What's proved, and what's tested
 **Proved of an offer's reply,** up to its JSON, for any slot and any device:
@@ -70,19 +70,22 @@ A save may have 16 MiB, 256 packs and 1,000 counters. A player may upload 10,000
 **Proved of both:** no row of another player's makes a difference to the reply, or to a refusal. That says nothing of timing.
 
 **Proved of every route and job that changes the data,** including those that are added later:
-- A slot changes only by an upload, a restore, or its own player's choice or deletion, until it's removed. No save enters the history but by an upload or a restore.
-- After the upload of a new save, it and each one that was live have all of their progress in a live save that opens on the same devices. Sending a deleted save again leaves the live saves as they were.
+- A slot changes only by an upload, a restore, or its own player's choice or deletion of a save, until it's removed. No save is added to the history but by an upload or a restore.
+- Only its player deletes a slot, and that takes all of its saves at once. They can't be restored, their ids stay reserved, and a new game there is numbered after them.
+- After the upload of a new save, it and each one that was live have all of their progress in a live save that opens on the same devices. Sending a deleted save again, even one that went with its slot, leaves the live saves as they were.
 - A choice names exactly the saves in a device's conflict, and the kept save then replaces every other live one that the device can open. It sets aside only the kept save's rivals, so never a save that the device can't open, and no progress beyond what's in the saves that it names.
-- After a deletion, each save that was live still has all of its progress in a live save, though that may need a newer version.
-- Each live save is in the history, with the same needs and counters. A stored save is never overwritten, and only its player removes it.
+- After the deletion of one save, each save that was live still has all of its progress in a live save, though that may need a newer version.
+- Each live save is in the history, with the same needs and counters. A save in the history is never overwritten, and only its player removes it.
 - Only a player uploads to their slots. Only staff restore, and they make no other change to another player's saves.
 - A restore has an earlier save's bytes, needs and counters, and replaces every save that it leaves live. It's marked with a number that's higher than any earlier save's mark, and an upload has its parent's mark. No save replaces one with a higher mark, so a branch from before a restore never wins over it or its descendants by itself.
 - A deleted save's id is only given to a save with the same fingerprint, which is a hash of what was sent. What goes into that hash is only tested.
 
+**Proved of the route that deletes a slot:** it deletes only the slot that was named, only if `saves_made` matches, and only if the device in the request is older than none of the live saves. The same `saves_made` never deletes a slot twice, and a refusal changes nothing. The job that clears up afterwards removes only saves that went with their slot.
+
 It's also proved that today's routes store the parent, needs and counters that were sent, settle a conflict for the device and the choice in the request, and delete only the save that was named. A slot accepts every choice that names exactly its conflict, unless the saves that the device can open change meanwhile. An offer is only ever worked out in a read, where it doesn't hold up other players' writes.
 
-The proofs trust the server library for sign-in, roles, files and the store. That live saves are in the history, and that a restore's mark is the highest, are proved of a new store and kept by every change. Nothing checks them of data from an earlier build.
+The proofs trust the server library for sign-in, roles, files and the store. That live saves are in the history, that a restore's mark is the highest, and that no save's number is above its slot's `saves_made`, are proved of a new store and kept by every change. Nothing checks them of data from an earlier build.
 
-**Checked on every change,** and not proved: a slot is removed only once its account has been.
+**Checked on every change,** and not proved: a slot is removed only by its player's deletion or once its account has been, and that deletion is remembered for as long as the account.
 
-**The rest is only tested.** That includes JSON, `missing_packs`, that a file has the bytes that were sent, numbering branches (which `later_play` and *replaces* rely on), that support finds a player by name, finding an older version's save after a choice or a restore, that the routes accept a valid upload, choice, deletion or restore, the reply to a choice, the limits, that lists and writes reveal nothing of another player, logging out, what the log has, races, and surviving crashes and disk faults. Generated play on six devices is compared with a plain model, and a script sends the built server its largest save, its largest conflict and its slowest one. The game's counters and list of packs are taken on trust, since the saves are opaque.
+**The rest is only tested.** That includes JSON, `missing_packs`, that a file has the bytes that were sent, numbering branches (which `later_play` and *replaces* rely on), that support finds a player by name, finding an older version's save after a choice or a restore, that the routes accept a valid upload, choice, deletion or restore, the reply to a choice, which refusal a slot's deletion gets, that lists leave out a deleted slot and its saves, that those stop counting within a minute, the limits, that lists and writes reveal nothing of another player, logging out, what the log has, races, and surviving crashes and disk faults. Generated play on six devices is compared with a plain model, and scripts send the built server its largest save, its largest conflict and its slowest one, and free a full quota by deleting a slot. slow/quota.sh does that with 10,000 saves that have the most packs and counters. The game's counters and list of packs are taken on trust, since the saves are opaque.
