@@ -1,6 +1,6 @@
 #!/bin/sh
-# Runs test/quota.stet on an optimized build, with the largest rows that the limits allow. It takes
-# over a minute and 2 GB of disk, so the gate leaves it out. Run it from the project's top.
+# Runs test/quota.stet on an optimized build, with the largest rows that the limits allow. On the
+# gate's build that takes over a minute, so the gate leaves it out. Run it from the project's top.
 set -e
 stet build
 stet build test/quota.stet -o tmp/quota

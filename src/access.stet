@@ -102,9 +102,10 @@ pub inline fn Library.history(self, state: State, slot: Str) -> History {
   saves.after((@player(), slot, @deleted_through(state, slot)))
 }
 
-// A slot that has a row may have none, if a save was sent to it again and then deleted again.
-pub fn Library.has_saves(self, state: State, slot: Str) -> Bool {
-  @history(state, slot).count() > 0
+// Whether the slot was deleted, and has no save now. It may have a row even so, if a save was sent
+// to it again and then deleted again. Any other slot has a leading save.
+pub fn Library.is_emptied(self, state: State, slot: Str) -> Bool {
+  @deleted_through(state, slot) > 0 and @history(state, slot).count() == 0
 }
 
 pub fn Library.save(self, state: State, slot: Str, id: Str) -> SaveRow {

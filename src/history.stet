@@ -137,14 +137,14 @@ fn delete_all_of(edit state: State, tx: Tx, name: Str, installed: Installed, sav
 }
 
 fn slot_with_saves(state: State, library: Library, name: Str) -> Slot {
-  if not library.has_saves(state, name) { fail error.not_found() }
+  if library.is_emptied(state, name) { fail error.not_found() }
   library.slot(state, name)
 }
 
 pub fn slots_page(state: State, library: Library, paging: Paging) -> SlotsPage {
   rows = state.slots.all().under(library.player())
   page = rows.page<Text>(paging.from, paging.limit, ((_, name), _) => {
-    if library.has_saves(state, name) { name } else { none }
+    if library.is_emptied(state, name) { none } else { name }
   })
 
   SlotsPage { slots: page.items, next: page.next }

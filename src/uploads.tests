@@ -54,7 +54,7 @@ test "a save that went with its slot is a deleted save, whether or not its row h
   _ = add_save(edit state, tx, "main", "a", first, contents)
   library.remove_slot(edit state, "main", library.slot(state, "main"), tx.now)
   if each(false, true) { library.clear_leftover(edit state, "main", "a") }
-  expect library.find_save(state, "main", "a") is none and not library.has_saves(state, "main")
+  expect library.find_save(state, "main", "a") is none and library.is_emptied(state, "main")
 
   expect add_save(edit state, tx, "main", "n", any_upload, contents).lineage.number == 2
   expect history.saves_page(state, library, "main", Paging {}).saves.map(save => save.id) == ["n"]
