@@ -1,9 +1,10 @@
 # Notes
 
 ## Open questions
-- **What if a player names a slot or a save after themselves?** The log has the slot of each write,
-  as a restore's line must, and the save's id. Taken as: those are the game's labels, and are logged
-  as they were sent. The alternative is to log a hash of each, which staff couldn't read.
+- **Does a deleted save that's sent again get its old reasons back?** `before_update` says "has had"
+  and `set_aside` says "ever", but its player has deleted it since. Taken as: it starts afresh under
+  its new number, without those two or its pin, so a late retry can't fill the quota for good. The
+  alternative is to remember the two for as long as its id.
 
 ## What must always hold
 1. My device is never offered a save that needs a format or a pack that it lacks.
@@ -11,14 +12,20 @@
 3. Playing on an older version of the game never overwrites my newer progress.
 4. When I have to choose, I'm told all that each choice loses, and I give up no progress beyond
    what I was shown.
-5. A save that the server accepted stays as I sent it until I delete it or its slot, so support can
-   restore it.
+5. A save that the server accepted stays as I sent it until I delete it or its slot, or it's
+   thinned, so support can restore it.
 6. No other player can see or change my saves, and only support staff can restore one.
 7. A slot is only deleted by its player, never from a version that's older than one of its live
    saves, and never with a save that arrived after the history that they saw.
 8. No late retry, of a deletion or of a deleted save, changes what a game that I've started since is
    offered.
-9. The log never has my name.
+9. The log never has my name. Slot names and save ids are the game's labels, and are logged as they
+   were sent, whatever they say.
+10. A save is only thinned under a rule that I set, and never while it has a reason to be kept,
+    however late it gained that reason.
+11. Thinning never changes what any of my devices is offered, then or later. The one exception is
+    that an older version can't fall back on an ancestor that was already thinned, which counts there
+    as deleted.
 
 ## Other rules
 - A counter that a save doesn't have counts as 0. Each achievement is a counter of its own, such as
@@ -43,7 +50,7 @@
   afresh.
 - After a choice or a restore, an older version that's left with no save gets the kept save's last
   ancestor for that version. It doesn't if the kept save is behind that ancestor, if that or a later
-  version's last ancestor has been deleted, or if the slot is full.
+  version's last ancestor has been deleted or thinned, or if the slot is full.
 - A restore is a new save with the old one's bytes. It sets aside every other branch, in any format.
   The player can see its reason and the staff member's id. It goes through even if the player is at
   their quota.
@@ -51,7 +58,18 @@
   itself. If it's ahead, the player is asked.
 - Each version of the game that a slot has passed through keeps one live save, until that's deleted.
   Once a slot's live saves are at their limit, an upload that would add one is refused.
-- The server drops no save by itself. A game that nears the player's quota has to delete some.
+- The server drops a save by itself only under its slot's retention rule. One that has no reason to be
+  kept is then thinned within a minute, even across a crash. Until then it's in the history, and can
+  still be pinned or restored.
+- A thinned save leaves the history and the player's quota, and counts toward the 1,000,000 below. No
+  other save can take its id, and sending it again gets 200 with its old number, even at a limit.
+- A thinned save still serves as a parent, and its child gets the branch and the standing against a
+  restore that it would have got anyway. It stays thinned even if that child is from another version.
+- A save stays `before_update` after that child has been deleted or thinned.
+- An older version's save that's live both before a restore and after it isn't `set_aside` by it.
+- A pin stops thinning, and not deletion. It goes when its save is deleted.
+- Deleting a slot removes its rule and pins, and its thinned saves become deleted saves. Deleting its
+  last save by itself leaves the rule for the next game there.
 - A slot's leading saves can only be deleted with the whole slot. That's refused with 400 for a bad
   query, 404 if the slot has no saves, `stale` unless `saves_made` matches its history, or
   `cannot_open` if the device is older than a live save, whichever comes first. Being too new for a
@@ -62,8 +80,8 @@
 - A slot that has no saves isn't listed, and its history is 404. One whose only saves were sent again
   after it was deleted is listed, has no live save, and offers `new_game`.
 - No other save can take a deleted save's id, so a game can't rotate ids such as `auto-1`. An account
-  can't upload once it has deleted 1,000,000 saves. Ids that were deleted before this rule came in
-  aren't remembered.
+  can't upload once 1,000,000 of its saves have been deleted or thinned. Ids that were deleted before
+  this rule came in aren't remembered.
 - A deleted save can be sent again under its id, unless it was a restore. It gets a new number, and
   can be a parent or be restored, but changes no offer.
 - Staff see what's known about a save, but can't download it.
