@@ -1,0 +1,65 @@
+// Decides which of a slot's saves are kept, and why.
+import json { Json }
+import ./save { Save }
+import ./slot { Slot }
+
+pub type Recent = Int where 1 <= it <= 1_000
+pub type Interval = Int where 1 <= it <= 10_000
+pub type Checkpoints = Int where 0 <= it <= 1_000
+
+// Keeps the latest saves, and before those one in each interval.
+pub data Rule { recent: Recent, interval: Interval, checkpoints: Checkpoints }
+pub Rule is Json { interval as "every" }
+
+// What has happened to a save since it arrived.
+pub data Marks {
+  is_before_update: Bool = false,  // It has had a child with other needs.
+  was_set_aside: Bool = false,     // A choice or a restore has taken it out of the live saves.
+  is_pinned: Bool = false,
+}
+
+// The history lists these in this order.
+pub type KeptFor = live | recent | checkpoint | before_update | set_aside | restore | pinned
+
+// The saves above this number are recent.
+pub fn Rule.recent_after(self, saves_made: Size) -> Int { saves_made - @recent }
+
+pub fn Rule.is_checkpoint(self, number: Size, saves_made: Size) -> Bool {
+  number % @interval == 0 and number > saves_made - @interval * @checkpoints
+}
+
+pub spec fn has_reason(reason: KeptFor, save: Save, slot: Slot, rule: Rule?, marks: Marks) -> Bool {
+  age = slot.saves_made - save.lineage.number
+  match reason {
+    :live => any live in slot.live { live.id == save.id }
+    :recent => rule is some(set) and age < set.recent
+    :checkpoint => rule is some(set)
+      and save.lineage.number % set.interval == 0
+      and age < set.interval * set.checkpoints
+    :before_update => marks.is_before_update
+    :set_aside => marks.was_set_aside
+    :restore => save.restore is not none
+    :pinned => marks.is_pinned
+  }
+}
+
+pub fn reasons_to_keep(save: Save, slot: Slot, rule: Rule?, marks: Marks) -> List<KeptFor> {
+  claim every reason: KeptFor {
+    result.has(reason) == has_reason(reason, save, slot, rule, marks)
+  }
+
+  // No rule gives up a save that a device may be offered, or the one that has just arrived.
+  claim if save.is_among(slot.live) { not result.is_empty() }
+  claim if rule is not none and save.lineage.number == slot.saves_made { not result.is_empty() }
+
+  number = save.lineage.number
+  KeptFor.all.filter(reason => match reason {
+    :live => slot.live.any(live => live.id == save.id)
+    :recent => rule is some(set) and number > set.recent_after(slot.saves_made)
+    :checkpoint => rule is some(set) and set.is_checkpoint(number, slot.saves_made)
+    :before_update => marks.is_before_update
+    :set_aside => marks.was_set_aside
+    :restore => save.restore is not none
+    :pinned => marks.is_pinned
+  })
+}
