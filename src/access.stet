@@ -6,6 +6,7 @@ import server/members
 import server/private_rows { Private, Reader }
 import server/saved_state { Tx }
 import server/store
+import ./retention { Marks }
 import ./save { Fingerprint, Save }
 import ./slot { Slot, max_live_saves }
 import ./state { DeletedSlot, SaveKey, SaveRow, State, admin_role, support_role }
@@ -126,6 +127,59 @@ pub fn Library.remove_save(self, edit state: State, slot: Str, save: Save) {
   if not state.deleted.has(key) {
     state.deleted.insert(key, Private(@player(), save.fingerprint()))
   }
+
+  state.marks.remove(key)
+
+  // This may have been the last save to show that its ancestor came before an update.
+  if save.lineage.earlier_version is some(number) and @id_at(state, slot, number) is some(id) {
+    @put_marks(edit state, slot, id, Marks {
+      ..@stored_marks(state, slot, id),
+      is_before_update: true,
+    })
+  }
+}
+
+// The id of the save that has this number, which may have gone with its slot. A proof doesn't know
+// which row an index on disk finds, so callers read it by its id.
+fn Library.id_at(self, state: State, slot: Str, number: Int) -> Text? {
+  keys = state.saves.all_with_key(it => it.number, (@player(), slot, number)).keys()
+  (_, _, id) = try keys.first()
+  id
+}
+
+fn Library.stored_marks(self, state: State, slot: Str, id: Str) -> Marks {
+  @open(state.marks.get(@save_key(slot, id)) else return Marks {})
+}
+
+// A save with no mark has no row of them.
+fn Library.put_marks(self, edit state: State, slot: Str, id: Str, marks: Marks) {
+  key = @save_key(slot, id)
+  if marks == Marks {} {
+    state.marks.remove(key)
+  } else {
+    state.marks.put(key, Private(@player(), marks))
+  }
+}
+
+// The lineage of a save's descendants shows that it came before an update, even in data from before
+// there were marks. So that mark is only stored once one of those is removed.
+pub fn Library.marks(self, state: State, slot: Str, save: Save) -> Marks {
+  var marks = @stored_marks(state, slot, save.id)
+  descendants =
+    state.saves.count_by(it => it.earlier_version, (@player(), slot, save.lineage.number))
+  if descendants > 0 { marks.is_before_update = true }
+  marks
+}
+
+// Marks each save that a choice or a restore has taken out of the live ones.
+pub fn Library.mark_set_aside(self, edit state: State, name: Str, was_live: [Text], now: Slot) {
+  for id in was_live {
+    if now.live.any(save => save.id == id) { continue }
+    @put_marks(edit state, name, id, Marks {
+      ..@stored_marks(state, name, id),
+      was_set_aside: true,
+    })
+  }
 }
 
 // Removes the row of a save that went with its slot, and leaves any other alone.
@@ -161,9 +215,7 @@ pub fn Library.earlier_versions(self, state: State, slot: Str, save: Save) -> Li
 
   var found = List<Save>(), next = save.lineage.earlier_version
   while next is some(number) and found.size < max_live_saves {
-    // A proof doesn't know which row an index on disk finds, so this reads it by its id.
-    keys = state.saves.all_with_key(it => it.number, (@player(), slot, number)).keys()
-    (_, _, id) = keys.first() else break
+    id = @id_at(state, slot, number) else break
     ancestor = @find_save(state, slot, id)?.save else panic("the index has only stored saves")
     next = ancestor.lineage.earlier_version
     found.push(ancestor)

@@ -1,11 +1,13 @@
 // The routes that list a player's slots and the saves in each, and delete either.
 import error
+import format { Flat }
 import json { Json }
 import server/http { Request, Response, SignedIn }
 import server/saved_state { Tx }
 import server/verbs { Verbs }
 import ./access { Library }
 import ./devices { DeviceQuery }
+import ./retention { KeptFor, reasons_to_keep }
 import ./save { Name }
 import ./slot { Slot }
 import ./state { database, State }
@@ -27,7 +29,9 @@ pub data Paging is http.Query { from: Text = "", limit: PageSize = 50 }
 pub data SlotsPage { slots: List<Text>, next: Text? }
 pub SlotsPage is Json { writes_null = true }
 
-pub data SavesPage { saves_made: Int, live: List<Text>, saves: List<SaveView>, next: Text? }
+pub data ListedSave { save: Flat<SaveView>, kept_for: List<KeptFor> }
+
+pub data SavesPage { saves_made: Int, live: List<Text>, saves: List<ListedSave>, next: Text? }
 pub SavesPage is Json { writes_null = true }
 
 fn list_slots(caller: SignedIn<Text>, request: Request, paging: Paging) -> SlotsPage {
@@ -154,7 +158,16 @@ pub fn slots_page(state: State, library: Library, paging: Paging) -> SlotsPage {
 pub fn saves_page(state: State, library: Library, name: Str, paging: Paging) -> SavesPage {
   slot = slot_with_saves(state, library, name)
   rows = library.history(state, name).reversed()
-  page = rows.page(paging.from, paging.limit, (_, stored) => SaveView(library.open(stored).save))
-  live = slot.live.map<Text>(save => save.id)
-  SavesPage { saves_made: slot.saves_made, live, saves: page.items, next: page.next }
+  page = rows.page(paging.from, paging.limit, (_, stored) => {
+    save = library.open(stored).save
+    kept_for = reasons_to_keep(save, slot, none, library.marks(state, name, save))
+    ListedSave { save: Flat(SaveView(save)), kept_for }
+  })
+
+  SavesPage {
+    saves_made: slot.saves_made,
+    live: slot.live_ids(),
+    saves: page.items,
+    next: page.next,
+  }
 }

@@ -7,6 +7,7 @@ import server/private_rows { Private }
 import ./access
 import ./devices { DeviceQuery }
 import ./downloads
+import ./retention { Marks }
 import ./save { Fingerprint }
 import ./slot { Slot }
 import ./state { DeletedSlot, SaveKey, SaveRow, State }
@@ -20,6 +21,7 @@ pub type Edit =
   | save(Private<SaveRow>?)
   | deleted(Private<Fingerprint>?)
   | deleted_slot(Private<DeletedSlot>?)
+  | marks(Private<Marks>?)
 
 type Outcome = offered(OfferView) | sent(attachments.File) | refused(error.Error)
 
@@ -41,6 +43,8 @@ fn apply(edit state: State, key: SaveKey, change: Edit) {
     :deleted(none) => state.deleted.remove(key)
     :deleted_slot(some(row)) => state.deleted_slots.put((key.0, key.1), row)
     :deleted_slot(none) => state.deleted_slots.remove((key.0, key.1))
+    :marks(some(row)) => state.marks.put(key, row)
+    :marks(none) => state.marks.remove(key)
   }
 }
 

@@ -18,6 +18,11 @@ pub data Marks {
   is_pinned: Bool = false,
 }
 
+pub fn Marks.has_lasting_marks_of(self, earlier: Marks) -> Bool {
+  (@is_before_update or not earlier.is_before_update)
+    and (@was_set_aside or not earlier.was_set_aside)
+}
+
 // The history lists these in this order.
 pub type KeptFor = live | recent | checkpoint | before_update | set_aside | restore | pinned
 

@@ -75,3 +75,22 @@ pub fn ids_in(reply: Reply) -> List<Text> {
   if reply.json_at("save") != "null" { ids.push(reply.text_at("save.id")) }
   ids.sorted()
 }
+
+// A save that's made on the console, which has format 1 and no packs.
+pub fn at_level(id: Str, level: Int, parent: Text? = none, stars: Int = 0) -> Sent {
+  Sent { id, parent, progress: [("level", level), ("stars", stars)] }
+}
+
+// The same save, made on the phone.
+pub fn on_phone(sent: Sent) -> Sent { Sent { ..sent, format: 2, packs: ["winter"] } }
+
+// The history of the slot "main" with each save's `kept_for`, as in "b(live recent) a()".
+pub fn kept(player: TestClient) -> Text {
+  reply = player.get("/slots/main/saves?limit=200")
+  saves = List.filled_by(reply.int_at("saves.size"), i => {
+    reasons = json.decode<List<Text>>(reply.json_at("saves.{i}.kept_for"))
+    "{reply.text_at("saves.{i}.id")}({reasons.join(" ")})"
+  })
+
+  saves.join(" ")
+}

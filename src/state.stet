@@ -5,6 +5,7 @@ import server/attachments
 import server/private_rows { Private }
 import server/saved_state { Tx }
 import server/store
+import ./retention { Marks }
 import ./save { Fingerprint, Save }
 import ./slot { Slot }
 
@@ -14,8 +15,9 @@ pub data SaveRow { save: Save, contents: attachments.File }
 pub type SaveKey = (Text, Text, Text)
 
 pub data SaveIndexes {
-  number: store.Index<(Text, Text, Int)>,       // by player, slot and number
-  branch: store.Index<(Text, Text, Int, Int)>,  // by player, slot, branch and number
+  number: store.Index<(Text, Text, Int)>,           // by player, slot and number
+  branch: store.Index<(Text, Text, Int, Int)>,      // by player, slot, branch and number
+  earlier_version: store.Index<(Text, Text, Int)>,  // by player, slot and that ancestor's number
 }
 
 pub SaveIndexes is store.Indexes<SaveKey, Private<SaveRow>> {
@@ -24,6 +26,7 @@ pub SaveIndexes is store.Indexes<SaveKey, Private<SaveRow>> {
     lineage = stored.read_for_index(@number).save.lineage
     @number.add_unique((player, slot, lineage.number))
     @branch.add((player, slot, lineage.branch, lineage.number))
+    if lineage.earlier_version is some(number) { @earlier_version.add((player, slot, number)) }
   }
 }
 
@@ -56,6 +59,9 @@ pub type State {
     Text,
     Text,
   ), Private<DeletedSlot>, store.OnDisk, DeletedSlotIndexes> = store.Table(),
+
+  // A save's row never changes, so its marks are apart from it. They go when that row does.
+  pub marks: store.Table<SaveKey, Private<Marks>, store.OnDisk> = store.Table(),
 }
 
 pub State is store.Tables
@@ -72,10 +78,11 @@ const removal_batch = 100
 // calls it as that player.
 pub fn State.remove_player(edit self, edit tx: Tx, _player_id: Str) -> Bool {
   // A new table has to be listed here.
-  State { slots: _, saves: _, deleted: _, deleted_slots: _ } = self
+  State { slots: _, saves: _, deleted: _, deleted_slots: _, marks: _ } = self
   not @deleted_slots.remove_range(:under(tx.user_id), removal_batch).is_empty()
     or not @slots.remove_range(:under(tx.user_id), 1).is_empty()
     or not @saves.remove_range(:under(tx.user_id), removal_batch).is_empty()
+    or not @marks.remove_range(:under(tx.user_id), removal_batch).is_empty()
     or not @deleted.remove_range(:under(tx.user_id), removal_batch).is_empty()
 }
 
@@ -106,6 +113,12 @@ fn State.remembers_slot(self, key: SaveKey) -> Bool {
   @slots.has((key.0, key.1)) or @deleted_slots.has((key.0, key.1))
 }
 
+// A save that's removed and sent again gets a new number.
+fn State.has_same_row(self, before: State, key: SaveKey) -> Bool {
+  row = opened(@saves.get(key)) else return false
+  opened(before.saves.get(key))?.save.lineage.number == row.save.lineage.number
+}
+
 // Tests each save that's new since `before`, along with its parent.
 inline fn State.all_new_saves(
   self,
@@ -132,14 +145,15 @@ pub State is saved_state.Stored {
 
   fn rules(before: State, after: State, edit tx: Tx) {
     // A new table won't compile until it's listed here.
-    State { slots, saves, deleted, deleted_slots } = after
+    State { slots, saves, deleted, deleted_slots, marks } = after
 
     own_slots = slots.all_changes(before.slots, (key, _, now) => may_change(tx, key.0, now is none))
     own_saves = saves.all_changes(before.saves, (key, _, now) => may_change(tx, key.0, now is none))
     own_ids = deleted.all_changes(before.deleted, (key, _, _) => key.0 == tx.user_id)
     own_deletions =
       deleted_slots.all_changes(before.deleted_slots, (key, _, _) => key.0 == tx.user_id)
-    own_rows = own_slots and own_saves and own_ids and own_deletions
+    own_marks = marks.all_changes(before.marks, (key, _, now) => may_change(tx, key.0, now is none))
+    own_rows = own_slots and own_saves and own_ids and own_deletions and own_marks
     kept_own_rows = tx.keeps_rule("a player can change only their own saves", own_rows)
     proved require kept_own_rows
 
@@ -154,7 +168,9 @@ pub State is saved_state.Stored {
       before.deleted_slots,
       (key, _, now) => now is none or now?.owner == key.0,
     )
-    owners_match = slot_owners and save_owners and id_owners and deletion_owners
+    mark_owners =
+      marks.all_changes(before.marks, (key, _, now) => now is none or now?.owner == key.0)
+    owners_match = slot_owners and save_owners and id_owners and deletion_owners and mark_owners
     kept_owners_match = tx.keeps_rule("a row belongs to the player whose key it has", owners_match)
     proved require kept_owners_match
 
@@ -225,6 +241,15 @@ pub State is saved_state.Stored {
 
     kept_deleted_whole = tx.keeps_rule("a slot is deleted whole", deleted_whole)
     proved require kept_deleted_whole
+
+    marks_last = marks.all_changes(before.marks, (key, was, now) => {
+      had = opened(was) else return true
+      has = opened(now) else Marks {}
+      has.has_lasting_marks_of(had) or not after.has_same_row(before, key)
+    })
+
+    kept_marks_last = tx.keeps_rule("a save loses no mark but its pin", marks_last)
+    proved require kept_marks_last
 
     // Other rules let a slot's saves go once it's forgotten. A proof can't see who is a member.
     slots_last = slots.all_changes(before.slots, (key, was, now) => {

@@ -6,11 +6,12 @@ import ./save { Restore }
 
 // Returns the rule that stops `user_id` from making this edit, in a State where Ann has save "a",
 // and a restore of it that's called "earlier". She has deleted "gone", and her slot "old", whose
-// save "a" still has its row.
+// save "a" still has its row. Her first save "a" has every mark.
 fn broken_rule(user_id: Str, make_edit: fn(edit State), role: Int = 0) -> Text? {
   var before = State {}
   put_slot(edit before, "ann")
   put_save(edit before, "ann", "a")
+  put_marks(edit before, "ann", "a", every_mark)
   put_deleted(edit before, "ann", "gone")
   add_for_ann(edit before, restored_by("sam", "earlier", 2))
   put_deletion(edit before, "ann", "old", 1)
@@ -54,12 +55,24 @@ fn put_deleted(edit state: State, player: Str, id: Str) {
   state.deleted.put((player, "main", id), Private(player, row().save.fingerprint()))
 }
 
+const every_mark = Marks { is_before_update: true, was_set_aside: true, is_pinned: true }
+
+fn put_marks(
+  edit state: State,
+  player: Str,
+  id: Str,
+  marks: Marks = Marks { was_set_aside: true },
+) {
+  state.marks.put((player, "main", id), Private(player, marks))
+}
+
 test "a player can change only their own saves" {
   rule = "a player can change only their own saves"
   expect broken_rule("ann", state => put_save(edit state, "ann", "b")) is none
   expect broken_rule("bo", state => put_save(edit state, "ann", "b")) == rule
   expect broken_rule("bo", state => put_slot(edit state, "ann", "other")) == rule
   expect broken_rule("bo", state => put_deleted(edit state, "ann", "b")) == rule
+  expect broken_rule("bo", state => put_marks(edit state, "ann", "earlier")) == rule
   expect broken_rule("bo", state => state.saves.remove(("ann", "main", "a"))) == rule
   expect broken_rule("sam", state => put_deletion(edit state, "ann", "main", 2), admin_role) == rule
 }
@@ -82,6 +95,8 @@ test "a row belongs to the player whose key it has" {
   expect broken_rule("bo", state => state.slots.put(("bo", "main"), slot)) == rule
   deletion = Private("ann", DeletedSlot { saves_made: 1, clear_at: none })
   expect broken_rule("bo", state => state.deleted_slots.put(("bo", "main"), deletion)) == rule
+  marks = Private("ann", every_mark)
+  expect broken_rule("bo", state => state.marks.put(("bo", "main", "a"), marks)) == rule
 }
 
 test "a save is never overwritten" {
@@ -167,6 +182,19 @@ test "a slot is deleted whole" {
   expect broken_rule("ann", state => put_deletion(edit state, "ann", "old", 0)) == rule
 }
 
+test "a save loses no mark but its pin" {
+  rule = "a save loses no mark but its pin"
+  unpinned = Marks { ..every_mark, is_pinned: false }
+  expect broken_rule("ann", state => put_marks(edit state, "ann", "a", unpinned)) is none
+  expect broken_rule("ann", state => state.marks.remove(("ann", "main", "a"))) == rule
+  for fewer in [
+    Marks { ..every_mark, is_before_update: false },
+    Marks { ..every_mark, was_set_aside: false },
+  ] {
+    expect broken_rule("ann", state => put_marks(edit state, "ann", "a", fewer)) == rule
+  }
+}
+
 // Like `broken_rule`, for a player who has an account, and whose id is passed to `make_edit`.
 fn broken_by_member(make_edit: fn(edit State, Str)) -> Text? {
   var signing_up = saved_state.fake_tx("", Moment.epoch())
@@ -192,6 +220,7 @@ test "a removed player's rows are deleted, and nobody else's are" {
   var state = State {}, tx = saved_state.fake_tx("ann", Moment.epoch())
   for player in ["ann", "bo"] {
     put_slot(edit state, player)
+    put_marks(edit state, player, "a")
     put_deleted(edit state, player, "gone")
     put_deletion(edit state, player, "old", 1)
   }
@@ -201,6 +230,7 @@ test "a removed player's rows are deleted, and nobody else's are" {
   while state.remove_player(edit tx, "ann") {}
   expect state.slots.all().keys() == [("bo", "main")]
   expect state.saves.all().keys() == [("bo", "main", "a")]
+  expect state.marks.all().keys() == [("bo", "main", "a")]
   expect state.deleted.all().keys() == [("bo", "main", "gone")]
   expect state.deleted_slots.all().keys() == [("bo", "old")]
 }

@@ -81,7 +81,9 @@ fn restore(
     record = Restore { by: tx.user_id, reason: wanted.reason }
     row.save = row.save.restored(id, restarted.next_number(), record, tx.now)
     if library.find_deleted(state, slot, id) is not none { panic("the store's ids are new") }
+    was_live = restarted.live_ids()
     restart(edit restarted, row.save, state, library, slot)
+    library.mark_set_aside(edit state, slot, was_live, restarted)
     library.put_slot(edit state, slot, restarted)
     library.insert_save(edit state, slot, row)
     tx.log_after_commit("staff {tx.user_id} restored a save of {library.player()} in slot {slot}")

@@ -1,6 +1,6 @@
 import server/private_rows { Private }
 import server/saved_state
-import ./history { Paging }
+import ./history { ListedSave, Paging }
 import ./samples { sample }
 
 const any_upload = Upload {
@@ -46,6 +46,8 @@ test "a player can't reserve ids without limit by deleting saves" {
   ) fails error.Error { status: 409, .. }
 }
 
+fn id_of(listed: ListedSave) -> Text { listed.save.value.id }
+
 // In a scene, the job usually clears the row before the next request comes.
 test "a save that went with its slot is a deleted save, whether or not its row has been cleared" {
   var state = State {}, tx = saved_state.fake_tx("ann", Moment.epoch())
@@ -57,7 +59,7 @@ test "a save that went with its slot is a deleted save, whether or not its row h
   expect library.find_save(state, "main", "a") is none and library.is_emptied(state, "main")
 
   expect add_save(edit state, tx, "main", "n", any_upload, contents).lineage.number == 2
-  expect history.saves_page(state, library, "main", Paging {}).saves.map(save => save.id) == ["n"]
+  expect history.saves_page(state, library, "main", Paging {}).saves.map(id_of) == ["n"]
   expect add_save(edit state, tx, "main", "a", any_upload, contents) fails error.Error {
     code: "id_taken",
     ..,
@@ -79,5 +81,5 @@ test "a save that went with its slot is a deleted save, whether or not its row h
 
   library.clear_leftover(edit state, "main", "a")
   page = history.saves_page(state, library, "main", Paging {})
-  expect page.saves.map(save => save.id) == ["a", "n"] and page.live == ["n"]
+  expect page.saves.map(id_of) == ["a", "n"] and page.live == ["n"]
 }

@@ -1,0 +1,100 @@
+// Tests of why each save is kept, in slots that aren't thinned.
+import server/scenarios
+import ./main
+import ./scenes {
+  Sent, add, admin_settings, at_level, choose, delete_slot, kept, log_in, on_phone, restore_for_ann,
+  sign_up, upload,
+}
+
+with scenarios
+
+fn with_server(scenario: fn()) { scenarios.run(main.main, settings: admin_settings, scenario) }
+
+test "a listed save is as its upload's reply showed it, with its reasons" {
+  with_server(() => {
+    ann = sign_up("ann")
+    shown = upload(ann, at_level("a", 1)).body
+    expect ann.get("/slots/main/saves").json_at("saves.0")
+      == shown.trim_suffix("}") + `,"kept_for":["live"]}`
+  })
+}
+
+test "a save is from before an update once it has had a child with other needs" {
+  with_server(() => {
+    ann = sign_up("ann")
+    first = Sent { id: "a", format: 2, packs: ["autumn", "winter"] }
+    add(ann, first)
+    add(ann, Sent { ..first, id: "b", parent: "a", packs: ["winter", "autumn"] })
+    add(ann, Sent { ..first, id: "c", parent: "b" })
+    expect kept(ann) == "c(live) b() a()"
+
+    child = Sent { ..first, id: "x", parent: "a" }
+    add(
+      ann,
+      each(
+        Sent { ..child, format: 1 },
+        Sent { ..child, format: 3 },
+        Sent { ..child, packs: ["winter"] },
+      ),
+    )
+    expect kept(ann) == "x(live) c(live) b() a(before_update)"
+
+    add(ann, Sent { id: "n", format: 4 })
+    expect ann.delete("/slots/main/saves/x").status() == 204
+    expect kept(ann) == "n(live) c(live) b() a(before_update)"
+  })
+}
+
+test "a choice sets aside each save that it takes out of the live ones, shown or not" {
+  with_server(() => {
+    ann = sign_up("ann")
+    add(ann, at_level("a", 1, stars: 1))
+    add(ann, on_phone(at_level("b", 2, stars: 1)))
+    add(ann, on_phone(at_level("c", 3)))
+    add(ann, Sent { id: "new", format: 3 })
+    expect choose(ann, "format=2&pack=winter", "c", ["b"]).status() == 200
+    expect kept(ann) == "new(live) c(live) b(set_aside) a(set_aside)"
+  })
+}
+
+test "a restore sets aside the live saves, but for an older version's that stays live" {
+  with_server(() => {
+    (ann, admin) = (sign_up("ann"), log_in("admin"))
+    add(ann, at_level("a", 1))
+    add(ann, on_phone(at_level("b", 2, "a")))
+    add(ann, on_phone(at_level("c", 3, "b")))
+    first = restore_for_ann(admin, "b", 3).text_at("id")
+    expect kept(ann) == "{first}(live restore) c(set_aside) b() a(live before_update)"
+
+    // The mark stays when a save comes back.
+    second = restore_for_ann(admin, "a", 4).text_at("id")
+    third = restore_for_ann(admin, "b", 5).text_at("id")
+    expect kept(ann)
+      == "{third}(live restore) {second}(set_aside restore) {first}(set_aside restore) "
+        + "c(set_aside) b() a(live before_update set_aside)"
+    expect admin.get("/support/players/ann/slots/main/saves").body
+      == ann.get("/slots/main/saves").body
+  })
+}
+
+test "a deleted save that's sent again starts with no marks" {
+  with_server(() => {
+    ann = sign_up("ann")
+    given_up = at_level("a", 1, stars: 1)
+    add(ann, given_up)
+    add(ann, on_phone(at_level("b", 2, "a")))
+    expect choose(ann, "format=2&pack=winter", "b", ["a"]).status() == 200
+    expect kept(ann) == "b(live) a(before_update set_aside)"
+
+    is_whole_slot = each(false, true)
+    deletion = if is_whole_slot {
+      delete_slot(ann, "format=3", 2)
+    } else {
+      ann.delete("/slots/main/saves/a")
+    }
+
+    expect deletion.status() == 204
+    add(ann, given_up)
+    expect kept(ann) == if is_whole_slot { "a()" } else { "a() b(live)" }
+  })
+}
