@@ -171,6 +171,12 @@ pub fn Library.marks(self, state: State, slot: Str, save: Save) -> Marks {
   marks
 }
 
+// Fails unless the save is in the history.
+pub fn Library.set_pinned(self, edit state: State, slot: Str, id: Str, is_pinned: Bool) {
+  _ = @save(state, slot, id)
+  @put_marks(edit state, slot, id, Marks { ..@stored_marks(state, slot, id), is_pinned })
+}
+
 // Marks each save that a choice or a restore has taken out of the live ones.
 pub fn Library.mark_set_aside(self, edit state: State, name: Str, was_live: [Text], now: Slot) {
   for id in was_live {

@@ -2,8 +2,8 @@
 import server/scenarios
 import ./main
 import ./scenes {
-  Sent, add, admin_settings, at_level, choose, delete_slot, kept, log_in, on_phone, restore_for_ann,
-  sign_up, upload,
+  Sent, add, admin_settings, at_level, choose, delete_slot, kept, log_in, on_phone, pin, unpin,
+  restore_for_ann, sign_up, upload,
 }
 
 with scenarios
@@ -84,7 +84,8 @@ test "a deleted save that's sent again starts with no marks" {
     add(ann, given_up)
     add(ann, on_phone(at_level("b", 2, "a")))
     expect choose(ann, "format=2&pack=winter", "b", ["a"]).status() == 200
-    expect kept(ann) == "b(live) a(before_update set_aside)"
+    expect pin(ann, "a") == 204
+    expect kept(ann) == "b(live) a(before_update set_aside pinned)"
 
     is_whole_slot = each(false, true)
     deletion = if is_whole_slot {
@@ -96,5 +97,35 @@ test "a deleted save that's sent again starts with no marks" {
     expect deletion.status() == 204
     add(ann, given_up)
     expect kept(ann) == if is_whole_slot { "a()" } else { "a() b(live)" }
+  })
+}
+
+test "only its player pins a save, as often as they like" {
+  with_server(() => {
+    ann = sign_up("ann")
+    expect pin(ann, "a") == 404
+    add(ann, at_level("a", 1))
+    expect pin(ann, "b") == 404 and unpin(ann, "b") == 404 and unpin(ann, "a") == 204
+
+    expect pin(ann, "a") == 204 and pin(ann, "a") == 204
+    for other in [sign_up("bo"), log_in("admin")] {
+      expect pin(other, "a") == 404 and unpin(other, "a") == 404
+    }
+
+    expect kept(ann) == "a(live pinned)"
+    expect unpin(ann, "a") == 204 and unpin(ann, "a") == 204
+    expect kept(ann) == "a(live)" and ann.get("/slots/main/saves").int_at("saves_made") == 1
+  })
+}
+
+test "a pin and a save's other marks leave each other alone" {
+  with_server(() => {
+    ann = sign_up("ann")
+    add(ann, at_level("a", 1, stars: 1))
+    add(ann, at_level("b", 2))
+    expect pin(ann, "a") == 204
+    expect choose(ann, "format=1", "b", ["a"]).status() == 200
+    expect kept(ann) == "b(live) a(set_aside pinned)"
+    expect unpin(ann, "a") == 204 and kept(ann) == "b(live) a(set_aside)"
   })
 }

@@ -16,6 +16,7 @@ import ./access
 import ./accounts
 import ./downloads
 import ./history
+import ./keeping
 import ./leftovers
 import ./offer
 import ./privacy
@@ -52,6 +53,7 @@ fn add_routes(edit router: http.Router<Text>) {
   uploads.add_routes(edit router)
   downloads.add_routes(edit router)
   history.add_routes(edit router)
+  keeping.add_routes(edit router)
   sync.add_routes(edit router)
   support.add_routes(edit router)
   leftovers.add_job(edit router)

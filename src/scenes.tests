@@ -94,3 +94,11 @@ pub fn kept(player: TestClient) -> Text {
 
   saves.join(" ")
 }
+
+pub fn pin(player: TestClient, id: Str) -> Int {
+  player.put("/slots/main/saves/{id}/pin", "").status()
+}
+
+pub fn unpin(player: TestClient, id: Str) -> Int {
+  player.delete("/slots/main/saves/{id}/pin").status()
+}

@@ -251,6 +251,14 @@ pub State is saved_state.Stored {
     kept_marks_last = tx.keeps_rule("a save loses no mark but its pin", marks_last)
     proved require kept_marks_last
 
+    own_pins = marks.all_changes(before.marks, (key, was, now) => {
+      key.0 == tx.user_id
+        or (opened(was)?.is_pinned else false) == (opened(now)?.is_pinned else false)
+    })
+
+    kept_own_pins = tx.keeps_rule("only its player pins or unpins a save", own_pins)
+    proved require kept_own_pins
+
     // Other rules let a slot's saves go once it's forgotten. A proof can't see who is a member.
     slots_last = slots.all_changes(before.slots, (key, was, now) => {
       now is not none

@@ -195,6 +195,19 @@ test "a save loses no mark but its pin" {
   }
 }
 
+test "only its player pins or unpins a save" {
+  rule = "only its player pins or unpins a save"
+  unpinned = Marks { ..every_mark, is_pinned: false }
+  expect broken_rule("sam", state => put_marks(edit state, "ann", "earlier"), support_role) is none
+  expect broken_rule(
+    "sam",
+    state => put_marks(edit state, "ann", "earlier", every_mark),
+    admin_role,
+  ) == rule
+  expect broken_rule("sam", state => put_marks(edit state, "ann", "a", unpinned), admin_role)
+    == rule
+}
+
 // Like `broken_rule`, for a player who has an account, and whose id is passed to `make_edit`.
 fn broken_by_member(make_edit: fn(edit State, Str)) -> Text? {
   var signing_up = saved_state.fake_tx("", Moment.epoch())

@@ -1,0 +1,32 @@
+// The routes by which a player says which saves to keep.
+import server/http { Request, Response, SignedIn }
+import server/verbs { Verbs }
+import ./access
+import ./save { Name }
+import ./state { database }
+
+pub fn add_routes(edit router: http.Router<Text>) {
+  router.write("PUT /slots/:slot/saves/:id/pin", pin_save)
+  router.write("DELETE /slots/:slot/saves/:id/pin", unpin_save)
+}
+
+fn pin_save(caller: SignedIn<Text>, request: Request, slot: Name, id: Name) -> Response {
+  set_pinned(caller, request, slot, id, true)
+}
+
+fn unpin_save(caller: SignedIn<Text>, request: Request, slot: Name, id: Name) -> Response {
+  set_pinned(caller, request, slot, id, false)
+}
+
+fn set_pinned(
+  caller: SignedIn<Text>,
+  request: Request,
+  slot: Str,
+  id: Str,
+  is_pinned: Bool,
+) -> Response {
+  database.write(request, caller, (state, tx) => {
+    access.own_library_in(tx).set_pinned(edit state, slot, id, is_pinned)
+    http.empty(204)
+  })
+}
