@@ -6,10 +6,10 @@ import server/members
 import server/private_rows { Private, Reader }
 import server/saved_state { Tx }
 import server/store
-import ./retention { Marks }
+import ./retention { Marks, Rule }
 import ./save { Fingerprint, Save }
 import ./slot { Slot, max_live_saves }
-import ./state { DeletedSlot, SaveKey, SaveRow, State, admin_role, support_role }
+import ./state { DeletedSlot, Retention, SaveKey, SaveRow, State, admin_role, support_role }
 
 type History = store.Iter<SaveKey, Private<SaveRow>, store.OnDisk, store.ByIndex<(Text, Text, Int)>>
 
@@ -251,6 +251,7 @@ pub fn Library.put_slot(self, edit state: State, name: Str, take slot: Slot) {
 
 pub fn Library.remove_slot(self, edit state: State, name: Str, slot: Slot, now: Moment) {
   state.slots.remove((@player(), name))
+  @set_rule(edit state, name, none)
   @put_deletion(edit state, name, DeletedSlot { saves_made: slot.saves_made, clear_at: now })
 }
 
@@ -262,4 +263,16 @@ pub fn Library.find_deletion(self, state: State, name: Str) -> DeletedSlot? {
 
 pub fn Library.put_deletion(self, edit state: State, name: Str, deletion: DeletedSlot) {
   state.deleted_slots.put((@player(), name), Private(@player(), deletion))
+}
+
+pub fn Library.rule(self, state: State, name: Str) -> Rule? {
+  @open(try state.retention.get((@player(), name))).rule
+}
+
+pub fn Library.set_rule(self, edit state: State, name: Str, wanted: Rule?) {
+  key = (@player(), name)
+  match wanted {
+    some(rule) => state.retention.put(key, Private(@player(), Retention { rule }))
+    none => state.retention.remove(key)
+  }
 }

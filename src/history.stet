@@ -7,7 +7,7 @@ import server/saved_state { Tx }
 import server/verbs { Verbs }
 import ./access { Library }
 import ./devices { DeviceQuery }
-import ./retention { KeptFor, reasons_to_keep }
+import ./retention { KeptFor, Rule, reasons_to_keep }
 import ./save { Name }
 import ./slot { Slot }
 import ./state { database, State }
@@ -31,7 +31,14 @@ pub SlotsPage is Json { writes_null = true }
 
 pub data ListedSave { save: Flat<SaveView>, kept_for: List<KeptFor> }
 
-pub data SavesPage { saves_made: Int, live: List<Text>, saves: List<ListedSave>, next: Text? }
+pub data SavesPage {
+  saves_made: Int,
+  retention: Rule?,
+  live: List<Text>,
+  saves: List<ListedSave>,
+  next: Text?,
+}
+
 pub SavesPage is Json { writes_null = true }
 
 fn list_slots(caller: SignedIn<Text>, request: Request, paging: Paging) -> SlotsPage {
@@ -140,7 +147,7 @@ fn delete_all_of(edit state: State, tx: Tx, name: Str, installed: Installed, sav
   library.remove_slot(edit state, name, slot, tx.now)
 }
 
-fn slot_with_saves(state: State, library: Library, name: Str) -> Slot {
+pub fn slot_with_saves(state: State, library: Library, name: Str) -> Slot {
   if library.is_emptied(state, name) { fail error.not_found() }
   library.slot(state, name)
 }
@@ -157,15 +164,17 @@ pub fn slots_page(state: State, library: Library, paging: Paging) -> SlotsPage {
 // The newest save comes first.
 pub fn saves_page(state: State, library: Library, name: Str, paging: Paging) -> SavesPage {
   slot = slot_with_saves(state, library, name)
+  retention = library.rule(state, name)
   rows = library.history(state, name).reversed()
   page = rows.page(paging.from, paging.limit, (_, stored) => {
     save = library.open(stored).save
-    kept_for = reasons_to_keep(save, slot, none, library.marks(state, name, save))
+    kept_for = reasons_to_keep(save, slot, retention, library.marks(state, name, save))
     ListedSave { save: Flat(SaveView(save)), kept_for }
   })
 
   SavesPage {
     saves_made: slot.saves_made,
+    retention,
     live: slot.live_ids(),
     saves: page.items,
     next: page.next,

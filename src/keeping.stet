@@ -2,12 +2,33 @@
 import server/http { Request, Response, SignedIn }
 import server/verbs { Verbs }
 import ./access
+import ./history
+import ./retention { Rule }
 import ./save { Name }
 import ./state { database }
 
 pub fn add_routes(edit router: http.Router<Text>) {
+  router.write("PUT /slots/:slot/retention", put_rule)
+  router.write("DELETE /slots/:slot/retention", delete_rule)
   router.write("PUT /slots/:slot/saves/:id/pin", pin_save)
   router.write("DELETE /slots/:slot/saves/:id/pin", unpin_save)
+}
+
+fn put_rule(caller: SignedIn<Text>, request: Request, slot: Name, rule: Rule) -> Response {
+  set_rule(caller, request, slot, rule)
+}
+
+fn delete_rule(caller: SignedIn<Text>, request: Request, slot: Name) -> Response {
+  set_rule(caller, request, slot, none)
+}
+
+fn set_rule(caller: SignedIn<Text>, request: Request, slot: Str, rule: Rule?) -> Response {
+  database.write(request, caller, (state, tx) => {
+    library = access.own_library_in(tx)
+    _ = history.slot_with_saves(state, library, slot)
+    library.set_rule(edit state, slot, rule)
+    http.empty(204)
+  })
 }
 
 fn pin_save(caller: SignedIn<Text>, request: Request, slot: Name, id: Name) -> Response {

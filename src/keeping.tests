@@ -1,9 +1,9 @@
 // Tests of why each save is kept, in slots that aren't thinned.
-import server/scenarios
+import server/scenarios { TestClient }
 import ./main
 import ./scenes {
   Sent, add, admin_settings, at_level, choose, delete_slot, kept, log_in, on_phone, pin, unpin,
-  restore_for_ann, sign_up, upload,
+  remove_rule, send_rule, tight_rule, restore_for_ann, sign_up, upload,
 }
 
 with scenarios
@@ -127,5 +127,72 @@ test "a pin and a save's other marks leave each other alone" {
     expect choose(ann, "format=1", "b", ["a"]).status() == 200
     expect kept(ann) == "b(live) a(set_aside pinned)"
     expect unpin(ann, "a") == 204 and kept(ann) == "b(live) a(set_aside)"
+  })
+}
+
+fn rule_of(player: TestClient) -> Text { player.get("/slots/main/saves").json_at("retention") }
+
+test "only its player sets, replaces and removes a slot's rule" {
+  with_server(() => {
+    (ann, admin) = (sign_up("ann"), log_in("admin"))
+    expect send_rule(ann, tight_rule) == 404 and remove_rule(ann) == 404
+    add(ann, at_level("a", 1))
+    add(ann, Sent { id: "a", slot: "main2" })
+    expect remove_rule(ann) == 204 and rule_of(ann) == "null"
+
+    widest = `{"recent":1000,"every":10000,"checkpoints":1000}`
+    for rule in [widest, tight_rule, tight_rule] {
+      expect send_rule(ann, rule) == 204 and rule_of(ann) == rule
+    }
+
+    for other in [sign_up("bo"), admin] {
+      expect send_rule(other, widest) == 404 and remove_rule(other) == 404
+    }
+
+    expect admin.get("/support/players/ann/slots/main/saves").json_at("retention") == tight_rule
+    expect kept(ann) == "a(live recent)" and ann.get("/slots/main/saves").int_at("saves_made") == 1
+    expect ann.get("/slots/main2/saves").json_at("retention") == "null"
+    expect remove_rule(ann) == 204 and rule_of(ann) == "null" and kept(ann) == "a(live)"
+  })
+}
+
+test "a malformed rule is refused, before the slot is looked for" {
+  with_server(() => {
+    ann = sign_up("ann")
+    mistakes = [
+      (`"recent":1`, `"recent":0`),
+      (`"recent":1`, `"recent":1001`),
+      (`"recent":1`, `"recent":1.5`),
+      (`"recent":1`, `"recent":"1"`),
+      (`"recent":1`, `"recent":null`),
+      (`"recent":1`, `"recent":1,"recent":2`),
+      (`"recent":1`, `"recent":1,"days":2`),
+      (`"recent":1,`, ""),
+      (`"every":1`, `"every":0`),
+      (`"every":1`, `"every":10001`),
+      (`"every":1`, `"interval":1`),
+      (`"every":1,`, ""),
+      (`"checkpoints":0`, `"checkpoints":-1`),
+      (`"checkpoints":0`, `"checkpoints":1001`),
+      (`,"checkpoints":0`, ""),
+      (tight_rule, "null"),
+      (tight_rule, "[1,1,0]"),
+      (tight_rule, ""),
+    ]
+
+    for (right, wrong) in mistakes {
+      expect send_rule(ann, tight_rule.replace(right, wrong)) == 400
+    }
+  })
+}
+
+test "a slot's rule goes with the slot" {
+  with_server(() => {
+    ann = sign_up("ann")
+    add(ann, at_level("a", 1))
+    expect send_rule(ann, tight_rule) == 204 and delete_slot(ann, "format=1", 1).status() == 204
+    expect send_rule(ann, tight_rule) == 404 and remove_rule(ann) == 404 and pin(ann, "a") == 404
+    add(ann, at_level("n", 0))
+    expect rule_of(ann) == "null"
   })
 }

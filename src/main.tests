@@ -111,7 +111,10 @@ fn set_up_customer(name: Str) -> Customer {
   expect player.put("{slot}/saves/{sent.id}/pin", "").status() == 204
   expect player.delete("{slot}/saves/{name}-1/pin").status() == 204
 
+  expect player.put("{slot}/retention", `{"recent":9,"every":2,"checkpoints":1}`).status() == 204
+
   add(player, Sent { ..sent, slot: "{name}-old" })
+  expect player.delete("/slots/{name}-old/retention").status() == 204
   expect player.delete("/slots/{name}-old?{device}&saves_made=1").status() == 204
 
   admin = log_in("admin")

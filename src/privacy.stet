@@ -10,7 +10,7 @@ import ./downloads
 import ./retention { Marks }
 import ./save { Fingerprint }
 import ./slot { Slot }
-import ./state { DeletedSlot, SaveKey, SaveRow, State }
+import ./state { DeletedSlot, Retention, SaveKey, SaveRow, State }
 import ./sync { OfferView }
 
 pub type Get = offer(slot: Text) | download(slot: Text, id: Text)
@@ -22,6 +22,7 @@ pub type Edit =
   | deleted(Private<Fingerprint>?)
   | deleted_slot(Private<DeletedSlot>?)
   | marks(Private<Marks>?)
+  | retention(Private<Retention>?)
 
 type Outcome = offered(OfferView) | sent(attachments.File) | refused(error.Error)
 
@@ -45,6 +46,8 @@ fn apply(edit state: State, key: SaveKey, change: Edit) {
     :deleted_slot(none) => state.deleted_slots.remove((key.0, key.1))
     :marks(some(row)) => state.marks.put(key, row)
     :marks(none) => state.marks.remove(key)
+    :retention(some(row)) => state.retention.put((key.0, key.1), row)
+    :retention(none) => state.retention.remove((key.0, key.1))
   }
 }
 

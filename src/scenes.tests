@@ -102,3 +102,11 @@ pub fn pin(player: TestClient, id: Str) -> Int {
 pub fn unpin(player: TestClient, id: Str) -> Int {
   player.delete("/slots/main/saves/{id}/pin").status()
 }
+
+pub const tight_rule = `{"recent":1,"every":1,"checkpoints":0}`
+
+pub fn send_rule(player: TestClient, rule: Str) -> Int {
+  player.put("/slots/main/retention", rule).status()
+}
+
+pub fn remove_rule(player: TestClient) -> Int { player.delete("/slots/main/retention").status() }

@@ -5,7 +5,7 @@ import server/attachments
 import server/private_rows { Private }
 import server/saved_state { Tx }
 import server/store
-import ./retention { Marks }
+import ./retention { Marks, Rule }
 import ./save { Fingerprint, Save }
 import ./slot { Slot }
 
@@ -45,6 +45,8 @@ pub DeletedSlotIndexes is store.Indexes<(Text, Text), Private<DeletedSlot>> {
   }
 }
 
+pub data Retention { rule: Rule }
+
 // A player's history keeps growing, so it's on disk. Routes look inside a row through access.stet.
 pub type State {
   pub slots: store.Table<(Text, Text), Private<Slot>, store.OnDisk> = store.Table(),
@@ -62,6 +64,9 @@ pub type State {
 
   // A save's row never changes, so its marks are apart from it. They go when that row does.
   pub marks: store.Table<SaveKey, Private<Marks>, store.OnDisk> = store.Table(),
+
+  // Only a slot that has a rule has a row here.
+  pub retention: store.Table<(Text, Text), Private<Retention>, store.OnDisk> = store.Table(),
 }
 
 pub State is store.Tables
@@ -78,8 +83,9 @@ const removal_batch = 100
 // calls it as that player.
 pub fn State.remove_player(edit self, edit tx: Tx, _player_id: Str) -> Bool {
   // A new table has to be listed here.
-  State { slots: _, saves: _, deleted: _, deleted_slots: _, marks: _ } = self
-  not @deleted_slots.remove_range(:under(tx.user_id), removal_batch).is_empty()
+  State { slots: _, saves: _, deleted: _, deleted_slots: _, marks: _, retention: _ } = self
+  not @retention.remove_range(:under(tx.user_id), removal_batch).is_empty()
+    or not @deleted_slots.remove_range(:under(tx.user_id), removal_batch).is_empty()
     or not @slots.remove_range(:under(tx.user_id), 1).is_empty()
     or not @saves.remove_range(:under(tx.user_id), removal_batch).is_empty()
     or not @marks.remove_range(:under(tx.user_id), removal_batch).is_empty()
@@ -145,7 +151,7 @@ pub State is saved_state.Stored {
 
   fn rules(before: State, after: State, edit tx: Tx) {
     // A new table won't compile until it's listed here.
-    State { slots, saves, deleted, deleted_slots, marks } = after
+    State { slots, saves, deleted, deleted_slots, marks, retention } = after
 
     own_slots = slots.all_changes(before.slots, (key, _, now) => may_change(tx, key.0, now is none))
     own_saves = saves.all_changes(before.saves, (key, _, now) => may_change(tx, key.0, now is none))
@@ -170,7 +176,10 @@ pub State is saved_state.Stored {
     )
     mark_owners =
       marks.all_changes(before.marks, (key, _, now) => now is none or now?.owner == key.0)
-    owners_match = slot_owners and save_owners and id_owners and deletion_owners and mark_owners
+    rule_owners =
+      retention.all_changes(before.retention, (key, _, now) => now is none or now?.owner == key.0)
+    owners_match =
+      slot_owners and save_owners and id_owners and deletion_owners and mark_owners and rule_owners
     kept_owners_match = tx.keeps_rule("a row belongs to the player whose key it has", owners_match)
     proved require kept_owners_match
 
@@ -258,6 +267,13 @@ pub State is saved_state.Stored {
 
     kept_own_pins = tx.keeps_rule("only its player pins or unpins a save", own_pins)
     proved require kept_own_pins
+
+    own_rules = retention.all_changes(before.retention, (key, was, now) => {
+      key.0 == tx.user_id or opened(was)?.rule == opened(now)?.rule
+    })
+
+    kept_own_rules = tx.keeps_rule("only its player sets or removes a slot's rule", own_rules)
+    proved require kept_own_rules
 
     // Other rules let a slot's saves go once it's forgotten. A proof can't see who is a member.
     slots_last = slots.all_changes(before.slots, (key, was, now) => {

@@ -1,17 +1,19 @@
 // These tests break each rule in `State.rules` on purpose. The routes never do, so nothing else
 // would notice if a rule were weakened or removed.
 import server/members
+import ./retention { Recent }
 import ./samples { sample }
 import ./save { Restore }
 
 // Returns the rule that stops `user_id` from making this edit, in a State where Ann has save "a",
 // and a restore of it that's called "earlier". She has deleted "gone", and her slot "old", whose
-// save "a" still has its row. Her first save "a" has every mark.
+// save "a" still has its row. Her first save "a" has every mark, and its slot has a rule.
 fn broken_rule(user_id: Str, make_edit: fn(edit State), role: Int = 0) -> Text? {
   var before = State {}
   put_slot(edit before, "ann")
   put_save(edit before, "ann", "a")
   put_marks(edit before, "ann", "a", every_mark)
+  put_rule(edit before, "ann")
   put_deleted(edit before, "ann", "gone")
   add_for_ann(edit before, restored_by("sam", "earlier", 2))
   put_deletion(edit before, "ann", "old", 1)
@@ -53,6 +55,11 @@ fn put_deletion(edit state: State, player: Str, slot: Str, saves_made: Size) {
 
 fn put_deleted(edit state: State, player: Str, id: Str) {
   state.deleted.put((player, "main", id), Private(player, row().save.fingerprint()))
+}
+
+fn put_rule(edit state: State, player: Str, name: Str = "main", recent: Recent = 1) {
+  rule = Rule { recent, interval: 1, checkpoints: 0 }
+  state.retention.put((player, name), Private(player, Retention { rule }))
 }
 
 const every_mark = Marks { is_before_update: true, was_set_aside: true, is_pinned: true }
@@ -97,6 +104,8 @@ test "a row belongs to the player whose key it has" {
   expect broken_rule("bo", state => state.deleted_slots.put(("bo", "main"), deletion)) == rule
   marks = Private("ann", every_mark)
   expect broken_rule("bo", state => state.marks.put(("bo", "main", "a"), marks)) == rule
+  kept = Private("ann", Retention { rule: Rule { recent: 1, interval: 1, checkpoints: 0 } })
+  expect broken_rule("bo", state => state.retention.put(("bo", "main"), kept)) == rule
 }
 
 test "a save is never overwritten" {
@@ -208,6 +217,14 @@ test "only its player pins or unpins a save" {
     == rule
 }
 
+test "only its player sets or removes a slot's rule" {
+  rule = "only its player sets or removes a slot's rule"
+  expect broken_rule("ann", state => put_rule(edit state, "ann", recent: 2)) is none
+  expect broken_rule("sam", state => put_rule(edit state, "ann", recent: 2), admin_role) == rule
+  expect broken_rule("sam", state => put_rule(edit state, "ann", "other"), admin_role) == rule
+  expect broken_rule("sam", state => state.retention.remove(("ann", "main")), admin_role) == rule
+}
+
 // Like `broken_rule`, for a player who has an account, and whose id is passed to `make_edit`.
 fn broken_by_member(make_edit: fn(edit State, Str)) -> Text? {
   var signing_up = saved_state.fake_tx("", Moment.epoch())
@@ -234,6 +251,7 @@ test "a removed player's rows are deleted, and nobody else's are" {
   for player in ["ann", "bo"] {
     put_slot(edit state, player)
     put_marks(edit state, player, "a")
+    put_rule(edit state, player)
     put_deleted(edit state, player, "gone")
     put_deletion(edit state, player, "old", 1)
   }
@@ -244,6 +262,7 @@ test "a removed player's rows are deleted, and nobody else's are" {
   expect state.slots.all().keys() == [("bo", "main")]
   expect state.saves.all().keys() == [("bo", "main", "a")]
   expect state.marks.all().keys() == [("bo", "main", "a")]
+  expect state.retention.all().keys() == [("bo", "main")]
   expect state.deleted.all().keys() == [("bo", "main", "gone")]
   expect state.deleted_slots.all().keys() == [("bo", "old")]
 }
