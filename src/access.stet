@@ -7,7 +7,7 @@ import server/private_rows { Private, Reader }
 import server/saved_state { Tx }
 import server/store
 import ./retention { Marks, Rule }
-import ./save { Fingerprint, Save }
+import ./save { Fingerprint, Lineage, Save, ThinnedSave }
 import ./slot { Slot, max_live_saves }
 import ./state { DeletedSlot, Retention, SaveKey, SaveRow, State, admin_role, support_role }
 
@@ -195,7 +195,7 @@ pub fn Library.clear_leftover(self, edit state: State, slot: Str, id: Str) {
   if @find_leftover(state, slot, id) is some(save) { @remove_save(edit state, slot, save) }
 }
 
-// The fingerprint of the save that had this id, if that was deleted.
+// The fingerprint of the save that had this id, if that was deleted or thinned.
 pub fn Library.find_deleted(self, state: State, slot: Str, id: Str) -> Fingerprint? {
   claim (result is not none) == state.was_deleted(@reader.owner, slot, id)
 
@@ -204,10 +204,27 @@ pub fn Library.find_deleted(self, state: State, slot: Str, id: Str) -> Fingerpri
   @find_leftover(state, slot, id)?.fingerprint()
 }
 
-// Whether no later save continues this one's branch.
-pub fn Library.is_tip(self, state: State, slot: Str, save: Save) -> Bool {
-  branch = state.saves.all_by(it => it.branch).under((@player(), slot, save.lineage.branch))
-  branch.reversed().limit(1).keys() == [@save_key(slot, save.id)]
+// Whether no later save continues this one's branch, in the history or thinned.
+pub fn Library.is_tip(self, state: State, slot: Str, save: Lineage) -> Bool {
+  branch = (@player(), slot, save.branch)
+  place = (@player(), slot, save.branch, save.number)
+  state.saves.all_by(it => it.branch).under(branch).after(place).limit(1).keys().is_empty()
+    and state.thinned.all_by(it => it.branch).under(branch).after(place).limit(1).keys().is_empty()
+}
+
+pub fn Library.thin_save(self, edit state: State, slot: Str, save: Save) {
+  if @find_thinned(state, slot, save.id) is not none {
+    panic("a save in the history isn't thinned")
+  }
+
+  @remove_save(edit state, slot, save)
+  state.thinned.put(@save_key(slot, save.id), Private(@player(), save.thinned()))
+}
+
+// A save that was thinned before its slot was deleted is only a deleted save.
+pub fn Library.find_thinned(self, state: State, slot: Str, id: Str) -> ThinnedSave? {
+  thinned = @open(try state.thinned.get(@save_key(slot, id)))
+  if thinned.lineage.number > @deleted_through(state, slot) { thinned } else { none }
 }
 
 pub spec fn Library.has_save(self, state: State, slot: Str, save: Save) -> Bool {
@@ -215,7 +232,7 @@ pub spec fn Library.has_save(self, state: State, slot: Str, save: Save) -> Bool 
 }
 
 // The last save from each version that this one's ancestors passed through, newest first. The list
-// ends early at one that's been deleted.
+// ends early at one that's been deleted or thinned.
 pub fn Library.earlier_versions(self, state: State, slot: Str, save: Save) -> List<Save> {
   claim every ancestor in result { @has_save(state, slot, ancestor) }
 

@@ -40,6 +40,7 @@ claim never uses attachments.send except [downloads.download]
 claim never uses access.Library.remove_save except [
   history.delete_save,
   access.Library.clear_leftover,
+  access.Library.thin_save,
 ]
 
 claim never uses access.Library.remove_slot except [history.delete_all_of]

@@ -8,7 +8,7 @@ import ./access
 import ./devices { DeviceQuery }
 import ./downloads
 import ./retention { Marks }
-import ./save { Fingerprint }
+import ./save { Fingerprint, ThinnedSave }
 import ./slot { Slot }
 import ./state { DeletedSlot, Retention, SaveKey, SaveRow, State }
 import ./sync { OfferView }
@@ -23,6 +23,7 @@ pub type Edit =
   | deleted_slot(Private<DeletedSlot>?)
   | marks(Private<Marks>?)
   | retention(Private<Retention>?)
+  | thinned(Private<ThinnedSave>?)
 
 type Outcome = offered(OfferView) | sent(attachments.File) | refused(error.Error)
 
@@ -48,6 +49,8 @@ fn apply(edit state: State, key: SaveKey, change: Edit) {
     :marks(none) => state.marks.remove(key)
     :retention(some(row)) => state.retention.put((key.0, key.1), row)
     :retention(none) => state.retention.remove((key.0, key.1))
+    :thinned(some(row)) => state.thinned.put(key, row)
+    :thinned(none) => state.thinned.remove(key)
   }
 }
 

@@ -23,12 +23,17 @@ pub data Lineage {
 pub fn Lineage.root(number: Size) -> Lineage { Lineage { number, branch: number } }
 
 // A save that's made from the last one on a branch continues that branch. Any other starts its own.
-pub fn Lineage.child(number: Size, needs: Needs, parent: Save, parent_is_tip: Bool) -> Lineage {
-  claim result.number == number and result.last_restore == parent.lineage.last_restore
+pub fn Lineage.child(
+  number: Size,
+  parent: Lineage,
+  has_same_needs: Bool,
+  parent_is_tip: Bool,
+) -> Lineage {
+  claim result.number == number and result.last_restore == parent.last_restore
 
-  var lineage = Lineage { ..parent.lineage, number }
+  var lineage = Lineage { ..parent, number }
   if not parent_is_tip { lineage.branch = number }
-  if needs != parent.needs { lineage.earlier_version = parent.lineage.number }
+  if not has_same_needs { lineage.earlier_version = parent.number }
   lineage
 }
 
@@ -71,6 +76,22 @@ fn hash_of(save: Save) -> Fingerprint {
     .put("is_restore", save.restore is not none)
 
   sha256.sha256(sent.finish())
+}
+
+// What's left of a thinned save, which is enough to place its children and to answer a retry. It
+// counts toward no quota of bytes, so it has a hash in place of up to 16 KiB of packs.
+pub data ThinnedSave { lineage: Lineage, needs_hash: Fingerprint, saved_at: Moment }
+
+pub fn Save.thinned(self) -> ThinnedSave {
+  ThinnedSave { lineage: @lineage, needs_hash: hash_of_needs(@needs), saved_at: @saved_at }
+}
+
+pub fn ThinnedSave.had_needs(self, needs: Needs) -> Bool { @needs_hash == hash_of_needs(needs) }
+
+fn hash_of_needs(needs: Needs) -> Fingerprint {
+  sha256.sha256(
+    json.object().put("format", needs.format).put("packs", needs.packs.keys().sorted()).finish()
+  )
 }
 
 // A restore is a new save with this one's contents, so the history keeps what came in between.

@@ -6,7 +6,7 @@ import server/private_rows { Private }
 import server/saved_state { Tx }
 import server/store
 import ./retention { Marks, Rule }
-import ./save { Fingerprint, Save }
+import ./save { Fingerprint, Lineage, Save, ThinnedSave }
 import ./slot { Slot }
 
 pub data SaveRow { save: Save, contents: attachments.File }
@@ -47,6 +47,17 @@ pub DeletedSlotIndexes is store.Indexes<(Text, Text), Private<DeletedSlot>> {
 
 pub data Retention { rule: Rule }
 
+pub data ThinnedIndexes {
+  branch: store.Index<(Text, Text, Int, Int)>,  // by player, slot, branch and number
+}
+
+pub ThinnedIndexes is store.Indexes<SaveKey, Private<ThinnedSave>> {
+  fn add_keys(edit self, key: SaveKey, stored: Private<ThinnedSave>) {
+    lineage = stored.read_for_index(@branch).lineage
+    @branch.add((key.0, key.1, lineage.branch, lineage.number))
+  }
+}
+
 // A player's history keeps growing, so it's on disk. Routes look inside a row through access.stet.
 pub type State {
   pub slots: store.Table<(Text, Text), Private<Slot>, store.OnDisk> = store.Table(),
@@ -67,6 +78,10 @@ pub type State {
 
   // Only a slot that has a rule has a row here.
   pub retention: store.Table<(Text, Text), Private<Retention>, store.OnDisk> = store.Table(),
+
+  // A thinned save's id is in `deleted` too. Once its slot is deleted, its row here means nothing.
+  pub thinned: store.Table<SaveKey, Private<ThinnedSave>, store.OnDisk, ThinnedIndexes> =
+    store.Table(),
 }
 
 pub State is store.Tables
@@ -83,12 +98,14 @@ const removal_batch = 100
 // calls it as that player.
 pub fn State.remove_player(edit self, edit tx: Tx, _player_id: Str) -> Bool {
   // A new table has to be listed here.
-  State { slots: _, saves: _, deleted: _, deleted_slots: _, marks: _, retention: _ } = self
+  State { slots: _, saves: _, deleted: _, deleted_slots: _, marks: _, retention: _, thinned: _ } =
+    self
   not @retention.remove_range(:under(tx.user_id), removal_batch).is_empty()
     or not @deleted_slots.remove_range(:under(tx.user_id), removal_batch).is_empty()
     or not @slots.remove_range(:under(tx.user_id), 1).is_empty()
     or not @saves.remove_range(:under(tx.user_id), removal_batch).is_empty()
     or not @marks.remove_range(:under(tx.user_id), removal_batch).is_empty()
+    or not @thinned.remove_range(:under(tx.user_id), removal_batch).is_empty()
     or not @deleted.remove_range(:under(tx.user_id), removal_batch).is_empty()
 }
 
@@ -112,6 +129,11 @@ fn State.deleted_through(self, player: Str, slot: Str) -> Size {
 
 fn State.is_in_history(self, key: SaveKey, row: SaveRow) -> Bool {
   row.save.lineage.number > @deleted_through(key.0, key.1)
+}
+
+fn State.thinned_lineage(self, key: SaveKey) -> Lineage? {
+  lineage = try opened(@thinned.get(key))?.lineage
+  if lineage.number > @deleted_through(key.0, key.1) { lineage } else { none }
 }
 
 // Once a slot has been made, this is true until its account is removed.
@@ -151,7 +173,7 @@ pub State is saved_state.Stored {
 
   fn rules(before: State, after: State, edit tx: Tx) {
     // A new table won't compile until it's listed here.
-    State { slots, saves, deleted, deleted_slots, marks, retention } = after
+    State { slots, saves, deleted, deleted_slots, marks, retention, thinned } = after
 
     own_slots = slots.all_changes(before.slots, (key, _, now) => may_change(tx, key.0, now is none))
     own_saves = saves.all_changes(before.saves, (key, _, now) => may_change(tx, key.0, now is none))
@@ -159,7 +181,8 @@ pub State is saved_state.Stored {
     own_deletions =
       deleted_slots.all_changes(before.deleted_slots, (key, _, _) => key.0 == tx.user_id)
     own_marks = marks.all_changes(before.marks, (key, _, now) => may_change(tx, key.0, now is none))
-    own_rows = own_slots and own_saves and own_ids and own_deletions and own_marks
+    own_thinned = thinned.all_changes(before.thinned, (key, _, _) => key.0 == tx.user_id)
+    own_rows = own_slots and own_saves and own_ids and own_deletions and own_marks and own_thinned
     kept_own_rows = tx.keeps_rule("a player can change only their own saves", own_rows)
     proved require kept_own_rows
 
@@ -178,8 +201,15 @@ pub State is saved_state.Stored {
       marks.all_changes(before.marks, (key, _, now) => now is none or now?.owner == key.0)
     rule_owners =
       retention.all_changes(before.retention, (key, _, now) => now is none or now?.owner == key.0)
-    owners_match =
-      slot_owners and save_owners and id_owners and deletion_owners and mark_owners and rule_owners
+    thinned_owners =
+      thinned.all_changes(before.thinned, (key, _, now) => now is none or now?.owner == key.0)
+    owners_match = slot_owners
+      and save_owners
+      and id_owners
+      and deletion_owners
+      and mark_owners
+      and rule_owners
+      and thinned_owners
     kept_owners_match = tx.keeps_rule("a row belongs to the player whose key it has", owners_match)
     proved require kept_owners_match
 
@@ -208,9 +238,15 @@ pub State is saved_state.Stored {
     kept_true_copies = tx.keeps_rule("a restore is a copy of an earlier save", true_copies)
     proved require kept_true_copies
 
-    marked = after.all_new_saves(before, (_, row, parent) => {
+    marked = after.all_new_saves(before, (key, row, parent) => {
       lineage = row.save.lineage
-      inherited = parent?.save.lineage.last_restore else 0
+      inherited = match row.save.parent {
+        some(id) => (parent?.save.lineage
+            else before.thinned_lineage((key.0, key.1, id)))?.last_restore
+          else 0
+        none => 0
+      }
+
       lineage.last_restore == if row.save.restore is none { inherited } else { lineage.number }
     })
 
@@ -274,6 +310,15 @@ pub State is saved_state.Stored {
 
     kept_own_rules = tx.keeps_rule("only its player sets or removes a slot's rule", own_rules)
     proved require kept_own_rules
+
+    remembered = thinned.all_changes(before.thinned, (key, _, _) => {
+      before.thinned_lineage(key) is none or not after.remembers_slot(key)
+    })
+
+    stays_out = after.all_new_saves(before, (key, _, _) => before.thinned_lineage(key) is none)
+    kept_thinned =
+      tx.keeps_rule("a thinned save stays so until its slot is deleted", remembered and stays_out)
+    proved require kept_thinned
 
     // Other rules let a slot's saves go once it's forgotten. A proof can't see who is a member.
     slots_last = slots.all_changes(before.slots, (key, was, now) => {

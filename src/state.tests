@@ -8,12 +8,14 @@ import ./save { Restore }
 // Returns the rule that stops `user_id` from making this edit, in a State where Ann has save "a",
 // and a restore of it that's called "earlier". She has deleted "gone", and her slot "old", whose
 // save "a" still has its row. Her first save "a" has every mark, and its slot has a rule.
+// "thin" was thinned, and has the restore's mark.
 fn broken_rule(user_id: Str, make_edit: fn(edit State), role: Int = 0) -> Text? {
   var before = State {}
   put_slot(edit before, "ann")
   put_save(edit before, "ann", "a")
   put_marks(edit before, "ann", "a", every_mark)
   put_rule(edit before, "ann")
+  put_thinned(edit before, "ann", "thin")
   put_deleted(edit before, "ann", "gone")
   add_for_ann(edit before, restored_by("sam", "earlier", 2))
   put_deletion(edit before, "ann", "old", 1)
@@ -62,6 +64,10 @@ fn put_rule(edit state: State, player: Str, name: Str = "main", recent: Recent =
   state.retention.put((player, name), Private(player, Retention { rule }))
 }
 
+fn put_thinned(edit state: State, player: Str, id: Str) {
+  state.thinned.put((player, "main", id), Private(player, restored_by("sam", id, 2).thinned()))
+}
+
 const every_mark = Marks { is_before_update: true, was_set_aside: true, is_pinned: true }
 
 fn put_marks(
@@ -80,6 +86,7 @@ test "a player can change only their own saves" {
   expect broken_rule("bo", state => put_slot(edit state, "ann", "other")) == rule
   expect broken_rule("bo", state => put_deleted(edit state, "ann", "b")) == rule
   expect broken_rule("bo", state => put_marks(edit state, "ann", "earlier")) == rule
+  expect broken_rule("sam", state => put_thinned(edit state, "ann", "b"), admin_role) == rule
   expect broken_rule("bo", state => state.saves.remove(("ann", "main", "a"))) == rule
   expect broken_rule("sam", state => put_deletion(edit state, "ann", "main", 2), admin_role) == rule
 }
@@ -106,6 +113,8 @@ test "a row belongs to the player whose key it has" {
   expect broken_rule("bo", state => state.marks.put(("bo", "main", "a"), marks)) == rule
   kept = Private("ann", Retention { rule: Rule { recent: 1, interval: 1, checkpoints: 0 } })
   expect broken_rule("bo", state => state.retention.put(("bo", "main"), kept)) == rule
+  thinned = Private("ann", row().save.thinned())
+  expect broken_rule("bo", state => state.thinned.put(("bo", "main", "a"), thinned)) == rule
 }
 
 test "a save is never overwritten" {
@@ -145,9 +154,11 @@ test "just a restore and its descendants have its mark" {
   unmarked.lineage.last_restore = 0
   expect broken_by_adding("sam", unmarked, support_role) == rule
   expect broken_by_adding("ann", child) == rule
+  expect broken_by_adding("ann", Save { ..child, parent: "thin" }) == rule
 
   child.lineage.last_restore = 2
   expect broken_by_adding("ann", child) is none
+  expect broken_by_adding("ann", Save { ..child, parent: "thin" }) is none
   expect broken_by_adding("ann", Save { ..child, parent: "a" }) == rule
 }
 
@@ -225,6 +236,15 @@ test "only its player sets or removes a slot's rule" {
   expect broken_rule("sam", state => state.retention.remove(("ann", "main")), admin_role) == rule
 }
 
+test "a thinned save stays so until its slot is deleted" {
+  rule = "a thinned save stays so until its slot is deleted"
+  key: SaveKey = ("ann", "main", "thin")
+  expect broken_rule("ann", state => state.thinned.remove(key)) == rule
+  expect broken_rule("ann", state => state.thinned.put(key, Private("ann", row().save.thinned())))
+    == rule
+  expect broken_rule("ann", state => put_save(edit state, "ann", "thin")) == rule
+}
+
 // Like `broken_rule`, for a player who has an account, and whose id is passed to `make_edit`.
 fn broken_by_member(make_edit: fn(edit State, Str)) -> Text? {
   var signing_up = saved_state.fake_tx("", Moment.epoch())
@@ -252,6 +272,7 @@ test "a removed player's rows are deleted, and nobody else's are" {
     put_slot(edit state, player)
     put_marks(edit state, player, "a")
     put_rule(edit state, player)
+    put_thinned(edit state, player, "thin")
     put_deleted(edit state, player, "gone")
     put_deletion(edit state, player, "old", 1)
   }
@@ -263,6 +284,7 @@ test "a removed player's rows are deleted, and nobody else's are" {
   expect state.saves.all().keys() == [("bo", "main", "a")]
   expect state.marks.all().keys() == [("bo", "main", "a")]
   expect state.retention.all().keys() == [("bo", "main")]
+  expect state.thinned.all().keys() == [("bo", "main", "thin")]
   expect state.deleted.all().keys() == [("bo", "main", "gone")]
   expect state.deleted_slots.all().keys() == [("bo", "old")]
 }

@@ -80,7 +80,9 @@ fn restore(
     id = Name.of(tx.new_id()) else panic("the store's ids are valid names")
     record = Restore { by: tx.user_id, reason: wanted.reason }
     row.save = row.save.restored(id, restarted.next_number(), record, tx.now)
-    if library.find_deleted(state, slot, id) is not none { panic("the store's ids are new") }
+    was_used = library.find_deleted(state, slot, id) is not none
+      or library.find_thinned(state, slot, id) is not none
+    if was_used { panic("the store's ids are new") }
     was_live = restarted.live_ids()
     restart(edit restarted, row.save, state, library, slot)
     library.mark_set_aside(edit state, slot, was_live, restarted)

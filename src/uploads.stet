@@ -7,7 +7,7 @@ import server/http { Created, Reply, Response, SignedIn }
 import server/rules
 import server/saved_state { Tx }
 import server/verbs { Verbs }
-import ./access
+import ./access { Library }
 import ./progress { Progress }
 import ./save { Lineage, Name, Save }
 import ./state { database, SaveRow, State }
@@ -54,10 +54,8 @@ fn upload(caller: SignedIn<Text>, slot: Name, id: Name, sent: Upload) -> Respons
     database,
     (state, tx, contents) => {
       library = access.own_library_in(tx)
-      if library.find_save(state, slot, id) is some(earlier) {
-        if not sent.is_repeat_of(earlier.save, contents) { fail id_taken() }
-
-        return http.json_of(200, SaveView(earlier.save))
+      if earlier_upload(state, library, slot, id, sent, contents) is some(earlier) {
+        return http.json_of(200, SaveView(earlier))
       }
 
       Created(SaveView(add_save(edit state, tx, slot, id, sent, contents))).respond()
@@ -65,11 +63,54 @@ fn upload(caller: SignedIn<Text>, slot: Name, id: Name, sent: Upload) -> Respons
   )
 }
 
+// The save that this upload repeats, if that's in the history or was thinned. Fails if a different
+// one of those has the id.
+fn earlier_upload(
+  state: State,
+  library: Library,
+  slot: Str,
+  id: Name,
+  sent: Upload,
+  contents: attachments.File,
+) -> Save? {
+  if library.find_save(state, slot, id) is some(earlier) {
+    if not sent.is_repeat_of(earlier.save, contents) { fail id_taken() }
+
+    return earlier.save
+  }
+
+  thinned = try library.find_thinned(state, slot, id)
+  save = sent.to_save(id, thinned.lineage, contents, thinned.saved_at)
+  if library.find_deleted(state, slot, id) != save.fingerprint() { fail id_taken() }
+
+  save
+}
+
 fn id_taken() -> error.Error {
   error.conflict("A different save has that id, or had it.", code: "id_taken")
 }
 
 fn Upload.needs(self) -> Needs { Needs { format: @format, packs: @packs } }
+
+fn Upload.to_save(
+  self,
+  id: Name,
+  lineage: Lineage,
+  contents: attachments.File,
+  saved_at: Moment,
+) -> Save {
+  Save {
+    id,
+    parent: @parent,
+    lineage,
+    device: @device,
+    needs: @needs(),
+    progress: @progress,
+    size: contents.blob.size,
+    sha256: contents.sha256,
+    saved_at,
+  }
+}
 
 fn Upload.is_repeat_of(self, save: Save, contents: attachments.File) -> Bool {
   claim if result {
@@ -128,34 +169,8 @@ fn add_save(
     panic("a new slot has no history")
   }
 
-  lineage = match sent.parent {
-    none => Lineage.root(slot.next_number())
-    some(parent_id) => {
-      parent = library.find_save(state, slot_name, parent_id)?.save else fail error.conflict(
-        "This slot has no save with the parent's id.",
-        code: "unknown_parent",
-      )
-      prove if state.has_no_mark_from_the_future() {
-        parent.lineage.last_restore <= slot.saves_made
-      }
-
-      is_tip = library.is_tip(state, slot_name, parent)
-      Lineage.child(slot.next_number(), sent.needs(), parent, is_tip)
-    }
-  }
-
-  save = Save {
-    id,
-    parent: sent.parent,
-    lineage,
-    device: sent.device,
-    needs: sent.needs(),
-    progress: sent.progress,
-    size: contents.blob.size,
-    sha256: contents.sha256,
-    saved_at: tx.now,
-  }
-
+  lineage = lineage_for(state, library, slot_name, sent, slot.next_number())
+  save = sent.to_save(id, lineage, contents, tx.now)
   if library.find_deleted(state, slot_name, id) is some(fingerprint) {
     if fingerprint != save.fingerprint() { fail id_taken() }
     slot.add_again(save)
@@ -173,4 +188,18 @@ fn add_save(
   library.put_slot(edit state, slot_name, slot)
   library.insert_save(edit state, slot_name, SaveRow { save, contents })
   save
+}
+
+// A thinned save serves as a parent just as it did in the history.
+fn lineage_for(state: State, library: Library, slot: Str, sent: Upload, number: Size) -> Lineage {
+  id = sent.parent else return Lineage.root(number)
+  (parent, has_same_needs) = if library.find_save(state, slot, id) is some(row) {
+    (row.save.lineage, row.save.needs == sent.needs())
+  } else if library.find_thinned(state, slot, id) is some(thinned) {
+    (thinned.lineage, thinned.had_needs(sent.needs()))
+  } else {
+    fail error.conflict("This slot has no save with the parent's id.", code: "unknown_parent")
+  }
+
+  Lineage.child(number, parent, has_same_needs, library.is_tip(state, slot, parent))
 }

@@ -83,3 +83,52 @@ test "a save that went with its slot is a deleted save, whether or not its row h
   page = history.saves_page(state, library, "main", Paging {})
   expect page.saves.map(id_of) == ["a", "n"] and page.live == ["n"]
 }
+
+type Pick = Int where 0 <= it <= 7
+type Version = Int where 0 <= it <= 3
+
+// Uploads a child of an earlier save, or a new game, and then may thin one.
+data Move { parent: Pick, version: Version, thins: Pick }
+type Moves = List<Move> where it.size <= 10
+
+test "a save gets the lineage that it would have got with nothing thinned" (moves: Moves) {
+  var whole = State {}, thin = State {}
+  (tx, contents) = (saved_state.fake_tx("ann", Moment.epoch()), attachments.fake_file("x"))
+  library = access.own_library_in(tx)
+  for at, move in moves {
+    var sent = Upload { ..any_upload, format: move.version / 2 }
+    if move.parent < at { sent.parent = "s{move.parent}" }
+    if move.version % 2 == 1 { sent.packs = Set.of(["winter"]) }
+    expect add_save(edit thin, tx, "main", "s{at}", sent, contents)
+      == add_save(edit whole, tx, "main", "s{at}", sent, contents)
+
+    if library.find_save(thin, "main", "s{move.thins}") is some(row) {
+      library.thin_save(edit thin, "main", row.save)
+    }
+  }
+}
+
+test "a thinned save is known when it's sent again, and counts among the ids that were used" {
+  var state = State {}
+  (tx, contents) = (saved_state.fake_tx("ann", Moment.epoch()), attachments.fake_file("x"))
+  library = access.own_library_in(tx)
+  sent = Upload { ..any_upload, packs: Set.of(["autumn", "winter"]) }
+  save = add_save(edit state, tx, "main", "a", sent, contents)
+  library.thin_save(edit state, "main", save)
+
+  reordered = Upload { ..sent, packs: Set.of(["winter", "autumn"]) }
+  expect earlier_upload(state, library, "main", "a", reordered, contents) == save
+  expect earlier_upload(state, library, "main", "a", any_upload, contents) fails error.Error {
+    code: "id_taken",
+    ..,
+  }
+
+  child = Upload { ..reordered, parent: "a" }
+  expect add_save(edit state, tx, "main", "b", child, contents, max_deleted: 1) fails error.Error {
+    code: "too_many_ids",
+    ..,
+  }
+
+  expect add_save(edit state, tx, "main", "b", child, contents).lineage
+    == Lineage { number: 2, branch: 1 }
+}
