@@ -132,16 +132,13 @@ pub fn Library.remove_save(self, edit state: State, slot: Str, save: Save) {
 
   // This may have been the last save to show that its ancestor came before an update.
   if save.lineage.earlier_version is some(number) and @id_at(state, slot, number) is some(id) {
-    @put_marks(edit state, slot, id, Marks {
-      ..@stored_marks(state, slot, id),
-      is_before_update: true,
-    })
+    @mark_before_update(edit state, slot, id)
   }
 }
 
 // The id of the save that has this number, which may have gone with its slot. A proof doesn't know
 // which row an index on disk finds, so callers read it by its id.
-fn Library.id_at(self, state: State, slot: Str, number: Int) -> Text? {
+pub fn Library.id_at(self, state: State, slot: Str, number: Int) -> Text? {
   keys = state.saves.all_with_key(it => it.number, (@player(), slot, number)).keys()
   (_, _, id) = try keys.first()
   id
@@ -162,7 +159,7 @@ fn Library.put_marks(self, edit state: State, slot: Str, id: Str, marks: Marks) 
 }
 
 // The lineage of a save's descendants shows that it came before an update, even in data from before
-// there were marks. So that mark is only stored once one of those is removed.
+// there were marks. So that mark needn't be stored until one of those is removed.
 pub fn Library.marks(self, state: State, slot: Str, save: Save) -> Marks {
   var marks = @stored_marks(state, slot, save.id)
   descendants =
@@ -171,10 +168,29 @@ pub fn Library.marks(self, state: State, slot: Str, save: Save) -> Marks {
   marks
 }
 
+pub fn Library.marked_ids(self, state: State, slot: Str) -> List<Text> {
+  state.marks.all().under((@player(), slot)).keys().map<Text>(((_, _, id)) => id)
+}
+
+pub fn Library.mark_before_update(self, edit state: State, slot: Str, id: Str) {
+  @put_marks(edit state, slot, id, Marks {
+    ..@stored_marks(state, slot, id),
+    is_before_update: true,
+  })
+}
+
 // Fails unless the save is in the history.
-pub fn Library.set_pinned(self, edit state: State, slot: Str, id: Str, is_pinned: Bool) {
+pub fn Library.set_pinned(
+  self,
+  edit state: State,
+  slot: Str,
+  id: Str,
+  is_pinned: Bool,
+  now: Moment,
+) {
   _ = @save(state, slot, id)
   @put_marks(edit state, slot, id, Marks { ..@stored_marks(state, slot, id), is_pinned })
+  if not is_pinned { @thin_soon(edit state, slot, now) }
 }
 
 // Marks each save that a choice or a restore has taken out of the live ones.
@@ -262,13 +278,14 @@ pub fn Library.slot(self, state: State, name: Str) -> Slot {
   @open(error.found(state.slots.get((@player(), name))))
 }
 
-pub fn Library.put_slot(self, edit state: State, name: Str, take slot: Slot) {
+pub fn Library.put_slot(self, edit state: State, name: Str, take slot: Slot, now: Moment) {
   state.slots.put((@player(), name), Private(@player(), slot))
+  @thin_soon(edit state, name, now)
 }
 
 pub fn Library.remove_slot(self, edit state: State, name: Str, slot: Slot, now: Moment) {
   state.slots.remove((@player(), name))
-  @set_rule(edit state, name, none)
+  @set_rule(edit state, name, none, now)
   @put_deletion(edit state, name, DeletedSlot { saves_made: slot.saves_made, clear_at: now })
 }
 
@@ -282,14 +299,35 @@ pub fn Library.put_deletion(self, edit state: State, name: Str, deletion: Delete
   state.deleted_slots.put((@player(), name), Private(@player(), deletion))
 }
 
-pub fn Library.rule(self, state: State, name: Str) -> Rule? {
-  @open(try state.retention.get((@player(), name))).rule
+fn Library.find_retention(self, state: State, name: Str) -> Retention? {
+  @open(try state.retention.get((@player(), name)))
 }
 
-pub fn Library.set_rule(self, edit state: State, name: Str, wanted: Rule?) {
+pub fn Library.rule(self, state: State, name: Str) -> Rule? { @find_retention(state, name)?.rule }
+
+pub fn Library.set_rule(self, edit state: State, name: Str, wanted: Rule?, now: Moment) {
   key = (@player(), name)
-  match wanted {
-    some(rule) => state.retention.put(key, Private(@player(), Retention { rule }))
-    none => state.retention.remove(key)
-  }
+  rule = wanted else return state.retention.remove(key)
+  thin_at = @find_retention(state, name)?.thin_at
+  state.retention.put(key, Private(@player(), Retention { rule, thin_at }))
+  @thin_soon(edit state, name, now)
+}
+
+// A slot is thinned in batches that are this far apart, which leaves the job's core time for
+// requests. At this pace, 10,000 saves are thinned in 20 s.
+pub const thinning_pace = 50ms
+
+// For a change that may leave a save with no reason to be kept. It never puts thinning off, so a
+// stream of uploads can't stop it.
+fn Library.thin_soon(self, edit state: State, name: Str, now: Moment) {
+  retention = @find_retention(state, name) else return
+  soon = now + thinning_pace
+  if retention.thin_at is some(due) and due <= soon { return }
+
+  @set_thin_at(edit state, name, soon)
+}
+
+pub fn Library.set_thin_at(self, edit state: State, name: Str, thin_at: Moment?) {
+  rule = @rule(state, name) else panic("only a slot with a rule is thinned")
+  state.retention.put((@player(), name), Private(@player(), Retention { rule, thin_at }))
 }

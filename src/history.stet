@@ -59,7 +59,7 @@ fn delete_save(caller: SignedIn<Text>, request: Request, slot: Name, id: Name) -
     library = access.own_library_in(tx)
     save = library.save(state, slot, id).save
     remaining = slot_without(state, library, slot, id)
-    library.put_slot(edit state, slot, remaining)
+    library.put_slot(edit state, slot, remaining, tx.now)
     library.remove_save(edit state, slot, save)
     http.empty(204)
   })

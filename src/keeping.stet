@@ -26,7 +26,7 @@ fn set_rule(caller: SignedIn<Text>, request: Request, slot: Str, rule: Rule?) ->
   database.write(request, caller, (state, tx) => {
     library = access.own_library_in(tx)
     _ = history.slot_with_saves(state, library, slot)
-    library.set_rule(edit state, slot, rule)
+    library.set_rule(edit state, slot, rule, tx.now)
     http.empty(204)
   })
 }
@@ -47,7 +47,7 @@ fn set_pinned(
   is_pinned: Bool,
 ) -> Response {
   database.write(request, caller, (state, tx) => {
-    access.own_library_in(tx).set_pinned(edit state, slot, id, is_pinned)
+    access.own_library_in(tx).set_pinned(edit state, slot, id, is_pinned, tx.now)
     http.empty(204)
   })
 }

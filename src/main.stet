@@ -23,6 +23,7 @@ import ./privacy
 import ./state { admin_role, database, support_role }
 import ./support
 import ./sync
+import ./thinning
 import ./uploads
 
 // A stored row can only be read by the rules, and through functions whose claims say for whom.
@@ -34,7 +35,7 @@ claim never uses private_rows.read_as except [
 ]
 
 // A save's bytes leave only by the route that checks the device, and a save or a slot is removed
-// only by the route that's asked to.
+// only by the route that's asked to, or by thinning.
 claim never uses attachments.send except [downloads.download]
 
 claim never uses access.Library.remove_save except [
@@ -43,6 +44,7 @@ claim never uses access.Library.remove_save except [
   access.Library.thin_save,
 ]
 
+claim never uses access.Library.thin_save except [thinning.thin_batch]
 claim never uses access.Library.remove_slot except [history.delete_all_of]
 
 // Comparing a slot's live saves in pairs can take a second, so it's never done in a change, which
@@ -58,6 +60,7 @@ fn add_routes(edit router: http.Router<Text>) {
   sync.add_routes(edit router)
   support.add_routes(edit router)
   leftovers.add_job(edit router)
+  thinning.add_job(edit router)
   router.health("/healthz", () => true)
 }
 

@@ -108,8 +108,8 @@ fn set_up_customer(name: Str) -> Customer {
 
   expect player.delete("{slot}/saves/{name}-2").status() == 204
 
+  expect player.delete("{slot}/saves/{sent.id}/pin").status() == 204
   expect player.put("{slot}/saves/{sent.id}/pin", "").status() == 204
-  expect player.delete("{slot}/saves/{name}-1/pin").status() == 204
 
   expect player.put("{slot}/retention", `{"recent":9,"every":2,"checkpoints":1}`).status() == 204
 

@@ -33,6 +33,12 @@ pub fn Rule.is_checkpoint(self, number: Size, saves_made: Size) -> Bool {
   number % @interval == 0 and number > saves_made - @interval * @checkpoints
 }
 
+// Newest first. Some of these may have been deleted, or thinned under an earlier rule.
+pub fn Rule.checkpoint_numbers(self, saves_made: Size) -> List<Int> {
+  reached = saves_made / @interval
+  List.filled_by(min(@checkpoints, reached), i => (reached - i) * @interval)
+}
+
 pub spec fn has_reason(reason: KeptFor, save: Save, slot: Slot, rule: Rule?, marks: Marks) -> Bool {
   age = slot.saves_made - save.lineage.number
   match reason {

@@ -26,3 +26,12 @@ test "a save has every reason that applies, in order" {
   expect reasons_to_keep(save, slot_with([save]), rule, marks)
     == [:live, :recent, :checkpoint, :before_update, :set_aside, :restore, :pinned]
 }
+
+type SavesMade = Int where 0 <= it <= 60
+
+test "a rule lists just its checkpoints" (saves_made: SavesMade) {
+  rule = Rule { recent: 1, interval: each(1, 2, 7), checkpoints: each(0, 1, 3, 1_000) }
+  numbers = List.filled_by<Size>(saves_made, i => saves_made - i)
+  expect rule.checkpoint_numbers(saves_made)
+    == numbers.filter(n => rule.is_checkpoint(n, saves_made)).map<Int>(n => n)
+}

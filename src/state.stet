@@ -45,7 +45,18 @@ pub DeletedSlotIndexes is store.Indexes<(Text, Text), Private<DeletedSlot>> {
   }
 }
 
-pub data Retention { rule: Rule }
+pub data Retention {
+  rule: Rule,
+  thin_at: Moment?,  // when thinning.stet next looks at the slot, until it finds nothing more to do
+}
+
+pub data RetentionIndexes { thin_at: store.Due }
+
+pub RetentionIndexes is store.Indexes<(Text, Text), Private<Retention>> {
+  fn add_keys(edit self, _key: (Text, Text), stored: Private<Retention>) {
+    @thin_at.add(stored.read_for_index(@thin_at).thin_at)
+  }
+}
 
 pub data ThinnedIndexes {
   branch: store.Index<(Text, Text, Int, Int)>,  // by player, slot, branch and number
@@ -77,7 +88,8 @@ pub type State {
   pub marks: store.Table<SaveKey, Private<Marks>, store.OnDisk> = store.Table(),
 
   // Only a slot that has a rule has a row here.
-  pub retention: store.Table<(Text, Text), Private<Retention>, store.OnDisk> = store.Table(),
+  pub retention: store.Table<(Text, Text), Private<Retention>, store.OnDisk, RetentionIndexes> =
+    store.Table(),
 
   // A thinned save's id is in `deleted` too. Once its slot is deleted, its row here means nothing.
   pub thinned: store.Table<SaveKey, Private<ThinnedSave>, store.OnDisk, ThinnedIndexes> =
@@ -182,7 +194,15 @@ pub State is saved_state.Stored {
       deleted_slots.all_changes(before.deleted_slots, (key, _, _) => key.0 == tx.user_id)
     own_marks = marks.all_changes(before.marks, (key, _, now) => may_change(tx, key.0, now is none))
     own_thinned = thinned.all_changes(before.thinned, (key, _, _) => key.0 == tx.user_id)
-    own_rows = own_slots and own_saves and own_ids and own_deletions and own_marks and own_thinned
+    own_retention =
+      retention.all_changes(before.retention, (key, _, now) => may_change(tx, key.0, now is none))
+    own_rows = own_slots
+      and own_saves
+      and own_ids
+      and own_deletions
+      and own_marks
+      and own_retention
+      and own_thinned
     kept_own_rows = tx.keeps_rule("a player can change only their own saves", own_rows)
     proved require kept_own_rows
 

@@ -61,7 +61,7 @@ fn put_deleted(edit state: State, player: Str, id: Str) {
 
 fn put_rule(edit state: State, player: Str, name: Str = "main", recent: Recent = 1) {
   rule = Rule { recent, interval: 1, checkpoints: 0 }
-  state.retention.put((player, name), Private(player, Retention { rule }))
+  state.retention.put((player, name), Private(player, Retention { rule, thin_at: none }))
 }
 
 fn put_thinned(edit state: State, player: Str, id: Str) {
@@ -111,7 +111,11 @@ test "a row belongs to the player whose key it has" {
   expect broken_rule("bo", state => state.deleted_slots.put(("bo", "main"), deletion)) == rule
   marks = Private("ann", every_mark)
   expect broken_rule("bo", state => state.marks.put(("bo", "main", "a"), marks)) == rule
-  kept = Private("ann", Retention { rule: Rule { recent: 1, interval: 1, checkpoints: 0 } })
+  kept = Private("ann", Retention {
+    rule: Rule { recent: 1, interval: 1, checkpoints: 0 },
+    thin_at: none,
+  })
+
   expect broken_rule("bo", state => state.retention.put(("bo", "main"), kept)) == rule
   thinned = Private("ann", row().save.thinned())
   expect broken_rule("bo", state => state.thinned.put(("bo", "main", "a"), thinned)) == rule
@@ -233,7 +237,8 @@ test "only its player sets or removes a slot's rule" {
   expect broken_rule("ann", state => put_rule(edit state, "ann", recent: 2)) is none
   expect broken_rule("sam", state => put_rule(edit state, "ann", recent: 2), admin_role) == rule
   expect broken_rule("sam", state => put_rule(edit state, "ann", "other"), admin_role) == rule
-  expect broken_rule("sam", state => state.retention.remove(("ann", "main")), admin_role) == rule
+  expect broken_rule("sam", state => state.retention.remove(("ann", "main")), admin_role)
+    == "a player can change only their own saves"
 }
 
 test "a thinned save stays so until its slot is deleted" {

@@ -86,7 +86,7 @@ fn restore(
     was_live = restarted.live_ids()
     restart(edit restarted, row.save, state, library, slot)
     library.mark_set_aside(edit state, slot, was_live, restarted)
-    library.put_slot(edit state, slot, restarted)
+    library.put_slot(edit state, slot, restarted, tx.now)
     library.insert_save(edit state, slot, row)
     tx.log_after_commit("staff {tx.user_id} restored a save of {library.player()} in slot {slot}")
     Created(SaveView(row.save)).respond()

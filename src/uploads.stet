@@ -185,7 +185,7 @@ fn add_save(
   }
 
   prove slot.follows_arrival(was, save, was_deleted) and slot.saves_made == lineage.number
-  library.put_slot(edit state, slot_name, slot)
+  library.put_slot(edit state, slot_name, slot, tx.now)
   library.insert_save(edit state, slot_name, SaveRow { save, contents })
   save
 }

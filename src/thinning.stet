@@ -1,0 +1,62 @@
+// Thins the saves that have no reason to be kept, in each slot that has a rule. A batch is chosen
+// and thinned in one change, so a reason counts however late it was gained.
+import server/http
+import server/jobs
+import server/saved_state { Tx }
+import ./access { Library }
+import ./retention { Rule, reasons_to_keep }
+import ./slot { Slot }
+import ./state { State, database }
+
+// Other writers wait for a batch, and a row with the most packs and counters takes about 90 KB.
+const batch = 25
+
+pub fn add_job(edit router: http.Router<Text>) {
+  database.background(edit router, operator => {
+    jobs.when_due(
+      database,
+      state => state.retention.times(it => it.thin_at),
+      (state, tx, (player, slot)) => {
+        tx.act_for(operator, player)
+        thin_batch(edit state, tx, slot)
+      },
+    )
+  })
+}
+
+fn thin_batch(edit state: State, tx: Tx, name: Str) {
+  library = access.own_library_in(tx)
+  rule = library.rule(state, name) else panic("a row that's due is there")
+  slot = library.slot(state, name)
+  var handled = 0
+  for id in candidates(state, library, name, slot, rule) {
+    if handled == batch { break }
+
+    save = library.save(state, name, id).save
+    marks = library.marks(state, name, save)
+    if reasons_to_keep(save, slot, rule, marks).is_empty() {
+      library.thin_save(edit state, name, save)
+      handled += 1
+    } else if marks.is_before_update {
+      library.mark_before_update(edit state, name, id)  // so that it's never a candidate again
+      handled += 1
+    }
+  }
+
+  library.set_thin_at(
+    edit state,
+    name,
+    if handled < batch { none } else { tx.now + access.thinning_pace },
+  )
+}
+
+// The ids of the saves that may have no reason to be kept, oldest first. A slot may keep thousands
+// of large rows, and is looked at after each upload, so this reads none of them.
+fn candidates(state: State, library: Library, name: Str, slot: Slot, rule: Rule) -> List<Text> {
+  checkpoints = rule.checkpoint_numbers(slot.saves_made)
+    .filter_map(number => library.id_at(state, name, number))
+  kept = Set.of(slot.live_ids() + checkpoints + library.marked_ids(state, name))
+  older = library.history(state, name)
+    .through((library.player(), name, rule.recent_after(slot.saves_made)))
+  older.keys().map<Text>(((_, _, id)) => id).filter(id => not kept.has(id))
+}

@@ -1,0 +1,203 @@
+// The console has format 1, and the phone has format 2 and the winter pack.
+import server/scenarios { TestClient }
+import ./main
+import ./scenes {
+  add, admin_settings, at_level, choose, delete_slot, is_refused, kept, log_in, offered, on_phone,
+  pin, remove_rule, restore_for_ann, send_rule, sign_up, tight_rule, unpin, upload,
+}
+
+with scenarios
+
+const console = "format=1"
+const phone = "format=2&pack=winter"
+
+fn with_server(scenario: fn()) { scenarios.run(main.main, settings: admin_settings, scenario) }
+
+fn let_thinning_finish() { scenarios.wait(1m) }
+
+fn left(ann: TestClient) -> Text {
+  let_thinning_finish()
+  kept(ann)
+}
+
+fn tighten(ann: TestClient) {
+  expect send_rule(ann, tight_rule) == 204
+  let_thinning_finish()
+}
+
+// Uploads s1, s2 and so on, each the child of the one before.
+fn play_on(ann: TestClient, first: Int, last: Int) {
+  for level in first..=last {
+    add(ann, at_level("s{level}", level, if level == 1 { none } else { "s{level - 1}" }))
+  }
+}
+
+// Uploads a new save, and returns its number and branch once thinning has finished.
+fn place_of(ann: TestClient, sent: scenes.Sent) -> (Int, Int) {
+  reply = upload(ann, sent)
+  expect reply.status() == 201
+  let_thinning_finish()
+  (reply.int_at("number"), reply.int_at("branch"))
+}
+
+test "a rule leaves the recent saves and the checkpoints" {
+  with_server(() => {
+    ann = sign_up("ann")
+    play_on(ann, 1, 12)
+    expect left(ann) == "s12(live) " + List.filled_by(11, i => "s{11 - i}()").join(" ")
+    expect ann.get("/slots/main/saves").json_at("retention") == "null"
+
+    rule = `{"recent":2,"every":5,"checkpoints":2}`
+    expect send_rule(ann, rule) == 204 and ann.get("/slots/main/saves").json_at("retention") == rule
+    expect left(ann) == "s12(live recent) s11(recent) s10(checkpoint) s5(checkpoint)"
+    expect ann.get("/slots/main/saves/s9/data?{console}").status() == 404
+    expect restore_for_ann(log_in("admin"), "s9", 12).status() == 404
+    expect pin(ann, "s9") == 404 and unpin(ann, "s9") == 404
+    expect ann.delete("/slots/main/saves/s9").status() == 404
+
+    play_on(ann, 13, 15)
+    expect left(ann) == "s15(live recent checkpoint) s14(recent) s10(checkpoint)"
+  })
+}
+
+test "a pinned save stays until it's unpinned, and every save stays once the rule is removed" {
+  with_server(() => {
+    (ann, bo) = (sign_up("ann"), sign_up("bo"))
+    expect send_rule(ann, tight_rule) == 404
+    play_on(ann, 1, 3)
+    expect pin(ann, "s1") == 204 and pin(ann, "s1") == 204
+    expect send_rule(ann, `{"recent":0,"every":1,"checkpoints":0}`) == 400
+    expect send_rule(ann, `{"recent":1,"checkpoints":0}`) == 400
+    expect send_rule(bo, tight_rule) == 404 and pin(bo, "s2") == 404
+    expect left(ann) == "s3(live) s2() s1(pinned)"
+
+    tighten(ann)
+    expect left(ann) == "s3(live recent) s1(pinned)"
+    expect unpin(ann, "s1") == 204 and left(ann) == "s3(live recent)"
+
+    expect remove_rule(ann) == 204
+    play_on(ann, 4, 5)
+    expect left(ann) == "s5(live) s4() s3()"
+  })
+}
+
+test "a thinned save serves as a parent, and isn't stored when it's sent again" {
+  with_server(() => {
+    ann = sign_up("ann")
+    add(ann, at_level("a", 1))
+    first = upload(ann, at_level("b", 2, "a"))
+    add(ann, at_level("c", 3, "b"))
+    tighten(ann)
+    expect left(ann) == "c(live recent)"
+
+    expect place_of(ann, at_level("x", 1, "a", stars: 1)) == (4, 4)
+    expect offered(ann, console) == "choose c x"
+
+    again = upload(ann, at_level("b", 2, "a"))
+    expect again.status() == 200 and again.int_at("number") == 2 and again.body == first.body
+    expect left(ann) == "x(live recent) c(live)"
+    expect ann.get("/slots/main/saves").int_at("saves_made") == 4
+    expect is_refused(upload(ann, at_level("b", 9, "a")), 409, "id_taken")
+
+    expect choose(ann, console, "x", ["c"]).status() == 200
+    add(ann, at_level("y", 1, "x", stars: 2))
+    expect left(ann) == "y(live recent) c(set_aside)"
+    expect restore_for_ann(log_in("admin"), "c", 5).status() == 201
+  })
+}
+
+test "a thinned save's branch is continued once, and then forks" {
+  with_server(() => {
+    ann = sign_up("ann")
+    for sent in [
+      at_level("a", 1),
+      at_level("b", 5, "a"),
+      at_level("x", 2, "a"),
+      at_level("c", 6, "b"),
+    ] {
+      add(ann, sent)
+    }
+
+    tighten(ann)
+    expect left(ann) == "c(live recent)" and offered(ann, console) == "play c"
+    expect place_of(ann, at_level("y", 3, "x")) == (5, 3) and offered(ann, console) == "play c"
+    expect place_of(ann, at_level("z", 4, "x")) == (6, 6) and offered(ann, console) == "play c"
+
+    // By now, what continued that branch has been thinned too.
+    expect left(ann) == "z(recent) c(live)" and place_of(ann, at_level("w", 4, "x")) == (7, 7)
+  })
+}
+
+test "a thinned save's children stand against a restore as it did" {
+  with_server(() => {
+    ann = sign_up("ann")
+    add(ann, at_level("a", 1))
+    add(ann, at_level("b", 9, "a"))
+    restored = restore_for_ann(log_in("admin"), "a", 2).text_at("id")
+    add(ann, at_level("c", 2, restored))
+    add(ann, at_level("d", 3, "c"))
+    tighten(ann)
+    expect left(ann) == "d(live recent) {restored}(restore) b(set_aside)"
+
+    _ = place_of(ann, at_level("e", 4, "c"))
+    expect offered(ann, console) == "play e"
+    _ = place_of(ann, at_level("f", 20, "a"))
+    expect offered(ann, console) == "choose e f"
+    offer = ann.get("/slots/main/offer?{console}")
+    for i in 0..2 {
+      is_f = offer.text_at("choices.{i}.save.id") == "f"
+      expect offer.json_at("choices.{i}.loses.support_restore") == "{is_f}"
+    }
+  })
+}
+
+test "an older version falls back on its last save before the update" {
+  with_server(() => {
+    ann = sign_up("ann")
+    add(ann, at_level("a", 1))
+    add(ann, at_level("b", 2, "a"))
+    add(ann, on_phone(at_level("p", 3, "b")))
+    add(ann, at_level("c", 2, "b", stars: 1))
+    tighten(ann)
+    expect left(ann) == "c(live recent) p(live) b(before_update)"
+
+    expect choose(ann, phone, "p", ["c"]).status() == 200
+    expect left(ann) == "c(recent set_aside) p(live) b(live before_update)"
+    expect offered(ann, console) == "play b"
+    expect ann.get("/slots/main/saves/b/data?{console}").body == "bytes of b"
+  })
+}
+
+test "an older version can't fall back on a save that was thinned before the update" {
+  with_server(() => {
+    ann = sign_up("ann")
+    add(ann, at_level("b", 2))
+    add(ann, at_level("c", 2, "b", stars: 1))
+    tighten(ann)
+    add(ann, on_phone(at_level("p", 3, "b")))
+    expect choose(ann, phone, "p", ["c"]).status() == 200
+    expect left(ann) == "p(live recent) c(set_aside)" and offered(ann, console) == "update"
+  })
+}
+
+test "a deleted slot's thinned saves are deleted saves" {
+  with_server(() => {
+    ann = sign_up("ann")
+    add(ann, at_level("a", 1))
+    add(ann, at_level("b", 2, "a"))
+    tighten(ann)
+    expect left(ann) == "b(live recent)" and delete_slot(ann, console, 2).status() == 204
+
+    add(ann, at_level("n", 0))
+    expect ann.get("/slots/main/saves").json_at("retention") == "null"
+    expect is_refused(upload(ann, at_level("child", 2, "a")), 409, "unknown_parent")
+    expect is_refused(upload(ann, at_level("a", 7)), 409, "id_taken")
+    expect place_of(ann, at_level("a", 1)) == (4, 4) and offered(ann, console) == "play n"
+
+    // It can be thinned again, under its new number.
+    add(ann, at_level("m", 1, "n"))
+    tighten(ann)
+    again = upload(ann, at_level("a", 1))
+    expect again.status() == 200 and again.int_at("number") == 4 and left(ann) == "m(live recent)"
+  })
+}
