@@ -314,7 +314,7 @@ pub fn Library.set_rule(self, edit state: State, name: Str, wanted: Rule?, now: 
 }
 
 // A slot is thinned in batches that are this far apart, which leaves the job's core time for
-// requests. At this pace, 10,000 saves are thinned in 20 s.
+// requests. At this pace, 10,000 of the largest rows are thinned in 20 s.
 pub const thinning_pace = 50ms
 
 // For a change that may leave a save with no reason to be kept. It never puts thinning off, so a

@@ -5,11 +5,15 @@ import server/jobs
 import server/saved_state { Tx }
 import ./access { Library }
 import ./retention { Rule, reasons_to_keep }
+import ./save { Save }
 import ./slot { Slot }
 import ./state { State, database }
 
-// Other writers wait for a batch, and a row with the most packs and counters takes about 90 KB.
-const batch = 25
+// Other writers wait for a batch, so it's 250 of the smallest rows, or 27 of those that have the
+// most packs and counters.
+const work_per_batch = 37_500
+
+fn work_for(save: Save) -> Int { 150 + save.needs.packs.size + save.progress.size }
 
 pub fn add_job(edit router: http.Router<Text>) {
   database.background(edit router, operator => {
@@ -28,25 +32,25 @@ fn thin_batch(edit state: State, tx: Tx, name: Str) {
   library = access.own_library_in(tx)
   rule = library.rule(state, name) else panic("a row that's due is there")
   slot = library.slot(state, name)
-  var handled = 0
+  var work = 0
   for id in candidates(state, library, name, slot, rule) {
-    if handled == batch { break }
+    if work >= work_per_batch { break }
 
     save = library.save(state, name, id).save
     marks = library.marks(state, name, save)
     if reasons_to_keep(save, slot, rule, marks).is_empty() {
       library.thin_save(edit state, name, save)
-      handled += 1
+      work += work_for(save)
     } else if marks.is_before_update {
       library.mark_before_update(edit state, name, id)  // so that it's never a candidate again
-      handled += 1
+      work += work_for(save)
     }
   }
 
   library.set_thin_at(
     edit state,
     name,
-    if handled < batch { none } else { tx.now + access.thinning_pace },
+    if work < work_per_batch { none } else { tx.now + access.thinning_pace },
   )
 }
 
