@@ -170,6 +170,24 @@ test "nobody else can tell that Ann has deleted a slot" with scenarios {
   })
 }
 
+test "nobody else can tell that Ann's saves are pinned or thinned" with scenarios {
+  set_time_limit(5m)
+  two_worlds.run(with_server, worlds => {
+    (ann, bo) = (sign_up("ann"), sign_up("bo"))
+    for id in ["a", "b", "c"] { add(ann, Sent { id, contents: "Ann's bytes" }) }
+    _ = worlds.secretly(owner: ann, outsiders: [bo], () => {
+      expect scenes.pin(ann, "a") == 204
+      ann.put("/slots/main/retention", scenes.tight_rule)
+    })
+
+    wait(1m)
+    _ = upload(bo, Sent { id: "d", parent: "b" })
+    for id in ["a", "b"] { _ = upload(bo, Sent { id }) }
+    _ = bo.get("/slots/main/saves")
+    _ = scenes.choose(bo, "format=1", "a", ["b"])
+  })
+}
+
 test "an old session needs the password to delete the account" with scenarios {
   with_server(() => {
     ann = sign_up("ann")

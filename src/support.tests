@@ -165,10 +165,10 @@ test "the log has what staff did by id, and no account's name" {
     (ann, ann_id) = enter("/join", "ann@example.com")
     (sam, sam_id) = enter("/join", "samantha")
     (admin, admin_id) = enter("/login", "bernadette")
-    add(ann, Sent { id: "a" })
+    add(ann, Sent { id: "autosave" })
 
     (slots, role) = ("/support/players/ann@example.com/slots", "/support/staff/samantha")
-    restore = `{"save":"a","saves_made":1,"reason":"ann@example.com asked"}`
+    restore = `{"save":"autosave","saves_made":1,"reason":"ann@example.com asked"}`
     expect admin.put(role, "").status() == 204
     expect sam.get("{slots}/main/saves").status() == 200
     expect sam.post("{slots}/main/restore", restore).status() == 201
@@ -189,6 +189,10 @@ test "the log has what staff did by id, and no account's name" {
     for name in ["example", "samantha", "bernadette"] {
       expect not lines.any(line => line.contains(name))
     }
+
+    expect lines.any(
+      line => line.contains("PUT") and line.contains("main") and line.contains("autosave")
+    )
 
     done = lines.filter(line => line.contains(" restored ") or line.contains(" set the role "))
     expect done.size == 3

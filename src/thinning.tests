@@ -1,6 +1,11 @@
 // The console has format 1, and the phone has format 2 and the winter pack.
+import tasks
+import server/attachments
 import server/scenarios { TestClient }
 import ./main
+import ./samples { sample }
+import ./save { Restore }
+import ./state { SaveRow }
 import ./scenes {
   add, admin_settings, at_level, choose, delete_slot, is_refused, kept, log_in, offered, on_phone,
   pin, remove_rule, restore_for_ann, send_rule, sign_up, tight_rule, unpin, upload,
@@ -199,5 +204,156 @@ test "a deleted slot's thinned saves are deleted saves" {
     tighten(ann)
     again = upload(ann, at_level("a", 1))
     expect again.status() == 200 and again.int_at("number") == 4 and left(ann) == "m(live recent)"
+  })
+}
+
+// More small saves than one batch takes.
+const many = 260
+
+test "batches get past the saves that are kept, even with no marks, and touch no other slot" {
+  var state = State {}
+  tx = saved_state.fake_tx("ann", Moment.epoch())
+  (library, contents) = (access.own_library_in(tx), attachments.fake_file("x"))
+
+  // As an earlier release stored them: restores, then saves that were each followed by an update,
+  // and then plain ones, which all descend from the last of those.
+  for number in 1..=(3 * many) {
+    var save = sample(number, [])
+    if number <= many { save.restore = Restore { by: "sam", reason: "asked" } }
+    if number > many + 1 { save.lineage.earlier_version = min(number - 1, 2 * many) }
+    for slot in ["main", "main2"] {
+      library.insert_save(edit state, slot, SaveRow { save, contents })
+    }
+  }
+
+  library.put_slot(edit state, "main", Slot(3 * many + 1), tx.now)
+  library.set_rule(edit state, "main", Rule { recent: 1, interval: 1, checkpoints: 0 }, tx.now)
+  var batches = 0
+  while state.retention.all_by(it => it.thin_at.index).count() > 0 {
+    thin_batch(edit state, tx, "main")
+    batches += 1
+  }
+
+  expect batches == 3 and state.thinned.size() == many and state.deleted.size() == many
+  expect library.history(state, "main").keys().map(key => key.2)
+    == List.filled_by(2 * many, i => "s{i + 1}")
+  expect state.saves.count_under(("ann", "main2")) == 3 * many
+}
+
+test "a save stays from before an update once its descendants have all been thinned" {
+  with_server(() => {
+    ann = sign_up("ann")
+    add(ann, at_level("a", 1))
+    add(ann, on_phone(at_level("p", 2, "a")))
+    add(ann, at_level("n", 3))
+    add(ann, on_phone(at_level("q", 4)))
+    tighten(ann)
+    expect left(ann) == "q(live recent) n(live) a(before_update)"
+  })
+}
+
+test "a restore makes way for thinning, as an upload does" {
+  with_server(() => {
+    ann = sign_up("ann")
+    play_on(ann, 1, 2)
+    expect send_rule(ann, `{"recent":2,"every":1,"checkpoints":0}`) == 204
+    expect left(ann) == "s2(live recent) s1(recent)"
+    id = restore_for_ann(log_in("admin"), "s1", 2).text_at("id")
+    expect left(ann) == "{id}(live recent restore) s2(recent set_aside)"
+
+    scenarios.wait(1h)
+    expect ann.get("/slots/main/saves/{id}/data?{console}").body == "bytes of s1"
+  })
+}
+
+test "a save that gains a reason just as it's due to be thinned is kept, unless it was too late" {
+  with_server(() => {
+    (ann, admin) = (sign_up("ann"), log_in("admin"))
+    play_on(ann, 1, 3)
+    delay = each(0ms, 45ms, 50ms, 55ms, 1s)
+    statuses = simulate(only: [], () => tasks.map_index(4, i => {
+      if i == 0 { return send_rule(ann, tight_rule) }
+
+      _ = tasks.sleep(delay)
+      match i {
+        1 => pin(ann, "s1")
+        2 => upload(ann, on_phone(at_level("p", 4, "s2"))).status()
+        else => restore_for_ann(admin, "s1", 3).status()
+      }
+    }))
+
+    history = left(ann)
+    expect statuses[0] == 204 and statuses[2] == 201
+    expect statuses[1] == if history.contains("s1(") { 204 } else { 404 }
+    expect history.contains("s1(pinned)") == history.contains("s1(")
+    expect history.contains("s2(before_update)") == history.contains("s2(")
+
+    // The first batch takes both of them if it comes before both requests.
+    if delay == 1s {
+      expect history == "p(live recent) s3(live)" and statuses[3] == 404
+    }
+
+    if statuses[3] == 201 {
+      id = ann.get("/slots/main/offer?{console}").text_at("save.id")
+      scenarios.wait(1h)
+      expect ann.get("/slots/main/saves/{id}/data?{console}").body == "bytes of s1"
+    }
+  })
+}
+
+test "what a change of mind finds in the history is kept" {
+  with_server(() => {
+    ann = sign_up("ann")
+    play_on(ann, 1, 3)
+    expect send_rule(ann, tight_rule) == 204
+    way = each("pin", "update", "widen", "remove")
+    match way {
+      "pin" => expect pin(ann, "s1") == 204
+      "update" => add(ann, on_phone(at_level("p", 4, "s1")))
+      "widen" => expect send_rule(ann, `{"recent":3,"every":1,"checkpoints":0}`) == 204
+      else => expect remove_rule(ann) == 204
+    }
+
+    expect left(ann).contains("s1(")
+  })
+}
+
+test "whatever fails, thinning ends, frees the files, and leaves each save whole or thinned" {
+  with_server(() => {
+    ann = sign_up("ann")
+    play_on(ann, 1, 3)
+    reply = simulate(() => {
+      sent = ann.put("/slots/main/retention", tight_rule)
+      scenarios.wait(1s)  // so that faults reach the job too
+      sent
+    })
+
+    has_rule = ann.get("/slots/main/saves").json_at("retention") == tight_rule
+    expect has_rule or reply.end is not :status(204)
+    expect left(ann) == if has_rule { "s3(live recent)" } else { "s3(live) s2() s1()" }
+    again = upload(ann, at_level("s2", 2, "s1"))
+    expect again.status() == 200 and again.int_at("number") == 2
+
+    scenarios.wait(1h)
+    expect scenarios.count_files_containing("bytes of ") == if has_rule { 1 } else { 3 }
+  })
+}
+
+test "a slot or an account can be deleted while it's due to be thinned" {
+  with_server(() => {
+    ann = sign_up("ann")
+    play_on(ann, 1, 3)
+    since = scenarios.checkpoint()
+    expect send_rule(ann, tight_rule) == 204
+    scenarios.wait(each(0ms, 48ms, 49ms, 50ms))
+    path = each("/me", "/slots/main?{console}&saves_made=3")
+    expect ann.delete(path).status() == 204
+
+    // No job has failed.
+    scenarios.wait(10s)
+    expect since.log_lines().all(line => line.contains("audit: ") or line.ends_with("was removed"))
+
+    scenarios.wait(1h)
+    expect scenarios.count_files_containing("bytes of ") == 0
   })
 }
