@@ -1,5 +1,7 @@
 // Who may see what. Handlers look inside rows only through a Library, and don't test the caller
 // themselves.
+part access_retention
+
 import error
 import server/http
 import server/members
@@ -9,7 +11,10 @@ import server/store
 import ./retention { Marks, Rule }
 import ./save { Fingerprint, Lineage, Save, ThinnedSave }
 import ./slot { Slot, max_live_saves }
-import ./state { DeletedSlot, Retention, SaveKey, SaveRow, State, admin_role, support_role }
+import ./state {
+  DeletedSlot, MarksTable, Retention, RetentionTable, gains_marks, is_rescheduled, marks_in,
+  rule_in, SaveKey, SaveRow, State, admin_role, support_role,
+}
 
 type History = store.Iter<SaveKey, Private<SaveRow>, store.OnDisk, store.ByIndex<(Text, Text, Int)>>
 
@@ -114,6 +119,11 @@ pub fn Library.save(self, state: State, slot: Str, id: Str) -> SaveRow {
 }
 
 pub fn Library.insert_save(self, edit state: State, slot: Str, take row: SaveRow) {
+  spec id = (old row).save.id
+  claim identical(state.row_at(@reader.owner, slot, id), some(old row))
+  claim (old state).any_row_at(@reader.owner, slot, id) is none
+  claim state.saves.differs_only_at(old state.saves, (@reader.owner, slot, id))
+
   if row.save.lineage.number <= @deleted_through(state, slot) {
     panic("a slot's numbers go on from its deletion")
   }
@@ -128,12 +138,11 @@ pub fn Library.remove_save(self, edit state: State, slot: Str, save: Save) {
     state.deleted.insert(key, Private(@player(), save.fingerprint()))
   }
 
-  state.marks.remove(key)
+  @hand_on_marks(edit state.marks, slot, save.id, @earlier_version_id(state, slot, save))
+}
 
-  // This may have been the last save to show that its ancestor came before an update.
-  if save.lineage.earlier_version is some(number) and @id_at(state, slot, number) is some(id) {
-    @mark_before_update(edit state, slot, id)
-  }
+fn Library.earlier_version_id(self, state: State, slot: Str, save: Save) -> Text? {
+  @id_at(state, slot, try save.lineage.earlier_version)
 }
 
 // The id of the save that has this number, which may have gone with its slot. A proof doesn't know
@@ -144,69 +153,10 @@ pub fn Library.id_at(self, state: State, slot: Str, number: Int) -> Text? {
   id
 }
 
-fn Library.stored_marks(self, state: State, slot: Str, id: Str) -> Marks {
-  @open(state.marks.get(@save_key(slot, id)) else return Marks {})
-}
-
-// A save with no mark has no row of them.
-fn Library.put_marks(self, edit state: State, slot: Str, id: Str, marks: Marks) {
-  key = @save_key(slot, id)
-  if marks == Marks {} {
-    state.marks.remove(key)
-  } else {
-    state.marks.put(key, Private(@player(), marks))
-  }
-}
-
-// The lineage of a save's descendants shows that it came before an update, even in data from before
-// there were marks. So that mark needn't be stored until one of those is removed.
-pub fn Library.marks(self, state: State, slot: Str, save: Save) -> Marks {
-  var marks = @stored_marks(state, slot, save.id)
-  descendants =
-    state.saves.count_by(it => it.earlier_version, (@player(), slot, save.lineage.number))
-  if descendants > 0 { marks.is_before_update = true }
-  marks
-}
-
-pub fn Library.marked_ids(self, state: State, slot: Str) -> List<Text> {
-  state.marks.all().under((@player(), slot)).keys().map<Text>(((_, _, id)) => id)
-}
-
-pub fn Library.mark_before_update(self, edit state: State, slot: Str, id: Str) {
-  @put_marks(edit state, slot, id, Marks {
-    ..@stored_marks(state, slot, id),
-    is_before_update: true,
-  })
-}
-
-// Fails unless the save is in the history.
-pub fn Library.set_pinned(
-  self,
-  edit state: State,
-  slot: Str,
-  id: Str,
-  is_pinned: Bool,
-  now: Moment,
-) {
-  _ = @save(state, slot, id)
-  @put_marks(edit state, slot, id, Marks { ..@stored_marks(state, slot, id), is_pinned })
-  if not is_pinned { @thin_soon(edit state, slot, now) }
-}
-
-// Marks each save that a choice or a restore has taken out of the live ones.
-pub fn Library.mark_set_aside(self, edit state: State, name: Str, was_live: [Text], now: Slot) {
-  for id in was_live {
-    if now.live.any(save => save.id == id) { continue }
-    @put_marks(edit state, name, id, Marks {
-      ..@stored_marks(state, name, id),
-      was_set_aside: true,
-    })
-  }
-}
-
 // Removes the row of a save that went with its slot, and leaves any other alone.
 pub fn Library.clear_leftover(self, edit state: State, slot: Str, id: Str) {
   claim state.follows_clearing(old state, @reader.owner, slot)
+  claim state.saves.differs_only_at(old state.saves, (@reader.owner, slot, id))
 
   if @find_leftover(state, slot, id) is some(save) { @remove_save(edit state, slot, save) }
 }
@@ -229,6 +179,11 @@ pub fn Library.is_tip(self, state: State, slot: Str, save: Lineage) -> Bool {
 }
 
 pub fn Library.thin_save(self, edit state: State, slot: Str, save: Save) {
+  claim if @has_save(old state, slot, save)
+      and (old state).may_thin((@reader.owner, slot, save.id)) {
+    state.follows_thinning(old state, @reader.owner, slot)
+  }
+
   if @find_thinned(state, slot, save.id) is not none {
     panic("a save in the history isn't thinned")
   }
@@ -239,6 +194,8 @@ pub fn Library.thin_save(self, edit state: State, slot: Str, save: Save) {
 
 // A save that was thinned before its slot was deleted is only a deleted save.
 pub fn Library.find_thinned(self, state: State, slot: Str, id: Str) -> ThinnedSave? {
+  claim identical(result, state.thinned_at(@reader.owner, slot, id))
+
   thinned = @open(try state.thinned.get(@save_key(slot, id)))
   if thinned.lineage.number > @deleted_through(state, slot) { thinned } else { none }
 }
@@ -279,13 +236,16 @@ pub fn Library.slot(self, state: State, name: Str) -> Slot {
 }
 
 pub fn Library.put_slot(self, edit state: State, name: Str, take slot: Slot, now: Moment) {
+  claim identical(state.slot_at(@reader.owner, name), some(old slot))
+  claim state.slots.differs_only_at(old state.slots, (@reader.owner, name))
+
   state.slots.put((@player(), name), Private(@player(), slot))
-  @thin_soon(edit state, name, now)
+  @thin_soon(edit state.retention, name, now)
 }
 
 pub fn Library.remove_slot(self, edit state: State, name: Str, slot: Slot, now: Moment) {
   state.slots.remove((@player(), name))
-  @set_rule(edit state, name, none, now)
+  @set_rule(edit state.retention, name, none, now)
   @put_deletion(edit state, name, DeletedSlot { saves_made: slot.saves_made, clear_at: now })
 }
 
@@ -296,38 +256,8 @@ pub fn Library.find_deletion(self, state: State, name: Str) -> DeletedSlot? {
 }
 
 pub fn Library.put_deletion(self, edit state: State, name: Str, deletion: DeletedSlot) {
+  claim state.slot_deleted_at(@reader.owner, name) == deletion.saves_made
+  claim state.deleted_slots.differs_only_at(old state.deleted_slots, (@reader.owner, name))
+
   state.deleted_slots.put((@player(), name), Private(@player(), deletion))
-}
-
-fn Library.find_retention(self, state: State, name: Str) -> Retention? {
-  @open(try state.retention.get((@player(), name)))
-}
-
-pub fn Library.rule(self, state: State, name: Str) -> Rule? { @find_retention(state, name)?.rule }
-
-pub fn Library.set_rule(self, edit state: State, name: Str, wanted: Rule?, now: Moment) {
-  key = (@player(), name)
-  rule = wanted else return state.retention.remove(key)
-  thin_at = @find_retention(state, name)?.thin_at
-  state.retention.put(key, Private(@player(), Retention { rule, thin_at }))
-  @thin_soon(edit state, name, now)
-}
-
-// A slot is thinned in batches that are this far apart, which leaves the job's core time for
-// requests. At this pace, 10,000 of the largest rows are thinned in 20 s.
-pub const thinning_pace = 50ms
-
-// For a change that may leave a save with no reason to be kept. It never puts thinning off, so a
-// stream of uploads can't stop it.
-fn Library.thin_soon(self, edit state: State, name: Str, now: Moment) {
-  retention = @find_retention(state, name) else return
-  soon = now + thinning_pace
-  if retention.thin_at is some(due) and due <= soon { return }
-
-  @set_thin_at(edit state, name, soon)
-}
-
-pub fn Library.set_thin_at(self, edit state: State, name: Str, thin_at: Moment?) {
-  rule = @rule(state, name) else panic("only a slot with a rule is thinned")
-  state.retention.put((@player(), name), Private(@player(), Retention { rule, thin_at }))
 }

@@ -72,6 +72,12 @@ fn slot_without(state: State, library: Library, slot: Str, id: Str) -> Slot {
       and result.saves_made == was.saves_made
   }
 
+  claim if succeeds {
+    every save in state.slot_or_empty(library.player(), slot).live {
+      save.id == id or result.has_live(save.id)
+    }
+  }
+
   claim if succeeds and state.has_live_saves_in_history() {
     every live in result.live { library.has_save(state, slot, live) and live.id != id }
   }
@@ -124,11 +130,16 @@ fn delete_all_of(edit state: State, tx: Tx, name: Str, installed: Installed, sav
   // The slot is gone, with all of its saves, and no other is touched.
   claim if succeeds {
     state.slot_at(tx.user_id, name) is none
+      and state.rule_at(tx.user_id, name) is none
       and state.slot_deleted_at(tx.user_id, name) == saves_seen
   }
 
   claim if succeeds and (old state).has_no_mark_from_the_future() {
     every id: Text { state.row_at(tx.user_id, name, id) is none }
+  }
+
+  claim if succeeds and (old state).has_no_thinned_mark_from_the_future() {
+    every id: Text { state.thinned_at(tx.user_id, name, id) is none }
   }
 
   claim state.slots.differs_only_at(old state.slots, (tx.user_id, name))

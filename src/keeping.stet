@@ -1,7 +1,7 @@
 // The routes by which a player says which saves to keep.
 import server/http { Request, Response, SignedIn }
 import server/verbs { Verbs }
-import ./access
+import ./access { Library }
 import ./history
 import ./retention { Rule }
 import ./save { Name }
@@ -23,10 +23,12 @@ fn delete_rule(caller: SignedIn<Text>, request: Request, slot: Name) -> Response
 }
 
 fn set_rule(caller: SignedIn<Text>, request: Request, slot: Str, rule: Rule?) -> Response {
+  claim before Library.set_rule(_, _, name, stored, _) { name == slot and stored == rule }
+
   database.write(request, caller, (state, tx) => {
     library = access.own_library_in(tx)
     _ = history.slot_with_saves(state, library, slot)
-    library.set_rule(edit state, slot, rule, tx.now)
+    library.set_rule(edit state.retention, slot, rule, tx.now)
     http.empty(204)
   })
 }

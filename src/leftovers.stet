@@ -4,7 +4,7 @@ import server/http
 import server/jobs
 import server/saved_state { Tx }
 import ./access
-import ./state { State, database }
+import ./state { State, clearing_keeps_numbers_sound, database }
 
 // Other writers wait for a batch, and a row with the most packs and counters takes about 90 KB.
 const batch = 25
@@ -27,6 +27,9 @@ pub fn add_job(edit router: http.Router<Text>) {
 }
 
 fn clear_batch(edit state: State, tx: Tx, slot: Str) {
+  claim if (old state).has_sound_numbers() { state.has_sound_numbers() }
+  claim if (old state).has_numbers_that_go_on() { state.has_numbers_that_go_on() }
+
   library = access.own_library_in(tx)
   var deletion = library.find_deletion(state, slot) else panic("a row that's due is there")
   saves = state.saves.all_by(it => it.number).under((tx.user_id, slot))
@@ -38,5 +41,8 @@ fn clear_batch(edit state: State, tx: Tx, slot: Str) {
   }
 
   deletion.clear_at = if keys.size < batch { none } else { tx.now + time_per_batch }
+  prove identical(state.deleted_slots, old state.deleted_slots)
+  prove deletion.saves_made == (old state).slot_deleted_at(tx.user_id, slot)
   library.put_deletion(edit state, slot, deletion)
+  proof clearing_keeps_numbers_sound(old state, state, tx.user_id, slot)
 }

@@ -44,8 +44,12 @@ claim never uses access.Library.remove_save except [
   access.Library.thin_save,
 ]
 
-claim never uses access.Library.thin_save except [thinning.thin_batch]
+claim never uses access.Library.thin_save except [thinning.look_at]
 claim never uses access.Library.remove_slot except [history.delete_all_of]
+
+// Thinning runs as the slot's player, so `State.rules` would let it change a rule or a pin.
+claim never uses access.Library.set_rule except [keeping.set_rule, access.Library.remove_slot]
+claim never uses access.Library.set_pinned except [keeping.set_pinned]
 
 // Comparing a slot's live saves in pairs can take a second, so it's never done in a change, which
 // every other writer would wait for.

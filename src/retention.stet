@@ -54,10 +54,20 @@ pub spec fn has_reason(reason: KeptFor, save: Save, slot: Slot, rule: Rule?, mar
   }
 }
 
+pub spec fn has_no_reason(save: Save, slot: Slot, rule: Rule?, marks: Marks) -> Bool {
+  not has_reason(:live, save, slot, rule, marks)
+    and not has_reason(:recent, save, slot, rule, marks)
+    and not has_reason(:checkpoint, save, slot, rule, marks)
+    and not has_reason(:restore, save, slot, rule, marks)
+    and marks == Marks {}
+}
+
 pub fn reasons_to_keep(save: Save, slot: Slot, rule: Rule?, marks: Marks) -> List<KeptFor> {
   claim every reason: KeptFor {
     result.has(reason) == has_reason(reason, save, slot, rule, marks)
   }
+
+  claim result.is_empty() == has_no_reason(save, slot, rule, marks)
 
   // No rule gives up a save that a device may be offered, or the one that has just arrived.
   claim if save.is_among(slot.live) { not result.is_empty() }
@@ -65,7 +75,7 @@ pub fn reasons_to_keep(save: Save, slot: Slot, rule: Rule?, marks: Marks) -> Lis
 
   number = save.lineage.number
   KeptFor.all.filter(reason => match reason {
-    :live => slot.live.any(live => live.id == save.id)
+    :live => slot.has_live(save.id)
     :recent => rule is some(set) and number > set.recent_after(slot.saves_made)
     :checkpoint => rule is some(set) and set.is_checkpoint(number, slot.saves_made)
     :before_update => marks.is_before_update

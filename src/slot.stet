@@ -38,7 +38,13 @@ pub fn Slot.new(saves_made: Size = 0) -> Slot {
 
 pub fn Slot.next_number(self) -> Size { @saves_made + 1 }
 
-pub fn Slot.live_ids(self) -> List<Text> { @live.map<Text>(save => save.id) }
+pub fn Slot.live_ids(self) -> List<Text> {
+  claim every save in @live { result.has(save.id) }
+
+  @live.map<Text>(save => save.id)
+}
+
+pub fn Slot.has_live(self, id: Str) -> Bool { @live.any(save => save.id == id) }
 
 pub fn Slot.add(edit self, save: Save) {
   require save.lineage.number == @saves_made + 1

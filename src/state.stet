@@ -5,7 +5,7 @@ import server/attachments
 import server/private_rows { Private }
 import server/saved_state { Tx }
 import server/store
-import ./retention { Marks, Rule }
+import ./retention { Marks, Rule, has_no_reason }
 import ./save { Fingerprint, Lineage, Save, ThinnedSave }
 import ./slot { Slot }
 
@@ -69,6 +69,11 @@ pub ThinnedIndexes is store.Indexes<SaveKey, Private<ThinnedSave>> {
   }
 }
 
+pub type MarksTable = store.Table<SaveKey, Private<Marks>, store.OnDisk>
+
+pub type RetentionTable =
+  store.Table<(Text, Text), Private<Retention>, store.OnDisk, RetentionIndexes>
+
 // A player's history keeps growing, so it's on disk. Routes look inside a row through access.stet.
 pub type State {
   pub slots: store.Table<(Text, Text), Private<Slot>, store.OnDisk> = store.Table(),
@@ -85,11 +90,10 @@ pub type State {
   ), Private<DeletedSlot>, store.OnDisk, DeletedSlotIndexes> = store.Table(),
 
   // A save's row never changes, so its marks are apart from it. They go when that row does.
-  pub marks: store.Table<SaveKey, Private<Marks>, store.OnDisk> = store.Table(),
+  pub marks: MarksTable = store.Table(),
 
   // Only a slot that has a rule has a row here.
-  pub retention: store.Table<(Text, Text), Private<Retention>, store.OnDisk, RetentionIndexes> =
-    store.Table(),
+  pub retention: RetentionTable = store.Table(),
 
   // A thinned save's id is in `deleted` too. Once its slot is deleted, its row here means nothing.
   pub thinned: store.Table<SaveKey, Private<ThinnedSave>, store.OnDisk, ThinnedIndexes> =
@@ -144,8 +148,16 @@ fn State.is_in_history(self, key: SaveKey, row: SaveRow) -> Bool {
 }
 
 fn State.thinned_lineage(self, key: SaveKey) -> Lineage? {
+  claim result == @thinned_at(key.0, key.1, key.2)?.lineage
+
   lineage = try opened(@thinned.get(key))?.lineage
   if lineage.number > @deleted_through(key.0, key.1) { lineage } else { none }
+}
+
+// This is 0 unless the save's parent was thinned.
+fn State.mark_of_thinned_parent(self, key: SaveKey, save: Save) -> Size {
+  id = save.parent else return 0
+  @thinned_lineage((key.0, key.1, id))?.last_restore else 0
 }
 
 // Once a slot has been made, this is true until its account is removed.
@@ -260,13 +272,8 @@ pub State is saved_state.Stored {
 
     marked = after.all_new_saves(before, (key, row, parent) => {
       lineage = row.save.lineage
-      inherited = match row.save.parent {
-        some(id) => (parent?.save.lineage
-            else before.thinned_lineage((key.0, key.1, id)))?.last_restore
-          else 0
-        none => 0
-      }
-
+      inherited =
+        parent?.save.lineage.last_restore else before.mark_of_thinned_parent(key, row.save)
       lineage.last_restore == if row.save.restore is none { inherited } else { lineage.number }
     })
 
@@ -340,6 +347,14 @@ pub State is saved_state.Stored {
       tx.keeps_rule("a thinned save stays so until its slot is deleted", remembered and stays_out)
     proved require kept_thinned
 
+    // A proof can't see an index on disk. It covers the other reasons to keep a save.
+    no_fallback_lost = thinned.all_changes(before.thinned, (key, _, now) => {
+      number = opened(now)?.lineage.number else return true
+      before.saves.count_by(it => it.earlier_version, (key.0, key.1, number)) == 0
+    })
+
+    tx.guard_rule("a save from before an update isn't thinned", no_fallback_lost)
+
     // Other rules let a slot's saves go once it's forgotten. A proof can't see who is a member.
     slots_last = slots.all_changes(before.slots, (key, was, now) => {
       now is not none
@@ -359,10 +374,12 @@ pub State is saved_state.Stored {
     // These are only proved. promises.stet defines them.
     if not tx.skips_proof {
       proved require if before.has_live_saves_in_history() { after.has_live_saves_in_history() }
-      proved require if before.has_no_mark_from_the_future() { after.has_no_mark_from_the_future() }
+      proved require if before.has_sound_numbers() { after.has_sound_numbers() }
       proved require if before.has_numbers_that_go_on() { after.has_numbers_that_go_on() }
       proved require arrivals_reach_their_slots(before, after)
       proved require slots_change_as_decided(before, after, tx.user_id)
+      proved require saves_set_aside_are_marked(before, after)
+      proved require saves_are_thinned_as_decided(before, after)
     }
   }
 }

@@ -250,6 +250,17 @@ test "a thinned save stays so until its slot is deleted" {
   expect broken_rule("ann", state => put_save(edit state, "ann", "thin")) == rule
 }
 
+test "a save from before an update isn't thinned" {
+  var before = State {}, tx = saved_state.fake_tx("ann", Moment.epoch()), child = sample(2, [])
+  child.lineage.earlier_version = 1
+  put_save(edit before, "ann", "a")
+  add_for_ann(edit before, child)
+  var after = copy before
+  after.thinned.put(("ann", "main", "a"), Private("ann", row().save.thinned()))
+  saved_state.run_rules(before, after, edit tx)
+  expect tx.broken_rule.map(rule => "{rule.text()}") == "a save from before an update isn't thinned"
+}
+
 // Like `broken_rule`, for a player who has an account, and whose id is passed to `make_edit`.
 fn broken_by_member(make_edit: fn(edit State, Str)) -> Text? {
   var signing_up = saved_state.fake_tx("", Moment.epoch())

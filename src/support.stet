@@ -9,7 +9,10 @@ import ./access { Library }
 import ./history { Paging, SavesPage, SlotsPage }
 import ./save { Name, Reason, Restore, Save }
 import ./slot { Slot }
-import ./state { State, database, support_role }
+import ./state {
+  State, database, support_role, storing_keeps_live_saves, storing_keeps_numbers_sound,
+  stored_save_is_the_only_arrival,
+}
 import ./views { SaveView }
 
 pub fn add_routes(edit router: http.Router<Text>) {
@@ -71,6 +74,7 @@ fn restore(
   wanted: RestoreRequest,
 ) -> Response {
   database.write(request, caller, (state, tx) => {
+    spec before = state
     library = access.library_for_support_in(caller, tx, name)
     var row = library.save(state, slot, wanted.save), restarted = library.slot(state, slot)
     if restarted.saves_made != wanted.saves_made {
@@ -85,9 +89,12 @@ fn restore(
     if was_used { panic("the store's ids are new") }
     was_live = restarted.live_ids()
     restart(edit restarted, row.save, state, library, slot)
-    library.mark_set_aside(edit state, slot, was_live, restarted)
+    library.mark_set_aside(edit state.marks, slot, was_live, restarted)
     library.put_slot(edit state, slot, restarted, tx.now)
     library.insert_save(edit state, slot, row)
+    proof storing_keeps_numbers_sound(before, state, library.player(), slot, row.save)
+    proof storing_keeps_live_saves(before, state, library.player(), slot, row.save)
+    proof stored_save_is_the_only_arrival(before, state, library.player(), slot, row.save)
     tx.log_after_commit("staff {tx.user_id} restored a save of {library.player()} in slot {slot}")
     Created(SaveView(row.save)).respond()
   })

@@ -96,7 +96,7 @@ fn settle_conflict(
   _ = database.write(request, caller, (state, tx) => {
     library = access.own_library_in(tx)
     settled = settled_slot(state, library, slot, offer, choice)
-    library.mark_set_aside(edit state, slot, library.slot(state, slot).live_ids(), settled)
+    library.mark_set_aside(edit state.marks, slot, library.slot(state, slot).live_ids(), settled)
     library.put_slot(edit state, slot, settled, tx.now)
     http.empty(204)
   })

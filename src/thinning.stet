@@ -7,7 +7,7 @@ import ./access { Library }
 import ./retention { Rule, reasons_to_keep }
 import ./save { Save }
 import ./slot { Slot }
-import ./state { State, database }
+import ./state { State, database, thinning_carries_over }
 
 // Other writers wait for a batch, so it's 250 of the smallest rows, or 27 of those that have the
 // most packs and counters.
@@ -34,24 +34,38 @@ fn thin_batch(edit state: State, tx: Tx, name: Str) {
   slot = library.slot(state, name)
   var work = 0
   for id in candidates(state, library, name, slot, rule) {
+    invariant state.follows_thinning(old state, tx.user_id, name)
+
     if work >= work_per_batch { break }
 
-    save = library.save(state, name, id).save
-    marks = library.marks(state, name, save)
-    if reasons_to_keep(save, slot, rule, marks).is_empty() {
-      library.thin_save(edit state, name, save)
-      work += work_for(save)
-    } else if marks.is_before_update {
-      library.mark_before_update(edit state, name, id)  // so that it's never a candidate again
-      work += work_for(save)
-    }
+    spec so_far = state
+    work += look_at(edit state, library, name, slot, rule, id)
+    proof thinning_carries_over(old state, so_far, state, tx.user_id, name)
   }
 
-  library.set_thin_at(
-    edit state,
-    name,
-    if work < work_per_batch { none } else { tx.now + access.thinning_pace },
-  )
+  next_batch = if work < work_per_batch { none } else { some(tx.now + access.thinning_pace) }
+  library.set_thin_at(edit state.retention, name, next_batch)
+}
+
+// Thins the save unless it has a reason to be kept, and returns the work that this counts as. A
+// restore is a candidate for every batch, so it counts as none.
+fn look_at(edit state: State, library: Library, name: Str, slot: Slot, rule: Rule, id: Str) -> Int {
+  proved require identical(state.slot_at(library.player(), name), some(slot))
+  proved require state.rule_at(library.player(), name) == rule
+  claim state.follows_thinning(old state, library.player(), name)
+
+  save = library.save(state, name, id).save
+  marks = library.marks(state, name, save)
+  if reasons_to_keep(save, slot, rule, marks).is_empty() {
+    prove state.may_thin((library.player(), name, id))
+    library.thin_save(edit state, name, save)
+  } else if marks.is_before_update {
+    library.mark_before_update(edit state.marks, name, id)  // so that it's never a candidate again
+  } else {
+    return 0
+  }
+
+  work_for(save)
 }
 
 // The ids of the saves that may have no reason to be kept, oldest first. A slot may keep thousands

@@ -227,7 +227,12 @@ test "batches get past the saves that are kept, even with no marks, and touch no
   }
 
   library.put_slot(edit state, "main", Slot(3 * many + 1), tx.now)
-  library.set_rule(edit state, "main", Rule { recent: 1, interval: 1, checkpoints: 0 }, tx.now)
+  library.set_rule(
+    edit state.retention,
+    "main",
+    Rule { recent: 1, interval: 1, checkpoints: 0 },
+    tx.now,
+  )
   var batches = 0
   while state.retention.all_by(it => it.thin_at.index).count() > 0 {
     thin_batch(edit state, tx, "main")

@@ -10,9 +10,10 @@ import server/verbs { Verbs }
 import ./access { Library }
 import ./progress { Progress }
 import ./save { Lineage, Name, Save }
-import ./state { database, SaveRow, State }
+import ./state { database, SaveRow, State, storing_keeps_numbers_sound }
 import ./versions { Format, Label, Needs, Packs }
 import ./views { SaveView }
+import ./slot { Slot }
 
 const max_save_bytes = 16 << 20
 const max_saves_per_player = 10_000
@@ -155,6 +156,9 @@ fn add_save(
       and identical(row.contents, contents)
   }
 
+  claim if succeeds and (old state).has_sound_numbers() { state.has_sound_numbers() }
+  claim if succeeds and (old state).has_numbers_that_go_on() { state.has_numbers_that_go_on() }
+
   library = access.own_library_in(tx)
   if state.saves.count_under(library.player()) >= max_saves_per_player {
     fail error.conflict("You have too many saves. Delete some.", code: "too_many_saves")
@@ -164,12 +168,10 @@ fn add_save(
     fail error.conflict("This account has used all of its ids.", code: "too_many_ids")
   }
 
-  var slot = library.slot_or_empty(state, slot_name)
-  if slot.saves_made == 0 and state.saves.count_under((library.player(), slot_name)) > 0 {
-    panic("a new slot has no history")
-  }
-
+  var slot = slot_to_add_to(state, library, slot_name)
   lineage = lineage_for(state, library, slot_name, sent, slot.next_number())
+  prove if state.has_sound_numbers() { lineage.last_restore <= slot.saves_made }
+
   save = sent.to_save(id, lineage, contents, tx.now)
   if library.find_deleted(state, slot_name, id) is some(fingerprint) {
     if fingerprint != save.fingerprint() { fail id_taken() }
@@ -187,11 +189,36 @@ fn add_save(
   prove slot.follows_arrival(was, save, was_deleted) and slot.saves_made == lineage.number
   library.put_slot(edit state, slot_name, slot, tx.now)
   library.insert_save(edit state, slot_name, SaveRow { save, contents })
+  prove state.has_stored(old state, tx.user_id, slot_name, save)
+  proof storing_keeps_numbers_sound(old state, state, tx.user_id, slot_name, save)
   save
+}
+
+fn slot_to_add_to(state: State, library: Library, name: Str) -> Slot {
+  claim identical(result, state.slot_or_empty(library.player(), name))
+  claim state.has_had_slot(library.player(), name) or state.has_no_rows_for(library.player(), name)
+
+  slot = library.slot_or_empty(state, name)
+  key = (library.player(), name)
+  if slot.saves_made == 0 and state.saves.count_under(key) + state.thinned.count_under(key) > 0 {
+    panic("a new slot has no history")
+  }
+
+  slot
 }
 
 // A thinned save serves as a parent just as it did in the history.
 fn lineage_for(state: State, library: Library, slot: Str, sent: Upload, number: Size) -> Lineage {
+  claim if succeeds { result.number == number }
+  claim if succeeds {
+    result.last_restore == match sent.parent {
+      some(id) => (state.row_at(library.player(), slot, id)?.save.lineage
+          else state.thinned_at(library.player(), slot, id)?.lineage)?.last_restore
+        else 0
+      none => 0
+    }
+  }
+
   id = sent.parent else return Lineage.root(number)
   (parent, has_same_needs) = if library.find_save(state, slot, id) is some(row) {
     (row.save.lineage, row.save.needs == sent.needs())
