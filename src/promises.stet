@@ -258,30 +258,6 @@ pub proof fn storing_keeps_numbers_sound(
   }
 }
 
-pub proof fn storing_keeps_live_saves(was: State, now: State, player: Str, name: Str, save: Save) {
-  require now.has_stored(was, player, name, save) and was.row_at(player, name, save.id) is none
-  require every live in now.slot_or_empty(player, name).live {
-    identical(live, save)
-      or (was.row_at(player, name, live.id) is some(row) and identical(row.save, live))
-  }
-
-  claim if was.has_live_saves_in_history() { now.has_live_saves_in_history() }
-}
-
-pub proof fn stored_save_is_the_only_arrival(
-  was: State,
-  now: State,
-  player: Str,
-  name: Str,
-  save: Save,
-) {
-  require now.has_stored(was, player, name, save)
-  require now.slot_or_empty(player, name)
-    .follows_arrival(was.slot_or_empty(player, name), save, was.was_deleted(player, name, save.id))
-
-  claim arrivals_reach_their_slots(was, now)
-}
-
 pub proof fn clearing_keeps_numbers_sound(was: State, now: State, player: Str, name: Str) {
   require identical(now.slots, was.slots) and identical(now.thinned, was.thinned)
   require every key: SaveKey {

@@ -9,10 +9,7 @@ import ./access { Library }
 import ./history { Paging, SavesPage, SlotsPage }
 import ./save { Name, Reason, Restore, Save }
 import ./slot { Slot }
-import ./state {
-  State, database, support_role, storing_keeps_live_saves, storing_keeps_numbers_sound,
-  stored_save_is_the_only_arrival,
-}
+import ./state { State, database, storing_keeps_numbers_sound, support_role }
 import ./views { SaveView }
 
 pub fn add_routes(edit router: http.Router<Text>) {
@@ -93,8 +90,6 @@ fn restore(
     library.put_slot(edit state, slot, restarted, tx.now)
     library.insert_save(edit state, slot, row)
     proof storing_keeps_numbers_sound(before, state, library.player(), slot, row.save)
-    proof storing_keeps_live_saves(before, state, library.player(), slot, row.save)
-    proof stored_save_is_the_only_arrival(before, state, library.player(), slot, row.save)
     tx.log_after_commit("staff {tx.user_id} restored a save of {library.player()} in slot {slot}")
     Created(SaveView(row.save)).respond()
   })

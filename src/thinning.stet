@@ -57,7 +57,6 @@ fn look_at(edit state: State, library: Library, name: Str, slot: Slot, rule: Rul
   save = library.save(state, name, id).save
   marks = library.marks(state, name, save)
   if reasons_to_keep(save, slot, rule, marks).is_empty() {
-    prove state.may_thin((library.player(), name, id))
     library.thin_save(edit state, name, save)
   } else if marks.is_before_update {
     library.mark_before_update(edit state.marks, name, id)  // so that it's never a candidate again

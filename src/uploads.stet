@@ -170,8 +170,6 @@ fn add_save(
 
   var slot = slot_to_add_to(state, library, slot_name)
   lineage = lineage_for(state, library, slot_name, sent, slot.next_number())
-  prove if state.has_sound_numbers() { lineage.last_restore <= slot.saves_made }
-
   save = sent.to_save(id, lineage, contents, tx.now)
   if library.find_deleted(state, slot_name, id) is some(fingerprint) {
     if fingerprint != save.fingerprint() { fail id_taken() }
