@@ -1,5 +1,5 @@
 # Save Files Across Seasons
-An HTTP store for saved games that are played on several devices, whose updates arrive on different days. It gives each device the best save that it can open, asks the player when branches really conflict, and lets support staff restore an earlier save. NOTES.md has its rules and open questions.
+An HTTP store for saved games that are played on several devices, whose updates arrive on different days. It gives each device the best save that it can open, asks the player when branches really conflict, lets support staff restore an earlier save, and thins old saves by the player's rule. NOTES.md has its rules and open questions.
 
 ## Running it
 
@@ -30,6 +30,10 @@ Ann regrets that, so support restores c:
     curl $api/support/players/ann/slots/main/saves -H "$staff"
     curl $api/support/players/ann/slots/main/restore -H "$staff" --json '{"save":"c","saves_made":3,"reason":"Chose the wrong save"}'
 
+To stay under her quota, Ann has the server keep her last 20 saves, and one in 50 of her last 2,000:
+
+    curl -X PUT $api/slots/main/retention -H "$ann" --json '{"recent":20,"every":50,"checkpoints":40}'
+
 The log goes to standard error. It has each restore, appointment and dismissal, with the accounts' ids and never their names.
 
 ## Routes
@@ -42,9 +46,11 @@ A *slot* is one saved game, and is made by its first save. DEVICE is what's inst
 | `GET /slots/:slot/offer?DEVICE` | Says what to load |
 | `GET /slots/:slot/saves/:id/data?DEVICE` | A save's bytes |
 | `POST /slots/:slot/choice?DEVICE` | Settles a conflict, and returns the new offer. `keep` and `give_up` have to name exactly its choices |
-| `GET /slots`, `GET /slots/:slot/saves` | The slots, and one's history, newest first. For more, pass `next` as `from`. `live` lists the saves that some device may be offered |
+| `GET /slots`, `GET /slots/:slot/saves` | The slots, and one's history, newest first. For more, pass `next` as `from`. `live` lists the saves that some device may be offered, and `retention` is the slot's rule or null |
 | `DELETE /slots/:slot/saves/:id` | Deletes a save that has been replaced or set aside |
 | `DELETE /slots/:slot?DEVICE&saves_made=N` | Deletes a slot with all of its saves. `saves_made` has to match the history, and the device can't be older than a live save |
+| `PUT` or `DELETE /slots/:slot/retention` | Sets or removes the slot's rule, which needs `recent` from 1 to 1,000, `every` from 1 to 10,000 and `checkpoints` from 0 to 1,000 |
+| `PUT` or `DELETE /slots/:slot/saves/:id/pin` | Pins or unpins a save. A pin stops thinning, and not deletion |
 | `GET /support/players/:name/slots`, `…/:slot/saves` | The same lists, for staff |
 | `POST /support/players/:name/slots/:slot/restore` | Restores a save. `saves_made` has to match the history |
 | `PUT` or `DELETE /support/staff/:name` | The admin appoints or dismisses support staff |
@@ -53,7 +59,24 @@ An offer's `action` is `play` with a `save`, `choose` with `choices`, `new_game`
 
 An error is `{"error": code, "message": …}`. With 409, the codes are `id_taken`, `unknown_parent`, `cannot_open`, `stale`, `still_needed`, `too_many_saves`, `too_many_ids`, `too_many_branches` and, for a repeated `idempotency-key`, `key_reused` and `already_done`. An upload that would pass the player's 1 GiB gets 403 `over_quota`.
 
-A save may have 16 MiB, 256 packs and 1,000 counters. A player may upload 10,000 saves and 1 GiB, and then has to delete some, up to 1,000,000 in all. A deleted slot's saves stop counting within a minute. A slot may have 100 live saves, with 2,000 different counters among them. A slot's name or a save's id is up to 64 letters, digits, hyphens and underscores, and other names are up to 64 bytes. A request's address and headers may take 64 KiB, which is room for any save's packs.
+A save may have 16 MiB, 256 packs and 1,000 counters. A player may upload 10,000 saves and 1 GiB, and then has to delete or thin some, up to 1,000,000 in all. A deleted slot's saves stop counting within a minute. A slot may have 100 live saves, with 2,000 different counters among them. A slot's name or a save's id is up to 64 letters, digits, hyphens and underscores, and other names are up to 64 bytes. A request's address and headers may take 64 KiB, which is room for any save's packs.
+
+## Thinning
+Each save in a history has a `kept_for`, which lists all of these that apply, in this order:
+
+| Reason | The save |
+|-|-|
+| `live` | Is live |
+| `recent` | Has a number above `saves_made` minus the rule's `recent` |
+| `checkpoint` | Has a number that's a multiple of `every`, and is above `saves_made` minus `every` times `checkpoints` |
+| `before_update` | Has had a child with another format or other packs |
+| `set_aside` | Has been taken out of `live` by a choice or a restore |
+| `restore` | Is a restore |
+| `pinned` | Is pinned |
+
+Without a rule, `recent` and `checkpoint` don't apply, and nothing is thinned. Under one, a save whose `kept_for` is empty is thinned within a minute. It then leaves the history and the quota for good. It still serves as a parent, and sending it again gets 200 with its old number.
+
+Saves that were stored before there was thinning have these reasons as far as their history shows them. **They may lack `set_aside`,** so pin any that support may need before you set a rule. They also lack `before_update` if every save from after that update had been deleted by then.
 
 ## What's proved, and what's tested
 **Proved of an offer's reply,** up to its JSON, for any slot and any device:
@@ -75,17 +98,20 @@ A save may have 16 MiB, 256 packs and 1,000 counters. A player may upload 10,000
 - After the upload of a new save, it and each one that was live have all of their progress in a live save that opens on the same devices. Sending a deleted save again, even one that went with its slot, leaves the live saves as they were.
 - A choice names exactly the saves in a device's conflict, and the kept save then replaces every other live one that the device can open. It sets aside only the kept save's rivals, so never a save that the device can't open, and no progress beyond what's in the saves that it names.
 - After the deletion of one save, each save that was live still has all of its progress in a live save, though that may need a newer version.
-- Each live save is in the history, with the same needs and counters. A save in the history is never overwritten, and only its player removes it.
-- Only a player uploads to their slots. Only staff restore, and they make no other change to another player's saves.
-- A restore has an earlier save's bytes, needs and counters, and replaces every save that it leaves live. It's marked with a number that's higher than any earlier save's mark, and an upload has its parent's mark. No save replaces one with a higher mark, so a branch from before a restore never wins over it or its descendants by itself.
+- Each live save is in the history, with the same needs and counters. A save in the history is never overwritten, and only its player's deletion or thinning removes it.
+- Only a player uploads to their slots. Only staff restore, and they make no other change to another player's saves, but for marking them and having the slot looked at for thinning.
+- A restore has an earlier save's bytes, needs and counters, and replaces every save that it leaves live. It's marked with a number that's higher than any earlier save's mark, and an upload has its parent's mark, even if that parent was thinned. No save replaces one with a higher mark, so a branch from before a restore never wins over it or its descendants by itself.
 - A deleted save's id is only given to a save with the same fingerprint, which is a hash of what was sent. What goes into that hash is only tested.
+- A save is thinned only if its slot has a rule, and in that very change it isn't live, recent, a checkpoint, a restore, pinned or set aside. Thinning leaves every slot's live saves as they were, so it changes no offer at the time.
+- Only its player sets or removes a slot's rule, or pins or unpins a save. Each save that a choice or a restore takes out of `live` is marked as set aside, and stays so for as long as it's in the history.
+- A thinned save's id is reserved, and nothing is stored under it until its slot is deleted.
 
-**Proved of the route that deletes a slot:** it deletes only the slot that was named, only if `saves_made` matches, and only if the device in the request is older than none of the live saves. The same `saves_made` never deletes a slot twice, and a refusal changes nothing. The job that clears up afterwards removes only saves that went with their slot.
+**Proved of the route that deletes a slot:** it deletes only the slot that was named, only if `saves_made` matches, and only if the device in the request is older than none of the live saves. The same `saves_made` never deletes a slot twice, and a refusal changes nothing. The slot's rule goes with it, and its thinned saves stop being parents. The job that clears up afterwards removes only saves that went with their slot.
 
 It's also proved that today's routes store the parent, needs and counters that were sent, settle a conflict for the device and the choice in the request, and delete only the save that was named. A slot accepts every choice that names exactly its conflict, unless the saves that the device can open change meanwhile. An offer is only ever worked out in a read, where it doesn't hold up other players' writes.
 
 The proofs trust the server library for sign-in, roles, files and the store. That live saves are in the history, that a restore's mark is the highest, and that no save's number is above its slot's `saves_made`, are proved of a new store and kept by every change. Nothing checks them of data from an earlier build.
 
-**Checked on every change,** and not proved: a slot is removed only by its player's deletion or once its account has been, and that deletion is remembered for as long as the account.
+**Checked on every change,** and not proved: a slot is removed only by its player's deletion or once its account has been, and that deletion is remembered for as long as the account. A save isn't thinned while the history shows that it came before an update.
 
-**The rest is only tested.** That includes JSON, `missing_packs`, that a file has the bytes that were sent, numbering branches (which `later_play` and *replaces* rely on), that support finds a player by name, finding an older version's save after a choice or a restore, that the routes accept a valid upload, choice, deletion or restore, the reply to a choice, which refusal a slot's deletion gets, that lists leave out a deleted slot and its saves, that those stop counting within a minute, the limits, that lists and writes reveal nothing of another player, logging out, what the log has, races, and surviving crashes and disk faults. Generated play on six devices is compared with a plain model, and scripts send the built server its largest save, its largest conflict and its slowest one, and free a full quota by deleting a slot. slow/quota.sh does that with 10,000 saves that have the most packs and counters. The game's counters and list of packs are taken on trust, since the saves are opaque.
+**The rest is only tested.** That includes JSON, `missing_packs`, that a file has the bytes that were sent, numbering branches (which `later_play` and *replaces* rely on), that support finds a player by name, finding an older version's save after a choice or a restore, that the routes accept a valid upload, choice, deletion or restore, the reply to a choice, which refusal a slot's deletion gets, that lists leave out a deleted slot and its saves, that those stop counting within a minute, that thinning happens at all and within a minute, that it changes no later offer or branch, the reply to a thinned save that's sent again, that `before_update` outlasts the child, the history's `kept_for`, the limits, that lists and writes reveal nothing of another player, logging out, what the log has, races, and surviving crashes and disk faults. Generated play on six devices is compared with a plain model, and a thinned slot with a twin that has no rule. Scripts send the built server its largest save, its largest conflict and its slowest one, and free a full quota by deleting a slot and by thinning one. slow/quota.sh does those two with 10,000 saves that have the most packs and counters. The game's counters and list of packs are taken on trust, since the saves are opaque.
