@@ -1,10 +1,14 @@
 # Notes
 
 ## Open questions
-- **Does a deleted save that's sent again get its old reasons back?** `before_update` says "has had"
-  and `set_aside` says "ever", but its player has deleted it since. Taken as: it starts afresh under
-  its new number, without those two or its pin, so a late retry can't fill the quota for good. The
-  alternative is to remember the two for as long as its id.
+- **What should happen when the oldest live save can't make room without breaking rule 2, 3 or 4?**
+  The ticket on making room says that it always goes. But it may be a branch in a real conflict, or
+  the only save from a newer version, or a device that plays it may be left to play another save
+  that's behind it. Taken as: those rules come first, so that upload still gets 409
+  `too_many_branches`, until the player chooses or the game deletes a live save. The last kind needs
+  no conflict: it's enough that a device on an even older version saved later, with less progress.
+  The alternatives are to allow that kind, or to take the oldest save that can go, which may be the
+  one that such a device still plays.
 
 ## What must always hold
 1. My device is never offered a save that needs a format or a pack that it lacks.
@@ -26,6 +30,8 @@
 11. Thinning never changes what any of my devices is offered, then or later. The one exception is
     that an older version can't fall back on an ancestor that was already thinned, which counts there
     as deleted.
+12. A slot never has more than 100 live saves, and room is only made when it's needed.
+13. An upload that's refused leaves my slot as it was.
 
 ## Other rules
 - A counter that a save doesn't have counts as 0. Each achievement is a counter of its own, such as
@@ -56,8 +62,14 @@
   their quota.
 - After a restore, a save that doesn't descend from it never wins over the restored branch by
   itself. If it's ahead, the player is asked.
-- Each version of the game that a slot has passed through keeps one live save, until that's deleted.
-  Once a slot's live saves are at their limit, an upload that would add one is refused.
+- Each version of the game that a slot has passed through keeps one live save, until that's deleted
+  or makes room. The live save with the lowest number makes room for an upload that would be the
+  101st, and stays in the history without being `set_aside`.
+- It makes room only if a save that's live afterwards replaces it, and each device that can open it
+  is left with a save that equals or exceeds it in every counter, or with none. Otherwise the upload
+  is refused, and no other save goes in its place.
+- The 2,000 counters are counted among the saves that would be live after an upload. No room is made
+  just for counters, or by a choice or a restore.
 - The server drops a save by itself only under its slot's retention rule. One that has no reason to be
   kept is then thinned within a minute, even across a crash. Until then it's in the history, and can
   still be pinned or restored.
@@ -83,7 +95,8 @@
   can't upload once 1,000,000 of its saves have been deleted or thinned. Ids that were deleted before
   this rule came in aren't remembered.
 - A deleted save can be sent again under its id, unless it was a restore. It gets a new number, and
-  can be a parent or be restored, but changes no offer.
+  can be a parent or be restored, but changes no offer. It starts afresh, without its old reasons to
+  be kept or its pin.
 - Staff see what's known about a save, but can't download it.
 - A restore, an appointment or a dismissal that succeeds is logged, with who did it and to whom, both
   by id, and a restore with its slot.
