@@ -133,7 +133,7 @@ pub spec fn Save.is_among(self, saves: [Save]) -> Bool {
   any save in saves { identical(save, self) }
 }
 
-fn Save.is_at_least(self, other: Save) -> Bool {
+pub fn Save.is_at_least(self, other: Save) -> Bool {
   @lineage.last_restore >= other.lineage.last_restore
     and @needs.is_as_new_as(other.needs)
     and covers(@progress, other.progress)

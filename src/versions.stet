@@ -25,6 +25,15 @@ pub fn Needs.is_as_new_as(self, other: Needs) -> Bool {
 // A device reads every format from `oldest_format` to `format`.
 pub data Installed { oldest_format: Format, format: Format, packs: Set<Label> }
 
+// The least that opens both saves. Any device that opens both also opens whatever this one does.
+pub fn Installed.least_for(one: Needs, other: Needs) -> Installed {
+  Installed {
+    oldest_format: min(one.format, other.format),
+    format: max(one.format, other.format),
+    packs: one.packs.union(other.packs),
+  }
+}
+
 pub fn Installed.can_open(self, needs: Needs) -> Bool {
   claim result
     == (@oldest_format <= needs.format <= @format
