@@ -4,6 +4,7 @@ part slot_changes
 import json { Json }
 import server/store
 import ./offer { PreparedOffer, is_rival }
+import ./room { can_spare, is_spare }
 import ./save { Name, Save, equal_saves_stand_in, standing_in_carries_over, stands_in_for }
 import ./versions { Installed, Label }
 
@@ -12,7 +13,7 @@ pub const max_live_saves = 100
 pub const max_live_counters = 2_000
 
 // The live saves are those that some device might be offered. That's the tip of each branch that
-// isn't behind another, and the last save for each older version of the game.
+// isn't behind another, and the last save for each older version of the game that there's room for.
 //
 // `saves_made` counts deleted saves too, so no number is given out twice.
 pub type Slot { pub readonly saves_made: Size = 0, pub readonly live: List<Save> = [] }
@@ -50,18 +51,25 @@ pub fn Slot.add(edit self, save: Save) {
   require save.lineage.number == @saves_made + 1
 
   claim if succeeds { @follows_upload(old self, save) } else { identical(self, old self) }
-  claim if fails {
-    staying = old @live.filter(earlier => not makes_obsolete(save, earlier))
-    not has_room(staying.size, counters_in(staying), save)
-  }
+  claim if fails { (old self).has_no_room_for(save) }
 
   if not @live.any(kept => makes_obsolete(kept, save)) {
-    others = @live.filter(earlier => not makes_obsolete(save, earlier))
-    if not has_room(others.size, counters_in(others), save) { fail TooManyBranches {} }
-    @live = others + [save]
+    var live = @live.filter(earlier => not makes_obsolete(save, earlier))
+    live.push(save)
+    if live.size > max_live_saves { make_room(edit live) }
+    if counters_in(live).size > max_live_counters { fail TooManyBranches {} }
+    @live = live
   }
 
   @saves_made = save.lineage.number
+}
+
+// Takes out the oldest save, or fails if that would cost its player progress. It may be anywhere in
+// the list, since a choice or a restore adds ancestors at the end.
+fn make_room(edit live: List<Save>) {
+  at = live.find_min_by(save => save.lineage.number) else panic("a full slot has live saves")
+  oldest = live.remove(at)
+  if not can_spare(oldest, live) { fail TooManyBranches {} }
 }
 
 // A deleted save that's sent again was compared when it first came, so it only gets a new number.

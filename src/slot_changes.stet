@@ -2,13 +2,45 @@
 // every route to them.
 part of slot
 
-// No upload, from any version, takes progress away from any device.
+// No upload, from any version, takes progress away from any device, but for the room that it needs.
 pub spec fn Slot.follows_upload(self, was: Slot, save: Save) -> Bool {
   opaque
   @saves_made == save.lineage.number == was.saves_made + 1
     and @keeps_progress_of(save)
-    and (every earlier in was.live { @keeps_progress_of(earlier) })
+    and (every earlier in was.live {
+      @keeps_progress_of(earlier) or @made_room(was, earlier, save)
+    })
     and every live in @live { live.is_among(was.live) or identical(live, save) }
+}
+
+// Whether the oldest live save has given way to what would have been the 101st, and was spare.
+pub spec fn Slot.made_room(self, was: Slot, oldest: Save, save: Save) -> Bool {
+  was.live.size == 100
+    and @live.size == 100
+    and save.is_among(@live)
+    and (every other in was.live {
+      not is_superseded(other, save) and not is_superseded(save, other)
+    })
+    and (every other in was.live { oldest.lineage.number <= other.lineage.number })
+    and is_spare(oldest, @live)
+}
+
+// Whether the upload would pass the limit on counters, or be the 101st when the oldest isn't spare.
+spec fn Slot.has_no_room_for(self, save: Save) -> Bool {
+  if any kept in @live { is_superseded(save, kept) } { return false }
+
+  wanted = @live.filter(earlier => not is_superseded(earlier, save)) + [save]
+  if wanted.size <= 100 { return counters_in(wanted).size > 2_000 }
+
+  any at, oldest in wanted {
+    rest = wanted[..at] + wanted[at + 1..]
+    (every other in wanted { oldest.lineage.number <= other.lineage.number })
+      and (not is_spare(oldest, rest) or counters_in(rest).size > 2_000)
+  }
+}
+
+spec fn is_superseded(save: Save, other: Save) -> Bool {
+  other.needs == save.needs and other.replaces(save)
 }
 
 // The restored save leads, on any device that can open it.

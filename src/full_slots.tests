@@ -1,0 +1,148 @@
+// Uploads to a slot that has 100 live saves.
+import json
+import server/scenarios { TestClient, kill, start }
+import ./main
+import ./scenes {
+  Sent, add, admin_settings, is_refused, kept, log_in, offered, pin, restore_for_ann, send_rule,
+  sign_up, tight_rule, upload,
+}
+
+with scenarios
+
+fn with_server(scenario: fn()) { scenarios.run(main.main, settings: admin_settings, scenario) }
+
+// Each week adds a pack and a level.
+fn week(n: Int) -> Sent {
+  Sent {
+    id: "w{n}",
+    parent: if n == 0 { none } else { "w{n - 1}" },
+    packs: List.filled_by(n, i => "p{i + 1}"),
+    progress: [("level", n)],
+  }
+}
+
+fn play_weeks(ann: TestClient, first: Int, last: Int) {
+  for n in first..=last { add(ann, week(n)) }
+}
+
+fn weeks(first: Int, last: Int) -> List<Text> {
+  List.filled_by(last - first + 1, i => "w{first + i}")
+}
+
+fn device_of_week(n: Int) -> Text {
+  "format=1" + week(n).packs.map(pack => "&pack={pack}").join("")
+}
+
+fn live(ann: TestClient) -> List<Text> {
+  json.decode<List<Text>>(ann.get("/slots/main/saves?limit=1").json_at("live"))
+}
+
+test "the oldest live save makes room for the 101st, and stays in the history" {
+  with_server(() => {
+    ann = sign_up("ann")
+    play_weeks(ann, 0, 99)
+    expect live(ann) == weeks(0, 99) and offered(ann, "format=1") == "play w0"
+
+    reply = upload(ann, week(100))
+    expect reply.status() == 201 and reply.int_at("number") == 101 and live(ann) == weeks(1, 100)
+    expect offered(ann, device_of_week(100)) == "play w100"
+    expect offered(ann, device_of_week(1)) == "play w1" and offered(ann, "format=1") == "update"
+    expect kept(ann).ends_with(" w0(before_update)")
+    expect ann.get("/slots/main/saves/w0/data?format=1").body == "bytes of w0"
+
+    expect pin(ann, "w0") == 204 and kept(ann).ends_with(" w0(before_update pinned)")
+    add(ann, Sent { ..week(1), id: "again" })
+    expect live(ann) == weeks(2, 100) + ["again"]
+  })
+}
+
+test "room is made week after week, and not for a save that's sent again" {
+  with_server(() => {
+    ann = sign_up("ann")
+    play_weeks(ann, 0, 150)
+    expect live(ann) == weeks(51, 150)
+    expect upload(ann, week(0)).status() == 200 and upload(ann, week(150)).status() == 200
+
+    kill()
+    start([])
+    expect live(ann) == weeks(51, 150)
+    expect ann.get("/slots/main/saves?limit=200").int_at("saves.size") == 151
+
+    expect ann.delete("/slots/main/saves/w0").status() == 204
+    add(ann, week(0))
+    expect live(ann) == weeks(51, 150)
+  })
+}
+
+test "an upload that adds no live save makes no room" {
+  with_server(() => {
+    ann = sign_up("ann")
+    play_weeks(ann, 0, 99)
+    add(ann, Sent { ..week(99), id: "m", parent: "w99", progress: [("level", 100)] })
+    expect live(ann) == weeks(0, 98) + ["m"]
+
+    add(ann, Sent { ..week(99), id: "b", progress: [("level", 50)] })
+    expect live(ann) == weeks(0, 98) + ["m"]
+
+    expect is_refused(upload(ann, Sent { ..week(100), parent: "nobody" }), 409, "unknown_parent")
+    expect live(ann) == weeks(0, 98) + ["m"]
+  })
+}
+
+fn in_format(n: Int) -> Sent {
+  Sent {
+    id: "f{n}",
+    parent: if n == 1 { none } else { "f{n - 1}" },
+    format: n,
+    progress: [("level", n)],
+  }
+}
+
+test "a save that made room outlasts thinning, and can be restored" {
+  with_server(() => {
+    ann = sign_up("ann")
+    add(ann, in_format(1))
+    expect send_rule(ann, tight_rule) == 204
+    for n in 2..=101 { add(ann, in_format(n)) }
+    expect live(ann) == List.filled_by(100, i => "f{i + 2}")
+      and offered(ann, "format=1") == "update"
+
+    scenarios.wait(1m)
+    expect kept(ann).ends_with(" f1(before_update)")
+    id = restore_for_ann(log_in("admin"), "f1", 101).text_at("id")
+    expect offered(ann, "format=1") == "play {id}" and offered(ann, "format=101") == "play {id}"
+  })
+}
+
+// Adds counters such as a1, a2 and so on, each at 1.
+fn with_counters(sent: Sent, prefix: Str, count: Int) -> Sent {
+  Sent { ..sent, progress: sent.progress + List.filled_by(count, i => ("{prefix}{i + 1}", 1)) }
+}
+
+test "an upload that would pass 2,000 counters is refused, and makes no room" {
+  with_server(() => {
+    ann = sign_up("ann")
+    play_weeks(ann, 0, 96)
+    for sent in [with_counters(week(97), "a", 999), with_counters(week(98), "b", 999), week(99)] {
+      add(ann, sent)
+    }
+
+    expect is_refused(upload(ann, with_counters(week(100), "c", 2)), 409, "too_many_branches")
+    expect live(ann) == weeks(0, 99) and ann.get("/slots/main/saves").int_at("saves_made") == 100
+
+    add(ann, with_counters(week(100), "c", 1))
+    expect live(ann) == weeks(1, 100)
+  })
+}
+
+test "no room is made while a deletion has left some" {
+  with_server(() => {
+    ann = sign_up("ann")
+    play_weeks(ann, 0, 99)
+    expect ann.delete("/slots/main/saves/w40").status() == 204
+    add(ann, week(100))
+    expect live(ann) == weeks(0, 39) + weeks(41, 100)
+    add(ann, week(101))
+    expect live(ann) == weeks(1, 39) + weeks(41, 101)
+  })
+}
