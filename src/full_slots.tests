@@ -1,10 +1,11 @@
 // Uploads to a slot that has 100 live saves.
 import json
+import tasks
 import server/scenarios { TestClient, kill, start }
 import ./main
 import ./scenes {
-  Sent, add, admin_settings, is_refused, kept, log_in, offered, pin, restore_for_ann, send_rule,
-  sign_up, tight_rule, upload,
+  Sent, add, admin_settings, choose, is_refused, kept, log_in, offered, pin, restore_for_ann,
+  send_rule, sign_up, tight_rule, upload,
 }
 
 with scenarios
@@ -144,5 +145,101 @@ test "no room is made while a deletion has left some" {
     expect live(ann) == weeks(0, 39) + weeks(41, 100)
     add(ann, week(101))
     expect live(ann) == weeks(1, 39) + weeks(41, 101)
+  })
+}
+
+// Ann's slot can't take this save, and is just as it was afterwards.
+fn expect_no_room(ann: TestClient, sent: Sent) {
+  before = ann.get("/slots/main/saves?limit=200").body
+  expect is_refused(upload(ann, sent), 409, "too_many_branches")
+  expect ann.get("/slots/main/saves?limit=200").body == before
+}
+
+test "a branch that's in a conflict makes no room until the player has chosen" {
+  with_server(() => {
+    ann = sign_up("ann")
+    add(ann, Sent { id: "x", progress: [("dragon", 1)] })
+    add(ann, Sent { ..week(1), parent: none })
+    play_weeks(ann, 2, 99)
+    expect_no_room(ann, week(100))
+    expect offered(ann, device_of_week(100)) == "choose w99 x"
+
+    expect choose(ann, device_of_week(100), "w99", ["x"]).status() == 200
+    play_weeks(ann, 100, 101)
+    expect live(ann) == weeks(2, 101)
+  })
+}
+
+test "an older version's saves never push out a newer version's" {
+  with_server(() => {
+    ann = sign_up("ann")
+    add(ann, Sent { id: "new", format: 2, progress: [("level", 1)] })
+    play_weeks(ann, 0, 98)
+    expect_no_room(ann, week(99))
+    expect offered(ann, "format=2&oldest_format=2") == "play new"
+  })
+}
+
+test "making room leaves no device to play a branch that's behind the save that went" {
+  with_server(() => {
+    ann = sign_up("ann")
+    add(ann, Sent { ..week(1), parent: none })
+    is_conflict = each(false, true)
+    add(ann, Sent { id: "z", progress: [("dragon", if is_conflict { 1 } else { 0 })] })
+    play_weeks(ann, 2, 99)
+    expect_no_room(ann, week(100))
+    expect offered(ann, device_of_week(1)) == if is_conflict { "choose w1 z" } else { "play w1" }
+
+    expect ann.delete("/slots/main/saves/w1").status() == 204
+    add(ann, week(100))
+  })
+}
+
+test "the oldest save is found by its number after a restore, which makes no room itself" {
+  with_server(() => {
+    ann = sign_up("ann")
+    for n in 1..=101 { add(ann, in_format(n)) }
+    id = restore_for_ann(log_in("admin"), "f101", 101).text_at("id")
+    expect live(ann) == [id] + List.filled_by(99, i => "f{100 - i}")
+
+    add(ann, Sent { ..in_format(102), parent: id })
+    expect live(ann) == [id] + List.filled_by(98, i => "f{100 - i}") + ["f102"]
+    expect kept(ann).ends_with(" f2(before_update) f1(before_update)")
+    expect offered(ann, "format=2") == "update" and offered(ann, "format=3") == "play f3"
+  })
+}
+
+test "a save that made room is thinned if it has no other reason to be kept" {
+  with_server(() => {
+    ann = sign_up("ann")
+    add(ann, Sent { id: "alone", format: 0 })
+    expect send_rule(ann, tight_rule) == 204
+    for n in 1..=100 { add(ann, in_format(n)) }
+    scenarios.wait(1m)
+    expect kept(ann).ends_with(" f1(live before_update)")
+  })
+}
+
+test "uploads at the same moment each make the room that they need, and a retry makes none" {
+  with_server(() => {
+    ann = sign_up("ann")
+    for n in 1..=100 { add(ann, in_format(n)) }
+    statuses = simulate(only: [], () => tasks.map_index(3, i => {
+      upload(ann, Sent { ..in_format(101 + i % 2), parent: "f100" }).status()
+    }))
+
+    expect statuses.sorted() == [200, 201, 201]
+    expect Set.of(live(ann)) == Set.of(List.filled_by(100, i => "f{i + 3}"))
+  })
+}
+
+test "whatever fails, room is made only if the upload is stored" {
+  with_server(() => {
+    ann = sign_up("ann")
+    for n in 1..=100 { add(ann, in_format(n)) }
+    reply = simulate(() => upload(ann, in_format(101)))
+    is_stored = kept(ann).starts_with("f101(")
+    expect is_stored or reply.end is not :status(201)
+    expect live(ann) == List.filled_by(100, i => "f{i + if is_stored { 2 } else { 1 }}")
   })
 }

@@ -37,6 +37,20 @@ test "a slot's live saves have at most 2,000 different counters" {
   expect slot.add(sample(3, [("another", 1)])) fails TooManyBranches {}
 }
 
+test "the counters of a save that makes room aren't counted" {
+  var slot = slot_with([
+    sample(1, List.filled_by(1_000, i => unplayed("retired-{i}"))),
+    sample(2, List.filled_by(1_000, i => counter("quest-{i}")), format: 2),
+  ])
+
+  for number in 3..=99 { slot.add(sample(number, [], format: number)) }
+  expect slot.add(sample(100, [("another", 1)], format: 100)) fails TooManyBranches {}
+
+  slot.add(sample(100, [], format: 100))
+  slot.add(sample(101, [("another", 1)], format: 101))
+  expect live_ids(slot) == List.filled_by(100, i => "s{i + 2}")
+}
+
 fn counter(name: Label) -> (Label, Count) { (name, 1) }
 
 test "an ancestor that's ahead of the kept save, or whose version has a live one, isn't brought back" {
