@@ -1,6 +1,6 @@
-// Runs the built server on real sockets and files, with the largest save and the largest conflict
-// that its limits allow. It starts in an empty folder, with the program's path in PROGRAM and its
-// address in URL.
+// Runs the built server on real sockets and files, with the largest save, the largest conflict and
+// the fullest slot that its limits allow. It starts in an empty folder, with the program's path in
+// PROGRAM and its address in URL.
 import exec
 import json { Json }
 import settings
@@ -90,6 +90,17 @@ fn settle_slowest_conflict(api: web.Client) {
   check(choose(api, "slow", "best", ["rival"]) == "best", "the slowest conflict can be settled")
 }
 
+// Each save has a format of its own, and all of the first one's progress.
+fn make_room_for(api: web.Client, largest: [u8]) {
+  for format in 1..=most_branches { upload(api, "full", "f{format}", branch_progress(0), format) }
+  upload(api, "full", "last", branch_progress(0), most_branches + 1, largest)
+  live = json.parse(api.get("/slots/full/saves?limit=1").body).at("live").decode<List<Text>>()
+  check(
+    live.size == most_branches and live.has("last") and not live.has("f1"),
+    "the oldest save makes room for the largest",
+  )
+}
+
 fn main() {
   url = settings.url("URL") else panic("URL isn't set")
   var api = web.Client { site: web.site(url) }, server = start()
@@ -113,6 +124,7 @@ fn main() {
   others = List.filled_by(most_branches - 1, i => "s{i + 1}")
   check(choose(api, "main", "s0", others) == "s0", "the chosen save is offered")
   settle_slowest_conflict(api)
+  make_room_for(api, largest)
 
   check(exec.stop(server, :term, 10s) is :exited(0), "the server stops cleanly")
 }
