@@ -24,8 +24,17 @@ pub fn can_spare(save: Save, rest: [Save]) -> Bool {
 
   // This runs in a change, so each save's counters are compared once, and not for each device.
   ahead = rest.filter(kept => covers(kept.progress, save.progress))
-  rest.all(other => {
-    installed = Installed.least_for(save.needs, other.needs)
-    ahead.any(kept => installed.can_open(kept.needs))
-  })
+  rest.all(other => one_opens_along_with(ahead, save, other))
+}
+
+// Whether each device that opens both saves can open one of `ahead`.
+fn one_opens_along_with(ahead: [Save], save: Save, other: Save) -> Bool {
+  claim result == every installed: Installed {
+    if installed.can_open(save.needs) and installed.can_open(other.needs) {
+      any kept in ahead { installed.can_open(kept.needs) }
+    }
+  }
+
+  least = Installed.least_for(save.needs, other.needs)
+  ahead.any(kept => least.can_open(kept.needs))
 }

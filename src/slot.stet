@@ -3,7 +3,8 @@ part slot_changes
 
 import json { Json }
 import server/store
-import ./offer { PreparedOffer, is_rival }
+import ./offer { PreparedOffer, is_rival, offer_for }
+import ./progress { equals_or_exceeds }
 import ./room { can_spare, is_spare }
 import ./save { Name, Save, equal_saves_stand_in, standing_in_carries_over, stands_in_for }
 import ./versions { Installed, Label }
@@ -17,6 +18,8 @@ pub const max_live_counters = 2_000
 //
 // `saves_made` counts deleted saves too, so no number is given out twice.
 pub type Slot { pub readonly saves_made: Size = 0, pub readonly live: List<Save> = [] }
+  claim @live.size <= 100
+
 pub Slot is store.Row
 
 pub data TooManyBranches {}
@@ -55,8 +58,7 @@ pub fn Slot.add(edit self, save: Save) {
 
   if not @live.any(kept => makes_obsolete(kept, save)) {
     var live = @live.filter(earlier => not makes_obsolete(save, earlier))
-    live.push(save)
-    if live.size > max_live_saves { make_room(edit live) }
+    if live.size < max_live_saves { live.push(save) } else { make_room_for(save, edit live) }
     if counters_in(live).size > max_live_counters { fail TooManyBranches {} }
     @live = live
   }
@@ -64,11 +66,12 @@ pub fn Slot.add(edit self, save: Save) {
   @saves_made = save.lineage.number
 }
 
-// Takes out the oldest save, or fails if that would cost its player progress. It may be anywhere in
-// the list, since a choice or a restore adds ancestors at the end.
-fn make_room(edit live: List<Save>) {
-  at = live.find_min_by(save => save.lineage.number) else panic("a full slot has live saves")
+// Adds a save in place of the oldest, or fails if that would cost its player progress. The oldest
+// may be anywhere in the list, since a choice or a restore adds ancestors at the end.
+fn make_room_for(save: Save, edit live: List<Save>) {
+  at = live.find_min_by(other => other.lineage.number) else panic("a full slot has live saves")
   oldest = live.remove(at)
+  live.push(save)
   if not can_spare(oldest, live) { fail TooManyBranches {} }
 }
 

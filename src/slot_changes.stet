@@ -8,9 +8,37 @@ pub spec fn Slot.follows_upload(self, was: Slot, save: Save) -> Bool {
   @saves_made == save.lineage.number == was.saves_made + 1
     and @keeps_progress_of(save)
     and (every earlier in was.live {
-      @keeps_progress_of(earlier) or @made_room(was, earlier, save)
+      earlier.is_among(@live)
+        or (is_superseded(earlier, save) and save.is_among(@live))
+        or @made_room(was, earlier, save)
     })
     and every live in @live { live.is_among(was.live) or identical(live, save) }
+}
+
+pub proof fn only_an_arrival_becomes_live(was: Slot, now: Slot, save: Save, was_deleted: Bool) {
+  require now.follows_arrival(was, save, was_deleted) and save.restore is none
+
+  claim every live in now.live { live.is_among(was.live) or identical(live, save) }
+}
+
+// Whether or not room was made, no progress leaves the live saves, and no device is told to play a
+// save that's behind one that it could open before.
+pub proof fn uploads_cost_no_progress(was: Slot, now: Slot, save: Save, installed: Installed) {
+  require now.follows_upload(was, save)
+
+  claim every earlier in was.live {
+    now.keeps_progress_of(earlier) or now.made_room(was, earlier, save)
+  }
+
+  claim every earlier in was.live {
+    any kept in now.live { stands_in_for(kept, earlier) }
+  }
+
+  claim if offer_for(installed, now.live) is :play(best) {
+    every earlier in was.live {
+      if installed.can_open(earlier.needs) { equals_or_exceeds(best.progress, earlier.progress) }
+    }
+  }
 }
 
 // Whether the oldest live save has given way to what would have been the 101st, and was spare.
@@ -29,12 +57,12 @@ pub spec fn Slot.made_room(self, was: Slot, oldest: Save, save: Save) -> Bool {
 spec fn Slot.has_no_room_for(self, save: Save) -> Bool {
   if any kept in @live { is_superseded(save, kept) } { return false }
 
-  wanted = @live.filter(earlier => not is_superseded(earlier, save)) + [save]
-  if wanted.size <= 100 { return counters_in(wanted).size > 2_000 }
+  staying = @live.filter(earlier => not is_superseded(earlier, save))
+  if staying.size < 100 { return counters_in(staying + [save]).size > 2_000 }
 
-  any at, oldest in wanted {
-    rest = wanted[..at] + wanted[at + 1..]
-    (every other in wanted { oldest.lineage.number <= other.lineage.number })
+  any at, oldest in staying {
+    rest = staying[..at] + staying[at + 1..] + [save]
+    (every other in staying { oldest.lineage.number <= other.lineage.number })
       and (not is_spare(oldest, rest) or counters_in(rest).size > 2_000)
   }
 }

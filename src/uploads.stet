@@ -13,7 +13,7 @@ import ./save { Lineage, Name, Save }
 import ./state { database, SaveRow, State, storing_keeps_numbers_sound }
 import ./versions { Format, Label, Needs, Packs }
 import ./views { SaveView }
-import ./slot { Slot }
+import ./slot { Slot, only_an_arrival_becomes_live }
 
 const max_save_bytes = 16 << 20
 const max_saves_per_player = 10_000
@@ -158,6 +158,9 @@ fn add_save(
 
   claim if succeeds and (old state).has_sound_numbers() { state.has_sound_numbers() }
   claim if succeeds and (old state).has_numbers_that_go_on() { state.has_numbers_that_go_on() }
+  claim if succeeds and (old state).has_live_saves_in_history() {
+    state.has_live_saves_in_history()
+  }
 
   library = access.own_library_in(tx)
   if state.saves.count_under(library.player()) >= max_saves_per_player {
@@ -185,6 +188,7 @@ fn add_save(
   }
 
   prove slot.follows_arrival(was, save, was_deleted) and slot.saves_made == lineage.number
+  proof only_an_arrival_becomes_live(was, slot, save, was_deleted)
   library.put_slot(edit state, slot_name, slot, tx.now)
   library.insert_save(edit state, slot_name, SaveRow { save, contents })
   prove state.has_stored(old state, tx.user_id, slot_name, save)

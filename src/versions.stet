@@ -27,6 +27,8 @@ pub data Installed { oldest_format: Format, format: Format, packs: Set<Label> }
 
 // The least that opens both saves. Any device that opens both also opens whatever this one does.
 pub fn Installed.least_for(one: Needs, other: Needs) -> Installed {
+  claim result.can_open(one) and result.can_open(other)
+
   Installed {
     oldest_format: min(one.format, other.format),
     format: max(one.format, other.format),
