@@ -192,7 +192,6 @@ fn add_save(
   library.put_slot(edit state, slot_name, slot, tx.now)
   library.insert_save(edit state, slot_name, SaveRow { save, contents })
   prove state.has_stored(old state, tx.user_id, slot_name, save)
-  proof storing_keeps_numbers_sound(old state, state, tx.user_id, slot_name, save)
   save
 }
 
