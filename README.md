@@ -61,6 +61,15 @@ An error is `{"error": code, "message": …}`. With 409, the codes are `id_taken
 
 A save may have 16 MiB, 256 packs and 1,000 counters. A player may upload 10,000 saves and 1 GiB, and then has to delete or thin some, up to 1,000,000 in all. A deleted slot's saves stop counting within a minute. A slot may have 100 live saves, with 2,000 different counters among them. A slot's name or a save's id is up to 64 letters, digits, hyphens and underscores, and other names are up to 64 bytes. A request's address and headers may take 64 KiB, which is room for any save's packs.
 
+## Making room
+Each version of the game leaves a live save behind, so a long game reaches 100. When an upload would be the 101st, it gets 201, and the live save with the lowest number stops being live in the same step. A device that could open only that one is then told `update` or `too_new`. The save isn't deleted or `set_aside`. It stays in the history with its other reasons to be kept, and under a rule it's thinned if it has none.
+
+An upload that adds no live save makes no room, and nor does a choice or a restore. The 2,000 counters are counted among the saves that would be live afterwards, and an upload that would pass them gets `too_many_branches`.
+
+**Making room never costs progress,** so an upload also gets `too_many_branches`, and changes nothing, in these two cases:
+- No save that would be live replaces the oldest, as when that's one side of a conflict, or from a newer version than the rest. The player has to choose, or the game has to delete another live save.
+- A device that can open the oldest would be left only with saves that are each behind it in some counter. The game can delete the oldest, or any other live save that has been replaced.
+
 ## Thinning
 Each save in a history has a `kept_for`, which lists all of these that apply, in this order:
 
@@ -95,7 +104,9 @@ Saves that were stored before there was thinning have these reasons as far as th
 **Proved of every route and job that changes the data,** including those that are added later:
 - A slot changes only by an upload, a restore, or its own player's choice or deletion of a save, until it's removed. No save is added to the history but by an upload or a restore.
 - Only its player deletes a slot, and that takes all of its saves at once. They can't be restored, their ids stay reserved, and a new game there is numbered after them.
-- After the upload of a new save, it and each one that was live have all of their progress in a live save that opens on the same devices. Sending a deleted save again, even one that went with its slot, leaves the live saves as they were.
+- A slot never has more than 100 live saves.
+- After the upload of a new save, it and each one that was live have all of their progress in a live save. That one opens on the same devices, unless it stands in for a save that made room. No device is then told to play a save that's behind one that it could open and that was live just before.
+- Only the oldest live save makes room, and only for an upload that would otherwise be the 101st. Sending a deleted save again, even one that went with its slot, leaves the live saves as they were.
 - A choice names exactly the saves in a device's conflict, and the kept save then replaces every other live one that the device can open. It sets aside only the kept save's rivals, so never a save that the device can't open, and no progress beyond what's in the saves that it names.
 - After the deletion of one save, each save that was live still has all of its progress in a live save, though that may need a newer version.
 - Each live save is in the history, with the same needs and counters. A save in the history is never overwritten, and only its player's deletion or thinning removes it.
@@ -108,10 +119,10 @@ Saves that were stored before there was thinning have these reasons as far as th
 
 **Proved of the route that deletes a slot:** it deletes only the slot that was named, only if `saves_made` matches, and only if the device in the request is older than none of the live saves. The same `saves_made` never deletes a slot twice, and a refusal changes nothing. The slot's rule goes with it, and its thinned saves stop being parents. The job that clears up afterwards removes only saves that went with their slot.
 
-It's also proved that today's routes store the parent, needs and counters that were sent, settle a conflict for the device and the choice in the request, and delete only the save that was named. A slot accepts every choice that names exactly its conflict, unless the saves that the device can open change meanwhile. An offer is only ever worked out in a read, where it doesn't hold up other players' writes.
+It's also proved that today's routes store the parent, needs and counters that were sent, settle a conflict for the device and the choice in the request, and delete only the save that was named. A slot turns an upload down only for the reasons under Making room, and is then as it was. It accepts every choice that names exactly its conflict, unless the saves that the device can open change meanwhile. An offer is only ever worked out in a read, where it doesn't hold up other players' writes.
 
 The proofs trust the server library for sign-in, roles, files and the store. That live saves are in the history, that a restore's mark is the highest, and that no save's number is above its slot's `saves_made`, are proved of a new store and kept by every change. Nothing checks them of data from an earlier build.
 
 **Checked on every change,** and not proved: a slot is removed only by its player's deletion or once its account has been, and that deletion is remembered for as long as the account. A save isn't thinned while the history shows that it came before an update.
 
-**The rest is only tested.** That includes JSON, `missing_packs`, that a file has the bytes that were sent, numbering branches (which `later_play` and *replaces* rely on), that support finds a player by name, finding an older version's save after a choice or a restore, that the routes accept a valid upload, choice, deletion or restore, the reply to a choice, which refusal a slot's deletion gets, that lists leave out a deleted slot and its saves, that those stop counting within a minute, that thinning happens at all and within a minute, that it changes no later offer or branch, the reply to a thinned save that's sent again, that `before_update` outlasts the child, the history's `kept_for`, the limits, that lists and writes reveal nothing of another player, logging out, what the log has, races, and surviving crashes and disk faults. Generated play on six devices is compared with a plain model, and a thinned slot with a twin that has no rule. Scripts send the built server its largest save, its largest conflict and its slowest one, and free a full quota by deleting a slot and by thinning one. slow/quota.sh does those two with 10,000 saves that have the most packs and counters. The game's counters and list of packs are taken on trust, since the saves are opaque.
+**The rest is only tested.** That includes JSON, `missing_packs`, that a file has the bytes that were sent, numbering branches (which `later_play` and *replaces* rely on), that support finds a player by name, finding an older version's save after a choice or a restore, that the routes accept a valid upload, choice, deletion or restore, the reply to a choice, which refusal a slot's deletion gets, that lists leave out a deleted slot and its saves, that those stop counting within a minute, that thinning happens at all and within a minute, that it changes no later offer or branch, the reply to a thinned save that's sent again, that `before_update` outlasts the child, the history's `kept_for`, that a save that made room isn't `set_aside`, counting a slot's counters, the other limits, that the rest of a refused upload is undone, that lists and writes reveal nothing of another player, logging out, what the log has, races, and surviving crashes and disk faults. Generated play on six devices is compared with a plain model, as are uploads to a full slot, and a thinned slot with a twin that has no rule. Scripts send the built server its largest save, its largest conflict and its slowest one, make room among its largest rows, and free a full quota by deleting a slot and by thinning one. slow/quota.sh does those two with 10,000 saves that have the most packs and counters. The game's counters and list of packs are taken on trust, since the saves are opaque.
