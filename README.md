@@ -119,7 +119,7 @@ Saves that were stored before there was thinning have these reasons as far as th
 
 **Proved of the route that deletes a slot:** it deletes only the slot that was named, only if `saves_made` matches, and only if the device in the request is older than none of the live saves. The same `saves_made` never deletes a slot twice, and a refusal changes nothing. The slot's rule goes with it, and its thinned saves stop being parents. The job that clears up afterwards removes only saves that went with their slot.
 
-It's also proved that today's routes store the parent, needs and counters that were sent, settle a conflict for the device and the choice in the request, and delete only the save that was named. A slot turns an upload down only for the reasons under Making room, and is then as it was. It accepts every choice that names exactly its conflict, unless the saves that the device can open change meanwhile. An offer is only ever worked out in a read, where it doesn't hold up other players' writes.
+It's also proved that today's routes store the parent, needs and counters that were sent, settle a conflict for the device and the choice in the request, and delete only the save that was named. A slot is too full for an upload only in the cases under Making room, and is then left as it was. It accepts every choice that names exactly its conflict, unless the saves that the device can open change meanwhile. An offer is only ever worked out in a read, where it doesn't hold up other players' writes.
 
 The proofs trust the server library for sign-in, roles, files and the store. That live saves are in the history, that a restore's mark is the highest, and that no save's number is above its slot's `saves_made`, are proved of a new store and kept by every change. Nothing checks them of data from an earlier build.
 
