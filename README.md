@@ -88,41 +88,75 @@ Without a rule, `recent` and `checkpoint` don't apply, and nothing is thinned. U
 Saves that were stored before there was thinning have these reasons as far as their history shows them. **They may lack `set_aside`,** so pin any that support may need before you set a rule. They also lack `before_update` if every save from after that update had been deleted by then.
 
 ## What's proved, and what's tested
-**Proved of an offer's reply,** up to its JSON, for any slot and any device:
+A save is *live* if some device may be offered it, and its *needs* are its format and packs. One save *replaces* another if it has all of its progress, isn't from an older version, undoes no restore, and either arrived later or is ahead on a different branch. Coming from a newer version or a later restore counts as being ahead.
+
+### Proved of offers and downloads
+These hold for any slot and any device, up to the writing of the JSON.
 - A device has the format and the packs of every save that it's offered, and gets an offer whenever it can open a live save.
 - A device that's offered nothing is told `new_game`, `too_new` or `update` just as Routes says.
-- A save is chosen automatically only if it equals or exceeds, in every counter, each live save that the device can open, isn't from an older version than any of them, and undoes no restore that one of them comes from.
-- The player is asked only if none of the choices *replaces* another. Restores aside, a save replaces another if it has all of its progress, isn't from an older version, and either arrived later or is ahead on a different branch.
-- In a conflict, for each live save that the device can open, one of the choices has all of its progress.
-- Every part of `loses` lists just what this choice lacks and its *rivals* have. Those are the live saves that the device can open and that this one doesn't replace, whether or not they're shown.
+- A save is chosen automatically only if it equals or exceeds, in every counter, each live save that the device can open. It isn't from an older version than any of those, and undoes no restore that one of them comes from.
+- The player is asked only if none of the choices replaces another. For each live save that the device can open, one of the choices has all of its progress.
+- `loses` lists exactly what a choice lacks and its *rivals* have. Those are the live saves that the device can open and that this choice doesn't replace, whether or not they're shown.
 - `out_of_reach` has only live saves that the device can't open, and has each of those that no other replaces. All of a live save's progress is in a save that the device can open, or in one that's listed there.
+- A download sends only the file of the caller's save that was named, and only if the device has its format and packs. The check lets every such device through.
+- No other player's saves make a difference to an offer or a download, or to its refusal. That says nothing of timing.
 
-**Proved of a download:** it sends only the file of the caller's save that was named, and only if the device has its format and packs. The check lets every such device through.
+### Proved of every change
+These hold for every route and job, including those that are added later. A background job counts as the player that it works for.
 
-**Proved of both:** no row of another player's makes a difference to the reply, or to a refusal. That says nothing of timing.
+**Who can change what**
+- A slot's live saves change only by an upload, a restore, or its player's choice or deletion. Only an upload or a restore adds to its history.
+- Only its player uploads to a slot, deletes it, sets or removes its rule, or pins or unpins a save.
+- Only staff restore. Beyond that, they can only give another player's saves reasons to be kept, and have the slot looked at for thinning.
+- A save in the history is never overwritten, and only its player's deletion or thinning removes it. Each live save is in the history, with the same needs and counters.
 
-**Proved of every route and job that changes the data,** including those that are added later:
-- A slot changes only by an upload, a restore, or its own player's choice or deletion of a save, until it's removed. No save is added to the history but by an upload or a restore.
-- Only its player deletes a slot, and that takes all of its saves at once. They can't be restored, their ids stay reserved, and a new game there is numbered after them.
-- A slot never has more than 100 live saves.
-- After the upload of a new save, it and each one that was live have all of their progress in a live save. That one opens on the same devices, unless it stands in for a save that made room. No device is then told to play a save that's behind one that it could open and that was live just before.
-- Only the oldest live save makes room, and only for an upload that would otherwise be the 101st. Sending a deleted save again, even one that went with its slot, leaves the live saves as they were.
-- A choice names exactly the saves in a device's conflict, and the kept save then replaces every other live one that the device can open. It sets aside only the kept save's rivals, so never a save that the device can't open, and no progress beyond what's in the saves that it names.
-- After the deletion of one save, each save that was live still has all of its progress in a live save, though that may need a newer version.
-- Each live save is in the history, with the same needs and counters. A save in the history is never overwritten, and only its player's deletion or thinning removes it.
-- Only a player uploads to their slots. Only staff restore, and they make no other change to another player's saves, but for marking them and having the slot looked at for thinning.
-- A restore has an earlier save's bytes, needs and counters, and replaces every save that it leaves live. It's marked with a number that's higher than any earlier save's mark, and an upload has its parent's mark, even if that parent was thinned. No save replaces one with a higher mark, so a branch from before a restore never wins over it or its descendants by itself.
-- A deleted save's id is only given to a save with the same fingerprint, which is a hash of what was sent. What goes into that hash is only tested.
-- A save is thinned only if its slot has a rule, and in that very change it isn't live, recent, a checkpoint, a restore, pinned or set aside. Thinning leaves every slot's live saves as they were, so it changes no offer at the time.
-- Only its player sets or removes a slot's rule, or pins or unpins a save. Each save that a choice or a restore takes out of `live` is marked as set aside, and stays so for as long as it's in the history.
+**Uploads**
+- After the upload of a new save, it and each one that was live have all of their progress in a live save. That one opens on the same devices, unless it stands in for a save that made room.
+- Just after that upload, no device is told to play a save that's behind a live one that it could open just before. This covers one upload at a time, so a device whose save made room may later be told to play one that's behind it.
+- A slot never has more than 100 live saves. Only the oldest makes room, and only for an upload that would otherwise be the 101st.
+- Sending a deleted save again, even one that went with its slot, leaves the live saves as they were.
+
+**Choices and restores**
+- A choice names exactly the saves in a device's conflict, and the kept save then replaces every other live one that the device can open.
+- A choice sets aside only the kept save's rivals, so never a save that the device can't open, and no progress beyond what's in the saves that it names.
+- A restore has an earlier save's bytes, needs and counters, and replaces every save that it leaves live.
+- A branch from before a restore never wins by itself over that restore or its descendants, even through a parent that was thinned.
+- Each save that a choice or a restore takes out of `live` is `set_aside`, and keeps that reason for as long as it's in the history.
+
+Both can also make earlier saves live again, for older versions. Which ones they bring back is only tested, so **it isn't proved that a choice lasts, or that an older version keeps a save.** REVIEWS.md has a case where each fails.
+
+**Deleting and thinning**
+- After one save is deleted, each save that was live still has all of its progress in a live save, though that may need a newer version.
+- Deleting a slot takes all of its saves at once. They can't be restored, and a new game there is numbered after them.
+- The id of a save that was deleted, alone or with its slot, is only given to a save with the same hash. What goes into that hash is only tested.
+- A save is thinned only if its slot has a rule, and at that moment it isn't live, recent, a checkpoint, a restore, pinned or set aside.
+- Thinning leaves the live saves as they were, so it changes no offer at the time.
 - A thinned save's id is reserved, and nothing is stored under it until its slot is deleted.
 
-**Proved of the route that deletes a slot:** it deletes only the slot that was named, only if `saves_made` matches, and only if the device in the request is older than none of the live saves. The same `saves_made` never deletes a slot twice, and a refusal changes nothing. The slot's rule goes with it, and its thinned saves stop being parents. The job that clears up afterwards removes only saves that went with their slot.
+### Proved of today's routes
+- An upload that's stored has the parent, needs and counters that were sent. A slot is too full for it only in the cases under Making room, and is then left as it was.
+- A choice is settled for the device and the saves in its request. The check behind `stale` passes every choice that names exactly the conflict that it's given, unless the saves that the device can open have changed meanwhile.
+- Deleting a save removes only the one that was named.
+- Deleting a slot removes only the one that was named, only if `saves_made` matches, and only if the device is older than none of the live saves. The same `saves_made` never deletes a slot twice, and a refusal changes nothing.
+- A deleted slot's rule goes with it, and its thinned saves stop being parents. The job that clears up afterwards removes only saves that went with their slot.
+- Offers are never worked out inside a write, which other players' writes would have to wait for.
 
-It's also proved that today's routes store the parent, needs and counters that were sent, settle a conflict for the device and the choice in the request, and delete only the save that was named. A slot is too full for an upload only in the cases under Making room, and is then left as it was. It accepts every choice that names exactly its conflict, unless the saves that the device can open change meanwhile. An offer is only ever worked out in a read, where it doesn't hold up other players' writes.
+### What the proofs take on trust
+- The server library, for sign-in, roles, files and the store.
+- The game's counters and list of packs, since the saves are opaque.
+- Data from an earlier build. Nothing checks that its live saves are in the history, or that its saves are numbered soundly, which restores and deleting a slot rely on. Both are proved of a new store, and kept by every change.
 
-The proofs trust the server library for sign-in, roles, files and the store. That live saves are in the history, that a restore's mark is the highest, and that no save's number is above its slot's `saves_made`, are proved of a new store and kept by every change. Nothing checks them of data from an earlier build.
+### Checked on every change, and not proved
+- A slot is removed only by its player's deletion or with its account, and that deletion is remembered for as long as the account.
+- A save isn't thinned while the history shows that it came before an update.
 
-**Checked on every change,** and not proved: a slot is removed only by its player's deletion or once its account has been, and that deletion is remembered for as long as the account. A save isn't thinned while the history shows that it came before an update.
+### Only tested
+Everything else is only tested, including:
+- **Uploads:** that a file has the bytes that were sent, telling a repeat from a different save, numbering branches (which `later_play` and *replaces* rely on), counting a slot's counters, the other limits, that a save that made room isn't `set_aside`, and that the rest of a refused upload is undone.
+- **Support:** that a restore is of the player and the save that staff named, that it checks `saves_made`, and that only the admin appoints staff.
+- **Thinning:** that a pin reaches the save that was named, that `before_update` outlasts the child, that thinning changes no later offer or branch, and that it happens at all.
+- **The minute** for thinning, and for a deleted slot's saves to stop counting. It's tested for one slot at a time, and several of the largest slots, thinned at once, take longer.
+- **Replies:** JSON, `missing_packs`, `kept_for`, the reply to a choice or to a thinned save that's sent again, which refusal a slot's deletion gets, that lists leave out a deleted slot and its saves, and that lists and writes reveal nothing of another player.
+- **The server:** that it accepts a valid upload, choice, deletion or restore, logging out, what the log has, races, and surviving crashes and disk faults.
 
-**The rest is only tested.** That includes JSON, `missing_packs`, that a file has the bytes that were sent, numbering branches (which `later_play` and *replaces* rely on), that support finds a player by name, finding an older version's save after a choice or a restore, that the routes accept a valid upload, choice, deletion or restore, the reply to a choice, which refusal a slot's deletion gets, that lists leave out a deleted slot and its saves, that those stop counting within a minute, that thinning happens at all and within a minute, that it changes no later offer or branch, the reply to a thinned save that's sent again, that `before_update` outlasts the child, the history's `kept_for`, that a save that made room isn't `set_aside`, counting a slot's counters, the other limits, that the rest of a refused upload is undone, that lists and writes reveal nothing of another player, logging out, what the log has, races, and surviving crashes and disk faults. Generated play on six devices is compared with a plain model, as are uploads to a full slot, and a thinned slot with a twin that has no rule. Scripts send the built server its largest save, its largest conflict and its slowest one, make room among its largest rows, and free a full quota by deleting a slot and by thinning one. slow/quota.sh does those two with 10,000 saves that have the most packs and counters. The game's counters and list of packs are taken on trust, since the saves are opaque.
+Generated play on six devices is compared with a plain model, as are uploads to a full slot, and a thinned slot with a twin that has no rule. Scripts send the built server its largest save, its largest conflict and its slowest one, and make room among its largest rows. They also free a full quota by deleting a slot and by thinning one, and slow/quota.sh does those two with 10,000 saves that have the most packs and counters.
