@@ -90,3 +90,83 @@ with `level` 10N + 10.
   conflict's offer (1.1 s, while others' uploads took under 70 ms), and rules on 5,000 slots.
 
 I didn't try 1,000,000 deleted ids, or data from an earlier build.
+
+## 2027-01-09, a second review, of a6eeb51
+The code is as it was above, so those findings stand. This review looked elsewhere, and saw three more
+bugs on the built server. The first loses a save, and the other two are small. Saves have format 1, no
+packs and no parent unless it says otherwise.
+
+### 1. A late retry from a deleted game thins the new game's saves, and changes its offer
+1. Upload `old` (`level` 50), and delete the slot.
+2. Start again with `a` (`level` 1) and its child `b` (`level` 2). Set
+   `{"recent":2,"every":1,"checkpoints":0}`, which keeps both.
+3. A device sends `old` again, and gets 201. Wait two seconds.
+4. Upload `c` (parent `a`, format 2, `level` 1, `snow` 1), and on `format=2` keep `c` over `b`.
+
+- **Right:** `format=1` is told to play `a`, as it is without step 3. Rule 8 in NOTES.md says that no
+  late retry of a deleted save changes what a game that was started since is offered. Rule 11 excuses
+  an ancestor that was thinned, but rule 8 has no such exception.
+- **Seen:** after step 3, `old` is kept as `recent`, and `a` is gone. Downloading or restoring it gets
+  404. After step 4, `format=1` is told `update`.
+- **A larger rule doesn't help if a device sends its whole backlog.** With `recent` 20 and a new game
+  of 20 saves, sending 30 deleted saves again left 20 of those, and only the new game's live save.
+
+### 2. A save within the 16 MiB limit can be refused as too large
+Upload 13 MiB of random bytes followed by 3 MiB of 0xFF, as in a padded memory card. Write each `/` of
+the base64 as `\/`, which JSON allows, and which PHP's and Swift's encoders do by default.
+
+- **Right:** 201. README.md says that a save may have 16 MiB, and gives no limit on the request.
+- **Seen:** 413 `too_large`, as for 9 MiB that's all 0xFF. The same save gets 201 with plain slashes,
+  and so does 16 MiB of random bytes with escaped ones. So it depends on what's in the save.
+
+### 3. A tie isn't won by the newer version if the other save is its child
+Upload `a` (`winter`, `level` 5) and its child `b` (`level` 5), as when a player leaves the winter
+area, and their save no longer needs that pack. Ask as `format=1&pack=winter`.
+
+- **Right:** play `a`. NOTES.md says that if two saves tie in every counter, the one from the newer
+  version wins, and it does win if `b` has no parent.
+- **Seen:** the player is asked to choose. It's the same if `a` has format 2 in place of the pack.
+  Nothing is lost, and README.md's *replaces* agrees with the program, so the owner may prefer to
+  change the note.
+
+### For the owner to decide
+1. **A slot can't be deleted once a pack has been dropped without a new format.** Upload `a` (`autumn`,
+   `level` 1) and its child `b` (`winter`, `level` 2). A device that has only `winter` is told to play
+   `b`, but deleting the slot gets `cannot_open`, and deleting `a` gets `still_needed`. This corrects
+   the first review's case 1: that full slot can't be deleted either, so its player has no way out
+   unless the game claims a version that it doesn't have.
+2. **A restore can leave such a game's older version with nothing.** With those two saves, a device that
+   has only `autumn` plays `a`. Support restores `b`, and that device is told `update`. NOTES.md would
+   give it `a`, since none of its exceptions applies. But README.md says that a restore replaces every
+   save that it leaves live, and `b` doesn't replace `a`. One of the two has to change.
+3. **A deleted game can take the new one's place without asking.** Upload `a` (`level` 50), delete the
+   slot, and start again at `level` 3. A device that was offline sends `b` (parent `a`, `level` 51), and
+   gets `unknown_parent`. It sends `a` and then `b`, as NOTES.md advises. The player is then told to play
+   `b`, and under a rule of `recent` 1, the new game is thinned.
+4. **On an older version, a branch that support set aside can come back without asking.** Upload `a`
+   (`level` 1), and its children `g` (format 2, `level` 9) and `bad` (`level` 2). Support restores `g`,
+   and `format=1` is told to play `a`. Once a child of `bad` arrives (`level` 3), it's told to play that.
+5. **Support can restore a save whose file is lost.** With the file removed, the restore gets 201 and
+   takes the good save's place. The device is then told to play a save whose download gets 503. Staff
+   can't download, so they can't check first.
+6. **Long games slow the whole server.** Eight players each had 100 live saves, as in TICKET.md, with
+   300 counters. On four cores, they got 27 uploads a second between them, against 610 for the same
+   saves in new slots.
+
+### Also tried, with nothing found
+- Data from three earlier builds (b16a0c7, 18b4f65 and ef39169), each with 100 random games, killed and
+  opened by this one. Histories, offers and uploaded bytes were the same, and play and thinning went on.
+- 1,000,000 thinned ids on one account. Uploads then got `too_many_ids`, and a repeat, an offer, a
+  restore and a slot's deletion each took under 10 ms. Deleting that account held up no other player.
+- Uploading while 9,000 of the player's files are being cleared or thinned, and while another player
+  uploads on 64 connections to a slot of the largest rows.
+- A 16 MiB upload that takes 90 s, and a download of 83 s whose slot is deleted meanwhile.
+- An upload that's over the quota and would have made room, which left the slot as it was.
+- The largest conflict with quotes or control characters in every name (117 MB, in 2 s).
+- Ranges and `If-None-Match` from a device that can or can't open the save, HEAD, and a slot's deletion
+  under a used idempotency key.
+- Names that look alike or differ in case, an admin who demotes themselves, `ADMIN_NAME` set to a
+  player's name, a restore whose staff member has left, and forging a line in the log.
+- A second server on the same data, which refuses to start, and data that's reached through a link.
+
+I didn't try a full disk, or backups.
