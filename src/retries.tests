@@ -1,0 +1,88 @@
+// Deleted saves that are sent again to a slot that has a rule.
+import server/scenarios { TestClient, kill, start }
+import ./main
+import ./scenes {
+  Sent, add, at_level, choose, delete_slot, kept, offered, send_rule, sign_up, upload,
+}
+
+with scenarios
+
+fn left(ann: TestClient) -> Text {
+  scenarios.wait(1m)
+  kept(ann)
+}
+
+// Uploads saves such as n1, n2 and so on, each the child of the one before.
+fn play_on(ann: TestClient, prefix: Str, first: Int, last: Int) {
+  for level in first..=last {
+    parent = if level == 1 { none } else { "{prefix}{level - 1}" }
+    add(ann, at_level("{prefix}{level}", level, parent))
+    scenarios.wait(1s)
+  }
+}
+
+// How `kept` shows saves that are only recent.
+fn recent(prefix: Str, first: Int, last: Int) -> Text {
+  List.filled_by(last - first + 1, i => "{prefix}{last - i}(recent)").join(" ")
+}
+
+fn ann_after_deleting_old() -> TestClient {
+  ann = sign_up("ann")
+  add(ann, at_level("old", 50))
+  expect delete_slot(ann, "format=1", 1).status() == 204
+  ann
+}
+
+test "a retry leaves the new game's recent saves, so an older version can still fall back" {
+  scenarios.run(main.main, () => {
+    ann = ann_after_deleting_old()
+    add(ann, at_level("a", 1))
+    add(ann, at_level("b", 2, "a"))
+    expect send_rule(ann, `{"recent":2,"every":1,"checkpoints":0}`) == 204
+
+    again = upload(ann, at_level("old", 50))
+    expect again.status() == 201 and again.int_at("number") == 4
+    expect left(ann) == "old(recent) b(live recent) a(recent)"
+
+    add(ann, Sent { id: "c", parent: "a", format: 2, progress: [("level", 1), ("snow", 1)] })
+    scenarios.wait(1m)
+    expect choose(ann, "format=2", "c", ["b"]).status() == 200
+    expect offered(ann, "format=1") == "play a"
+  })
+}
+
+test "a backlog of retries thins nothing, even across a crash, and goes as the new game is played" {
+  scenarios.run(main.main, () => {
+    ann = sign_up("ann")
+    play_on(ann, "o", 1, 30)
+    expect delete_slot(ann, "format=1", 30).status() == 204
+    play_on(ann, "n", 1, 20)
+    expect send_rule(ann, `{"recent":20,"every":1,"checkpoints":0}`) == 204
+
+    play_on(ann, "o", 1, 30)
+    expect left(ann) == "{recent("o", 1, 30)} n20(live recent) {recent("n", 1, 19)}"
+    expect ann.get("/slots/main/saves").int_at("saves_made") == 80
+
+    kill()
+    start([])
+    play_on(ann, "n", 21, 21)
+    expect left(ann) == "n21(live recent) {recent("o", 1, 30)} {recent("n", 2, 20)}"
+    play_on(ann, "n", 22, 40)
+    expect left(ann) == "n40(live recent) {recent("n", 21, 39)}"
+  })
+}
+
+test "a retry is no checkpoint, and the checkpoints fall on the same saves as without it" {
+  scenarios.run(main.main, () => {
+    ann = ann_after_deleting_old()
+    play_on(ann, "n", 1, 3)
+    expect send_rule(ann, `{"recent":1,"every":5,"checkpoints":1}`) == 204
+    expect upload(ann, at_level("old", 50)).int_at("number") == 5
+    expect left(ann) == "old(recent) n3(live recent)"
+
+    play_on(ann, "n", 4, 5)
+    expect left(ann) == "n5(live recent) n4(checkpoint)"
+    history = ann.get("/slots/main/saves")
+    expect [0, 1].map(i => history.int_at("saves.{i}.number")) == [7, 6]
+  })
+}
