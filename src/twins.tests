@@ -5,7 +5,8 @@ import json
 import server/scenarios { Reply, TestClient }
 import ./main
 import ./scenes {
-  Sent, admin_settings, choose, kept, log_in, pin, remove_rule, send_rule, sign_up, unpin, upload,
+  Sent, admin_settings, choose, delete_slot, kept, log_in, pin, remove_rule, send_rule, sign_up,
+  unpin, upload,
 }
 
 with scenarios
@@ -36,6 +37,7 @@ type Step =
   | set_pin(Pick, Bool)
   | set_rule(Rule?)
   | delete(Pick)
+  | repeat(Pick)
   | retry(Pick)
   | crash
 
@@ -61,7 +63,9 @@ data Twins {
   bo: TestClient,
   admin: TestClient,
   known: List<Known> = [],
+  deleted: List<Known> = [],
   saves_made: Int = 0,
+  retries: List<Int> = [],  // the numbers that deleted saves got when they were sent again
   rule: Rule? = none,
   has_parted: Bool = false,  // whether Bo has deleted a save that Ann's slot has only thinned
 }
@@ -84,14 +88,30 @@ test "thinned saves get children from other versions, among choices and restores
     :play_on(1),
     :restore(0),
     :play(:handheld, 2, 2, 2),
-    :retry(6),
+    :repeat(6),
     :play(:console, 5, 2, 2),
+  ])
+}
+
+test "retries come among play, restores and deletions" {
+  run_steps(Rule { recent: each(1, 2), interval: 2, checkpoints: each(0, 2) }, [
+    :play_on(1),
+    :play_on(1),
+    :retry(0),
+    :delete(each(0, 2)),
+    :retry(0),
+    :retry(0),
+    :restore(0),
+    :play_on(1),
+    :play_on(1),
+    :play_on(1),
   ])
 }
 
 fn run_steps(rule: Rule, steps: [Step]) {
   scenarios.run(main.main, settings: admin_settings, () => {
     var twins = Twins { ann: sign_up("ann"), bo: sign_up("bo"), admin: log_in("admin") }
+    twins.play_and_start_over()
     twins.play(:console, none, 0, 0)
     twins.set_rule(rule)
     for step in steps {
@@ -113,7 +133,8 @@ fn Twins.take_step(edit self, step: Step) {
     :set_pin(pick, is_pinned) => @set_pin(@at(pick), is_pinned)
     :set_rule(rule) => @set_rule(rule)
     :delete(pick) => @delete(@at(pick))
-    :retry(pick) => @retry(@known[@at(pick)])
+    :repeat(pick) => @repeat(@known[@at(pick)])
+    :retry(pick) => @retry(pick)
     :crash => {
       scenarios.kill()
       scenarios.start([])
@@ -121,12 +142,25 @@ fn Twins.take_step(edit self, step: Step) {
   }
 }
 
+fn Twins.play_and_start_over(edit self) {
+  for device in Device.all { @play(device, none, 2, 2) }
+  for player in [@ann, @bo] {
+    expect delete_slot(player, "format=3", @saves_made).status() == 204
+  }
+
+  @deleted = replace(edit @known, [])
+}
+
 fn Twins.play(edit self, writer: Device, parent_at: Int?, levels: Gain, stars_won: Gain) {
   parent = parent_at.map(at => copy @known[at])
-  @saves_made += 1
-  id = "s{@saves_made}"
   level = max((parent?.level else 0) + levels, 0)
   stars = max((parent?.stars else 0) + stars_won, 0)
+  @send("s{@saves_made + 1}", writer, parent_at, level, stars)
+}
+
+fn Twins.send(edit self, id: Str, writer: Device, parent_at: Int?, level: Int, stars: Int) {
+  parent = parent_at.map(at => copy @known[at])
+  @saves_made += 1
   sent = Sent {
     id,
     parent: parent?.anns_id,
@@ -234,10 +268,36 @@ fn Twins.delete(edit self, at: Int) {
 
   expect status == @bo.delete("/slots/main/saves/{@known[at].bos_id}").status()
   expect status == 204 or status == 409
-  if status == 204 { _ = @known.remove(at) }
+  if status == 204 { @deleted.push(@known.remove(at)) }
 }
 
-fn Twins.retry(self, save: Known) {
+// Sends a deleted save again. Every other save has to keep the reasons that it had.
+fn Twins.retry(edit self, pick: Pick) {
+  if @deleted.is_empty() { return }
+
+  at = @deleted.size - 1 - pick % @deleted.size
+  sent = copy (@deleted[at].sent else return)
+  parent_at = @known.find_where(save => sent.parent == save.anns_id)
+  if sent.parent is not none and parent_at is none { return }
+
+  (save, before) = (@deleted.remove(at), reasons_shown(@ann))
+  @send(sent.id, save.writer, parent_at, save.level, save.stars)
+  @retries.push(@saves_made)
+  after = reasons_shown(@ann)
+  expect before.all(reason => after.has(reason))
+}
+
+// Each save's id, with each of its reasons to be kept.
+fn reasons_shown(player: TestClient) -> List<(Text, Text)> {
+  var shown = List<(Text, Text)>()
+  for save in json.parse(player.get("/slots/main/saves").body).at("saves").items() {
+    for reason in save.at("kept_for").items() { shown.push((save.at("id").text(), reason.text())) }
+  }
+
+  shown
+}
+
+fn Twins.repeat(self, save: Known) {
   sent = save.sent else return
   reply = upload(@ann, sent)
   expect reply.status() == 200 and reply.int_at("number") == save.number
@@ -248,9 +308,12 @@ fn Twins.reasons(self, save: Known, live: [Int]) -> List<Text> {
   var reasons = List<Text>()
   if live.has(save.number) { reasons.push("live") }
   if @rule is some(rule) {
-    if save.number > @saves_made - rule.recent { reasons.push("recent") }
-    if save.number % rule.interval == 0
-        and save.number > @saves_made - rule.interval * rule.checkpoints {
+    number = save.number - @retries.count(retry => retry <= save.number)
+    saves_made = @saves_made - @retries.size
+    if number > saves_made - rule.recent { reasons.push("recent") }
+    if not @retries.has(save.number)
+        and number % rule.interval == 0
+        and number > saves_made - rule.interval * rule.checkpoints {
       reasons.push("checkpoint")
     }
   }
