@@ -32,6 +32,7 @@
     as deleted.
 12. A slot never has more than 100 live saves, and room is only made when it's needed.
 13. An upload that's refused leaves my slot as it was.
+14. Sending a deleted save again never takes away another save's reason to be kept.
 
 ## Other rules
 - A counter that a save doesn't have counts as 0. Each achievement is a counter of its own, such as
@@ -96,7 +97,8 @@
   this rule came in aren't remembered.
 - A deleted save can be sent again under its id, unless it was a restore. It gets a new number, and
   can be a parent or be restored, but changes no offer. It starts afresh, without its old reasons to
-  be kept or its pin.
+  be kept or its pin. It's `recent` for as long as the last save before it that wasn't a retry would
+  be, so a backlog of retries can leave a slot with more recent saves than its rule says.
 - Staff see what's known about a save, but can't download it.
 - A restore, an appointment or a dismissal that succeeds is logged, with who did it and to whom, both
   by id, and a restore with its slot.

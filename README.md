@@ -83,6 +83,8 @@ Each save in a history has a `kept_for`, which lists all of these that apply, in
 | `restore` | Is a restore |
 | `pinned` | Is pinned |
 
+A *retry* is a deleted save that's sent again. For `recent` and `checkpoint` only, each save's number is reduced by the retries up to and including it, and `saves_made` by all of them, so a retry pushes no other save out. A retry is never a checkpoint. Only retries since the slot was last deleted count, and not those from before the server counted them. Replies show the numbers unreduced.
+
 Without a rule, `recent` and `checkpoint` don't apply, and nothing is thinned. Under one, a save whose `kept_for` is empty is thinned within a minute. It then leaves the history and the quota for good. It still serves as a parent, and sending it again gets 200 with its old number.
 
 Saves that were stored before there was thinning have these reasons as far as their history shows them. **They may lack `set_aside`,** so pin any that support may need before you set a rule. They also lack `before_update` if every save from after that update had been deleted by then.

@@ -147,7 +147,7 @@ fn Library.earlier_version_id(self, state: State, slot: Str, save: Save) -> Text
 
 // The id of the save that has this number, which may have gone with its slot. A proof doesn't know
 // which row an index on disk finds, so callers read it by its id.
-pub fn Library.id_at(self, state: State, slot: Str, number: Int) -> Text? {
+fn Library.id_at(self, state: State, slot: Str, number: Int) -> Text? {
   keys = state.saves.all_with_key(it => it.number, (@player(), slot, number)).keys()
   (_, _, id) = try keys.first()
   id

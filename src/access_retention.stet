@@ -24,6 +24,21 @@ pub fn Library.marked_ids(self, state: State, slot: Str) -> List<Text> {
   state.marks.all().under((@player(), slot)).keys().map<Text>(((_, _, id)) => id)
 }
 
+// The ids in the history up to this counted number, oldest first.
+pub fn Library.ids_counted_through(self, state: State, slot: Str, number: Int) -> List<Text> {
+  saves = state.saves.all_by(it => it.counted).under((@player(), slot))
+  history = saves.after((@player(), slot, @deleted_through(state, slot), 0))
+  history.through((@player(), slot, number)).keys().map<Text>(((_, _, id)) => id)
+}
+
+// The id of the save that has this counted number and isn't a retry. It may have gone with its
+// slot.
+pub fn Library.id_counted_as(self, state: State, slot: Str, number: Int) -> Text? {
+  keys = state.saves.all_with_key(it => it.counted, (@player(), slot, number, 0)).keys()
+  (_, _, id) = try keys.first()
+  id
+}
+
 pub fn Library.mark_before_update(self, edit table: MarksTable, slot: Str, id: Str) {
   claim every key: SaveKey { gains_marks(table, old table, @reader.owner, key) }
 

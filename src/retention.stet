@@ -7,7 +7,8 @@ pub type Recent = Int where 1 <= it <= 1_000
 pub type Interval = Int where 1 <= it <= 10_000
 pub type Checkpoints = Int where 0 <= it <= 1_000
 
-// Keeps the latest saves, and before those one in each interval.
+// Keeps the latest saves, and before those one in each interval. It goes by counted numbers, which
+// leave out retries.
 pub data Rule { recent: Recent, interval: Interval, checkpoints: Checkpoints }
 pub Rule is Json { interval as "every" }
 
@@ -26,26 +27,28 @@ pub fn Marks.has_lasting_marks_of(self, earlier: Marks) -> Bool {
 // The history lists these in this order.
 pub type KeptFor = live | recent | checkpoint | before_update | set_aside | restore | pinned
 
-// The saves above this number are recent.
-pub fn Rule.recent_after(self, saves_made: Size) -> Int { saves_made - @recent }
+// The saves above this counted number are recent.
+pub fn Rule.recent_after(self, saves_counted: Int) -> Int { saves_counted - @recent }
 
-pub fn Rule.is_checkpoint(self, number: Size, saves_made: Size) -> Bool {
-  number % @interval == 0 and number > saves_made - @interval * @checkpoints
+pub fn Rule.is_checkpoint(self, number: Int, saves_counted: Int) -> Bool {
+  number % @interval == 0 and number > saves_counted - @interval * @checkpoints
 }
 
 // Newest first. Some of these may have been deleted, or thinned under an earlier rule.
-pub fn Rule.checkpoint_numbers(self, saves_made: Size) -> List<Int> {
-  reached = saves_made / @interval
+pub fn Rule.checkpoint_numbers(self, saves_counted: Int) -> List<Int> {
+  reached = saves_counted / @interval
   List.filled_by(min(@checkpoints, reached), i => (reached - i) * @interval)
 }
 
 pub spec fn has_reason(reason: KeptFor, save: Save, slot: Slot, rule: Rule?, marks: Marks) -> Bool {
-  age = slot.saves_made - save.lineage.number
+  number = save.lineage.number - save.retries
+  age = slot.saves_made - slot.retries - number
   match reason {
     :live => any live in slot.live { live.id == save.id }
     :recent => rule is some(set) and age < set.recent
     :checkpoint => rule is some(set)
-      and save.lineage.number % set.interval == 0
+      and not save.is_retry
+      and number % set.interval == 0
       and age < set.interval * set.checkpoints
     :before_update => marks.is_before_update
     :set_aside => marks.was_set_aside
@@ -62,6 +65,21 @@ pub spec fn has_no_reason(save: Save, slot: Slot, rule: Rule?, marks: Marks) -> 
     and marks == Marks {}
 }
 
+pub proof fn a_retry_takes_no_reason_away(
+  was: Slot,
+  now: Slot,
+  retry: Save,
+  other: Save,
+  rule: Rule?,
+  marks: Marks,
+) {
+  require now.follows_repeat(was, retry)
+
+  claim every reason: KeptFor {
+    has_reason(reason, other, now, rule, marks) == has_reason(reason, other, was, rule, marks)
+  }
+}
+
 pub fn reasons_to_keep(save: Save, slot: Slot, rule: Rule?, marks: Marks) -> List<KeptFor> {
   claim every reason: KeptFor {
     result.has(reason) == has_reason(reason, save, slot, rule, marks)
@@ -71,13 +89,18 @@ pub fn reasons_to_keep(save: Save, slot: Slot, rule: Rule?, marks: Marks) -> Lis
 
   // No rule gives up a save that a device may be offered, or the one that has just arrived.
   claim if save.is_among(slot.live) { not result.is_empty() }
-  claim if rule is not none and save.lineage.number == slot.saves_made { not result.is_empty() }
+  claim if rule is not none
+      and save.lineage.number == slot.saves_made
+      and save.retries == slot.retries {
+    not result.is_empty()
+  }
 
-  number = save.lineage.number
+  (number, saves_counted) = (save.counted_number(), slot.saves_counted())
   KeptFor.all.filter(reason => match reason {
     :live => slot.has_live(save.id)
-    :recent => rule is some(set) and number > set.recent_after(slot.saves_made)
-    :checkpoint => rule is some(set) and set.is_checkpoint(number, slot.saves_made)
+    :recent => rule is some(set) and number > set.recent_after(saves_counted)
+    :checkpoint =>
+      rule is some(set) and not save.is_retry and set.is_checkpoint(number, saves_counted)
     :before_update => marks.is_before_update
     :set_aside => marks.was_set_aside
     :restore => save.restore is not none

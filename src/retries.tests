@@ -86,3 +86,33 @@ test "a retry is no checkpoint, and the checkpoints fall on the same saves as wi
     expect [0, 1].map(i => history.int_at("saves.{i}.number")) == [7, 6]
   })
 }
+
+test "a retry doesn't take the place of a checkpoint that was deleted" {
+  scenarios.run(main.main, () => {
+    ann = sign_up("ann")
+    play_on(ann, "n", 1, 2)
+    add(ann, at_level("behind", 0))
+    expect ann.delete("/slots/main/saves/behind").status() == 204
+    add(ann, at_level("behind", 0))
+    expect send_rule(ann, `{"recent":1,"every":3,"checkpoints":9}`) == 204
+    expect left(ann) == "behind(recent) n2(live)"
+
+    play_on(ann, "n", 3, 3)
+    expect left(ann) == "n3(live recent)"
+  })
+}
+
+test "retries are counted afresh once the slot is deleted again" {
+  scenarios.run(main.main, () => {
+    ann = ann_after_deleting_old()
+    add(ann, at_level("old", 50))
+    expect delete_slot(ann, "format=1", 2).status() == 204
+
+    // This retry comes first, and n1 to n4 then count as 3 to 6.
+    add(ann, at_level("old", 50))
+    expect send_rule(ann, `{"recent":1,"every":2,"checkpoints":9}`) == 204
+    expect left(ann) == "old(recent)"
+    play_on(ann, "n", 1, 4)
+    expect left(ann) == "n4(live recent checkpoint) n2(checkpoint)"
+  })
+}

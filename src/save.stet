@@ -53,7 +53,12 @@ pub data Save {
   sha256: Text,
   saved_at: Moment,  // only for people to read: no decision depends on a clock
   restore: Restore? = none,
+  is_retry: Bool = false,  // whether it had been deleted, and was sent again
+  retries: Size = 0,       // how many retries its slot has had, up to and including this save
 }
+
+// Its number as a retention rule counts it. A retry shares that with the save before it.
+pub fn Save.counted_number(self) -> Int { @lineage.number - @retries }
 
 pub type Fingerprint = [u8; 32]
 

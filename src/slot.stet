@@ -17,7 +17,11 @@ pub const max_live_counters = 2_000
 // isn't behind another, and the last save for each older version of the game that there's room for.
 //
 // `saves_made` counts deleted saves too, so no number is given out twice.
-pub type Slot { pub readonly saves_made: Size = 0, pub readonly live: List<Save> = [] }
+pub type Slot {
+  pub readonly saves_made: Size = 0,
+  pub readonly retries: Size = 0,  // how many of those were retries, since the slot was deleted
+  pub readonly live: List<Save> = [],
+}
   claim @live.size <= 100
 
 pub Slot is store.Row
@@ -35,12 +39,21 @@ fn Choice.names(self, save: Save) -> Bool { save.id == @keep or @give_up.has(sav
 
 // A slot that was deleted starts again from the `saves_made` that it had.
 pub fn Slot.new(saves_made: Size = 0) -> Slot {
-  claim result.saves_made == saves_made and result.live.is_empty()
+  claim result.saves_made == saves_made and result.retries == 0 and result.live.is_empty()
 
   Slot { saves_made }
 }
 
 pub fn Slot.next_number(self) -> Size { @saves_made + 1 }
+
+// `saves_made` as a retention rule counts it.
+pub fn Slot.saves_counted(self) -> Int { @saves_made - @retries }
+
+// Gives the save that's arriving its count of retries.
+pub fn Slot.count_in(self, edit save: Save, is_retry: Bool) {
+  save.is_retry = is_retry
+  save.retries = @retries + Int(is_retry)
+}
 
 pub fn Slot.live_ids(self) -> List<Text> {
   claim every save in @live { result.has(save.id) }
@@ -51,7 +64,7 @@ pub fn Slot.live_ids(self) -> List<Text> {
 pub fn Slot.has_live(self, id: Str) -> Bool { @live.any(save => save.id == id) }
 
 pub fn Slot.add(edit self, save: Save) {
-  require save.lineage.number == @saves_made + 1
+  require save.lineage.number == @saves_made + 1 and save.retries == @retries and not save.is_retry
 
   claim if succeeds { @follows_upload(old self, save) } else { identical(self, old self) }
   claim if fails { (old self).has_no_room_for(save) }
@@ -77,11 +90,12 @@ fn make_room_for(save: Save, edit live: List<Save>) {
 
 // A deleted save that's sent again was compared when it first came, so it only gets a new number.
 pub fn Slot.add_again(edit self, save: Save) {
-  require save.lineage.number == @saves_made + 1
+  require save.lineage.number == @saves_made + 1 and save.retries == @retries + 1 and save.is_retry
 
   claim @follows_repeat(old self, save)
 
   @saves_made = save.lineage.number
+  @retries = save.retries
 }
 
 // Settles the conflict that this device has, and returns the save that was kept. The others stop
@@ -108,6 +122,7 @@ pub fn Slot.choose(edit self, offer: PreparedOffer, choice: Choice) -> Save {
 // Sets every live save aside, in favor of one that support has restored.
 pub fn Slot.restart_from(edit self, restored: Save) {
   require restored.lineage.number == @saves_made + 1
+  require restored.retries == @retries and not restored.is_retry
 
   claim @follows_restore(old self, restored)
   claim every save in @live { identical(save, restored) }
@@ -119,7 +134,7 @@ pub fn Slot.restart_from(edit self, restored: Save) {
 // Setting saves aside may leave an older version with none. This makes the kept save's ancestors
 // live again, where no live save has their needs and there's room.
 pub fn Slot.fall_back_on(edit self, kept: Save, ancestors: [Save]) {
-  claim @saves_made == old @saves_made
+  claim @saves_made == old @saves_made and @retries == old @retries
   claim every save in old @live { save.is_among(@live) }
 
   // No conflict comes back on a device that can open the kept save.

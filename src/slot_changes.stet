@@ -5,7 +5,7 @@ part of slot
 // No upload, from any version, takes progress away from any device, but for the room that it needs.
 pub spec fn Slot.follows_upload(self, was: Slot, save: Save) -> Bool {
   opaque
-  @saves_made == save.lineage.number == was.saves_made + 1
+  @has_counted(was, save, is_retry: false)
     and @keeps_progress_of(save)
     and (every earlier in was.live {
       earlier.is_among(@live)
@@ -13,6 +13,13 @@ pub spec fn Slot.follows_upload(self, was: Slot, save: Save) -> Bool {
         or @made_room(was, earlier, save)
     })
     and every live in @live { live.is_among(was.live) or identical(live, save) }
+}
+
+// Whether the save has the slot's next number, and has been counted as a retry only if it is one.
+spec fn Slot.has_counted(self, was: Slot, save: Save, is_retry: Bool) -> Bool {
+  @saves_made == save.lineage.number == was.saves_made + 1
+    and @retries == save.retries == was.retries + Int(is_retry)
+    and save.is_retry == is_retry
 }
 
 pub proof fn only_an_arrival_becomes_live(was: Slot, now: Slot, save: Save, was_deleted: Bool) {
@@ -74,7 +81,7 @@ spec fn is_superseded(save: Save, other: Save) -> Bool {
 // The restored save leads, on any device that can open it.
 pub spec fn Slot.follows_restore(self, was: Slot, restored: Save) -> Bool {
   opaque
-  @saves_made == restored.lineage.number == was.saves_made + 1
+  @has_counted(was, restored, is_retry: false)
     and restored.is_among(@live)
     and every live in @live { identical(live, restored) or restored.replaces(live) }
 }
@@ -82,7 +89,7 @@ pub spec fn Slot.follows_restore(self, was: Slot, restored: Save) -> Bool {
 // A deleted save that's sent again changes no offer, so a late retry can't roll back the play, the
 // choice or the restore that came after it.
 pub spec fn Slot.follows_repeat(self, was: Slot, save: Save) -> Bool {
-  @saves_made == save.lineage.number == was.saves_made + 1 and identical(@live, was.live)
+  @has_counted(was, save, is_retry: true) and identical(@live, was.live)
 }
 
 pub spec fn Slot.follows_arrival(self, was: Slot, save: Save, was_deleted: Bool) -> Bool {
@@ -118,6 +125,7 @@ pub spec fn Slot.follows_choice(
     and is_settled
     and is_fair
     and @saves_made == was.saves_made
+    and @retries == was.retries
 }
 
 pub spec fn Slot.follows_some_choice(self, was: Slot) -> Bool {
@@ -142,7 +150,9 @@ pub spec fn Slot.keeps_progress_of(self, save: Save) -> Bool {
 }
 
 pub spec fn Slot.has_nothing_new_since(self, was: Slot) -> Bool {
-  @saves_made == was.saves_made and every save in @live { save.is_among(was.live) }
+  @saves_made == was.saves_made
+    and @retries == was.retries
+    and every save in @live { save.is_among(was.live) }
 }
 
 pub spec fn Choice.answers_offer(self, offer: PreparedOffer, slot: Slot) -> Bool {

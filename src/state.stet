@@ -18,15 +18,23 @@ pub data SaveIndexes {
   number: store.Index<(Text, Text, Int)>,           // by player, slot and number
   branch: store.Index<(Text, Text, Int, Int)>,      // by player, slot, branch and number
   earlier_version: store.Index<(Text, Text, Int)>,  // by player, slot and that ancestor's number
+
+  // By player, slot, counted number, and then a retry's number or 0. That's the same order as by
+  // number.
+  counted: store.Index<(Text, Text, Int, Int)>,
 }
 
 pub SaveIndexes is store.Indexes<SaveKey, Private<SaveRow>> {
   fn add_keys(edit self, key: SaveKey, stored: Private<SaveRow>) {
     (player, slot, _) = key
-    lineage = stored.read_for_index(@number).save.lineage
+    save = stored.read_for_index(@number).save
+    lineage = save.lineage
     @number.add_unique((player, slot, lineage.number))
     @branch.add((player, slot, lineage.branch, lineage.number))
     if lineage.earlier_version is some(number) { @earlier_version.add((player, slot, number)) }
+    @counted.add(
+      (player, slot, save.counted_number(), if save.is_retry { lineage.number } else { 0 })
+    )
   }
 }
 

@@ -70,10 +70,9 @@ fn look_at(edit state: State, library: Library, name: Str, slot: Slot, rule: Rul
 // The ids of the saves that may have no reason to be kept, oldest first. A slot may keep thousands
 // of large rows, and is looked at after each upload, so this reads none of them.
 fn candidates(state: State, library: Library, name: Str, slot: Slot, rule: Rule) -> List<Text> {
-  checkpoints = rule.checkpoint_numbers(slot.saves_made)
-    .filter_map(number => library.id_at(state, name, number))
+  checkpoints = rule.checkpoint_numbers(slot.saves_counted())
+    .filter_map(number => library.id_counted_as(state, name, number))
   kept = Set.of(slot.live_ids() + checkpoints + library.marked_ids(state, name))
-  older = library.history(state, name)
-    .through((library.player(), name, rule.recent_after(slot.saves_made)))
-  older.keys().map<Text>(((_, _, id)) => id).filter(id => not kept.has(id))
+  older = library.ids_counted_through(state, name, rule.recent_after(slot.saves_counted()))
+  older.filter(id => not kept.has(id))
 }

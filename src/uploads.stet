@@ -173,8 +173,10 @@ fn add_save(
 
   var slot = slot_to_add_to(state, library, slot_name)
   lineage = lineage_for(state, library, slot_name, sent, slot.next_number())
-  save = sent.to_save(id, lineage, contents, tx.now)
-  if library.find_deleted(state, slot_name, id) is some(fingerprint) {
+  reserved_for = library.find_deleted(state, slot_name, id)
+  var save = sent.to_save(id, lineage, contents, tx.now)
+  slot.count_in(edit save, is_retry: reserved_for is not none)
+  if reserved_for is some(fingerprint) {
     if fingerprint != save.fingerprint() { fail id_taken() }
     slot.add_again(save)
     library.clear_leftover(edit state, slot_name, id)

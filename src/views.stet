@@ -32,7 +32,21 @@ pub spec fn SaveView.shows(self, save: Save) -> Bool {
 pub fn SaveView.new(save: Save) -> SaveView {
   claim result.shows(save)
 
-  Save { id, parent, lineage, device, needs, progress, size, sha256, saved_at, restore } = save
+  Save {
+    id,
+    parent,
+    lineage,
+    device,
+    needs,
+    progress,
+    size,
+    sha256,
+    saved_at,
+    restore,
+    is_retry: _,
+    retries: _,
+  } = save
+
   SaveView {
     id,
     parent,
