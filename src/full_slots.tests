@@ -195,6 +195,29 @@ test "making room leaves no device to play a branch that's behind the save that 
   })
 }
 
+// A week's save, at levels that leave room for an old console's in between.
+fn long_week(n: Int) -> Sent { Sent { ..week(n), progress: [("level", 10 * n + 10)] } }
+
+test "one save from an old console blocks no later update, and may itself make the room" {
+  with_server(() => {
+    ann = sign_up("ann")
+    for n in 0..=99 { add(ann, long_week(n)) }
+    add(ann, Sent { id: "x", parent: "w0", progress: [("level", 11)] })
+    add(ann, long_week(100))
+    expect live(ann) == weeks(1, 100) and kept(ann).starts_with("w100(live) x() ")
+    expect offered(ann, device_of_week(1)) == "play w1" and offered(ann, "format=1") == "update"
+
+    add(ann, long_week(101))
+    expect live(ann) == weeks(2, 101)
+    reply = upload(ann, Sent { id: "y", parent: "x", progress: [("level", 12)] })
+    expect reply.status() == 201 and reply.int_at("number") == 104 and live(ann) == weeks(2, 101)
+    expect ann.get("/slots/main/saves/y/data?format=1").body == "bytes of y"
+
+    expect_no_room(ann, Sent { id: "z", progress: [("level", 1), ("stars", 1)] })
+    expect ann.get("/slots/main/saves").int_at("saves_made") == 104
+  })
+}
+
 test "the oldest save is found by its number after a restore, which makes no room itself" {
   with_server(() => {
     ann = sign_up("ann")
