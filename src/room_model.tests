@@ -61,15 +61,15 @@ fn after_upload(live: [Known], new: Known) -> List<Known>? {
   alike = live.filter(save => save.format == new.format and save.packs == new.packs)
   if alike.any(save => save.has_all_of(new) and not new.has_all_of(save)) { return copy live }
 
-  var rest = live.filter(save => not (alike.has(save) and new.has_all_of(save))) + [new]
+  rest = live.filter(save => not (alike.has(save) and new.has_all_of(save))) + [new]
   if rest.size <= 100 { return rest }
 
-  oldest = rest.remove(0)
-  if not rest.any(save => save.has_all_of(oldest)) or sets_a_device_back(oldest, rest) {
-    return none
-  }
+  gone = try rest.first_where(save => can_go(save, rest.filter(other => other != save)))
+  rest.filter(other => other != gone)
+}
 
-  rest
+fn can_go(gone: Known, rest: [Known]) -> Bool {
+  rest.any(save => save.has_all_of(gone)) and not sets_a_device_back(gone, rest)
 }
 
 fn upload(edit slot: Slot, edit live: List<Known>, new: Known) {
@@ -84,7 +84,7 @@ fn upload(edit slot: Slot, edit live: List<Known>, new: Known) {
   expect slot.live_ids() == live.map(known => "s{known.number}")
 }
 
-test "a full slot refuses just the uploads that would cost progress" (
+test "a full slot loses the first save that can go, and refuses an upload only if none can" (
   first: Plays,
   level: Score,
   stars: Score,
