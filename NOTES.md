@@ -1,14 +1,7 @@
 # Notes
 
 ## Open questions
-- **What should happen when the oldest live save can't make room without breaking rule 2, 3 or 4?**
-  The ticket on making room says that it always goes. But it may be a branch in a real conflict, or
-  the only save from a newer version, or a device that plays it may be left to play another save
-  that's behind it. Taken as: those rules come first, so that upload still gets 409
-  `too_many_branches`, until the player chooses or the game deletes a live save. The last kind needs
-  no conflict: it's enough that a device on an even older version saved later, with less progress.
-  The alternatives are to allow that kind, or to take the oldest save that can go, which may be the
-  one that such a device still plays.
+None.
 
 ## What must always hold
 1. My device is never offered a save that needs a format or a pack that it lacks.
@@ -33,6 +26,7 @@
 12. A slot never has more than 100 live saves, and room is only made when it's needed.
 13. An upload that's refused leaves my slot as it was.
 14. Sending a deleted save again never takes away another save's reason to be kept.
+15. An upload is refused for being the 101st live save only if no save can go.
 
 ## Other rules
 - A counter that a save doesn't have counts as 0. Each achievement is a counter of its own, such as
@@ -64,13 +58,13 @@
 - After a restore, a save that doesn't descend from it never wins over the restored branch by
   itself. If it's ahead, the player is asked.
 - Each version of the game that a slot has passed through keeps one live save, until that's deleted
-  or makes room. The live save with the lowest number makes room for an upload that would be the
-  101st, and stays in the history without being `set_aside`.
-- It makes room only if a save that's live afterwards replaces it, and each device that can open it
-  is left with a save that equals or exceeds it in every counter, or with none. Otherwise the upload
-  is refused, and no other save goes in its place.
-- The 2,000 counters are counted among the saves that would be live after an upload. No room is made
-  just for counters, or by a choice or a restore.
+  or makes room for an upload that would be the 101st. The lowest-numbered save that can go does so,
+  which may be that upload. It stays in the history without being `set_aside`.
+- A save can go only if one that's live afterwards has all of its progress, is from no older version
+  and undoes no restore, and each device that can open it is left with a save that equals or exceeds
+  it in every counter, or with none. Rules 2 to 4 come before making room.
+- The 2,000 counters are counted among the saves that would be live after an upload. They play no part
+  in which save goes, and no room is made just for them, or by a choice or a restore.
 - The server drops a save by itself only under its slot's retention rule. One that has no reason to be
   kept is then thinned within a minute, even across a crash. Until then it's in the history, and can
   still be pinned or restored.

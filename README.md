@@ -62,13 +62,15 @@ An error is `{"error": code, "message": …}`. With 409, the codes are `id_taken
 A save may have 16 MiB, 256 packs and 1,000 counters. A player may upload 10,000 saves and 1 GiB, and then has to delete or thin some, up to 1,000,000 in all. A deleted slot's saves stop counting within a minute. A slot may have 100 live saves, with 2,000 different counters among them. A slot's name or a save's id is up to 64 letters, digits, hyphens and underscores, and other names are up to 64 bytes. A request's address and headers may take 64 KiB, which is room for any save's packs.
 
 ## Making room
-Each version of the game leaves a live save behind, so a long game reaches 100. When an upload would be the 101st, it gets 201, and the live save with the lowest number stops being live in the same step. A device that could open only that one is then told `update` or `too_new`. The save isn't deleted or `set_aside`. It stays in the history with its other reasons to be kept, and under a rule it's thinned if it has none.
+Each version of the game leaves a live save behind, so a long game reaches 100. When an upload would be the 101st, it gets 201, and the lowest-numbered save that can go stops being live in the same step. That may be the upload itself, which is then in the history without being live. A device that could open only that one is then told `update` or `too_new`. The save isn't deleted or `set_aside`. It stays in the history with its other reasons to be kept, and under a rule it's thinned if it has none.
 
 An upload that adds no live save makes no room, and nor does a choice or a restore. The 2,000 counters are counted among the saves that would be live afterwards, and an upload that would pass them gets `too_many_branches`.
 
-**Making room never costs progress,** so an upload also gets `too_many_branches`, and changes nothing, in these two cases:
-- No save that would be live replaces the oldest, as when that's one side of a conflict, or from a newer version than the rest. The player has to choose, or the game has to delete another live save.
-- A device that can open the oldest would be left only with saves that are each behind it in some counter. The game can delete the oldest, or any other live save that has been replaced.
+**Making room never costs progress,** so a save can't go in these two cases:
+- No save that would be live replaces it, as when it's one side of a conflict, or from a newer version than the rest.
+- A device that can open it would be left only with saves that are each behind it in some counter.
+
+If no save can go, the upload gets `too_many_branches`, and changes nothing. The player then has to choose, or the game has to delete a live save that has been replaced.
 
 ## Thinning
 Each save in a history has a `kept_for`, which lists all of these that apply, in this order:

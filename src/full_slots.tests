@@ -175,7 +175,14 @@ test "an older version's saves never push out a newer version's" {
     ann = sign_up("ann")
     add(ann, Sent { id: "new", format: 2, progress: [("level", 1)] })
     play_weeks(ann, 0, 98)
-    expect_no_room(ann, week(99))
+    add(ann, week(99))
+    expect live(ann) == ["new"] + weeks(1, 99)
+
+    add(ann, week(100))
+    expect live(ann) == ["new"] + weeks(2, 100)
+
+    // Without w2, a device that has its packs and format 2 would be sent back to level 1.
+    expect_no_room(ann, week(101))
     expect offered(ann, "format=2&oldest_format=2") == "play new"
   })
 }
@@ -187,8 +194,14 @@ test "making room leaves no device to play a branch that's behind the save that 
     is_conflict = each(false, true)
     add(ann, Sent { id: "z", progress: [("dragon", if is_conflict { 1 } else { 0 })] })
     play_weeks(ann, 2, 99)
+    if not is_conflict {
+      add(ann, week(100))
+      expect live(ann) == weeks(1, 100) and offered(ann, device_of_week(1)) == "play w1"
+      return
+    }
+
     expect_no_room(ann, week(100))
-    expect offered(ann, device_of_week(1)) == if is_conflict { "choose w1 z" } else { "play w1" }
+    expect offered(ann, device_of_week(1)) == "choose w1 z"
 
     expect ann.delete("/slots/main/saves/w1").status() == 204
     add(ann, week(100))

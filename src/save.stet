@@ -138,10 +138,13 @@ pub spec fn Save.is_among(self, saves: [Save]) -> Bool {
   any save in saves { identical(save, self) }
 }
 
+// Whether this save is from no older version than the other, and undoes no restore that it comes from.
+pub fn Save.undoes_nothing_of(self, other: Save) -> Bool {
+  @lineage.last_restore >= other.lineage.last_restore and @needs.is_as_new_as(other.needs)
+}
+
 pub fn Save.is_at_least(self, other: Save) -> Bool {
-  @lineage.last_restore >= other.lineage.last_restore
-    and @needs.is_as_new_as(other.needs)
-    and covers(@progress, other.progress)
+  @undoes_nothing_of(other) and covers(@progress, other.progress)
 }
 
 // Whether this save takes the other's place without the player being asked.
@@ -170,4 +173,13 @@ pub fn Save.replaces(self, other: Save) -> Bool {
 
 pub proof fn two_saves_never_replace_each_other(one: Save, other: Save) {
   claim not (one.replaces(other) and other.replaces(one))
+}
+
+pub fn counters_in(saves: [Save]) -> Set<Label> {
+  var counters = Set<Label>()
+  for save in saves {
+    for counter, _ in save.progress { counters.add(counter) }
+  }
+
+  counters
 }

@@ -5,8 +5,10 @@ import json { Json }
 import server/store
 import ./offer { PreparedOffer, is_rival, offer_for }
 import ./progress { equals_or_exceeds }
-import ./room { can_spare, is_spare }
-import ./save { Name, Save, equal_saves_stand_in, standing_in_carries_over, stands_in_for }
+import ./room { find_spare, is_first_spare, is_spare, without }
+import ./save {
+  Name, Save, counters_in, equal_saves_stand_in, standing_in_carries_over, stands_in_for,
+}
 import ./versions { Installed, Label }
 
 // These bound the work of an offer, which compares the live saves in pairs.
@@ -71,21 +73,16 @@ pub fn Slot.add(edit self, save: Save) {
 
   if not @live.any(kept => makes_obsolete(kept, save)) {
     var live = @live.filter(earlier => not makes_obsolete(save, earlier))
-    if live.size < max_live_saves { live.push(save) } else { make_room_for(save, edit live) }
+    live.push(save)
+    if live.size > max_live_saves {
+      _ = live.remove(find_spare(live) else fail TooManyBranches {})
+    }
+
     if counters_in(live).size > max_live_counters { fail TooManyBranches {} }
     @live = live
   }
 
   @saves_made = save.lineage.number
-}
-
-// Adds a save in place of the oldest, or fails if that would cost its player progress. The oldest
-// may be anywhere in the list, since a choice or a restore adds ancestors at the end.
-fn make_room_for(save: Save, edit live: List<Save>) {
-  at = live.find_min_by(other => other.lineage.number) else panic("a full slot has live saves")
-  oldest = live.remove(at)
-  live.push(save)
-  if not can_spare(oldest, live) { fail TooManyBranches {} }
 }
 
 // A deleted save that's sent again was compared when it first came, so it only gets a new number.
@@ -216,15 +213,6 @@ proof fn named_choice_accounts_for(save: Save, choice: Choice, offer: PreparedOf
 // A save that's replaced by one with other needs stays live, for the devices that can't open that.
 fn makes_obsolete(winner: Save, loser: Save) -> Bool {
   winner.needs == loser.needs and winner.replaces(loser)
-}
-
-fn counters_in(saves: [Save]) -> Set<Label> {
-  var counters = Set<Label>()
-  for save in saves {
-    for counter, _ in save.progress { counters.add(counter) }
-  }
-
-  counters
 }
 
 fn has_room(live_count: Int, counters: Set<Label>, another: Save) -> Bool {

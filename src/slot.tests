@@ -51,6 +51,26 @@ test "the counters of a save that makes room aren't counted" {
   expect live_ids(slot) == List.filled_by(100, i => "s{i + 2}")
 }
 
+test "the next save doesn't make room because the first would leave too many counters" {
+  var slot = slot_with([
+    sample(1, []),
+    sample(2, List.filled_by(1_000, i => unplayed("retired-{i}")), format: 2),
+    sample(3, List.filled_by(1_000, i => counter("quest-{i}")), format: 3),
+  ])
+
+  for number in 4..=100 { slot.add(sample(number, [], format: number)) }
+  expect slot.add(sample(101, [("another", 1)], format: 101)) fails TooManyBranches {}
+}
+
+test "the counters of an upload that itself makes the room aren't counted" {
+  var slot = slot_with(List.filled_by(100, i => {
+    sample(i + 1, List.filled_by(20, n => counter("{i}-{n}")), format: 2)
+  }))
+
+  slot.add(sample(101, [unplayed("another")]))
+  expect live_ids(slot) == List.filled_by(100, i => "s{i + 1}") and slot.saves_made == 101
+}
+
 fn counter(name: Label) -> (Label, Count) { (name, 1) }
 
 test "an ancestor that's ahead of the kept save, or whose version has a live one, isn't brought back" {

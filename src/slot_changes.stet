@@ -6,7 +6,7 @@ part of slot
 pub spec fn Slot.follows_upload(self, was: Slot, save: Save) -> Bool {
   opaque
   @has_counted(was, save, is_retry: false)
-    and @keeps_progress_of(save)
+    and (@keeps_progress_of(save) or @made_room(was, save, save))
     and (every earlier in was.live {
       earlier.is_among(@live)
         or (is_superseded(earlier, save) and save.is_among(@live))
@@ -37,6 +37,7 @@ pub proof fn uploads_cost_no_progress(was: Slot, now: Slot, save: Save, installe
     now.keeps_progress_of(earlier) or now.made_room(was, earlier, save)
   }
 
+  claim any kept in now.live { stands_in_for(kept, save) }
   claim every earlier in was.live {
     any kept in now.live { stands_in_for(kept, earlier) }
   }
@@ -48,29 +49,29 @@ pub proof fn uploads_cost_no_progress(was: Slot, now: Slot, save: Save, installe
   }
 }
 
-// Whether the oldest live save has given way to what would have been the 101st, and was spare.
-pub spec fn Slot.made_room(self, was: Slot, oldest: Save, save: Save) -> Bool {
+// Whether `save` would have been the 101st live save, and `gone` was the first that was spare. They
+// may be the same save.
+pub spec fn Slot.made_room(self, was: Slot, gone: Save, save: Save) -> Bool {
+  all = was.live + [save]
   was.live.size == 100
-    and @live.size == 100
-    and save.is_among(@live)
     and (every other in was.live {
       not is_superseded(other, save) and not is_superseded(save, other)
     })
-    and (every other in was.live { oldest.lineage.number <= other.lineage.number })
-    and is_spare(oldest, @live)
+    and is_spare(gone, @live)
+    and any at, first in all {
+      identical(first, gone) and identical(@live[..], without(all, at)) and is_first_spare(all, at)
+    }
 }
 
-// Whether the upload would pass the limit on counters, or be the 101st when the oldest isn't spare.
+// Whether the upload would pass the limit on counters, or be the 101st when no save is spare.
 spec fn Slot.has_no_room_for(self, save: Save) -> Bool {
   if any kept in @live { is_superseded(save, kept) } { return false }
 
-  staying = @live.filter(earlier => not is_superseded(earlier, save))
-  if staying.size < 100 { return counters_in(staying + [save]).size > 2_000 }
+  all = @live.filter(earlier => not is_superseded(earlier, save)) + [save]
+  if all.size <= 100 { return counters_in(all).size > 2_000 }
 
-  any at, oldest in staying {
-    rest = staying[..at] + staying[at + 1..] + [save]
-    (every other in staying { oldest.lineage.number <= other.lineage.number })
-      and (not is_spare(oldest, rest) or counters_in(rest).size > 2_000)
+  (every at, other in all { not is_spare(other, without(all, at)) }) or any at in 0..all.size {
+    is_first_spare(all, at) and counters_in(without(all, at)).size > 2_000
   }
 }
 

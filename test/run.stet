@@ -54,6 +54,15 @@ fn branch_progress(branch: Int) -> Map<Text, Int> {
   progress
 }
 
+fn put_save(api: web.Client, slot: Str, id: Str, body: Str) -> u16? {
+  request = web.Request { method: "PUT", body: :bytes("application/json", body.bytes) }
+  api.send("/slots/{slot}/saves/{id}", request).status()
+}
+
+fn encoded(progress: Map<Text, Int>, format: Int = 1, data: [u8] = [1]) -> Text {
+  json.encode(Upload { device: "pc", format, packs: all_packs(), progress, data })
+}
+
 fn upload(
   api: web.Client,
   slot: Str,
@@ -62,9 +71,7 @@ fn upload(
   format: Int = 1,
   data: [u8] = [1],
 ) {
-  body = json.encode(Upload { device: "pc", format, packs: all_packs(), progress, data })
-  request = web.Request { method: "PUT", body: :bytes("application/json", body.bytes) }
-  _ = api.request("/slots/{slot}/saves/{id}", request)
+  check(put_save(api, slot, id, encoded(progress, format, data)) == 201, "a save is accepted")
 }
 
 // Returns the id of the save that the device is then offered.
@@ -87,6 +94,13 @@ fn settle_slowest_conflict(api: web.Client) {
 
   progress[longest_label(999)] = most_branches
   upload(api, "slow", "best", progress, format: 2)
+
+  progress[longest_label(998)] = 0
+  progress[longest_label(999)] = most_branches + 1
+  check(
+    put_save(api, "slow", "extra", encoded(progress)) == 409,
+    "each save is tried, and none can go",
+  )
   check(choose(api, "slow", "best", ["rival"]) == "best", "the slowest conflict can be settled")
 }
 
