@@ -49,9 +49,9 @@ None.
   That can include one that isn't shown, since another choice has replaced it. `loses` covers it too.
 - A choice lasts until the branch that was given up is played further. Its new save is then compared
   afresh.
-- After a choice or a restore, an older version that's left with no save gets the kept save's last
-  ancestor for that version. It doesn't if the kept save is behind that ancestor, if that or a later
-  version's last ancestor has been deleted or thinned, or if the slot is full.
+- Only a version's last ancestor can come back after a choice or a restore. If that one can't, no
+  earlier one with the same format and packs takes its place. A deleted ancestor stays deleted for
+  this, even if it's sent again.
 - A restore is a new save with the old one's bytes. It sets aside every other branch, in any format.
   The player can see its reason and the staff member's id. It goes through even if the player is at
   their quota.

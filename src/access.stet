@@ -8,9 +8,10 @@ import server/members
 import server/private_rows { Private, Reader }
 import server/saved_state { Tx }
 import server/store
+import ./fallback { Ancestor, Fallback }
 import ./retention { Marks, Rule }
 import ./save { Fingerprint, Lineage, Save, ThinnedSave }
-import ./slot { Slot, max_live_saves }
+import ./slot { Slot }
 import ./state {
   DeletedSlot, MarksTable, Retention, RetentionTable, gains_marks, is_rescheduled, marks_in,
   rule_in, SaveKey, SaveRow, State, admin_role, support_role,
@@ -36,8 +37,12 @@ pub fn own_library_in(tx: Tx) -> Library {
 
 // The server confirms no email address, so a name that looks like one is a name like any other.
 // Support gives its player nothing but their own saves.
+pub fn find_player(everyone: members.Members, name: Str) -> members.Member? {
+  everyone.any_by_name(name)
+}
+
 pub fn player_named(everyone: members.Members, name: Str) -> members.Member {
-  error.found(everyone.any_by_name(name))
+  error.found(find_player(everyone, name))
 }
 
 // Support staff may look at any player's saves.
@@ -204,20 +209,44 @@ pub spec fn Library.has_save(self, state: State, slot: Str, save: Save) -> Bool 
   state.row_at(@reader.owner, slot, save.id) is some(row) and identical(row.save, save)
 }
 
-// The last save from each version that this one's ancestors passed through, newest first. The list
-// ends early at one that's been deleted or thinned.
-pub fn Library.earlier_versions(self, state: State, slot: Str, save: Save) -> List<Save> {
-  claim every ancestor in result { @has_save(state, slot, ancestor) }
-
-  var found = List<Save>(), next = save.lineage.earlier_version
-  while next is some(number) and found.size < max_live_saves {
-    id = @id_at(state, slot, number) else break
-    ancestor = @find_save(state, slot, id)?.save else panic("the index has only stored saves")
-    next = ancestor.lineage.earlier_version
-    found.push(ancestor)
+// The numbers of the ancestors that come back. This may go through the whole history, so it's for a
+// read.
+pub fn Library.ancestors_for(self, state: State, slot: Str, take fallback: Fallback) -> List<Size> {
+  while fallback.next is some(number) {
+    // A save that was deleted before there were traces left none.
+    fallback.consider(@find_ancestor(state, slot, number) else break)
   }
 
-  found
+  fallback.numbers
+}
+
+fn Library.find_ancestor(self, state: State, slot: Str, number: Size) -> Ancestor? {
+  key = (@player(), slot, number)
+  if state.traces.get(key) is some(stored) { return :gone(@open(stored)) }
+  if @save_numbered(state, slot, number) is some(save) { return :in_history(save) }
+
+  (_, stored) = try state.thinned.find(it => it.number, key)
+  :gone(@open(stored).trace())
+}
+
+fn Library.save_numbered(self, state: State, slot: Str, number: Size) -> Save? {
+  claim if result is some(save) { @has_save(state, slot, save) }
+
+  @find_save(state, slot, try @id_at(state, slot, number))?.save
+}
+
+// This leaves out any that aren't in the history.
+pub fn Library.saves_numbered(self, state: State, slot: Str, numbers: [Size]) -> List<Save> {
+  claim every save in result { @has_save(state, slot, save) }
+
+  numbers.filter_map(number => @save_numbered(state, slot, number))
+}
+
+// For a save that's about to be deleted, so that its descendants can still reach its ancestors.
+pub fn Library.leave_trace(self, edit state: State, slot: Str, save: Save) {
+  if @marks(state, slot, save).is_before_update {
+    state.traces.put((@player(), slot, save.lineage.number), Private(@player(), save.trace()))
+  }
 }
 
 // A slot that has had no save, ever or since it was deleted, is empty.

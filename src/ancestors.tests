@@ -1,4 +1,5 @@
 // Which ancestors of a kept save come back for older versions.
+import tasks
 import server/scenarios { TestClient }
 import ./main
 import ./scenes {
@@ -63,6 +64,28 @@ test "an older version gets its ancestor, though a later version's only save was
     delete(ann, "b")
     restore("c", 3)
     expect offered(ann, "format=1") == "play a"
+  })
+}
+
+test "a version whose last ancestor was deleted gets no earlier one, even if that's sent again" {
+  with_server(() => {
+    ann = ann_with_line()
+    delete(ann, "d")
+    add(ann, in_version(at_level("d", 4, "c"), 2))
+    delete(ann, each("c", "d"))
+    restore("e", 6)
+    expect offered(ann, "format=2") == "play a"
+  })
+}
+
+test "an ancestor that's deleted during a restore isn't left live, and is no obstacle" {
+  with_server(() => {
+    (ann, admin) = (ann_with_line(), log_in("admin"))
+    _ = simulate(only: [], () => tasks.map_index(2, i => {
+      if i == 0 { delete(ann, "d") } else { expect restore_for_ann(admin, "e", 5).status() == 201 }
+    }))
+
+    expect offered(ann, "format=2") == "play a"
   })
 }
 

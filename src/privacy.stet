@@ -8,7 +8,7 @@ import ./access
 import ./devices { DeviceQuery }
 import ./downloads
 import ./retention { Marks }
-import ./save { Fingerprint, ThinnedSave }
+import ./save { Fingerprint, ThinnedSave, Trace }
 import ./slot { Slot }
 import ./state { DeletedSlot, Retention, SaveKey, SaveRow, State }
 import ./sync { OfferView }
@@ -24,6 +24,7 @@ pub type Edit =
   | marks(Private<Marks>?)
   | retention(Private<Retention>?)
   | thinned(Private<ThinnedSave>?)
+  | trace(Int, Private<Trace>?)
 
 type Outcome = offered(OfferView) | sent(attachments.File) | refused(error.Error)
 
@@ -51,6 +52,8 @@ fn apply(edit state: State, key: SaveKey, change: Edit) {
     :retention(none) => state.retention.remove((key.0, key.1))
     :thinned(some(row)) => state.thinned.put(key, row)
     :thinned(none) => state.thinned.remove(key)
+    :trace(number, some(row)) => state.traces.put((key.0, key.1, number), row)
+    :trace(number, none) => state.traces.remove((key.0, key.1, number))
   }
 }
 

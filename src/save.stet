@@ -93,6 +93,15 @@ pub fn Save.thinned(self) -> ThinnedSave {
 
 pub fn ThinnedSave.had_needs(self, needs: Needs) -> Bool { @needs_hash == hash_of_needs(needs) }
 
+// What it takes to get past a save that's gone, on the way back to an older version's.
+pub data Trace { earlier_version: Size?, needs_hash: Fingerprint }
+
+pub fn Save.trace(self) -> Trace { @thinned().trace() }
+
+pub fn ThinnedSave.trace(self) -> Trace {
+  Trace { earlier_version: @lineage.earlier_version, needs_hash: @needs_hash }
+}
+
 fn hash_of_needs(needs: Needs) -> Fingerprint {
   sha256.sha256(
     json.object().put("format", needs.format).put("packs", needs.packs.keys().sorted()).finish()
@@ -138,7 +147,8 @@ pub spec fn Save.is_among(self, saves: [Save]) -> Bool {
   any save in saves { identical(save, self) }
 }
 
-// Whether this save is from no older version than the other, and undoes no restore that it comes from.
+// Whether this save is from no older version than the other, and undoes no restore that it comes
+// from.
 pub fn Save.undoes_nothing_of(self, other: Save) -> Bool {
   @lineage.last_restore >= other.lineage.last_restore and @needs.is_as_new_as(other.needs)
 }

@@ -128,8 +128,8 @@ pub fn Slot.restart_from(edit self, restored: Save) {
   @saves_made = restored.lineage.number
 }
 
-// Setting saves aside may leave an older version with none. This makes the kept save's ancestors
-// live again, where no live save has their needs and there's room.
+// Setting saves aside may leave an older version with none. This makes the ancestors that a
+// Fallback picked live again, unless a save that has arrived since is in their way.
 pub fn Slot.fall_back_on(edit self, kept: Save, ancestors: [Save]) {
   claim @saves_made == old @saves_made and @retries == old @retries
   claim every save in old @live { save.is_among(@live) }
@@ -141,8 +141,7 @@ pub fn Slot.fall_back_on(edit self, kept: Save, ancestors: [Save]) {
 
   var counters = counters_in(@live)
   for ancestor in ancestors {
-    if not kept.replaces(ancestor) or @live.any(save => save.needs == ancestor.needs) { continue }
-    if not has_room(@live.size, counters, ancestor) { continue }
+    if not can_come_back(ancestor, kept, @live, counters) { continue }
     counters.extend(ancestor.progress.keys())
     @live.push(ancestor)
   }
@@ -215,7 +214,10 @@ fn makes_obsolete(winner: Save, loser: Save) -> Bool {
   winner.needs == loser.needs and winner.replaces(loser)
 }
 
-fn has_room(live_count: Int, counters: Set<Label>, another: Save) -> Bool {
-  new_counters = another.progress.count((counter, _) => not counters.has(counter))
-  live_count < max_live_saves and counters.size + new_counters <= max_live_counters
+// `counters` are those of the live saves.
+pub fn can_come_back(ancestor: Save, kept: Save, live: [Save], counters: Set<Label>) -> Bool {
+  if not kept.replaces(ancestor) or live.any(save => save.needs == ancestor.needs) { return false }
+
+  new_counters = ancestor.progress.count((counter, _) => not counters.has(counter))
+  live.size < max_live_saves and counters.size + new_counters <= max_live_counters
 }

@@ -6,7 +6,7 @@ import server/private_rows { Private }
 import server/saved_state { Tx }
 import server/store
 import ./retention { Marks, Rule, has_no_reason }
-import ./save { Fingerprint, Lineage, Save, ThinnedSave }
+import ./save { Fingerprint, Lineage, Save, ThinnedSave, Trace }
 import ./slot { Slot }
 
 pub data SaveRow { save: Save, contents: attachments.File }
@@ -67,12 +67,14 @@ pub RetentionIndexes is store.Indexes<(Text, Text), Private<Retention>> {
 }
 
 pub data ThinnedIndexes {
+  number: store.Index<(Text, Text, Int)>,       // by player, slot and number
   branch: store.Index<(Text, Text, Int, Int)>,  // by player, slot, branch and number
 }
 
 pub ThinnedIndexes is store.Indexes<SaveKey, Private<ThinnedSave>> {
   fn add_keys(edit self, key: SaveKey, stored: Private<ThinnedSave>) {
     lineage = stored.read_for_index(@branch).lineage
+    @number.add_unique((key.0, key.1, lineage.number))
     @branch.add((key.0, key.1, lineage.branch, lineage.number))
   }
 }
@@ -106,6 +108,9 @@ pub type State {
   // A thinned save's id is in `deleted` too. Once its slot is deleted, its row here means nothing.
   pub thinned: store.Table<SaveKey, Private<ThinnedSave>, store.OnDisk, ThinnedIndexes> =
     store.Table(),
+
+  // The deleted saves that came before an update, by player, slot and number.
+  pub traces: store.Table<(Text, Text, Int), Private<Trace>, store.OnDisk> = store.Table(),
 }
 
 pub State is store.Tables
@@ -122,14 +127,24 @@ const removal_batch = 100
 // calls it as that player.
 pub fn State.remove_player(edit self, edit tx: Tx, _player_id: Str) -> Bool {
   // A new table has to be listed here.
-  State { slots: _, saves: _, deleted: _, deleted_slots: _, marks: _, retention: _, thinned: _ } =
-    self
+  State {
+    slots: _,
+    saves: _,
+    deleted: _,
+    deleted_slots: _,
+    marks: _,
+    retention: _,
+    thinned: _,
+    traces: _,
+  } = self
+
   not @retention.remove_range(:under(tx.user_id), removal_batch).is_empty()
     or not @deleted_slots.remove_range(:under(tx.user_id), removal_batch).is_empty()
     or not @slots.remove_range(:under(tx.user_id), 1).is_empty()
     or not @saves.remove_range(:under(tx.user_id), removal_batch).is_empty()
     or not @marks.remove_range(:under(tx.user_id), removal_batch).is_empty()
     or not @thinned.remove_range(:under(tx.user_id), removal_batch).is_empty()
+    or not @traces.remove_range(:under(tx.user_id), removal_batch).is_empty()
     or not @deleted.remove_range(:under(tx.user_id), removal_batch).is_empty()
 }
 
@@ -205,7 +220,7 @@ pub State is saved_state.Stored {
 
   fn rules(before: State, after: State, edit tx: Tx) {
     // A new table won't compile until it's listed here.
-    State { slots, saves, deleted, deleted_slots, marks, retention, thinned } = after
+    State { slots, saves, deleted, deleted_slots, marks, retention, thinned, traces } = after
 
     own_slots = slots.all_changes(before.slots, (key, _, now) => may_change(tx, key.0, now is none))
     own_saves = saves.all_changes(before.saves, (key, _, now) => may_change(tx, key.0, now is none))
@@ -214,6 +229,7 @@ pub State is saved_state.Stored {
       deleted_slots.all_changes(before.deleted_slots, (key, _, _) => key.0 == tx.user_id)
     own_marks = marks.all_changes(before.marks, (key, _, now) => may_change(tx, key.0, now is none))
     own_thinned = thinned.all_changes(before.thinned, (key, _, _) => key.0 == tx.user_id)
+    own_traces = traces.all_changes(before.traces, (key, _, _) => key.0 == tx.user_id)
     own_retention =
       retention.all_changes(before.retention, (key, _, now) => may_change(tx, key.0, now is none))
     own_rows = own_slots
@@ -223,6 +239,7 @@ pub State is saved_state.Stored {
       and own_marks
       and own_retention
       and own_thinned
+      and own_traces
     kept_own_rows = tx.keeps_rule("a player can change only their own saves", own_rows)
     proved require kept_own_rows
 
@@ -243,6 +260,8 @@ pub State is saved_state.Stored {
       retention.all_changes(before.retention, (key, _, now) => now is none or now?.owner == key.0)
     thinned_owners =
       thinned.all_changes(before.thinned, (key, _, now) => now is none or now?.owner == key.0)
+    trace_owners =
+      traces.all_changes(before.traces, (key, _, now) => now is none or now?.owner == key.0)
     owners_match = slot_owners
       and save_owners
       and id_owners
@@ -250,6 +269,7 @@ pub State is saved_state.Stored {
       and mark_owners
       and rule_owners
       and thinned_owners
+      and trace_owners
     kept_owners_match = tx.keeps_rule("a row belongs to the player whose key it has", owners_match)
     proved require kept_owners_match
 

@@ -68,6 +68,10 @@ fn put_thinned(edit state: State, player: Str, id: Str) {
   state.thinned.put((player, "main", id), Private(player, restored_by("sam", id, 2).thinned()))
 }
 
+fn put_trace(edit state: State, player: Str) {
+  state.traces.put((player, "main", 1), Private(player, row().save.trace()))
+}
+
 const every_mark = Marks { is_before_update: true, was_set_aside: true, is_pinned: true }
 
 fn put_marks(
@@ -87,6 +91,7 @@ test "a player can change only their own saves" {
   expect broken_rule("bo", state => put_deleted(edit state, "ann", "b")) == rule
   expect broken_rule("bo", state => put_marks(edit state, "ann", "earlier")) == rule
   expect broken_rule("sam", state => put_thinned(edit state, "ann", "b"), admin_role) == rule
+  expect broken_rule("sam", state => put_trace(edit state, "ann"), admin_role) == rule
   expect broken_rule("bo", state => state.saves.remove(("ann", "main", "a"))) == rule
   expect broken_rule("sam", state => put_deletion(edit state, "ann", "main", 2), admin_role) == rule
 }
@@ -119,6 +124,8 @@ test "a row belongs to the player whose key it has" {
   expect broken_rule("bo", state => state.retention.put(("bo", "main"), kept)) == rule
   thinned = Private("ann", row().save.thinned())
   expect broken_rule("bo", state => state.thinned.put(("bo", "main", "a"), thinned)) == rule
+  left = Private("ann", row().save.trace())
+  expect broken_rule("bo", state => state.traces.put(("bo", "main", 1), left)) == rule
 }
 
 test "a save is never overwritten" {
@@ -289,6 +296,7 @@ test "a removed player's rows are deleted, and nobody else's are" {
     put_marks(edit state, player, "a")
     put_rule(edit state, player)
     put_thinned(edit state, player, "thin")
+    put_trace(edit state, player)
     put_deleted(edit state, player, "gone")
     put_deletion(edit state, player, "old", 1)
   }
@@ -301,6 +309,7 @@ test "a removed player's rows are deleted, and nobody else's are" {
   expect state.marks.all().keys() == [("bo", "main", "a")]
   expect state.retention.all().keys() == [("bo", "main")]
   expect state.thinned.all().keys() == [("bo", "main", "thin")]
+  expect state.traces.all().keys() == [("bo", "main", 1)]
   expect state.deleted.all().keys() == [("bo", "main", "gone")]
   expect state.deleted_slots.all().keys() == [("bo", "old")]
 }

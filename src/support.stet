@@ -6,6 +6,7 @@ import server/http { Created, Reply, Request, Response, Staff }
 import server/members
 import server/verbs { Verbs }
 import ./access { Library }
+import ./fallback { Fallback }
 import ./history { Paging, SavesPage, SlotsPage }
 import ./save { Name, Reason, Restore, Save }
 import ./slot { Slot }
@@ -70,13 +71,17 @@ fn restore(
   slot: Name,
   wanted: RestoreRequest,
 ) -> Response {
+  player = access.find_player(database.members(), name)
+  prepared = database.read(request, state => {
+    ancestors_for(state, access.library_for_support(caller, try player), slot, wanted)
+  })
+
   database.write(request, caller, (state, tx) => {
     spec before = state
     library = access.library_for_support_in(caller, tx, name)
     var row = library.save(state, slot, wanted.save), restarted = library.slot(state, slot)
-    if restarted.saves_made != wanted.saves_made {
-      fail error.conflict("The slot has a new save. Read its history again.", code: "stale")
-    }
+    ancestors = prepared else fail stale()
+    if restarted.saves_made != wanted.saves_made { fail stale() }
 
     id = Name.of(tx.new_id()) else panic("the store's ids are valid names")
     record = Restore { by: tx.user_id, reason: wanted.reason }
@@ -86,7 +91,7 @@ fn restore(
       or library.find_thinned(state, slot, id) is not none
     if was_used { panic("the store's ids are new") }
     was_live = restarted.live_ids()
-    restart(edit restarted, row.save, state, library, slot)
+    restart(edit restarted, row.save, ancestors, state, library, slot)
     library.mark_set_aside(edit state.marks, slot, was_live, restarted)
     library.put_slot(edit state, slot, restarted, tx.now)
     library.insert_save(edit state, slot, row)
@@ -96,12 +101,33 @@ fn restore(
   })
 }
 
-fn restart(edit slot: Slot, restored: Save, state: State, library: Library, slot_name: Str) {
+fn stale() -> error.Error {
+  error.conflict("The slot has a new save. Read its history again.", code: "stale")
+}
+
+// The numbers of the ancestors that come back, or none if this restore would be refused. It may be
+// a repeat under an idempotency key, so refusing it is left to the change.
+fn ancestors_for(state: State, library: Library, slot: Str, wanted: RestoreRequest) -> List<Size>? {
+  if library.slot_or_empty(state, slot).saves_made != wanted.saves_made { return none }
+
+  // A restore has the same ancestors as its original, and replaces the same ones.
+  original = try library.find_save(state, slot, wanted.save)?.save
+  library.ancestors_for(state, slot, Fallback(original, [original]))
+}
+
+fn restart(
+  edit slot: Slot,
+  restored: Save,
+  ancestors: [Size],
+  state: State,
+  library: Library,
+  slot_name: Str,
+) {
   claim slot.follows_restore(old slot, restored) and slot.saves_made == restored.lineage.number
   claim every live in slot.live {
     identical(live, restored) or library.has_save(state, slot_name, live)
   }
 
   slot.restart_from(restored)
-  slot.fall_back_on(restored, library.earlier_versions(state, slot_name, restored))
+  slot.fall_back_on(restored, library.saves_numbered(state, slot_name, ancestors))
 }

@@ -5,6 +5,7 @@ import server/http { Request, Response, SignedIn }
 import server/verbs { Verbs }
 import ./access { Library }
 import ./devices { DeviceQuery }
+import ./fallback { Fallback }
 import ./loss { Loss, loss_of }
 import ./offer { PreparedOffer, is_rival, offer_for, out_of_reach, rivals_of }
 import ./progress { Progress }
@@ -77,10 +78,10 @@ fn settle_conflict(
   device: DeviceQuery,
   choice: Choice,
 ) -> OfferView {
-  claim before Slot.choose(_, prepared, answer) {
+  claim before Slot.choose(_, offer, answer) {
     identical(answer, choice)
       and any PreparedOffer.new(chooser, _) returned made {
-        identical(made, prepared) and device.describes(chooser)
+        identical(made, offer) and device.describes(chooser)
       }
   }
 
@@ -89,13 +90,13 @@ fn settle_conflict(
   }
 
   installed = device.installed()
-  offer = database.read(request, state => {
-    PreparedOffer(installed, access.own_library(caller).slot_or_empty(state, slot).live)
+  prepared = database.read(request, state => {
+    prepare(state, access.own_library(caller), slot, installed, choice)
   })
 
   _ = database.write(request, caller, (state, tx) => {
     library = access.own_library_in(tx)
-    settled = settled_slot(state, library, slot, offer, choice)
+    settled = settled_slot(state, library, slot, prepared, choice)
     library.mark_set_aside(edit state.marks, slot, library.slot(state, slot).live_ids(), settled)
     library.put_slot(edit state, slot, settled, tx.now)
     http.empty(204)
@@ -104,11 +105,28 @@ fn settle_conflict(
   show_offer(caller, request, slot, device)
 }
 
+// What's too slow to work out in a change.
+data PreparedChoice { offer: PreparedOffer, ancestors: List<Size> }
+
+// This doesn't fail for a choice that's stale, since that may be a repeat under an idempotency key.
+fn prepare(
+  state: State,
+  library: Library,
+  name: Str,
+  installed: Installed,
+  choice: Choice,
+) -> PreparedChoice {
+  var slot = library.slot_or_empty(state, name)
+  offer = PreparedOffer(installed, slot.live)
+  kept = slot.choose(offer, choice) catch _ { return PreparedChoice { offer, ancestors: [] } }
+  PreparedChoice { offer, ancestors: library.ancestors_for(state, name, Fallback(kept, slot.live)) }
+}
+
 fn settled_slot(
   state: State,
   library: Library,
   slot: Str,
-  offer: PreparedOffer,
+  prepared: PreparedChoice,
   choice: Choice,
 ) -> Slot {
   spec was = state.slot_or_empty(library.player(), slot)
@@ -122,12 +140,12 @@ fn settled_slot(
   }
 
   var settled = library.slot(state, slot)
-  kept = settled.choose(offer, choice) catch _ {
+  kept = settled.choose(prepared.offer, choice) catch _ {
     fail error.conflict("That isn't the current conflict. Ask for the offer again.", code: "stale")
   }
 
-  settled.fall_back_on(kept, library.earlier_versions(state, slot, kept))
-  prove settled.follows_choice(was, offer, choice, kept)
+  settled.fall_back_on(kept, library.saves_numbered(state, slot, prepared.ancestors))
+  prove settled.follows_choice(was, prepared.offer, choice, kept)
   settled
 }
 
