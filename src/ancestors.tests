@@ -1,4 +1,5 @@
 // Which ancestors of a kept save come back for older versions.
+import json
 import tasks
 import server/scenarios { TestClient }
 import ./main
@@ -100,5 +101,45 @@ test "an older version gets its ancestor, however often the version has changed 
 
     restore("s1001", 1_002)
     expect offered(ann, "format=1") == "play s0" and offered(ann, "format=2") == "play s1000"
+  })
+}
+
+const console = "format=1&pack=autumn"
+const phone = "format=1&pack=winter"
+
+fn live(ann: TestClient) -> List<Text> {
+  json.decode<List<Text>>(ann.get("/slots/main/saves").json_at("live"))
+}
+
+fn ann_with_two_branches() -> TestClient {
+  ann = sign_up("ann")
+  add(ann, Sent { id: "x", progress: [("sword", 1)] })
+  add(ann, Sent { id: "y", progress: [("shield", 1)] })
+  add(ann, Sent { id: "x2", parent: "x", packs: ["autumn"], progress: [("sword", 2)] })
+  add(ann, Sent { id: "y2", parent: "y", packs: ["winter"], progress: [("shield", 2)] })
+  ann
+}
+
+test "a choice on one device doesn't bring back what was given up on another" {
+  with_server(() => {
+    ann = ann_with_two_branches()
+    expect choose(ann, console, "x2", ["y"]).status() == 200
+    expect choose(ann, phone, "y2", ["x"]).status() == 200
+    expect live(ann) == ["x2", "y2"] and offered(ann, "format=1") == "update"
+    expect offered(ann, console) == "play x2" and offered(ann, phone) == "play y2"
+
+    expect choose(ann, "{console}&pack=winter", "y2", ["x2"]).status() == 200
+    expect offered(ann, "format=1") == "play y"
+  })
+}
+
+test "an ancestor that would be in a conflict stays out, though it was never set aside" {
+  with_server(() => {
+    ann = ann_with_two_branches()
+    add(ann, Sent { id: "y3", parent: "y", progress: [("shield", 3)] })
+    expect choose(ann, console, "x2", ["y3"]).status() == 200
+    expect choose(ann, phone, "y2", ["x"]).status() == 200
+    expect live(ann) == ["x2", "y2"]
+    expect offered(ann, console) == "play x2" and offered(ann, phone) == "play y2"
   })
 }
