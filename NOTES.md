@@ -27,6 +27,8 @@ None.
 13. An upload that's refused leaves my slot as it was.
 14. Sending a deleted save again never takes away another save's reason to be kept.
 15. An upload is refused for being the 101st live save only if no save can go.
+16. Once I've chosen on a device, it isn't asked again until something is uploaded, restored or
+    deleted, or my kept save is set aside.
 
 ## Other rules
 - A counter that a save doesn't have counts as 0. Each achievement is a counter of its own, such as
@@ -99,7 +101,8 @@ None.
 - A player's name may be an email address, but nothing confirms that it's theirs. So support can
   help them, and the admin can't appoint them.
 - A choice is also refused as `stale` if the live saves that its device can open change while it's
-  being handled.
+  being handled. If other saves are uploaded or deleted meanwhile, its ancestors may be picked as if
+  it had come first.
 - A write that repeats an `idempotency-key` isn't done again. A choice then gets the current offer,
   and a restore whose reply was over 2,000 bytes gets 409 `already_done`. An upload ignores the key,
   since its id does that job.

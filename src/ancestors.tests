@@ -143,3 +143,70 @@ test "an ancestor that would be in a conflict stays out, though it was never set
     expect offered(ann, console) == "play x2" and offered(ann, phone) == "play y2"
   })
 }
+
+// Both ancestors are in the history and aren't live, and each would be in a conflict with the
+// other. A device with the pack "x" has to choose x2 or x3, and one with "y" has to choose y2 or
+// y3.
+fn ann_with_two_conflicts() -> TestClient {
+  ann = sign_up("ann")
+  for (id, pack) in [("x", "autumn"), ("y", "winter")] {
+    first = Sent { id, packs: [pack], progress: [(id, 1)] }
+    add(ann, first)
+    add(ann, Sent { ..first, id: "{id}1", parent: id })
+    for later in ["{id}2", "{id}3"] {
+      progress: List<(Text, Int)> = [("x", 1), ("y", 1), (later, 1)]
+      add(ann, Sent { id: later, parent: id, format: 2, packs: [id], progress })
+    }
+
+    delete(ann, "{id}1")
+  }
+
+  ann
+}
+
+fn settle(ann: TestClient, id: Str) {
+  expect choose(ann, "format=2&pack={id}", "{id}2", ["{id}3"]).status() == 200
+}
+
+test "two choices at the same moment both succeed, and bring back no conflict between them" {
+  with_server(() => {
+    var ann = ann_with_two_conflicts()
+    has_keys = each(false, true)
+    _ = simulate(only: [], () => tasks.map_index(2, i => {
+      id = ["x", "y"][i]
+      settle(
+        if has_keys {
+          ann.with_header("idempotency-key", "the choice to keep {id}2")
+        } else {
+          ann
+        },
+        id,
+      )
+    }))
+
+    expect live(ann) == ["x2", "y2", "x"] or live(ann) == ["x2", "y2", "y"]
+  })
+}
+
+test "a restore brings back ancestors that are in a conflict, and a choice only the nearest" {
+  with_server(() => {
+    ann = sign_up("ann")
+    add(ann, Sent { id: "a", packs: ["autumn"] })
+    add(ann, Sent { id: "b", parent: "a", packs: ["winter"] })
+    add(ann, Sent { id: "c", parent: "b", format: 2, progress: [("sword", 1)] })
+    add(ann, Sent { id: "d", format: 2, progress: [("shield", 1)] })
+    for (id, pack) in [("a", "autumn"), ("b", "winter")] {
+      add(ann, Sent { id: "{id}1", parent: id, packs: [pack] })
+      delete(ann, "{id}1")
+    }
+
+    is_restore = each(false, true)
+    if is_restore {
+      restore("c", 6)
+    } else {
+      expect choose(ann, "format=2", "c", ["d"]).status() == 200
+    }
+
+    expect offered(ann, "{console}&pack=winter") == if is_restore { "choose a b" } else { "play b" }
+  })
+}

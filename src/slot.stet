@@ -22,6 +22,7 @@ pub const max_live_counters = 2_000
 pub type Slot {
   pub readonly saves_made: Size = 0,
   pub readonly retries: Size = 0,  // how many of those were retries, since the slot was deleted
+  pub readonly choices_made: Size = 0,  // so that a choice can tell if another has overtaken it
   pub readonly live: List<Save> = [],
 }
   claim @live.size <= 100
@@ -113,6 +114,7 @@ pub fn Slot.choose(edit self, offer: PreparedOffer, choice: Choice) -> Save {
 
   proof named_choices_account_for_all(choice, offer, @live)
   @live.retain(save => save.id == kept.id or not is_rival(save, kept, offer.installed))
+  @choices_made += 1
   kept
 }
 

@@ -112,7 +112,7 @@ fn ancestors_for(state: State, library: Library, slot: Str, wanted: RestoreReque
 
   // A restore has the same ancestors as its original, and replaces the same ones.
   original = try library.find_save(state, slot, wanted.save)?.save
-  library.ancestors_for(state, slot, Fallback(original, [original]))
+  library.ancestors_for(state, slot, Fallback(:restore, original, [original]))
 }
 
 fn restart(

@@ -70,6 +70,9 @@ pub fn offer_to(state: State, library: Library, slot: Str, device: DeviceQuery) 
   OfferView(device.installed(), library.slot_or_empty(state, slot).live)
 }
 
+// A request can write again if it was rolled back and refused. No client sees this status.
+const overtaken = 412
+
 // Replies with the device's new offer.
 fn settle_conflict(
   caller: SignedIn<Text>,
@@ -90,23 +93,35 @@ fn settle_conflict(
   }
 
   installed = device.installed()
-  prepared = database.read(request, state => {
-    prepare(state, access.own_library(caller), slot, installed, choice)
-  })
+  loop {
+    prepared = database.read(request, state => {
+      prepare(state, access.own_library(caller), slot, installed, choice)
+    })
 
-  _ = database.write(request, caller, (state, tx) => {
-    library = access.own_library_in(tx)
-    settled = settled_slot(state, library, slot, prepared, choice)
-    library.mark_set_aside(edit state.marks, slot, library.slot(state, slot).live_ids(), settled)
-    library.put_slot(edit state, slot, settled, tx.now)
-    http.empty(204)
-  })
+    response = database.write(request, caller, (state, tx) => {
+      library = access.own_library_in(tx)
+      settled = settled_slot(state, library, slot, prepared, choice)
+
+      // The ancestors might undo a choice that another device has made since, so they're picked
+      // again. Any other change counts as coming after this one, so uploads can't hold it up.
+      if settled.choices_made != prepared.choices_before + 1 {
+        tx.rollback()
+        return http.empty(overtaken)
+      }
+
+      library.mark_set_aside(edit state.marks, slot, library.slot(state, slot).live_ids(), settled)
+      library.put_slot(edit state, slot, settled, tx.now)
+      http.empty(204)
+    })
+
+    if response.status != overtaken { break }
+  }
 
   show_offer(caller, request, slot, device)
 }
 
 // What's too slow to work out in a change.
-data PreparedChoice { offer: PreparedOffer, ancestors: List<Size> }
+data PreparedChoice { offer: PreparedOffer, choices_before: Size, ancestors: List<Size> = [] }
 
 // This doesn't fail for a choice that's stale, since that may be a repeat under an idempotency key.
 fn prepare(
@@ -117,9 +132,14 @@ fn prepare(
   choice: Choice,
 ) -> PreparedChoice {
   var slot = library.slot_or_empty(state, name)
-  offer = PreparedOffer(installed, slot.live)
-  kept = slot.choose(offer, choice) catch _ { return PreparedChoice { offer, ancestors: [] } }
-  PreparedChoice { offer, ancestors: library.ancestors_for(state, name, Fallback(kept, slot.live)) }
+  var prepared = PreparedChoice {
+    offer: PreparedOffer(installed, slot.live),
+    choices_before: slot.choices_made,
+  }
+
+  kept = slot.choose(prepared.offer, choice) catch _ { return prepared }
+  prepared.ancestors = library.ancestors_for(state, name, Fallback(:choice, kept, slot.live))
+  prepared
 }
 
 fn settled_slot(

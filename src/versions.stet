@@ -36,6 +36,15 @@ pub fn Installed.least_for(one: Needs, other: Needs) -> Installed {
   }
 }
 
+// The least that also opens this save.
+pub fn Installed.widened_for(self, needs: Needs) -> Installed {
+  Installed {
+    oldest_format: min(@oldest_format, needs.format),
+    format: max(@format, needs.format),
+    packs: @packs.union(needs.packs),
+  }
+}
+
 pub fn Installed.can_open(self, needs: Needs) -> Bool {
   claim result
     == (@oldest_format <= needs.format <= @format

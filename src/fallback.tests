@@ -1,0 +1,66 @@
+import ./progress { Count }
+import ./samples { sample }
+
+fn on_branch(branch: Size, number: Size, level: Count, format: Size, packs: [Label] = []) -> Save {
+  sample(number, [("level", level)], format, packs, branch)
+}
+
+test "a conflict is no question if each device that opens both saves has one that replaces the ancestor" {
+  (ancestor, rival) = (on_branch(1, 1, 1, 1, ["autumn"]), on_branch(2, 2, 1, 1, ["winter"]))
+  expect not would_be_in_question(ancestor, [rival, on_branch(1, 3, 1, 1, ["autumn", "winter"])])
+  expect would_be_in_question(ancestor, [rival, on_branch(1, 3, 1, 2)])
+}
+
+test "a save that replaces the ancestor is no help if an earlier one on its branch replaces that" {
+  (ancestor, earlier) = (on_branch(1, 2, 3, 1), on_branch(1, 1, 5, 3))
+  expect would_be_in_question(ancestor, [earlier, on_branch(3, 3, 4, 2)])
+  expect not would_be_in_question(ancestor, [earlier, on_branch(1, 3, 4, 2)])
+}
+
+test "a device that opens a third save may be asked, where the least one that opens both isn't" {
+  ancestor = on_branch(2, 3, 2, 3, ["autumn"])
+  (hider, later) = (on_branch(1, 1, 1, 2), on_branch(2, 4, 1, 1, ["autumn"]))
+  expect not would_be_in_question(ancestor, [hider, later])
+  expect would_be_in_question(ancestor, [hider, on_branch(2, 2, 1, 2, ["winter"]), later])
+}
+
+type Format = Int where 1 <= it <= 3
+type Few = Int where 0 <= it <= 2
+data Drawn { branch: Few, level: Few, format: Format, has_autumn: Bool, has_winter: Bool }
+type Draws = List<Drawn> where 2 <= it.size <= 4
+
+fn packs_of(has_autumn: Bool, has_winter: Bool) -> List<Label> {
+  var packs = List<Label>()
+  if has_autumn { packs.push("autumn") }
+  if has_winter { packs.push("winter") }
+  packs
+}
+
+fn some_device_is_asked_about(save: Save, live: [Save]) -> Bool {
+  for oldest_format in 1..=3 {
+    for format in oldest_format..=3 {
+      for variety in 0..4 {
+        packs = Set.of(packs_of(variety % 2 == 1, variety >= 2))
+        offer = offer_for(Installed { oldest_format, format, packs }, live)
+        if offer is :choose(choices) and choices.has(save) { return true }
+      }
+    }
+  }
+
+  false
+}
+
+test "an ancestor is in question just if some device's offer has it among the choices" (
+  draws: Draws,
+) {
+  saves = List.filled_by(draws.size, at => {
+    Drawn { branch, level, format, has_autumn, has_winter } = draws[at]
+    on_branch(branch, at + 1, level, format, packs_of(has_autumn, has_winter))
+  })
+
+  for ancestor in saves {
+    live = saves.filter(save => save.needs != ancestor.needs)
+    expect would_be_in_question(ancestor, live)
+      == some_device_is_asked_about(ancestor, live + [ancestor])
+  }
+}
