@@ -210,3 +210,47 @@ test "a restore brings back ancestors that are in a conflict, and a choice only 
     expect offered(ann, "{console}&pack=winter") == if is_restore { "choose a b" } else { "play b" }
   })
 }
+
+const both = "format=1&pack=autumn&pack=winter"
+
+// Her device with both packs has kept "kept" over "a". That's an ancestor of "next", by way of
+// "ahead", which replaces both of them and isn't live.
+fn ann_who_gave_up_an_ancestor() -> TestClient {
+  ann = sign_up("ann")
+  sword: (Text, Int) = ("sword", 1)
+  shield: (Text, Int) = ("shield", 1)
+  ahead = Sent {
+    id: "ahead",
+    parent: "a",
+    packs: ["autumn", "winter"],
+    progress: [sword, shield, ("gem", 1)],
+  }
+
+  for sent in [
+    Sent { id: "a", packs: ["autumn"], progress: [sword] },
+    ahead,
+    Sent { ..ahead, id: "next", parent: "ahead", format: 2, packs: [] },
+    Sent { ..ahead, id: "spare", parent: "ahead" },
+    Sent { id: "kept", packs: ["winter"], progress: [shield] },
+    Sent { id: "rival", format: 2, progress: [("stars", 1)] },
+    Sent { id: "spring", format: 2, packs: ["spring"], progress: [sword, shield, ("dragon", 1)] },
+  ] {
+    add(ann, sent)
+  }
+
+  delete(ann, "spare")
+  expect choose(ann, both, "kept", ["a"]).status() == 200
+  ann
+}
+
+test "a choice lasts while an ancestor that would hide its conflict comes and goes" {
+  with_server(() => {
+    ann = ann_who_gave_up_an_ancestor()
+    expect choose(ann, "format=2", "next", ["rival"]).status() == 200
+    expect offered(ann, both) == "play ahead"
+
+    expect choose(ann, "format=2&pack=autumn&pack=winter&pack=spring", "spring", ["next"]).status()
+      == 200
+    expect offered(ann, both) == "play kept"
+  })
+}
