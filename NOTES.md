@@ -1,7 +1,14 @@
 # Notes
 
 ## Open questions
-None.
+- **May an ancestor stay out to keep rule 16, though no device would be asked about it yet?** The
+  ticket keeps one out only if a device "would then be asked". But its conflict with a save that I
+  kept earlier may be hidden by a nearer ancestor, and a third choice may set that one aside, so I'd
+  be asked again. Taken as: rule 16 comes first. So it also stays out if a device that has chosen can
+  open both sides, and every save that hides the conflict could itself be set aside. For that, a slot
+  remembers those devices' formats and packs until its live saves next change in another way. The
+  alternative is to ask once more in that rare case. "A choice lasts while an ancestor…" in
+  src/ancestors.tests is an example.
 
 ## What must always hold
 1. My device is never offered a save that needs a format or a pack that it lacks.

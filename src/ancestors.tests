@@ -247,10 +247,28 @@ test "a choice lasts while an ancestor that would hide its conflict comes and go
   with_server(() => {
     ann = ann_who_gave_up_an_ancestor()
     expect choose(ann, "format=2", "next", ["rival"]).status() == 200
-    expect offered(ann, both) == "play ahead"
+    expect offered(ann, both) == "play ahead" and offered(ann, console) == "update"
 
     expect choose(ann, "format=2&pack=autumn&pack=winter&pack=spring", "spring", ["next"]).status()
       == 200
     expect offered(ann, both) == "play kept"
+  })
+}
+
+test "a hidden conflict keeps an ancestor out only while it could undo a choice that has to last" {
+  with_server(() => {
+    ann = ann_who_gave_up_an_ancestor()
+    match each("settle", "upload") {
+      "settle" => {
+        device = "format=2&oldest_format=2&pack=spring"
+        expect choose(ann, device, "next", ["rival", "spring"]).status() == 200
+      }
+      else => {
+        add(ann, Sent { id: "later", parent: "rival", format: 2, progress: [("stars", 2)] })
+        expect choose(ann, "format=2", "next", ["later"]).status() == 200
+      }
+    }
+
+    expect offered(ann, both) == "play ahead" and offered(ann, console) == "play a"
   })
 }

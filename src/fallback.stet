@@ -2,13 +2,13 @@
 // hold, or to read while other writers wait, so they're passed in one at a time, in a read.
 import ./offer { offer_for }
 import ./save { Fingerprint, Save, Trace, counters_in }
-import ./slot { can_come_back, max_live_saves }
+import ./slot { Answer, can_come_back, max_live_saves }
 import ./versions { Installed, Label }
 
 // The last save before a change of version.
 pub type Ancestor = in_history(Save) | gone(Trace)
 
-pub type Occasion = choice | restore
+pub type Occasion = choice(List<Answer>) | restore
 
 pub type Fallback {
   occasion: Occasion,
@@ -43,13 +43,15 @@ pub fn Fallback.consider(edit self, take ancestor: Ancestor) {
 }
 
 fn Fallback.takes(self, ancestor: Save) -> Bool {
-  can_come_back(ancestor, @kept, @live, @counters)
-    and (@occasion is :restore or not would_be_in_question(ancestor, @live))
+  if not can_come_back(ancestor, @kept, @live, @counters) { return false }
+  :choice(answers) = @occasion else return true
+  live = @live + [ancestor]
+  not is_in_question(ancestor, live) and answers.all(answer => lasts(answer, live))
 }
 
-// Whether some device would be asked to choose between this ancestor and a live save.
-fn would_be_in_question(ancestor: Save, live: [Save]) -> Bool {
-  rivals = live.filter(save => not save.replaces(ancestor) and not ancestor.replaces(save))
+// Whether some device is asked to choose between this ancestor and another of the live saves.
+fn is_in_question(ancestor: Save, live: [Save]) -> Bool {
+  rivals = live.filter(save => save.conflicts_with(ancestor))
   if rivals.is_empty() { return false }
 
   // No device that opens one of these is offered the ancestor, which saves working out most offers.
@@ -58,20 +60,46 @@ fn would_be_in_question(ancestor: Save, live: [Save]) -> Bool {
     save.replaces(ancestor) and not ahead.any(rival => rival.is_at_least(save))
   })
 
-  with_ancestor = live + [ancestor]
   rivals.any(rival => {
     least = Installed.least_for(ancestor.needs, rival.needs)
     if shields.any(save => least.can_open(save.needs)) { return false }
 
     // Replacing doesn't carry over along a branch that has gone back. So a third save can bring a
     // conflict out, by replacing the one that hid it.
-    is_asked_about(least, ancestor, with_ancestor) or live.any(third => {
+    is_asked_about(least, ancestor, live) or live.any(third => {
       not least.can_open(third.needs)
-        and is_asked_about(least.widened_for(third.needs), ancestor, with_ancestor)
+        and is_asked_about(least.widened_for(third.needs), ancestor, live)
     })
   })
 }
 
 fn is_asked_about(installed: Installed, save: Save, live: [Save]) -> Bool {
   offer_for(installed, live) is :choose(choices) and choices.any(choice => choice.id == save.id)
+}
+
+// Whether a device that has chosen stays unasked, whichever other saves later choices set aside. A
+// conflict that a nearer ancestor hides would come out if that one went.
+fn lasts(answer: Answer, live: [Save]) -> Bool {
+  kept = live.first_where(save => save.id == answer.kept) else panic("an answer's save is live")
+  opened = live.filter(save => answer.installed.can_open(save.needs))
+
+  // The kept save deals with any that it replaces, so only it and the ancestors that have taken its
+  // place matter, and only against those that an offer comes to after them.
+  for at, leading in opened {
+    if kept.replaces(leading) { continue }
+    for rival in opened[at + 1..].filter(save => save.conflicts_with(leading)) {
+      hiders = opened.filter(save => save.replaces(leading) and save.replaces(rival))
+      if not hiders.any(save => is_secure(save, live)) { return false }
+    }
+  }
+
+  true
+}
+
+// Whether no choice can set this save aside, since each that's offered in its place replaces it.
+fn is_secure(save: Save, live: [Save]) -> Bool {
+  ahead = live.filter(other => other.is_at_least(save))
+  live.all(other => {
+    other.id == save.id or other.replaces(save) or ahead.all(better => better.replaces(other))
+  })
 }

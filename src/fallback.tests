@@ -5,6 +5,10 @@ fn on_branch(branch: Size, number: Size, level: Count, format: Size, packs: [Lab
   sample(number, [("level", level)], format, packs, branch)
 }
 
+fn would_be_in_question(ancestor: Save, live: [Save]) -> Bool {
+  is_in_question(ancestor, live + [ancestor])
+}
+
 test "a conflict is no question if each device that opens both saves has one that replaces the ancestor" {
   (ancestor, rival) = (on_branch(1, 1, 1, 1, ["autumn"]), on_branch(2, 2, 1, 1, ["winter"]))
   expect not would_be_in_question(ancestor, [rival, on_branch(1, 3, 1, 1, ["autumn", "winter"])])

@@ -181,6 +181,10 @@ pub fn Save.replaces(self, other: Save) -> Bool {
   @lineage.branch != other.lineage.branch and not other.is_at_least(self)
 }
 
+pub fn Save.conflicts_with(self, other: Save) -> Bool {
+  @id != other.id and not @replaces(other) and not other.replaces(self)
+}
+
 pub proof fn two_saves_never_replace_each_other(one: Save, other: Save) {
   claim not (one.replaces(other) and other.replaces(one))
 }

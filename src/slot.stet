@@ -24,10 +24,15 @@ pub type Slot {
   pub readonly retries: Size = 0,  // how many of those were retries, since the slot was deleted
   pub readonly choices_made: Size = 0,  // so that a choice can tell if another has overtaken it
   pub readonly live: List<Save> = [],
+  pub readonly answers: List<Answer> = [],  // the choices that still have to last
 }
   claim @live.size <= 100
 
 pub Slot is store.Row
+
+// A choice that was made. It has to last until anything but a choice changes the live saves, or its
+// kept save is set aside.
+pub data Answer { installed: Installed, kept: Name }
 
 pub data TooManyBranches {}
 pub data StaleChoice {}
@@ -81,6 +86,7 @@ pub fn Slot.add(edit self, save: Save) {
 
     if counters_in(live).size > max_live_counters { fail TooManyBranches {} }
     @live = live
+    @answers.clear()
   }
 
   @saves_made = save.lineage.number
@@ -114,6 +120,8 @@ pub fn Slot.choose(edit self, offer: PreparedOffer, choice: Choice) -> Save {
 
   proof named_choices_account_for_all(choice, offer, @live)
   @live.retain(save => save.id == kept.id or not is_rival(save, kept, offer.installed))
+  @answers = @answers.filter(answer => @has_live(answer.kept))
+  @answers.push(Answer { installed: offer.installed, kept: kept.id })
   @choices_made += 1
   kept
 }
@@ -127,6 +135,7 @@ pub fn Slot.restart_from(edit self, restored: Save) {
   claim every save in @live { identical(save, restored) }
 
   @live = [restored]
+  @answers.clear()
   @saves_made = restored.lineage.number
 }
 
@@ -164,6 +173,7 @@ pub fn Slot.release(edit self, id: Str) {
     fail StillNeeded {}
   }
 
+  if others.size < @live.size { @answers.clear() }
   @live = others
 }
 

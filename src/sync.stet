@@ -138,7 +138,8 @@ fn prepare(
   }
 
   kept = slot.choose(prepared.offer, choice) catch _ { return prepared }
-  prepared.ancestors = library.ancestors_for(state, name, Fallback(:choice, kept, slot.live))
+  prepared.ancestors =
+    library.ancestors_for(state, name, Fallback(:choice(slot.answers), kept, slot.live))
   prepared
 }
 
