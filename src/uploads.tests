@@ -1,7 +1,9 @@
 import server/private_rows { Private }
 import server/saved_state
 import ./history { ListedSave, Paging }
+import ./progress { max_counters }
 import ./samples { sample }
+import ./versions { max_packs }
 
 const any_upload = Upload {
   parent: none,
@@ -10,6 +12,26 @@ const any_upload = Upload {
   packs: Set(),
   progress: Map(),
   data: ['x'],
+}
+
+// JSON takes six bytes for each of these control characters.
+fn longest_label(number: Int) -> Label {
+  digits = number.zero_pad(64).bytes.map(digit => digit - '0' + 16)
+  Label.of(digits.utf8_lossy()) else panic("it has 64 bytes")
+}
+
+test "a request has room for the longest way to write a save that's within every limit" {
+  longest = Upload {
+    parent: Name.of("x".repeat(64)),
+    device: longest_label(0),
+    format: Int.max_value(),
+    packs: Set.of(List.filled_by(max_packs, i => longest_label(i))),
+    progress: Map.of_pairs(List.filled_by(max_counters, i => (longest_label(i), Int.max_value()))),
+    data: List.filled(max_save_bytes, u8(0xFF)),
+  }
+
+  body = json.encode(longest)
+  expect body.size + body.count("/") <= max_request_bytes
 }
 
 test "a player has at most 10,000 saves, across all of their slots" {
