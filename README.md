@@ -59,7 +59,7 @@ An offer's `action` is `play` with a `save`, `choose` with `choices`, `new_game`
 
 An error is `{"error": code, "message": …}`. With 409, the codes are `id_taken`, `unknown_parent`, `cannot_open`, `stale`, `still_needed`, `too_many_saves`, `too_many_ids`, `too_many_branches` and, for a repeated `idempotency-key`, `key_reused` and `already_done`. An upload that would pass the player's 1 GiB gets 403 `over_quota`.
 
-A save may have 16 MiB, 256 packs and 1,000 counters. A player may upload 10,000 saves and 1 GiB, and then has to delete or thin some, up to 1,000,000 in all. A deleted slot's saves stop counting within a minute. A slot may have 100 live saves, with 2,000 different counters among them. A slot's name or a save's id is up to 64 letters, digits, hyphens and underscores, and other names are up to 64 bytes. A request's address and headers may take 64 KiB, which is room for any save's packs.
+A save may have 16 MiB, 256 packs and 1,000 counters. A player may upload 10,000 saves and 1 GiB, and then has to delete or thin some, up to 1,000,000 in all. A deleted slot's saves stop counting within a minute. A slot may have 100 live saves, with 2,000 different counters among them. A slot's name or a save's id is up to 64 letters, digits, hyphens and underscores, and other names are up to 64 bytes. An upload's body may take 48 MiB (50,331,648 bytes), which is room for any save, even with each `/` written as `\/`. A larger one gets 413 `too_large`. A request's address and headers may take 64 KiB, which is room for any save's packs.
 
 ## Falling back
 A choice or a restore can leave an older version with no live save. That version then gets the kept save's last ancestor for it, however often the version has changed since, and whatever became of other versions' ancestors. They come back nearest first. One stays out if it was itself deleted or thinned, if the kept save doesn't replace it, or if the slot has no room for it or its counters. After a choice, but not a restore, it also stays out if any device would then be asked to choose between it and another save, or if a device that has already chosen could be asked that after a further choice. Its version may then be told `update`.

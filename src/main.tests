@@ -196,33 +196,3 @@ test "an old session needs the password to delete the account" with scenarios {
     expect ann.call("DELETE", "/me", `{"password":"ann password"}`).status() == 204
   })
 }
-
-fn labels(count: Int) -> List<Text> { List.filled_by(count, i => i.zero_pad(64)) }
-
-// A save with the most packs and counters. Its base64 is nearly all slashes.
-fn padded_card(size: Int) -> Text {
-  json.object()
-    .put("device", "console")
-    .put("format", 1)
-    .put("packs", labels(256))
-    .put("progress", Map.of(labels(1_000), counter => (counter, Int.max_value())))
-    .put("data", List.filled(size, u8(0xFF)))
-    .finish()
-}
-
-test "the largest save is accepted with its slashes escaped, and no larger one" with scenarios {
-  set_time_limit(5m)
-  with_server(() => {
-    (ann, largest) = (sign_up("ann"), 16 << 20)
-    plain = padded_card(largest)
-    expect ann.put("/slots/main/saves/a", plain.replace("/", `\/`)).status() == 201
-    device = "format=1" + labels(256).map(pack => "&pack={pack}").join("")
-    expect ann.get("/slots/main/saves/a/data?{device}").bytes() == List.filled(largest, u8(0xFF))
-    expect ann.put("/slots/main/saves/a", plain).status() == 200
-
-    for slash in ["/", `\/`] {
-      expect ann.put("/slots/main/saves/b", padded_card(largest + 1).replace("/", slash)).status()
-        == 400
-    }
-  })
-}

@@ -16,13 +16,15 @@ import ./views { SaveView }
 import ./slot { Slot, only_an_arrival_becomes_live }
 
 const max_save_bytes = 16 << 20
-const max_request_bytes = 24 << 20
 const max_saves_per_player = 10_000
 const max_deleted_per_player = 1_000_000
 
+// The body has the save's packs and counters, and its bytes in base64. That may be all slashes,
+// which some encoders write as `\/`.
+const max_request_bytes = 48 << 20
+
 pub fn add_routes(edit router: http.Router<Text>) {
-  // The body has the save's bytes in base64, and its packs and counters.
-  router.with(http.Options { max_body: max_request_bytes, cpu: 2s }, group => {
+  router.with(http.Options { max_body: max_request_bytes, cpu: 4s }, group => {
     group.write("PUT /slots/:slot/saves/:id", upload)
   })
 }

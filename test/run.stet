@@ -18,6 +18,7 @@ data Upload is Json {
 }
 
 const largest_save = 16 << 20
+const largest_request = 48 << 20
 const most_branches = 100
 
 fn check(holds: Bool, what: Str) {
@@ -115,6 +116,28 @@ fn make_room_for(api: web.Client, largest: [u8]) {
   )
 }
 
+// The base64 of a card that's padded with 0xFF is nearly all slashes.
+fn send_padded_card(api: web.Client) {
+  card = List.filled(largest_save, u8(0xFF))
+  plain = encoded(branch_progress(0), data: card)
+  escaped = plain.replace("/", `\/`)
+  check(put_save(api, "card", "a", escaped) == 201, "a save is accepted with its slashes escaped")
+  check(
+    api.get(with_device("/slots/card/saves/a/data")).body == card,
+    "it downloads as it was sent",
+  )
+  check(put_save(api, "card", "a", plain) == 200, "it's the same save with plain slashes")
+
+  too_big = encoded(branch_progress(0), data: List.filled(largest_save + 1, u8(0xFF)))
+  for slash in ["/", `\/`] {
+    check(put_save(api, "card", "b", too_big.replace("/", slash)) == 400, "a byte more is refused")
+  }
+
+  longest = escaped + " ".repeat(largest_request - escaped.size)
+  check(put_save(api, "card", "a", longest) == 200, "the longest request is read")
+  check(put_save(api, "card", "a", longest + " ") == 413, "a longer one is too large")
+}
+
 fn main() {
   url = settings.url("URL") else panic("URL isn't set")
   var api = web.Client { site: web.site(url) }, server = start()
@@ -139,6 +162,7 @@ fn main() {
   check(choose(api, "main", "s0", others) == "s0", "the chosen save is offered")
   settle_slowest_conflict(api)
   make_room_for(api, largest)
+  send_padded_card(api)
 
   check(exec.stop(server, :term, 10s) is :exited(0), "the server stops cleanly")
 }
