@@ -33,36 +33,33 @@ pub fn Fallback.consider(edit self, take ancestor: Ancestor) {
   }
 
   is_last = @versions_seen.add(trace.needs_hash)
-  if is_last and ancestor is :in_history(save) and @takes(save) {
-    @numbers.push(save.lineage.number)
-    @counters.extend(save.progress.keys())
-    @live.push(save)
-  }
-
+  if is_last and ancestor is :in_history(save) { @try_to_add(save) }
   @next = if @live.size < max_live_saves { trace.earlier_version } else { none }
 }
 
-fn Fallback.takes(self, ancestor: Save) -> Bool {
-  if not can_come_back(ancestor, @kept, @live, @counters) { return false }
-  :choice(answers) = @occasion else return true
-  live = @live + [ancestor]
-  not is_in_question(ancestor, live) and answers.all(answer => lasts(answer, live))
+fn Fallback.try_to_add(edit self, ancestor: Save) {
+  if not can_come_back(ancestor, @kept, @live, @counters) { return }
+
+  @live.push(ancestor)
+  if @occasion is :choice(answers)
+      and (is_in_question(ancestor, @live) or not answers.all(answer => lasts(answer, @live))) {
+    _ = @live.pop()
+    return
+  }
+
+  @numbers.push(ancestor.lineage.number)
+  @counters.extend(ancestor.progress.keys())
 }
 
 // Whether some device is asked to choose between this ancestor and another of the live saves.
 fn is_in_question(ancestor: Save, live: [Save]) -> Bool {
   rivals = live.filter(save => save.conflicts_with(ancestor))
-  if rivals.is_empty() { return false }
-
-  // No device that opens one of these is offered the ancestor, which saves working out most offers.
   ahead = rivals.filter(rival => rival.is_at_least(ancestor))
-  shields = live.filter(save => {
-    save.replaces(ancestor) and not ahead.any(rival => rival.is_at_least(save))
-  })
-
   rivals.any(rival => {
     least = Installed.least_for(ancestor.needs, rival.needs)
-    if shields.any(save => least.can_open(save.needs)) { return false }
+    if live.any(save => least.can_open(save.needs) and shields(save, ancestor, ahead)) {
+      return false
+    }
 
     // Replacing doesn't carry over along a branch that has gone back. So a third save can bring a
     // conflict out, by replacing the one that hid it.
@@ -73,6 +70,12 @@ fn is_in_question(ancestor: Save, live: [Save]) -> Bool {
   })
 }
 
+// Whether no device that opens this save is offered the ancestor, which saves working out most
+// offers. `ahead` are the ancestor's rivals that have all of its progress.
+fn shields(save: Save, ancestor: Save, ahead: [Save]) -> Bool {
+  save.replaces(ancestor) and not ahead.any(rival => rival.is_at_least(save))
+}
+
 fn is_asked_about(installed: Installed, save: Save, live: [Save]) -> Bool {
   offer_for(installed, live) is :choose(choices) and choices.any(choice => choice.id == save.id)
 }
@@ -81,15 +84,22 @@ fn is_asked_about(installed: Installed, save: Save, live: [Save]) -> Bool {
 // conflict that a nearer ancestor hides would come out if that one went.
 fn lasts(answer: Answer, live: [Save]) -> Bool {
   kept = live.first_where(save => save.id == answer.kept) else panic("an answer's save is live")
-  opened = live.filter(save => answer.installed.can_open(save.needs))
+  device = answer.installed
 
   // The kept save deals with any that it replaces, so only it and the ancestors that have taken its
   // place matter, and only against those that an offer comes to after them.
-  for at, leading in opened {
-    if kept.replaces(leading) { continue }
-    for rival in opened[at + 1..].filter(save => save.conflicts_with(leading)) {
-      hiders = opened.filter(save => save.replaces(leading) and save.replaces(rival))
-      if not hiders.any(save => is_secure(save, live)) { return false }
+  for at, leading in live {
+    if not device.can_open(leading.needs) or kept.replaces(leading) { continue }
+    for rival in live[at + 1..] {
+      if not device.can_open(rival.needs) or not rival.conflicts_with(leading) { continue }
+      is_hidden_for_good = live.any(save => {
+        device.can_open(save.needs)
+          and save.replaces(leading)
+          and save.replaces(rival)
+          and is_secure(save, live)
+      })
+
+      if not is_hidden_for_good { return false }
     }
   }
 
