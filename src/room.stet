@@ -1,7 +1,7 @@
 // Decides which live save may make room for another, without its player being asked.
 import ./progress { Count, count_of, equals_or_exceeds }
 import ./save { Save, counters_in, stands_in_for }
-import ./versions { Installed }
+import ./versions { Installed, Label }
 
 // `rest` is the saves that would be live without this one.
 pub spec fn is_spare(save: Save, rest: [Save]) -> Bool {
@@ -36,17 +36,64 @@ pub fn find_spare(saves: [Save]) -> Size? {
 
   counts = line_up_counts(saves)
   places = List.filled_by<Size>(saves.size, at => at).sorted_by(at => saves[at].lineage.number)
-  places.first_where(at => can_spare(saves, at, counts.map(row => is_no_lower(row, counts[at]))))
+  places.first_where(at => can_spare(saves, at, counts))
 }
 
 // A row for each save, with a column for each counter. Every pair may have to be compared while
 // other writers wait, which would take a second if each count were looked up by its name.
 fn line_up_counts(saves: [Save]) -> List<List<Count>> {
+  claim is_lined_up(result, saves)
+
   counters = counters_in(saves).keys()
-  saves.map(save => counters.map(counter => count_of(save.progress, counter)))
+  counts = saves.map(save => counters.map(counter => count_of(save.progress, counter)))
+  prove every i, one in saves {
+    every j, other in saves {
+      equals_or_exceeds(one.progress, other.progress) == has_no_lower_count(counts[i], counts[j])
+    }
+  } by {
+    rows_compare_as_their_saves(one, other, counters, counts[i], counts[j])
+  }
+
+  counts
+}
+
+proof fn rows_compare_as_their_saves(
+  one: Save,
+  other: Save,
+  counters: [Label],
+  ours: [Count],
+  theirs: [Count],
+) {
+  require every counter, _ in other.progress { counters.has(counter) }
+  require ours.size == theirs.size == counters.size
+  require every column, counter in counters {
+    ours[column] == count_of(one.progress, counter)
+      and theirs[column] == count_of(other.progress, counter)
+  }
+
+  claim equals_or_exceeds(one.progress, other.progress) == has_no_lower_count(ours, theirs)
+}
+
+spec fn has_no_lower_count(ours: [Count], theirs: [Count]) -> Bool {
+  ours.size == theirs.size and every column, count in theirs { ours[column] >= count }
+}
+
+// Whether comparing two rows is the same as comparing their saves' progress.
+spec fn is_lined_up(counts: [List<Count>], saves: [Save]) -> Bool {
+  counts.size == saves.size and every i, one in saves {
+    every j, other in saves {
+      counts[i].size == counts[j].size
+        and equals_or_exceeds(one.progress, other.progress)
+          == has_no_lower_count(counts[i], counts[j])
+    }
+  }
 }
 
 fn is_no_lower(ours: [Count], theirs: [Count]) -> Bool {
+  require ours.size == theirs.size
+
+  claim result == has_no_lower_count(ours, theirs)
+
   for column, count in theirs {
     if ours[column] < count { return false }
   }
@@ -54,18 +101,66 @@ fn is_no_lower(ours: [Count], theirs: [Count]) -> Bool {
   true
 }
 
-// `has_its_progress` says, for each save, whether it has all of the progress of the one at `at`.
-fn can_spare(saves: [Save], at: Size, has_its_progress: [Bool]) -> Bool {
+fn can_spare(saves: [Save], at: Size, counts: [List<Count>]) -> Bool {
+  proved require at < saves.size and is_lined_up(counts, saves)
+  claim result == is_spare(saves[at], without(saves, at))
+
   save = saves[at]
+  has_its_progress = counts.map(row => is_no_lower(row, counts[at]))
   ahead = List.filled_by<Size>(saves.size, i => i).filter(i => i != at and has_its_progress[i])
+  prove every i, other in saves {
+    has_its_progress[i] == equals_or_exceeds(other.progress, save.progress)
+      and ahead.has(i) == (i != at and has_its_progress[i])
+  }
+
+  proof spare_by_places(saves, at, ahead)
   if not ahead.any(i => saves[i].undoes_nothing_of(save)) { return false }
 
-  // Each device that opens both this save and one that's behind it has to open one that's ahead.
   for i, other in saves {
-    if has_its_progress[i] { continue }
-    least = Installed.least_for(save.needs, other.needs)
-    if not ahead.any(kept => least.can_open(saves[kept].needs)) { return false }
+    if not has_its_progress[i] and not one_opens_along_with(saves, ahead, save, other) {
+      return false
+    }
   }
 
   true
+}
+
+proof fn spare_by_places(saves: [Save], at: Size, ahead: [Size]) {
+  require at < saves.size and every i in ahead { i < saves.size }
+  require every i, other in saves {
+    ahead.has(i) == (i != at and equals_or_exceeds(other.progress, saves[at].progress))
+  }
+
+  spec save = saves[at]
+  spec rest = without(saves, at)
+  claim (any kept in rest { stands_in_for(kept, save) })
+    == any i in ahead { saves[i].undoes_nothing_of(save) }
+  claim every installed: Installed {
+    is_not_set_back(installed, save, rest)
+      == ((any i in ahead { installed.can_open(saves[i].needs) })
+        or every i, other in saves { i == at or not installed.can_open(other.needs) })
+  }
+
+  prove every i, other in saves {
+    if i != at {
+      identical(other, rest[if i < at { i } else { i - 1 }])
+    }
+  }
+
+  prove every i, other in rest {
+    identical(other, saves[if i < at { i } else { i + 1 }])
+  }
+}
+
+// Whether each device that opens both saves can open the save at one of these places.
+fn one_opens_along_with(saves: [Save], places: [Size], save: Save, other: Save) -> Bool {
+  require every at in places { at < saves.size }
+  claim result == every installed: Installed {
+    if installed.can_open(save.needs) and installed.can_open(other.needs) {
+      any at in places { installed.can_open(saves[at].needs) }
+    }
+  }
+
+  least = Installed.least_for(save.needs, other.needs)
+  places.any(at => least.can_open(saves[at].needs))
 }

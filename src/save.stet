@@ -190,6 +190,8 @@ pub proof fn two_saves_never_replace_each_other(one: Save, other: Save) {
 }
 
 pub fn counters_in(saves: [Save]) -> Set<Label> {
+  claim every save in saves { every counter, _ in save.progress { result.has(counter) } }
+
   var counters = Set<Label>()
   for save in saves {
     for counter, _ in save.progress { counters.add(counter) }
