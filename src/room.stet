@@ -1,7 +1,7 @@
 // Decides which live save may make room for another, without its player being asked.
 import ./progress { Count, count_of, equals_or_exceeds }
 import ./save { Save, counters_in, stands_in_for }
-import ./versions { Installed, Label }
+import ./versions { Installed }
 
 // `rest` is the saves that would be live without this one.
 pub spec fn is_spare(save: Save, rest: [Save]) -> Bool {
@@ -45,33 +45,7 @@ fn line_up_counts(saves: [Save]) -> List<List<Count>> {
   claim is_lined_up(result, saves)
 
   counters = counters_in(saves).keys()
-  counts = saves.map(save => counters.map(counter => count_of(save.progress, counter)))
-  prove every i, one in saves {
-    every j, other in saves {
-      equals_or_exceeds(one.progress, other.progress) == has_no_lower_count(counts[i], counts[j])
-    }
-  } by {
-    rows_compare_as_their_saves(one, other, counters, counts[i], counts[j])
-  }
-
-  counts
-}
-
-proof fn rows_compare_as_their_saves(
-  one: Save,
-  other: Save,
-  counters: [Label],
-  ours: [Count],
-  theirs: [Count],
-) {
-  require every counter, _ in other.progress { counters.has(counter) }
-  require ours.size == theirs.size == counters.size
-  require every column, counter in counters {
-    ours[column] == count_of(one.progress, counter)
-      and theirs[column] == count_of(other.progress, counter)
-  }
-
-  claim equals_or_exceeds(one.progress, other.progress) == has_no_lower_count(ours, theirs)
+  saves.map(save => counters.map(counter => count_of(save.progress, counter)))
 }
 
 spec fn has_no_lower_count(ours: [Count], theirs: [Count]) -> Bool {
@@ -125,6 +99,7 @@ fn can_spare(saves: [Save], at: Size, counts: [List<Count>]) -> Bool {
   true
 }
 
+// Says the two parts of `is_spare` in terms of places in the whole list.
 proof fn spare_by_places(saves: [Save], at: Size, ahead: [Size]) {
   require at < saves.size and every i in ahead { i < saves.size }
   require every i, other in saves {
@@ -139,16 +114,6 @@ proof fn spare_by_places(saves: [Save], at: Size, ahead: [Size]) {
     is_not_set_back(installed, save, rest)
       == ((any i in ahead { installed.can_open(saves[i].needs) })
         or every i, other in saves { i == at or not installed.can_open(other.needs) })
-  }
-
-  prove every i, other in saves {
-    if i != at {
-      identical(other, rest[if i < at { i } else { i - 1 }])
-    }
-  }
-
-  prove every i, other in rest {
-    identical(other, saves[if i < at { i } else { i + 1 }])
   }
 }
 

@@ -95,6 +95,8 @@ fn restore(
     library.mark_set_aside(edit state.marks, slot, was_live, restarted)
     library.put_slot(edit state, slot, restarted, tx.now)
     library.insert_save(edit state, slot, row)
+
+    // `State.rules` asks for sound numbers, and a restore is stored under the slot's next one.
     proof storing_keeps_numbers_sound(before, state, library.player(), slot, row.save)
     tx.log_after_commit("staff {tx.user_id} restored a save of {library.player()} in slot {slot}")
     Created(SaveView(row.save)).respond()
