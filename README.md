@@ -122,8 +122,8 @@ These hold for every route and job, including those that are added later. A back
 **Uploads**
 - After the upload of a new save, it and each one that was live have all of their progress in a live save. That one opens on the same devices, unless it stands in for a save that made room.
 - Just after that upload, no device is told to play a save that's behind a live one that it could open just before. This covers one upload at a time, so a device whose save made room may later be told to play one that's behind it.
-- A slot never has more than 100 live saves. Only the oldest makes room, and only for an upload that would otherwise be the 101st.
-- Sending a deleted save again, even one that went with its slot, leaves the live saves as they were.
+- A slot never has more than 100 live saves. Only the lowest-numbered save that can go makes room, and only for an upload that would otherwise be the 101st.
+- Sending a deleted save again, even one that went with its slot, leaves the live saves as they were, and changes no other save's being `recent` or a `checkpoint`. Each such save is counted as a retry, and no other is.
 
 **Choices and restores**
 - A choice names exactly the saves in a device's conflict, and the kept save then replaces every other live one that the device can open.
@@ -132,7 +132,7 @@ These hold for every route and job, including those that are added later. A back
 - A branch from before a restore never wins by itself over that restore or its descendants, even through a parent that was thinned.
 - Each save that a choice or a restore takes out of `live` is `set_aside`, and keeps that reason for as long as it's in the history.
 
-Both can also make earlier saves live again, for older versions. Which ones they bring back is only tested, so **it isn't proved that a choice lasts, or that an older version keeps a save.** REVIEWS.md has a case where each fails.
+Both can also make earlier saves live again, for older versions. Which ones they bring back is only tested, so **it isn't proved that a choice lasts on one device when another chooses, or that an older version keeps a save.**
 
 **Deleting and thinning**
 - After one save is deleted, each save that was live still has all of its progress in a live save, though that may need a newer version.
@@ -163,9 +163,9 @@ Both can also make earlier saves live again, for older versions. Which ones they
 Everything else is only tested, including:
 - **Uploads:** that a file has the bytes that were sent, telling a repeat from a different save, numbering branches (which `later_play` and *replaces* rely on), counting a slot's counters, the other limits, that a save that made room isn't `set_aside`, and that the rest of a refused upload is undone.
 - **Support:** that a restore is of the player and the save that staff named, that it checks `saves_made`, and that only the admin appoints staff.
-- **Thinning:** that a pin reaches the save that was named, that `before_update` outlasts the child, that thinning changes no later offer or branch, and that it happens at all.
+- **Thinning:** that a pin reaches the save that was named, that `before_update` outlasts the child, that a retry leaves other saves' `before_update` and pins, that thinning changes no later offer or branch, and that it happens at all.
 - **The minute** for thinning, and for a deleted slot's saves to stop counting. It's tested for one slot at a time, and several of the largest slots, thinned at once, take longer.
 - **Replies:** JSON, `missing_packs`, `kept_for`, the reply to a choice or to a thinned save that's sent again, which refusal a slot's deletion gets, that lists leave out a deleted slot and its saves, and that lists and writes reveal nothing of another player.
 - **The server:** that it accepts a valid upload, choice, deletion or restore, logging out, what the log has, races, and surviving crashes and disk faults.
 
-Generated play on six devices is compared with a plain model, as are uploads to a full slot, and a thinned slot with a twin that has no rule. Scripts send the built server its largest save, its largest conflict and its slowest one, and make room among its largest rows. They also free a full quota by deleting a slot and by thinning one, and slow/quota.sh does those two with 10,000 saves that have the most packs and counters.
+Generated play on six devices is compared with a plain model, as are uploads to a full slot and the ancestors that choices and restores bring back, and a thinned slot with a twin that has no rule. Scripts send the built server its largest save, its longest request, its largest conflict and its slowest one, and make room among its largest rows. They also free a full quota by deleting a slot and by thinning one, and fall back across one, and slow/quota.sh does those three with 10,000 saves that have the most packs and counters.
