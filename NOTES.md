@@ -69,9 +69,9 @@
 - Each version of the game that a slot has passed through keeps one live save, until that's deleted
   or makes room for an upload that would be the 101st. The lowest-numbered save that can go does so,
   which may be that upload. It stays in the history without being `set_aside`.
-- A save can go only if one that's live afterwards has all of its progress, is from no older version
-  and undoes no restore, and each device that can open it is left with a save that equals or exceeds
-  it in every counter, or with none. Rules 2 to 4 come before making room.
+- A save can go only if one that's live afterwards replaces it, and each device that can open it is
+  left with a save that equals or exceeds it in every counter, or with none. Rules 2 to 4 come before
+  making room.
 - The 2,000 counters are counted among the saves that would be live after an upload. They play no part
   in which save goes, and no room is made just for them, or by a choice or a restore.
 - The server drops a save by itself only under its slot's retention rule. One that has no reason to be

@@ -231,6 +231,14 @@ test "one save from an old console blocks no later update, and may itself make t
   })
 }
 
+test "a save whose counter fell is one side of a conflict, so it doesn't make the room" {
+  with_server(() => {
+    ann = sign_up("ann")
+    for n in 1..=100 { add(ann, Sent { id: "b{n}", progress: [("quest-{n}", 2)] }) }
+    expect_no_room(ann, Sent { id: "fallen", parent: "b100", progress: [("quest-100", 1)] })
+  })
+}
+
 test "the oldest save is found by its number after a restore, which makes no room itself" {
   with_server(() => {
     ann = sign_up("ann")

@@ -1,11 +1,11 @@
 // Decides which live save may make room for another, without its player being asked.
 import ./progress { Count, count_of, equals_or_exceeds }
-import ./save { Save, counters_in, stands_in_for }
+import ./save { Save, counters_in }
 import ./versions { Installed }
 
 // `rest` is the saves that would be live without this one.
 pub spec fn is_spare(save: Save, rest: [Save]) -> Bool {
-  (any kept in rest { stands_in_for(kept, save) }) and every installed: Installed {
+  (any kept in rest { kept.replaces(save) }) and every installed: Installed {
     if installed.can_open(save.needs) { is_not_set_back(installed, save, rest) }
   }
 }
@@ -88,7 +88,7 @@ fn can_spare(saves: [Save], at: Size, counts: [List<Count>]) -> Bool {
   }
 
   proof spare_by_places(saves, at, ahead)
-  if not ahead.any(i => saves[i].undoes_nothing_of(save)) { return false }
+  if not ahead.any(i => saves[i].replaces(save)) { return false }
 
   for i, other in saves {
     if not has_its_progress[i] and not one_opens_along_with(saves, ahead, save, other) {
@@ -108,8 +108,7 @@ proof fn spare_by_places(saves: [Save], at: Size, ahead: [Size]) {
 
   spec save = saves[at]
   spec rest = without(saves, at)
-  claim (any kept in rest { stands_in_for(kept, save) })
-    == any i in ahead { saves[i].undoes_nothing_of(save) }
+  claim (any kept in rest { kept.replaces(save) }) == any i in ahead { saves[i].replaces(save) }
   claim every installed: Installed {
     is_not_set_back(installed, save, rest)
       == ((any i in ahead { installed.can_open(saves[i].needs) })

@@ -147,14 +147,10 @@ pub spec fn Save.is_among(self, saves: [Save]) -> Bool {
   any save in saves { identical(save, self) }
 }
 
-// Whether this save is from no older version than the other, and undoes no restore that it comes
-// from.
-pub fn Save.undoes_nothing_of(self, other: Save) -> Bool {
-  @lineage.last_restore >= other.lineage.last_restore and @needs.is_as_new_as(other.needs)
-}
-
 pub fn Save.is_at_least(self, other: Save) -> Bool {
-  @undoes_nothing_of(other) and covers(@progress, other.progress)
+  @lineage.last_restore >= other.lineage.last_restore
+    and @needs.is_as_new_as(other.needs)
+    and covers(@progress, other.progress)
 }
 
 // Whether this save takes the other's place without the player being asked.
