@@ -186,7 +186,9 @@ pub proof fn two_saves_never_replace_each_other(one: Save, other: Save) {
 }
 
 pub fn counters_in(saves: [Save]) -> Set<Label> {
-  claim every save in saves { every counter, _ in save.progress { result.has(counter) } }
+  claim every save in saves {
+    every counter, _ in save.progress { result.has(counter) }
+  }
 
   var counters = Set<Label>()
   for save in saves {

@@ -81,7 +81,15 @@ pub fn Slot.add(edit self, save: Save) {
     var live = @live.filter(earlier => not makes_obsolete(save, earlier))
     live.push(save)
     if live.size > max_live_saves {
-      _ = live.remove(find_spare(live) else fail TooManyBranches {})
+      // The upload has taken no save's place, so all of them are candidates.
+      spec all = @live + [save]
+      prove identical(live[..], all)
+      at = find_spare(live) else fail TooManyBranches {}
+      _ = live.remove(at)
+      prove identical(live[..], without(all, at)) and is_spare(all[at], live)
+      prove every i, other in all { i == at or other.is_among(live) } by {
+        prove i == at or identical(other, live[if i < at { i } else { i - 1 }])
+      }
     }
 
     if counters_in(live).size > max_live_counters { fail TooManyBranches {} }
