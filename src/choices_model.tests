@@ -78,9 +78,36 @@ fn live_saves(ann: TestClient, known: [Save]) -> List<Save> {
   json.decode<List<Text>>(ann.get("/slots/main/saves").json_at("live")).map(id => named(known, id))
 }
 
-fn live_after_choice(known: [Save], was_live: [Save], device: Installed, kept: Save) -> List<Save> {
+// A device that has chosen, and the save that it kept.
+type Chosen = (Installed, Save)
+
+// Whether the device opens both sides of a conflict, and nothing hides that for good.
+fn could_be_undone(chosen: Chosen, live: [Save]) -> Bool {
+  (device, kept) = chosen
+  opened = live.filter(save => device.can_open(save.needs))
+  lasting = opened.filter(save => live.all(other => {
+    other == save
+      or other.replaces(save)
+      or live.all(top => not top.is_at_least(save) or top.replaces(other))
+  }))
+
+  for at, one in opened {
+    for other in opened[at + 1..] {
+      is_hidden = lasting.any(save => save.replaces(one) and save.replaces(other))
+      if not (kept.replaces(one) or one.replaces(other) or other.replaces(one) or is_hidden) {
+        return true
+      }
+    }
+  }
+
+  false
+}
+
+fn live_after_choice(known: [Save], was_live: [Save], chosen: [Chosen]) -> List<Save> {
+  (device, kept) = chosen[chosen.size - 1]
   var live =
     was_live.filter(save => save == kept or not device.can_open(save.needs) or kept.replaces(save))
+  in_force = chosen.filter(((_, save)) => live.has(save))
   var line = [kept] + List<Save>()
   while line.last()?.parent is some(id) {
     ancestor = named(known, id)
@@ -89,7 +116,11 @@ fn live_after_choice(known: [Save], was_live: [Save], device: Installed, kept: S
       offer_for(any_device, live + [ancestor]) is :choose(choices) and choices.has(ancestor)
     })
 
-    if is_wanted and kept.replaces(ancestor) and not is_asked_about { live.push(ancestor) }
+    is_risky = in_force.any(choice => could_be_undone(choice, live + [ancestor]))
+    if is_wanted and kept.replaces(ancestor) and not is_asked_about and not is_risky {
+      live.push(ancestor)
+    }
+
     line.push(ancestor)
   }
 
@@ -103,7 +134,7 @@ test "a choice brings back just the ancestors that no device would be asked abou
   set_time_limit(2m)
   scenarios.run(main.main, () => {
     ann = sign_up("ann")
-    var known = List<Save>(), chosen = List<(Installed, Save)>()
+    var known = List<Save>(), chosen = List<Chosen>()
     for played in plays { play(ann, edit known, played) }
 
     for answer in answers {
@@ -123,7 +154,7 @@ test "a choice brings back just the ancestors that no device would be asked abou
       for (chooser, _) in chosen { expect offered(ann, query(chooser)).starts_with("play ") }
 
       expect live.map(save => save.id)
-        == live_after_choice(known, was_live, device, kept).map(save => save.id)
+        == live_after_choice(known, was_live, chosen).map(save => save.id)
     }
   })
 }
