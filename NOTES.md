@@ -1,15 +1,5 @@
 # Notes
 
-## Open questions
-- **May an ancestor stay out to keep rule 16, though no device would be asked about it yet?** The
-  ticket keeps one out only if a device "would then be asked". But its conflict with a save that I
-  kept earlier may be hidden by a nearer ancestor, and a third choice may set that one aside, so I'd
-  be asked again. Taken as: rule 16 comes first. So it also stays out if a device that has chosen can
-  open both sides, and every save that hides the conflict could itself be set aside. For that, a slot
-  remembers those devices' formats and packs until its live saves next change in another way. The
-  alternative is to ask once more in that rare case. "A choice lasts while an ancestor…" in
-  src/ancestors.tests is an example.
-
 ## What must always hold
 1. My device is never offered a save that needs a format or a pack that it lacks.
 2. A branch is chosen for me only if it equals or exceeds the other in every progress measure.
@@ -35,7 +25,7 @@
 14. Sending a deleted save again never takes away another save's reason to be kept.
 15. An upload is refused for being the 101st live save only if no save can go.
 16. Once I've chosen on a device, it isn't asked again until something is uploaded, restored or
-    deleted, or my kept save is set aside.
+    deleted, or my kept save is set aside. This comes before giving an older version its ancestor.
 
 ## Other rules
 - A counter that a save doesn't have counts as 0. Each achievement is a counter of its own, such as
@@ -47,8 +37,9 @@
   is asked. "Older" means a lower format, or the same format without one of the other save's packs.
 - A device is told `too_new` if the slot has live saves, and every one has a format below its
   `oldest_format`. Any other device that can open none of them is told `update`.
-- If two saves tie in every counter, the one from the newer version wins, and then the one that
-  arrived later. Devices' clocks play no part.
+- If two saves tie in every counter and are from the same version, the one that arrived later wins.
+  If one is from a newer version, it wins, unless the other came after it on the same branch, and
+  then the player is asked. Devices' clocks play no part.
 - A save that arrives behind one on another branch is kept in the history, but isn't offered to a
   device that can open the other. That includes a new game, so starting over takes a new slot, or
   deleting this one.
