@@ -1,12 +1,11 @@
 import tasks
 import server/scenarios { anonymous, power_loss, start }
-import ./main
-import ./scenes { Sent, add, offered, sign_up, upload }
+import ./scenes { Sent, add, offered, sign_up, upload, with_server }
 
 with scenarios
 
 test "logging out ends that device's session for good, and no other" {
-  scenarios.run(main.main, () => {
+  with_server(() => {
     (console, phone) = (sign_up("ann"), scenes.log_in("ann"))
     add(console, Sent { id: "a" })
     expect anonymous().post("/logout", "").status() == 401
@@ -22,7 +21,7 @@ test "logging out ends that device's session for good, and no other" {
 }
 
 test "whoever takes a deleted account's name gets none of its saves" {
-  scenarios.run(main.main, () => {
+  with_server(() => {
     (console, phone) = (sign_up("ann"), scenes.log_in("ann"))
     add(console, Sent { id: "a" })
     expect console.delete("/me").status() == 204
@@ -35,7 +34,7 @@ test "whoever takes a deleted account's name gets none of its saves" {
 }
 
 test "a save that arrives as its account is deleted is stored or refused, and breaks no rule" {
-  scenarios.run(main.main, () => {
+  with_server(() => {
     (console, phone) = (sign_up("ann"), scenes.log_in("ann"))
     add(console, Sent { id: "a" })
     statuses = simulate(only: [], () => tasks.map_index(2, i => {

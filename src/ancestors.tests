@@ -1,15 +1,11 @@
 // Which ancestors of a kept save come back for older versions.
-import json
 import tasks
 import server/scenarios { TestClient }
-import ./main
 import ./scenes {
-  Sent, add, admin_settings, at_level, choose, log_in, offered, restore_for_ann, sign_up,
+  Sent, add, at_level, choose, live_ids, log_in, offered, restore_for_ann, sign_up, with_server,
 }
 
 with scenarios
-
-fn with_server(scenario: fn()) { scenarios.run(main.main, settings: admin_settings, scenario) }
 
 fn in_version(sent: Sent, format: Int, has_winter: Bool = false) -> Sent {
   Sent { ..sent, format, packs: if has_winter { ["winter"] } else { [] } }
@@ -107,10 +103,6 @@ test "an older version gets its ancestor, however often the version has changed 
 const console = "format=1&pack=autumn"
 const phone = "format=1&pack=winter"
 
-fn live(ann: TestClient) -> List<Text> {
-  json.decode<List<Text>>(ann.get("/slots/main/saves").json_at("live"))
-}
-
 fn ann_with_two_branches() -> TestClient {
   ann = sign_up("ann")
   add(ann, Sent { id: "x", progress: [("sword", 1)] })
@@ -125,7 +117,7 @@ test "a choice on one device doesn't bring back what was given up on another" {
     ann = ann_with_two_branches()
     expect choose(ann, console, "x2", ["y"]).status() == 200
     expect choose(ann, phone, "y2", ["x"]).status() == 200
-    expect live(ann) == ["x2", "y2"] and offered(ann, "format=1") == "update"
+    expect live_ids(ann) == ["x2", "y2"] and offered(ann, "format=1") == "update"
     expect offered(ann, console) == "play x2" and offered(ann, phone) == "play y2"
 
     expect choose(ann, "{console}&pack=winter", "y2", ["x2"]).status() == 200
@@ -139,7 +131,7 @@ test "an ancestor that would be in a conflict stays out, though it was never set
     add(ann, Sent { id: "y3", parent: "y", progress: [("shield", 3)] })
     expect choose(ann, console, "x2", ["y3"]).status() == 200
     expect choose(ann, phone, "y2", ["x"]).status() == 200
-    expect live(ann) == ["x2", "y2"]
+    expect live_ids(ann) == ["x2", "y2"]
     expect offered(ann, console) == "play x2" and offered(ann, phone) == "play y2"
   })
 }
@@ -184,7 +176,7 @@ test "two choices at the same moment both succeed, and bring back no conflict be
       )
     }))
 
-    expect live(ann) == ["x2", "y2", "x"] or live(ann) == ["x2", "y2", "y"]
+    expect live_ids(ann) == ["x2", "y2", "x"] or live_ids(ann) == ["x2", "y2", "y"]
   })
 }
 

@@ -1,10 +1,8 @@
 // Generated lines of saves, whose last is restored. What comes back is checked against a plain list
 // of the line, by the rules in README.md.
-import json
 import server/scenarios { TestClient }
-import ./main
 import ./scenes {
-  Sent, add, admin_settings, kept, log_in, restore_for_ann, send_rule, sign_up, tight_rule,
+  Sent, add, kept, live_ids, log_in, restore_for_ann, send_rule, sign_up, tight_rule, with_server,
 }
 
 with scenarios
@@ -50,7 +48,7 @@ test "a restore brings back each version's last ancestor, whatever became of the
   level: Level,
 ) {
   set_time_limit(2m)
-  scenarios.run(main.main, settings: admin_settings, () => {
+  with_server(() => {
     ann = sign_up("ann")
     play(ann, line + [Played { version, level, fate: :stays }])
     for at, played in line {
@@ -68,6 +66,6 @@ test "a restore brings back each version's last ancestor, whatever became of the
       if is_last and is_replaced and history.contains(" s{at}(") { expected.push("s{at}") }
     }
 
-    expect json.decode<List<Text>>(ann.get("/slots/main/saves").json_at("live")) == expected
+    expect live_ids(ann) == expected
   })
 }

@@ -1,12 +1,10 @@
 // Generated branches, whose conflicts are then settled on one device after another. What comes back
 // is checked against a plain list that tries every device, by the rules in README.md.
-import json
 import server/scenarios { TestClient }
-import ./main
 import ./offer { offer_for }
 import ./samples { sample }
 import ./save { Save }
-import ./scenes { Sent, choose, ids_in, offered, sign_up, upload }
+import ./scenes { Sent, choose, ids_in, live_ids, offered, sign_up, upload, with_server }
 import ./versions { Installed, Label }
 
 with scenarios
@@ -75,7 +73,7 @@ fn named(known: [Save], id: Str) -> Save {
 }
 
 fn live_saves(ann: TestClient, known: [Save]) -> List<Save> {
-  json.decode<List<Text>>(ann.get("/slots/main/saves").json_at("live")).map(id => named(known, id))
+  live_ids(ann).map(id => named(known, id))
 }
 
 // A device that has chosen, and the save that it kept.
@@ -132,7 +130,7 @@ test "a choice brings back just the ancestors that no device would be asked abou
   answers: Answers,
 ) {
   set_time_limit(2m)
-  scenarios.run(main.main, () => {
+  with_server(() => {
     ann = sign_up("ann")
     var known = List<Save>(), chosen = List<Chosen>()
     for played in plays { play(ann, edit known, played) }

@@ -1,17 +1,14 @@
 // Tests of deleting a whole slot, and of starting again under its name.
 import tasks
 import server/scenarios { TestClient }
-import ./main
 import ./scenes {
-  Sent, add, admin_settings, delete_slot, is_refused, log_in, offered, restore_for_ann, sign_up,
-  upload,
+  Sent, add, delete_slot, is_refused, log_in, offered, restore_for_ann, sign_up, upload,
+  with_server,
 }
 
 with scenarios
 
 const console = "format=1"
-
-fn with_server(scenario: fn()) { scenarios.run(main.main, settings: admin_settings, scenario) }
 
 fn at_level(id: Str, level: Int, parent: Text? = none) -> Sent {
   Sent { id, parent, progress: [("level", level)] }

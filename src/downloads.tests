@@ -1,11 +1,10 @@
 import server/scenarios { power_loss, start }
-import ./main
-import ./scenes { Sent, add, is_refused, offered, sign_up }
+import ./scenes { Sent, add, is_refused, offered, sign_up, with_server }
 
 with scenarios
 
 test "a save's bytes come back unchanged after a power loss" {
-  scenarios.run(main.main, () => {
+  with_server(() => {
     ann = sign_up("ann")
     body = `{"device":"pc","format":1,"packs":[],"progress":{},"data":"AP8KgA=="}`
     expect ann.put("/slots/main/saves/a", body).status() == 201
@@ -18,7 +17,7 @@ test "a save's bytes come back unchanged after a power loss" {
 }
 
 test "a device can't download a save that needs a format or a pack that it lacks" {
-  scenarios.run(main.main, () => {
+  with_server(() => {
     ann = sign_up("ann")
     add(ann, Sent { id: "a", format: 2, packs: ["autumn", "winter"] })
     path = "/slots/main/saves/a/data"
@@ -47,7 +46,7 @@ test "a device can't download a save that needs a format or a pack that it lacks
 
 // A query takes three bytes for each byte that's escaped, so no save needs a longer one than this.
 test "a save with the most packs and the longest names can be loaded, whatever they're named" {
-  scenarios.run(main.main, () => {
+  with_server(() => {
     ann = sign_up("ann")
     packs = List.filled_by(256, i => "冬".repeat(20) + i.zero_pad(4))
     add(ann, Sent { id: "a", packs })

@@ -1,16 +1,12 @@
 // Uploads to a slot that has 100 live saves.
-import json
 import tasks
 import server/scenarios { TestClient, kill, start }
-import ./main
 import ./scenes {
-  Sent, add, admin_settings, choose, is_refused, kept, log_in, offered, pin, restore_for_ann,
-  send_rule, sign_up, tight_rule, upload,
+  Sent, add, choose, is_refused, kept, live_ids, log_in, offered, pin, restore_for_ann, send_rule,
+  sign_up, tight_rule, upload, with_server,
 }
 
 with scenarios
-
-fn with_server(scenario: fn()) { scenarios.run(main.main, settings: admin_settings, scenario) }
 
 // Each week adds a pack and a level.
 fn week(n: Int) -> Sent {
@@ -34,18 +30,16 @@ fn device_of_week(n: Int) -> Text {
   "format=1" + week(n).packs.map(pack => "&pack={pack}").join("")
 }
 
-fn live(ann: TestClient) -> List<Text> {
-  json.decode<List<Text>>(ann.get("/slots/main/saves?limit=1").json_at("live"))
-}
-
 test "the oldest live save makes room for the 101st, and stays in the history" {
   with_server(() => {
     ann = sign_up("ann")
     play_weeks(ann, 0, 99)
-    expect live(ann) == weeks(0, 99) and offered(ann, "format=1") == "play w0"
+    expect live_ids(ann) == weeks(0, 99) and offered(ann, "format=1") == "play w0"
 
     reply = upload(ann, week(100))
-    expect reply.status() == 201 and reply.int_at("number") == 101 and live(ann) == weeks(1, 100)
+    expect reply.status() == 201
+      and reply.int_at("number") == 101
+      and live_ids(ann) == weeks(1, 100)
     expect offered(ann, device_of_week(100)) == "play w100"
     expect offered(ann, device_of_week(1)) == "play w1" and offered(ann, "format=1") == "update"
     expect kept(ann).ends_with(" w0(before_update)")
@@ -53,7 +47,7 @@ test "the oldest live save makes room for the 101st, and stays in the history" {
 
     expect pin(ann, "w0") == 204 and kept(ann).ends_with(" w0(before_update pinned)")
     add(ann, Sent { ..week(1), id: "again" })
-    expect live(ann) == weeks(2, 100) + ["again"]
+    expect live_ids(ann) == weeks(2, 100) + ["again"]
   })
 }
 
@@ -61,17 +55,17 @@ test "room is made week after week, and not for a save that's sent again" {
   with_server(() => {
     ann = sign_up("ann")
     play_weeks(ann, 0, 150)
-    expect live(ann) == weeks(51, 150)
+    expect live_ids(ann) == weeks(51, 150)
     expect upload(ann, week(0)).status() == 200 and upload(ann, week(150)).status() == 200
 
     kill()
     start([])
-    expect live(ann) == weeks(51, 150)
+    expect live_ids(ann) == weeks(51, 150)
     expect ann.get("/slots/main/saves?limit=200").int_at("saves.size") == 151
 
     expect ann.delete("/slots/main/saves/w0").status() == 204
     add(ann, week(0))
-    expect live(ann) == weeks(51, 150)
+    expect live_ids(ann) == weeks(51, 150)
   })
 }
 
@@ -80,13 +74,13 @@ test "an upload that adds no live save makes no room" {
     ann = sign_up("ann")
     play_weeks(ann, 0, 99)
     add(ann, Sent { ..week(99), id: "m", parent: "w99", progress: [("level", 100)] })
-    expect live(ann) == weeks(0, 98) + ["m"]
+    expect live_ids(ann) == weeks(0, 98) + ["m"]
 
     add(ann, Sent { ..week(99), id: "b", progress: [("level", 50)] })
-    expect live(ann) == weeks(0, 98) + ["m"]
+    expect live_ids(ann) == weeks(0, 98) + ["m"]
 
     expect is_refused(upload(ann, Sent { ..week(100), parent: "nobody" }), 409, "unknown_parent")
-    expect live(ann) == weeks(0, 98) + ["m"]
+    expect live_ids(ann) == weeks(0, 98) + ["m"]
   })
 }
 
@@ -105,7 +99,7 @@ test "a save that made room outlasts thinning, and can be restored" {
     add(ann, in_format(1))
     expect send_rule(ann, tight_rule) == 204
     for n in 2..=101 { add(ann, in_format(n)) }
-    expect live(ann) == List.filled_by(100, i => "f{i + 2}")
+    expect live_ids(ann) == List.filled_by(100, i => "f{i + 2}")
       and offered(ann, "format=1") == "update"
 
     scenarios.wait(1m)
@@ -129,10 +123,11 @@ test "an upload that would pass 2,000 counters is refused, and makes no room" {
     }
 
     expect is_refused(upload(ann, with_counters(week(100), "c", 2)), 409, "too_many_branches")
-    expect live(ann) == weeks(0, 99) and ann.get("/slots/main/saves").int_at("saves_made") == 100
+    expect live_ids(ann) == weeks(0, 99)
+      and ann.get("/slots/main/saves").int_at("saves_made") == 100
 
     add(ann, with_counters(week(100), "c", 1))
-    expect live(ann) == weeks(1, 100)
+    expect live_ids(ann) == weeks(1, 100)
   })
 }
 
@@ -142,9 +137,9 @@ test "no room is made while a deletion has left some" {
     play_weeks(ann, 0, 99)
     expect ann.delete("/slots/main/saves/w40").status() == 204
     add(ann, week(100))
-    expect live(ann) == weeks(0, 39) + weeks(41, 100)
+    expect live_ids(ann) == weeks(0, 39) + weeks(41, 100)
     add(ann, week(101))
-    expect live(ann) == weeks(1, 39) + weeks(41, 101)
+    expect live_ids(ann) == weeks(1, 39) + weeks(41, 101)
   })
 }
 
@@ -166,7 +161,7 @@ test "a branch that's in a conflict makes no room until the player has chosen" {
 
     expect choose(ann, device_of_week(100), "w99", ["x"]).status() == 200
     play_weeks(ann, 100, 101)
-    expect live(ann) == weeks(2, 101)
+    expect live_ids(ann) == weeks(2, 101)
   })
 }
 
@@ -176,10 +171,10 @@ test "an older version's saves never push out a newer version's" {
     add(ann, Sent { id: "new", format: 2, progress: [("level", 1)] })
     play_weeks(ann, 0, 98)
     add(ann, week(99))
-    expect live(ann) == ["new"] + weeks(1, 99)
+    expect live_ids(ann) == ["new"] + weeks(1, 99)
 
     add(ann, week(100))
-    expect live(ann) == ["new"] + weeks(2, 100)
+    expect live_ids(ann) == ["new"] + weeks(2, 100)
 
     // Without w2, a device that has its packs and format 2 would be sent back to level 1.
     expect_no_room(ann, week(101))
@@ -196,7 +191,7 @@ test "making room leaves no device to play a branch that's behind the save that 
     play_weeks(ann, 2, 99)
     if not is_conflict {
       add(ann, week(100))
-      expect live(ann) == weeks(1, 100) and offered(ann, device_of_week(1)) == "play w1"
+      expect live_ids(ann) == weeks(1, 100) and offered(ann, device_of_week(1)) == "play w1"
       return
     }
 
@@ -217,13 +212,15 @@ test "one save from an old console blocks no later update, and may itself make t
     for n in 0..=99 { add(ann, long_week(n)) }
     add(ann, Sent { id: "x", parent: "w0", progress: [("level", 11)] })
     add(ann, long_week(100))
-    expect live(ann) == weeks(1, 100) and kept(ann).starts_with("w100(live) x() ")
+    expect live_ids(ann) == weeks(1, 100) and kept(ann).starts_with("w100(live) x() ")
     expect offered(ann, device_of_week(1)) == "play w1" and offered(ann, "format=1") == "update"
 
     add(ann, long_week(101))
-    expect live(ann) == weeks(2, 101)
+    expect live_ids(ann) == weeks(2, 101)
     reply = upload(ann, Sent { id: "y", parent: "x", progress: [("level", 12)] })
-    expect reply.status() == 201 and reply.int_at("number") == 104 and live(ann) == weeks(2, 101)
+    expect reply.status() == 201
+      and reply.int_at("number") == 104
+      and live_ids(ann) == weeks(2, 101)
     expect ann.get("/slots/main/saves/y/data?format=1").body == "bytes of y"
 
     expect_no_room(ann, Sent { id: "z", progress: [("level", 1), ("stars", 1)] })
@@ -244,10 +241,10 @@ test "the oldest save is found by its number after a restore, which makes no roo
     ann = sign_up("ann")
     for n in 1..=101 { add(ann, in_format(n)) }
     id = restore_for_ann(log_in("admin"), "f101", 101).text_at("id")
-    expect live(ann) == [id] + List.filled_by(99, i => "f{100 - i}")
+    expect live_ids(ann) == [id] + List.filled_by(99, i => "f{100 - i}")
 
     add(ann, Sent { ..in_format(102), parent: id })
-    expect live(ann) == [id] + List.filled_by(98, i => "f{100 - i}") + ["f102"]
+    expect live_ids(ann) == [id] + List.filled_by(98, i => "f{100 - i}") + ["f102"]
     expect kept(ann).ends_with(" f2(before_update) f1(before_update)")
     expect offered(ann, "format=2") == "update" and offered(ann, "format=3") == "play f3"
   })
@@ -273,7 +270,7 @@ test "uploads at the same moment each make the room that they need, and a retry 
     }))
 
     expect statuses.sorted() == [200, 201, 201]
-    expect Set.of(live(ann)) == Set.of(List.filled_by(100, i => "f{i + 3}"))
+    expect Set.of(live_ids(ann)) == Set.of(List.filled_by(100, i => "f{i + 3}"))
   })
 }
 
@@ -284,6 +281,6 @@ test "whatever fails, room is made only if the upload is stored" {
     reply = simulate(() => upload(ann, in_format(101)))
     is_stored = kept(ann).starts_with("f101(")
     expect is_stored or reply.end is not :status(201)
-    expect live(ann) == List.filled_by(100, i => "f{i + if is_stored { 2 } else { 1 }}")
+    expect live_ids(ann) == List.filled_by(100, i => "f{i + if is_stored { 2 } else { 1 }}")
   })
 }

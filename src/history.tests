@@ -1,14 +1,13 @@
 import tasks
 import server/scenarios
-import ./main
 import ./scenes {
-  Sent, add, admin_settings, choose, is_refused, log_in, offered, restore_for_ann, sign_up, upload,
+  Sent, add, choose, is_refused, log_in, offered, restore_for_ann, sign_up, upload, with_server,
 }
 
 with scenarios
 
 test "a save continues its parent's branch, unless another save already has" {
-  scenarios.run(main.main, () => {
+  with_server(() => {
     ann = sign_up("ann")
     saves: List<(Text, Text?, Int)> = [
       ("start", none, 1),
@@ -27,7 +26,7 @@ test "a save continues its parent's branch, unless another save already has" {
 }
 
 test "a slot's saves are listed newest first, a page at a time" {
-  scenarios.run(main.main, () => {
+  with_server(() => {
     ann = sign_up("ann")
     for id in ["b", "c", "a"] { add(ann, Sent { id }) }
     add(ann, Sent { id: "d", slot: "main2" })
@@ -42,7 +41,7 @@ test "a slot's saves are listed newest first, a page at a time" {
 }
 
 test "a slot is made by its first save, and only its player sees it" {
-  scenarios.run(main.main, () => {
+  with_server(() => {
     (ann, bo) = (sign_up("ann"), sign_up("bo"))
     for slot in ["main", "hard"] { add(ann, Sent { id: "a", slot }) }
     expect upload(ann, Sent { id: "b", parent: "a", slot: "refused" }).status() == 409
@@ -53,7 +52,7 @@ test "a slot is made by its first save, and only its player sees it" {
 }
 
 test "a save can be deleted only once another has replaced it" {
-  scenarios.run(main.main, () => {
+  with_server(() => {
     ann = sign_up("ann")
     add(ann, Sent { id: "a", progress: [("level", 1)] })
     add(ann, Sent { id: "b", parent: "a", progress: [("level", 2)] })
@@ -69,7 +68,7 @@ test "a save can be deleted only once another has replaced it" {
 }
 
 test "a branch still forks where its next save has been deleted" {
-  scenarios.run(main.main, () => {
+  with_server(() => {
     ann = sign_up("ann")
     add(ann, Sent { id: "a" })
     add(ann, Sent { id: "b", parent: "a" })
@@ -80,7 +79,7 @@ test "a branch still forks where its next save has been deleted" {
 }
 
 test "a restored save keeps its bytes when the original is deleted" {
-  scenarios.run(main.main, settings: admin_settings, () => {
+  with_server(() => {
     ann = sign_up("ann")
     add(ann, Sent { id: "a" })
     id = restore_for_ann(log_in("admin"), "a", 1).text_at("id")
@@ -91,7 +90,7 @@ test "a restored save keeps its bytes when the original is deleted" {
 }
 
 test "a choice can't give up unseen progress that came under a deleted save's id" {
-  scenarios.run(main.main, () => {
+  with_server(() => {
     ann = sign_up("ann")
     add(ann, Sent { id: "b", progress: [("level", 2)] })
     add(ann, Sent { id: "c", progress: [("dragons", 1)] })
@@ -109,7 +108,7 @@ test "a choice can't give up unseen progress that came under a deleted save's id
 }
 
 test "a deleted parent's id can't make an old branch descend from a restore" {
-  scenarios.run(main.main, settings: admin_settings, () => {
+  with_server(() => {
     ann = sign_up("ann")
     add(ann, Sent { id: "good", progress: [("level", 1)] })
     add(ann, Sent { id: "auto", parent: "good", progress: [("level", 5)] })
@@ -125,7 +124,7 @@ test "a deleted parent's id can't make an old branch descend from a restore" {
 }
 
 test "a deleted save can be sent again, and no other can take its id" {
-  scenarios.run(main.main, () => {
+  with_server(() => {
     ann = sign_up("ann")
     sent = Sent { id: "a", packs: ["autumn", "winter"], progress: [("level", 1), ("stars", 2)] }
     add(ann, sent)
@@ -155,7 +154,7 @@ test "a deleted save can be sent again, and no other can take its id" {
 }
 
 test "a save that's deleted as it's restored is either restored whole, or not at all" {
-  scenarios.run(main.main, settings: admin_settings, () => {
+  with_server(() => {
     (ann, admin) = (sign_up("ann"), log_in("admin"))
     add(ann, Sent { id: "a" })
     add(ann, Sent { id: "b", parent: "a" })
@@ -174,7 +173,7 @@ test "a save that's deleted as it's restored is either restored whole, or not at
 }
 
 test "whatever fails during a deletion, the save is whole or gone, and its id is kept" {
-  scenarios.run(main.main, () => {
+  with_server(() => {
     ann = sign_up("ann")
     add(ann, Sent { id: "a" })
     add(ann, Sent { id: "b", parent: "a", format: 2 })
@@ -193,7 +192,7 @@ test "whatever fails during a deletion, the save is whole or gone, and its id is
 }
 
 test "a player can't bring back a deleted restore" {
-  scenarios.run(main.main, settings: admin_settings, () => {
+  with_server(() => {
     ann = sign_up("ann")
     add(ann, Sent { id: "a" })
     id = restore_for_ann(log_in("admin"), "a", 1).text_at("id")
@@ -208,7 +207,7 @@ test "a player can't bring back a deleted restore" {
 }
 
 test "a deleted save that's sent again doesn't take the place of the play that followed it" {
-  scenarios.run(main.main, () => {
+  with_server(() => {
     ann = sign_up("ann")
     first = Sent { id: "a", progress: [("level", 1)] }
     add(ann, first)
@@ -224,7 +223,7 @@ test "a deleted save that's sent again doesn't take the place of the play that f
 }
 
 test "a save that was given up and deleted can be sent again as a parent, and the choice holds" {
-  scenarios.run(main.main, () => {
+  with_server(() => {
     ann = sign_up("ann")
     given_up = Sent { id: "b", progress: [("dragons", 1)] }
     add(ann, Sent { id: "a", progress: [("level", 2)] })

@@ -1,14 +1,11 @@
 // Tests of why each save is kept, in slots that aren't thinned.
 import server/scenarios { TestClient }
-import ./main
 import ./scenes {
-  Sent, add, admin_settings, at_level, choose, delete_slot, kept, log_in, on_phone, pin, unpin,
-  remove_rule, send_rule, tight_rule, restore_for_ann, sign_up, upload,
+  Sent, add, at_level, choose, delete_slot, kept, log_in, on_phone, pin, remove_rule,
+  restore_for_ann, send_rule, sign_up, tight_rule, unpin, upload, with_server,
 }
 
 with scenarios
-
-fn with_server(scenario: fn()) { scenarios.run(main.main, settings: admin_settings, scenario) }
 
 test "a listed save is as its upload's reply showed it, with its reasons" {
   with_server(() => {

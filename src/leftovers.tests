@@ -1,8 +1,7 @@
 import server/attachments
 import server/scenarios { TestClient, checkpoint, count_files_containing, power_loss, start, wait }
-import ./main
 import ./samples { sample }
-import ./scenes { Sent, add, delete_slot, is_refused, offered, sign_up, upload }
+import ./scenes { Sent, add, delete_slot, is_refused, offered, sign_up, upload, with_server }
 import ./slot { Slot }
 import ./state { SaveRow }
 
@@ -37,7 +36,7 @@ fn ann_with_many_saves() -> TestClient {
 }
 
 test "a deleted slot's files are removed, even if the power fails first" with scenarios {
-  scenarios.run(main.main, () => {
+  with_server(() => {
     ann = ann_with_many_saves()
     expect delete_slot(ann, "format=1", several_batches).status() == 204
     power_loss()
@@ -54,7 +53,7 @@ test "a deleted slot's files are removed, even if the power fails first" with sc
 }
 
 test "an account can be deleted while its slot is being cleared" with scenarios {
-  scenarios.run(main.main, () => {
+  with_server(() => {
     ann = ann_with_many_saves()
     since = checkpoint()
     expect delete_slot(ann, "format=1", several_batches).status() == 204

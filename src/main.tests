@@ -5,9 +5,7 @@ import server/access_test { Customer }
 import server/request_search
 import server/scenarios { anonymous, day, kill, start, wait }
 import server/two_worlds
-import ./scenes { Sent, add, admin_settings, delete_slot, is_refused, log_in, sign_up, upload }
-
-fn with_server(scenario: fn()) { scenarios.run(main, settings: admin_settings, scenario) }
+import ./scenes { Sent, add, delete_slot, is_refused, log_in, sign_up, upload, with_server }
 
 test "a save that's sent again is stored once, even across a crash" with scenarios {
   with_server(() => {

@@ -2,10 +2,9 @@
 // from the rules in NOTES.md, and calls none of the server's code.
 import json
 import server/scenarios { Reply, TestClient, kill, start }
-import ./main
 import ./scenes {
-  Sent, add, admin_settings, choose, delete_slot, is_refused, log_in, offered, restore_for_ann,
-  sign_up, upload,
+  Sent, add, choose, delete_slot, is_refused, live_ids, log_in, offered, restore_for_ann, sign_up,
+  upload, with_server,
 }
 
 with scenarios
@@ -94,7 +93,7 @@ type Sessions = List<Session> where it.size <= 12
 test "each device is offered exactly the saves that nothing it can open has passed" (
   sessions: Sessions,
 ) {
-  scenarios.run(main.main, () => {
+  with_server(() => {
     ann = sign_up("ann")
     var known = List<Known>()
     for at, session in sessions { play(ann, edit known, session, "s{at.zero_pad(2)}") }
@@ -182,7 +181,7 @@ test "a slot is deleted twice, with late retries in the games that follow" {
 }
 
 fn run_steps(steps: [Step]) {
-  scenarios.run(main.main, settings: admin_settings, () => {
+  with_server(() => {
     (ann, admin) = (sign_up("ann"), log_in("admin"))
     var known = List<Known>(), past = Past {}
     for at, step in steps {
@@ -301,10 +300,6 @@ fn restore(ann: TestClient, admin: TestClient, edit known: List<Known>, pick: Pi
   expect offered_ids(ann, original.writer) == [id]
   for edit save in known { save.is_owed = false }
   known.push(Known { ..original, id, restored_at: saves_made, is_owed: true, sent: none })
-}
-
-fn live_ids(ann: TestClient) -> List<Text> {
-  json.decode<List<Text>>(ann.get("/slots/main/saves").json_at("live"))
 }
 
 // Returns whether the save was deleted. If so, no other save may take its id.

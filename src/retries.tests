@@ -1,8 +1,7 @@
 // Deleted saves that are sent again to a slot that has a rule.
 import server/scenarios { TestClient, kill, start }
-import ./main
 import ./scenes {
-  Sent, add, at_level, choose, delete_slot, kept, offered, send_rule, sign_up, upload,
+  Sent, add, at_level, choose, delete_slot, kept, offered, send_rule, sign_up, upload, with_server,
 }
 
 with scenarios
@@ -34,7 +33,7 @@ fn ann_after_deleting_old() -> TestClient {
 }
 
 test "a retry leaves the new game's recent saves, so an older version can still fall back" {
-  scenarios.run(main.main, () => {
+  with_server(() => {
     ann = ann_after_deleting_old()
     add(ann, at_level("a", 1))
     add(ann, at_level("b", 2, "a"))
@@ -52,7 +51,7 @@ test "a retry leaves the new game's recent saves, so an older version can still 
 }
 
 test "a backlog of retries thins nothing, even across a crash, and goes as the new game is played" {
-  scenarios.run(main.main, () => {
+  with_server(() => {
     ann = sign_up("ann")
     play_on(ann, "o", 1, 30)
     expect delete_slot(ann, "format=1", 30).status() == 204
@@ -73,7 +72,7 @@ test "a backlog of retries thins nothing, even across a crash, and goes as the n
 }
 
 test "a retry is no checkpoint, and the checkpoints fall on the same saves as without it" {
-  scenarios.run(main.main, () => {
+  with_server(() => {
     ann = ann_after_deleting_old()
     play_on(ann, "n", 1, 3)
     expect send_rule(ann, `{"recent":1,"every":5,"checkpoints":1}`) == 204
@@ -88,7 +87,7 @@ test "a retry is no checkpoint, and the checkpoints fall on the same saves as wi
 }
 
 test "a retry doesn't take the place of a checkpoint that was deleted" {
-  scenarios.run(main.main, () => {
+  with_server(() => {
     ann = sign_up("ann")
     play_on(ann, "n", 1, 2)
     add(ann, at_level("behind", 0))
@@ -103,7 +102,7 @@ test "a retry doesn't take the place of a checkpoint that was deleted" {
 }
 
 test "retries are counted afresh once the slot is deleted again" {
-  scenarios.run(main.main, () => {
+  with_server(() => {
     ann = ann_after_deleting_old()
     add(ann, at_level("old", 50))
     expect delete_slot(ann, "format=1", 2).status() == 204

@@ -3,9 +3,12 @@
 import codec
 import json { Json }
 import server/scenarios { Reply, TestClient, anonymous, as_user }
+import ./main
 
-// With these, `log_in("admin")` works.
-pub const admin_settings: List<Text> = ["ADMIN_NAME=admin", "ADMIN_PASSWORD=admin password"]
+// Runs a scene on a new server, where `log_in("admin")` works.
+pub fn with_server(scene: fn()) {
+  scenarios.run(main.main, settings: ["ADMIN_NAME=admin", "ADMIN_PASSWORD=admin password"], scene)
+}
 
 pub fn sign_up(name: Str) -> TestClient {
   as_user(name).with_login(anonymous().post("/join", "name={name}&password={name}+password", :form))
@@ -83,6 +86,11 @@ pub fn at_level(id: Str, level: Int, parent: Text? = none, stars: Int = 0) -> Se
 
 // The same save, made on the phone.
 pub fn on_phone(sent: Sent) -> Sent { Sent { ..sent, format: 2, packs: ["winter"] } }
+
+// The ids of the live saves in the slot "main", in the order that the server lists them.
+pub fn live_ids(player: TestClient) -> List<Text> {
+  json.decode<List<Text>>(player.get("/slots/main/saves?limit=1").json_at("live"))
+}
 
 // The history of the slot "main" with each save's `kept_for`, as in "b(live recent) a()".
 pub fn kept(player: TestClient) -> Text {

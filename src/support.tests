@@ -3,12 +3,10 @@ import tasks
 import server/scenarios { TestClient, anonymous, as_user, checkpoint }
 import ./main
 import ./scenes {
-  Sent, add, admin_settings, choose, is_refused, log_in, offered, restore_for_ann, sign_up,
+  Sent, add, choose, is_refused, log_in, offered, restore_for_ann, sign_up, with_server,
 }
 
 with scenarios
-
-fn with_server(scenario: fn()) { scenarios.run(main.main, settings: admin_settings, scenario) }
 
 test "support staff see a player's history, for as long as they're staff" {
   with_server(() => {

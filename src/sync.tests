@@ -1,7 +1,6 @@
 import tasks
 import server/scenarios { TestClient }
-import ./main
-import ./scenes { Sent, add, choose, is_refused, offered, sign_up, upload }
+import ./scenes { Sent, add, choose, is_refused, offered, sign_up, upload, with_server }
 
 with scenarios
 
@@ -13,7 +12,7 @@ fn winter_save(id: Str, parent: Text?, progress: [(Text, Int)]) -> Sent {
 }
 
 test "each device gets the best save that it can open, and hears of the one that it can't" {
-  scenarios.run(main.main, () => {
+  with_server(() => {
     ann = sign_up("ann")
     expect offered(ann, old_game) == "new_game"
 
@@ -34,7 +33,7 @@ test "each device gets the best save that it can open, and hears of the one that
 }
 
 test "a device that can open nothing is told to update, and can't overwrite what's there" {
-  scenarios.run(main.main, () => {
+  with_server(() => {
     ann = sign_up("ann")
     add(ann, winter_save("a", none, [("level", 9)]))
     expect offered(ann, old_game) == "update"
@@ -46,7 +45,7 @@ test "a device that can open nothing is told to update, and can't overwrite what
 }
 
 test "branches conflict until one has all of the other's progress" {
-  scenarios.run(main.main, () => {
+  with_server(() => {
     ann = sign_up("ann")
     add(ann, Sent { id: "a", progress: [("level", 1)] })
     add(ann, Sent { id: "b", parent: "a", progress: [("level", 2)] })
@@ -62,7 +61,7 @@ test "branches conflict until one has all of the other's progress" {
 }
 
 test "an older version that gets ahead plays on, and the newer one asks the player" {
-  scenarios.run(main.main, () => {
+  with_server(() => {
     ann = sign_up("ann")
     add(ann, Sent { id: "a", progress: [("level", 1)] })
     add(ann, winter_save("b", "a", [("level", 2)]))
@@ -77,7 +76,7 @@ test "an older version that gets ahead plays on, and the newer one asks the play
 }
 
 test "devices that save at the same moment each get a branch" {
-  scenarios.run(main.main, () => {
+  with_server(() => {
     ann = sign_up("ann")
     add(ann, Sent { id: "a" })
     _ = simulate(only: [], () => tasks.map_index(3, i => {
@@ -100,7 +99,7 @@ fn ann_in_conflict() -> TestClient {
 }
 
 test "a choice holds until the other branch is played further, and deletes nothing" {
-  scenarios.run(main.main, () => {
+  with_server(() => {
     ann = ann_in_conflict()
     expect choose(ann, old_game, "b", ["c"]).text_at("save.id") == "b"
     expect offered(ann, new_game) == "play b"
@@ -112,7 +111,7 @@ test "a choice holds until the other branch is played further, and deletes nothi
 }
 
 test "a choice is refused unless it names exactly the saves that are in conflict now" {
-  scenarios.run(main.main, () => {
+  with_server(() => {
     ann = ann_in_conflict()
     add(ann, Sent { id: "d", parent: "c", progress: [("dragon", 2)] })
     wrong: List<(Text, List<Text>)> = [
@@ -133,7 +132,7 @@ test "a choice is refused unless it names exactly the saves that are in conflict
 }
 
 test "a choice on an older version leaves the newer progress alone" {
-  scenarios.run(main.main, () => {
+  with_server(() => {
     ann = ann_in_conflict()
     add(ann, winter_save("d", "c", [("dragon", 1), ("snowmen", 4)]))
     expect is_refused(choose(ann, old_game, "b", ["c", "d"]), 409, "stale")
@@ -144,7 +143,7 @@ test "a choice on an older version leaves the newer progress alone" {
 }
 
 test "when two devices choose differently at once, only one succeeds" {
-  scenarios.run(main.main, () => {
+  with_server(() => {
     ann = ann_in_conflict()
     ids = ["b", "c"]
     statuses = simulate(only: [], () => {
@@ -157,7 +156,7 @@ test "when two devices choose differently at once, only one succeeds" {
 }
 
 test "after the newer branch is chosen, each older version gets that branch's last save for it" {
-  scenarios.run(main.main, () => {
+  with_server(() => {
     ann = sign_up("ann")
     add(ann, Sent { id: "a", progress: [("level", 1)] })
     add(ann, Sent { id: "b", parent: "a", format: 2, progress: [("level", 2)] })
@@ -173,7 +172,7 @@ test "after the newer branch is chosen, each older version gets that branch's la
 }
 
 test "a choice lists the pack of a save that it sets aside without showing" {
-  scenarios.run(main.main, () => {
+  with_server(() => {
     ann = sign_up("ann")
     add(ann, Sent { id: "a", packs: ["winter"], progress: [("level", 1)] })
     add(ann, Sent { id: "b", parent: "a", format: 2, progress: [("level", 2)] })
@@ -189,7 +188,7 @@ test "a choice lists the pack of a save that it sets aside without showing" {
 }
 
 test "a choice warns of later play on its branch that it sets aside without showing" {
-  scenarios.run(main.main, () => {
+  with_server(() => {
     ann = sign_up("ann")
     add(ann, Sent { id: "a", progress: [("level", 5)] })
     add(ann, Sent { id: "b", parent: "a", progress: [("level", 3)] })
@@ -202,7 +201,7 @@ test "a choice warns of later play on its branch that it sets aside without show
 }
 
 test "a choice with an idempotency key doesn't leave a large reply on the disk" {
-  scenarios.run(main.main, () => {
+  with_server(() => {
     ann = ann_in_conflict().with_header("idempotency-key", "the choice between b and c")
     add(ann, winter_save("d", none, List.filled_by(1_000, i => ("snowman-{i}", 1))))
     expect choose(ann, old_game, "b", ["c"]).contains("out_of_reach")
@@ -212,7 +211,7 @@ test "a choice with an idempotency key doesn't leave a large reply on the disk" 
 }
 
 test "a choice that's repeated under its key gets the offer as it is now, and no other choice does" {
-  scenarios.run(main.main, () => {
+  with_server(() => {
     ann = ann_in_conflict().with_header("idempotency-key", "the choice between b and c")
     expect choose(ann, old_game, "b", ["c"]).text_at("save.id") == "b"
     add(ann, Sent { id: "d", parent: "b", progress: [("level", 3)] })
@@ -222,7 +221,7 @@ test "a choice that's repeated under its key gets the offer as it is now, and no
 }
 
 test "a save that arrives during a choice is never set aside, and one that's too new doesn't stop it" {
-  scenarios.run(main.main, () => {
+  with_server(() => {
     ann = ann_in_conflict()
     format = each(1, 2)
     latest = Sent { id: "d", parent: "c", format, progress: [("dragon", 2)] }
@@ -236,7 +235,7 @@ test "a save that arrives during a choice is never set aside, and one that's too
 }
 
 test "a device that's too new for every live save is told so, and sees their format" {
-  scenarios.run(main.main, () => {
+  with_server(() => {
     (ann, device) = (sign_up("ann"), "format=5&oldest_format=3")
     expect offered(ann, device) == "new_game"
 
@@ -253,7 +252,7 @@ test "a device that's too new for every live save is told so, and sees their for
 }
 
 test "a counter that falls is a conflict along a branch, and not where one forks" {
-  scenarios.run(main.main, () => {
+  with_server(() => {
     ann = sign_up("ann")
     add(ann, Sent { id: "a", progress: [("level", 5)] })
     forks = each(false, true)

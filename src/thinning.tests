@@ -2,21 +2,18 @@
 import tasks
 import server/attachments
 import server/scenarios { TestClient }
-import ./main
 import ./samples { sample }
 import ./save { Restore }
 import ./state { SaveRow }
 import ./scenes {
-  add, admin_settings, at_level, choose, delete_slot, is_refused, kept, log_in, offered, on_phone,
-  pin, remove_rule, restore_for_ann, send_rule, sign_up, tight_rule, unpin, upload,
+  add, at_level, choose, delete_slot, is_refused, kept, log_in, offered, on_phone, pin, remove_rule,
+  restore_for_ann, send_rule, sign_up, tight_rule, unpin, upload, with_server,
 }
 
 with scenarios
 
 const console = "format=1"
 const phone = "format=2&pack=winter"
-
-fn with_server(scenario: fn()) { scenarios.run(main.main, settings: admin_settings, scenario) }
 
 fn let_thinning_finish() { scenarios.wait(1m) }
 

@@ -3,10 +3,9 @@
 // list is kept by the rules in README.md, and calls none of the server's code.
 import json
 import server/scenarios { Reply, TestClient }
-import ./main
 import ./scenes {
-  Sent, admin_settings, choose, delete_slot, kept, log_in, pin, remove_rule, send_rule, sign_up,
-  unpin, upload,
+  Sent, choose, delete_slot, kept, live_ids, log_in, pin, remove_rule, send_rule, sign_up, unpin,
+  upload, with_server,
 }
 
 with scenarios
@@ -109,7 +108,7 @@ test "retries come among play, restores and deletions" {
 }
 
 fn run_steps(rule: Rule, steps: [Step]) {
-  scenarios.run(main.main, settings: admin_settings, () => {
+  with_server(() => {
     var twins = Twins { ann: sign_up("ann"), bo: sign_up("bo"), admin: log_in("admin") }
     twins.play_and_start_over()
     twins.play(:console, none, 0, 0)
@@ -187,7 +186,7 @@ fn Twins.send(edit self, id: Str, writer: Device, parent_at: Int?, level: Int, s
 }
 
 fn Twins.live_numbers(self) -> List<Int> {
-  ids = json.decode<List<Text>>(@bo.get("/slots/main/saves").json_at("live"))
+  ids = live_ids(@bo)
   @known.filter(save => ids.has(save.bos_id)).map(save => save.number)
 }
 
