@@ -100,8 +100,10 @@ test "an older version gets its ancestor, however often the version has changed 
   })
 }
 
-const console = "format=1&pack=autumn"
-const phone = "format=1&pack=winter"
+// Three devices that have format 1.
+const autumn_only = "format=1&pack=autumn"
+const winter_only = "format=1&pack=winter"
+const both_packs = "format=1&pack=autumn&pack=winter"
 
 fn ann_with_two_branches() -> TestClient {
   ann = sign_up("ann")
@@ -115,12 +117,12 @@ fn ann_with_two_branches() -> TestClient {
 test "a choice on one device doesn't bring back what was given up on another" {
   with_server(() => {
     ann = ann_with_two_branches()
-    expect choose(ann, console, "x2", ["y"]).status() == 200
-    expect choose(ann, phone, "y2", ["x"]).status() == 200
+    expect choose(ann, autumn_only, "x2", ["y"]).status() == 200
+    expect choose(ann, winter_only, "y2", ["x"]).status() == 200
     expect live_ids(ann) == ["x2", "y2"] and offered(ann, "format=1") == "update"
-    expect offered(ann, console) == "play x2" and offered(ann, phone) == "play y2"
+    expect offered(ann, autumn_only) == "play x2" and offered(ann, winter_only) == "play y2"
 
-    expect choose(ann, "{console}&pack=winter", "y2", ["x2"]).status() == 200
+    expect choose(ann, both_packs, "y2", ["x2"]).status() == 200
     expect offered(ann, "format=1") == "play y"
   })
 }
@@ -129,10 +131,10 @@ test "an ancestor that would be in a conflict stays out, though it was never set
   with_server(() => {
     ann = ann_with_two_branches()
     add(ann, Sent { id: "y3", parent: "y", progress: [("shield", 3)] })
-    expect choose(ann, console, "x2", ["y3"]).status() == 200
-    expect choose(ann, phone, "y2", ["x"]).status() == 200
+    expect choose(ann, autumn_only, "x2", ["y3"]).status() == 200
+    expect choose(ann, winter_only, "y2", ["x"]).status() == 200
     expect live_ids(ann) == ["x2", "y2"]
-    expect offered(ann, console) == "play x2" and offered(ann, phone) == "play y2"
+    expect offered(ann, autumn_only) == "play x2" and offered(ann, winter_only) == "play y2"
   })
 }
 
@@ -199,11 +201,9 @@ test "a restore brings back ancestors that are in a conflict, and a choice only 
       expect choose(ann, "format=2", "c", ["d"]).status() == 200
     }
 
-    expect offered(ann, "{console}&pack=winter") == if is_restore { "choose a b" } else { "play b" }
+    expect offered(ann, both_packs) == if is_restore { "choose a b" } else { "play b" }
   })
 }
-
-const both = "format=1&pack=autumn&pack=winter"
 
 // Her device with both packs has kept "kept" over "a". That's an ancestor of "next", by way of
 // "ahead", which replaces both of them and isn't live.
@@ -231,7 +231,7 @@ fn ann_who_gave_up_an_ancestor() -> TestClient {
   }
 
   delete(ann, "spare")
-  expect choose(ann, both, "kept", ["a"]).status() == 200
+  expect choose(ann, both_packs, "kept", ["a"]).status() == 200
   ann
 }
 
@@ -239,11 +239,11 @@ test "a choice lasts while an ancestor that would hide its conflict comes and go
   with_server(() => {
     ann = ann_who_gave_up_an_ancestor()
     expect choose(ann, "format=2", "next", ["rival"]).status() == 200
-    expect offered(ann, both) == "play ahead" and offered(ann, console) == "update"
+    expect offered(ann, both_packs) == "play ahead" and offered(ann, autumn_only) == "update"
 
     expect choose(ann, "format=2&pack=autumn&pack=winter&pack=spring", "spring", ["next"]).status()
       == 200
-    expect offered(ann, both) == "play kept"
+    expect offered(ann, both_packs) == "play kept"
   })
 }
 
@@ -261,6 +261,6 @@ test "a hidden conflict keeps an ancestor out only while it could undo a choice 
       }
     }
 
-    expect offered(ann, both) == "play ahead" and offered(ann, console) == "play a"
+    expect offered(ann, both_packs) == "play ahead" and offered(ann, autumn_only) == "play a"
   })
 }

@@ -2,7 +2,7 @@
 // is checked against a plain list that tries every device, by the rules in README.md.
 import server/scenarios { TestClient }
 import ./offer { offer_for }
-import ./samples { sample }
+import ./samples { packs_of, sample }
 import ./save { Save }
 import ./scenes { Sent, choose, ids_in, live_ids, offered, sign_up, upload, with_server }
 import ./versions { Installed, Label }
@@ -20,12 +20,7 @@ table Packs | has_autumn: Bool | has_winter: Bool {
   both      | true             | true
 }
 
-fn Packs.names(self) -> List<Label> {
-  var names = List<Label>()
-  if @has_autumn { names.push("autumn") }
-  if @has_winter { names.push("winter") }
-  names
-}
+fn Packs.names(self) -> List<Label> { packs_of(@has_autumn, @has_winter) }
 
 fn every_device() -> List<Installed> {
   [(1, 1), (1, 2), (2, 2)].flat_map(((oldest_format, format)) => {

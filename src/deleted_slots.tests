@@ -2,20 +2,14 @@
 import tasks
 import server/scenarios { TestClient }
 import ./scenes {
-  Sent, add, delete_slot, is_refused, log_in, offered, restore_for_ann, sign_up, upload,
-  with_server,
+  Sent, add, at_level, console, delete_slot, is_refused, log_in, offered, on_phone, phone,
+  restore_for_ann, sign_up, upload, with_server,
 }
 
 with scenarios
 
-const console = "format=1"
-
-fn at_level(id: Str, level: Int, parent: Text? = none) -> Sent {
-  Sent { id, parent, progress: [("level", level)] }
-}
-
 fn can_download(ann: TestClient, id: Str) -> Bool {
-  reply = ann.get("/slots/main/saves/{id}/data?format=2&pack=winter")
+  reply = ann.get("/slots/main/saves/{id}/data?{phone}")
   expect reply.status() == 404 or reply.body == "bytes of {id}"
   reply.status() == 200
 }
@@ -50,7 +44,7 @@ test "a slot is deleted only by its player, and not from an older version" {
   with_server(() => {
     ann = sign_up("ann")
     add(ann, at_level("a", 1))
-    add(ann, Sent { ..at_level("b", 2, "a"), format: 2, packs: ["winter"] })
+    add(ann, on_phone(at_level("b", 2, "a")))
     history = ann.get("/slots/main/saves").body
     for older in [console, "format=2"] {
       expect is_refused(delete_slot(ann, older, 2), 409, "cannot_open")
@@ -58,7 +52,7 @@ test "a slot is deleted only by its player, and not from an older version" {
 
     expect is_refused(delete_slot(ann, console, 1), 409, "stale")
     for other in [sign_up("bo"), log_in("admin")] {
-      expect delete_slot(other, "format=2&pack=winter", 2).status() == 404
+      expect delete_slot(other, phone, 2).status() == 404
     }
 
     expect ann.get("/slots/main/saves").body == history

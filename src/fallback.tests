@@ -1,5 +1,5 @@
 import ./progress { Count }
-import ./samples { sample }
+import ./samples { packs_of, sample }
 
 fn on_branch(branch: Size, number: Size, level: Count, format: Size, packs: [Label] = []) -> Save {
   sample(number, [("level", level)], format, packs, branch)
@@ -32,13 +32,6 @@ type Format = Int where 1 <= it <= 3
 type Few = Int where 0 <= it <= 2
 data Drawn { branch: Few, level: Few, format: Format, has_autumn: Bool, has_winter: Bool }
 type Draws = List<Drawn> where 2 <= it.size <= 4
-
-fn packs_of(has_autumn: Bool, has_winter: Bool) -> List<Label> {
-  var packs = List<Label>()
-  if has_autumn { packs.push("autumn") }
-  if has_winter { packs.push("winter") }
-  packs
-}
 
 fn some_device_is_asked_about(save: Save, live: [Save]) -> Bool {
   for oldest_format in 1..=3 {

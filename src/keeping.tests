@@ -1,7 +1,7 @@
 // Tests of why each save is kept, in slots that aren't thinned.
 import server/scenarios { TestClient }
 import ./scenes {
-  Sent, add, at_level, choose, delete_slot, kept, log_in, on_phone, pin, remove_rule,
+  Sent, add, at_level, choose, delete_slot, kept, log_in, on_phone, phone, pin, remove_rule,
   restore_for_ann, send_rule, sign_up, tight_rule, unpin, upload, with_server,
 }
 
@@ -49,7 +49,7 @@ test "a choice sets aside each save that it takes out of the live ones, shown or
     add(ann, on_phone(at_level("b", 2, stars: 1)))
     add(ann, on_phone(at_level("c", 3)))
     add(ann, Sent { id: "new", format: 3 })
-    expect choose(ann, "format=2&pack=winter", "c", ["b"]).status() == 200
+    expect choose(ann, phone, "c", ["b"]).status() == 200
     expect kept(ann) == "new(live) c(live) b(set_aside) a(set_aside)"
   })
 }
@@ -80,7 +80,7 @@ test "a deleted save that's sent again starts with no marks" {
     given_up = at_level("a", 1, stars: 1)
     add(ann, given_up)
     add(ann, on_phone(at_level("b", 2, "a")))
-    expect choose(ann, "format=2&pack=winter", "b", ["a"]).status() == 200
+    expect choose(ann, phone, "b", ["a"]).status() == 200
     expect pin(ann, "a") == 204
     expect kept(ann) == "b(live) a(before_update set_aside pinned)"
 

@@ -15,7 +15,7 @@ table Device | oldest_format: Int | format: Int | has_autumn: Bool | has_winter:
   console    | 0                  | 1           | false            | false
   handheld   | 0                  | 1           | false            | true
   tablet     | 1                  | 1           | true             | false
-  phone      | 0                  | 2           | false            | false
+  laptop     | 0                  | 2           | false            | false
   pc         | 1                  | 2           | true             | true
   headset    | 2                  | 3           | false            | true
 }

@@ -1,21 +1,17 @@
 // Deleted saves that are sent again to a slot that has a rule.
 import server/scenarios { TestClient, kill, start }
 import ./scenes {
-  Sent, add, at_level, choose, delete_slot, kept, offered, send_rule, sign_up, upload, with_server,
+  Sent, add, at_level, choose, delete_slot, left, offered, play_on, send_rule, sign_up, upload,
+  with_server,
 }
 
 with scenarios
 
-fn left(ann: TestClient) -> Text {
-  scenarios.wait(1m)
-  kept(ann)
-}
-
-// Uploads saves such as n1, n2 and so on, each the child of the one before.
-fn play_on(ann: TestClient, prefix: Str, first: Int, last: Int) {
+// Thinning runs after each of these saves, so it can't miss a moment when one has no reason to
+// stay.
+fn play_slowly(ann: TestClient, prefix: Str, first: Int, last: Int) {
   for level in first..=last {
-    parent = if level == 1 { none } else { "{prefix}{level - 1}" }
-    add(ann, at_level("{prefix}{level}", level, parent))
+    play_on(ann, level, level, prefix)
     scenarios.wait(1s)
   }
 }
@@ -53,20 +49,20 @@ test "a retry leaves the new game's recent saves, so an older version can still 
 test "a backlog of retries thins nothing, even across a crash, and goes as the new game is played" {
   with_server(() => {
     ann = sign_up("ann")
-    play_on(ann, "o", 1, 30)
+    play_slowly(ann, "o", 1, 30)
     expect delete_slot(ann, "format=1", 30).status() == 204
-    play_on(ann, "n", 1, 20)
+    play_slowly(ann, "n", 1, 20)
     expect send_rule(ann, `{"recent":20,"every":1,"checkpoints":0}`) == 204
 
-    play_on(ann, "o", 1, 30)
+    play_slowly(ann, "o", 1, 30)
     expect left(ann) == "{recent("o", 1, 30)} n20(live recent) {recent("n", 1, 19)}"
     expect ann.get("/slots/main/saves").int_at("saves_made") == 80
 
     kill()
     start([])
-    play_on(ann, "n", 21, 21)
+    play_slowly(ann, "n", 21, 21)
     expect left(ann) == "n21(live recent) {recent("o", 1, 30)} {recent("n", 2, 20)}"
-    play_on(ann, "n", 22, 40)
+    play_slowly(ann, "n", 22, 40)
     expect left(ann) == "n40(live recent) {recent("n", 21, 39)}"
   })
 }
@@ -74,12 +70,12 @@ test "a backlog of retries thins nothing, even across a crash, and goes as the n
 test "a retry is no checkpoint, and the checkpoints fall on the same saves as without it" {
   with_server(() => {
     ann = ann_after_deleting_old()
-    play_on(ann, "n", 1, 3)
+    play_slowly(ann, "n", 1, 3)
     expect send_rule(ann, `{"recent":1,"every":5,"checkpoints":1}`) == 204
     expect upload(ann, at_level("old", 50)).int_at("number") == 5
     expect left(ann) == "old(recent) n3(live recent)"
 
-    play_on(ann, "n", 4, 5)
+    play_slowly(ann, "n", 4, 5)
     expect left(ann) == "n5(live recent) n4(checkpoint)"
     history = ann.get("/slots/main/saves")
     expect [0, 1].map(i => history.int_at("saves.{i}.number")) == [7, 6]
@@ -89,14 +85,14 @@ test "a retry is no checkpoint, and the checkpoints fall on the same saves as wi
 test "a retry doesn't take the place of a checkpoint that was deleted" {
   with_server(() => {
     ann = sign_up("ann")
-    play_on(ann, "n", 1, 2)
+    play_slowly(ann, "n", 1, 2)
     add(ann, at_level("behind", 0))
     expect ann.delete("/slots/main/saves/behind").status() == 204
     add(ann, at_level("behind", 0))
     expect send_rule(ann, `{"recent":1,"every":3,"checkpoints":9}`) == 204
     expect left(ann) == "behind(recent) n2(live)"
 
-    play_on(ann, "n", 3, 3)
+    play_slowly(ann, "n", 3, 3)
     expect left(ann) == "n3(live recent)"
   })
 }
@@ -111,7 +107,7 @@ test "retries are counted afresh once the slot is deleted again" {
     add(ann, at_level("old", 50))
     expect send_rule(ann, `{"recent":1,"every":2,"checkpoints":9}`) == 204
     expect left(ann) == "old(recent)"
-    play_on(ann, "n", 1, 4)
+    play_slowly(ann, "n", 1, 4)
     expect left(ann) == "n4(live recent checkpoint) n2(checkpoint)"
   })
 }

@@ -1,6 +1,6 @@
 // Generated uploads to a full slot, checked against a plain list that tries each device in turn.
 // The model is written from the rules in NOTES.md, and calls none of the server's code.
-import ./samples { sample }
+import ./samples { packs_of, sample }
 import ./slot { Slot, TooManyBranches }
 import ./versions { Label }
 
@@ -11,13 +11,6 @@ data Played { format: EarlyFormat, has_autumn: Bool, has_winter: Bool, level: Sc
 type Plays = List<Played> where it.size <= 5
 
 data Known { number: Size, format: Size, packs: List<Label>, level: Score, stars: Score }
-
-fn packs_of(has_autumn: Bool, has_winter: Bool) -> List<Label> {
-  var packs = List<Label>()
-  if has_autumn { packs.push("autumn") }
-  if has_winter { packs.push("winter") }
-  packs
-}
 
 fn Played.numbered(self, number: Size) -> Known {
   packs = packs_of(@has_autumn, @has_winter)

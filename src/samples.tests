@@ -30,3 +30,10 @@ pub fn slot_with(saves: [Save]) -> Slot {
   for save in saves { slot.add(save) }
   slot
 }
+
+pub fn packs_of(has_autumn: Bool, has_winter: Bool) -> List<Label> {
+  var packs = List<Label>()
+  if has_autumn { packs.push("autumn") }
+  if has_winter { packs.push("winter") }
+  packs
+}

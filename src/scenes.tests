@@ -79,13 +79,25 @@ pub fn ids_in(reply: Reply) -> List<Text> {
   ids.sorted()
 }
 
-// A save that's made on the console, which has format 1 and no packs.
+// The two devices that most scenes use, as they describe themselves in a query.
+pub const console = "format=1"
+pub const phone = "format=2&pack=winter"
+
+// A save that's made on the console.
 pub fn at_level(id: Str, level: Int, parent: Text? = none, stars: Int = 0) -> Sent {
   Sent { id, parent, progress: [("level", level), ("stars", stars)] }
 }
 
 // The same save, made on the phone.
 pub fn on_phone(sent: Sent) -> Sent { Sent { ..sent, format: 2, packs: ["winter"] } }
+
+// Uploads saves such as s1, s2 and so on, each at that level and the child of the one before.
+pub fn play_on(player: TestClient, first: Int, last: Int, prefix: Str = "s") {
+  for level in first..=last {
+    parent = if level == 1 { none } else { "{prefix}{level - 1}" }
+    add(player, at_level("{prefix}{level}", level, parent))
+  }
+}
 
 // The ids of the live saves in the slot "main", in the order that the server lists them.
 pub fn live_ids(player: TestClient) -> List<Text> {
@@ -101,6 +113,14 @@ pub fn kept(player: TestClient) -> Text {
   })
 
   saves.join(" ")
+}
+
+pub fn let_thinning_finish() { scenarios.wait(1m) }
+
+// What `kept` shows once thinning has finished.
+pub fn left(player: TestClient) -> Text {
+  let_thinning_finish()
+  kept(player)
 }
 
 pub fn pin(player: TestClient, id: Str) -> Int {

@@ -2,8 +2,6 @@ import ./progress { Count }
 import ./samples { sample, slot_with }
 import ./versions { Label }
 
-fn live_ids(slot: Slot) -> List<Text> { slot.live.map(save => save.id) }
-
 test "a save stays live until one with the same needs replaces it" {
   slot = slot_with([
     sample(1, [("level", 1)]),
@@ -13,12 +11,12 @@ test "a save stays live until one with the same needs replaces it" {
     sample(5, [("level", 5)], format: 2, packs: ["winter"]),
   ])
 
-  expect live_ids(slot) == ["s2", "s4", "s5"]
+  expect slot.live_ids() == ["s2", "s4", "s5"]
 }
 
 test "a save that arrives behind is counted, but isn't live" {
   slot = slot_with([sample(1, [("level", 2)]), sample(2, [("level", 1)])])
-  expect live_ids(slot) == ["s1"] and slot.saves_made == 2
+  expect slot.live_ids() == ["s1"] and slot.saves_made == 2
 }
 
 test "a slot that's full of branches takes only a save that doesn't add one" {
@@ -48,7 +46,7 @@ test "the counters of a save that makes room aren't counted" {
 
   slot.add(sample(100, [], format: 100))
   slot.add(sample(101, [("another", 1)], format: 101))
-  expect live_ids(slot) == List.filled_by(100, i => "s{i + 2}")
+  expect slot.live_ids() == List.filled_by(100, i => "s{i + 2}")
 }
 
 test "the next save doesn't make room because the first would leave too many counters" {
@@ -68,7 +66,7 @@ test "the counters of an upload that itself makes the room aren't counted" {
   }))
 
   slot.add(sample(101, [unplayed("another")]))
-  expect live_ids(slot) == List.filled_by(100, i => "s{i + 1}") and slot.saves_made == 101
+  expect slot.live_ids() == List.filled_by(100, i => "s{i + 1}") and slot.saves_made == 101
 }
 
 fn counter(name: Label) -> (Label, Count) { (name, 1) }
@@ -77,7 +75,7 @@ test "an ancestor that's ahead of the kept save, or whose version has a live one
   kept = sample(2, [("level", 5)], format: 3)
   var slot = slot_with([sample(1, [("level", 1)]), kept])
   slot.fall_back_on(kept, [sample(3, [("level", 6)], format: 2), sample(4, [("level", 2)])])
-  expect live_ids(slot) == ["s1", "s2"]
+  expect slot.live_ids() == ["s1", "s2"]
 }
 
 test "ancestors are brought back only while their counters fit" {
@@ -86,7 +84,7 @@ test "ancestors are brought back only while their counters fit" {
   ancestors =
     [3, 4, 5].map(n => sample(n, List.filled_by(499, i => unplayed("{n}-{i}")), format: n))
   slot.fall_back_on(kept, ancestors)
-  expect live_ids(slot) == ["s1", "s2", "s3", "s4"]
+  expect slot.live_ids() == ["s1", "s2", "s3", "s4"]
 }
 
 fn unplayed(name: Label) -> (Label, Count) { (name, 0) }
@@ -100,7 +98,7 @@ test "a choice is stale if a save that its device can open has come since its of
   if format == 1 {
     expect slot.choose(offer, choice) fails StaleChoice {}
   } else {
-    expect slot.choose(offer, choice).id == "s1" and live_ids(slot) == ["s1", "s3"]
+    expect slot.choose(offer, choice).id == "s1" and slot.live_ids() == ["s1", "s3"]
   }
 }
 

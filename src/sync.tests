@@ -1,31 +1,30 @@
 import tasks
 import server/scenarios { TestClient }
-import ./scenes { Sent, add, choose, is_refused, offered, sign_up, upload, with_server }
+import ./scenes {
+  Sent, add, choose, console, is_refused, offered, on_phone, phone, sign_up, upload, with_server,
+}
 
 with scenarios
 
-const old_game = "format=1"
-const new_game = "format=2&pack=winter"
-
 fn winter_save(id: Str, parent: Text?, progress: [(Text, Int)]) -> Sent {
-  Sent { id, parent, format: 2, packs: ["winter"], progress }
+  on_phone(Sent { id, parent, progress })
 }
 
 test "each device gets the best save that it can open, and hears of the one that it can't" {
   with_server(() => {
     ann = sign_up("ann")
-    expect offered(ann, old_game) == "new_game"
+    expect offered(ann, console) == "new_game"
 
     add(ann, Sent { id: "a", progress: [("level", 1)] })
     add(ann, Sent { id: "b", parent: "a", progress: [("level", 2)] })
     add(ann, winter_save("c", "b", [("level", 3)]))
-    expect offered(ann, new_game) == "play c"
-    expect ann.get("/slots/main/offer?{new_game}").int_at("out_of_reach.size") == 0
-    for device in [old_game, "format=2", "format=1&pack=winter"] {
+    expect offered(ann, phone) == "play c"
+    expect ann.get("/slots/main/offer?{phone}").int_at("out_of_reach.size") == 0
+    for device in [console, "format=2", "format=1&pack=winter"] {
       expect offered(ann, device) == "play b"
     }
 
-    newer = ann.get("/slots/main/offer?{old_game}")
+    newer = ann.get("/slots/main/offer?{console}")
     expect newer.int_at("out_of_reach.size") == 1 and newer.int_at("out_of_reach.0.format") == 2
     expect newer.json_at("out_of_reach.0.missing_packs") == `["winter"]`
     expect newer.int_at("out_of_reach.0.progress.level") == 3
@@ -36,11 +35,11 @@ test "a device that can open nothing is told to update, and can't overwrite what
   with_server(() => {
     ann = sign_up("ann")
     add(ann, winter_save("a", none, [("level", 9)]))
-    expect offered(ann, old_game) == "update"
+    expect offered(ann, console) == "update"
 
     add(ann, Sent { id: "fresh", progress: [("level", 1)] })
-    expect offered(ann, old_game) == "play fresh"
-    expect offered(ann, new_game) == "play a"
+    expect offered(ann, console) == "play fresh"
+    expect offered(ann, phone) == "play a"
   })
 }
 
@@ -50,13 +49,13 @@ test "branches conflict until one has all of the other's progress" {
     add(ann, Sent { id: "a", progress: [("level", 1)] })
     add(ann, Sent { id: "b", parent: "a", progress: [("level", 2)] })
     add(ann, Sent { id: "c", parent: "a", progress: [("level", 1), ("dragon", 1)] })
-    expect offered(ann, old_game) == "choose b c"
-    conflict = ann.get("/slots/main/offer?{old_game}")
+    expect offered(ann, console) == "choose b c"
+    conflict = ann.get("/slots/main/offer?{console}")
     expect conflict.json_at("choices.0.loses.progress") == `{"dragon":{"kept":0,"best":1}}`
     expect conflict.json_at("choices.1.loses.progress") == `{"level":{"kept":1,"best":2}}`
 
     add(ann, Sent { id: "d", parent: "b", progress: [("level", 2), ("dragon", 1)] })
-    expect offered(ann, old_game) == "play d"
+    expect offered(ann, console) == "play d"
   })
 }
 
@@ -66,12 +65,12 @@ test "an older version that gets ahead plays on, and the newer one asks the play
     add(ann, Sent { id: "a", progress: [("level", 1)] })
     add(ann, winter_save("b", "a", [("level", 2)]))
     add(ann, Sent { id: "c", parent: "a", progress: [("level", 7)] })
-    expect offered(ann, old_game) == "play c"
-    expect offered(ann, new_game) == "choose b c"
+    expect offered(ann, console) == "play c"
+    expect offered(ann, phone) == "choose b c"
 
     // The old device gets its update, and saves in the new format.
     add(ann, winter_save("d", "c", [("level", 7)]))
-    expect offered(ann, new_game) == "play d"
+    expect offered(ann, phone) == "play d"
   })
 }
 
@@ -83,7 +82,7 @@ test "devices that save at the same moment each get a branch" {
       add(ann, Sent { id: "b{i}", parent: "a", progress: [("quest-{i}", 1)] })
     }))
 
-    expect offered(ann, old_game) == "choose b0 b1 b2"
+    expect offered(ann, console) == "choose b0 b1 b2"
     history = ann.get("/slots/main/saves")
     expect [0, 1, 2].map(i => history.int_at("saves.{i}.branch")) == [4, 3, 1]
   })
@@ -101,12 +100,12 @@ fn ann_in_conflict() -> TestClient {
 test "a choice holds until the other branch is played further, and deletes nothing" {
   with_server(() => {
     ann = ann_in_conflict()
-    expect choose(ann, old_game, "b", ["c"]).text_at("save.id") == "b"
-    expect offered(ann, new_game) == "play b"
-    expect ann.get("/slots/main/saves/c/data?{old_game}").body == "bytes of c"
+    expect choose(ann, console, "b", ["c"]).text_at("save.id") == "b"
+    expect offered(ann, phone) == "play b"
+    expect ann.get("/slots/main/saves/c/data?{console}").body == "bytes of c"
 
     add(ann, Sent { id: "d", parent: "c", progress: [("dragon", 2)] })
-    expect offered(ann, old_game) == "choose b d"
+    expect offered(ann, console) == "choose b d"
   })
 }
 
@@ -124,10 +123,10 @@ test "a choice is refused unless it names exactly the saves that are in conflict
     ]
 
     for (keep, give_up) in wrong {
-      expect is_refused(choose(ann, old_game, keep, give_up), 409, "stale")
+      expect is_refused(choose(ann, console, keep, give_up), 409, "stale")
     }
 
-    expect offered(ann, old_game) == "choose b d"
+    expect offered(ann, console) == "choose b d"
   })
 }
 
@@ -135,10 +134,10 @@ test "a choice on an older version leaves the newer progress alone" {
   with_server(() => {
     ann = ann_in_conflict()
     add(ann, winter_save("d", "c", [("dragon", 1), ("snowmen", 4)]))
-    expect is_refused(choose(ann, old_game, "b", ["c", "d"]), 409, "stale")
-    expect is_refused(choose(ann, old_game, "d", ["b"]), 409, "stale")
-    expect choose(ann, old_game, "b", ["c"]).status() == 200
-    expect offered(ann, new_game) == "choose b d"
+    expect is_refused(choose(ann, console, "b", ["c", "d"]), 409, "stale")
+    expect is_refused(choose(ann, console, "d", ["b"]), 409, "stale")
+    expect choose(ann, console, "b", ["c"]).status() == 200
+    expect offered(ann, phone) == "choose b d"
   })
 }
 
@@ -147,11 +146,11 @@ test "when two devices choose differently at once, only one succeeds" {
     ann = ann_in_conflict()
     ids = ["b", "c"]
     statuses = simulate(only: [], () => {
-      tasks.map_index(2, i => choose(ann, old_game, ids[i], [ids[1 - i]]).status())
+      tasks.map_index(2, i => choose(ann, console, ids[i], [ids[1 - i]]).status())
     })
 
     expect statuses.sorted() == [200, 409]
-    expect offered(ann, old_game) == if statuses[0] == 200 { "play b" } else { "play c" }
+    expect offered(ann, console) == if statuses[0] == 200 { "play b" } else { "play c" }
   })
 }
 
@@ -164,10 +163,10 @@ test "after the newer branch is chosen, each older version gets that branch's la
     add(ann, winter_save("d", "c", [("level", 4)]))
     add(ann, Sent { id: "x", parent: "a", progress: [("level", 2), ("dragon", 1)] })
     add(ann, Sent { id: "y", parent: "x", format: 2, progress: [("level", 2), ("dragon", 1)] })
-    expect offered(ann, old_game) == "play x" and offered(ann, "format=2") == "play y"
+    expect offered(ann, console) == "play x" and offered(ann, "format=2") == "play y"
 
-    expect choose(ann, new_game, "d", ["y"]).text_at("save.id") == "d"
-    expect offered(ann, old_game) == "play a" and offered(ann, "format=2") == "play b"
+    expect choose(ann, phone, "d", ["y"]).text_at("save.id") == "d"
+    expect offered(ann, console) == "play a" and offered(ann, "format=2") == "play b"
   })
 }
 
@@ -177,12 +176,12 @@ test "a choice lists the pack of a save that it sets aside without showing" {
     add(ann, Sent { id: "a", packs: ["winter"], progress: [("level", 1)] })
     add(ann, Sent { id: "b", parent: "a", format: 2, progress: [("level", 2)] })
     add(ann, Sent { id: "c", format: 2, progress: [("dragon", 1)] })
-    expect offered(ann, new_game) == "choose b c"
+    expect offered(ann, phone) == "choose b c"
 
     // Keeping "b" leaves "a" for the older version, so that loses no pack.
-    conflict = ann.get("/slots/main/offer?{new_game}")
+    conflict = ann.get("/slots/main/offer?{phone}")
     expect [0, 1].map(i => conflict.json_at("choices.{i}.loses.packs")) == ["[]", `["winter"]`]
-    expect choose(ann, new_game, "c", ["b"]).status() == 200
+    expect choose(ann, phone, "c", ["b"]).status() == 200
     expect offered(ann, "format=1&pack=winter") == "update"
   })
 }
@@ -193,9 +192,9 @@ test "a choice warns of later play on its branch that it sets aside without show
     add(ann, Sent { id: "a", progress: [("level", 5)] })
     add(ann, Sent { id: "b", parent: "a", progress: [("level", 3)] })
     add(ann, Sent { id: "c", format: 2, progress: [("level", 4)] })
-    expect offered(ann, new_game) == "choose a c"
+    expect offered(ann, phone) == "choose a c"
 
-    conflict = ann.get("/slots/main/offer?{new_game}")
+    conflict = ann.get("/slots/main/offer?{phone}")
     expect [0, 1].map(i => conflict.json_at("choices.{i}.loses.later_play")) == ["true", "false"]
   })
 }
@@ -204,7 +203,7 @@ test "a choice with an idempotency key doesn't leave a large reply on the disk" 
   with_server(() => {
     ann = ann_in_conflict().with_header("idempotency-key", "the choice between b and c")
     add(ann, winter_save("d", none, List.filled_by(1_000, i => ("snowman-{i}", 1))))
-    expect choose(ann, old_game, "b", ["c"]).contains("out_of_reach")
+    expect choose(ann, console, "b", ["c"]).contains("out_of_reach")
     expect scenarios.count_writes_containing("snowman-") > 0
     expect scenarios.count_writes_containing("out_of_reach") == 0
   })
@@ -213,10 +212,10 @@ test "a choice with an idempotency key doesn't leave a large reply on the disk" 
 test "a choice that's repeated under its key gets the offer as it is now, and no other choice does" {
   with_server(() => {
     ann = ann_in_conflict().with_header("idempotency-key", "the choice between b and c")
-    expect choose(ann, old_game, "b", ["c"]).text_at("save.id") == "b"
+    expect choose(ann, console, "b", ["c"]).text_at("save.id") == "b"
     add(ann, Sent { id: "d", parent: "b", progress: [("level", 3)] })
-    expect choose(ann, old_game, "b", ["c"]).text_at("save.id") == "d"
-    expect is_refused(choose(ann, old_game, "c", ["b"]), 409, "key_reused")
+    expect choose(ann, console, "b", ["c"]).text_at("save.id") == "d"
+    expect is_refused(choose(ann, console, "c", ["b"]), 409, "key_reused")
   })
 }
 
@@ -226,11 +225,11 @@ test "a save that arrives during a choice is never set aside, and one that's too
     format = each(1, 2)
     latest = Sent { id: "d", parent: "c", format, progress: [("dragon", 2)] }
     statuses = simulate(only: [], () => tasks.map_index(2, i => {
-      if i == 0 { choose(ann, old_game, "b", ["c"]).status() } else { upload(ann, latest).status() }
+      if i == 0 { choose(ann, console, "b", ["c"]).status() } else { upload(ann, latest).status() }
     }))
 
     expect statuses == [200, 201] or (statuses == [409, 201] and format == 1)
-    expect offered(ann, new_game) == "choose b d"
+    expect offered(ann, phone) == "choose b d"
   })
 }
 
@@ -258,6 +257,6 @@ test "a counter that falls is a conflict along a branch, and not where one forks
     forks = each(false, true)
     if forks { add(ann, winter_save("newer", "a", [("level", 5)])) }
     add(ann, Sent { id: "b", parent: "a", progress: [("level", 3)] })
-    expect offered(ann, old_game) == if forks { "play a" } else { "choose a b" }
+    expect offered(ann, console) == if forks { "play a" } else { "choose a b" }
   })
 }

@@ -1,4 +1,3 @@
-// The console has format 1, and the phone has format 2 and the winter pack.
 import tasks
 import server/attachments
 import server/scenarios { TestClient }
@@ -6,32 +5,16 @@ import ./samples { sample }
 import ./save { Restore }
 import ./state { SaveRow }
 import ./scenes {
-  add, at_level, choose, delete_slot, is_refused, kept, log_in, offered, on_phone, pin, remove_rule,
-  restore_for_ann, send_rule, sign_up, tight_rule, unpin, upload, with_server,
+  add, at_level, choose, console, delete_slot, is_refused, left, let_thinning_finish, log_in,
+  offered, on_phone, phone, pin, play_on, remove_rule, restore_for_ann, send_rule, sign_up,
+  tight_rule, unpin, upload, with_server,
 }
 
 with scenarios
 
-const console = "format=1"
-const phone = "format=2&pack=winter"
-
-fn let_thinning_finish() { scenarios.wait(1m) }
-
-fn left(ann: TestClient) -> Text {
-  let_thinning_finish()
-  kept(ann)
-}
-
 fn tighten(ann: TestClient) {
   expect send_rule(ann, tight_rule) == 204
   let_thinning_finish()
-}
-
-// Uploads s1, s2 and so on, each the child of the one before.
-fn play_on(ann: TestClient, first: Int, last: Int) {
-  for level in first..=last {
-    add(ann, at_level("s{level}", level, if level == 1 { none } else { "s{level - 1}" }))
-  }
 }
 
 // Uploads a new save, and returns its number and branch once thinning has finished.
