@@ -1,46 +1,17 @@
 // Runs the built server on real sockets and files, with the largest save, the largest conflict and
-// the fullest slot that its limits allow. It starts in an empty folder, with the program's path in
-// PROGRAM and its address in URL.
-import exec
-import json { Json }
-import settings
+// the fullest slot that its limits allow.
+import json
 import web
-
-data Login is Json { name: Text, password: Text }
-data Joined is Json { token: Text }
-
-data Upload is Json {
-  device: Text,
-  format: Int,
-  packs: List<Text>,
-  progress: Map<Text, Int>,
-  data: List<u8>,
+import ./harness {
+  Upload, check, kill, largest_save, longest_label, most_packs, put_save, sign_up, start, stop,
 }
 
-const largest_save = 16 << 20
 const largest_request = 48 << 20
 const most_branches = 100
 
-fn check(holds: Bool, what: Str) {
-  if not holds { panic("expected that {what}") }
-}
-
-// Starts the server, and waits until it says that it's ready.
-fn start() -> exec.Child {
-  program = settings.program("PROGRAM") else panic("PROGRAM isn't set")
-  options = exec.Start { output: :pipe, error: :inherit, overrides: exec.any_environment() }
-  :started(server) = exec.start(program, options) else panic("the server didn't start")
-  check(Exec.stream(server, :output)?.next() is not none, "the server starts")
-  server
-}
-
-fn longest_label(number: Int) -> Text { number.zero_pad(64) }
-
-fn all_packs() -> List<Text> { List.filled_by(256, i => longest_label(i)) }
-
 fn with_device(path: Url) -> Url {
   var address = path.add_query_param("format", "2")
-  for pack in all_packs() { address = address.add_query_param("pack", pack) }
+  for pack in most_packs() { address = address.add_query_param("pack", pack) }
   address
 }
 
@@ -55,13 +26,8 @@ fn branch_progress(branch: Int) -> Map<Text, Int> {
   progress
 }
 
-fn put_save(api: web.Client, slot: Str, id: Str, body: Str) -> u16? {
-  request = web.Request { method: "PUT", body: :bytes("application/json", body.bytes) }
-  api.send("/slots/{slot}/saves/{id}", request).status()
-}
-
 fn encoded(progress: Map<Text, Int>, format: Int = 1, data: [u8] = [1]) -> Text {
-  json.encode(Upload { device: "pc", format, packs: all_packs(), progress, data })
+  json.encode(Upload { device: "pc", format, packs: most_packs(), progress, data })
 }
 
 fn upload(
@@ -139,17 +105,14 @@ fn send_padded_card(api: web.Client) {
 }
 
 fn main() {
-  url = settings.url("URL") else panic("URL isn't set")
-  var api = web.Client { site: web.site(url) }, server = start()
-  login = Login { name: "ann", password: "a long password" }
-  token = api.post_json<Joined>("/join", json.encode(login)).token
-  api.auth = web.bearer_from_secret(copy token, url)
+  var server = start()
+  api = sign_up("ann")
 
   largest = List.filled_by(largest_save, i => u8(i % 251))
   upload(api, "main", "s0", branch_progress(0), data: largest)
   for branch in 1..most_branches { upload(api, "main", "s{branch}", branch_progress(branch)) }
 
-  _ = exec.stop(server, :kill, 0s)
+  kill(server)
   server = start()
   download = api.get(with_device("/slots/main/saves/s0/data"))
   check(download.body == largest, "the largest save survives a kill")
@@ -164,5 +127,5 @@ fn main() {
   make_room_for(api, largest)
   send_padded_card(api)
 
-  check(exec.stop(server, :term, 10s) is :exited(0), "the server stops cleanly")
+  stop(server)
 }
