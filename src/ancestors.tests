@@ -2,7 +2,8 @@
 import tasks
 import server/scenarios { TestClient }
 import ./scenes {
-  Sent, add, at_level, choose, live_ids, log_in, offered, restore_for_ann, sign_up, with_server,
+  Sent, add, at_level, autumn_only, both_packs, choose, live_ids, log_in, offered, restore_for_ann,
+  sign_up, winter_only, with_server,
 }
 
 with scenarios
@@ -75,6 +76,20 @@ test "a version whose last ancestor was deleted gets no earlier one, even if tha
   })
 }
 
+test "a version whose last ancestor is ahead of the restored save gets no earlier one" {
+  with_server(() => {
+    ann = sign_up("ann")
+    add(ann, at_level("a", 1))
+    add(ann, in_version(at_level("b", 2, "a"), 2))
+    add(ann, at_level("c", 9, "b"))
+    add(ann, in_version(at_level("d", 3, "c"), 3))
+    expect offered(ann, "format=1") == "play c"
+
+    restore("d", 4)
+    expect offered(ann, "format=1") == "update" and offered(ann, "format=2") == "play b"
+  })
+}
+
 test "an ancestor that's deleted during a restore isn't left live, and is no obstacle" {
   with_server(() => {
     (ann, admin) = (ann_with_line(), log_in("admin"))
@@ -99,11 +114,6 @@ test "an older version gets its ancestor, however often the version has changed 
     expect offered(ann, "format=1") == "play s0" and offered(ann, "format=2") == "play s1000"
   })
 }
-
-// Three devices that have format 1.
-const autumn_only = "format=1&pack=autumn"
-const winter_only = "format=1&pack=winter"
-const both_packs = "format=1&pack=autumn&pack=winter"
 
 fn ann_with_two_branches() -> TestClient {
   ann = sign_up("ann")

@@ -2,21 +2,11 @@
 import tasks
 import server/scenarios { TestClient, kill, start }
 import ./scenes {
-  Sent, add, choose, is_refused, kept, live_ids, log_in, offered, pin, restore_for_ann, send_rule,
-  sign_up, tight_rule, upload, with_server,
+  Sent, add, choose, is_refused, kept, live_ids, log_in, long_week, offered, pin, restore_for_ann,
+  send_rule, sign_up, tight_rule, upload, week, with_server,
 }
 
 with scenarios
-
-// Each week adds a pack and a level.
-fn week(n: Int) -> Sent {
-  Sent {
-    id: "w{n}",
-    parent: if n == 0 { none } else { "w{n - 1}" },
-    packs: List.filled_by(n, i => "p{i + 1}"),
-    progress: [("level", n)],
-  }
-}
 
 fn play_weeks(ann: TestClient, first: Int, last: Int) {
   for n in first..=last { add(ann, week(n)) }
@@ -202,9 +192,6 @@ test "making room leaves no device to play a branch that's behind the save that 
     add(ann, week(100))
   })
 }
-
-// A week's save, at levels that leave room for an old console's in between.
-fn long_week(n: Int) -> Sent { Sent { ..week(n), progress: [("level", 10 * n + 10)] } }
 
 test "one save from an old console blocks no later update, and may itself make the room" {
   with_server(() => {

@@ -83,6 +83,11 @@ pub fn ids_in(reply: Reply) -> List<Text> {
 pub const console = "format=1"
 pub const phone = "format=2&pack=winter"
 
+// Three devices that have format 1.
+pub const autumn_only = "format=1&pack=autumn"
+pub const winter_only = "format=1&pack=winter"
+pub const both_packs = "format=1&pack=autumn&pack=winter"
+
 // A save that's made on the console.
 pub fn at_level(id: Str, level: Int, parent: Text? = none, stars: Int = 0) -> Sent {
   Sent { id, parent, progress: [("level", level), ("stars", stars)] }
@@ -90,6 +95,19 @@ pub fn at_level(id: Str, level: Int, parent: Text? = none, stars: Int = 0) -> Se
 
 // The same save, made on the phone.
 pub fn on_phone(sent: Sent) -> Sent { Sent { ..sent, format: 2, packs: ["winter"] } }
+
+// Each week adds a pack and a level.
+pub fn week(n: Int) -> Sent {
+  Sent {
+    id: "w{n}",
+    parent: if n == 0 { none } else { "w{n - 1}" },
+    packs: List.filled_by(n, i => "p{i + 1}"),
+    progress: [("level", n)],
+  }
+}
+
+// A week's save, at levels that leave room for an old console's in between.
+pub fn long_week(n: Int) -> Sent { Sent { ..week(n), progress: [("level", 10 * n + 10)] } }
 
 // Uploads saves such as s1, s2 and so on, each at that level and the child of the one before.
 pub fn play_on(player: TestClient, first: Int, last: Int, prefix: Str = "s") {

@@ -1,7 +1,8 @@
 import tasks
 import server/scenarios { TestClient }
 import ./scenes {
-  Sent, add, choose, console, is_refused, offered, on_phone, phone, sign_up, upload, with_server,
+  Sent, add, at_level, choose, console, is_refused, offered, on_phone, phone, sign_up, upload,
+  winter_only, with_server,
 }
 
 with scenarios
@@ -258,5 +259,15 @@ test "a counter that falls is a conflict along a branch, and not where one forks
     if forks { add(ann, winter_save("newer", "a", [("level", 5)])) }
     add(ann, Sent { id: "b", parent: "a", progress: [("level", 3)] })
     expect offered(ann, console) == if forks { "play a" } else { "choose a b" }
+  })
+}
+
+test "a newer version wins a tie, unless the other save came after it on the same branch" {
+  with_server(() => {
+    ann = sign_up("ann")
+    add(ann, Sent { ..at_level("a", 5), packs: ["winter"] })
+    is_child = each(false, true)
+    add(ann, at_level("b", 5, if is_child { "a" } else { none }))
+    expect offered(ann, winter_only) == if is_child { "choose a b" } else { "play a" }
   })
 }
