@@ -77,7 +77,7 @@ test "a malformed deletion is refused before the slot is looked for" {
   })
 }
 
-test "no late retry changes a game that was started since" {
+test "no retry, or deletion that comes again, changes a game that was started since" {
   with_server(() => {
     ann = sign_up("ann")
     add(ann, at_level("a", 30))

@@ -41,7 +41,7 @@ test "the oldest live save makes room for the 101st, and stays in the history" {
   })
 }
 
-test "room is made week after week, and not for a save that's sent again" {
+test "room is made week after week, and not for a repeat or a retry" {
   with_server(() => {
     ann = sign_up("ann")
     play_weeks(ann, 0, 150)
@@ -248,7 +248,7 @@ test "a save that made room is thinned if it has no other reason to be kept" {
   })
 }
 
-test "uploads at the same moment each make the room that they need, and a retry makes none" {
+test "uploads at the same moment each make the room that they need, and a repeat makes none" {
   with_server(() => {
     ann = sign_up("ann")
     for n in 1..=100 { add(ann, in_format(n)) }

@@ -123,7 +123,7 @@ fn delete_all_of(edit state: State, tx: Tx, name: Str, installed: Installed, sav
       and every save in was.live { not installed.is_older_than(save.needs) }
   }
 
-  // A late retry deletes nothing.
+  // The same deletion, if it comes again later, deletes nothing.
   claim if succeeds and (old state).has_numbers_that_go_on() {
     saves_seen > (old state).slot_deleted_at(tx.user_id, name)
   }

@@ -136,7 +136,7 @@ type Step =
   | delete_live(Pick)
   | tidy_up
   | start_over(Device)
-  | retry(Pick)
+  | send_again(Pick)
   | crash
 
 type Steps = List<Step> where it.size <= 16
@@ -162,18 +162,18 @@ test "saves that each need a pack that the other lacks are settled, restored and
   ])
 }
 
-test "a slot is deleted twice, with late retries in the games that follow" {
+test "a slot is deleted twice, and its deletions and saves come again in the games that follow" {
   session = Session { device: :console, load: 0, levels: 1, stars: 0 }
   run_steps([
     :play(session),
     :play(Session { ..session, device: :handheld }),
     :start_over(each(:console, :tablet, :handheld, :headset)),
-    :retry(each(0, 1)),
+    :send_again(each(0, 1)),
     :play(Session { ..session, load: each(0, 7) }),
-    :retry(1),
+    :send_again(1),
     :restore(0),
     :start_over(:pc),
-    :retry(0),
+    :send_again(0),
     :delete_live(0),
     :tidy_up,
     :start_over(:pc),
@@ -193,7 +193,7 @@ fn run_steps(steps: [Step]) {
         :delete_live(pick) => delete_live(ann, edit known, pick)
         :tidy_up => tidy_up(ann, edit known)
         :start_over(device) => start_over(ann, edit known, edit past, device)
-        :retry(pick) => retry(ann, edit known, past, pick)
+        :send_again(pick) => send_again(ann, edit known, past, pick)
         :crash => {
           kill()
           start([])
@@ -384,7 +384,7 @@ fn start_over(ann: TestClient, edit known: List<Known>, edit past: Past, device:
 
 // Sends every deletion of the slot again, and one of the saves that went with it. No offer may
 // change.
-fn retry(ann: TestClient, edit known: List<Known>, past: Past, pick: Pick) {
+fn send_again(ann: TestClient, edit known: List<Known>, past: Past, pick: Pick) {
   offers = Device.all.map(device => ann.get("/slots/main/offer?{device.query()}").body)
   for saves_made in past.deletions {
     reply = delete_slot(ann, Device.headset.query(), saves_made)

@@ -210,7 +210,7 @@ pub spec fn State.has_no_thinned_mark_from_the_future(self) -> Bool {
   }
 }
 
-// So a late retry of a slot's deletion never matches a game that was started since.
+// So a slot's deletion that comes again later never matches a game that was started since.
 pub spec fn State.has_numbers_that_go_on(self) -> Bool {
   every player: Text {
     every name: Text {

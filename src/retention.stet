@@ -73,7 +73,7 @@ pub proof fn a_retry_takes_no_reason_away(
   rule: Rule?,
   marks: Marks,
 ) {
-  require now.follows_repeat(was, retry)
+  require now.follows_retry(was, retry)
 
   claim every reason: KeptFor {
     has_reason(reason, other, now, rule, marks) == has_reason(reason, other, was, rule, marks)

@@ -57,6 +57,12 @@ pub data Save {
   retries: Size = 0,       // how many retries its slot has had, up to and including this save
 }
 
+// A save's `is_retry` and `retries`, which its slot decides.
+//
+// Only a deleted save that's sent again is a *retry*, and it's stored anew. An upload of one that's
+// in the history, or was thinned, is a *repeat*, which gets 200 and stores nothing.
+pub data Tally { is_retry: Bool = false, retries: Size = 0 }
+
 // Its number as a retention rule counts it. A retry shares that with the save before it.
 pub fn Save.counted_number(self) -> Int { @lineage.number - @retries }
 
@@ -83,7 +89,7 @@ fn hash_of(save: Save) -> Fingerprint {
   sha256.sha256(sent.finish())
 }
 
-// What's left of a thinned save, which is enough to place its children and to answer a retry. It
+// What's left of a thinned save, which is enough to place its children and to answer a repeat. It
 // counts toward no quota of bytes, so it has a hash in place of up to 16 KiB of packs.
 pub data ThinnedSave { lineage: Lineage, needs_hash: Fingerprint, saved_at: Moment }
 
@@ -109,11 +115,27 @@ fn hash_of_needs(needs: Needs) -> Fingerprint {
 }
 
 // A restore is a new save with this one's contents, so the history keeps what came in between.
-pub fn Save.restored(take self, id: Name, number: Size, restore: Restore, now: Moment) -> Save {
+pub fn Save.restored(
+  take self,
+  id: Name,
+  number: Size,
+  tally: Tally,
+  restore: Restore,
+  now: Moment,
+) -> Save {
   claim result.lineage.number == number and result.lineage.last_restore == number
 
   lineage = Lineage { ..@lineage, number, branch: number, last_restore: number }
-  Save { ..self, id, parent: @id, lineage, saved_at: now, restore }
+  Save {
+    ..self,
+    id,
+    parent: @id,
+    lineage,
+    saved_at: now,
+    restore,
+    is_retry: tally.is_retry,
+    retries: tally.retries,
+  }
 }
 
 // Whether a player who keeps `kept` and not `other` loses no progress, and goes back to no older

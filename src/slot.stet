@@ -7,7 +7,7 @@ import ./offer { PreparedOffer, is_rival, offer_for }
 import ./progress { equals_or_exceeds }
 import ./room { find_spare, is_first_spare, is_spare, without }
 import ./save {
-  Name, Save, counters_in, equal_saves_stand_in, standing_in_carries_over, stands_in_for,
+  Name, Save, Tally, counters_in, equal_saves_stand_in, standing_in_carries_over, stands_in_for,
 }
 import ./versions { Installed, Label }
 
@@ -57,10 +57,9 @@ pub fn Slot.next_number(self) -> Size { @saves_made + 1 }
 // `saves_made` as a retention rule counts it.
 pub fn Slot.saves_counted(self) -> Int { @saves_made - @retries }
 
-// Gives the save that's arriving its count of retries.
-pub fn Slot.count_in(self, edit save: Save, is_retry: Bool) {
-  save.is_retry = is_retry
-  save.retries = @retries + Int(is_retry)
+// What the next save that arrives is built with.
+pub fn Slot.next_tally(self, is_retry: Bool) -> Tally {
+  Tally { is_retry, retries: @retries + Int(is_retry) }
 }
 
 pub fn Slot.live_ids(self) -> List<Text> {
@@ -71,7 +70,18 @@ pub fn Slot.live_ids(self) -> List<Text> {
 
 pub fn Slot.has_live(self, id: Str) -> Bool { @live.any(save => save.id == id) }
 
+// Takes an upload that has this slot's `next_number` and `next_tally`.
 pub fn Slot.add(edit self, save: Save) {
+  claim if save.is_retry { succeeds and @follows_retry(old self, save) }
+  claim if succeeds and not save.is_retry { @follows_upload(old self, save) }
+  claim if fails {
+    identical(self, old self) and (old self).has_no_room_for(save)
+  }
+
+  if save.is_retry { @add_retry(save) } else { @add_new(save) }
+}
+
+fn Slot.add_new(edit self, save: Save) {
   require save.lineage.number == @saves_made + 1 and save.retries == @retries and not save.is_retry
 
   claim if succeeds { @follows_upload(old self, save) } else { identical(self, old self) }
@@ -100,11 +110,11 @@ pub fn Slot.add(edit self, save: Save) {
   @saves_made = save.lineage.number
 }
 
-// A deleted save that's sent again was compared when it first came, so it only gets a new number.
-pub fn Slot.add_again(edit self, save: Save) {
+// A retry was compared when it first came, so it only gets a new number.
+fn Slot.add_retry(edit self, save: Save) {
   require save.lineage.number == @saves_made + 1 and save.retries == @retries + 1 and save.is_retry
 
-  claim @follows_repeat(old self, save)
+  claim @follows_retry(old self, save)
 
   @saves_made = save.lineage.number
   @retries = save.retries

@@ -87,14 +87,14 @@ pub spec fn Slot.follows_restore(self, was: Slot, restored: Save) -> Bool {
     and every live in @live { identical(live, restored) or restored.replaces(live) }
 }
 
-// A deleted save that's sent again changes no offer, so a late retry can't roll back the play, the
-// choice or the restore that came after it.
-pub spec fn Slot.follows_repeat(self, was: Slot, save: Save) -> Bool {
+// A retry changes no offer, so however late it comes, it can't roll back the play, the choice or
+// the restore that came after it.
+pub spec fn Slot.follows_retry(self, was: Slot, save: Save) -> Bool {
   @has_counted(was, save, is_retry: true) and identical(@live, was.live)
 }
 
 pub spec fn Slot.follows_arrival(self, was: Slot, save: Save, was_deleted: Bool) -> Bool {
-  if was_deleted { return @follows_repeat(was, save) }
+  if was_deleted { return @follows_retry(was, save) }
 
   if save.restore is none { @follows_upload(was, save) } else { @follows_restore(was, save) }
 }

@@ -3,7 +3,7 @@
 import server/members
 import ./retention { Recent }
 import ./samples { sample }
-import ./save { Restore }
+import ./save { Restore, Tally }
 
 // Returns the rule that stops `user_id` from making this edit, in a State where Ann has save "a",
 // and a restore of it that's called "earlier". She has deleted "gone", and her slot "old", whose
@@ -41,7 +41,7 @@ fn add_for_ann(edit state: State, save: Save, contents: Str = "bytes") {
 
 fn restored_by(by: Str, id: Str = "restored", number: Size = 3) -> Save {
   original = Save { ..sample(1, []), id: "a" }
-  original.restored(id, number, Restore { by, reason: "asked" }, Moment.epoch())
+  original.restored(id, number, Tally {}, Restore { by, reason: "asked" }, Moment.epoch())
 }
 
 fn put_slot(edit state: State, player: Str, name: Str = "main") {

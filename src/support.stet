@@ -85,8 +85,8 @@ fn restore(
 
     id = Name.of(tx.new_id()) else panic("the store's ids are valid names")
     record = Restore { by: tx.user_id, reason: wanted.reason }
-    row.save = row.save.restored(id, restarted.next_number(), record, tx.now)
-    restarted.count_in(edit row.save, is_retry: false)
+    tally = restarted.next_tally(is_retry: false)
+    row.save = row.save.restored(id, restarted.next_number(), tally, record, tx.now)
     was_used = library.find_deleted(state, slot, id) is not none
       or library.find_thinned(state, slot, id) is not none
     if was_used { panic("the store's ids are new") }

@@ -9,7 +9,7 @@ import server/saved_state { Tx }
 import server/verbs { Verbs }
 import ./access { Library }
 import ./progress { Progress }
-import ./save { Lineage, Name, Save }
+import ./save { Lineage, Name, Save, Tally }
 import ./state { database, SaveRow, State, storing_keeps_numbers_sound }
 import ./versions { Format, Label, Needs, Packs }
 import ./views { SaveView }
@@ -58,7 +58,7 @@ fn upload(caller: SignedIn<Text>, slot: Name, id: Name, sent: Upload) -> Respons
     database,
     (state, tx, contents) => {
       library = access.own_library_in(tx)
-      if earlier_upload(state, library, slot, id, sent, contents) is some(earlier) {
+      if find_repeated(state, library, slot, id, sent, contents) is some(earlier) {
         return http.json_of(200, SaveView(earlier))
       }
 
@@ -69,7 +69,7 @@ fn upload(caller: SignedIn<Text>, slot: Name, id: Name, sent: Upload) -> Respons
 
 // The save that this upload repeats, if that's in the history or was thinned. Fails if a different
 // one of those has the id.
-fn earlier_upload(
+fn find_repeated(
   state: State,
   library: Library,
   slot: Str,
@@ -84,7 +84,9 @@ fn earlier_upload(
   }
 
   thinned = try library.find_thinned(state, slot, id)
-  save = sent.to_save(id, thinned.lineage, contents, thinned.saved_at)
+
+  // The tally isn't in a fingerprint or a reply, so any will do.
+  save = sent.to_save(id, thinned.lineage, Tally {}, contents, thinned.saved_at)
   if library.find_deleted(state, slot, id) != save.fingerprint() { fail id_taken() }
 
   save
@@ -100,6 +102,7 @@ fn Upload.to_save(
   self,
   id: Name,
   lineage: Lineage,
+  tally: Tally,
   contents: attachments.File,
   saved_at: Moment,
 ) -> Save {
@@ -113,6 +116,8 @@ fn Upload.to_save(
     size: contents.blob.size,
     sha256: contents.sha256,
     saved_at,
+    is_retry: tally.is_retry,
+    retries: tally.retries,
   }
 }
 
@@ -177,20 +182,19 @@ fn add_save(
   var slot = slot_to_add_to(state, library, slot_name)
   lineage = lineage_for(state, library, slot_name, sent, slot.next_number())
   reserved_for = library.find_deleted(state, slot_name, id)
-  var save = sent.to_save(id, lineage, contents, tx.now)
-  slot.count_in(edit save, is_retry: reserved_for is not none)
-  if reserved_for is some(fingerprint) {
-    if fingerprint != save.fingerprint() { fail id_taken() }
-    slot.add_again(save)
-    library.clear_leftover(edit state, slot_name, id)
-  } else {
-    slot.add(save) catch _ {
-      fail error.conflict(
-        "Settle this slot's conflicts, or delete its saves for older versions.",
-        code: "too_many_branches",
-      )
-    }
+  tally = slot.next_tally(is_retry: reserved_for is not none)
+  save = sent.to_save(id, lineage, tally, contents, tx.now)
+  if reserved_for is some(fingerprint) and fingerprint != save.fingerprint() { fail id_taken() }
+
+  slot.add(save) catch _ {
+    fail error.conflict(
+      "Settle this slot's conflicts, or delete its saves for older versions.",
+      code: "too_many_branches",
+    )
   }
+
+  // If it went with its slot, its old row may still be there.
+  if save.is_retry { library.clear_leftover(edit state, slot_name, id) }
 
   prove slot.follows_arrival(was, save, was_deleted) and slot.saves_made == lineage.number
   proof only_an_arrival_becomes_live(was, slot, save, was_deleted)

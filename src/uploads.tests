@@ -139,8 +139,8 @@ test "a thinned save is known when it's sent again, and counts among the ids tha
   library.thin_save(edit state, "main", save)
 
   reordered = Upload { ..sent, packs: Set.of(["winter", "autumn"]) }
-  expect earlier_upload(state, library, "main", "a", reordered, contents) == save
-  expect earlier_upload(state, library, "main", "a", any_upload, contents) fails error.Error {
+  expect find_repeated(state, library, "main", "a", reordered, contents) == save
+  expect find_repeated(state, library, "main", "a", any_upload, contents) fails error.Error {
     code: "id_taken",
     ..,
   }
