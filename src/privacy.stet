@@ -11,7 +11,8 @@ import ./retention { Marks }
 import ./save { Fingerprint, ThinnedSave, Trace }
 import ./slot { Slot }
 import ./state { DeletedSlot, Retention, SaveKey, SaveRow, State }
-import ./sync { OfferView }
+import ./sync
+import ./views { OfferView }
 
 pub type Get = offer(slot: Text) | download(slot: Text, id: Text)
 
