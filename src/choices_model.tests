@@ -38,8 +38,8 @@ data Played { parent: Pick, format: Format, packs: Packs, swords: Gain, shields:
 type Plays = List<Played> where 4 <= it.size <= 10
 
 // One of the devices that are being asked keeps one of its choices.
-data Answer { device: Pick, keep: Pick }
-type Answers = List<Answer> where 2 <= it.size <= 6
+data Decision { device: Pick, keep: Pick }
+type Decisions = List<Decision> where 2 <= it.size <= 6
 
 fn play(ann: TestClient, edit known: List<Save>, played: Played) {
   parent = known.reversed().get(played.parent % 4).map(save => copy save)
@@ -122,7 +122,7 @@ fn live_after_choice(known: [Save], was_live: [Save], chosen: [Chosen]) -> List<
 
 test "a choice brings back just the ancestors that no device would be asked about" (
   plays: Plays,
-  answers: Answers,
+  decisions: Decisions,
 ) {
   set_time_limit(2m)
   with_server(() => {
@@ -130,14 +130,14 @@ test "a choice brings back just the ancestors that no device would be asked abou
     var known = List<Save>(), chosen = List<Chosen>()
     for played in plays { play(ann, edit known, played) }
 
-    for answer in answers {
+    for decision in decisions {
       was_live = live_saves(ann, known)
       asked = every_device().filter(device => offer_for(device, was_live) is :choose(_))
       if asked.is_empty() { return }
 
-      device = asked[answer.device % asked.size]
+      device = asked[decision.device % asked.size]
       var others = ids_in(ann.get("/slots/main/offer?{query(device)}"))
-      kept = named(known, others.remove(answer.keep % others.size))
+      kept = named(known, others.remove(decision.keep % others.size))
       expect choose(ann, query(device), kept.id, others).status() == 200
 
       // No device that has chosen is asked again while its kept save is live.

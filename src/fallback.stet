@@ -2,13 +2,13 @@
 // hold, or to read while other writers wait, so they're passed in one at a time, in a read.
 import ./offer { offer_for }
 import ./save { Fingerprint, Save, Trace, counters_in }
-import ./slot { Answer, can_come_back, max_live_saves }
+import ./slot { LastingChoice, can_come_back, max_live_saves }
 import ./versions { Installed, Label }
 
 // The last save before a change of version.
 pub type Ancestor = in_history(Save) | gone(Trace)
 
-pub type Occasion = choice(List<Answer>) | restore
+pub type Occasion = choice(List<LastingChoice>) | restore
 
 pub type Fallback {
   occasion: Occasion,
@@ -41,8 +41,8 @@ fn Fallback.try_to_add(edit self, ancestor: Save) {
   if not can_come_back(ancestor, @kept, @live, @counters) { return }
 
   @live.push(ancestor)
-  if @occasion is :choice(answers)
-      and (is_in_question(ancestor, @live) or not answers.all(answer => lasts(answer, @live))) {
+  if @occasion is :choice(choices)
+      and (is_in_question(ancestor, @live) or not choices.all(choice => lasts(choice, @live))) {
     _ = @live.pop()
     return
   }
@@ -82,9 +82,10 @@ fn is_asked_about(installed: Installed, save: Save, live: [Save]) -> Bool {
 
 // Whether a device that has chosen stays unasked, whichever other saves later choices set aside. A
 // conflict that a nearer ancestor hides would come out if that one went.
-fn lasts(answer: Answer, live: [Save]) -> Bool {
-  kept = live.first_where(save => save.id == answer.kept) else panic("an answer's save is live")
-  device = answer.installed
+fn lasts(choice: LastingChoice, live: [Save]) -> Bool {
+  kept =
+    live.first_where(save => save.id == choice.kept) else panic("a lasting choice's save is live")
+  device = choice.installed
 
   // The kept save deals with any that it replaces, so only it and the ancestors that have taken its
   // place matter, and only against those that an offer comes to after them.

@@ -1,5 +1,5 @@
 // One saved game, across all of a player's devices.
-part slot_changes
+part choice, slot_changes
 
 import json { Json }
 import server/store
@@ -24,26 +24,15 @@ pub type Slot {
   pub readonly retries: Size = 0,  // how many of those were retries, since the slot was deleted
   pub readonly choices_made: Size = 0,  // so that a choice can tell if another has overtaken it
   pub readonly live: List<Save> = [],
-  pub readonly answers: List<Answer> = [],  // the choices that still have to last
+  pub readonly lasting_choices: List<LastingChoice> = [],
 }
   claim @live.size <= 100
 
-pub Slot is store.Row
-
-// A choice that was made. It has to last until anything but a choice changes the live saves, or its
-// kept save is set aside.
-pub data Answer { installed: Installed, kept: Name }
+pub Slot is store.Row { lasting_choices as "answers" }
 
 pub data TooManyBranches {}
-pub data StaleChoice {}
 pub data StillNeeded {}
 pub type NotDeletable = stale | newer_save
-
-// A player's answer to a conflict. It names every save that they were shown, so that it can't set
-// aside one that has arrived since.
-pub data Choice is Json { keep: Name, give_up: Set<Name> }
-
-fn Choice.names(self, save: Save) -> Bool { save.id == @keep or @give_up.has(save.id) }
 
 // A slot that was deleted starts again from the `saves_made` that it had.
 pub fn Slot.new(saves_made: Size = 0) -> Slot {
@@ -104,7 +93,7 @@ fn Slot.add_new(edit self, save: Save) {
 
     if counters_in(live).size > max_live_counters { fail TooManyBranches {} }
     @live = live
-    @answers.clear()
+    @lasting_choices.clear()
   }
 
   @saves_made = save.lineage.number
@@ -120,30 +109,6 @@ fn Slot.add_retry(edit self, save: Save) {
   @retries = save.retries
 }
 
-// Settles the conflict that this device has, and returns the save that was kept. The others stop
-// being live, but stay in the history.
-pub fn Slot.choose(edit self, offer: PreparedOffer, choice: Choice) -> Save {
-  claim succeeds == choice.answers_offer(offer, old self)
-  claim if fails { identical(self, old self) }
-  claim if succeeds { @follows_choice(old self, offer, choice, result) }
-  claim @has_nothing_new_since(old self)
-
-  if not offer.is_current(@live) { fail StaleChoice {} }
-  :choose(choices) = offer.offer else fail StaleChoice {}
-  chosen = choices.first_where(save => save.id == choice.keep) else fail StaleChoice {}
-  kept = @live.first_where(save => save == chosen) else panic("a current offer's saves are live")
-  names_the_others = choices.all(save => choice.names(save))
-    and choice.give_up.all(id => id != kept.id and choices.any(save => save.id == id))
-  if not names_the_others { fail StaleChoice {} }
-
-  proof named_choices_account_for_all(choice, offer, @live)
-  @live.retain(save => save.id == kept.id or not is_rival(save, kept, offer.installed))
-  @answers = @answers.filter(answer => @has_live(answer.kept))
-  @answers.push(Answer { installed: offer.installed, kept: kept.id })
-  @choices_made += 1
-  kept
-}
-
 // Sets every live save aside, in favor of one that support has restored.
 pub fn Slot.restart_from(edit self, restored: Save) {
   require restored.lineage.number == @saves_made + 1
@@ -153,7 +118,7 @@ pub fn Slot.restart_from(edit self, restored: Save) {
   claim every save in @live { identical(save, restored) }
 
   @live = [restored]
-  @answers.clear()
+  @lasting_choices.clear()
   @saves_made = restored.lineage.number
 }
 
@@ -191,7 +156,7 @@ pub fn Slot.release(edit self, id: Str) {
     fail StillNeeded {}
   }
 
-  if others.size < @live.size { @answers.clear() }
+  if others.size < @live.size { @lasting_choices.clear() }
   @live = others
 }
 
@@ -208,35 +173,6 @@ pub fn Slot.check_deletion(self, installed: Installed, saves_seen: Size) {
 
   if saves_seen != @saves_made { fail NotDeletable.stale }
   if @live.any(save => installed.is_older_than(save.needs)) { fail NotDeletable.newer_save }
-}
-
-proof fn named_choices_account_for_all(choice: Choice, offer: PreparedOffer, live: [Save]) {
-  require offer.is_current(live)
-  require offer.offer is :choose(choices) and every shown in choices { choice.names(shown) }
-
-  claim every save in live {
-    if offer.installed.can_open(save.needs) { choice.accounts_for(save, live) }
-  } by {
-    named_choice_accounts_for(save, choice, offer, live)
-  }
-}
-
-// The offer has its own copy of each save, which is equal to the live one.
-proof fn named_choice_accounts_for(save: Save, choice: Choice, offer: PreparedOffer, live: [Save]) {
-  require offer.is_current(live) and save.is_among(live)
-  require offer.offer is :choose(choices) and every shown in choices { choice.names(shown) }
-
-  claim if offer.installed.can_open(save.needs) { choice.accounts_for(save, live) }
-
-  if not offer.installed.can_open(save.needs) { return }
-  :choose(choices) = offer.offer else return
-  seen = offer.live.first_where(other => other == save) else return
-  shown = choices.first_where(other => stands_in_for(other, seen)) else return
-  named = live.first_where(other => other == shown) else return
-  equal_saves_stand_in(seen, save)
-  equal_saves_stand_in(named, shown)
-  standing_in_carries_over(shown, seen, save)
-  standing_in_carries_over(named, shown, save)
 }
 
 // A save that's replaced by one with other needs stays live, for the devices that can't open that.

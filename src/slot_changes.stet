@@ -155,22 +155,3 @@ pub spec fn Slot.has_nothing_new_since(self, was: Slot) -> Bool {
     and @retries == was.retries
     and every save in @live { save.is_among(was.live) }
 }
-
-pub spec fn Choice.answers_offer(self, offer: PreparedOffer, slot: Slot) -> Bool {
-  offer.is_current(slot.live) and offer.offer is :choose(shown) and @is_answer_to(shown)
-}
-
-// Whether this keeps one of the choices, and gives up exactly the others.
-pub spec fn Choice.is_answer_to(self, choices: [Save]) -> Bool {
-  (any save in choices { save.id == @keep })
-    and (every save in choices { save.id == @keep or @give_up.has(save.id) })
-    and every id in @give_up {
-      id != @keep and any save in choices { save.id == id }
-    }
-}
-
-spec fn Choice.accounts_for(self, save: Save, live: [Save]) -> Bool {
-  any named in live {
-    (named.id == @keep or @give_up.has(named.id)) and stands_in_for(named, save)
-  }
-}

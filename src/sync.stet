@@ -113,7 +113,7 @@ fn prepare(
 
   kept = slot.choose(prepared.offer, choice) catch _ { return prepared }
   prepared.ancestors =
-    library.ancestors_for(state, name, Fallback(:choice(slot.answers), kept, slot.live))
+    library.ancestors_for(state, name, Fallback(:choice(slot.lasting_choices), kept, slot.live))
   prepared
 }
 
