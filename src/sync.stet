@@ -44,9 +44,6 @@ pub fn offer_to(state: State, library: Library, slot: Str, device: DeviceQuery) 
   OfferView(device.installed(), library.slot_or_empty(state, slot).live)
 }
 
-// A request can write again if it was rolled back and refused. No client sees this status.
-const overtaken = 412
-
 // Replies with the device's new offer.
 fn settle_conflict(
   caller: SignedIn<Text>,
@@ -67,56 +64,71 @@ fn settle_conflict(
   }
 
   installed = device.installed()
-  loop {
-    prepared = database.read(request, state => {
-      prepare(state, access.own_library(caller), slot, installed, choice)
-    })
-
-    response = database.write(request, caller, (state, tx) => {
-      library = access.own_library_in(tx)
-      settled = settled_slot(state, library, slot, prepared, choice)
-
-      // The ancestors might undo a choice that another device has made since, so they're picked
-      // again. Any other change counts as coming after this one, so uploads can't hold it up.
-      if settled.choices_made != prepared.choices_before + 1 {
-        tx.rollback()
-        return http.empty(overtaken)
-      }
-
-      library.mark_set_aside(edit state.marks, slot, library.slot(state, slot).live_ids(), settled)
-      library.put_slot(edit state, slot, settled, tx.now)
-      http.empty(204)
-    })
-
-    if response.status != overtaken { break }
-  }
+  while try_to_settle(caller, request, slot, installed, choice) is :overtaken {}
 
   show_offer(caller, request, slot, device)
 }
 
-// What's too slow to work out in a change.
+// An attempt is overtaken if another device's choice is stored between its read and its change. The
+// ancestors that it picked might undo that choice, so it has to start again. Any other change
+// counts as coming after this one, so uploads can't hold it up.
+type Attempt = settled | overtaken
+
+fn try_to_settle(
+  caller: SignedIn<Text>,
+  request: Request,
+  slot: Str,
+  installed: Installed,
+  choice: Choice,
+) -> Attempt {
+  prepared = database.read(request, state => {
+    prepare_choice(state, access.own_library(caller), slot, installed, choice)
+  })
+
+  _ = database.write(request, caller, (state, tx) => {
+    library = access.own_library_in(tx)
+    settled = settled_slot(state, library, slot, prepared, choice)
+    if settled.choices_made != prepared.choices_before + 1 {
+      tx.rollback()  // which lets this request write again
+      fail error.conflict(code: "overtaken")
+    }
+
+    library.mark_set_aside(edit state.marks, slot, library.slot(state, slot).live_ids(), settled)
+    library.put_slot(edit state, slot, settled, tx.now)
+    http.empty(204)
+  }) catch error.Error { code: "overtaken", .. } {
+    return :overtaken
+  }
+
+  :settled
+}
+
+// What's too slow to work out in a change, which other writers wait for.
 data PreparedChoice { offer: PreparedOffer, choices_before: Size, ancestors: List<Size> = [] }
 
-// This doesn't fail for a choice that's stale, since that may be a repeat under an idempotency key.
-fn prepare(
+fn prepare_choice(
   state: State,
   library: Library,
   name: Str,
   installed: Installed,
   choice: Choice,
 ) -> PreparedChoice {
-  var slot = library.slot_or_empty(state, name)
+  var rehearsal = library.slot_or_empty(state, name)
   var prepared = PreparedChoice {
-    offer: PreparedOffer(installed, slot.live),
-    choices_before: slot.choices_made,
+    offer: PreparedOffer(installed, rehearsal.live),
+    choices_before: rehearsal.choices_made,
   }
 
-  kept = slot.choose(prepared.offer, choice) catch _ { return prepared }
-  prepared.ancestors =
-    library.ancestors_for(state, name, Fallback(:choice(slot.lasting_choices), kept, slot.live))
+  // Which ancestors come back depends on what the choice leaves live, so it's first made on a copy
+  // of the slot, which is never stored. Refusing a stale one is left to the change, since it may
+  // already have been made under its idempotency key.
+  kept = rehearsal.choose(prepared.offer, choice) catch _ { return prepared }
+  fallback = Fallback(:choice(rehearsal.lasting_choices), kept, rehearsal.live)
+  prepared.ancestors = library.ancestors_for(state, name, fallback)
   prepared
 }
 
+// The slot as the choice leaves it, with the ancestors that were picked.
 fn settled_slot(
   state: State,
   library: Library,
