@@ -1,6 +1,6 @@
 // Who may see what. Handlers look inside rows only through a Library, and don't test the caller
 // themselves.
-part access_retention
+part access_retention, library_fallback
 
 import error
 import server/http
@@ -8,10 +8,9 @@ import server/members
 import server/private_rows { Private, Reader }
 import server/saved_state { Tx }
 import server/store
-import ./fallback { Ancestor, Fallback }
 import ./retention { Marks, Rule }
 import ./save { Fingerprint, Lineage, Save, ThinnedSave }
-import ./slot { Slot }
+import ./slot { Ancestor, Fallback, Slot }
 import ./state {
   DeletedSlot, MarksTable, Retention, RetentionTable, gains_marks, is_rescheduled, marks_in,
   rule_in, SaveKey, SaveRow, State, admin_role, support_role,
@@ -207,46 +206,6 @@ pub fn Library.find_thinned(self, state: State, slot: Str, id: Str) -> ThinnedSa
 
 pub spec fn Library.has_save(self, state: State, slot: Str, save: Save) -> Bool {
   state.row_at(@reader.owner, slot, save.id) is some(row) and identical(row.save, save)
-}
-
-// The numbers of the ancestors that come back. This may go through the whole history, so it's for a
-// read.
-pub fn Library.ancestors_for(self, state: State, slot: Str, take fallback: Fallback) -> List<Size> {
-  while fallback.next is some(number) {
-    // A save that was deleted before there were traces left none.
-    fallback.consider(@find_ancestor(state, slot, number) else break)
-  }
-
-  fallback.numbers
-}
-
-fn Library.find_ancestor(self, state: State, slot: Str, number: Size) -> Ancestor? {
-  key = (@player(), slot, number)
-  if state.traces.get(key) is some(stored) { return :gone(@open(stored)) }
-  if @save_numbered(state, slot, number) is some(save) { return :in_history(save) }
-
-  (_, stored) = try state.thinned.find(it => it.number, key)
-  :gone(@open(stored).trace())
-}
-
-fn Library.save_numbered(self, state: State, slot: Str, number: Size) -> Save? {
-  claim if result is some(save) { @has_save(state, slot, save) }
-
-  @find_save(state, slot, try @id_at(state, slot, number))?.save
-}
-
-// This leaves out any that aren't in the history.
-pub fn Library.saves_numbered(self, state: State, slot: Str, numbers: [Size]) -> List<Save> {
-  claim every save in result { @has_save(state, slot, save) }
-
-  numbers.filter_map(number => @save_numbered(state, slot, number))
-}
-
-// For a save that's about to be deleted, so that its descendants can still reach its ancestors.
-pub fn Library.leave_trace(self, edit state: State, slot: Str, save: Save) {
-  if @marks(state, slot, save).is_before_update {
-    state.traces.put((@player(), slot, save.lineage.number), Private(@player(), save.trace()))
-  }
 }
 
 // A slot that has had no save, ever or since it was deleted, is empty.

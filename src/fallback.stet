@@ -1,14 +1,16 @@
-// Decides which of a kept save's ancestors come back for older versions. There may be too many to
-// hold, or to read while other writers wait, so they're passed in one at a time, in a read.
-import ./offer { offer_for }
-import ./save { Fingerprint, Save, Trace, counters_in }
-import ./slot { LastingChoice, can_come_back, max_live_saves }
-import ./versions { Installed, Label }
+// Falling back: a choice or a restore may leave an older version with no live save, and then the
+// kept save's last ancestor for that version comes back. It takes two steps:
+//
+// 1. In a read, a Fallback picks the ancestors. There may be too many to hold, or to read while
+//    other writers wait, so `Library.pick_ancestors` in library_fallback.stet passes them in one at
+//    a time.
+// 2. In the change, `Slot.fall_back_on` makes them live.
+part of slot
 
 // The last save before a change of version.
 pub type Ancestor = in_history(Save) | gone(Trace)
 
-pub type Occasion = choice(List<LastingChoice>) | restore
+type Occasion = choice(List<LastingChoice>) | restore
 
 pub type Fallback {
   occasion: Occasion,
@@ -20,8 +22,18 @@ pub type Fallback {
   pub readonly numbers: List<Size> = [],  // those that come back, nearest first
 }
 
-// `live` is what a choice or a restore has left.
-pub fn Fallback.new(occasion: Occasion, take kept: Save, take live: List<Save>) -> Fallback {
+// `slot` is as the choice leaves it.
+pub fn Fallback.after_choice(take kept: Save, take slot: Slot) -> Fallback {
+  Fallback(:choice(slot.lasting_choices), kept, slot.live)
+}
+
+// A restore has the same ancestors as its original, replaces the same ones, and leaves no other
+// save live.
+pub fn Fallback.after_restore(take original: Save) -> Fallback {
+  Fallback(:restore, original, [original])
+}
+
+fn Fallback.new(occasion: Occasion, take kept: Save, take live: List<Save>) -> Fallback {
   Fallback { occasion, next: kept.lineage.earlier_version, counters: counters_in(live), kept, live }
 }
 
@@ -42,7 +54,8 @@ fn Fallback.try_to_add(edit self, ancestor: Save) {
 
   @live.push(ancestor)
   if @occasion is :choice(choices)
-      and (is_in_question(ancestor, @live) or not choices.all(choice => lasts(choice, @live))) {
+      and (is_in_question(ancestor, @live)
+        or not choices.all(choice => would_last(choice, @live))) {
     _ = @live.pop()
     return
   }
@@ -51,13 +64,40 @@ fn Fallback.try_to_add(edit self, ancestor: Save) {
   @counters.extend(ancestor.progress.keys())
 }
 
+// Makes the ancestors that a Fallback picked live again, unless a save that has arrived since is in
+// their way.
+pub fn Slot.fall_back_on(edit self, kept: Save, ancestors: [Save]) {
+  claim @saves_made == old @saves_made and @retries == old @retries
+  claim every save in old @live { save.is_among(@live) }
+
+  // No conflict comes back on a device that can open the kept save.
+  claim every save in @live {
+    save.is_among(old @live) or (save.is_among(ancestors) and kept.replaces(save))
+  }
+
+  var counters = counters_in(@live)
+  for ancestor in ancestors {
+    if not can_come_back(ancestor, kept, @live, counters) { continue }
+    counters.extend(ancestor.progress.keys())
+    @live.push(ancestor)
+  }
+}
+
+// `counters` are those of the live saves.
+fn can_come_back(ancestor: Save, kept: Save, live: [Save], counters: Set<Label>) -> Bool {
+  if not kept.replaces(ancestor) or live.any(save => save.needs == ancestor.needs) { return false }
+
+  new_counters = ancestor.progress.count((counter, _) => not counters.has(counter))
+  live.size < max_live_saves and counters.size + new_counters <= max_live_counters
+}
+
 // Whether some device is asked to choose between this ancestor and another of the live saves.
 fn is_in_question(ancestor: Save, live: [Save]) -> Bool {
   rivals = live.filter(save => save.conflicts_with(ancestor))
   ahead = rivals.filter(rival => rival.is_at_least(ancestor))
   rivals.any(rival => {
     least = Installed.least_for(ancestor.needs, rival.needs)
-    if live.any(save => least.can_open(save.needs) and shields(save, ancestor, ahead)) {
+    if live.any(save => least.can_open(save.needs) and always_hides(save, ancestor, ahead)) {
       return false
     }
 
@@ -72,7 +112,11 @@ fn is_in_question(ancestor: Save, live: [Save]) -> Bool {
 
 // Whether no device that opens this save is offered the ancestor, which saves working out most
 // offers. `ahead` are the ancestor's rivals that have all of its progress.
-fn shields(save: Save, ancestor: Save, ahead: [Save]) -> Bool {
+//
+// Replacing the ancestor isn't enough. Say that a branch fell from level 5 to the ancestor's level
+// 3, so those two are rivals. A save at level 4 on another branch replaces the ancestor. But the
+// one at level 5 replaces that in turn, so an offer drops it, and asks about the two that are left.
+fn always_hides(save: Save, ancestor: Save, ahead: [Save]) -> Bool {
   save.replaces(ancestor) and not ahead.any(rival => rival.is_at_least(save))
 }
 
@@ -80,9 +124,14 @@ fn is_asked_about(installed: Installed, save: Save, live: [Save]) -> Bool {
   offer_for(installed, live) is :choose(choices) and choices.any(choice => choice.id == save.id)
 }
 
-// Whether a device that has chosen stays unasked, whichever other saves later choices set aside. A
-// conflict that a nearer ancestor hides would come out if that one went.
-fn lasts(choice: LastingChoice, live: [Save]) -> Bool {
+// Whether a device that has chosen stays unasked, whichever other saves later choices set aside.
+//
+// Say that it kept a save with a shield, and gave up one with a sword. A choice on another device
+// then brings back an ancestor that has both. The sword could come back too without anyone being
+// asked, since that ancestor hides the conflict. But if a third choice set the ancestor aside, the
+// first device would be asked about the shield and the sword again. So the sword has to stay out,
+// unless the ancestor survives any choice.
+fn would_last(choice: LastingChoice, live: [Save]) -> Bool {
   kept =
     live.first_where(save => save.id == choice.kept) else panic("a lasting choice's save is live")
   device = choice.installed
@@ -97,7 +146,7 @@ fn lasts(choice: LastingChoice, live: [Save]) -> Bool {
         device.can_open(save.needs)
           and save.replaces(leading)
           and save.replaces(rival)
-          and is_secure(save, live)
+          and survives_any_choice(save, live)
       })
 
       if not is_hidden_for_good { return false }
@@ -108,7 +157,11 @@ fn lasts(choice: LastingChoice, live: [Save]) -> Bool {
 }
 
 // Whether no choice can set this save aside, since each that's offered in its place replaces it.
-fn is_secure(save: Save, live: [Save]) -> Bool {
+//
+// The ancestor with the sword and the shield doesn't survive if it has a gem that a newer version's
+// save lacks. Neither replaces the other, so a player could be asked, and keep the newer one. It
+// does survive if the newer save has the gem too.
+fn survives_any_choice(save: Save, live: [Save]) -> Bool {
   ahead = live.filter(other => other.is_at_least(save))
   live.all(other => {
     other.id == save.id or other.replaces(save) or ahead.all(better => better.replaces(other))

@@ -1,5 +1,5 @@
 import ./progress { Count }
-import ./samples { packs_of, sample }
+import ./samples { earned, packs_of, sample, slot_with, unplayed }
 
 fn on_branch(branch: Size, number: Size, level: Count, format: Size, packs: [Label] = []) -> Save {
   sample(number, [("level", level)], format, packs, branch)
@@ -26,6 +26,40 @@ test "a device that opens a third save may be asked, where the least one that op
   (hider, later) = (on_branch(1, 1, 1, 2), on_branch(2, 4, 1, 1, ["autumn"]))
   expect not would_be_in_question(ancestor, [hider, later])
   expect would_be_in_question(ancestor, [hider, on_branch(2, 2, 1, 2, ["winter"]), later])
+}
+
+test "an ancestor that's ahead of the kept save, or whose version has a live one, isn't brought back" {
+  kept = sample(2, [("level", 5)], format: 3)
+  var slot = slot_with([sample(1, [("level", 1)]), kept])
+  slot.fall_back_on(kept, [sample(3, [("level", 6)], format: 2), sample(4, [("level", 2)])])
+  expect slot.live_ids() == ["s1", "s2"]
+}
+
+test "ancestors are brought back only while their counters fit" {
+  kept = sample(2, [("level", 1)], format: 9)
+  var slot = slot_with([sample(1, List.filled_by(1_000, i => earned("quest-{i}"))), kept])
+  ancestors =
+    [3, 4, 5].map(n => sample(n, List.filled_by(499, i => unplayed("{n}-{i}")), format: n))
+  slot.fall_back_on(kept, ancestors)
+  expect slot.live_ids() == ["s1", "s2", "s3", "s4"]
+}
+
+test "a choice would last if what hides its conflict survives any choice" {
+  (sword, shield) = (earned("sword"), earned("shield"))
+  given_up = sample(1, [sword], packs: ["autumn"])
+  hider = sample(2, [sword, shield, earned("gem")], packs: ["autumn", "winter"], branch: 1)
+  kept = sample(3, [shield], packs: ["winter"])
+  choice = LastingChoice {
+    installed: Installed.least_for(kept.needs, given_up.needs),
+    kept: kept.id,
+  }
+
+  has_gem = each(false, true)
+  newer =
+    sample(4, [sword, shield, if has_gem { earned("gem") } else { unplayed("gem") }], format: 2)
+  expect survives_any_choice(hider, [kept, newer, hider, given_up]) == has_gem
+  expect would_last(choice, [kept, newer, hider, given_up]) == has_gem
+  expect would_last(choice, [kept, newer, hider])
 }
 
 type Format = Int where 1 <= it <= 3

@@ -37,3 +37,7 @@ pub fn packs_of(has_autumn: Bool, has_winter: Bool) -> List<Label> {
   if has_winter { packs.push("winter") }
   packs
 }
+
+pub fn earned(name: Label) -> (Label, Count) { (name, 1) }
+
+pub fn unplayed(name: Label) -> (Label, Count) { (name, 0) }

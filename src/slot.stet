@@ -1,5 +1,5 @@
 // One saved game, across all of a player's devices.
-part choice, slot_changes
+part choice, fallback, slot_changes
 
 import json { Json }
 import server/store
@@ -7,7 +7,8 @@ import ./offer { PreparedOffer, is_rival, offer_for }
 import ./progress { equals_or_exceeds }
 import ./room { find_spare, is_first_spare, is_spare, without }
 import ./save {
-  Name, Save, Tally, counters_in, equal_saves_stand_in, standing_in_carries_over, stands_in_for,
+  Fingerprint, Name, Save, Tally, Trace, counters_in, equal_saves_stand_in,
+  standing_in_carries_over, stands_in_for,
 }
 import ./versions { Installed, Label }
 
@@ -122,25 +123,6 @@ pub fn Slot.restart_from(edit self, restored: Save) {
   @saves_made = restored.lineage.number
 }
 
-// Setting saves aside may leave an older version with none. This makes the ancestors that a
-// Fallback picked live again, unless a save that has arrived since is in their way.
-pub fn Slot.fall_back_on(edit self, kept: Save, ancestors: [Save]) {
-  claim @saves_made == old @saves_made and @retries == old @retries
-  claim every save in old @live { save.is_among(@live) }
-
-  // No conflict comes back on a device that can open the kept save.
-  claim every save in @live {
-    save.is_among(old @live) or (save.is_among(ancestors) and kept.replaces(save))
-  }
-
-  var counters = counters_in(@live)
-  for ancestor in ancestors {
-    if not can_come_back(ancestor, kept, @live, counters) { continue }
-    counters.extend(ancestor.progress.keys())
-    @live.push(ancestor)
-  }
-}
-
 // Makes way for a save to be deleted. A live one can go only if another replaces it.
 pub fn Slot.release(edit self, id: Str) {
   claim if every save in old @live { save.id != id } { succeeds and identical(self, old self) }
@@ -178,12 +160,4 @@ pub fn Slot.check_deletion(self, installed: Installed, saves_seen: Size) {
 // A save that's replaced by one with other needs stays live, for the devices that can't open that.
 fn makes_obsolete(winner: Save, loser: Save) -> Bool {
   winner.needs == loser.needs and winner.replaces(loser)
-}
-
-// `counters` are those of the live saves.
-pub fn can_come_back(ancestor: Save, kept: Save, live: [Save], counters: Set<Label>) -> Bool {
-  if not kept.replaces(ancestor) or live.any(save => save.needs == ancestor.needs) { return false }
-
-  new_counters = ancestor.progress.count((counter, _) => not counters.has(counter))
-  live.size < max_live_saves and counters.size + new_counters <= max_live_counters
 }

@@ -1,5 +1,4 @@
-import ./progress { Count }
-import ./samples { sample, slot_with }
+import ./samples { earned, sample, slot_with, unplayed }
 import ./versions { Label }
 
 test "a save stays live until one with the same needs replaces it" {
@@ -29,7 +28,7 @@ test "a slot that's full of branches takes only a save that doesn't add one" {
 test "a slot's live saves have at most 2,000 different counters" {
   var slot = Slot()
   for number in 1..=2 {
-    slot.add(sample(number, List.filled_by(1_000, i => counter("{number}-{i}"))))
+    slot.add(sample(number, List.filled_by(1_000, i => earned("{number}-{i}"))))
   }
 
   expect slot.add(sample(3, [("another", 1)])) fails TooManyBranches {}
@@ -38,7 +37,7 @@ test "a slot's live saves have at most 2,000 different counters" {
 test "the counters of a save that makes room aren't counted" {
   var slot = slot_with([
     sample(1, List.filled_by(1_000, i => unplayed("retired-{i}"))),
-    sample(2, List.filled_by(1_000, i => counter("quest-{i}")), format: 2),
+    sample(2, List.filled_by(1_000, i => earned("quest-{i}")), format: 2),
   ])
 
   for number in 3..=99 { slot.add(sample(number, [], format: number)) }
@@ -53,7 +52,7 @@ test "the next save doesn't make room because the first would leave too many cou
   var slot = slot_with([
     sample(1, []),
     sample(2, List.filled_by(1_000, i => unplayed("retired-{i}")), format: 2),
-    sample(3, List.filled_by(1_000, i => counter("quest-{i}")), format: 3),
+    sample(3, List.filled_by(1_000, i => earned("quest-{i}")), format: 3),
   ])
 
   for number in 4..=100 { slot.add(sample(number, [], format: number)) }
@@ -62,32 +61,12 @@ test "the next save doesn't make room because the first would leave too many cou
 
 test "the counters of an upload that itself makes the room aren't counted" {
   var slot = slot_with(List.filled_by(100, i => {
-    sample(i + 1, List.filled_by(20, n => counter("{i}-{n}")), format: 2)
+    sample(i + 1, List.filled_by(20, n => earned("{i}-{n}")), format: 2)
   }))
 
   slot.add(sample(101, [unplayed("another")]))
   expect slot.live_ids() == List.filled_by(100, i => "s{i + 1}") and slot.saves_made == 101
 }
-
-fn counter(name: Label) -> (Label, Count) { (name, 1) }
-
-test "an ancestor that's ahead of the kept save, or whose version has a live one, isn't brought back" {
-  kept = sample(2, [("level", 5)], format: 3)
-  var slot = slot_with([sample(1, [("level", 1)]), kept])
-  slot.fall_back_on(kept, [sample(3, [("level", 6)], format: 2), sample(4, [("level", 2)])])
-  expect slot.live_ids() == ["s1", "s2"]
-}
-
-test "ancestors are brought back only while their counters fit" {
-  kept = sample(2, [("level", 1)], format: 9)
-  var slot = slot_with([sample(1, List.filled_by(1_000, i => counter("quest-{i}"))), kept])
-  ancestors =
-    [3, 4, 5].map(n => sample(n, List.filled_by(499, i => unplayed("{n}-{i}")), format: n))
-  slot.fall_back_on(kept, ancestors)
-  expect slot.live_ids() == ["s1", "s2", "s3", "s4"]
-}
-
-fn unplayed(name: Label) -> (Label, Count) { (name, 0) }
 
 test "a choice is stale if a save that its device can open has come since its offer was prepared" {
   var slot = slot_with([sample(1, [("level", 1)]), sample(2, [("dragon", 1)])])

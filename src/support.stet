@@ -6,10 +6,9 @@ import server/http { Created, Reply, Request, Response, Staff }
 import server/members
 import server/verbs { Verbs }
 import ./access { Library }
-import ./fallback { Fallback }
 import ./history { Paging, SavesPage, SlotsPage }
 import ./save { Name, Reason, Restore, Save }
-import ./slot { Slot }
+import ./slot { Fallback, Slot }
 import ./state { State, database, storing_keeps_numbers_sound, support_role }
 import ./views { SaveView }
 
@@ -73,7 +72,7 @@ fn restore(
 ) -> Response {
   player = access.find_player(database.members(), name)
   prepared = database.read(request, state => {
-    ancestors_for(state, access.library_for_support(caller, try player), slot, wanted)
+    prepare_restore(state, access.library_for_support(caller, try player), slot, wanted)
   })
 
   database.write(request, caller, (state, tx) => {
@@ -109,12 +108,16 @@ fn stale() -> error.Error {
 
 // The numbers of the ancestors that come back, or none if this restore would be refused. It may be
 // a repeat under an idempotency key, so refusing it is left to the change.
-fn ancestors_for(state: State, library: Library, slot: Str, wanted: RestoreRequest) -> List<Size>? {
+fn prepare_restore(
+  state: State,
+  library: Library,
+  slot: Str,
+  wanted: RestoreRequest,
+) -> List<Size>? {
   if library.slot_or_empty(state, slot).saves_made != wanted.saves_made { return none }
 
-  // A restore has the same ancestors as its original, and replaces the same ones.
   original = try library.find_save(state, slot, wanted.save)?.save
-  library.ancestors_for(state, slot, Fallback(:restore, original, [original]))
+  library.pick_ancestors(state, slot, Fallback.after_restore(original))
 }
 
 fn restart(

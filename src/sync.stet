@@ -4,10 +4,9 @@ import server/http { Request, Response, SignedIn }
 import server/verbs { Verbs }
 import ./access { Library }
 import ./devices { DeviceQuery }
-import ./fallback { Fallback }
 import ./offer { PreparedOffer }
 import ./save { Name }
-import ./slot { Choice, Slot }
+import ./slot { Choice, Fallback, Slot }
 import ./state { database, State }
 import ./versions { Installed }
 import ./views { OfferView }
@@ -123,8 +122,7 @@ fn prepare_choice(
   // of the slot, which is never stored. Refusing a stale one is left to the change, since it may
   // already have been made under its idempotency key.
   kept = rehearsal.choose(prepared.offer, choice) catch _ { return prepared }
-  fallback = Fallback(:choice(rehearsal.lasting_choices), kept, rehearsal.live)
-  prepared.ancestors = library.ancestors_for(state, name, fallback)
+  prepared.ancestors = library.pick_ancestors(state, name, Fallback.after_choice(kept, rehearsal))
   prepared
 }
 
