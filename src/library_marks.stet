@@ -1,4 +1,4 @@
-// A player's marks and retention rules. What changes these is given just its own table.
+// The marks on a player's saves. Most of what changes these is given just their table.
 part of access
 
 fn Library.stored_marks(self, table: MarksTable, slot: Str, id: Str) -> Marks {
@@ -22,21 +22,6 @@ pub fn Library.marks(self, state: State, slot: Str, save: Save) -> Marks {
 
 pub fn Library.marked_ids(self, state: State, slot: Str) -> List<Text> {
   state.marks.all().under((@player(), slot)).keys().map<Text>(((_, _, id)) => id)
-}
-
-// The ids in the history up to this counted number, oldest first.
-pub fn Library.ids_counted_through(self, state: State, slot: Str, number: Int) -> List<Text> {
-  saves = state.saves.all_by(it => it.counted).under((@player(), slot))
-  history = saves.after((@player(), slot, @deleted_through(state, slot), 0))
-  history.through((@player(), slot, number)).keys().map<Text>(((_, _, id)) => id)
-}
-
-// The id of the save that has this counted number and isn't a retry. It may have gone with its
-// slot.
-pub fn Library.id_counted_as(self, state: State, slot: Str, number: Int) -> Text? {
-  keys = state.saves.all_with_key(it => it.counted, (@player(), slot, number, 0)).keys()
-  (_, _, id) = try keys.first()
-  id
 }
 
 pub fn Library.mark_before_update(self, edit table: MarksTable, slot: Str, id: Str) {
@@ -109,50 +94,4 @@ pub fn Library.set_pinned(
   } else {
     state.marks.put(@save_key(slot, id), Private(@player(), marks))
   }
-}
-
-fn Library.find_retention(self, table: RetentionTable, name: Str) -> Retention? {
-  claim result?.rule == rule_in(table, (@reader.owner, name))
-
-  @open(try table.get((@player(), name)))
-}
-
-pub fn Library.rule(self, state: State, name: Str) -> Rule? {
-  claim result == state.rule_at(@reader.owner, name)
-
-  @find_retention(state.retention, name)?.rule
-}
-
-pub fn Library.set_rule(self, edit table: RetentionTable, name: Str, wanted: Rule?, now: Moment) {
-  claim rule_in(table, (@reader.owner, name)) == wanted
-  claim table.differs_only_at(old table, (@reader.owner, name))
-
-  rule = wanted else return table.remove((@player(), name))
-  thin_at = no_later_than_soon(@find_retention(table, name)?.thin_at, now)
-  table.put((@player(), name), Private(@player(), Retention { rule, thin_at }))
-}
-
-// A slot is thinned in batches that are this far apart, which leaves the job's core time for
-// requests. At this pace, 10,000 of the largest rows are thinned in 20 s.
-pub const thinning_pace = 50ms
-
-// Thinning is never put off, so a stream of uploads can't stop it.
-fn no_later_than_soon(due: Moment?, now: Moment) -> Moment {
-  soon = now + thinning_pace
-  min(due else soon, soon)
-}
-
-// For a change that may leave a save with no reason to be kept.
-fn Library.thin_soon(self, edit table: RetentionTable, name: Str, now: Moment) {
-  claim is_rescheduled(table, old table, @reader.owner)
-
-  retention = @find_retention(table, name) else return
-  @set_thin_at(edit table, name, no_later_than_soon(retention.thin_at, now))
-}
-
-pub fn Library.set_thin_at(self, edit table: RetentionTable, name: Str, thin_at: Moment?) {
-  claim is_rescheduled(table, old table, @reader.owner)
-
-  rule = @find_retention(table, name)?.rule else panic("only a slot with a rule is thinned")
-  table.put((@player(), name), Private(@player(), Retention { rule, thin_at }))
 }
