@@ -8,7 +8,7 @@ import server/members
 import server/private_rows { Private, Reader }
 import server/saved_state { Tx }
 import server/store
-import ./retention { Marks, Rule }
+import ./reasons_to_keep { Marks, Rule }
 import ./save { Fingerprint, Lineage, Save, ThinnedSave }
 import ./slot { Ancestor, Fallback, Slot }
 import ./state {

@@ -7,7 +7,7 @@ import server/saved_state { Tx }
 import server/verbs { Verbs }
 import ./access { Library }
 import ./devices { DeviceQuery }
-import ./retention { KeptFor, Rule, reasons_to_keep }
+import ./reasons_to_keep { KeptFor, Rule, reasons_to_keep }
 import ./save { Name }
 import ./slot { Slot }
 import ./state { database, State }

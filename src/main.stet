@@ -16,14 +16,14 @@ import ./access
 import ./accounts
 import ./downloads
 import ./history
-import ./keeping
-import ./leftovers
+import ./leftovers_job
 import ./offer
 import ./privacy
+import ./rule_and_pin_routes
 import ./state { admin_role, database, support_role }
 import ./support
 import ./sync
-import ./thinning
+import ./thinning_job
 import ./uploads
 
 // A stored row can only be read by the rules, and through functions whose claims say for whom.
@@ -44,12 +44,16 @@ claim never uses access.Library.remove_save except [
   access.Library.thin_save,
 ]
 
-claim never uses access.Library.thin_save except [thinning.look_at]
+claim never uses access.Library.thin_save except [thinning_job.look_at]
 claim never uses access.Library.remove_slot except [history.delete_all_of]
 
 // Thinning runs as the slot's player, so `State.rules` would let it change a rule or a pin.
-claim never uses access.Library.set_rule except [keeping.set_rule, access.Library.remove_slot]
-claim never uses access.Library.set_pinned except [keeping.set_pinned]
+claim never uses access.Library.set_rule except [
+  rule_and_pin_routes.set_rule,
+  access.Library.remove_slot,
+]
+
+claim never uses access.Library.set_pinned except [rule_and_pin_routes.set_pinned]
 
 // Comparing a slot's live saves in pairs can take a second, so it's never done in a change, which
 // every other writer would wait for.
@@ -60,11 +64,11 @@ fn add_routes(edit router: http.Router<Text>) {
   uploads.add_routes(edit router)
   downloads.add_routes(edit router)
   history.add_routes(edit router)
-  keeping.add_routes(edit router)
+  rule_and_pin_routes.add_routes(edit router)
   sync.add_routes(edit router)
   support.add_routes(edit router)
-  leftovers.add_job(edit router)
-  thinning.add_job(edit router)
+  leftovers_job.add_job(edit router)
+  thinning_job.add_job(edit router)
   router.health("/healthz", () => true)
 }
 

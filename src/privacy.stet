@@ -7,7 +7,7 @@ import server/private_rows { Private }
 import ./access
 import ./devices { DeviceQuery }
 import ./downloads
-import ./retention { Marks }
+import ./reasons_to_keep { Marks }
 import ./save { Fingerprint, ThinnedSave, Trace }
 import ./slot { Slot }
 import ./state { DeletedSlot, Retention, SaveKey, SaveRow, State }

@@ -5,7 +5,7 @@ import server/attachments
 import server/private_rows { Private }
 import server/saved_state { Tx }
 import server/store
-import ./retention { Marks, Rule, has_no_reason }
+import ./reasons_to_keep { Marks, Rule, has_no_reason }
 import ./save { Fingerprint, Lineage, Save, ThinnedSave, Trace }
 import ./slot { Slot }
 
@@ -42,7 +42,7 @@ pub SaveIndexes is store.Indexes<SaveKey, Private<SaveRow>> {
 // numbers had got, and no save up to there counts as being in the history.
 pub data DeletedSlot {
   saves_made: Size,
-  clear_at: Moment?,  // when leftovers.stet next removes some of their rows, until none is left
+  clear_at: Moment?,  // when leftovers_job.stet next removes some of their rows, if any is left
 }
 
 pub data DeletedSlotIndexes { clear_at: store.Due }
@@ -55,7 +55,7 @@ pub DeletedSlotIndexes is store.Indexes<(Text, Text), Private<DeletedSlot>> {
 
 pub data Retention {
   rule: Rule,
-  thin_at: Moment?,  // when thinning.stet next looks at the slot, until it finds nothing more to do
+  thin_at: Moment?,  // when thinning_job.stet next looks at the slot, if it may have work to do
 }
 
 pub data RetentionIndexes { thin_at: store.Due }

@@ -1,7 +1,7 @@
 // These tests break each rule in `State.rules` on purpose. The routes never do, so nothing else
 // would notice if a rule were weakened or removed.
 import server/members
-import ./retention { Recent }
+import ./reasons_to_keep { Recent }
 import ./samples { sample }
 import ./save { Restore, Tally }
 

@@ -4,7 +4,7 @@ import server/http
 import server/jobs
 import server/saved_state { Tx }
 import ./access { Library }
-import ./retention { Rule, reasons_to_keep }
+import ./reasons_to_keep { Rule, reasons_to_keep }
 import ./save { Save }
 import ./slot { Slot }
 import ./state { State, database, thinning_carries_over }

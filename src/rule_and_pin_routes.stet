@@ -1,9 +1,9 @@
-// The routes by which a player says which saves to keep.
+// The routes by which a player sets a slot's retention rule, and pins a save.
 import server/http { Request, Response, SignedIn }
 import server/verbs { Verbs }
 import ./access { Library }
 import ./history
-import ./retention { Rule }
+import ./reasons_to_keep { Rule }
 import ./save { Name }
 import ./state { database }
 

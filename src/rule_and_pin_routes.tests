@@ -1,4 +1,4 @@
-// Tests of why each save is kept, in slots that aren't thinned.
+// Tests of rules, pins and the `kept_for` that they show up in, in slots that aren't thinned.
 import server/scenarios { TestClient }
 import ./scenes {
   Sent, add, at_level, choose, delete_slot, kept, log_in, on_phone, phone, pin, remove_rule,
