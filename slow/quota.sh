@@ -8,7 +8,7 @@ top=$PWD
 folder=$(mktemp -d)
 trap 'rm -rf "$folder"' EXIT
 export LARGEST_ROWS=1 PROGRAM="$top/tmp/main" PORT="${PORT:-8090}"
-for script in quota thinning ancestors; do
+for script in quota thinning fallback; do
   stet build "test/$script.stet" -o "tmp/$script"
   mkdir "$folder/$script"
   (cd "$folder/$script" && URL="http://127.0.0.1:$PORT" "$top/tmp/$script" 2>log) ||

@@ -1,5 +1,5 @@
 import tasks
-import server/scenarios { anonymous, power_loss, start }
+import server/scenarios { anonymous, day, power_loss, start, wait }
 import ./scenes { Sent, add, offered, sign_up, upload, with_server }
 
 with scenarios
@@ -42,5 +42,14 @@ test "a save that arrives as its account is deleted is stored or refused, and br
     }))
 
     expect statuses == [204, 201] or statuses == [204, 401]
+  })
+}
+
+test "an old session needs the password to delete the account" {
+  with_server(() => {
+    ann = sign_up("ann")
+    wait(day)
+    expect ann.delete("/me").status() == 403
+    expect ann.call("DELETE", "/me", `{"password":"ann password"}`).status() == 204
   })
 }

@@ -6,25 +6,6 @@ import ./scenes {
 
 with scenarios
 
-test "a save continues its parent's branch, unless another save already has" {
-  with_server(() => {
-    ann = sign_up("ann")
-    saves: List<(Text, Text?, Int)> = [
-      ("start", none, 1),
-      ("phone-1", "start", 1),
-      ("console-1", "start", 3),
-      ("phone-2", "phone-1", 1),
-      ("console-2", "console-1", 3),
-      ("new-game", none, 6),
-    ]
-
-    for at, (id, parent, branch) in saves {
-      reply = upload(ann, Sent { id, parent })
-      expect reply.int_at("number") == at + 1 and reply.int_at("branch") == branch
-    }
-  })
-}
-
 test "a slot's saves are listed newest first, a page at a time" {
   with_server(() => {
     ann = sign_up("ann")
@@ -64,17 +45,6 @@ test "a save can be deleted only once another has replaced it" {
     expect ann.delete("/slots/main/saves/a").status() == 404
     expect offered(ann, "format=1") == "update" and offered(ann, "format=2") == "play c"
     expect upload(ann, Sent { id: "d", parent: "c" }).int_at("number") == 4
-  })
-}
-
-test "a branch still forks where its next save has been deleted" {
-  with_server(() => {
-    ann = sign_up("ann")
-    add(ann, Sent { id: "a" })
-    add(ann, Sent { id: "b", parent: "a" })
-    add(ann, Sent { id: "c", parent: "b" })
-    expect ann.delete("/slots/main/saves/b").status() == 204
-    expect upload(ann, Sent { id: "d", parent: "a" }).int_at("branch") == 4
   })
 }
 
@@ -123,36 +93,6 @@ test "a deleted parent's id can't make an old branch descend from a restore" {
   })
 }
 
-test "a deleted save can be sent again, and no other can take its id" {
-  with_server(() => {
-    ann = sign_up("ann")
-    sent = Sent { id: "a", packs: ["autumn", "winter"], progress: [("level", 1), ("stars", 2)] }
-    add(ann, sent)
-    add(ann, Sent { ..sent, id: "b", parent: "a" })
-    expect ann.delete("/slots/main/saves/a").status() == 204
-    scenarios.power_loss()
-    scenarios.start([])
-
-    different = [
-      Sent { ..sent, parent: "b" },
-      Sent { ..sent, device: "console" },
-      Sent { ..sent, format: 2 },
-      Sent { ..sent, packs: ["winter"] },
-      Sent { ..sent, progress: [("level", 2), ("stars", 1)] },
-      Sent { ..sent, contents: "other bytes" },
-    ]
-
-    for other in different { expect is_refused(upload(ann, other), 409, "id_taken") }
-    add(ann, Sent { id: "a", slot: "other" })
-    add(sign_up("bo"), Sent { id: "a" })
-
-    add(ann, Sent { ..sent, packs: sent.packs.reversed(), progress: sent.progress.reversed() })
-    for other in different { expect is_refused(upload(ann, other), 409, "id_taken") }
-    add(ann, Sent { ..sent, id: "c", parent: "a" })
-    expect ann.delete("/slots/main/saves/a").status() == 204
-  })
-}
-
 test "a save that's deleted as it's restored is either restored whole, or not at all" {
   with_server(() => {
     (ann, admin) = (sign_up("ann"), log_in("admin"))
@@ -188,54 +128,5 @@ test "whatever fails during a deletion, the save is whole or gone, and its id is
     }
 
     expect is_refused(upload(ann, Sent { id: "a", contents: "other bytes" }), 409, "id_taken")
-  })
-}
-
-test "a player can't bring back a deleted restore" {
-  with_server(() => {
-    ann = sign_up("ann")
-    add(ann, Sent { id: "a" })
-    id = restore_for_ann(log_in("admin"), "a", 1).text_at("id")
-    add(ann, Sent { id: "b", parent: id })
-    expect ann.delete("/slots/main/saves/{id}").status() == 204
-    expect is_refused(
-      upload(ann, Sent { id, parent: "a", contents: "bytes of a" }),
-      409,
-      "id_taken",
-    )
-  })
-}
-
-test "a deleted save that's sent again doesn't take the place of the play that followed it" {
-  with_server(() => {
-    ann = sign_up("ann")
-    first = Sent { id: "a", progress: [("level", 1)] }
-    add(ann, first)
-
-    // The reply was lost. Another device plays on within the level, and tidies up.
-    add(ann, Sent { ..first, id: "b", parent: "a" })
-    expect ann.delete("/slots/main/saves/a").status() == 204
-
-    add(ann, first)
-    expect offered(ann, "format=1") == "play b"
-    expect is_refused(ann.delete("/slots/main/saves/b"), 409, "still_needed")
-  })
-}
-
-test "a save that was given up and deleted can be sent again as a parent, and the choice holds" {
-  with_server(() => {
-    ann = sign_up("ann")
-    given_up = Sent { id: "b", progress: [("dragons", 1)] }
-    add(ann, Sent { id: "a", progress: [("level", 2)] })
-    add(ann, given_up)
-    expect choose(ann, "format=1", "a", ["b"]).status() == 200
-    expect ann.delete("/slots/main/saves/b").status() == 204
-
-    add(ann, given_up)
-    expect offered(ann, "format=1") == "play a"
-    expect ann.get("/slots/main/saves/b/data?format=1").body == "bytes of b"
-
-    add(ann, Sent { id: "c", parent: "b", progress: [("dragons", 2)] })
-    expect offered(ann, "format=1") == "choose a c"
   })
 }

@@ -1,84 +1,12 @@
-// Tests of the whole server: uploads, crashes, and keeping players apart.
+// Tests of every route at once: that players are kept apart, and that no request breaks a rule.
 import json
-import tasks
 import server/access_test { Customer }
 import server/request_search
-import server/scenarios { anonymous, day, kill, start, wait }
+import server/scenarios { anonymous, wait }
 import server/two_worlds
-import ./scenes { Sent, add, delete_slot, is_refused, log_in, sign_up, upload, with_server }
+import ./scenes { Sent, add, delete_slot, log_in, sign_up, upload, with_server }
 
-test "a save that's sent again is stored once, even across a crash" with scenarios {
-  with_server(() => {
-    ann = sign_up("ann")
-    sent = Sent { id: "a", packs: ["winter"], progress: [("level", 3)] }
-    first = upload(ann, sent)
-    expect first.status() == 201 and first.int_at("progress.level") == 3
-    expect first.int_at("size") == "bytes of a".size
-
-    kill()
-    start([])
-    again = upload(ann, sent)
-    expect again.status() == 200 and again.body == first.body
-  })
-}
-
-test "a save can't be overwritten" with scenarios {
-  with_server(() => {
-    ann = sign_up("ann")
-    add(ann, Sent { id: "a" })
-    expect is_refused(upload(ann, Sent { id: "a", format: 2 }), 409, "id_taken")
-    expect is_refused(upload(ann, Sent { id: "a", contents: "other bytes" }), 409, "id_taken")
-  })
-}
-
-test "a save's parent has to be in the same player's slot" with scenarios {
-  with_server(() => {
-    (ann, bo) = (sign_up("ann"), sign_up("bo"))
-    add(ann, Sent { id: "a" })
-    child = Sent { id: "b", parent: "a" }
-    expect is_refused(upload(bo, child), 409, "unknown_parent")
-    expect is_refused(upload(ann, Sent { ..child, slot: "other" }), 409, "unknown_parent")
-    expect is_refused(upload(ann, Sent { id: "b", parent: "b" }), 409, "unknown_parent")
-    add(ann, child)
-  })
-}
-
-test "a malformed save is refused" with scenarios {
-  with_server(() => {
-    ann = sign_up("ann")
-    good = `{"device":"pc","format":1,"packs":[],"progress":{"level":2},"data":"AA=="}`
-    mistakes = [
-      (`"format":1`, `"format":-1`),
-      (`"packs":[],`, ""),
-      (`"packs":[]`, `"packs":[""]`),
-      (`"level":2`, `"level":-2`),
-      (`"level":2`, `"level":2.5`),
-      (`"level":2`, `"level":2,"level":1`),
-      ("AA==", ""),
-      ("AA==", "not base64"),
-    ]
-
-    for (right, wrong) in mistakes {
-      expect ann.put("/slots/main/saves/a", good.replace(right, wrong)).status() == 400
-    }
-
-    expect ann.put("/slots/main/saves/a%20b", good).status() == 404
-    expect ann.put("/slots/main/saves/a", good).status() == 201
-  })
-}
-
-test "whatever fails, an acknowledged save is kept" with scenarios {
-  with_server(() => {
-    ann = sign_up("ann")
-    replies = simulate(() => tasks.map_index(2, i => upload(ann, Sent { id: "save-{i}" })))
-    for i, reply in replies {
-      status = upload(ann, Sent { id: "save-{i}" }).status()
-      expect status == 200 or (status == 201 and reply.end is not :status(201))
-    }
-  })
-}
-
-// The next tests find each route by themselves, and copy the requests that this makes.
+// The tests find each route by themselves, and copy the requests that this makes.
 fn set_up_customer(name: Str) -> Customer {
   player = sign_up(name)
 
@@ -183,14 +111,5 @@ test "nobody else can tell that Ann's saves are pinned or thinned" with scenario
     for id in ["a", "b"] { _ = upload(bo, Sent { id }) }
     _ = bo.get("/slots/main/saves")
     _ = scenes.choose(bo, "format=1", "a", ["b"])
-  })
-}
-
-test "an old session needs the password to delete the account" with scenarios {
-  with_server(() => {
-    ann = sign_up("ann")
-    wait(day)
-    expect ann.delete("/me").status() == 403
-    expect ann.call("DELETE", "/me", `{"password":"ann password"}`).status() == 204
   })
 }

@@ -1,11 +1,90 @@
-// Deleted saves that are sent again to a slot that has a rule.
+// Deleted saves that are sent again.
 import server/scenarios { TestClient, kill, start }
 import ./scenes {
-  Sent, add, at_level, choose, delete_slot, left, offered, play_on, send_rule, sign_up, upload,
-  with_server,
+  Sent, add, at_level, choose, delete_slot, is_refused, left, log_in, offered, play_on,
+  restore_for_ann, send_rule, sign_up, upload, with_server,
 }
 
 with scenarios
+
+test "a deleted save can be sent again, and no other can take its id" {
+  with_server(() => {
+    ann = sign_up("ann")
+    sent = Sent { id: "a", packs: ["autumn", "winter"], progress: [("level", 1), ("stars", 2)] }
+    add(ann, sent)
+    add(ann, Sent { ..sent, id: "b", parent: "a" })
+    expect ann.delete("/slots/main/saves/a").status() == 204
+    scenarios.power_loss()
+    scenarios.start([])
+
+    different = [
+      Sent { ..sent, parent: "b" },
+      Sent { ..sent, device: "console" },
+      Sent { ..sent, format: 2 },
+      Sent { ..sent, packs: ["winter"] },
+      Sent { ..sent, progress: [("level", 2), ("stars", 1)] },
+      Sent { ..sent, contents: "other bytes" },
+    ]
+
+    for other in different { expect is_refused(upload(ann, other), 409, "id_taken") }
+    add(ann, Sent { id: "a", slot: "other" })
+    add(sign_up("bo"), Sent { id: "a" })
+
+    add(ann, Sent { ..sent, packs: sent.packs.reversed(), progress: sent.progress.reversed() })
+    for other in different { expect is_refused(upload(ann, other), 409, "id_taken") }
+    add(ann, Sent { ..sent, id: "c", parent: "a" })
+    expect ann.delete("/slots/main/saves/a").status() == 204
+  })
+}
+
+test "a player can't bring back a deleted restore" {
+  with_server(() => {
+    ann = sign_up("ann")
+    add(ann, Sent { id: "a" })
+    id = restore_for_ann(log_in("admin"), "a", 1).text_at("id")
+    add(ann, Sent { id: "b", parent: id })
+    expect ann.delete("/slots/main/saves/{id}").status() == 204
+    expect is_refused(
+      upload(ann, Sent { id, parent: "a", contents: "bytes of a" }),
+      409,
+      "id_taken",
+    )
+  })
+}
+
+test "a deleted save that's sent again doesn't take the place of the play that followed it" {
+  with_server(() => {
+    ann = sign_up("ann")
+    first = Sent { id: "a", progress: [("level", 1)] }
+    add(ann, first)
+
+    // The reply was lost. Another device plays on within the level, and tidies up.
+    add(ann, Sent { ..first, id: "b", parent: "a" })
+    expect ann.delete("/slots/main/saves/a").status() == 204
+
+    add(ann, first)
+    expect offered(ann, "format=1") == "play b"
+    expect is_refused(ann.delete("/slots/main/saves/b"), 409, "still_needed")
+  })
+}
+
+test "a save that was given up and deleted can be sent again as a parent, and the choice holds" {
+  with_server(() => {
+    ann = sign_up("ann")
+    given_up = Sent { id: "b", progress: [("dragons", 1)] }
+    add(ann, Sent { id: "a", progress: [("level", 2)] })
+    add(ann, given_up)
+    expect choose(ann, "format=1", "a", ["b"]).status() == 200
+    expect ann.delete("/slots/main/saves/b").status() == 204
+
+    add(ann, given_up)
+    expect offered(ann, "format=1") == "play a"
+    expect ann.get("/slots/main/saves/b/data?format=1").body == "bytes of b"
+
+    add(ann, Sent { id: "c", parent: "b", progress: [("dragons", 2)] })
+    expect offered(ann, "format=1") == "choose a c"
+  })
+}
 
 // Thinning runs after each of these saves, so it can't miss a moment when one has no reason to
 // stay.

@@ -155,22 +155,6 @@ test "when two devices choose differently at once, only one succeeds" {
   })
 }
 
-test "after the newer branch is chosen, each older version gets that branch's last save for it" {
-  with_server(() => {
-    ann = sign_up("ann")
-    add(ann, Sent { id: "a", progress: [("level", 1)] })
-    add(ann, Sent { id: "b", parent: "a", format: 2, progress: [("level", 2)] })
-    add(ann, winter_save("c", "b", [("level", 3)]))
-    add(ann, winter_save("d", "c", [("level", 4)]))
-    add(ann, Sent { id: "x", parent: "a", progress: [("level", 2), ("dragon", 1)] })
-    add(ann, Sent { id: "y", parent: "x", format: 2, progress: [("level", 2), ("dragon", 1)] })
-    expect offered(ann, console) == "play x" and offered(ann, "format=2") == "play y"
-
-    expect choose(ann, phone, "d", ["y"]).text_at("save.id") == "d"
-    expect offered(ann, console) == "play a" and offered(ann, "format=2") == "play b"
-  })
-}
-
 test "a choice lists the pack of a save that it sets aside without showing" {
   with_server(() => {
     ann = sign_up("ann")

@@ -2,8 +2,8 @@
 import tasks
 import server/scenarios { TestClient }
 import ./scenes {
-  Sent, add, at_level, autumn_only, both_packs, choose, live_ids, log_in, offered, restore_for_ann,
-  sign_up, winter_only, with_server,
+  Sent, add, at_level, autumn_only, both_packs, choose, console, live_ids, log_in, offered,
+  on_phone, phone, restore_for_ann, sign_up, winter_only, with_server,
 }
 
 with scenarios
@@ -27,6 +27,22 @@ fn delete(ann: TestClient, id: Str) { expect ann.delete("/slots/main/saves/{id}"
 
 fn restore(id: Str, saves_made: Int) {
   expect restore_for_ann(log_in("admin"), id, saves_made).status() == 201
+}
+
+test "after the newer branch is chosen, each older version gets that branch's last save for it" {
+  with_server(() => {
+    ann = sign_up("ann")
+    add(ann, Sent { id: "a", progress: [("level", 1)] })
+    add(ann, Sent { id: "b", parent: "a", format: 2, progress: [("level", 2)] })
+    add(ann, on_phone(Sent { id: "c", parent: "b", progress: [("level", 3)] }))
+    add(ann, on_phone(Sent { id: "d", parent: "c", progress: [("level", 4)] }))
+    add(ann, Sent { id: "x", parent: "a", progress: [("level", 2), ("dragon", 1)] })
+    add(ann, Sent { id: "y", parent: "x", format: 2, progress: [("level", 2), ("dragon", 1)] })
+    expect offered(ann, console) == "play x" and offered(ann, "format=2") == "play y"
+
+    expect choose(ann, phone, "d", ["y"]).text_at("save.id") == "d"
+    expect offered(ann, console) == "play a" and offered(ann, "format=2") == "play b"
+  })
 }
 
 test "an older version gets its ancestor, though a later version's save was deleted" {
