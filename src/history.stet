@@ -60,8 +60,7 @@ fn delete_save(caller: SignedIn<Text>, request: Request, slot: Name, id: Name) -
     save = library.save(state, slot, id).save
     remaining = slot_without(state, library, slot, id)
     library.put_slot(edit state, slot, remaining, tx.now)
-    library.leave_trace(edit state, slot, save)
-    library.remove_save(edit state, slot, save)
+    library.delete_save(edit state, slot, save)
     http.empty(204)
   })
 }

@@ -41,7 +41,7 @@ fn Library.save_numbered(self, state: State, slot: Str, number: Size) -> Save? {
 }
 
 // For a save that's about to be deleted, so that its descendants can still reach its ancestors.
-pub fn Library.leave_trace(self, edit state: State, slot: Str, save: Save) {
+fn Library.leave_trace(self, edit state: State, slot: Str, save: Save) {
   if @marks(state, slot, save).is_before_update {
     state.traces.put((@player(), slot, save.lineage.number), Private(@player(), save.trace()))
   }

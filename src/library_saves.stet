@@ -66,6 +66,17 @@ pub fn Library.insert_save(self, edit state: State, slot: Str, take row: SaveRow
   state.saves.insert(@save_key(slot, row.save.id), Private(@player(), row))
 }
 
+pub fn Library.delete_save(self, edit state: State, slot: Str, save: Save) {
+  // Whether a trace is needed depends on the save's marks, which go with its row. So it comes
+  // first.
+  claim before Library.remove_save(_, _, _, _) { Library.leave_trace returned _ }
+
+  @leave_trace(edit state, slot, save)
+  @remove_save(edit state, slot, save)
+}
+
+// This leaves no trace. A thinned save has a row that serves as one, and nothing falls back on a
+// save that went with its slot.
 pub fn Library.remove_save(self, edit state: State, slot: Str, save: Save) {
   key = @save_key(slot, save.id)
   state.saves.remove(key)

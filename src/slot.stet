@@ -12,7 +12,8 @@ import ./save {
 }
 import ./versions { Installed, Label }
 
-// These bound the work of an offer, which compares the live saves in pairs.
+// These bound the work of an offer, which compares the live saves in pairs. The claims, here and in
+// slot_changes.stet, write the numbers out on purpose, so that a slip in these fails a proof.
 pub const max_live_saves = 100
 pub const max_live_counters = 2_000
 
@@ -158,6 +159,8 @@ pub fn Slot.check_deletion(self, installed: Installed, saves_seen: Size) {
 }
 
 // A save that's replaced by one with other needs stays live, for the devices that can't open that.
+// The claims have their own copy of this, `should_make_obsolete`, so that a slip here fails a
+// proof.
 fn makes_obsolete(winner: Save, loser: Save) -> Bool {
   winner.needs == loser.needs and winner.replaces(loser)
 }

@@ -1,5 +1,9 @@
 // What each kind of change may do to a slot. Slot's methods claim these, and promises.stet holds
 // every route to them.
+//
+// They're kept apart from the code that they judge, so that one slip can't change both. That's why
+// they write out README.md's limits of 100 and 2,000, and don't use `max_live_saves` or
+// `max_live_counters`.
 part of slot
 
 // No upload, from any version, takes progress away from any device, but for the room that it needs.
@@ -9,7 +13,7 @@ pub spec fn Slot.follows_upload(self, was: Slot, save: Save) -> Bool {
     and (@keeps_progress_of(save) or @made_room(was, save, save))
     and (every earlier in was.live {
       earlier.is_among(@live)
-        or (is_superseded(earlier, save) and save.is_among(@live))
+        or (should_make_obsolete(save, earlier) and save.is_among(@live))
         or @made_room(was, earlier, save)
     })
     and every live in @live { live.is_among(was.live) or identical(live, save) }
@@ -55,7 +59,7 @@ pub spec fn Slot.made_room(self, was: Slot, gone: Save, save: Save) -> Bool {
   all = was.live + [save]
   was.live.size == 100
     and (every other in was.live {
-      not is_superseded(other, save) and not is_superseded(save, other)
+      not should_make_obsolete(save, other) and not should_make_obsolete(other, save)
     })
     and is_spare(gone, @live)
     and any at, first in all {
@@ -65,9 +69,9 @@ pub spec fn Slot.made_room(self, was: Slot, gone: Save, save: Save) -> Bool {
 
 // Whether the upload would pass the limit on counters, or be the 101st when no save is spare.
 spec fn Slot.has_no_room_for(self, save: Save) -> Bool {
-  if any kept in @live { is_superseded(save, kept) } { return false }
+  if any kept in @live { should_make_obsolete(kept, save) } { return false }
 
-  all = @live.filter(earlier => not is_superseded(earlier, save)) + [save]
+  all = @live.filter(earlier => not should_make_obsolete(save, earlier)) + [save]
   if all.size <= 100 { return counters_in(all).size > 2_000 }
 
   (every at, other in all { not is_spare(other, without(all, at)) }) or any at in 0..all.size {
@@ -75,8 +79,9 @@ spec fn Slot.has_no_room_for(self, save: Save) -> Bool {
   }
 }
 
-spec fn is_superseded(save: Save, other: Save) -> Bool {
-  other.needs == save.needs and other.replaces(save)
+// This says again what `makes_obsolete` does, on purpose.
+spec fn should_make_obsolete(winner: Save, loser: Save) -> Bool {
+  winner.needs == loser.needs and winner.replaces(loser)
 }
 
 // The restored save leads, on any device that can open it.

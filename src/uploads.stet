@@ -137,6 +137,7 @@ fn Upload.is_repeat_of(self, save: Save, contents: attachments.File) -> Bool {
     and @progress == save.progress
 }
 
+// Only tests pass `max_deleted`, since they'd take too long to delete a million saves.
 fn add_save(
   edit state: State,
   tx: Tx,
