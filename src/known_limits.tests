@@ -1,4 +1,4 @@
-// What happens in the cases under "Known limits" in README.md, and that its ways around them work.
+// What happens in the cases under "Known limits" in README.md.
 import server/scenarios { TestClient }
 import ./scenes {
   Sent, add, at_level, autumn_only, choose, console, delete_slot, is_refused, log_in, long_week,

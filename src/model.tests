@@ -1,5 +1,5 @@
 // Generated play on six devices, checked against a plain list of every save. The model is written
-// from the rules in NOTES.md, and calls none of the server's code.
+// from the rules in README.md, and calls none of the server's code.
 import json
 import server/scenarios { Reply, TestClient, kill, start }
 import ./scenes {

@@ -1,5 +1,5 @@
 // Generated uploads to a full slot, checked against a plain list that tries each device in turn.
-// The model is written from the rules in NOTES.md, and calls none of the server's code.
+// The model is written from the rules in README.md, and calls none of the server's code.
 import ./samples { packs_of, sample }
 import ./slot { Slot, TooManyBranches }
 import ./versions { Label }

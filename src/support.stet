@@ -106,8 +106,8 @@ fn stale() -> error.Error {
   error.conflict("The slot has a new save. Read its history again.", code: "stale")
 }
 
-// The numbers of the ancestors that come back, or none if this restore would be refused. It may be
-// a repeat under an idempotency key, so refusing it is left to the change.
+// The numbers of the ancestors that come back, or none if this restore would be refused. It may
+// already have been made under its idempotency key, so refusing it is left to the change.
 fn prepare_restore(
   state: State,
   library: Library,
